@@ -1,0 +1,76 @@
+// The tunnel's frames. Each is one datagram, whose numbers are big-endian.
+//
+//   heartbeat   0          id:2
+//   echo        1          id:2
+//   reply       2          id:2                 payload
+//   request     4 + class  id:2  reply_room:2   payload
+//
+// An echo or a reply repeats the id of what it answers. reply_room is the largest payload that the
+// reply may have, or 0 if there mustn't be one. The datagram gives the length and the checksum.
+
+must not panic
+
+import ./traffic { Class }
+
+pub const heartbeat_size = 3  // An echo is the same size.
+pub const reply_header_size = 3
+pub const request_header_size = 5
+
+const heartbeat_tag: u8 = 0
+const echo_tag: u8 = 1
+const reply_tag: u8 = 2
+const first_request_tag: u8 = 4
+
+pub data Request { id: u16, class: Class, reply_room: u16 }
+pub type Header = heartbeat(u16) | echo(u16) | reply(u16) | request(Request)
+
+// Each writer replaces what the frame held, so one buffer can serve for every packet.
+pub fn write_heartbeat(id: u16, edit frame: List<u8>) {
+  claim frame.size == heartbeat_size
+
+  start(heartbeat_tag, id, edit frame)
+}
+
+pub fn write_echo(id: u16, edit frame: List<u8>) {
+  claim frame.size == heartbeat_size
+
+  start(echo_tag, id, edit frame)
+}
+
+pub fn write_reply(id: u16, payload: [u8], edit frame: List<u8>) {
+  claim frame.size == reply_header_size + payload.size
+
+  start(reply_tag, id, edit frame)
+  frame.extend(payload)
+}
+
+pub fn write_request(request: Request, payload: [u8], edit frame: List<u8>) {
+  claim frame.size == request_header_size + payload.size
+
+  start(first_request_tag + u8(Int(request.class)), request.id, edit frame)
+  frame.put_be16(request.reply_room)
+  frame.extend(payload)
+}
+
+fn start(tag: u8, id: u16, edit frame: List<u8>) {
+  frame.clear()
+  frame.push(tag)
+  frame.put_be16(id)
+}
+
+// Returns none if the bytes aren't a frame. Any payload is what follows the header.
+pub fn read_header(frame: [u8]) -> Header? {
+  claim if result is some(:reply(_)) { frame.size >= reply_header_size }
+  claim if result is some(:request(_)) { frame.size >= request_header_size }
+
+  id = try frame.be16(1)
+  match frame[0] {
+    wire.heartbeat_tag if frame.size == heartbeat_size => :heartbeat(id)
+    wire.echo_tag if frame.size == heartbeat_size => :echo(id)
+    wire.reply_tag => :reply(id)
+    tag => {
+      class = try Class.all.get(Int(tag) - first_request_tag)
+      :request(Request { id, class, reply_room: try frame.be16(3) })
+    }
+  }
+}
