@@ -1,0 +1,37 @@
+// Times one link's heartbeats, of which at most one is awaited at a time.
+
+import ./timing { is_recent }
+
+pub type Pulse { timeout: Duration, last_at: Moment? = none, awaited: u16? = none }
+
+pub fn Pulse.new(timeout: Duration) -> Pulse { Pulse { timeout } }
+
+pub fn Pulse.is_due(self, interval: Duration, now: Moment) -> Bool {
+  @awaited is none and not is_recent(@last_at, interval, now)
+}
+
+pub fn Pulse.start(edit self, id: u16, now: Moment) {
+  @awaited = id
+  @last_at = now
+}
+
+// Returns true, once, if the awaited heartbeat has run out of time.
+pub fn Pulse.take_miss(edit self, now: Moment) -> Bool {
+  if @awaited is none or is_recent(@last_at, @timeout, now) { return false }
+  @awaited = none
+  true
+}
+
+// Returns true, once, if this is the awaited echo and it's on time. A link that's very slow is as
+// bad as one that's dead.
+pub fn Pulse.take_echo(edit self, id: u16, now: Moment) -> Bool {
+  if @awaited != id or not is_recent(@last_at, @timeout, now) { return false }
+  @awaited = none
+  true
+}
+
+// Other traffic has shown that the link works, which saves a heartbeat.
+pub fn Pulse.postpone(edit self, now: Moment) {
+  @awaited = none
+  @last_at = now
+}
