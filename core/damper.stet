@@ -1,0 +1,88 @@
+// Keeps traffic off a broadband line that bounces, much as BGP damps a route that flaps.
+//
+// Each failure adds to a penalty, which decays exponentially. It decays by a step for each answered
+// heartbeat and not by the clock, so a line earns its way back only by working, and neither an
+// outage nor a jump of the clock can shorten the wait.
+
+import ./health { Health }
+
+// The penalty is kept in fractions of a point, so that small steps of decay aren't lost.
+const parts_per_point = 1 << 20
+const max_points = 1_000_000
+const answers_to_recover: u8 = 5
+
+pub type Points = Int where 0 <= it <= max_points
+type Parts = Int where 0 <= it <= max_points * parts_per_point
+
+pub data Damping {
+  per_failure: Points = 1000,
+  threshold: Points = 800,  // The line carries traffic only while its penalty is below this.
+  ceiling: Points = 8000,   // The penalty stops here, which limits the wait.
+  half_life: Duration = 5m,
+} where 0 < threshold <= ceiling and half_life > 0s
+
+pub type Damper {
+  pub readonly damping: Damping,
+  pub readonly health: Health,
+  parts: Parts,
+  kept: u64,  // The share of the penalty that's left after a step, out of 2^64.
+}
+
+pub fn Damper.new(
+  damping: Damping,
+  heartbeat_interval: Duration,
+  is_healthy: Bool = true,
+  penalty: Points = 0,
+) -> Damper {
+  require heartbeat_interval > 0s
+
+  claim result.penalty() == penalty and result.health.is_healthy == is_healthy
+
+  Damper {
+    damping,
+    health: Health.new(is_healthy, answers_to_recover),
+    parts: penalty * parts_per_point,
+    kept: share_kept(heartbeat_interval, damping.half_life),
+  }
+}
+
+// The share is below 1 however slow the decay is, so that a penalty always wears off.
+fn share_kept(step: Duration, half_life: Duration) -> u64 {
+  share = F64(0.5).pow(step.float_seconds() / half_life.float_seconds())
+  u64((share * F64(1 << 48)).to_int_clamped(0, (1 << 48) - 1)) << 16
+}
+
+// In whole points, rounded down.
+pub fn Damper.penalty(self) -> Points { @parts / parts_per_point }
+
+pub fn Damper.is_usable(self) -> Bool {
+  claim result == (@health.is_healthy and @penalty() < @damping.threshold)
+
+  @health.is_healthy and @parts < @damping.threshold * parts_per_point
+}
+
+pub fn Damper.record_miss(edit self) {
+  // A failure is penalized once, when it begins, and a miss never brings traffic back.
+  claim @penalty()
+    == if old @health.is_healthy and not @health.is_healthy {
+      min(old @penalty() + @damping.per_failure, @damping.ceiling)
+    } else {
+      old @penalty()
+    }
+
+  claim if @is_usable() { old @is_usable() }
+
+  was_healthy = @health.is_healthy
+  @health.record_miss()
+  if was_healthy and not @health.is_healthy {
+    @parts =
+      min(@parts + @damping.per_failure * parts_per_point, @damping.ceiling * parts_per_point)
+  }
+}
+
+pub fn Damper.record_answer(edit self) {
+  claim if not old @health.is_healthy { @penalty() == old @penalty() }
+
+  if @health.is_healthy { @parts = Int(u64(@parts).mul_high(@kept)) }
+  @health.record_answer()
+}

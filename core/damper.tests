@@ -1,0 +1,58 @@
+fn Damper.go_silent(edit self) {
+  for _ in 0..3 { @record_miss() }
+}
+
+fn Damper.answers_until_usable(edit self) -> Int {
+  var answers = 0
+  while not @is_usable() {
+    @record_answer()
+    answers += 1
+  }
+
+  answers
+}
+
+test "one failure keeps traffic away for under two minutes" {
+  var damper = Damper.new(Damping {}, 1s)
+  expect damper.is_usable()
+  damper.go_silent()
+  expect damper.penalty() == 1000
+
+  // Five answers to be healthy, and then 300 * log2(1000 / 800) = 96.6.
+  expect damper.answers_until_usable() == 5 + 97
+}
+
+test "a long outage is one failure, and its penalty doesn't decay meanwhile" {
+  var damper = Damper.new(Damping {}, 1s)
+  for _ in 0..1000 { damper.record_miss() }
+  expect damper.penalty() == 1000
+}
+
+test "a line that keeps bouncing is never used, and then waits no longer than the ceiling says" {
+  var damper = Damper.new(Damping {}, 1s)
+  for _ in 0..50 {
+    damper.go_silent()
+    for _ in 0..30 {
+      damper.record_answer()
+      expect not damper.is_usable()
+    }
+  }
+
+  damper.go_silent()
+  expect damper.penalty() == 8000
+  expect damper.answers_until_usable() == 5 + 997  // 300 * log2(8000 / 800) = 996.6.
+}
+
+test "a penalty that equals the threshold isn't below it" {
+  expect not Damper.new(Damping {}, 1s, penalty: 800).is_usable()
+  expect Damper.new(Damping {}, 1s, penalty: 799).is_usable()
+}
+
+test "the penalty halves in each half-life" (penalty: Points, steps: u8) {
+  per_half_life = Int(steps) + 1
+  var damper = Damper.new(Damping { half_life: 250ms * per_half_life }, 250ms, penalty: penalty)
+  for halvings in 1..=4 {
+    for _ in 0..per_half_life { damper.record_answer() }
+    expect (penalty >> halvings) - 1 <= damper.penalty() <= penalty >> halvings
+  }
+}
