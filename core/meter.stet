@@ -1,0 +1,99 @@
+// Counts a month's cellular bytes, and refuses any that would break one of the plan's limits.
+
+import ./plan { Month, Plan }
+
+pub type Account = sales | other | heartbeats
+
+// Billed bytes, with their headers. Stray ones arrived without having been asked for.
+pub data Usage { sales: Size = 0, other: Size = 0, heartbeats: Size = 0, stray: Size = 0 }
+
+pub fn Usage.total(self) -> Int { @sales + @other + @heartbeats + @stray }
+
+pub fn Usage.of(self, account: Account) -> Size {
+  match account {
+    :sales => @sales
+    :other => @other
+    :heartbeats => @heartbeats
+  }
+}
+
+fn Usage.add(edit self, account: Account, bytes: Int) {
+  match account {
+    :sales => @sales += bytes
+    :other => @other += bytes
+    :heartbeats => @heartbeats += bytes
+  }
+}
+
+pub type Meter {
+  pub readonly plan: Plan,
+  pub readonly month: Month,
+  pub readonly used: Usage,
+  // The part of `used` that's for replies which might only be sent next month. It opens that month.
+  pub readonly carried: Usage,
+}
+
+pub fn Meter.new(
+  plan: Plan,
+  month: Month,
+  used: Usage = Usage {},
+  carried: Usage = Usage {},
+) -> Meter {
+  Meter { plan, month, used, carried }
+}
+
+// This is negative if stray bytes have overrun the allowance.
+pub fn Meter.left(self) -> Int { @plan.allowance - @used.total() }
+
+pub fn Meter.can_spend(self, account: Account, bytes: Size) -> Bool {
+  match account {
+    :sales => bytes <= @left()
+    :other => bytes <= @left() - @plan.reserve
+    :heartbeats => bytes <= min(@left() - @plan.reserve, @heartbeats_left())
+  }
+}
+
+pub fn Meter.heartbeats_left(self) -> Int { @plan.heartbeat_share() - @used.heartbeats }
+
+// Counts the bytes, or returns false if they mustn't be sent.
+pub fn Meter.spend(edit self, account: Account, bytes: Size) -> Bool {
+  claim @used.total() == old @used.total() + if result { bytes } else { 0 }
+  claim if result { @used.total() <= @plan.allowance }
+  claim if result and account != :sales { @plan.allowance - @used.total() >= @plan.reserve }
+  claim if result and account == :heartbeats { 100 * @used.heartbeats <= @plan.allowance }
+  claim if account == :sales and old @used.total() + bytes <= @plan.allowance { result }
+
+  if not @can_spend(account, bytes) { return false }
+  @used.add(account, bytes)
+  true
+}
+
+// Gives back bytes that were paid for in advance, and are now known not to have been sent.
+pub fn Meter.refund(edit self, account: Account, bytes: Size) {
+  require bytes <= @used.of(account)
+
+  @used.add(account, -bytes)
+}
+
+pub fn Meter.count_stray(edit self, bytes: Size) { @used.stray += bytes }
+
+// Has bytes that were spent this month count in the next one too.
+pub fn Meter.carry(edit self, account: Account, bytes: Size) { @carried.add(account, bytes) }
+
+pub fn Meter.cancel_carry(edit self, account: Account, bytes: Size) {
+  require bytes <= @carried.of(account)
+
+  @carried.add(account, -bytes)
+}
+
+// Starts a new month if this one has ended, and returns whether it did. It never goes back to an
+// earlier month, or a clock that was reset and then corrected would bring a second allowance.
+pub fn Meter.renew(edit self, now: Moment) -> Bool {
+  claim if result { now >= old @month.end and @month.start <= now < @month.end }
+  claim if result { @used == old @carried } else { self == old self }
+
+  if now < @month.end { return false }
+  month = @plan.month_at(now) else return false
+  self = Meter.new(@plan, month, used: @carried)
+  true
+}

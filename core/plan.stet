@@ -1,0 +1,37 @@
+// The cellular contract, and its billing months.
+
+import time
+
+// Amounts are in bytes, and cover both directions together.
+pub data Plan {
+  allowance: Size,
+  reserve: Size,              // The last part of the allowance, which only sales may spend.
+  billing_day: time.Day = 1,  // A month that's too short for this day renews on its last one.
+  utc_offset: Duration = 0s,  // Of the midnight at which the carrier renews the allowance.
+  packet_overhead: u8 = 28,   // What's billed on top of each frame. This default is IPv4 and UDP.
+} where reserve <= allowance and -24h < utc_offset < 24h
+
+// It includes its start, and not its end.
+pub data Month { start: Moment, end: Moment } where start < end
+
+// The most that heartbeats and their echoes may spend in a month.
+pub fn Plan.heartbeat_share(self) -> Size { @allowance / 100 }
+
+// What the carrier bills for one frame.
+pub fn Plan.cost(self, frame_size: Size) -> Int { frame_size + @packet_overhead }
+
+// Returns none if the month isn't within the years 0 to 9999, which means that the clock is wrong.
+pub fn Plan.month_at(self, now: Moment) -> Month? {
+  claim if result is some(month) { month.start <= now < month.end }
+
+  today = time.date(now + @utc_offset)
+  first = if today.is_before(today.with_day(@billing_day)) { -1 } else { 0 }
+  start = try @renewal(today, first)
+  end = try @renewal(today, first + 1)
+  if start <= now < end { Month { start, end } } else { none }
+}
+
+fn Plan.renewal(self, today: time.Date, months_ahead: Int) -> Moment? {
+  date = try today.plus_months(months_ahead)
+  date.with_day(@billing_day).start_of_day() - @utc_offset
+}
