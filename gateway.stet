@@ -1,0 +1,91 @@
+// The tunnel's far end, which runs on a server that the bakery can reach by either link. It sends
+// only what the router has already paid for, which is how the allowance covers both directions.
+
+pub module
+
+import ./core/replay { ReplayWindow }
+import ./core/timing { is_recent, reply_limit }
+import ./core/traffic
+import ./core/wire
+
+pub type Link = traffic.Link
+
+pub type Class = traffic.Class
+
+// It serves one router.
+pub type Gateway { cellular_ids: ReplayWindow }
+
+// The right to answer one request, once.
+pub unique type Ticket {
+  pub readonly link: Link,
+  pub readonly class: Class,
+  // The largest payload that the reply may have. With 0, there's none.
+  pub readonly reply_room: u16,
+  id: u16,
+  arrived_at: Moment,
+}
+
+pub type Arrival =
+  | ignored  // It's a copy, or isn't from a router.
+  | echo     // Transmit `answer` on the same link.
+  | request(Ticket, [u8])
+
+pub type ReplyRefused = no_room | too_late
+
+ReplyRefused is Shown {
+  fn text(self) -> Text {
+    match self {
+      :no_room => "the request didn't leave room for this reply"
+      :too_late => "the request arrived more than {reply_limit} ago"
+    }
+  }
+}
+
+pub fn Gateway.new() -> Gateway { Gateway { cellular_ids: ReplayWindow.new() } }
+
+// Takes a datagram that arrived on a link. A request's payload is a view of `frame`.
+pub fn Gateway.receive(
+  edit self,
+  now: Moment,
+  link: Link,
+  frame: [u8],
+  edit answer: List<u8>,
+) -> Arrival {
+  claim answer.size == if result is :echo { wire.heartbeat_size } else { 0 }
+
+  answer.clear()
+  match wire.read_header(frame) {
+    some(:heartbeat(id)) => {
+      if not @is_fresh(link, id, now) { return :ignored }
+      wire.write_echo(id, edit answer)
+      :echo
+    }
+    some(:request(wire.Request { id, class, reply_room })) => {
+      if not @is_fresh(link, id, now) { return :ignored }
+      ticket = Ticket { link, class, reply_room, id, arrived_at: now }
+      :request(ticket, frame[wire.request_header_size..])
+    }
+    some(:echo(_)) | some(:reply(_)) | none => :ignored
+  }
+}
+
+// A copy on broadband costs nothing, so it's passed on as any IP link would pass it.
+fn Gateway.is_fresh(edit self, link: Link, id: u16, now: Moment) -> Bool {
+  link == :broadband or @cellular_ids.accept(id, now)
+}
+
+// Writes the reply to `frame`, and returns the link to transmit it on, which is the request's.
+pub fn Ticket.reply(take self, now: Moment, payload: [u8], edit frame: List<u8>) -> Link
+    fails ReplyRefused {
+  claim if succeeds {
+    0 < old @reply_room and frame.size <= wire.reply_header_size + old @reply_room
+  }
+
+  claim if fails { frame.is_empty() }
+
+  frame.clear()
+  if @reply_room == 0 or payload.size > @reply_room { fail :no_room }
+  if not is_recent(@arrived_at, reply_limit, now) { fail :too_late }
+  wire.write_reply(@id, payload, edit frame)
+  @link
+}
