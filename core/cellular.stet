@@ -1,0 +1,135 @@
+// The cellular link. Every frame that crosses it passes through here, and is counted.
+
+import ./health { Health }
+import ./meter { Account, Meter }
+import ./plan { Plan }
+import ./prepaid { Prepaid }
+import ./pulse { Pulse }
+import ./ration { Wait }
+import ./timing { is_recent }
+import ./traffic { Class }
+import ./wire
+
+const echo_timeout = 5s
+const urgent_interval = 15s
+const shortest_routine_interval = 1m
+const longest_month = 24h * 31
+const trial_interval = 30s
+
+// Heartbeats are dear here, so a single answer has to be enough.
+const answers_to_recover: u8 = 1
+
+// A reply's frame is its payload and a header, and its size has to fit in 16 bits.
+pub type ReplyRoom = Int where 0 <= it <= 0xffff - wire.reply_header_size
+
+pub type Cellular {
+  pub readonly meter: Meter,
+  pub readonly health: Health,
+  pub readonly next_id: u16,
+  prepaid: Prepaid,
+  pulse: Pulse,
+  last_sent_at: Moment? = none,  // Of a request.
+}
+
+pub fn Cellular.new(meter: Meter, next_id: u16 = 0) -> Cellular {
+  claim result.meter == meter
+
+  health = Health.new(true, answers_to_recover)
+  Cellular { meter, health, next_id, prepaid: Prepaid.new(), pulse: Pulse.new(echo_timeout) }
+}
+
+// Pays for a request and its reply, and writes the request to `frame`. Or returns why it can't.
+pub fn Cellular.send(
+  edit self,
+  now: Moment,
+  class: Class,
+  payload: [u8],
+  reply_room: ReplyRoom,
+  edit frame: List<u8>,
+) -> Wait? {
+  @renew(now)
+  reply_size = wire.reply_header_size + reply_room
+  reply_cost = if reply_room == 0 { 0 } else { @meter.plan.cost(reply_size) }
+  cost = @meter.plan.cost(wire.request_header_size + payload.size) + reply_cost
+  if ration.refusal(@meter, class, cost, now) is some(reason) { return reason }
+  if not @is_worth_trying(class, now) { return :cellular_down }
+
+  account = ration.account_of(class)
+  if not @meter.spend(account, cost) { panic("rationing is stricter than the meter") }
+  id = @take_id()
+  if reply_room > 0 {
+    @prepaid.open(edit @meter, id, account, u16(reply_size), now)
+  }
+
+  @last_sent_at = now
+  wire.write_request(wire.Request { id, class, reply_room: u16(reply_room) }, payload, edit frame)
+  none
+}
+
+// Sending into a dead link wastes the allowance. But heartbeats may have run out, so now and then a
+// sale is let through to find out whether the link is back.
+fn Cellular.is_worth_trying(self, class: Class, now: Moment) -> Bool {
+  @health.is_healthy or (class == :sales and not is_recent(@last_sent_at, trial_interval, now))
+}
+
+// Writes a heartbeat to `frame` and returns true, if one is due and can be paid for.
+pub fn Cellular.poll(edit self, now: Moment, is_needed: Bool, edit frame: List<u8>) -> Bool {
+  @renew(now)
+  if @pulse.take_miss(now) { @health.record_miss() }
+  if not @pulse.is_due(urgent_interval, now) { return false }
+
+  is_in_doubt = @health.is_healthy and @health.missed_latest()
+  is_urgent = (is_needed or is_in_doubt) and @can_spare_heartbeat(now)
+  if not is_urgent and not @pulse.is_due(routine_interval(@meter.plan), now) { return false }
+  if not @meter.spend(:heartbeats, heartbeat_cost(@meter.plan)) { return false }
+
+  id = @take_id()
+  @prepaid.open(edit @meter, id, :heartbeats, wire.heartbeat_size, now)
+  @pulse.start(id, now)
+  wire.write_heartbeat(id, edit frame)
+  true
+}
+
+// With its echo.
+fn heartbeat_cost(terms: Plan) -> Int { 2 * terms.cost(wire.heartbeat_size) }
+
+// Routine heartbeats take half of the heartbeats' share, and leave the rest for outages.
+fn routine_interval(terms: Plan) -> Duration {
+  per_month = terms.heartbeat_share() / 2 / heartbeat_cost(terms)
+  if per_month == 0 { return longest_month }
+  max(longest_month / per_month, shortest_routine_interval)
+}
+
+// Whether an extra heartbeat would leave enough for the rest of the month's routine ones.
+fn Cellular.can_spare_heartbeat(self, now: Moment) -> Bool {
+  remaining = @meter.month.end - max(now, @meter.month.start)
+  routine_to_come = remaining / routine_interval(@meter.plan) + 1
+  @meter.heartbeats_left() / heartbeat_cost(@meter.plan) > routine_to_come
+}
+
+// Counts a datagram that arrived, and returns true if it's a reply to pass on.
+pub fn Cellular.receive(edit self, now: Moment, frame: [u8]) -> Bool {
+  claim if result { frame.size >= wire.reply_header_size }
+
+  @renew(now)
+  header = wire.read_header(frame)
+  if header is some(:echo(id)) and @prepaid.settle(edit @meter, id, frame.size) {
+    if @pulse.take_echo(id, now) { @health.record_answer() }
+    return false
+  }
+
+  if header is some(:reply(id)) and @prepaid.settle(edit @meter, id, frame.size) {
+    @health.record_answer()
+    @pulse.postpone(now)
+    return true
+  }
+
+  @meter.count_stray(@meter.plan.cost(frame.size))
+  false
+}
+
+fn Cellular.renew(edit self, now: Moment) {
+  if @meter.renew(now) { @prepaid.start_month() }
+}
+
+fn Cellular.take_id(edit self) -> u16 { replace(edit @next_id, @next_id +% 1) }

@@ -1,0 +1,82 @@
+import ./meter { Usage }
+import ./plan { Month }
+
+const start = Moment.epoch()
+
+fn cellular_with(allowance: Size) -> Cellular {
+  month = Month { start, end: start + longest_month }
+  Cellular.new(Meter.new(Plan { allowance, reserve: allowance / 5 }, month))
+}
+
+// Polls every five seconds, and returns when each heartbeat was sent.
+fn Cellular.heartbeats(
+  edit self,
+  span: Duration,
+  is_needed: Bool,
+  is_answered: Bool,
+) -> List<Moment> {
+  var times = List<Moment>(), frame = List<u8>()
+  for step in 0..span / 5s {
+    now = start + 5s * step
+    if not @poll(now, is_needed, edit frame) { continue }
+    times.push(now)
+    if is_answered { expect not @receive(now, [1, frame[1], frame[2]]) }
+  }
+
+  times
+}
+
+test "a request and its reply are counted with their headers" {
+  var link = cellular_with(1_000_000), frame = List<u8>()
+  expect link.send(start, :sales, "pay", 100, edit frame) is none
+  expect frame == [4, 0, 0, 0, 100, 'p', 'a', 'y']
+  expect link.meter.used == Usage { sales: (28 + 5 + 3) + (28 + 3 + 100) }
+  expect link.receive(start, [2, 0, 0, 'o', 'k'])
+  expect link.meter.used == Usage { sales: (28 + 5 + 3) + (28 + 3 + 2) }
+}
+
+test "a copy of a reply, and noise, are counted and dropped" {
+  var link = cellular_with(1_000_000), frame = List<u8>()
+  expect link.send(start, :orders, "", 10, edit frame) is none
+  expect link.receive(start, [2, 0, 0, 'x'])
+  expect not link.receive(start, [2, 0, 0, 'x']) and not link.receive(start, "?")
+  expect link.meter.used == Usage { other: 33 + 32, stray: 32 + 29 }
+}
+
+test "on standby, heartbeats take half a percent of the allowance" {
+  var link = cellular_with(1_000_000)
+  expect link.heartbeats(longest_month, false, true).size == 80
+  expect link.meter.used == Usage { heartbeats: 80 * 62 }
+}
+
+test "in a month-long outage, heartbeats start fast and still last to the end" {
+  var link = cellular_with(1_000_000)
+  times = link.heartbeats(longest_month, true, true)
+  expect times[..3] == [start, start + 15s, start + 30s]
+  expect times[times.size - 1] > start + longest_month - 10h
+  expect link.meter.used.heartbeats <= 10_000
+}
+
+test "a miss on standby is followed up at once, until the link is known to be down" {
+  var link = cellular_with(1_000_000)
+  expect link.heartbeats(1h, false, false) == [start, start + 15s, start + 30s]
+  expect not link.health.is_healthy
+}
+
+test "only an occasional sale tries a dead link, and its reply revives the link" {
+  var link = cellular_with(1_000_000), frame = List<u8>()
+  _ = link.heartbeats(1m, false, false)
+  now = start + 1m
+  expect link.send(now, :orders, "", 10, edit frame) == :cellular_down
+  expect link.send(now, :sales, "", 10, edit frame) is none
+  expect link.send(now + 29s, :sales, "", 10, edit frame) == :cellular_down
+  expect link.send(now + 30s, :sales, "", 10, edit frame) is none
+  expect link.receive(now + 31s, [2, frame[1], frame[2]])
+  expect link.send(now + 31s, :orders, "", 10, edit frame) is none
+}
+
+test "a plan too small for heartbeats sends none, and still carries a sale" {
+  var link = cellular_with(6000), frame = List<u8>()
+  expect link.heartbeats(1h, true, true).is_empty()
+  expect link.send(start + 1h, :sales, "pay", 100, edit frame) is none
+}
