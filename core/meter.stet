@@ -9,7 +9,7 @@ pub data Usage { sales: Size = 0, other: Size = 0, heartbeats: Size = 0, stray: 
 
 pub fn Usage.total(self) -> Int { @sales + @other + @heartbeats + @stray }
 
-pub fn Usage.of(self, account: Account) -> Size {
+internal fn Usage.of(self, account: Account) -> Size {
   match account {
     :sales => @sales
     :other => @other

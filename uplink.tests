@@ -1,0 +1,77 @@
+const noon = Moment.from_seconds(1_800_000_000)  // In the middle of January 2027.
+const bakery = Settings { plan: Plan { allowance: 50_000_000, reserve: 10_000_000 } }
+
+// Polls each second from `from` until `to`. Heartbeats are answered on cellular, and on broadband
+// only if it's up.
+fn Router.run(edit self, from: Duration, to: Duration, is_broadband_up: Bool) {
+  var frame = List<u8>()
+  for second in from.seconds()..to.seconds() {
+    now = noon + 1s * second
+    while @poll(now, edit frame) is some(link) {
+      if link == :cellular or is_broadband_up {
+        expect @receive(now, link, [1, frame[1], frame[2]]) is none
+      }
+    }
+  }
+}
+
+fn failed_over() -> Router {
+  var router = Router.new(bakery, noon)
+  router.run(0s, 4s, false)
+  router
+}
+
+test "everything takes broadband while it's well, and costs nothing" {
+  var router = Router.new(bakery, noon), frame = List<u8>()
+  class = each(Class.all)
+  expect router.send(noon, class, "hi", 9, edit frame) == :transmit(:broadband)
+  expect frame == [4 + u8(Int(class)), 0, 0, 0, 9, 'h', 'i']
+  expect router.receive(noon, :broadband, [2, 0, 0, 'o', 'k']) == some("ok".bytes)
+  expect router.used() == Usage {}
+}
+
+test "traffic leaves after three silent seconds, and returns once the penalty is below 800" {
+  var router = Router.new(bakery, noon), frame = List<u8>()
+  router.run(0s, 3s, false)
+  expect router.active_link() == :broadband
+  router.run(3s, 4s, false)
+  expect router.active_link() == :cellular and not router.is_healthy(:broadband)
+
+  router.run(4s, 105s, true)
+  expect router.is_healthy(:broadband) and router.penalty() == 801
+  expect router.send(noon + 105s, :sales, "", 0, edit frame) == :transmit(:cellular)
+  router.run(105s, 106s, true)
+  expect router.send(noon + 106s, :sales, "", 0, edit frame) == :transmit(:broadband)
+}
+
+test "after a failover, bulk traffic waits and the rest moves" {
+  var router = failed_over(), frame = List<u8>()
+  for class in [Class.sales, :orders, :office] {
+    expect router.send(noon + 4s, class, "hi", 9, edit frame) == :transmit(:cellular)
+  }
+
+  expect router.send(noon + 4s, :bulk, "hi", 9, edit frame) == :wait(:broadband_only)
+  expect frame.is_empty()
+  expect router.used() == Usage { sales: 75, other: 150, heartbeats: 62 }
+  expect router.held_back(noon + 4s) == 10_000_000 + 500_000 - 62
+  expect router.projected(noon + 4s) == 621  // 287 bytes, in 14 and a third days out of 31.
+}
+
+test "a packet that would be fragmented is refused on either link" {
+  var router = if each(true, false) { failed_over() } else { Router.new(bakery, noon) }
+  var frame = List<u8>()
+  expect router.send(noon, :sales, [0; 1395], 1397, edit frame) is :transmit(_)
+  expect router.send(noon, :sales, [0; 1396], 0, edit frame) fails :payload
+  expect router.send(noon, :sales, [], 1398, edit frame) fails :reply_room
+}
+
+test "a jump of the clock doesn't shorten the penalty" {
+  var router = failed_over()
+  router.run(4s, 20s, true)
+  router.run(5h, 5h + 2s, true)
+  expect router.active_link() == :cellular
+}
+
+test "a clock that's beyond the calendar is refused" {
+  expect Router.new(bakery, noon + 24h * 365 * 9000) fails WrongClock {}
+}
