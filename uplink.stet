@@ -4,6 +4,7 @@
 
 pub module
 
+import bytes { Bytes }
 import ./core/cellular { Cellular }
 import ./core/damper { Damper }
 import ./core/meter { Meter }
@@ -13,14 +14,13 @@ import ./core/ration
 import ./core/traffic
 import ./core/wire
 
-pub type Points = damper.Points
-
 pub type Link = traffic.Link
 pub type Class = traffic.Class
 pub type Plan = plan.Plan
 pub type Month = plan.Month
 pub type Usage = meter.Usage
 pub type Damping = damper.Damping
+pub type Points = damper.Points
 pub type Wait = ration.Wait
 
 pub data Settings {
@@ -45,6 +45,22 @@ WrongClock is Shown {
   fn text(self) -> Text { "the billing month isn't within the years 0 to 9999" }
 }
 
+// What a Router has to remember through a power cut. It only changes when cellular is used, when
+// the month ends, and a few times for each failure of the broadband line.
+pub data Checkpoint {
+  month: Month,
+  used: Usage,
+  carried: Usage,  // The part of `used` that will count in the next month too.
+  next_id: u16,
+  is_broadband_healthy: Bool,
+  penalty: Points,
+}
+
+pub Checkpoint is Bytes
+
+// A saved penalty is rounded up to this, so that it needn't be saved again at each step of decay.
+const saved_penalty_step = 100
+
 // A copy would spend the same allowance a second time.
 pub unique type Router {
   heartbeat_interval: Duration,
@@ -55,15 +71,50 @@ pub unique type Router {
   cellular: Cellular,
 }
 
-// Starts with the whole of this month's allowance.
+// Starts with the whole of this month's allowance. Use it once, and `resume` ever after.
 pub fn Router.new(settings: Settings, now: Moment) -> Router fails WrongClock {
-  month = settings.plan.month_at(now) else fail WrongClock {}
+  unused = Checkpoint {
+    month: settings.plan.month_at(now) else fail WrongClock {},
+    used: Usage {},
+    carried: Usage {},
+    next_id: 0,
+    is_broadband_healthy: true,
+    penalty: 0,
+  }
+
+  Router.resume(settings, unused)
+}
+
+pub fn Router.resume(settings: Settings, saved: Checkpoint) -> Router {
+  claim result.month() == saved.month and result.used() == saved.used
+  claim result.penalty() == saved.penalty
+
+  interval = settings.heartbeat_interval
   Router {
-    heartbeat_interval: settings.heartbeat_interval,
+    heartbeat_interval: interval,
     max_frame_size: settings.max_frame_size,
-    damper: Damper.new(settings.damping, settings.heartbeat_interval),
-    pulse: Pulse.new(settings.heartbeat_interval),
-    cellular: Cellular.new(Meter.new(settings.plan, month)),
+    damper: Damper.new(settings.damping, interval, saved.is_broadband_healthy, saved.penalty),
+    pulse: Pulse.new(interval),
+    cellular: Cellular.new(
+      Meter.new(settings.plan, saved.month, saved.used, saved.carried),
+      saved.next_id,
+    ),
+  }
+}
+
+// Save this whenever it has changed, and before you transmit on cellular. Otherwise a power cut
+// would lose the count of bytes that have been sent.
+pub fn Router.checkpoint(self) -> Checkpoint {
+  claim result.month == @month() and result.used == @used()
+  claim result.penalty >= @penalty()
+
+  Checkpoint {
+    month: @month(),
+    used: @used(),
+    carried: @cellular.meter.carried,
+    next_id: @cellular.next_id,
+    is_broadband_healthy: @is_healthy(:broadband),
+    penalty: @penalty().round_up(saved_penalty_step),
   }
 }
 

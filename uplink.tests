@@ -75,3 +75,46 @@ test "a jump of the clock doesn't shorten the penalty" {
 test "a clock that's beyond the calendar is refused" {
   expect Router.new(bakery, noon + 24h * 365 * 9000) fails WrongClock {}
 }
+
+fn Router.rebooted(self) -> Router {
+  saved = bytes.try_decode<Checkpoint>(bytes.encode(@checkpoint())) else panic("it reads back")
+  Router.resume(bakery, saved)
+}
+
+test "a power cut forgets neither the bytes, the ids nor the penalty" {
+  var router = failed_over(), frame = List<u8>()
+  router.run(4s, 30s, true)
+  expect router.send(noon + 30s, :sales, "hi", 9, edit frame) == :transmit(:cellular)
+  last_id = frame[2]
+
+  var resumed = router.rebooted()
+  expect resumed.used() == router.used()
+  expect router.penalty() == 952 and resumed.penalty() == 1000
+  expect resumed.send(noon + 90s, :sales, "hi", 9, edit frame) == :transmit(:cellular)
+  expect frame[2] == last_id + 1
+}
+
+test "a reply that may cross midnight is in the new month even after a power cut" {
+  var router = failed_over(), frame = List<u8>()
+  midnight = router.month().end
+  expect router.send(midnight - 1s, :sales, "hi", 9, edit frame) == :transmit(:cellular)
+  var resumed = router.rebooted()
+  _ = resumed.send(midnight, :sales, "hi", 0, edit frame)
+  expect resumed.month().start == midnight and resumed.used() == Usage { sales: 40 + 35 }
+}
+
+test "a router that boots in 1970 doesn't get a second allowance" {
+  var router = failed_over().rebooted(), frame = List<u8>()
+  before = router.used().total()
+  expect router.send(Moment.epoch(), :sales, "", 0, edit frame) == :transmit(:cellular)
+  expect router.send(noon + 1h, :sales, "", 0, edit frame) == :transmit(:cellular)
+  expect router.used().total() == before + 2 * 33
+}
+
+test "a quiet line doesn't wear out the disk" {
+  var router = Router.new(bakery, noon)
+  router.run(0s, 1s, true)
+  saved = router.checkpoint()
+  router.run(1s, 10m, true)
+  expect router.checkpoint() == saved
+}

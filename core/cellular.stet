@@ -2,7 +2,7 @@
 
 import ./health { Health }
 import ./meter { Account, Meter }
-import ./plan { Plan }
+import ./plan { Plan, longest_month }
 import ./prepaid { Prepaid }
 import ./pulse { Pulse }
 import ./ration { Wait }
@@ -13,7 +13,6 @@ import ./wire
 const echo_timeout = 5s
 const urgent_interval = 15s
 const shortest_routine_interval = 1m
-const longest_month = 24h * 31
 const trial_interval = 30s
 
 // Heartbeats are dear here, so a single answer has to be enough.

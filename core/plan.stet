@@ -2,6 +2,8 @@
 
 import time
 
+pub const longest_month = 24h * 31
+
 // Amounts are in bytes, and cover both directions together.
 pub data Plan {
   allowance: Size,
@@ -12,7 +14,7 @@ pub data Plan {
 } where reserve <= allowance and -24h < utc_offset < 24h
 
 // It includes its start, and not its end.
-pub data Month { start: Moment, end: Moment } where start < end
+pub data Month { start: Moment, end: Moment } where start < end and end - start <= longest_month
 
 // The most that heartbeats and their echoes may spend in a month.
 pub fn Plan.heartbeat_share(self) -> Size { @allowance / 100 }
