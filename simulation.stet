@@ -1,0 +1,164 @@
+// A Router and a Gateway, joined by two simulated links. Use it to try a plan against outages.
+//
+// The simulated carrier keeps its own bill, from the datagrams that it carries and nothing else.
+
+pub module
+
+import random
+import ./gateway { Gateway }
+import ./uplink { Class, Link, Route, Router, Settings }
+
+// How a link treats each datagram, in either direction. `loss` and `copies` are probabilities.
+pub data Conditions {
+  delay: Duration = 20ms,
+  jitter: Duration = 0s,  // Up to this much is added to the delay, which reorders datagrams.
+  loss: F64 = 0.0,
+  copies: F64 = 0.0,
+} where delay >= 0s and jitter >= 0s and 0.0 <= loss <= 1.0 and 0.0 <= copies <= 1.0
+
+pub const dead: Conditions = Conditions { loss: 1.0 }
+
+pub type Purpose = traffic(Class) | heartbeat | unasked
+
+// A line of the carrier's bill. A datagram is billed even if it's then lost.
+pub data Charge { at: Moment, purpose: Purpose, bytes: Int }
+
+pub data Tally { on_broadband: Int = 0, on_cellular: Int = 0, waited: Int = 0, answered: Int = 0 }
+
+type Direction = up | down
+
+type Datagram {
+  arrives_at: Moment,
+  link: Link,
+  direction: Direction,
+  purpose: Purpose,
+  frame: List<u8>,
+}
+
+pub type Network {
+  pub broadband: Conditions = Conditions {},
+  pub cellular: Conditions = Conditions { delay: 60ms },
+  pub readonly now: Moment,
+  pub readonly router: Router,
+  pub readonly bill: List<Charge> = [],
+  tallies: [Tally; 4] = [Tally {}; 4],
+  settings: Settings,
+  gateway: Gateway = Gateway.new(),
+  next_poll_at: Moment,
+  in_flight: Heap<Datagram> = Heap(),
+  rng: random.Rng,
+}
+
+pub fn Network.new(settings: Settings, now: Moment, seed: Int = 0) -> Network
+    fails uplink.WrongClock {
+  Network {
+    now,
+    router: Router.new(settings, now),
+    settings,
+    next_poll_at: now,
+    rng: random.new(seed),
+  }
+}
+
+// What has become of a class's packets so far.
+pub fn Network.tally(self, class: Class) -> Tally { @tallies[Int(class)] }
+
+// Offers the router a packet. The server's reply will fill three quarters of its room.
+pub fn Network.offer(edit self, class: Class, size: Size, reply_room: Size) -> Route
+    fails uplink.TooLarge {
+  var frame = List<u8>()
+  route = @router.send(@now, class, List.filled(size, u8(0)), reply_room, edit frame)
+  edit tally = @tallies[Int(class)]
+  match route {
+    :transmit(:broadband) => tally.on_broadband += 1
+    :transmit(:cellular) => tally.on_cellular += 1
+    :wait(_) => tally.waited += 1
+  }
+
+  if route is :transmit(link) { @transmit(link, :up, :traffic(class), frame) }
+  route
+}
+
+// Cuts the router's power. It starts again at once, from its checkpoint.
+pub fn Network.reboot_router(edit self) { @router = Router.resume(@settings, @router.checkpoint()) }
+
+pub fn Network.run(edit self, span: Duration) {
+  end = @now + span
+  loop {
+    if @in_flight.peek() is some(first) and first.arrives_at <= min(@next_poll_at, end) {
+      @deliver(@in_flight.pop(is_sooner) else panic("it was just seen"))
+    } else if @next_poll_at <= end {
+      @poll()
+    } else {
+      break
+    }
+  }
+
+  @now = max(@now, end)
+}
+
+fn Network.poll(edit self) {
+  @now = @next_poll_at
+  @next_poll_at += @settings.heartbeat_interval
+  var frame = List<u8>()
+  while @router.poll(@now, edit frame) is some(link) { @transmit(link, :up, :heartbeat, frame) }
+}
+
+fn Network.deliver(edit self, take datagram: Datagram) {
+  @now = datagram.arrives_at
+  match datagram.direction {
+    :up => @serve(datagram.link, datagram.frame)
+    :down => {
+      if datagram.purpose == :unasked { @charge(datagram.link, :unasked, datagram.frame) }
+      if @router.receive(@now, datagram.link, datagram.frame) is some([class, ..]) {
+        @tallies[class].answered += 1
+      }
+    }
+  }
+}
+
+// Each byte of a reply is its request's class, so that the bakery can tell whose it is.
+fn Network.serve(edit self, link: Link, frame: [u8]) {
+  var answer = List<u8>()
+  match take @gateway.receive(@now, link, frame, edit answer) {
+    :ignored => {}
+    :echo => @transmit(link, :down, :heartbeat, answer)
+    :request(ticket, _) => if ticket.reply_room > 0 {
+      class = ticket.class
+      payload = List.filled((3 * Int(ticket.reply_room)).ceil_div(4), u8(Int(class)))
+      back = ticket.reply(@now, payload, edit answer) catch _ { panic("it fits, and is on time") }
+      @transmit(back, :down, :traffic(class), answer)
+    }
+  }
+}
+
+// Copies are made on the Internet, so the carrier only bills those that come down to the bakery.
+fn Network.transmit(edit self, link: Link, direction: Direction, purpose: Purpose, frame: [u8]) {
+  @charge(link, purpose, frame)
+  conditions = match link {
+    :broadband => @broadband
+    :cellular => @cellular
+  }
+
+  if @rng.chance(conditions.loss) { return }
+  count = if @rng.chance(conditions.copies) { 2 } else { 1 }
+  for n in 0..count {
+    arrives_at = @now + conditions.delay + 1us * @rng.below(conditions.jitter.micros() + 1)
+    datagram = Datagram {
+      arrives_at,
+      link,
+      direction,
+      purpose: if n == 0 { purpose } else { :unasked },
+      frame,
+    }
+
+    @in_flight.push(datagram, is_sooner)
+  }
+}
+
+fn Network.charge(edit self, link: Link, purpose: Purpose, frame: [u8]) {
+  if link == :broadband { return }
+  @bill.push(Charge { at: @now, purpose, bytes: frame.size + @settings.plan.packet_overhead })
+}
+
+fn is_sooner(a: Datagram, b: Datagram) -> Bool { a.arrives_at < b.arrives_at }

@@ -1,0 +1,44 @@
+import ./uplink { Plan }
+
+const noon = Moment.from_seconds(1_800_000_000)
+const bakery = Settings { plan: Plan { allowance: 50_000_000, reserve: 10_000_000 } }
+
+test "a sale crosses either link, and the count matches the carrier's bill to the byte" {
+  var network = Network.new(bakery, noon)
+  expect network.offer(:sales, 300, 400) == :transmit(:broadband)
+  network.broadband = dead
+  network.run(5s)
+  expect network.offer(:sales, 300, 400) == :transmit(:cellular)
+  network.run(5s)
+  expect network.tally(:sales) == Tally { on_broadband: 1, on_cellular: 1, answered: 1 }
+  expect network.bill.map(charge => charge.bytes) == [31, 31, 333, 331]
+  expect network.router.used().total() == 726
+}
+
+test "a line that's slow or lossy is as sick as a dead one" {
+  var network = Network.new(bakery, noon)
+  network.broadband = each(Conditions { delay: 600ms }, Conditions { loss: 0.3 })
+  network.run(1m)
+  expect network.router.active_link() == :cellular
+}
+
+test "a line that loses a packet now and then is kept" {
+  var network = Network.new(bakery, noon)
+  network.broadband = Conditions { loss: 0.005, jitter: 100ms }
+  for _ in 0..60 {
+    network.run(1m)
+    expect network.router.penalty() == 0
+  }
+}
+
+test "a line that bounces twenty times moves the traffic only twice" {
+  var network = Network.new(bakery, noon), links: List<Link> = [:broadband]
+  for second in 0..3000 {
+    network.broadband = if second < 1200 and second % 60 < 10 { dead } else { Conditions {} }
+    network.run(1s)
+    links.push(network.router.active_link())
+  }
+
+  links.dedup()
+  expect links == [:broadband, :cellular, :broadband]
+}
