@@ -141,19 +141,23 @@ fn Network.transmit(edit self, link: Link, direction: Direction, purpose: Purpos
   }
 
   if @rng.chance(conditions.loss) { return }
-  count = if @rng.chance(conditions.copies) { 2 } else { 1 }
-  for n in 0..count {
-    arrives_at = @now + conditions.delay + 1us * @rng.below(conditions.jitter.micros() + 1)
-    datagram = Datagram {
-      arrives_at,
-      link,
-      direction,
-      purpose: if n == 0 { purpose } else { :unasked },
-      frame,
-    }
-
-    @in_flight.push(datagram, is_sooner)
+  var arrives_at = @arrival_time(conditions)
+  if @rng.chance(conditions.copies) {
+    // The two are alike, so the one that nobody asked for is whichever comes second.
+    other = @arrival_time(conditions)
+    second = max(arrives_at, other) + 1us
+    @in_flight.push(
+      Datagram { arrives_at: second, link, direction, purpose: :unasked, frame },
+      is_sooner,
+    )
+    arrives_at = min(arrives_at, other)
   }
+
+  @in_flight.push(Datagram { arrives_at, link, direction, purpose, frame }, is_sooner)
+}
+
+fn Network.arrival_time(edit self, conditions: Conditions) -> Moment {
+  @now + conditions.delay + 1us * @rng.below(conditions.jitter.micros() + 1)
 }
 
 fn Network.charge(edit self, link: Link, purpose: Purpose, frame: [u8]) {
