@@ -128,6 +128,39 @@ pub fn Router.send(
   reply_room: Size,
   edit frame: List<u8>,
 ) -> Route fails TooLarge {
+  spec terms = old @cellular.meter.plan
+  spec cost = 5
+    + payload.size
+    + terms.packet_overhead
+    + if reply_room == 0 { 0 } else { 3 + reply_room + terms.packet_overhead }
+
+  claim fails == (max(5 + payload.size, 3 + reply_room) > @max_frame_size)
+  claim @cellular.meter.plan == terms and @damper == old @damper
+  claim frame.size == if succeeds and result is :transmit(_) { 5 + payload.size } else { 0 }
+
+  // Broadband is taken exactly when it's healthy and its penalty is below the threshold.
+  claim if succeeds {
+    (result == :transmit(:broadband))
+      == (@is_healthy(:broadband) and @penalty() < @damper.damping.threshold)
+  }
+
+  // A cellular packet is counted with its largest reply, and both fit.
+  claim if succeeds and result == :transmit(:cellular) {
+    @used().total() == opening_total(old self, self) + cost
+      and @used().total() <= terms.allowance - if class == :sales { 0 } else { terms.reserve }
+      and class != :bulk
+  } else {
+    @used().total() == opening_total(old self, self)
+  }
+
+  // A sale never waits while there's a working link and room for it.
+  claim if succeeds
+      and class == :sales
+      and @is_healthy(:cellular)
+      and opening_total(old self, self) + cost <= terms.allowance {
+    result is :transmit(_)
+  }
+
   frame.clear()
   if wire.request_header_size + payload.size > @max_frame_size { fail :payload }
   if wire.reply_header_size + reply_room > @max_frame_size { fail :reply_room }
@@ -151,6 +184,20 @@ pub fn Router.send(
 // Writes a heartbeat to `frame` if one is due, and returns the link to transmit it on. Call it
 // until it returns none, at least once in each heartbeat_interval.
 pub fn Router.poll(edit self, now: Moment, edit frame: List<u8>) -> Link? {
+  spec terms = old @cellular.meter.plan
+
+  claim @cellular.meter.plan == terms
+  claim frame.size == if result is none { 0 } else { 3 }
+
+  // A cellular heartbeat is counted with its echo, and takes nothing from the reserve.
+  claim if result == some(:cellular) {
+    @used().total() == opening_total(old self, self) + 2 * (3 + terms.packet_overhead)
+      and @used().total() <= terms.allowance - terms.reserve
+      and 100 * @used().heartbeats <= terms.allowance
+  } else {
+    @used().total() == opening_total(old self, self)
+  }
+
   frame.clear()
   if @pulse.take_miss(now) { @damper.record_miss() }
   if @pulse.is_due(@heartbeat_interval, now) {
@@ -209,4 +256,13 @@ pub fn Router.projected(self, now: Moment) -> Int {
 // The bytes that are being kept for sales and heartbeats.
 pub fn Router.held_back(self, now: Moment) -> Int {
   ration.held_back(@cellular.meter, now).clamp(0, max(@cellular.meter.left(), 0))
+}
+
+// The count that a call starts from, which is what was carried over if it began a new month.
+spec fn opening_total(before: Router, after: Router) -> Int {
+  if after.month() == before.month() {
+    before.used().total()
+  } else {
+    before.cellular.meter.carried.total()
+  }
 }
