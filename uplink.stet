@@ -88,6 +88,8 @@ pub fn Router.new(settings: Settings, now: Moment) -> Router fails WrongClock {
 pub fn Router.resume(settings: Settings, saved: Checkpoint) -> Router {
   claim result.month() == saved.month and result.used() == saved.used
   claim result.penalty() == saved.penalty
+  claim result.is_healthy(:broadband) == saved.is_broadband_healthy
+  claim result.cellular.meter.plan == settings.plan and result.damper.damping == settings.damping
 
   interval = settings.heartbeat_interval
   Router {

@@ -118,3 +118,12 @@ test "a quiet line doesn't wear out the disk" {
   router.run(1s, 10m, true)
   expect router.checkpoint() == saved
 }
+
+test "a clock that runs off the calendar doesn't renew the allowance" {
+  var router = failed_over(), frame = List<u8>()
+  before = router.used().total()
+  _ = router.send(noon + 24h * 365 * 9000, :sales, "", 0, edit frame)
+  expect router.used().total() == before + 33
+}
+
+expect "{TooLarge.payload}" == "the payload and its header are larger than max_frame_size"
