@@ -1,2 +1,80 @@
 # uplink
-Moves a bakery's traffic to a metered cellular link when its broadband is sick. SPEC.md says what it's for, and NOTES.md lists its rules.
+Moves a bakery's traffic to a metered cellular link when its broadband is sick. It judges both links by heartbeats of 3 bytes, keeps traffic off a line that bounces, projects the allowance to the month's end, and holds back a reserve for the registers.
+
+The package does no input or output. You pass in the time and the datagrams that arrive, and transmit the frames that it writes.
+
+| Module | What it has |
+|-|-|
+| uplink | `Router`, the bakery's end of the tunnel |
+| gateway | `Gateway`, the far end, which sends only what the router has paid for |
+| simulation | `Network`, which joins the two by simulated links, with a carrier that keeps its own bill |
+
+## A sale during an outage
+Add the package with `stet add DIR bakery/uplink`.
+
+```stet
+import bakery/uplink { Plan, Router, Settings }
+import bakery/uplink/gateway { Gateway }
+
+fn main() {
+  var now = Clock.now(), frame = List<u8>(), answer = List<u8>()
+  var router = Router.new(Settings { plan: Plan { allowance: 50_000_000, reserve: 10_000_000 } }, now)
+  var far_end = Gateway.new()
+
+  // Broadband is dead, so only the heartbeats on cellular get through.
+  for _ in 0..4 {
+    now += 1s
+    while router.poll(now, edit frame) is some(link) {
+      if link == :cellular and far_end.receive(now, link, frame, edit answer) is :echo {
+        _ = router.receive(now, link, answer)
+      }
+    }
+  }
+
+  // The sale pays for a reply of up to 200 bytes, and gets back what the reply doesn't use.
+  :transmit(link) = router.send(now, :sales, "2 baguettes", 200, edit frame) else return
+  // A real router saves router.checkpoint() here, before the frame leaves.
+  :request(ticket, _) = take far_end.receive(now, link, frame, edit answer) else return
+  _ = ticket.reply(now, "approved", edit answer)
+  reply = router.receive(now, link, answer) else return
+  Console.print("{reply.utf8_lossy()} by {link}, {router.used().total()} bytes used")
+}
+```
+It prints `approved by cellular, 145 bytes used`. In a real router:
+- Call `poll` until it returns none, at least once a second. Transmit each frame as soon as it's written.
+- Give `receive` every datagram that arrives, whoever sent it.
+- Save `checkpoint()` whenever it has changed, and always before you transmit on cellular. `bytes.encode` writes it. After a restart, call `Router.resume` and not `new`.
+- Keep a packet that's told to `:wait`, and offer it again later. The router has no queue, and doesn't retransmit.
+- The tunnel neither encrypts nor authenticates, so run it on a private network. If you wrap it in something that does, add those bytes to the plan's `packet_overhead`.
+
+## What moves to cellular
+| Class | Moves |
+|-|-|
+| `sales` | While any of the allowance is left |
+| `orders` | While it leaves what's held back: the reserve, or what sales are projected to need if that's more, and the heartbeats' unspent share |
+| `office` | As `orders`, and only while the month is projected to end outside the reserve |
+| `bulk` | Never |
+
+By default each failure of the broadband line adds 1000 points to its penalty, up to 8000. The penalty halves in every 5 minutes that the line works, and traffic returns below 800. So one failure keeps traffic away for 102 seconds after the line is back, and many for at most 17 minutes. NOTES.md has the finer rules, and core/wire.stet the format.
+
+## The demo
+    stet build demo/main.stet -o tmp/demo && tmp/demo
+
+It prints a month with a day of bouncing, a day of loss and a cable that's cut for 13 days. No sale waits, and the month uses 33.6 of its 50 MB. Heartbeats take under 1% of the allowance, and so do tunnel headers.
+
+bench/main.stet, built the same way, times a request and its reply through both ends. On one core that took 9 to 50 ns, depending on the link, the class and the size.
+
+## How sure it is
+**Proved,** for each call that returns:
+- `send` and `poll` add each cellular frame that they write to the count, with its headers and the largest answer that it allows. They write one only if the count then stays within the allowance.
+- Unless that frame is a sale, the count also leaves the whole reserve. The count of heartbeats stays within 1% of the allowance.
+- A sale that fits in a frame never waits if cellular is judged healthy and the count has room for it. Bulk traffic never takes cellular.
+- `send` chooses broadband exactly when the line is judged healthy and its penalty is below the threshold. A miss that makes the line sick adds its points, up to the ceiling, and no heartbeat lowers the penalty while the line is sick.
+- A reply is never larger than its ticket allows, and the compiler lets a ticket be used only once.
+- Resuming from a checkpoint keeps the month and its count, and doesn't lower the penalty.
+
+**Only tested:** that the count covers the carrier's bill. That rests on refunds, on ignoring copies and on the change of month, and is tried with generated loss, delay, copies and power cuts (tests/rules.tests). Timing heartbeats and judging a link by them, the rate of decay, the calendar, the projection and the frames' contents are only tested too.
+
+**Checked at run time:** that settings and checkpoints are in range, and that a refund is never more than was counted.
+
+**Assumed:** the clock agrees with the carrier's, no datagram spends 30 seconds on its way, and the gateway is this package's. Bytes that arrive unasked are counted, but can't be stopped.
