@@ -1,6 +1,6 @@
 // Checks when traffic returns to broadband, however the host polls.
 
-import ../uplink { Damping, Plan, Settings }
+import ../uplink { Checkpoint, Damping, Plan, Settings }
 import ./shop { Polling, Shop, regular }
 
 const bakery = Settings { plan: Plan { allowance: 50_000_000, reserve: 10_000_000 } }
@@ -72,4 +72,76 @@ test "polling often sends no more heartbeats" {
   var shop = Shop.new(bakery, regular(10ms))
   shop.run(10m)
   expect shop.broadband_heartbeats == 601
+}
+
+// Lengths of time are drawn as percentages of the heartbeat interval, which keeps the runs short.
+type Interval = Duration where 1ms <= it <= 1h
+type PollPercent = Int where 10 <= it <= 105
+type HalfLifePercent = Int where 1 <= it <= 20_000
+type Threshold = Int where 1 <= it <= 2000
+type Excess = Int where 0 <= it <= 6000
+
+// A line that has failed, and works from now on.
+data Recovery {
+  interval: Interval,
+  half_life_percent: HalfLifePercent,
+  poll_percents: (PollPercent, PollPercent),
+  threshold: Threshold,
+  excess: Excess,  // Of the penalty over the threshold.
+  seed: Int,
+}
+
+fn Recovery.percent(self, percent: Int) -> Duration { @interval * percent / 100 }
+
+fn Recovery.half_life(self) -> Duration { @percent(@half_life_percent) }
+
+// The working time that brings the penalty down to the threshold.
+fn Recovery.wait(self) -> Duration {
+  halvings = (F64(@threshold + @excess) / F64(@threshold)).log2()
+  Duration.from_float_seconds(halvings * @half_life().float_seconds()) else panic("it's finite")
+}
+
+// Runs the shop until its line is judged healthy, which takes five heartbeats.
+fn Recovery.start(self) -> Shop {
+  damping = Damping { threshold: @threshold, half_life: @half_life() }
+  (a, b) = @poll_percents
+  polling = Polling { shortest: @percent(min(a, b)), longest: @percent(max(a, b)) }
+  var shop = Shop.new(Settings { ..bakery, heartbeat_interval: @interval, damping }, polling, @seed)
+  penalty = @threshold + @excess
+  shop.resume(Checkpoint { ..shop.router.checkpoint(), is_broadband_healthy: false, penalty })
+  expect shop.run_until(router => router.is_healthy(:broadband)) < 9 * @interval
+  shop
+}
+
+test "traffic returns when the half-life says, however the host polls" (recovery: Recovery) {
+  var shop = recovery.start()
+  expect -recovery.interval <= shop.time_to_return() - recovery.wait() <= 3 * recovery.interval
+  expect shop.router.penalty() < recovery.threshold
+}
+
+type Upset = outage | power_cut | pause | jump_ahead | jump_back
+
+// An upset of a few intervals is the hardest to tell from an uneven poll.
+type UpsetPercent = Int where 0 <= it <= 600
+
+test "an upset brings the return forward by three heartbeat intervals at most" (
+  recovery: Recovery,
+  upset: Upset,
+  length_percent: UpsetPercent,
+  is_long: Bool,
+  share_before: u8,
+) {
+  var shop = recovery.start()
+  before = recovery.wait() * Int(share_before) / 256
+  shop.run(before)
+  length = recovery.percent(length_percent) * if is_long { 100 } else { 1 }
+  match upset {
+    :outage => shop.outage(length)
+    :power_cut => shop.power_cut(length)
+    :pause => shop.pause(length)
+    :jump_ahead => shop.clock_error = length
+    :jump_back => shop.clock_error = -length
+  }
+
+  expect before + shop.time_to_return() >= recovery.wait() - 3 * recovery.interval
 }
