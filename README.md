@@ -41,7 +41,7 @@ fn main() {
 }
 ```
 It prints `approved by cellular, 145 bytes used`. In a real router:
-- Call `poll` until it returns none, at least once a second. Transmit each frame as soon as it's written.
+- Call `poll` until it returns none, at least once in each `heartbeat_interval`, which is a second by default. Polls may be uneven, and up to 5% further apart than that. Transmit each frame as soon as it's written.
 - Give `receive` every datagram that arrives, whoever sent it.
 - Save `checkpoint()` whenever it has changed, and always before you transmit on cellular. `bytes.encode` writes it. After a restart, call `Router.resume` and not `new`.
 - Keep a packet that's told to `:wait`, and offer it again later. The router has no queue, and doesn't retransmit.

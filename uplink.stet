@@ -184,7 +184,7 @@ pub fn Router.send(
 }
 
 // Writes a heartbeat to `frame` if one is due, and returns the link to transmit it on. Call it
-// until it returns none, at least once in each heartbeat_interval.
+// until it returns none, at least once in each heartbeat_interval, or up to 5% later.
 pub fn Router.poll(edit self, now: Moment, edit frame: List<u8>) -> Link? {
   spec terms = old @cellular.meter.plan
 
@@ -225,7 +225,7 @@ pub fn Router.receive(edit self, now: Moment, link: Link, frame: [u8]) -> [u8]? 
 
 fn Router.receive_broadband(edit self, now: Moment, frame: [u8]) -> Bool {
   header = wire.read_header(frame)
-  if header is some(:echo(id)) and @pulse.take_echo(id, now) { @damper.record_answer() }
+  if header is some(:echo(id)) and @pulse.take_echo(id, now) { @damper.record_answer(@pulse.gap) }
   header is some(:reply(_))
 }
 

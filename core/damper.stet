@@ -1,8 +1,8 @@
 // Keeps traffic off a broadband line that bounces, much as BGP damps a route that flaps.
 //
-// Each failure adds to a penalty, which decays exponentially. It decays by a step for each answered
-// heartbeat and not by the clock, so a line earns its way back only by working, and neither an
-// outage nor a jump of the clock can shorten the wait.
+// Each failure adds to a penalty, which decays exponentially. It decays only when a heartbeat is
+// answered, and by no more time than can lie between two of them. So a line earns its way back by
+// working, and an outage or a jump of the clock can hardly shorten the wait.
 
 import ./health { Health }
 
@@ -24,8 +24,8 @@ pub data Damping {
 pub type Damper {
   pub readonly damping: Damping,
   pub readonly health: Health,
+  heartbeat_interval: Duration,
   parts: Parts,
-  kept: u64,  // The share of the penalty that's left after a step, out of 2^64.
 }
 
 pub fn Damper.new(
@@ -41,12 +41,25 @@ pub fn Damper.new(
   Damper {
     damping,
     health: Health.new(is_healthy, answers_to_recover),
+    heartbeat_interval,
     parts: penalty * parts_per_point,
-    kept: share_kept(heartbeat_interval, damping.half_life),
   }
 }
 
-// The share is below 1 however slow the decay is, so that a penalty always wears off.
+// The working time that an answered heartbeat shows, if it went out `gap` after the one before.
+// A heartbeat waits for the first poll after its interval, and polls may be 105% of an interval
+// apart. Any other gap means a restart, a pause or a jump of the clock, and counts as one interval.
+fn time_worked(gap: Duration?, interval: Duration) -> Duration {
+  require interval > 0s
+
+  claim interval <= result <= 3 * interval
+
+  longest = interval + (interval + interval / 20)
+  if gap is some(span) and interval <= span <= longest { span } else { interval }
+}
+
+// The share of the penalty that's left after a step, out of 2^64. It's below 1 however slow the
+// decay is, so that a penalty always wears off.
 fn share_kept(step: Duration, half_life: Duration) -> u64 {
   share = F64(0.5).pow(step.float_seconds() / half_life.float_seconds())
   u64((share * F64(1 << 48)).to_int_clamped(0, (1 << 48) - 1)) << 16
@@ -80,9 +93,13 @@ pub fn Damper.record_miss(edit self) {
   }
 }
 
-pub fn Damper.record_answer(edit self) {
+pub fn Damper.record_answer(edit self, gap: Duration?) {
   claim if not old @health.is_healthy { @penalty() == old @penalty() }
 
-  if @health.is_healthy { @parts = Int(u64(@parts).mul_high(@kept)) }
+  if @health.is_healthy and @parts > 0 {
+    kept = share_kept(time_worked(gap, @heartbeat_interval), @damping.half_life)
+    @parts = Int(u64(@parts).mul_high(kept))
+  }
+
   @health.record_answer()
 }

@@ -5,7 +5,7 @@ fn Damper.go_silent(edit self) {
 fn Damper.answers_until_usable(edit self) -> Int {
   var answers = 0
   while not @is_usable() {
-    @record_answer()
+    @record_answer(1s)
     answers += 1
   }
 
@@ -33,7 +33,7 @@ test "a line that keeps bouncing is never used, and then waits no longer than th
   for _ in 0..50 {
     damper.go_silent()
     for _ in 0..30 {
-      damper.record_answer()
+      damper.record_answer(1s)
       expect not damper.is_usable()
     }
   }
@@ -52,7 +52,17 @@ test "the penalty halves in each half-life" (penalty: Points, steps: u8) {
   per_half_life = Int(steps) + 1
   var damper = Damper.new(Damping { half_life: 250ms * per_half_life }, 250ms, penalty: penalty)
   for halvings in 1..=4 {
-    for _ in 0..per_half_life { damper.record_answer() }
+    for _ in 0..per_half_life { damper.record_answer(250ms) }
     expect (penalty >> halvings) - 1 <= damper.penalty() <= penalty >> halvings
   }
+}
+
+test time_worked {
+  some(1s), 1s     => 1s
+  some(1998ms), 1s => 1998ms
+  some(2050ms), 1s => 2050ms
+  some(2051ms), 1s => 1s
+  some(5h), 1s     => 1s
+  some(-5h), 1s    => 1s
+  none, 1s         => 1s
 }

@@ -2,7 +2,12 @@
 
 import ./timing { is_recent }
 
-pub type Pulse { timeout: Duration, last_at: Moment? = none, awaited: u16? = none }
+pub type Pulse {
+  timeout: Duration,
+  last_at: Moment? = none,
+  awaited: u16? = none,
+  pub readonly gap: Duration? = none,  // Between the last two heartbeats, by the caller's clock.
+}
 
 pub fn Pulse.new(timeout: Duration) -> Pulse { Pulse { timeout } }
 
@@ -12,6 +17,7 @@ pub fn Pulse.is_due(self, interval: Duration, now: Moment) -> Bool {
 
 pub fn Pulse.start(edit self, id: u16, now: Moment) {
   @awaited = id
+  @gap = @last_at.map(last => now - last)
   @last_at = now
 }
 

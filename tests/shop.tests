@@ -6,7 +6,8 @@ import ../uplink { Checkpoint, Link, Router, Settings }
 
 pub const noon = Moment.from_seconds(1_800_000_000)
 
-// The timer's ticks are from `shortest` to `longest` apart, and it wakes up to `lateness` after each.
+// The timer's ticks are from `shortest` to `longest` apart, and it wakes up to `lateness` after
+// each.
 pub data Polling { shortest: Duration, longest: Duration, lateness: Duration = 0s }
 
 pub fn regular(gap: Duration) -> Polling { Polling { shortest: gap, longest: gap } }
