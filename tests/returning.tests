@@ -145,3 +145,13 @@ test "an upset brings the return forward by three heartbeat intervals at most" (
 
   expect before + shop.time_to_return() >= recovery.wait() - 3 * recovery.interval
 }
+
+test "a power cut doesn't forgive a fraction of a point" {
+  settings = Settings { ..bakery, damping: Damping { half_life: 2h } }
+  var steady = after_one_failure(settings, regular(1s))
+  var cut = after_one_failure(settings, regular(1s))
+  _ = steady.run_until(router => router.penalty() == 900)
+  _ = cut.run_until(router => router.penalty() == 900)
+  cut.power_cut(0s)
+  expect cut.time_to_return() >= steady.time_to_return() - 3s
+}
