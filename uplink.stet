@@ -108,7 +108,7 @@ pub fn Router.resume(settings: Settings, saved: Checkpoint) -> Router {
 // would lose the count of bytes that have been sent.
 pub fn Router.checkpoint(self) -> Checkpoint {
   claim result.month == @month() and result.used == @used()
-  claim result.penalty >= @penalty()
+  claim @damper.is_penalty_at_most(result.penalty)
 
   Checkpoint {
     month: @month(),
