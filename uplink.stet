@@ -116,7 +116,7 @@ pub fn Router.checkpoint(self) -> Checkpoint {
     carried: @cellular.meter.carried,
     next_id: @cellular.next_id,
     is_broadband_healthy: @is_healthy(:broadband),
-    penalty: @penalty().round_up(saved_penalty_step),
+    penalty: @damper.penalty_rounded_up().round_up(saved_penalty_step),
   }
 }
 

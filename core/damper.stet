@@ -68,6 +68,8 @@ fn share_kept(step: Duration, half_life: Duration) -> u64 {
 // In whole points, rounded down.
 pub fn Damper.penalty(self) -> Points { @parts / parts_per_point }
 
+pub fn Damper.penalty_rounded_up(self) -> Points { @parts.ceil_div(parts_per_point) }
+
 // Unlike `penalty`, this doesn't overlook a fraction of a point.
 pub spec fn Damper.is_penalty_at_most(self, points: Int) -> Bool {
   @parts <= points * parts_per_point

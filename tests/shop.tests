@@ -6,8 +6,7 @@ import ../uplink { Checkpoint, Link, Router, Settings }
 
 pub const noon = Moment.from_seconds(1_800_000_000)
 
-// The timer's ticks are from `shortest` to `longest` apart, and it wakes up to `lateness` after
-// each.
+// A timer whose ticks are from `shortest` to `longest` apart, and which may wake late for each.
 pub data Polling { shortest: Duration, longest: Duration, lateness: Duration = 0s }
 
 pub fn regular(gap: Duration) -> Polling { Polling { shortest: gap, longest: gap } }
