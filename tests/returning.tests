@@ -155,3 +155,13 @@ test "a power cut doesn't forgive a fraction of a point" {
   cut.power_cut(0s)
   expect cut.time_to_return() >= steady.time_to_return() - 3s
 }
+
+test "a half-life of many heartbeats isn't cut short" {
+  damping = Damping { half_life: 12h }
+  settings = Settings { ..bakery, heartbeat_interval: 100ms, damping }
+  var shop = after_one_failure(settings, regular(100ms))
+  _ = shop.run_until(router => router.is_healthy(:broadband))
+
+  // 43,200 * log2(1000 / 800) = 13,907.29.
+  expect shop.time_to_return() == 13_907_300ms
+}
