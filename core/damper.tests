@@ -66,3 +66,14 @@ test time_worked {
   some(-5h), 1s    => 1s
   none, 1s         => 1s
 }
+
+type Threshold = Int where 1 <= it <= max_points / 2
+
+test "rounding doesn't add up over a long half-life" (threshold: Threshold, steps: u16) {
+  per_half_life = Int(steps) + 1
+  damping = Damping { threshold, ceiling: max_points, half_life: 1s * per_half_life }
+  var damper = Damper.new(damping, 1s, penalty: 2 * threshold)
+
+  // One half-life brings the penalty to the threshold, and one more answer takes it below.
+  expect per_half_life <= damper.answers_until_usable() <= per_half_life + 1
+}
