@@ -6,7 +6,7 @@
 
 import ./health { Health }
 
-// The penalty is kept in fractions of a point, so that small steps of decay aren't lost.
+// The penalty is kept in fractions of a point, since one point can take many heartbeats to decay.
 const parts_per_point = 1 << 20
 const max_points = 1_000_000
 const answers_to_recover: u8 = 5
@@ -26,6 +26,9 @@ pub type Damper {
   pub readonly health: Health,
   heartbeat_interval: Duration,
   parts: Parts,
+  // `parts` is worked out afresh from these two, so that rounding doesn't add up.
+  peak: Parts,  // The penalty at the latest failure or restart.
+  worked_since_peak: Duration = 0s,
 }
 
 pub fn Damper.new(
@@ -43,6 +46,7 @@ pub fn Damper.new(
     health: Health.new(is_healthy, answers_to_recover),
     heartbeat_interval,
     parts: penalty * parts_per_point,
+    peak: penalty * parts_per_point,
   }
 }
 
@@ -56,13 +60,6 @@ fn time_worked(gap: Duration?, interval: Duration) -> Duration {
 
   longest = interval + (interval + interval / 20)
   if gap is some(span) and interval <= span <= longest { span } else { interval }
-}
-
-// The share of the penalty that's left after a step, out of 2^64. It's below 1 however slow the
-// decay is, so that a penalty always wears off.
-fn share_kept(step: Duration, half_life: Duration) -> u64 {
-  share = F64(0.5).pow(step.float_seconds() / half_life.float_seconds())
-  u64((share * F64(1 << 48)).to_int_clamped(0, (1 << 48) - 1)) << 16
 }
 
 // In whole points, rounded down.
@@ -97,6 +94,8 @@ pub fn Damper.record_miss(edit self) {
   if was_healthy and not @health.is_healthy {
     @parts =
       min(@parts + @damping.per_failure * parts_per_point, @damping.ceiling * parts_per_point)
+    @peak = @parts
+    @worked_since_peak = 0s
   }
 }
 
@@ -104,8 +103,9 @@ pub fn Damper.record_answer(edit self, gap: Duration?) {
   claim if not old @health.is_healthy { @penalty() == old @penalty() }
 
   if @health.is_healthy and @parts > 0 {
-    kept = share_kept(time_worked(gap, @heartbeat_interval), @damping.half_life)
-    @parts = Int(u64(@parts).mul_high(kept))
+    @worked_since_peak += time_worked(gap, @heartbeat_interval)
+    halvings = @worked_since_peak.float_seconds() / @damping.half_life.float_seconds()
+    @parts = (F64(@peak) * F64(0.5).pow(halvings)).to_int_clamped(0, @parts)
   }
 
   @health.record_answer()

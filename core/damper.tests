@@ -77,3 +77,12 @@ test "rounding doesn't add up over a long half-life" (threshold: Threshold, step
   // One half-life brings the penalty to the threshold, and one more answer takes it below.
   expect per_half_life <= damper.answers_until_usable() <= per_half_life + 1
 }
+
+test "a failure adds to what's left of the penalty, and the sum decays from there" {
+  var damper = Damper.new(Damping {}, 1s, penalty: 4000)
+  for _ in 0..300 { damper.record_answer(1s) }
+  damper.go_silent()
+  expect damper.penalty() == 3000
+  for _ in 0..5 + 150 { damper.record_answer(2s) }
+  expect damper.penalty() == 1500
+}
