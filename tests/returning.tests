@@ -165,3 +165,10 @@ test "a half-life of many heartbeats isn't cut short" {
   // 43,200 * log2(1000 / 800) = 13,907.29.
   expect shop.time_to_return() == 13_907_300ms
 }
+
+test "an outage doesn't shorten a wait that was saved under a higher ceiling" {
+  var shop = Shop.new(Settings { ..bakery, damping: Damping { ceiling: 2000 } }, regular(1s))
+  shop.resume(Checkpoint { ..shop.router.checkpoint(), penalty: 8000 })
+  shop.outage(5s)
+  expect shop.time_to_return() >= 996s  // 300 * log2(8000 / 800) = 996.6.
+}
