@@ -191,6 +191,9 @@ pub fn Router.poll(edit self, now: Moment, edit frame: List<u8>) -> Link? {
   claim @cellular.meter.plan == terms
   claim frame.size == if result is none { 0 } else { 3 }
 
+  // Only an echo lowers the penalty, so neither silence nor the clock alone can.
+  claim @penalty() >= old @penalty()
+
   // A cellular heartbeat is counted with its echo, and takes nothing from the reserve.
   claim if result == some(:cellular) {
     @used().total() == opening_total(old self, self) + 2 * (3 + terms.packet_overhead)
