@@ -20,7 +20,7 @@
 - A link is sick after 3 missed heartbeats in a row, or 6 of the last 16. Broadband is healthy again after 5 answers in a row, and cellular after one echo or reply. Both start out healthy.
 - An echo is missed if it takes a whole heartbeat interval on broadband, or 5 seconds on cellular.
 - The penalty decays only as heartbeats are answered on a healthy line, so it stands still during an outage or a power cut. Each answer counts for the time since the heartbeat before it. If that's unknown, or isn't from 1 to 2.05 intervals, it counts for one interval.
-- A restart rounds the penalty up to the next 100 points.
+- A restart rounds the penalty up to the next 100 points. A saved penalty that's above the ceiling is kept, and a failure leaves it as it is.
 - Routine cellular heartbeats are spaced to use half of their share, and at least a minute apart. The other half pays for one every 15 seconds during a failover or after a miss. A reply stands in for a heartbeat. They stop when only the reserve is left.
 - While cellular is sick, traffic waits, but one sale is tried every 30 seconds.
 - The projection continues the month's average pace, and treats less than a day as a whole day.

@@ -82,7 +82,7 @@ pub fn Damper.record_miss(edit self) {
   // A failure is penalized once, when it begins, and a miss never brings traffic back.
   claim @penalty()
     == if old @health.is_healthy and not @health.is_healthy {
-      min(old @penalty() + @damping.per_failure, @damping.ceiling)
+      max(min(old @penalty() + @damping.per_failure, @damping.ceiling), old @penalty())
     } else {
       old @penalty()
     }
@@ -92,8 +92,9 @@ pub fn Damper.record_miss(edit self) {
   was_healthy = @health.is_healthy
   @health.record_miss()
   if was_healthy and not @health.is_healthy {
-    @parts =
-      min(@parts + @damping.per_failure * parts_per_point, @damping.ceiling * parts_per_point)
+    // A penalty from a checkpoint may be above the ceiling already.
+    room = max(@damping.ceiling * parts_per_point - @parts, 0)
+    @parts += min(@damping.per_failure * parts_per_point, room)
     @peak = @parts
     @worked_since_peak = 0s
   }
