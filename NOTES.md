@@ -1,12 +1,7 @@
 # Notes
 
 ## Open questions about the spec
-- **What if cellular is dead or spent while broadband works but is still penalized?** The spec says that traffic returns only after the penalty has decayed, so it waits, sales included. With the default settings that's at most 17 minutes of a healthy line.
-- **Who limits the bytes that come down?** The carrier bills both ways, and a router can't refuse a packet that has arrived. So the package has both ends of the tunnel, and each packet out pays in advance for at most one packet back. The far end can't start a conversation, and a download takes a request for each packet.
-- **What about bytes that nobody asked for,** such as a port scan or a copy made by the network? They're counted, but nothing here can stop them, so they alone can eat into the reserve or pass the allowance. A private APN keeps strangers out.
-- **Is the reserve a share for sales, or the last bytes of the month?** The last bytes, which is the safer reading: sales draw on the rest of the allowance first, and everything else stops while the whole reserve is still there.
-- **Whose clock ends the month?** The router's, at a fixed offset from UTC. Setting it back never renews the allowance. But a clock that's wrongly set ahead starts that later month, and stays in it. To mend that, resume from a checkpoint with the right `month` and `used`.
-- **How little is "very little"?** Heartbeats get at most 1% of the allowance, and the tunnel adds at most 5 bytes to a packet.
+None.
 
 ## Rules that must always hold
 1. Every byte that crosses the cellular link is counted, in both directions, with its headers, and heartbeats too.
@@ -14,9 +9,16 @@
 3. Nothing but a sale spends the registers' reserve.
 4. A sale goes through whenever cellular works and the allowance has room for it.
 5. Traffic leaves a sick broadband line, and returns only after its penalty has decayed below the threshold.
-6. Heartbeats and tunnel headers take very little of the allowance.
+6. Heartbeats and tunnel headers take very little of the allowance: at most 1% for heartbeats, and 5 bytes a packet.
+7. Once the line works and keeps working, traffic returns as soon as the half-life says, give or take a few heartbeats. That goes for any half-life and heartbeat interval, with polls up to 105% of an interval apart.
+8. An outage, a power cut, a pause in polling or a jump of the clock brings the return forward by three heartbeat intervals at most.
 
 ## Other rules
+- While broadband is penalized, sales stay off it even if cellular is dead or spent. That has no limit while the line keeps failing.
+- Replies are prepaid: each packet out pays for at most one packet back. The far end can't start a conversation, and a download takes a request for each packet.
+- Bytes that nobody asked for, such as a port scan or a copy made by the network, are only counted. They alone can eat into the reserve or pass the allowance.
+- The reserve is the month's last bytes. Sales draw on the rest of the allowance first, and everything else stops while the whole reserve is still there.
+- The router's clock is trusted, and ends the month at a fixed offset from UTC. Setting it back never renews the allowance. Setting it past the month's end does, and README.md says how to mend that.
 - A link is sick after 3 missed heartbeats in a row, or 6 of the last 16. Broadband is healthy again after 5 answers in a row, and cellular after one echo or reply. Both start out healthy.
 - An echo is missed if it takes a whole heartbeat interval on broadband, or 5 seconds on cellular.
 - The penalty decays only as heartbeats are answered on a healthy line, so it stands still during an outage or a power cut. Each answer counts for the time since the heartbeat before it. If that's unknown, or isn't from 1 to 2.05 intervals, it counts for one interval.

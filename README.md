@@ -47,6 +47,16 @@ It prints `approved by cellular, 145 bytes used`. In a real router:
 - Keep a packet that's told to `:wait`, and offer it again later. The router has no queue, and doesn't retransmit.
 - The tunnel neither encrypts nor authenticates, so run it on a private network. If you wrap it in something that does, add those bytes to the plan's `packet_overhead`.
 
+## Set the clock first
+**The router trusts its clock. One call with a clock that's set past the month's end renews the allowance,** so the carrier's real one can be overrun. Putting the clock right doesn't undo that: the router stays in the later month, and doesn't renew again until that month ends.
+
+To mend it, put the clock right, resume from a checkpoint with the right `month` and `used`, and save the new checkpoint:
+```stet fragment
+month = settings.plan.month_at(now) else panic("the clock is still wrong")
+router = Router.resume(settings, Checkpoint { ..router.checkpoint(), month, used })
+```
+`used` is a `Usage` with all that the real month has spent. Add what's been counted since the jump to the last count from before it. If that's lost, take the carrier's figure, as `Usage { other: bytes }`.
+
 ## What moves to cellular
 | Class | Moves |
 |-|-|
@@ -55,7 +65,9 @@ It prints `approved by cellular, 145 bytes used`. In a real router:
 | `office` | As `orders`, and only while the month is projected to end outside the reserve |
 | `bulk` | Never |
 
-By default each failure of the broadband line adds 1000 points to its penalty, up to 8000. The penalty halves in every 5 minutes that the line works, and traffic returns below 800. So one failure keeps traffic away for 102 seconds after the line is back, and many for at most 17 minutes. NOTES.md has the finer rules, and core/wire.stet the format.
+By default each failure of the broadband line adds 1000 points to its penalty, up to 8000. The penalty halves in every 5 minutes that the line works, and traffic returns below 800. So one failure keeps traffic away for 102 seconds after the line is back, and many for at most 17 minutes. Uneven polls add a few heartbeats to the 102 seconds.
+
+While broadband is penalized, sales stay off it even if cellular is dead or spent. That wait has no limit while the line keeps failing. NOTES.md has the finer rules, and core/wire.stet the format.
 
 ## The demo
     stet build demo/main.stet -o tmp/demo && tmp/demo
@@ -69,11 +81,11 @@ bench/main.stet, built the same way, times a request and its reply through both 
 - `send` and `poll` add each cellular frame that they write to the count, with its headers and the largest answer that it allows. They write one only if the count then stays within the allowance.
 - Unless that frame is a sale, the count also leaves the whole reserve. The count of heartbeats stays within 1% of the allowance.
 - A sale that fits in a frame never waits if cellular is judged healthy and the count has room for it. Bulk traffic never takes cellular.
-- `send` chooses broadband exactly when the line is judged healthy and its penalty is below the threshold. A miss that makes the line sick adds its points, up to the ceiling, and no heartbeat lowers the penalty while the line is sick.
+- `send` chooses broadband exactly when the line is judged healthy and its penalty is below the threshold. A miss that makes the line sick adds its points, up to the ceiling. `poll` never lowers the penalty, and no heartbeat lowers it while the line is sick.
 - A reply is never larger than its ticket allows, and the compiler lets a ticket be used only once.
-- Resuming from a checkpoint keeps the month and its count, and doesn't lower the penalty.
+- Resuming from a checkpoint keeps the month and its count, and doesn't lower the penalty, even by a fraction of a point.
 
-**Only tested:** that the count covers the carrier's bill. That rests on refunds, on ignoring copies and on the change of month, and is tried with generated loss, delay, copies and power cuts (tests/rules.tests). Timing heartbeats and judging a link by them, the rate of decay, the calendar, the projection and the frames' contents are only tested too.
+**Only tested:** that the count covers the carrier's bill. That rests on refunds, on ignoring copies and on the change of month, and is tried with generated loss, delay, copies and power cuts (tests/rules.tests). That traffic returns when the half-life says, and at most three heartbeat intervals sooner after an outage, a power cut, a pause or a jump of the clock, is tried with generated settings and polling (tests/returning.tests). Timing heartbeats and judging a link by them, the calendar, the projection and the frames' contents are only tested too.
 
 **Checked at run time:** that settings and checkpoints are in range, and that a refund is never more than was counted.
 

@@ -42,3 +42,18 @@ test "a line that bounces twenty times moves the traffic only twice" {
   links.dedup()
   expect links == [:broadband, :cellular, :broadband]
 }
+
+test "sales stay off a line that keeps failing, even with cellular dead or spent" {
+  is_spent = each(true, false)
+  settings = if is_spent { Settings { plan: Plan { allowance: 0, reserve: 0 } } } else { bakery }
+  var network = Network.new(settings, noon)
+  if not is_spent { network.cellular = dead }
+  for _ in 0..60 {
+    network.broadband = dead
+    network.run(5s)
+    network.broadband = Conditions {}
+    network.run(55s)
+    expect network.router.is_healthy(:broadband)
+    expect network.offer(:sales, 300, 400) != :transmit(:broadband)
+  }
+}

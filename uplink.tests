@@ -127,3 +127,19 @@ test "a clock that runs off the calendar doesn't renew the allowance" {
 }
 
 expect "{TooLarge.payload}" == "the payload and its header are larger than max_frame_size"
+
+test "a clock past the month's end renews the allowance, until the checkpoint is mended" {
+  var router = failed_over(), frame = List<u8>()
+  january = router.month()
+  before = router.used().total()
+  used = Usage { ..router.used(), sales: 2 * 33 }
+  _ = router.send(january.end + 1h, :sales, "", 0, edit frame)
+  _ = router.send(noon + 5s, :sales, "", 0, edit frame)
+  expect router.month().start == january.end and router.used() == Usage { sales: 2 * 33 }
+
+  // As README.md says to.
+  month = bakery.plan.month_at(noon + 5s) else panic("the clock is right again")
+  var mended = Router.resume(bakery, Checkpoint { ..router.checkpoint(), month, used })
+  expect mended.send(noon + 5s, :sales, "", 0, edit frame) == :transmit(:cellular)
+  expect mended.month() == january and mended.used().total() == before + 3 * 33
+}
