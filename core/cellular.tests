@@ -3,9 +3,9 @@ import ./plan { Month }
 
 const start = Moment.epoch()
 
-fn cellular_with(allowance: Size) -> Cellular {
+fn cellular_with(allowance: Size, packet_overhead: u8 = 28) -> Cellular {
   month = Month { start, end: start + longest_month }
-  Cellular.new(Meter.new(Plan { allowance, reserve: allowance / 5 }, month))
+  Cellular.new(Meter.new(Plan { allowance, reserve: allowance / 5, packet_overhead }, month))
 }
 
 // Polls every five seconds, and returns when each heartbeat was sent.
@@ -41,6 +41,52 @@ test "a copy of a reply, and noise, are counted and dropped" {
   expect link.receive(start, [2, 0, 0, 'x'])
   expect not link.receive(start, [2, 0, 0, 'x']) and not link.receive(start, "?")
   expect link.meter.used == Usage { other: 33 + 32, stray: 32 + 29 }
+}
+
+test "every kind of datagram is counted with the plan's own overhead" {
+  overhead = each(0, 48, 255)
+  var link = cellular_with(1_000_000, u8(overhead)), frame = List<u8>()
+  expect link.poll(start, false, edit frame) and not link.receive(start, [1, 0, 0])
+  expect link.send(start, :sales, "pay", 100, edit frame) is none
+  expect link.receive(start, [2, 0, 1, 'o', 'k'])
+  expect not link.receive(start, "?") and not link.receive(start, [])
+  expect link.meter.used == Usage {
+    sales: 8 + 5 + 2 * overhead,
+    heartbeats: 3 + 3 + 2 * overhead,
+    stray: 1 + 0 + 2 * overhead,
+  }
+}
+
+test "a datagram that's the first thing to happen in a month is counted in that month" {
+  var link = cellular_with(1_000_000), frame = List<u8>()
+  midnight = link.meter.month.end
+  expect link.send(midnight - 1s, :sales, "pay", 100, edit frame) is none
+  if each(true, false) {
+    expect link.receive(midnight, [2, 0, 0, 'o', 'k'])
+    expect link.meter.used == Usage { sales: 28 + 3 + 2 }
+  } else {
+    expect not link.receive(midnight, "?")
+    expect link.meter.used == Usage { sales: 28 + 3 + 100, stray: 29 }
+  }
+
+  expect link.meter.month.start == midnight
+}
+
+test "a reply stands in for a heartbeat, and a copy of it doesn't" {
+  var link = cellular_with(1_000_000), frame = List<u8>()
+  expect link.heartbeats(5s, true, true) == [start]
+  expect link.send(start + 9s, :sales, "", 10, edit frame) is none
+  expect link.receive(start + 10s, [2, 0, 1]) and not link.receive(start + 20s, [2, 0, 1])
+  expect not link.poll(start + 24s, true, edit frame)
+  expect link.poll(start + 25s, true, edit frame)
+}
+
+test "a reply stands in for an echo that's lost" {
+  var link = cellular_with(1_000_000), frame = List<u8>()
+  expect link.heartbeats(5s, false, false) == [start]
+  expect link.send(start + 1s, :sales, "", 10, edit frame) is none
+  expect link.receive(start + 2s, [2, 0, 1])
+  expect not link.poll(start + 1m, false, edit frame) and not link.health.missed_latest()
 }
 
 test "on standby, heartbeats take half a percent of the allowance" {
