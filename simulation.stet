@@ -63,6 +63,11 @@ pub fn Network.new(settings: Settings, now: Moment, seed: Int = 0) -> Network
 // What has become of a class's packets so far.
 pub fn Network.tally(self, class: Class) -> Tally { @tallies[Int(class)] }
 
+// Whether nothing is on its way over cellular.
+pub fn Network.is_quiet(self) -> Bool {
+  @in_flight.unordered().all(datagram => datagram.link == :broadband)
+}
+
 // Offers the router a packet. The server's reply will fill three quarters of its room.
 pub fn Network.offer(edit self, class: Class, size: Size, reply_room: Size) -> Route
     fails uplink.TooLarge {
@@ -77,6 +82,18 @@ pub fn Network.offer(edit self, class: Class, size: Size, reply_room: Size) -> R
 
   if route is :transmit(link) { @transmit(link, :up, :traffic(class), frame) }
   route
+}
+
+// Someone else sends the router a datagram on cellular, as a port scan would. It arrives at once.
+pub fn Network.scan(edit self, size: Size) {
+  frame = List.filled(size, u8(0xff))
+  @deliver(Datagram {
+    arrives_at: @now,
+    link: :cellular,
+    direction: :down,
+    purpose: :unasked,
+    frame,
+  })
 }
 
 // Cuts the router's power. It starts again at once, from its checkpoint.

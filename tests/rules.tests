@@ -1,14 +1,30 @@
 // Checks the rules in NOTES.md against the simulated carrier's bill, across the end of a month.
 
+import time
 import ../simulation { Conditions, Network, Purpose, dead }
 import ../uplink { Class, Plan, Settings }
 
-const midnight = Moment.from_seconds(1_801_440_000)  // 1 February 2027.
+// These are small enough that a few bursts use them up.
+type Allowance = Int where 0 <= it <= 200_000
+type Percent = Int where 0 <= it <= 100
+type OffsetMinutes = Int where -24 * 60 < it < 24 * 60
 
-// It's small enough that a few bursts use it up.
-const allowance = 40_000
-const reserve = 10_000
-const tight = Settings { plan: Plan { allowance, reserve } }
+data Terms {
+  allowance: Allowance = 40_000,
+  reserve_percent: Percent = 25,
+  packet_overhead: u8 = 28,
+  billing_day: time.Day = 1,
+  offset_minutes: OffsetMinutes = 0,
+}
+
+const tight = Terms {}
+
+fn Terms.reserve(self) -> Size { @allowance * @reserve_percent / 100 }
+
+// When the allowance is renewed in February 2027, worked out without the plan's calendar.
+fn Terms.midnight(self) -> Moment {
+  Moment.from_seconds(1_801_440_000) + 24h * (min(Int(@billing_day), 28) - 1) - 1m * @offset_minutes
+}
 
 table Weather | conditions: Conditions {
   clear       | Conditions {}
@@ -24,11 +40,31 @@ type Step =
   | run(u8)
   | broadband(Weather)
   | cellular(Weather)
+  | scan(u8)
   | reboot
 
-fn billed(network: Network, is_february: Bool, matches: fn(Purpose) -> Bool) -> Int {
-  network.bill.sum(charge => {
-    if (charge.at >= midnight) == is_february and matches(charge.purpose) {
+type Trial { terms: Terms, network: Network }
+
+// Traffic has just left broadband, and the month has `time_left` to run.
+fn Trial.new(terms: Terms, time_left: Duration, seed: Int = 0) -> Trial {
+  plan = Plan {
+    allowance: terms.allowance,
+    reserve: terms.reserve(),
+    billing_day: terms.billing_day,
+    utc_offset: 1m * terms.offset_minutes,
+    packet_overhead: terms.packet_overhead,
+  }
+
+  var network = Network.new(Settings { plan }, terms.midnight() - time_left - 4s, seed)
+  network.broadband = dead
+  network.run(4s)
+  Trial { terms, network }
+}
+
+fn Trial.billed(self, is_new_month: Bool, matches: fn(Purpose) -> Bool) -> Int {
+  midnight = @terms.midnight()
+  @network.bill.sum(charge => {
+    if (charge.at >= midnight) == is_new_month and matches(charge.purpose) {
       charge.bytes
     } else {
       0
@@ -36,58 +72,64 @@ fn billed(network: Network, is_february: Bool, matches: fn(Purpose) -> Bool) -> 
   })
 }
 
-fn billed_this_month(network: Network) -> Int {
-  billed(network, network.now >= midnight, _ => true)
+fn Trial.billed_this_month(self, matches: fn(Purpose) -> Bool) -> Int {
+  @billed(@network.now >= @terms.midnight(), matches)
 }
 
-fn check_bill(network: Network) {
-  expect billed_this_month(network) <= network.router.used().total()
-  for is_february in [false, true] {
-    expect billed(network, is_february, purpose => purpose != :unasked) <= allowance
-    expect billed(network, is_february, purpose => purpose == :heartbeat) <= allowance / 100
+fn Trial.check_bill(self) {
+  expect @billed_this_month(_ => true) <= @network.router.used().total()
+  for is_new_month in [false, true] {
+    expect @billed(is_new_month, purpose => purpose != :unasked) <= @terms.allowance
+    expect @billed(is_new_month, purpose => purpose == :heartbeat) <= @terms.allowance / 100
     not_sales =
-      billed(network, is_february, purpose => purpose != :unasked and purpose != :traffic(:sales))
-    expect not_sales <= allowance - reserve
+      @billed(is_new_month, purpose => purpose != :unasked and purpose != :traffic(:sales))
+    expect not_sales <= @terms.allowance - @terms.reserve()
   }
 }
 
-fn offer_and_check(edit network: Network, class: Class, size: Size, reply_room: Size) {
-  match network.offer(class, size, reply_room) {
+fn Trial.offer(edit self, class: Class, size: Size, reply_room: Size) {
+  route = @network.offer(class, size, reply_room)
+  router = @network.router
+  match route {
     :transmit(:broadband) => {
-      expect network.router.is_healthy(:broadband) and network.router.penalty() < 800
+      expect router.is_healthy(:broadband) and router.penalty() < 800
     }
     :transmit(:cellular) => {
       expect class != :bulk
-      if class != :sales { expect billed_this_month(network) <= allowance - reserve }
+      if class != :sales {
+        expect @billed_this_month(_ => true) <= @terms.allowance - @terms.reserve()
+      }
     }
-    :wait(_) => if class == :sales and network.router.is_healthy(:cellular) {
-      cost = 33 + size + if reply_room == 0 { 0 } else { 31 + reply_room }
-      expect network.router.used().total() + cost > allowance
+    :wait(_) => if class == :sales and router.is_healthy(:cellular) {
+      overhead = Int(@terms.packet_overhead)
+      cost = overhead + 5 + size + if reply_room == 0 { 0 } else { overhead + 3 + reply_room }
+      expect router.used().total() + cost > @terms.allowance
     }
   }
 }
 
-fn play(steps: [Step], seconds_to_midnight: u8, seed: Int) {
-  var network = Network.new(tight, midnight - 1s * (Int(seconds_to_midnight) + 5), seed)
-  network.broadband = dead
-  network.run(4s)
+fn Trial.play(edit self, steps: [Step]) {
   for step in steps {
     match step {
-      :offer(class, size, room) => offer_and_check(edit network, class, size, room)
-      :flood(class, size, room) => for _ in 0..30 {
-        offer_and_check(edit network, class, 5 * Int(size), 5 * Int(room))
-      }
-      :run(seconds) => network.run(1s * (seconds % 64))
-      :broadband(weather) => network.broadband = weather.conditions
-      :cellular(weather) => network.cellular = weather.conditions
-      :reboot => network.reboot_router()
+      :offer(class, size, room) => @offer(class, size, room)
+      :flood(class, size, room) => for _ in 0..30 { @offer(class, 5 * Int(size), 5 * Int(room)) }
+      :run(seconds) => @network.run(1s * (seconds % 64))
+      :broadband(weather) => @network.broadband = weather.conditions
+      :cellular(weather) => @network.cellular = weather.conditions
+      :scan(size) => @network.scan(size)
+      :reboot => @network.reboot_router()
     }
 
-    check_bill(network)
+    @check_bill()
   }
 
-  network.run(2m)
-  check_bill(network)
+  @network.run(2m)
+  @check_bill()
+}
+
+fn play(terms: Terms, steps: [Step], seconds_to_midnight: u8, seed: Int) {
+  var trial = Trial.new(terms, 1s * (Int(seconds_to_midnight) + 1), seed)
+  trial.play(steps)
 }
 
 test "the rules hold whatever the traffic and the links do" (
@@ -95,26 +137,49 @@ test "the rules hold whatever the traffic and the links do" (
   lead: u8,
   seed: Int,
 ) {
-  play(steps, lead, seed)
+  play(tight, steps, lead, seed)
+}
+
+test "the rules hold on any plan" (terms: Terms, steps: List<Step>, lead: u8, seed: Int) {
+  play(terms, steps, lead, seed)
+}
+
+// The tests above would pass if the router counted too much, which would keep sales waiting.
+test "if nothing is lost, each account comes to the carrier's figure" (
+  terms: Terms,
+  steps: List<Step>,
+  seed: Int,
+) {
+  var trial = Trial.new(terms, 240h, seed)
+  harmless = steps.filter(step => step is not :reboot | :cellular(:down | :lossy | :slow))
+
+  // The gateway drops a frame that 64 others have overtaken, so floods are kept apart.
+  trial.play(harmless.flat_map(step => [step, :run(3)]))
+  while not trial.network.is_quiet() { trial.network.run(100ms) }
+
+  used = trial.network.router.used()
+  expect used.sales == trial.billed(false, purpose => purpose == :traffic(:sales))
+  expect used.other == trial.billed(false, purpose => purpose is :traffic(:orders | :office))
+  expect used.heartbeats == trial.billed(false, purpose => purpose == :heartbeat)
+  expect used.stray == trial.billed(false, purpose => purpose == :unasked)
 }
 
 test "replies that cross midnight don't overdraw the new month" {
   class = each(Class.sales, :orders, :office)
   flood = Step.flood(class, 1, 250)
-  play([:cellular(:slow), flood, flood, :run(2), flood, flood, :run(60), flood, :run(60)], 0, 1)
+  steps = [Step.cellular(:slow), flood, flood, :run(2), flood, flood, :run(60), flood, :run(60)]
+  play(tight, steps, 0, 1)
 }
 
 test "after other traffic has taken all that it can, the reserve is still there for sales" {
-  var network = Network.new(tight, midnight - 1h)
-  network.broadband = dead
-  network.run(4s)
+  var network = Trial.new(tight, 1h).network
   class = each(Class.orders, :office)
   for size in [1000, 100, 0] {
     while network.offer(class, size, size) is :transmit(_) { network.run(1s) }
   }
 
   network.run(10m)
-  for _ in 0..reserve / 1000 {
+  for _ in 0..tight.reserve() / 1000 {
     expect network.offer(:sales, 500, 436) == :transmit(:cellular)
   }
 
@@ -123,5 +188,5 @@ test "after other traffic has taken all that it can, the reserve is still there 
 }
 
 test "a copy that overtakes its original is counted once" {
-  play([:run(1), :cellular(:echoing), :flood(:sales, 0, 1), :run(2)], 0, 0)
+  play(tight, [:run(1), :cellular(:echoing), :flood(:sales, 0, 1), :run(2)], 0, 0)
 }
