@@ -5,7 +5,7 @@
 pub module
 
 import random
-import ./gateway { Gateway }
+import ./gateway { Gateway, Ticket }
 import ./uplink { Class, Link, Route, Router, Settings }
 
 // How a link treats each datagram, in either direction. `loss` and `copies` are probabilities.
@@ -18,6 +18,13 @@ pub data Conditions {
 
 pub const dead: Conditions = Conditions { loss: 1.0 }
 
+// How the server behind the gateway answers. The gateway refuses a reply that takes a minute.
+pub data Server {
+  delay: Duration = 0s,
+  jitter: Duration = 0s,         // Up to this much is added to the delay.
+  is_size_random: Bool = false,  // Otherwise a reply fills three quarters of its room.
+} where delay >= 0s and jitter >= 0s
+
 pub type Purpose = traffic(Class) | heartbeat | unasked
 
 // A line of the carrier's bill. A datagram is billed even if it's then lost.
@@ -25,19 +32,15 @@ pub data Charge { at: Moment, purpose: Purpose, bytes: Int }
 
 pub data Tally { on_broadband: Int = 0, on_cellular: Int = 0, waited: Int = 0, answered: Int = 0 }
 
-type Direction = up | down
+// A reply waits at the server until it's time to send it down.
+type Leg = up | at_server | down
 
-type Datagram {
-  arrives_at: Moment,
-  link: Link,
-  direction: Direction,
-  purpose: Purpose,
-  frame: List<u8>,
-}
+type Datagram { arrives_at: Moment, link: Link, leg: Leg, purpose: Purpose, frame: List<u8> }
 
 pub type Network {
   pub broadband: Conditions = Conditions {},
   pub cellular: Conditions = Conditions { delay: 60ms },
+  pub server: Server = Server {},
   pub readonly now: Moment,
   pub readonly router: Router,
   pub readonly bill: List<Charge> = [],
@@ -68,7 +71,7 @@ pub fn Network.is_quiet(self) -> Bool {
   @in_flight.unordered().all(datagram => datagram.link == :broadband)
 }
 
-// Offers the router a packet. The server's reply will fill three quarters of its room.
+// Offers the router a packet.
 pub fn Network.offer(edit self, class: Class, size: Size, reply_room: Size) -> Route
     fails uplink.TooLarge {
   var frame = List<u8>()
@@ -87,13 +90,7 @@ pub fn Network.offer(edit self, class: Class, size: Size, reply_room: Size) -> R
 // Someone else sends the router a datagram on cellular, as a port scan would. It arrives at once.
 pub fn Network.scan(edit self, size: Size) {
   frame = List.filled(size, u8(0xff))
-  @deliver(Datagram {
-    arrives_at: @now,
-    link: :cellular,
-    direction: :down,
-    purpose: :unasked,
-    frame,
-  })
+  @deliver(Datagram { arrives_at: @now, link: :cellular, leg: :down, purpose: :unasked, frame })
 }
 
 // Cuts the router's power. It starts again at once, from its checkpoint.
@@ -123,8 +120,9 @@ fn Network.poll(edit self) {
 
 fn Network.deliver(edit self, take datagram: Datagram) {
   @now = datagram.arrives_at
-  match datagram.direction {
+  match datagram.leg {
     :up => @serve(datagram.link, datagram.frame)
+    :at_server => @transmit(datagram.link, :down, datagram.purpose, datagram.frame)
     :down => {
       if datagram.purpose == :unasked { @charge(datagram.link, :unasked, datagram.frame) }
       if @router.receive(@now, datagram.link, datagram.frame) is some([class, ..]) {
@@ -134,23 +132,35 @@ fn Network.deliver(edit self, take datagram: Datagram) {
   }
 }
 
-// Each byte of a reply is its request's class, so that the bakery can tell whose it is.
 fn Network.serve(edit self, link: Link, frame: [u8]) {
   var answer = List<u8>()
   match take @gateway.receive(@now, link, frame, edit answer) {
     :ignored => {}
     :echo => @transmit(link, :down, :heartbeat, answer)
-    :request(ticket, _) => if ticket.reply_room > 0 {
-      class = ticket.class
-      payload = List.filled((3 * Int(ticket.reply_room)).ceil_div(4), u8(Int(class)))
-      back = ticket.reply(@now, payload, edit answer) catch _ { panic("it fits, and is on time") }
-      @transmit(back, :down, :traffic(class), answer)
-    }
+    :request(ticket, _) => if ticket.reply_room > 0 { @reply(ticket) }
   }
 }
 
+// Each byte of a reply is its request's class, so that the bakery can tell whose it is.
+fn Network.reply(edit self, take ticket: Ticket) {
+  class = ticket.class
+  room = Int(ticket.reply_room)
+  size = if @server.is_size_random { @rng.between(1, room) } else { (3 * room).ceil_div(4) }
+  var ready_at = @now + @server.delay, frame = List<u8>()
+  if @server.jitter > 0s { ready_at += @up_to(@server.jitter) }
+  link = ticket.reply(ready_at, List.filled(size, u8(Int(class))), edit frame) catch refusal {
+    if refusal == :too_late { return }
+    panic("the reply fits its room")
+  }
+
+  @in_flight.push(
+    Datagram { arrives_at: ready_at, link, leg: :at_server, purpose: :traffic(class), frame },
+    is_sooner,
+  )
+}
+
 // Copies are made on the Internet, so the carrier only bills those that come down to the bakery.
-fn Network.transmit(edit self, link: Link, direction: Direction, purpose: Purpose, frame: [u8]) {
+fn Network.transmit(edit self, link: Link, leg: Leg, purpose: Purpose, frame: [u8]) {
   @charge(link, purpose, frame)
   conditions = match link {
     :broadband => @broadband
@@ -163,18 +173,19 @@ fn Network.transmit(edit self, link: Link, direction: Direction, purpose: Purpos
     // The two are alike, so the one that nobody asked for is whichever comes second.
     other = @arrival_time(conditions)
     second = max(arrives_at, other) + 1us
-    @in_flight.push(
-      Datagram { arrives_at: second, link, direction, purpose: :unasked, frame },
-      is_sooner,
-    )
+    @in_flight.push(Datagram { arrives_at: second, link, leg, purpose: :unasked, frame }, is_sooner)
     arrives_at = min(arrives_at, other)
   }
 
-  @in_flight.push(Datagram { arrives_at, link, direction, purpose, frame }, is_sooner)
+  @in_flight.push(Datagram { arrives_at, link, leg, purpose, frame }, is_sooner)
 }
 
 fn Network.arrival_time(edit self, conditions: Conditions) -> Moment {
-  @now + conditions.delay + 1us * @rng.below(conditions.jitter.micros() + 1)
+  @now + conditions.delay + @up_to(conditions.jitter)
+}
+
+fn Network.up_to(edit self, longest: Duration) -> Duration {
+  1us * @rng.below(longest.micros() + 1)
 }
 
 fn Network.charge(edit self, link: Link, purpose: Purpose, frame: [u8]) {

@@ -15,6 +15,21 @@ test "a sale crosses either link, and the count matches the carrier's bill to th
   expect network.router.used().total() == 726
 }
 
+test "a slow server's reply is billed when it's sent, unless it took a minute" {
+  var network = Network.new(bakery, noon)
+  network.broadband = dead
+  network.run(5s)
+  for delay in [59s, 60s] {
+    network.server = Server { delay }
+    expect network.offer(:sales, 300, 400) == :transmit(:cellular)
+    network.run(2m)
+  }
+
+  sales = network.bill.filter(charge => charge.purpose == :traffic(:sales))
+  expect sales.map(charge => charge.at - noon) == [5s, 64_060ms, 125s]
+  expect network.tally(:sales).answered == 1
+}
+
 test "a line that's slow or lossy is as sick as a dead one" {
   var network = Network.new(bakery, noon)
   network.broadband = each(Conditions { delay: 600ms }, Conditions { loss: 0.3 })

@@ -1,7 +1,7 @@
 // Checks the rules in NOTES.md against the simulated carrier's bill, across the end of a month.
 
 import time
-import ../simulation { Conditions, Network, Purpose, dead }
+import ../simulation { Conditions, Network, Purpose, Server, dead }
 import ../uplink { Class, Plan, Settings }
 
 // These are small enough that a few bursts use them up.
@@ -31,7 +31,15 @@ table Weather | conditions: Conditions {
   down        | dead
   lossy       | Conditions { loss: 0.3 }
   slow        | Conditions { delay: 3s, jitter: 25s }
+  slowest     | Conditions { delay: 29_999ms }
   echoing     | Conditions { jitter: 2s, copies: 0.5 }
+}
+
+table Load   | server: Server {
+  idle       | Server {}
+  busy       | Server { jitter: 59s, is_size_random: true }
+  swamped    | Server { delay: 59_999ms }
+  overloaded | Server { delay: 50s, jitter: 1m }
 }
 
 type Step =
@@ -40,6 +48,7 @@ type Step =
   | run(u8)
   | broadband(Weather)
   | cellular(Weather)
+  | server(Load)
   | scan(u8)
   | reboot
 
@@ -116,6 +125,7 @@ fn Trial.play(edit self, steps: [Step]) {
       :run(seconds) => @network.run(1s * (seconds % 64))
       :broadband(weather) => @network.broadband = weather.conditions
       :cellular(weather) => @network.cellular = weather.conditions
+      :server(load) => @network.server = load.server
       :scan(size) => @network.scan(size)
       :reboot => @network.reboot_router()
     }
@@ -144,6 +154,10 @@ test "the rules hold on any plan" (terms: Terms, steps: List<Step>, lead: u8, se
   play(terms, steps, lead, seed)
 }
 
+fn may_lose_something(step: Step) -> Bool {
+  step is :reboot | :cellular(:down | :lossy | :slow | :slowest) | :server(:overloaded)
+}
+
 // The tests above would pass if the router counted too much, which would keep sales waiting.
 test "if nothing is lost, each account comes to the carrier's figure" (
   terms: Terms,
@@ -151,7 +165,7 @@ test "if nothing is lost, each account comes to the carrier's figure" (
   seed: Int,
 ) {
   var trial = Trial.new(terms, 240h, seed)
-  harmless = steps.filter(step => step is not :reboot | :cellular(:down | :lossy | :slow))
+  harmless = steps.filter(step => not may_lose_something(step))
 
   // The gateway drops a frame that 64 others have overtaken, so floods are kept apart.
   trial.play(harmless.flat_map(step => [step, :run(3)]))
@@ -169,6 +183,12 @@ test "replies that cross midnight don't overdraw the new month" {
   flood = Step.flood(class, 1, 250)
   steps = [Step.cellular(:slow), flood, flood, :run(2), flood, flood, :run(60), flood, :run(60)]
   play(tight, steps, 0, 1)
+}
+
+test "the latest reply that there can be is counted in the month that bills it" {
+  var trial = Trial.new(tight, each(1s, 89s, 90s, 119s, 120s, 121s))
+  trial.play([:cellular(:slowest), :server(:swamped), :offer(:sales, 0, 200), :run(60)])
+  expect trial.network.tally(:sales).answered == 1 and trial.network.router.used().stray == 0
 }
 
 test "after other traffic has taken all that it can, the reserve is still there for sales" {
