@@ -1,7 +1,7 @@
 # Notes
 
 ## Open questions about the spec
-None.
+- **May a reply that's counted twice after a restart keep a sale waiting?** Today it can, which goes against rules 3 and 4. A checkpoint doesn't say which answers are awaited, so one that arrives after a restart looks like a copy, and is counted again as stray. The carrier's reserve is still there, but the count has eaten into it, by up to the replies that were on their way, for the rest of the month. It stays so, since counting too much is the safer mistake. Not counting them would miss real copies, against rule 1. Listing the awaited answers in the checkpoint would keep every rule, but the checkpoint would grow with the traffic, and it's saved before each cellular packet.
 
 ## Rules that must always hold
 1. Every byte that crosses the cellular link is counted, in both directions, with its headers, and heartbeats too.

@@ -6,7 +6,7 @@ pub module
 
 import random
 import ./gateway { Gateway, Ticket }
-import ./uplink { Class, Link, Route, Router, Settings }
+import ./uplink { Checkpoint, Class, Link, Route, Router, Settings }
 
 // How a link treats each datagram, in either direction. `loss` and `copies` are probabilities.
 pub data Conditions {
@@ -28,7 +28,12 @@ pub data Server {
 pub type Purpose = traffic(Class) | heartbeat | unasked
 
 // A line of the carrier's bill. A datagram is billed even if it's then lost.
-pub data Charge { at: Moment, purpose: Purpose, bytes: Int }
+pub data Charge {
+  at: Moment,
+  purpose: Purpose,
+  bytes: Int,
+  is_missed: Bool = false,  // It came unasked, and a power cut kept it out of the checkpoint.
+}
 
 pub data Tally { on_broadband: Int = 0, on_cellular: Int = 0, waited: Int = 0, answered: Int = 0 }
 
@@ -46,6 +51,11 @@ pub type Network {
   pub readonly bill: List<Charge> = [],
   tallies: [Tally; 4] = [Tally {}; 4],
   settings: Settings,
+  // The checkpoint is saved only before each transmission on cellular, which is the least that
+  // keeps the allowance safe.
+  saved: Checkpoint,
+  charges_when_saved: Size = 0,
+  has_power: Bool = true,
   gateway: Gateway = Gateway.new(),
   next_poll_at: Moment,
   in_flight: Heap<Datagram> = Heap(),
@@ -54,13 +64,9 @@ pub type Network {
 
 pub fn Network.new(settings: Settings, now: Moment, seed: Int = 0) -> Network
     fails uplink.WrongClock {
-  Network {
-    now,
-    router: Router.new(settings, now),
-    settings,
-    next_poll_at: now,
-    rng: random.new(seed),
-  }
+  router = Router.new(settings, now)
+  saved = router.checkpoint()
+  Network { now, router, settings, saved, next_poll_at: now, rng: random.new(seed) }
 }
 
 // What has become of a class's packets so far.
@@ -94,7 +100,27 @@ pub fn Network.scan(edit self, size: Size) {
 }
 
 // Cuts the router's power. It starts again at once, from its checkpoint.
-pub fn Network.reboot_router(edit self) { @router = Router.resume(@settings, @router.checkpoint()) }
+pub fn Network.reboot_router(edit self) { @resume_router(@router.checkpoint()) }
+
+// Cuts the router's power without warning. After `span` it starts again from what was last saved.
+pub fn Network.cut_power(edit self, span: Duration) {
+  @has_power = false
+  @run(span)
+  @has_power = true
+  for edit charge in @bill[@charges_when_saved..] { charge.is_missed = charge.purpose == :unasked }
+  @resume_router(@saved)
+}
+
+// Starts the router again from any checkpoint.
+pub fn Network.resume_router(edit self, checkpoint: Checkpoint) {
+  @router = Router.resume(@settings, checkpoint)
+  @save()
+}
+
+fn Network.save(edit self) {
+  @saved = @router.checkpoint()
+  @charges_when_saved = @bill.size
+}
 
 pub fn Network.run(edit self, span: Duration) {
   end = @now + span
@@ -114,6 +140,7 @@ pub fn Network.run(edit self, span: Duration) {
 fn Network.poll(edit self) {
   @now = @next_poll_at
   @next_poll_at += @settings.heartbeat_interval
+  if not @has_power { return }
   var frame = List<u8>()
   while @router.poll(@now, edit frame) is some(link) { @transmit(link, :up, :heartbeat, frame) }
 }
@@ -125,6 +152,7 @@ fn Network.deliver(edit self, take datagram: Datagram) {
     :at_server => @transmit(datagram.link, :down, datagram.purpose, datagram.frame)
     :down => {
       if datagram.purpose == :unasked { @charge(datagram.link, :unasked, datagram.frame) }
+      if not @has_power { return }
       if @router.receive(@now, datagram.link, datagram.frame) is some([class, ..]) {
         @tallies[class].answered += 1
       }
@@ -161,6 +189,7 @@ fn Network.reply(edit self, take ticket: Ticket) {
 
 // Copies are made on the Internet, so the carrier only bills those that come down to the bakery.
 fn Network.transmit(edit self, link: Link, leg: Leg, purpose: Purpose, frame: [u8]) {
+  if link == :cellular and leg == :up { @save() }
   @charge(link, purpose, frame)
   conditions = match link {
     :broadband => @broadband

@@ -1,4 +1,4 @@
-import ./uplink { Plan }
+import ./uplink { Plan, Usage }
 
 const noon = Moment.from_seconds(1_800_000_000)
 const bakery = Settings { plan: Plan { allowance: 50_000_000, reserve: 10_000_000 } }
@@ -28,6 +28,20 @@ test "a slow server's reply is billed when it's sent, unless it took a minute" {
   sales = network.bill.filter(charge => charge.purpose == :traffic(:sales))
   expect sales.map(charge => charge.at - noon) == [5s, 64_060ms, 125s]
   expect network.tally(:sales).answered == 1
+}
+
+test "a power cut loses the refunds and the strays since the last transmission, and no more" {
+  var network = Network.new(bakery, noon)
+  network.broadband = dead
+  network.run(5s)
+  network.scan(10)
+  expect network.offer(:sales, 300, 400) == :transmit(:cellular)
+  network.run(1s)
+  network.scan(20)
+  network.cut_power(1h)
+  expect network.bill.map(charge => charge.bytes) == [31, 31, 38, 333, 331, 48]
+  expect network.bill.filter(charge => charge.is_missed).map(charge => charge.bytes) == [48]
+  expect network.router.used() == Usage { heartbeats: 62, stray: 38, sales: 333 + 431 }
 }
 
 test "a line that's slow or lossy is as sick as a dead one" {

@@ -2,7 +2,7 @@
 
 import time
 import ../simulation { Conditions, Network, Purpose, Server, dead }
-import ../uplink { Class, Plan, Settings }
+import ../uplink { Class, Plan, Settings, Usage }
 
 // These are small enough that a few bursts use them up.
 type Allowance = Int where 0 <= it <= 200_000
@@ -51,6 +51,7 @@ type Step =
   | server(Load)
   | scan(u8)
   | reboot
+  | cut_power(u8)
 
 type Trial { terms: Terms, network: Network }
 
@@ -73,7 +74,9 @@ fn Trial.new(terms: Terms, time_left: Duration, seed: Int = 0) -> Trial {
 fn Trial.billed(self, is_new_month: Bool, matches: fn(Purpose) -> Bool) -> Int {
   midnight = @terms.midnight()
   @network.bill.sum(charge => {
-    if (charge.at >= midnight) == is_new_month and matches(charge.purpose) {
+    if (charge.at >= midnight) == is_new_month
+        and not charge.is_missed
+        and matches(charge.purpose) {
       charge.bytes
     } else {
       0
@@ -128,6 +131,7 @@ fn Trial.play(edit self, steps: [Step]) {
       :server(load) => @network.server = load.server
       :scan(size) => @network.scan(size)
       :reboot => @network.reboot_router()
+      :cut_power(seconds) => @network.cut_power(1s * seconds)
     }
 
     @check_bill()
@@ -155,7 +159,10 @@ test "the rules hold on any plan" (terms: Terms, steps: List<Step>, lead: u8, se
 }
 
 fn may_lose_something(step: Step) -> Bool {
-  step is :reboot | :cellular(:down | :lossy | :slow | :slowest) | :server(:overloaded)
+  step is :reboot
+    | :cut_power(_)
+    | :cellular(:down | :lossy | :slow | :slowest)
+    | :server(:overloaded)
 }
 
 // The tests above would pass if the router counted too much, which would keep sales waiting.
@@ -191,6 +198,11 @@ test "the latest reply that there can be is counted in the month that bills it" 
   expect trial.network.tally(:sales).answered == 1 and trial.network.router.used().stray == 0
 }
 
+test "a power cut through midnight doesn't lose the replies that the new month is billed for" {
+  flood = Step.flood(each(Class.sales, :orders), 1, 250)
+  play(tight, [:server(:swamped), flood, :cut_power(each(u8(5), 30, 200)), :run(4), flood], 9, 1)
+}
+
 test "after other traffic has taken all that it can, the reserve is still there for sales" {
   var network = Trial.new(tight, 1h).network
   class = each(Class.orders, :office)
@@ -205,6 +217,20 @@ test "after other traffic has taken all that it can, the reserve is still there 
 
   network.run(1s)
   expect network.tally(:sales).answered == 10
+}
+
+// This is the open question in NOTES.md. The test records today's answer.
+test "replies that outlive a power cut are counted twice, even into the reserve" {
+  var trial = Trial.new(tight, 1h)
+  trial.network.server = Server { delay: 10s }
+  while trial.network.offer(:orders, 0, 1000) is :transmit(_) {}
+  trial.network.cut_power(5s)
+  trial.network.run(10s)
+
+  // There were 27 orders, each with a reply of 750 bytes, and two heartbeats.
+  expect trial.billed_this_month(_ => true) == 27 * (33 + 781) + 124
+  expect trial.network.router.used() == Usage { other: 27 * 1064, heartbeats: 124, stray: 27 * 781 }
+  expect trial.network.offer(:sales, 0, 0) == :wait(:allowance_spent)
 }
 
 test "a copy that overtakes its original is counted once" {
