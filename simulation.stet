@@ -5,6 +5,7 @@
 pub module
 
 import random
+import ./core/wire
 import ./gateway { Gateway, Ticket }
 import ./uplink { Checkpoint, Class, Link, Route, Router, Settings }
 
@@ -109,6 +110,25 @@ pub fn Network.cut_power(edit self, span: Duration) {
   @has_power = true
   for edit charge in @bill[@charges_when_saved..] { charge.is_missed = charge.purpose == :unasked }
   @resume_router(@saved)
+}
+
+// The gateway forgets which frames it has seen, so it may answer the copies that are on their way
+// to it. Returns the most that those answers can add to the bill.
+pub fn Network.restart_gateway(edit self) -> Int {
+  @gateway = Gateway.new()
+  @in_flight.unordered().sum(datagram => {
+    is_copy = datagram.link == :cellular and datagram.leg == :up and datagram.purpose == :unasked
+    if is_copy {
+      largest_answer(datagram.frame) + @settings.plan.packet_overhead
+    } else {
+      0
+    }
+  })
+}
+
+fn largest_answer(frame: [u8]) -> Int {
+  some(:request(request)) = wire.read_header(frame) else return wire.heartbeat_size
+  wire.reply_header_size + request.reply_room
 }
 
 // Starts the router again from any checkpoint.

@@ -52,8 +52,15 @@ type Step =
   | scan(u8)
   | reboot
   | cut_power(u8)
+  | restart_gateway
 
-type Trial { terms: Terms, network: Network }
+type Trial {
+  terms: Terms,
+  network: Network,
+  has_router_restarted: Bool = false,
+  // What a restarted gateway may have sent in answer to the network's copies. Nobody paid for it.
+  unpaid: Int = 0,
+}
 
 // Traffic has just left broadband, and the month has `time_left` to run.
 fn Trial.new(terms: Terms, time_left: Duration, seed: Int = 0) -> Trial {
@@ -89,13 +96,21 @@ fn Trial.billed_this_month(self, matches: fn(Purpose) -> Bool) -> Int {
 }
 
 fn Trial.check_bill(self) {
-  expect @billed_this_month(_ => true) <= @network.router.used().total()
+  expect @billed_this_month(_ => true) - @unpaid <= @network.router.used().total()
   for is_new_month in [false, true] {
-    expect @billed(is_new_month, purpose => purpose != :unasked) <= @terms.allowance
-    expect @billed(is_new_month, purpose => purpose == :heartbeat) <= @terms.allowance / 100
-    not_sales =
-      @billed(is_new_month, purpose => purpose != :unasked and purpose != :traffic(:sales))
-    expect not_sales <= @terms.allowance - @terms.reserve()
+    asked = @billed(is_new_month, purpose => purpose != :unasked) - @unpaid
+    expect asked <= @terms.allowance
+    sales = @billed(is_new_month, purpose => purpose == :traffic(:sales))
+    expect asked - sales <= @terms.allowance - @terms.reserve()
+    heartbeats = @billed(is_new_month, purpose => purpose == :heartbeat) - @unpaid
+    expect heartbeats <= @terms.allowance / 100
+  }
+
+  // An answer that was taken for a stray would be counted twice, and could eat into the reserve.
+  if not @has_router_restarted {
+    is_new_month = @network.router.month().start == @terms.midnight()
+    unasked = @billed(is_new_month, purpose => purpose == :unasked)
+    expect @network.router.used().stray <= unasked + @unpaid
   }
 }
 
@@ -109,7 +124,7 @@ fn Trial.offer(edit self, class: Class, size: Size, reply_room: Size) {
     :transmit(:cellular) => {
       expect class != :bulk
       if class != :sales {
-        expect @billed_this_month(_ => true) <= @terms.allowance - @terms.reserve()
+        expect @billed_this_month(_ => true) - @unpaid <= @terms.allowance - @terms.reserve()
       }
     }
     :wait(_) => if class == :sales and router.is_healthy(:cellular) {
@@ -132,8 +147,10 @@ fn Trial.play(edit self, steps: [Step]) {
       :scan(size) => @network.scan(size)
       :reboot => @network.reboot_router()
       :cut_power(seconds) => @network.cut_power(1s * seconds)
+      :restart_gateway => @unpaid += @network.restart_gateway()
     }
 
+    if step is :reboot | :cut_power(_) { @has_router_restarted = true }
     @check_bill()
   }
 
@@ -179,6 +196,8 @@ test "if nothing is lost, each account comes to the carrier's figure" (
   while not trial.network.is_quiet() { trial.network.run(100ms) }
 
   used = trial.network.router.used()
+  expect used.total() == trial.billed(false, _ => true)
+  if trial.unpaid > 0 { return }  // A second answer is counted, but as a stray.
   expect used.sales == trial.billed(false, purpose => purpose == :traffic(:sales))
   expect used.other == trial.billed(false, purpose => purpose is :traffic(:orders | :office))
   expect used.heartbeats == trial.billed(false, purpose => purpose == :heartbeat)
@@ -235,4 +254,18 @@ test "replies that outlive a power cut are counted twice, even into the reserve"
 
 test "a copy that overtakes its original is counted once" {
   play(tight, [:run(1), :cellular(:echoing), :flood(:sales, 0, 1), :run(2)], 0, 0)
+}
+
+test "a restarted gateway answers copies again, and the router counts and drops those answers" {
+  var trial = Trial.new(tight, 1h)
+  trial.network.cellular = Conditions { delay: 1s, jitter: 5s, copies: 1.0 }
+  for _ in 0..10 { trial.offer(:sales, 0, 100) }
+  trial.network.run(4s)
+  trial.play([:restart_gateway])
+
+  once_each = 10 * (33 + 106)
+  expect trial.billed(false, purpose => purpose == :traffic(:sales)) > once_each
+  expect trial.network.tally(:sales).answered == 10
+  expect trial.network.router.used().sales == once_each
+  expect trial.network.router.used().total() == trial.billed(false, _ => true)
 }
