@@ -28,6 +28,7 @@
 - The projection continues the month's average pace, and treats less than a day as a whole day.
 - A reply has to be sent within a minute of its request's arrival, on the same link. One that never arrives stays counted at its largest size, so a server with nothing to say should send an empty one.
 - An answer that was paid for in a month's last 2 minutes, and hasn't arrived by midnight, counts in both months.
+- Cellular ids come round after 65,536 frames. If an answer is still awaited then, and was paid for less than 2 minutes before, both answers with that id are accepted, and neither is refunded.
 - An answer to something that was sent on cellular before a restart is dropped, and counted again as stray.
 - The gateway drops a cellular frame that's a copy, or is 64 or more behind the newest. It forgets after 2 quiet minutes or a restart.
 - A packet or a reply room that wouldn't fit in `max_frame_size` is refused, on either link.

@@ -3,12 +3,19 @@
 // An answer that never arrives stays counted in full, since the carrier may have billed it.
 
 import ./meter { Account, Meter }
-import ./timing { round_trip_limit }
+import ./timing { is_recent, round_trip_limit }
 
 const id_count = 1 << 16
 
-// A frame_size of 0 means that no answer is expected.
-type Entry { frame_size: u16 = 0, account: Account = :other, is_carried: Bool = false }
+// The answers that are awaited with one id. There's at most one, unless the ids came round before
+// it could arrive. Then they can't be told apart, so they share what was paid and get no refund.
+type Entry {
+  opened_at: Moment = Moment.epoch(),
+  paid: u32 = 0,     // In billed bytes.
+  carried: u32 = 0,  // What the next month has paid too.
+  answers: u16 = 0,
+  refund_to: Account? = none,
+}
 
 // There's an entry for every id, so no amount of other traffic can leave a sale without one.
 pub type Prepaid { entries: List<Entry> } where entries.size == id_count
@@ -25,11 +32,21 @@ pub fn Prepaid.open(
   frame_size: u16,
   now: Moment,
 ) {
-  require frame_size > 0
+  paid = u32(meter.plan.cost(frame_size))
+  carried = if now + round_trip_limit >= meter.month.end { paid } else { 0 }
+  if carried > 0 { meter.carry(account, carried) }
 
-  is_carried = now + round_trip_limit >= meter.month.end
-  if is_carried { meter.carry(account, meter.plan.cost(frame_size)) }
-  @entries[id] = Entry { frame_size, account, is_carried }
+  earlier = @entries[id]
+  @entries[id] = if earlier.answers > 0 and is_recent(earlier.opened_at, round_trip_limit, now) {
+    Entry {
+      opened_at: now,
+      paid: earlier.paid + paid,
+      carried: earlier.carried + carried,
+      answers: earlier.answers + 1,
+    }
+  } else {
+    Entry { opened_at: now, paid, carried, answers: 1, refund_to: account }
+  }
 }
 
 // Gives back the room that an answer didn't use. Returns false if it hadn't been paid for.
@@ -37,19 +54,25 @@ pub fn Prepaid.settle(edit self, edit meter: Meter, id: u16, frame_size: Size) -
   claim if not result { meter == old meter }
 
   entry = @entries[id]
-  if entry.frame_size == 0 or frame_size > entry.frame_size { return false }
-  meter.refund(entry.account, entry.frame_size - frame_size)
-  if entry.is_carried {
-    meter.cancel_carry(entry.account, meter.plan.cost(entry.frame_size))
+  cost = meter.plan.cost(frame_size)
+  if entry.answers == 0 or cost > entry.paid { return false }
+
+  if entry.refund_to is some(account) {
+    meter.refund(account, entry.paid - cost)
+    if entry.carried > 0 { meter.cancel_carry(account, entry.carried) }
+    @entries[id] = Entry {}
+  } else {
+    @entries[id] = Entry { ..entry, paid: entry.paid - u32(cost), answers: entry.answers - 1 }
   }
 
-  @entries[id] = Entry {}
   true
 }
 
 // Keeps only the answers that the new month has paid for, since no others can be refunded from it.
 pub fn Prepaid.start_month(edit self) {
-  for edit entry in @entries {
-    entry = if entry.is_carried { Entry { ..entry, is_carried: false } } else { Entry {} }
-  }
+  for edit entry in @entries { entry = entry.in_next_month() }
+}
+
+fn Entry.in_next_month(self) -> Entry {
+  if @carried == 0 { Entry {} } else { Entry { ..self, paid: min(@paid, @carried), carried: 0 } }
 }

@@ -1,3 +1,4 @@
+import ./meter { Usage }
 import ./plan { Month, Plan }
 
 const month = Month { start: Moment.epoch(), end: Moment.from_seconds(31 * 86_400) }
@@ -35,4 +36,44 @@ test "an answer that was lost long before midnight is forgotten" {
   expect books.renew(month.end) and books.used.sales == 0
   prepaid.start_month()
   expect not prepaid.settle(edit books, 7, 40)
+}
+
+test "answers that share an id are each accepted once, and stay counted in full" {
+  var (prepaid, books) = opened_at(month.end - 2m)
+  expect books.spend(:other, 38)
+  prepaid.open(edit books, 7, :other, 10, month.end - 1us)
+  if each(true, false) {
+    expect books.renew(month.end)
+    prepaid.start_month()
+  }
+
+  (first, second) = each((10, 100), (100, 10), (3, 3))
+  expect prepaid.settle(edit books, 7, first) and prepaid.settle(edit books, 7, second)
+  expect not prepaid.settle(edit books, 7, 3)
+  expect books.used == Usage { sales: 128, other: 38 }
+}
+
+test "answers that share an id can't take more than their month has paid" {
+  var (prepaid, books) = opened_at(month.end - 3m)
+  expect books.spend(:other, 38)
+  prepaid.open(edit books, 7, :other, 10, month.end - 90s)
+  if each(true, false) {
+    expect books.renew(month.end) and books.used == Usage { other: 38 }
+    prepaid.start_month()
+  } else {
+    expect prepaid.settle(edit books, 7, 100)
+  }
+
+  expect not prepaid.settle(edit books, 7, 11) and prepaid.settle(edit books, 7, 10)
+}
+
+test "an id is as good as new once its answer has come, or can't come any more" {
+  var (prepaid, books) = opened_at(month.start)
+  has_come = each(true, false)
+  if has_come { expect prepaid.settle(edit books, 7, 100) }
+  expect books.spend(:other, 38)
+  prepaid.open(edit books, 7, :other, 10, month.start + if has_come { 0s } else { 2m })
+  expect not prepaid.settle(edit books, 7, 11)
+  expect prepaid.settle(edit books, 7, 3) and not prepaid.settle(edit books, 7, 3)
+  expect books.used == Usage { sales: 128, other: 31 }
 }

@@ -2,7 +2,7 @@
 
 import time
 import ../simulation { Conditions, Network, Purpose, Server, dead }
-import ../uplink { Class, Plan, Settings, Usage }
+import ../uplink { Checkpoint, Class, Plan, Settings, Usage }
 
 // These are small enough that a few bursts use them up.
 type Allowance = Int where 0 <= it <= 200_000
@@ -62,7 +62,7 @@ type Trial {
   unpaid: Int = 0,
 }
 
-// Traffic has just left broadband, and the month has `time_left` to run.
+// Traffic has just left broadband, the ids are about to wrap, and the month has `time_left` to run.
 fn Trial.new(terms: Terms, time_left: Duration, seed: Int = 0) -> Trial {
   plan = Plan {
     allowance: terms.allowance,
@@ -73,6 +73,7 @@ fn Trial.new(terms: Terms, time_left: Duration, seed: Int = 0) -> Trial {
   }
 
   var network = Network.new(Settings { plan }, terms.midnight() - time_left - 4s, seed)
+  network.resume_router(Checkpoint { ..network.router.checkpoint(), next_id: 65_530 })
   network.broadband = dead
   network.run(4s)
   Trial { terms, network }
