@@ -51,7 +51,32 @@ pub fn Gateway.receive(
   frame: [u8],
   edit answer: List<u8>,
 ) -> Arrival {
+  spec header = wire.read_header(frame)
+  spec window = old @cellular_ids
+
   claim answer.size == if result is :echo { wire.heartbeat_size } else { 0 }
+
+  // It answers just what was asked, and a ticket has the room that the router paid for.
+  claim match result {
+    :ignored => true
+    :echo => header is some(:heartbeat(id)) and wire.read_header(answer) == some(:echo(id))
+    :request(ticket, payload) => {
+      header is some(:request(request))
+        and (ticket.id, ticket.class, ticket.reply_room)
+          == (request.id, request.class, request.reply_room)
+        and ticket.link == link
+        and ticket.arrived_at == now
+        and payload == frame[5..]
+    }
+  }
+
+  // Of a router's frames it ignores just the stale ones on cellular, which a copy then is.
+  claim if asking_id(header) is some(id) {
+    (result is :ignored) == (link == :cellular and window.remembers(now) and window.is_stale(id))
+      and if link == :cellular { @cellular_ids.remembers(now) and @cellular_ids.is_stale(id) }
+  }
+
+  claim if link == :broadband or result is :ignored { @cellular_ids == window }
 
   answer.clear()
   match wire.read_header(frame) {
@@ -69,6 +94,14 @@ pub fn Gateway.receive(
   }
 }
 
+spec fn asking_id(header: wire.Header?) -> u16? {
+  match header {
+    some(:heartbeat(id)) => id
+    some(:request(request)) => request.id
+    some(:echo(_)) | some(:reply(_)) | none => none
+  }
+}
+
 // A copy on broadband costs nothing, so it's passed on as any IP link would pass it.
 fn Gateway.is_fresh(edit self, link: Link, id: u16, now: Moment) -> Bool {
   link == :broadband or @cellular_ids.accept(id, now)
@@ -82,6 +115,16 @@ pub fn Ticket.reply(take self, now: Moment, payload: [u8], edit frame: List<u8>)
   }
 
   claim if fails { frame.is_empty() }
+  claim succeeds
+    == (0 < old @reply_room
+      and payload.size <= old @reply_room
+      and 0s <= now - old @arrived_at < 1m)
+
+  claim if succeeds {
+    result == old @link
+      and wire.read_header(frame) == some(:reply(old @id))
+      and frame[3..] == payload
+  }
 
   frame.clear()
   if @reply_room == 0 or payload.size > @reply_room { fail :no_room }

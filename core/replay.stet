@@ -9,8 +9,40 @@ pub type ReplayWindow { newest: u16 = 0, seen: u64 = 0, accepted_at: Moment? = n
 
 pub fn ReplayWindow.new() -> ReplayWindow { ReplayWindow {} }
 
+// Whether it has accepted an id within the last two minutes.
+pub spec fn ReplayWindow.remembers(self, now: Moment) -> Bool {
+  @accepted_at is some(then) and 0s <= now - then < 2m
+}
+
+// How far an id is behind the newest. More than half of the way round counts as ahead.
+pub spec fn ReplayWindow.age(self, id: u16) -> Int { @newest -% id }
+
+// Whether an id has been seen, or is too old to tell.
+pub spec fn ReplayWindow.is_stale(self, id: u16) -> Bool {
+  if @age(id) < 64 { (@seen >> @age(id)) & 1 == 1 } else { @age(id) <= 0x8000 }
+}
+
 // Returns false for an id that has been seen, or is too old to tell.
 pub fn ReplayWindow.accept(edit self, id: u16, now: Moment) -> Bool {
+  spec before = old self
+
+  claim result == not (before.remembers(now) and before.is_stale(id))
+  claim if result { @is_stale(id) and @accepted_at == some(now) } else { self == before }
+
+  // A copy is refused until the ids have gone half of the way round.
+  claim every other: u16 {
+    if before.remembers(now)
+        and before.is_stale(other)
+        and before.age(other) + @age(before.newest) <= 0x8000 {
+      @is_stale(other)
+    }
+  }
+
+  // No other frame is shut out, unless it's 64 or more behind.
+  claim every other: u16 {
+    if other != id and not before.is_stale(other) and @age(other) < 64 { not @is_stale(other) }
+  }
+
   behind = @newest -% id
   ahead = id -% @newest
   if not is_recent(@accepted_at, round_trip_limit, now) {

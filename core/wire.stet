@@ -26,19 +26,20 @@ pub type Header = heartbeat(u16) | echo(u16) | reply(u16) | request(Request)
 
 // Each writer replaces what the frame held, so one buffer can serve for every packet.
 pub fn write_heartbeat(id: u16, edit frame: List<u8>) {
-  claim frame.size == heartbeat_size
+  claim frame.size == heartbeat_size and read_header(frame) == some(:heartbeat(id))
 
   start(heartbeat_tag, id, edit frame)
 }
 
 pub fn write_echo(id: u16, edit frame: List<u8>) {
-  claim frame.size == heartbeat_size
+  claim frame.size == heartbeat_size and read_header(frame) == some(:echo(id))
 
   start(echo_tag, id, edit frame)
 }
 
 pub fn write_reply(id: u16, payload: [u8], edit frame: List<u8>) {
   claim frame.size == reply_header_size + payload.size
+  claim read_header(frame) == some(:reply(id)) and frame[reply_header_size..] == payload
 
   start(reply_tag, id, edit frame)
   frame.extend(payload)
@@ -46,6 +47,7 @@ pub fn write_reply(id: u16, payload: [u8], edit frame: List<u8>) {
 
 pub fn write_request(request: Request, payload: [u8], edit frame: List<u8>) {
   claim frame.size == request_header_size + payload.size
+  claim read_header(frame) == some(:request(request)) and frame[request_header_size..] == payload
 
   start(first_request_tag + u8(Int(request.class)), request.id, edit frame)
   frame.put_be16(request.reply_room)
