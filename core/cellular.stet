@@ -25,10 +25,12 @@ pub type Cellular {
   pub readonly meter: Meter,
   pub readonly health: Health,
   pub readonly next_id: u16,
-  prepaid: Prepaid,
+  pub readonly prepaid: Prepaid,
   pulse: Pulse,
   last_sent_at: Moment? = none,  // Of a request.
 }
+  // So an answer that's accepted as paid for has been counted, and a refund takes nothing else.
+  claim @prepaid.is_covered_by(@meter)
 
 pub fn Cellular.new(meter: Meter, next_id: u16 = 0) -> Cellular {
   claim result.meter == meter

@@ -9,7 +9,7 @@ const id_count = 1 << 16
 
 // The answers that are awaited with one id. There's at most one, unless the ids came round before
 // it could arrive. Then they can't be told apart, so they share what was paid and get no refund.
-type Entry {
+pub data Entry {
   opened_at: Moment = Moment.epoch(),
   paid: u32 = 0,     // In billed bytes.
   carried: u32 = 0,  // What the next month has paid too.
@@ -18,9 +18,31 @@ type Entry {
 }
 
 // There's an entry for every id, so no amount of other traffic can leave a sale without one.
-pub type Prepaid { entries: List<Entry> } where entries.size == id_count
+pub type Prepaid { pub readonly entries: List<Entry> } where entries.size == id_count
 
 pub fn Prepaid.new() -> Prepaid { Prepaid { entries: List.filled(id_count, Entry {}) } }
+
+// The most that all the awaited answers may cost.
+pub spec fn Prepaid.paid(self) -> Int { @entries.sum(entry => Int(entry.paid)) }
+
+spec fn Prepaid.carried(self) -> Int { @entries.sum(entry => Int(entry.carried)) }
+
+spec fn Prepaid.paid_by(self, account: Account) -> Int {
+  @entries.sum(entry => if entry.refund_to == some(account) { Int(entry.paid) } else { 0 })
+}
+
+spec fn Prepaid.carried_by(self, account: Account) -> Int {
+  @entries.sum(entry => if entry.refund_to == some(account) { Int(entry.carried) } else { 0 })
+}
+
+// Whether the meter has counted all that's awaited, this month and next. Each account also holds
+// all that it may have to give back.
+pub spec fn Prepaid.is_covered_by(self, meter: Meter) -> Bool {
+  @paid() <= meter.used.total() and @carried() <= meter.carried.total() and every account: Account {
+    @paid_by(account) <= meter.used.of(account)
+      and @carried_by(account) <= meter.carried.of(account)
+  }
+}
 
 // Records that an answer of up to frame_size bytes has just been paid for. If it might be sent
 // after the month has ended, the next month has to have room for it too.
@@ -51,7 +73,11 @@ pub fn Prepaid.open(
 
 // Gives back the room that an answer didn't use. Returns false if it hadn't been paid for.
 pub fn Prepaid.settle(edit self, edit meter: Meter, id: u16, frame_size: Size) -> Bool {
+  proved require @is_covered_by(meter)
+
+  claim @is_covered_by(meter)
   claim if not result { meter == old meter }
+  claim never panics
 
   entry = @entries[id]
   cost = meter.plan.cost(frame_size)
@@ -70,9 +96,15 @@ pub fn Prepaid.settle(edit self, edit meter: Meter, id: u16, frame_size: Size) -
 
 // Keeps only the answers that the new month has paid for, since no others can be refunded from it.
 pub fn Prepaid.start_month(edit self) {
+  claim @entries == (old @entries).map(entry => entry.in_next_month())
+  claim @paid() <= old @carried() and @carried() == 0
+  claim every account: Account {
+    @paid_by(account) <= (old self).carried_by(account) and @carried_by(account) == 0
+  }
+
   for edit entry in @entries { entry = entry.in_next_month() }
 }
 
-fn Entry.in_next_month(self) -> Entry {
+pub fn Entry.in_next_month(self) -> Entry {
   if @carried == 0 { Entry {} } else { Entry { ..self, paid: min(@paid, @carried), carried: 0 } }
 }
