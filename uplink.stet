@@ -4,10 +4,12 @@
 
 pub module
 
+part terms
+
 import bytes { Bytes }
 import ./core/cellular { Cellular }
 import ./core/damper { Damper }
-import ./core/meter { Meter }
+import ./core/meter { Account, Meter }
 import ./core/plan
 import ./core/pulse { Pulse }
 import ./core/ration
@@ -70,6 +72,13 @@ pub unique type Router {
   heartbeat_id: u16 = 0,
   cellular: Cellular,
 }
+  // No call changes the settings.
+  claim every method {
+    @cellular.meter.plan == old @cellular.meter.plan
+      and @damper.damping == old @damper.damping
+      and @heartbeat_interval == old @heartbeat_interval
+      and @max_frame_size == old @max_frame_size
+  }
 
 // Starts with the whole of this month's allowance. Use it once, and `resume` ever after.
 pub fn Router.new(settings: Settings, now: Moment) -> Router fails WrongClock {
@@ -131,10 +140,8 @@ pub fn Router.send(
   edit frame: List<u8>,
 ) -> Route fails TooLarge {
   spec terms = old @cellular.meter.plan
-  spec cost = 5
-    + payload.size
-    + terms.packet_overhead
-    + if reply_room == 0 { 0 } else { 3 + reply_room + terms.packet_overhead }
+  spec reply_cost = if reply_room == 0 { 0 } else { 3 + reply_room + terms.packet_overhead }
+  spec cost = 5 + payload.size + terms.packet_overhead + reply_cost
 
   claim fails == (max(5 + payload.size, 3 + reply_room) > @max_frame_size)
   claim @cellular.meter.plan == terms and @damper == old @damper
@@ -154,6 +161,40 @@ pub fn Router.send(
   } else {
     @used().total() == opening_total(old self, self)
   }
+
+  // It's charged to its class's account in the month that's running, and nothing else is charged.
+  spec is_cellular = succeeds and result == :transmit(:cellular)
+  spec account = if class == :sales { Account.sales } else { :other }
+
+  claim @month()
+    == if fails or result == :transmit(:broadband) {
+      old @month()
+    } else {
+      (old self).month_at(now)
+    }
+
+  claim added(old self, self) == charge(account, if is_cellular { cost } else { 0 })
+  claim carried_over(old self, self)
+    == charge(account, if is_cellular and @is_near_month_end(now) { reply_cost } else { 0 })
+
+  // The frame asks for the room that was paid for, and its reply will be expected.
+  claim if succeeds and result is :transmit(link) {
+    wire.read_header(frame) is some(:request(request))
+      and request.class == class
+      and request.reply_room == reply_room
+      and frame[5..] == payload
+      and if link == :cellular {
+        request.id == old @cellular.next_id
+          and if reply_room > 0 { @awaits(request.id, 3 + reply_room) }
+      }
+  }
+
+  claim @cellular.next_id == old @cellular.next_id +% if is_cellular { 1 } else { 0 }
+  claim keeps_counted(
+    old self,
+    self,
+    if is_cellular { frame.size + terms.packet_overhead } else { 0 },
+  )
 
   // A sale never waits while there's a working link and room for it.
   claim if succeeds
@@ -202,6 +243,22 @@ pub fn Router.poll(edit self, now: Moment, edit frame: List<u8>) -> Link? {
   } else {
     @used().total() == opening_total(old self, self)
   }
+
+  // It's charged to the heartbeats in the month that's running, and nothing else is charged.
+  spec echo_cost = if result == some(:cellular) { 3 + terms.packet_overhead } else { 0 }
+
+  claim @month() == if result == some(:broadband) { old @month() } else { (old self).month_at(now) }
+  claim added(old self, self) == charge(:heartbeats, 2 * echo_cost)
+  claim carried_over(old self, self)
+    == charge(:heartbeats, if @is_near_month_end(now) { echo_cost } else { 0 })
+
+  claim if result == some(:cellular) {
+    wire.read_header(frame) == some(:heartbeat(old @cellular.next_id))
+      and @awaits(old @cellular.next_id, 3)
+  }
+
+  claim @cellular.next_id == old @cellular.next_id +% if result == some(:cellular) { 1 } else { 0 }
+  claim keeps_counted(old self, self, echo_cost)
 
   frame.clear()
   if @pulse.take_miss(now) { @damper.record_miss() }
@@ -261,13 +318,4 @@ pub fn Router.projected(self, now: Moment) -> Int {
 // The bytes that are being kept for sales and heartbeats.
 pub fn Router.held_back(self, now: Moment) -> Int {
   ration.held_back(@cellular.meter, now).clamp(0, max(@cellular.meter.left(), 0))
-}
-
-// The count that a call starts from, which is what was carried over if it began a new month.
-spec fn opening_total(before: Router, after: Router) -> Int {
-  if after.month() == before.month() {
-    before.used().total()
-  } else {
-    before.cellular.meter.carried.total()
-  }
 }

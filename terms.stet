@@ -1,0 +1,63 @@
+// The terms that the Router's claims use. Each compares a router before a call with it afterward.
+
+part of uplink
+
+// A change in each account, which is negative for a refund.
+spec data Change { sales: Int = 0, other: Int = 0, heartbeats: Int = 0, stray: Int = 0 }
+
+spec fn charge(account: Account, amount: Int) -> Change {
+  match account {
+    :sales => Change { sales: amount }
+    :other => Change { other: amount }
+    :heartbeats => Change { heartbeats: amount }
+  }
+}
+
+spec fn difference(before: Usage, after: Usage) -> Change {
+  Change {
+    sales: after.sales - before.sales,
+    other: after.other - before.other,
+    heartbeats: after.heartbeats - before.heartbeats,
+    stray: after.stray - before.stray,
+  }
+}
+
+// The month to count in. It changes only once it has ended, and then to the plan's month for `now`.
+spec fn Router.month_at(self, now: Moment) -> Month {
+  if now < @month().end { @month() } else { @cellular.meter.plan.month_at(now) else @month() }
+}
+
+// The count that a call starts from, which is what was carried over if it began a new month.
+spec fn opening(before: Router, after: Router) -> Usage {
+  if after.month() == before.month() { before.used() } else { before.cellular.meter.carried }
+}
+
+spec fn opening_total(before: Router, after: Router) -> Int { opening(before, after).total() }
+
+// What a call added to this month's count.
+spec fn added(before: Router, after: Router) -> Change {
+  difference(opening(before, after), after.used())
+}
+
+// What a call added to the count that the next month will start from.
+spec fn carried_over(before: Router, after: Router) -> Change {
+  start = if after.month() == before.month() { before.cellular.meter.carried } else { Usage {} }
+  difference(start, after.cellular.meter.carried)
+}
+
+// Whether an answer to what's sent now might be billed in the next month.
+spec fn Router.is_near_month_end(self, now: Moment) -> Bool { now + 2m >= @month().end }
+
+// Whether an answer with this id and of this size has been paid for, and is still to come.
+spec fn Router.awaits(self, id: u16, frame_size: Int) -> Bool {
+  entry = @cellular.prepaid.entries[id]
+  entry.answers > 0 and frame_size + @cellular.meter.plan.packet_overhead <= entry.paid
+}
+
+// The part of the count that no refund can take back, and no later answer can use.
+spec fn Router.spent(self) -> Int { @used().total() - @cellular.prepaid.paid() }
+
+// Whether a call that saw these bytes cross the link counted them for good, and lost no others.
+spec fn keeps_counted(before: Router, after: Router, crossed: Int) -> Bool {
+  after.spent() >= crossed + if after.month() == before.month() { before.spent() } else { 0 }
+}
