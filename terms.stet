@@ -1,4 +1,4 @@
-// The terms that the Router's claims use. Each compares a router before a call with it afterward.
+// The terms that the Router's claims use. `before` and `after` are a router on each side of a call.
 
 part of uplink
 
@@ -48,10 +48,27 @@ spec fn carried_over(before: Router, after: Router) -> Change {
 // Whether an answer to what's sent now might be billed in the next month.
 spec fn Router.is_near_month_end(self, now: Moment) -> Bool { now + 2m >= @month().end }
 
-// Whether an answer with this id and of this size has been paid for, and is still to come.
-spec fn Router.awaits(self, id: u16, frame_size: Int) -> Bool {
+// Whether an answer with this id is still to come, and this much has been paid for it.
+spec fn Router.awaits(self, id: u16, account: Account, cost: Int) -> Bool {
   entry = @cellular.prepaid.entries[id]
-  entry.answers > 0 and frame_size + @cellular.meter.plan.packet_overhead <= entry.paid
+  is_shared = entry.answers > 1 and entry.refund_to is none and entry.paid >= cost
+  is_shared or (entry.answers == 1 and entry.refund_to == some(account) and entry.paid == cost)
+}
+
+spec fn answer_id(frame: [u8]) -> u16? {
+  match wire.read_header(frame) {
+    some(:echo(id)) | some(:reply(id)) => id
+    some(:heartbeat(_)) | some(:request(_)) | none => none
+  }
+}
+
+// What had been paid for a datagram that arrives on cellular, or none if it's a stray.
+spec fn Router.payment_for(self, now: Moment, frame: [u8]) -> prepaid.Entry? {
+  id = answer_id(frame) else return none
+  saved = @cellular.prepaid.entries[id]
+  entry = if @month_at(now) == @month() { saved } else { saved.in_next_month() }
+  cost = frame.size + @cellular.meter.plan.packet_overhead
+  if entry.answers > 0 and cost <= entry.paid { entry } else { none }
 }
 
 // The part of the count that no refund can take back, and no later answer can use.

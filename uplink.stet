@@ -11,6 +11,7 @@ import ./core/cellular { Cellular }
 import ./core/damper { Damper }
 import ./core/meter { Account, Meter }
 import ./core/plan
+import ./core/prepaid
 import ./core/pulse { Pulse }
 import ./core/ration
 import ./core/traffic
@@ -185,7 +186,7 @@ pub fn Router.send(
       and frame[5..] == payload
       and if link == :cellular {
         request.id == old @cellular.next_id
-          and if reply_room > 0 { @awaits(request.id, 3 + reply_room) }
+          and if reply_room > 0 { @awaits(request.id, account, reply_cost) }
       }
   }
 
@@ -254,7 +255,7 @@ pub fn Router.poll(edit self, now: Moment, edit frame: List<u8>) -> Link? {
 
   claim if result == some(:cellular) {
     wire.read_header(frame) == some(:heartbeat(old @cellular.next_id))
-      and @awaits(old @cellular.next_id, 3)
+      and @awaits(old @cellular.next_id, :heartbeats, echo_cost)
   }
 
   claim @cellular.next_id == old @cellular.next_id +% if result == some(:cellular) { 1 } else { 0 }
@@ -275,6 +276,47 @@ pub fn Router.poll(edit self, now: Moment, edit frame: List<u8>) -> Link? {
 // Takes a datagram that arrived on a link, and returns its payload if it's a reply. Pass in all
 // that arrives on cellular, whoever sent it, since the carrier bills it.
 pub fn Router.receive(edit self, now: Moment, link: Link, frame: [u8]) -> [u8]? {
+  spec header = wire.read_header(frame)
+  spec cost = if link == :cellular {
+    frame.size + old @cellular.meter.plan.packet_overhead
+  } else {
+    0
+  }
+
+  spec payment = if link == :cellular { (old self).payment_for(now, frame) } else { none }
+
+  claim @month() == if link == :cellular { (old self).month_at(now) } else { old @month() }
+  claim keeps_counted(old self, self, cost)
+  claim @cellular.next_id == old @cellular.next_id
+  claim if link == :broadband { identical(@cellular, old @cellular) }
+
+  // An answer that was paid for gives back the room that it didn't use. All else is a stray.
+  claim if payment is some(entry) {
+    if entry.refund_to is some(account) {
+      added(old self, self) == charge(account, cost - entry.paid)
+        and carried_over(old self, self) == charge(account, -Int(entry.carried))
+    } else {
+      added(old self, self) == Change {} and carried_over(old self, self) == Change {}
+    }
+  } else {
+    added(old self, self) == Change { stray: cost } and carried_over(old self, self) == Change {}
+  }
+
+  // Each payment is used once, so a copy is a stray.
+  claim if payment is some(entry) and answer_id(frame) is some(id) {
+    @cellular.prepaid.entries[id].answers < entry.answers
+  }
+
+  // A reply is passed on whole, unless it came over cellular and nobody paid for it.
+  claim (result is not none)
+    == (header is some(:reply(_)) and (link == :broadband or payment is not none))
+  claim if result is some(payload) { payload == frame[3..] }
+
+  // Such a reply shows that cellular works, and nothing that arrives counts against it.
+  claim if old @is_healthy(:cellular) or (link == :cellular and result is not none) {
+    @is_healthy(:cellular)
+  }
+
   is_reply = match link {
     :broadband => @receive_broadband(now, frame)
     :cellular => @cellular.receive(now, frame)

@@ -31,6 +31,7 @@ pub type Cellular {
 }
   // So an answer that's accepted as paid for has been counted, and a refund takes nothing else.
   claim @prepaid.is_covered_by(@meter)
+  claim @health.answers_to_recover == 1
 
 pub fn Cellular.new(meter: Meter, next_id: u16 = 0) -> Cellular {
   claim result.meter == meter

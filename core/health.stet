@@ -6,7 +6,7 @@ const lossy_misses = 6          // Out of the last sixteen.
 
 pub type Health {
   pub readonly is_healthy: Bool,
-  answers_to_recover: u8,
+  pub readonly answers_to_recover: u8,
   answers_in_a_row: u8 = 0,  // These are only counted while the link is sick.
   misses: u16 = 0,           // A bit for each recent heartbeat, with the latest lowest.
 }

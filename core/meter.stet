@@ -7,7 +7,11 @@ pub type Account = sales | other | heartbeats
 // Billed bytes, with their headers. Stray ones arrived without having been asked for.
 pub data Usage { sales: Size = 0, other: Size = 0, heartbeats: Size = 0, stray: Size = 0 }
 
-pub fn Usage.total(self) -> Int { @sales + @other + @heartbeats + @stray }
+pub fn Usage.total(self) -> Int {
+  claim result == @sales + @other + @heartbeats + @stray  // The limits' claims all rest on this.
+
+  @sales + @other + @heartbeats + @stray
+}
 
 internal fn Usage.of(self, account: Account) -> Size {
   match account {

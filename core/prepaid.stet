@@ -54,6 +54,8 @@ pub fn Prepaid.open(
   frame_size: u16,
   now: Moment,
 ) {
+  claim @paid() <= old @paid() + meter.plan.cost(frame_size)
+
   paid = u32(meter.plan.cost(frame_size))
   carried = if now + round_trip_limit >= meter.month.end { paid } else { 0 }
   if carried > 0 { meter.carry(account, carried) }
@@ -77,6 +79,11 @@ pub fn Prepaid.settle(edit self, edit meter: Meter, id: u16, frame_size: Size) -
 
   claim @is_covered_by(meter)
   claim if not result { meter == old meter }
+  claim if result {
+    meter.used.total() - @paid()
+      == old meter.used.total() - old @paid() + meter.plan.cost(frame_size)
+  }
+
   claim never panics
 
   entry = @entries[id]
