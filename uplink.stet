@@ -4,7 +4,7 @@
 
 pub module
 
-part terms
+part laws, terms
 
 import bytes { Bytes }
 import ./core/cellular { Cellular }
@@ -73,6 +73,9 @@ pub unique type Router {
   heartbeat_id: u16 = 0,
   cellular: Cellular,
 }
+  claim @pulse.timeout == @heartbeat_interval and @heartbeat_interval > 0s
+  claim @damper.health.answers_to_recover == 5
+
   // No call changes the settings.
   claim every method {
     @cellular.meter.plan == old @cellular.meter.plan
@@ -97,9 +100,12 @@ pub fn Router.new(settings: Settings, now: Moment) -> Router fails WrongClock {
 
 pub fn Router.resume(settings: Settings, saved: Checkpoint) -> Router {
   claim result.month() == saved.month and result.used() == saved.used
+  claim result.cellular.meter.carried == saved.carried and result.cellular.next_id == saved.next_id
   claim result.penalty() == saved.penalty
   claim result.is_healthy(:broadband) == saved.is_broadband_healthy
   claim result.cellular.meter.plan == settings.plan and result.damper.damping == settings.damping
+  claim result.heartbeat_interval == settings.heartbeat_interval
+  claim result.max_frame_size == settings.max_frame_size
 
   interval = settings.heartbeat_interval
   Router {
@@ -118,7 +124,9 @@ pub fn Router.resume(settings: Settings, saved: Checkpoint) -> Router {
 // would lose the count of bytes that have been sent.
 pub fn Router.checkpoint(self) -> Checkpoint {
   claim result.month == @month() and result.used == @used()
-  claim @damper.is_penalty_at_most(result.penalty)
+  claim result.carried == @cellular.meter.carried and result.next_id == @cellular.next_id
+  claim result.is_broadband_healthy == @is_healthy(:broadband)
+  claim @damper.is_penalty_at_most(result.penalty) and result.penalty <= @penalty() + 100
 
   Checkpoint {
     month: @month(),
@@ -236,6 +244,35 @@ pub fn Router.poll(edit self, now: Moment, edit frame: List<u8>) -> Link? {
   // Only an echo lowers the penalty, so neither silence nor the clock alone can.
   claim @penalty() >= old @penalty()
 
+  // The line fails when it misses once too often, and each failure is penalized once.
+  spec is_miss = (old @pulse).is_overdue(now)
+  spec has_failed =
+    is_miss and old @is_healthy(:broadband) and old @damper.health.is_on_last_chance()
+  spec damping = old @damper.damping
+
+  claim if not is_miss { @damper == old @damper }
+  claim @is_healthy(:broadband) == (old @is_healthy(:broadband) and not has_failed)
+  claim @penalty()
+    == if has_failed {
+      max(min(old @penalty() + damping.per_failure, damping.ceiling), old @penalty())
+    } else {
+      old @penalty()
+    }
+
+  claim if is_miss {
+    @damper.health.chances() <= max(old @damper.health.chances() - 1, 0)
+  }
+
+  // A heartbeat goes out on broadband once the last one is an interval old, and no sooner.
+  claim (result == some(:broadband)) == not (old @pulse).is_in_time(now)
+  claim if result == some(:broadband) {
+    wire.read_header(frame) is some(:heartbeat(id))
+      and @pulse.awaited == some(id)
+      and @pulse.last_at == some(now)
+  } else {
+    @pulse == old @pulse
+  }
+
   // A cellular heartbeat is counted with its echo, and takes nothing from the reserve.
   claim if result == some(:cellular) {
     @used().total() == opening_total(old self, self) + 2 * (3 + terms.packet_overhead)
@@ -315,6 +352,23 @@ pub fn Router.receive(edit self, now: Moment, link: Link, frame: [u8]) -> [u8]? 
   // Such a reply shows that cellular works, and nothing that arrives counts against it.
   claim if old @is_healthy(:cellular) or (link == :cellular and result is not none) {
     @is_healthy(:cellular)
+  }
+
+  // Only the awaited echo, on broadband and in time, speaks for the line, and it does so once.
+  spec is_answer = link == :broadband and header is some(:echo(id)) and (old @pulse).awaits(id, now)
+
+  claim if not is_answer { @damper == old @damper and @pulse == old @pulse }
+  claim if is_answer {
+    every id: u16 { not @pulse.awaits(id, now) }
+  }
+
+  claim @is_healthy(:broadband)
+    == (old @is_healthy(:broadband) or (is_answer and old @damper.health.answers_in_a_row >= 4))
+
+  claim if old @is_healthy(:broadband) {
+    @penalty() <= old @penalty()
+  } else {
+    @penalty() == old @penalty()
   }
 
   is_reply = match link {

@@ -7,16 +7,28 @@ const lossy_misses = 6          // Out of the last sixteen.
 pub type Health {
   pub readonly is_healthy: Bool,
   pub readonly answers_to_recover: u8,
-  answers_in_a_row: u8 = 0,  // These are only counted while the link is sick.
-  misses: u16 = 0,           // A bit for each recent heartbeat, with the latest lowest.
+  pub readonly answers_in_a_row: u8 = 0,  // These are only counted while the link is sick.
+  misses: u16 = 0,  // A bit for each recent heartbeat, with the latest lowest.
 }
 
 pub fn Health.new(is_healthy: Bool, answers_to_recover: u8) -> Health {
   Health { is_healthy, answers_to_recover }
 }
 
+// Whether one more miss would be the third in a row, or the sixth of the last sixteen.
+pub spec fn Health.is_on_last_chance(self) -> Bool {
+  @misses % 4 == 3 or (@misses & 0x7fff).count_ones() >= 5
+}
+
+// It's sick after this many more misses in a row, if not sooner.
+pub spec fn Health.chances(self) -> Int {
+  if not @is_healthy { return 0 }
+  if @misses % 4 == 3 { 1 } else if @misses % 2 == 1 { 2 } else { 3 }
+}
+
 pub fn Health.record_miss(edit self) {
-  claim if @is_healthy { old @is_healthy }
+  claim @is_healthy == (old @is_healthy and not old @is_on_last_chance())
+  claim @chances() <= max(old @chances() - 1, 0) and @answers_in_a_row == 0
 
   @misses = (@misses <<% 1) | 1
   @answers_in_a_row = 0
@@ -26,7 +38,8 @@ pub fn Health.record_miss(edit self) {
 }
 
 pub fn Health.record_answer(edit self) {
-  claim if old @is_healthy { @is_healthy }
+  claim @is_healthy == (old @is_healthy or old @answers_in_a_row + 1 >= @answers_to_recover)
+  claim if not @is_healthy { @answers_in_a_row == old @answers_in_a_row + 1 }
 
   @misses = @misses <<% 1
   if @is_healthy { return }
