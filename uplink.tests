@@ -143,3 +143,25 @@ test "a clock past the month's end renews the allowance, until the checkpoint is
   expect mended.send(noon + 5s, :sales, "", 0, edit frame) == :transmit(:cellular)
   expect mended.month() == january and mended.used().total() == before + 3 * 33
 }
+
+test "cellular gets a heartbeat every 15 seconds for as long as traffic is on it" {
+  var router = failed_over()
+  router.run(4s, 10m, true)
+
+  // Traffic returns after 105 seconds, so they go out at 0, 15 and so on up to 90.
+  expect router.used() == Usage { heartbeats: 7 * 62 }
+}
+
+test "a checkpoint has the line's health, and its penalty to the next 100 points" {
+  var router = failed_over()
+  expect not router.rebooted().is_healthy(:broadband)
+  router.run(4s, 40s, true)
+  expect router.penalty() == 930 and router.rebooted().penalty() == 1000
+  expect router.rebooted().is_healthy(:broadband)
+}
+
+test "no more is held back than is left" {
+  (stray, held_back) = each((49_000_000, 1_000_000), (60_000_000, 0))
+  saved = Checkpoint { ..Router.new(bakery, noon).checkpoint(), used: Usage { stray } }
+  expect Router.resume(bakery, saved).held_back(noon) == held_back
+}

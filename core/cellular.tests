@@ -126,3 +126,23 @@ test "a plan too small for heartbeats sends none, and still carries a sale" {
   expect link.heartbeats(1h, true, true).is_empty()
   expect link.send(start + 1h, :sales, "pay", 100, edit frame) is none
 }
+
+test "an echo revives a dead link, unless it takes five seconds" {
+  var link = cellular_with(1_000_000), frame = List<u8>()
+  _ = link.heartbeats(1m, false, false)
+  expect not link.health.is_healthy and link.poll(start + 1m, true, edit frame)
+  delay = each(4999ms, 5s)
+  expect not link.receive(start + 1m + delay, [1, frame[1], frame[2]])
+  expect link.health.is_healthy == (delay < 5s) and link.meter.used.stray == 0
+}
+
+test "routine heartbeats are a minute apart on the largest plan" {
+  var link = cellular_with(1 << 40)
+  expect link.heartbeats(3m, false, true) == [start, start + 1m, start + 2m]
+}
+
+test "a clock that's set back to before the month doesn't slow a failover's heartbeats" {
+  var link = cellular_with(1_000_000), frame = List<u8>()
+  long_ago = start - 24h * 365
+  expect link.poll(long_ago, true, edit frame) and link.poll(long_ago + 15s, true, edit frame)
+}

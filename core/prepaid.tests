@@ -77,3 +77,23 @@ test "an id is as good as new once its answer has come, or can't come any more" 
   expect prepaid.settle(edit books, 7, 3) and not prepaid.settle(edit books, 7, 3)
   expect books.used == Usage { sales: 128, other: 31 }
 }
+
+test "an id can come round again and again, with less than two minutes between" {
+  var (prepaid, books) = opened_at(month.start)
+  for lap in 1..=3 {
+    expect books.spend(:sales, 128)
+    prepaid.open(edit books, 7, :sales, 100, month.start + 119s * lap)
+  }
+
+  for _ in 0..4 { expect prepaid.settle(edit books, 7, 3) }
+  expect not prepaid.settle(edit books, 7, 3) and books.used.sales == 4 * 128
+}
+
+test "midnight doesn't give back what answers that share an id have used" {
+  var (prepaid, books) = opened_at(month.end - 2s)
+  expect books.spend(:other, 38)
+  prepaid.open(edit books, 7, :other, 10, month.end - 1s)
+  expect prepaid.settle(edit books, 7, 100) and books.renew(month.end)
+  prepaid.start_month()
+  expect not prepaid.settle(edit books, 7, 11) and prepaid.settle(edit books, 7, 10)
+}

@@ -26,20 +26,23 @@ fn refusal_on_day(day: Int, sales: Size, other: Size, class: Class, cost: Size) 
 }
 
 test refusal_on_day {
-  10, 0, 0, :bulk, 1             => :broadband_only
+  10, 0, 0, :bulk, 1                => :broadband_only
   // A third of the way through the month, the office may bring it to a third of 90,000.
-  10, 0, 20_000, :office, 10_000 => none
-  10, 0, 20_000, :office, 10_001 => :over_pace
-  11, 0, 20_000, :office, 10_001 => none
+  10, 0, 20_000, :office, 10_000    => none
+  10, 0, 20_000, :office, 10_001    => :over_pace
+  11, 0, 20_000, :office, 10_001    => none
+  // Sales count toward that pace too.
+  10, 5000, 15_000, :office, 10_000 => none
+  10, 5000, 15_000, :office, 10_001 => :over_pace
   // Orders ignore the pace, but leave the reserve and the heartbeats' share.
-  10, 0, 20_000, :orders, 69_000 => none
-  10, 0, 20_000, :orders, 69_001 => :held_back
-  30, 0, 20_000, :office, 69_001 => :held_back
+  10, 0, 20_000, :orders, 69_000    => none
+  10, 0, 20_000, :orders, 69_001    => :held_back
+  30, 0, 20_000, :office, 69_001    => :held_back
   // These sales are on course to need 40,000 more.
-  10, 20_000, 0, :orders, 39_000 => none
-  10, 20_000, 0, :orders, 39_001 => :held_back
-  10, 0, 90_000, :sales, 10_000  => none
-  10, 0, 90_000, :sales, 10_001  => :allowance_spent
+  10, 20_000, 0, :orders, 39_000    => none
+  10, 20_000, 0, :orders, 39_001    => :held_back
+  10, 0, 90_000, :sales, 10_000     => none
+  10, 0, 90_000, :sales, 10_001     => :allowance_spent
 }
 
 test "what a class may send, a more important one may too" (

@@ -205,6 +205,24 @@ test "if nothing is lost, each account comes to the carrier's figure" (
   expect used.stray == trial.billed(false, purpose => purpose == :unasked)
 }
 
+// The proofs only say that a sale goes while cellular is judged healthy. This is about the link.
+test "whatever has happened, sales are answered once cellular works again" (
+  steps: List<Step>,
+  lead: u8,
+  seed: Int,
+) {
+  var trial = Trial.new(tight, 1s * (Int(lead) + 1), seed)
+  trial.play(steps)
+  trial.play([:broadband(:down), :cellular(:clear), :server(:idle)])
+  for _ in 0..3 {
+    if trial.network.router.used().total() + 33 + 32 > tight.allowance { return }
+    answered = trial.network.tally(:sales).answered
+    expect trial.network.offer(:sales, 0, 1) == :transmit(:cellular)
+    trial.network.run(1s)
+    expect trial.network.tally(:sales).answered == answered + 1
+  }
+}
+
 test "replies that cross midnight don't overdraw the new month" {
   class = each(Class.sales, :orders, :office)
   flood = Step.flood(class, 1, 250)
