@@ -57,6 +57,10 @@ pub fn Cellular.send(
   if not @is_worth_trying(class, now) { return :cellular_down }
 
   account = ration.account_of(class)
+
+  // Claims say nothing of a call that panics, so this shows that no packet is lost to the next
+  // line.
+  prove @meter.can_spend(account, cost)
   if not @meter.spend(account, cost) { panic("rationing is stricter than the meter") }
   id = @take_id()
   if reply_room > 0 {
