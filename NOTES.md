@@ -16,7 +16,7 @@
 ## Other rules
 - While broadband is penalized, sales stay off it even if cellular is dead or spent. That has no limit while the line keeps failing.
 - Replies are prepaid: each packet out pays for at most one packet back. The far end can't start a conversation, and a download takes a request for each packet.
-- Bytes that nobody asked for, such as a port scan or a copy made by the network, are only counted. They alone can eat into the reserve or pass the allowance.
+- Bytes that nobody asked for, such as a port scan or a copy made by the network, are only counted. They alone can eat into the reserve or pass the allowance, but see the open question. A power cut loses the count of those that weren't yet saved, or that arrive while it lasts.
 - The reserve is the month's last bytes. Sales draw on the rest of the allowance first, and everything else stops while the whole reserve is still there.
 - The router's clock is trusted, and ends the month at a fixed offset from UTC. Setting it back never renews the allowance. Setting it past the month's end does, and README.md says how to mend that.
 - A link is sick after 3 missed heartbeats in a row, or 6 of the last 16. Broadband is healthy again after 5 answers in a row, and cellular after one echo or reply. Both start out healthy.
@@ -30,6 +30,6 @@
 - An answer that was paid for in a month's last 2 minutes, and hasn't arrived by midnight, counts in both months.
 - Cellular ids come round after 65,536 frames. If an answer is still awaited then, and was paid for less than 2 minutes before, both answers with that id are accepted, and neither is refunded.
 - An answer to something that was sent on cellular before a restart is dropped, and counted again as stray.
-- The gateway drops a cellular frame that's a copy, or is 64 or more behind the newest. It forgets after 2 quiet minutes or a restart.
+- The gateway drops a cellular frame that's a copy, or is 64 or more behind the newest. It forgets after 2 quiet minutes or a restart, and takes a frame that's more than 32,768 behind for a new one.
 - A packet or a reply room that wouldn't fit in `max_frame_size` is refused, on either link.
 - A change of billing day or offset takes effect when the saved month ends.

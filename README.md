@@ -7,7 +7,7 @@ The package does no input or output. You pass in the time and the datagrams that
 |-|-|
 | uplink | `Router`, the bakery's end of the tunnel |
 | gateway | `Gateway`, the far end, which sends only what the router has paid for |
-| simulation | `Network`, which joins the two by simulated links, with a carrier that keeps its own bill |
+| simulation | `Network`, which joins the two by simulated links, with a carrier that keeps its own bill. It can also slow the server, cut the power and restart the gateway |
 
 ## A sale during an outage
 Add the package with `stet add DIR bakery/uplink`.
@@ -74,19 +74,46 @@ While broadband is penalized, sales stay off it even if cellular is dead or spen
 
 It prints a month with a day of bouncing, a day of loss and a cable that's cut for 13 days. No sale waits, and the month uses 33.6 of its 50 MB. Heartbeats take under 1% of the allowance, and so do tunnel headers.
 
-bench/main.stet, built the same way, times a request and its reply through both ends. On one core that took 9 to 50 ns, depending on the link, the class and the size.
+bench/main.stet, built the same way, times a request and its reply through both ends. On one core that took 9 to 120 ns, depending on the machine, the link, the class and the size.
 
 ## How sure it is
-**Proved,** for each call that returns:
-- `send` and `poll` add each cellular frame that they write to the count, with its headers and the largest answer that it allows. They write one only if the count then stays within the allowance.
-- Unless that frame is a sale, the count also leaves the whole reserve. The count of heartbeats stays within 1% of the allowance.
+### Proved
+These hold for each call that returns.
+
+**The count**
+- `send` and `poll` add each cellular frame that they write to the count, with its headers and the largest answer that it allows. They write one only if the count then stays within the allowance. The frame asks for just the room that was paid for.
+- Unless that frame is a sale, the count also leaves the whole reserve. The count of heartbeats stays within 1% of the allowance. Sales, other traffic and heartbeats are each charged to their own account.
+- `receive` counts a cellular datagram as stray, with the plan's overhead, unless it's an answer that was paid for. That uses up a payment, and refunds at most the room that it left, to the account that paid. A cellular reply is passed on exactly when it was paid for.
+- The count includes all that was paid for the answers that are still awaited. No refund is more than was counted, or takes back a byte that the router has sent or received.
+- The month changes only once it has ended, and before anything more is counted. It opens with what was carried over, which includes each answer that was paid for in the last 2 minutes and hasn't arrived. Which dates a month has is only tested.
+
+**The choice of link**
 - A sale that fits in a frame never waits if cellular is judged healthy and the count has room for it. Bulk traffic never takes cellular.
-- `send` chooses broadband exactly when the line is judged healthy and its penalty is below the threshold. A miss that makes the line sick adds its points, up to the ceiling. `poll` never lowers the penalty, and no heartbeat lowers it while the line is sick.
-- A reply is never larger than its ticket allows, and the compiler lets a ticket be used only once.
-- Resuming from a checkpoint keeps the month and its count, and doesn't lower the penalty, even by a fraction of a point.
+- `send` chooses broadband exactly when the line is judged healthy and its penalty is below the threshold.
+- Traffic leaves a silent line within five polls that are an interval or more apart. The line turns sick only when a heartbeat is overdue, and that adds one failure's points, up to the ceiling.
+- Only the awaited echo, on broadband and in time, can lower the penalty or make the line healthy. None lowers it while the line is sick. How far it falls is only tested.
 
-**Only tested:** that the count covers the carrier's bill. That rests on refunds, on ignoring copies and on the change of month, and is tried with generated loss, delay, copies and power cuts (tests/rules.tests). That traffic returns when the half-life says, and at most three heartbeat intervals sooner after an outage, a power cut, a pause or a jump of the clock, is tried with generated settings and polling (tests/returning.tests). Timing heartbeats and judging a link by them, the calendar, the projection and the frames' contents are only tested too.
+**The gateway, the frames and restarts**
+- Each frame reads back as it was written. The gateway echoes only a heartbeat, and gives a ticket only for a request, with that request's room.
+- A reply is written exactly when it fits its ticket and is less than a minute late. The compiler lets a ticket be used only once.
+- The gateway ignores a copy of a cellular frame, until it has been quiet for 2 minutes, has restarted, or has seen the ids go half of the way round.
+- A checkpoint and `resume` keep the month, its count, what's carried over, the next id and the broadband line's health. They don't lower the penalty, even by a fraction of a point. Writing a checkpoint as bytes is only tested.
 
-**Checked at run time:** that settings and checkpoints are in range, and that a refund is never more than was counted.
+### Only tested
+- **That the count covers the carrier's bill,** and equals it if nothing is lost. The proofs are about one end at a time, and don't join the two. tests/rules.tests generates plans, loss, delay, copies, port scans, slow servers, power cuts and restarts of the gateway, across the end of a month and a wrap of the ids. tests/ids.tests sends so fast that ids are used again while their replies are awaited.
+- **That sales are answered once cellular works again** (tests/rules.tests).
+- **That traffic returns when the half-life says,** and at most three heartbeat intervals sooner after an outage, a power cut, a pause or a jump of the clock. tests/returning.tests generates settings and polling.
+- Pacing cellular's heartbeats and judging that link by them, counting a line's misses out of 16, the calendar, the projection, and when `orders` and `office` may move.
 
-**Assumed:** the clock agrees with the carrier's, no datagram spends 30 seconds on its way, and the gateway is this package's. Bytes that arrive unasked are counted, but can't be stopped.
+### Checked at run time
+That settings and checkpoints are in range, and that no count overflows.
+
+### Assumed
+- The clock agrees with the carrier's, and no datagram spends 30 seconds on its way.
+- The gateway is this package's, and nobody else sends frames that pass for the tunnel's.
+- No datagram, or copy of one, is overtaken by 32,768 later cellular frames. Nor are 65,536 sent in 2 minutes that include a restart of the router.
+
+### Where the count and the bill can differ
+- Bytes that arrive unasked are counted, but can't be stopped. Those that arrive during a power cut, or just before it and unsaved, aren't counted.
+- A restarted gateway may answer a network's copy of a request again. Nobody paid for that answer, so it can pass the allowance, and if either answer is lost, the count may miss it.
+- **A reply that arrives after the router has restarted is counted twice.** That can take the count into the reserve, and keep sales waiting while the carrier's allowance still has room. It's the open question in NOTES.md.

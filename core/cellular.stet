@@ -58,8 +58,7 @@ pub fn Cellular.send(
 
   account = ration.account_of(class)
 
-  // Claims say nothing of a call that panics, so this shows that no packet is lost to the next
-  // line.
+  // Claims say nothing of a call that panics, so this shows that the panic can't be reached.
   prove @meter.can_spend(account, cost)
   if not @meter.spend(account, cost) { panic("rationing is stricter than the meter") }
   id = @take_id()
