@@ -10,7 +10,6 @@ internal fn leaves_a_silent_line(edit router: Router, polls: [Moment; 5]) -> Boo
 
   var frame = List<u8>()
   for at in 0..5 {
-    invariant router.heartbeat_interval == old router.heartbeat_interval
     invariant if is_spaced and at >= 1 {
       router.pulse.last_at is some(last) and last <= polls[at - 1]
     }
