@@ -74,7 +74,7 @@ While broadband is penalized, sales stay off it even if cellular is dead or spen
 
 It prints a month with a day of bouncing, a day of loss and a cable that's cut for 13 days. No sale waits, and the month uses 33.6 of its 50 MB. Heartbeats take under 1% of the allowance, and so do tunnel headers.
 
-bench/main.stet, built the same way, times a request and its reply through both ends. On one core that took 9 to 120 ns, depending on the machine, the link, the class and the size.
+bench/main.stet, built the same way, times a request and its reply through both ends. On one core that took from 9 to about 120 ns, depending on the machine, the link, the class and the size.
 
 ## How sure it is
 ### Proved
@@ -84,6 +84,7 @@ These hold for each call that returns.
 - `send` and `poll` add each cellular frame that they write to the count, with its headers and the largest answer that it allows. They write one only if the count then stays within the allowance. The frame asks for just the room that was paid for.
 - Unless that frame is a sale, the count also leaves the whole reserve. The count of heartbeats stays within 1% of the allowance. Sales, other traffic and heartbeats are each charged to their own account.
 - `receive` counts a cellular datagram as stray, with the plan's overhead, unless it's an answer that was paid for. That uses up a payment, and refunds at most the room that it left, to the account that paid. A cellular reply is passed on exactly when it was paid for.
+- No other packet cancels the payment for an answer within 2 minutes, even if the ids come round. That payments last past midnight, and that several answers with one id are all accepted, is only tested.
 - The count includes all that was paid for the answers that are still awaited. No refund is more than was counted, or takes back a byte that the router has sent or received.
 - The month changes only once it has ended, and before anything more is counted. It opens with what was carried over, which includes each answer that was paid for in the last 2 minutes and hasn't arrived. Which dates a month has is only tested.
 
@@ -95,7 +96,7 @@ These hold for each call that returns.
 
 **The gateway, the frames and restarts**
 - Each frame reads back as it was written. The gateway echoes only a heartbeat, and gives a ticket only for a request, with that request's room.
-- A reply is written exactly when it fits its ticket and is less than a minute late. The compiler lets a ticket be used only once.
+- A reply is written exactly when it fits its ticket and its request arrived less than a minute before. The compiler lets a ticket be used only once.
 - The gateway ignores a copy of a cellular frame, until it has been quiet for 2 minutes, has restarted, or has seen the ids go half of the way round.
 - A checkpoint and `resume` keep the month, its count, what's carried over, the next id and the broadband line's health. They don't lower the penalty, even by a fraction of a point. Writing a checkpoint as bytes is only tested.
 

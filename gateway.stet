@@ -77,6 +77,7 @@ pub fn Gateway.receive(
   }
 
   claim if link == :broadband or result is :ignored { @cellular_ids == window }
+  claim if window.remembers(now) { @cellular_ids.still_refuses(window) }
 
   answer.clear()
   match wire.read_header(frame) {

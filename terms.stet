@@ -55,6 +55,28 @@ spec fn Router.awaits(self, id: u16, account: Account, cost: Int) -> Bool {
   is_shared or (entry.answers == 1 and entry.refund_to == some(account) and entry.paid == cost)
 }
 
+// Whether a call left alone the payments for every id but one. A new month drops some of them.
+spec fn keeps_payments(before: Router, after: Router, except_id: u16?) -> Bool {
+  after.month() != before.month() or every id: u16 {
+    some(id) == except_id
+      or after.cellular.prepaid.entries[id] == before.cellular.prepaid.entries[id]
+  }
+}
+
+// Whether a call that paid for one more answer still awaits any others that may come with its id.
+spec fn adds_payment(before: Router, after: Router, now: Moment, cost: Int) -> Bool {
+  id = before.cellular.next_id
+  earlier = before.cellular.prepaid.entries[id]
+  entry = after.cellular.prepaid.entries[id]
+  may_come =
+    after.month() == before.month() and earlier.answers > 0 and 0s <= now - earlier.opened_at < 2m
+  keeps_payments(before, after, id)
+    and entry.opened_at == now
+    and if may_come {
+      entry.answers == earlier.answers + 1 and entry.paid == earlier.paid + cost
+    }
+}
+
 spec fn answer_id(frame: [u8]) -> u16? {
   match wire.read_header(frame) {
     some(:echo(id)) | some(:reply(id)) => id

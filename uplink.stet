@@ -198,6 +198,12 @@ pub fn Router.send(
       }
   }
 
+  claim if is_cellular and reply_room > 0 {
+    adds_payment(old self, self, now, reply_cost)
+  } else {
+    keeps_payments(old self, self, none)
+  }
+
   claim @cellular.next_id == old @cellular.next_id +% if is_cellular { 1 } else { 0 }
   claim keeps_counted(
     old self,
@@ -293,6 +299,9 @@ pub fn Router.poll(edit self, now: Moment, edit frame: List<u8>) -> Link? {
   claim if result == some(:cellular) {
     wire.read_header(frame) == some(:heartbeat(old @cellular.next_id))
       and @awaits(old @cellular.next_id, :heartbeats, echo_cost)
+      and adds_payment(old self, self, now, echo_cost)
+  } else {
+    keeps_payments(old self, self, none)
   }
 
   claim @cellular.next_id == old @cellular.next_id +% if result == some(:cellular) { 1 } else { 0 }
@@ -340,6 +349,7 @@ pub fn Router.receive(edit self, now: Moment, link: Link, frame: [u8]) -> [u8]? 
   }
 
   // Each payment is used once, so a copy is a stray.
+  claim keeps_payments(old self, self, if payment is none { none } else { answer_id(frame) })
   claim if payment is some(entry) and answer_id(frame) is some(id) {
     @cellular.prepaid.entries[id].answers < entry.answers
   }

@@ -22,21 +22,20 @@ pub spec fn ReplayWindow.is_stale(self, id: u16) -> Bool {
   if @age(id) < 64 { (@seen >> @age(id)) & 1 == 1 } else { @age(id) <= 0x8000 }
 }
 
+// Whether each id that was stale still is, unless the ids have gone half of the way round since.
+pub spec fn ReplayWindow.still_refuses(self, before: ReplayWindow) -> Bool {
+  every id: u16 {
+    if before.is_stale(id) and before.age(id) + @age(before.newest) <= 0x8000 { @is_stale(id) }
+  }
+}
+
 // Returns false for an id that has been seen, or is too old to tell.
 pub fn ReplayWindow.accept(edit self, id: u16, now: Moment) -> Bool {
   spec before = old self
 
   claim result == not (before.remembers(now) and before.is_stale(id))
   claim if result { @is_stale(id) and @accepted_at == some(now) } else { self == before }
-
-  // A copy is refused until the ids have gone half of the way round.
-  claim every other: u16 {
-    if before.remembers(now)
-        and before.is_stale(other)
-        and before.age(other) + @age(before.newest) <= 0x8000 {
-      @is_stale(other)
-    }
-  }
+  claim if before.remembers(now) { @still_refuses(before) }
 
   // No other frame is shut out, unless it's 64 or more behind.
   claim every other: u16 {
