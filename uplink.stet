@@ -103,6 +103,7 @@ pub fn Router.resume(settings: Settings, saved: Checkpoint) -> Router {
   claim result.cellular.meter.carried == saved.carried and result.cellular.next_id == saved.next_id
   claim result.penalty() == saved.penalty
   claim result.is_healthy(:broadband) == saved.is_broadband_healthy
+  claim result.is_healthy(:cellular)
   claim result.cellular.meter.plan == settings.plan and result.damper.damping == settings.damping
   claim result.heartbeat_interval == settings.heartbeat_interval
   claim result.max_frame_size == settings.max_frame_size

@@ -160,6 +160,13 @@ test "a checkpoint has the line's health, and its penalty to the next 100 points
   expect router.rebooted().is_healthy(:broadband)
 }
 
+test "sales go through straight after a power cut, before cellular has answered" {
+  var router = failed_over().rebooted(), frame = List<u8>()
+  for _ in 0..2 {
+    expect router.send(noon + 1m, :sales, "", 0, edit frame) == :transmit(:cellular)
+  }
+}
+
 test "no more is held back than is left" {
   (stray, held_back) = each((49_000_000, 1_000_000), (60_000_000, 0))
   saved = Checkpoint { ..Router.new(bakery, noon).checkpoint(), used: Usage { stray } }

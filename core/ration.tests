@@ -45,6 +45,20 @@ test refusal_on_day {
   10, 0, 90_000, :sales, 10_001     => :allowance_spent
 }
 
+test "every account's bytes count toward the month's pace" {
+  used = each(Usage { heartbeats: 500 }, Usage { stray: 500 })
+  books = Meter.new(meter_with(0, 0).plan, meter_with(0, 0).month, used)
+  expect refusal(books, :office, 29_500, start + 240h) is none
+  expect refusal(books, :office, 29_501, start + 240h) == :over_pace
+}
+
+// A router that resumes on a smaller plan can find itself there.
+test "heartbeats that are past their share don't shrink the reserve" {
+  books = Meter.new(meter_with(0, 0).plan, meter_with(0, 0).month, Usage { heartbeats: 5000 })
+  expect refusal(books, :orders, 85_000, start) is none
+  expect refusal(books, :orders, 85_001, start) == :held_back
+}
+
 test "what a class may send, a more important one may too" (
   day: u8,
   sales: u16,
