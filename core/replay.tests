@@ -23,3 +23,9 @@ test "a router that starts its ids again is shut out for two minutes at most" {
   expect not window.accept(0, noon + 119s)
   expect window.accept(1, noon + 120s)
 }
+
+test "a clock that's set back doesn't shut a router out until it has caught up" {
+  var window = ReplayWindow.new()
+  expect window.accept(500, noon)
+  expect window.accept(0, noon - 1h) and not window.accept(0, noon - 1h)
+}
