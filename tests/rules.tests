@@ -223,6 +223,19 @@ test "whatever has happened, sales are answered once cellular works again" (
   }
 }
 
+test "a sale that wants no reply doesn't keep the others waiting once heartbeats have stopped" {
+  var trial = Trial.new(tight, 1h)
+  trial.play([:cellular(:down), :run(60)])
+  for _ in 0..30 { trial.network.scan(1000) }  // Now only the reserve is left.
+  expect not trial.network.router.is_healthy(:cellular)
+
+  trial.play([:cellular(:clear)])
+  expect trial.network.offer(:sales, 0, 0) == :transmit(:cellular)
+  expect trial.network.offer(:sales, 0, 1) == :transmit(:cellular)
+  trial.network.run(1s)
+  expect trial.network.router.is_healthy(:cellular)
+}
+
 test "replies that cross midnight don't overdraw the new month" {
   class = each(Class.sales, :orders, :office)
   flood = Step.flood(class, 1, 250)
