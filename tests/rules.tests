@@ -223,6 +223,30 @@ test "whatever has happened, sales are answered once cellular works again" (
   }
 }
 
+test "sales of any kind stop waiting within 32 seconds of cellular's return, on any plan" (
+  terms: Terms,
+  outage_seconds: u8,
+  strays: u8,
+  wants_reply: [Bool; 3],
+) {
+  var trial = Trial.new(terms, 1h)
+  trial.network.cellular = dead
+  trial.network.run(1s * outage_seconds)
+  for _ in 0..strays { trial.network.scan(200) }
+  trial.network.cellular = Conditions {}
+  trial.network.run(500ms)  // By when a heartbeat of that second has had its echo.
+  for second in 0..70 {
+    for is_asking in wants_reply {
+      route = trial.network.offer(:sales, 0, if is_asking { 1 } else { 0 })
+      if second >= 32 {
+        expect route is :transmit(:cellular) | :wait(:allowance_spent)
+      }
+    }
+
+    trial.network.run(1s)
+  }
+}
+
 test "a sale that wants no reply doesn't keep the others waiting once heartbeats have stopped" {
   var trial = Trial.new(tight, 1h)
   trial.play([:cellular(:down), :run(60)])
