@@ -27,7 +27,7 @@ pub type Cellular {
   pub readonly next_id: u16,
   pub readonly prepaid: Prepaid,
   pulse: Pulse,
-  last_sent_at: Moment? = none,  // Of a request.
+  last_asked_at: Moment? = none,  // When the latest request that has room for a reply went out.
 }
   // So an answer that's accepted as paid for has been counted, and a refund takes nothing else.
   claim @prepaid.is_covered_by(@meter)
@@ -54,7 +54,7 @@ pub fn Cellular.send(
   reply_cost = if reply_room == 0 { 0 } else { @meter.plan.cost(reply_size) }
   cost = @meter.plan.cost(wire.request_header_size + payload.size) + reply_cost
   if ration.refusal(@meter, class, cost, now) is some(reason) { return reason }
-  if not @is_worth_trying(class, now) { return :cellular_down }
+  if not @is_worth_trying(class, reply_room, now) { return :cellular_down }
 
   account = ration.account_of(class)
 
@@ -64,17 +64,20 @@ pub fn Cellular.send(
   id = @take_id()
   if reply_room > 0 {
     @prepaid.open(edit @meter, id, account, u16(reply_size), now)
+    @last_asked_at = now
   }
 
-  @last_sent_at = now
   wire.write_request(wire.Request { id, class, reply_room: u16(reply_room) }, payload, edit frame)
   none
 }
 
 // Sending into a dead link wastes the allowance. But heartbeats may have run out, so now and then a
-// sale is let through to find out whether the link is back.
-fn Cellular.is_worth_trying(self, class: Class, now: Moment) -> Bool {
-  @health.is_healthy or (class == :sales and not is_recent(@last_sent_at, trial_interval, now))
+// sale is let through to find out whether the link is back. One with no reply can't find that out,
+// so it waits only while something else is trying to.
+fn Cellular.is_worth_trying(self, class: Class, reply_room: ReplyRoom, now: Moment) -> Bool {
+  if @health.is_healthy { return true }
+  if class != :sales or is_recent(@last_asked_at, trial_interval, now) { return false }
+  reply_room > 0 or not is_recent(@pulse.last_at, trial_interval, now)
 }
 
 // Writes a heartbeat to `frame` and returns true, if one is due and can be paid for.

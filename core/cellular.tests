@@ -121,6 +121,19 @@ test "only an occasional sale tries a dead link, and its reply revives the link"
   expect link.send(now + 31s, :orders, "", 10, edit frame) is none
 }
 
+test "a sale that wants no reply stays off a dead link only while that's being tried" {
+  var link = cellular_with(1_000_000), frame = List<u8>()
+  expect link.heartbeats(1m, false, false).last() == start + 30s
+  expect link.send(start + 59s, :sales, "", 0, edit frame) == :cellular_down
+  for _ in 0..2 {
+    expect link.send(start + 60s, :sales, "", 0, edit frame) is none
+  }
+
+  expect link.send(start + 60s, :orders, "", 0, edit frame) == :cellular_down
+  expect link.send(start + 60s, :sales, "", 10, edit frame) is none
+  expect link.send(start + 89s, :sales, "", 0, edit frame) == :cellular_down
+}
+
 test "a plan too small for heartbeats sends none, and still carries a sale" {
   var link = cellular_with(6000), frame = List<u8>()
   expect link.heartbeats(1h, true, true).is_empty()
