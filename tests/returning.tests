@@ -172,3 +172,18 @@ test "an outage doesn't shorten a wait that was saved under a higher ceiling" {
   shop.outage(5s)
   expect shop.time_to_return() >= 996s  // 300 * log2(8000 / 800) = 996.6.
 }
+
+test "a power cut doesn't send traffic away again once it has returned" {
+  damping = each(
+    Damping {},
+    Damping { threshold: 50 },
+    Damping { per_failure: 100, threshold: 80, ceiling: 800 },
+  )
+
+  var shop = Shop.new(Settings { ..bakery, damping }, regular(1s))
+  shop.outage(30s)
+  _ = shop.time_to_return()
+  shop.run(30s)
+  shop.power_cut(0s)
+  expect shop.router.active_link() == :broadband
+}
