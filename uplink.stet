@@ -129,6 +129,14 @@ pub fn Router.checkpoint(self) -> Checkpoint {
   claim result.is_broadband_healthy == @is_healthy(:broadband)
   claim @damper.is_penalty_at_most(result.penalty) and result.penalty <= @penalty() + 100
 
+  // A restart mustn't send traffic away again, or for longer than the ceiling says. Only the last
+  // fraction of a point is rounded up to the threshold.
+  spec damping = @damper.damping
+
+  claim if @penalty() < damping.threshold { result.penalty <= damping.threshold }
+  claim if @damper.is_penalty_at_most(damping.threshold - 1) { result.penalty < damping.threshold }
+  claim if @damper.is_penalty_at_most(damping.ceiling) { result.penalty <= damping.ceiling }
+
   Checkpoint {
     month: @month(),
     used: @used(),
