@@ -22,7 +22,7 @@
 - A link is sick after 3 missed heartbeats in a row, or 6 of the last 16. Broadband is healthy again after 5 answers in a row, and cellular after one echo or reply. Both start out healthy.
 - An echo is missed if it takes a whole heartbeat interval on broadband, or 5 seconds on cellular.
 - The penalty decays only as heartbeats are answered on a healthy line, so it stands still during an outage or a power cut. Each answer counts for the time since the heartbeat before it. If that's unknown, or isn't from 1 to 2.05 intervals, it counts for one interval.
-- A restart rounds the penalty up to the next 100 points. A saved penalty that's above the ceiling is kept, and a failure leaves it as it is.
+- A restart rounds the penalty up to the next 100 points, but stops below the threshold, or at the ceiling. A penalty that's less than a point below the threshold becomes the threshold, and traffic returns at the next echo. A saved penalty that's above the ceiling is kept, and a failure leaves it as it is.
 - Routine cellular heartbeats are spaced to use half of their share, and at least a minute apart. The other half pays for one every 15 seconds during a failover or after a miss. A reply stands in for a heartbeat. They stop when only the reserve is left.
 - While cellular is sick, traffic waits, but one sale that asks for a reply is tried every 30 seconds. A sale that asks for none can't show that the link is back, so it waits only if a heartbeat or a request for a reply has gone out in the last 30 seconds. Otherwise it's sent, and may be lost.
 - The projection continues the month's average pace, and treats less than a day as a whole day.

@@ -61,9 +61,6 @@ pub data Checkpoint {
 
 pub Checkpoint is Bytes
 
-// A saved penalty is rounded up to this, so that it needn't be saved again at each step of decay.
-const saved_penalty_step = 100
-
 // A copy would spend the same allowance a second time.
 pub unique type Router {
   heartbeat_interval: Duration,
@@ -143,7 +140,7 @@ pub fn Router.checkpoint(self) -> Checkpoint {
     carried: @cellular.meter.carried,
     next_id: @cellular.next_id,
     is_broadband_healthy: @is_healthy(:broadband),
-    penalty: @damper.penalty_rounded_up().round_up(saved_penalty_step),
+    penalty: @damper.penalty_to_save(),
   }
 }
 

@@ -10,6 +10,7 @@ import ./health { Health }
 const parts_per_point = 1 << 20
 const max_points = 1_000_000
 const answers_to_recover: u8 = 5
+const saved_penalty_step = 100
 
 pub type Points = Int where 0 <= it <= max_points
 type Parts = Int where 0 <= it <= max_points * parts_per_point
@@ -65,7 +66,14 @@ fn time_worked(gap: Duration?, interval: Duration) -> Duration {
 // In whole points, rounded down.
 pub fn Damper.penalty(self) -> Points { @parts / parts_per_point }
 
-pub fn Damper.penalty_rounded_up(self) -> Points { @parts.ceil_div(parts_per_point) }
+// This is rounded up, so that it needn't be saved again at each step of decay, but not so far that
+// it would reach the threshold or pass the ceiling.
+pub fn Damper.penalty_to_save(self) -> Points {
+  points = @parts.ceil_div(parts_per_point)
+  rounded = points.round_up(saved_penalty_step)
+  if points <= @damping.threshold { return max(points, min(rounded, @damping.threshold - 1)) }
+  if points <= @damping.ceiling { min(rounded, @damping.ceiling) } else { rounded }
+}
 
 // Unlike `penalty`, this doesn't overlook a fraction of a point.
 pub spec fn Damper.is_penalty_at_most(self, points: Int) -> Bool {
