@@ -172,3 +172,11 @@ test "no more is held back than is left" {
   saved = Checkpoint { ..Router.new(bakery, noon).checkpoint(), used: Usage { stray } }
   expect Router.resume(bakery, saved).held_back(noon) == held_back
 }
+
+test "a change to winter time doesn't bring a second allowance for the month's last hour" {
+  saved = Checkpoint { ..failed_over().checkpoint(), used: Usage { sales: 50_000_000 } }
+  winter = Settings { plan: Plan { ..bakery.plan, utc_offset: -1h } }
+  var router = Router.resume(winter, saved), frame = List<u8>()
+  expect router.send(saved.month.end, :sales, "", 0, edit frame) == :wait(:allowance_spent)
+  expect router.send(saved.month.end + 1h, :sales, "", 0, edit frame) == :transmit(:cellular)
+}
