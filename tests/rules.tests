@@ -2,7 +2,7 @@
 
 import time
 import ../simulation { Conditions, Network, Purpose, Server, dead }
-import ../uplink { Checkpoint, Class, Plan, Settings, Usage }
+import ../uplink { Checkpoint, Class, Month, Plan, Settings, Usage }
 
 // These are small enough that a few bursts use them up.
 type Allowance = Int where 0 <= it <= 200_000
@@ -174,6 +174,24 @@ test "the rules hold whatever the traffic and the links do" (
 
 test "the rules hold on any plan" (terms: Terms, steps: List<Step>, lead: u8, seed: Int) {
   play(terms, steps, lead, seed)
+}
+
+test "the rules hold when the month was begun with another offset" (
+  terms: Terms,
+  shift_minutes: OffsetMinutes,
+  steps: List<Step>,
+  lead: u8,
+  seed: Int,
+) {
+  var trial = Trial.new(terms, 1s * (Int(lead) + 1), seed)
+  saved = trial.network.router.checkpoint()
+  shift = 1m * shift_minutes
+  month = Month { start: saved.month.start + shift, end: saved.month.end + shift }
+  trial.network.resume_router(Checkpoint { ..saved, month })
+  trial.has_router_restarted = true
+  trial.play(steps)
+  trial.network.run(5m)
+  expect trial.network.router.month().start == terms.midnight()
 }
 
 fn may_lose_something(step: Step) -> Bool {
