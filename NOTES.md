@@ -32,4 +32,4 @@
 - An answer to something that was sent on cellular before a restart is dropped, and counted again as stray.
 - The gateway drops a cellular frame that's a copy, or is 64 or more behind the newest. It forgets after 2 quiet minutes, a restart, or a clock that's set back to before the last frame that it accepted. It takes a frame that's more than 32,768 behind for a new one.
 - A packet or a reply room that wouldn't fit in `max_frame_size` is refused, on either link.
-- A change of billing day or offset takes effect when the saved month ends.
+- A change of offset, by less than a day, moves the saved month to the new midnights and keeps its count. A change of billing day takes effect when the saved month ends.

@@ -96,7 +96,7 @@ pub fn Router.new(settings: Settings, now: Moment) -> Router fails WrongClock {
 }
 
 pub fn Router.resume(settings: Settings, saved: Checkpoint) -> Router {
-  claim result.month() == saved.month and result.used() == saved.used
+  claim result.month() == settings.plan.align(saved.month) and result.used() == saved.used
   claim result.cellular.meter.carried == saved.carried and result.cellular.next_id == saved.next_id
   claim result.penalty() == saved.penalty
   claim result.is_healthy(:broadband) == saved.is_broadband_healthy
@@ -112,7 +112,7 @@ pub fn Router.resume(settings: Settings, saved: Checkpoint) -> Router {
     damper: Damper.new(settings.damping, interval, saved.is_broadband_healthy, saved.penalty),
     pulse: Pulse.new(interval),
     cellular: Cellular.new(
-      Meter.new(settings.plan, saved.month, saved.used, saved.carried),
+      Meter.new(settings.plan, settings.plan.align(saved.month), saved.used, saved.carried),
       saved.next_id,
     ),
   }

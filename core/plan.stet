@@ -33,6 +33,15 @@ pub fn Plan.month_at(self, now: Moment) -> Month? {
   if start <= now < end { Month { start, end } } else { none }
 }
 
+// Moves a month that was begun with another offset to this plan's midnights. One that ends on
+// another day is left alone, since only the carrier knows when a new billing day takes effect.
+pub fn Plan.align(self, saved: Month) -> Month {
+  claim -24h < result.end - saved.end < 24h
+
+  month = @month_at(saved.start + (saved.end - saved.start) / 2) else return saved
+  if (month.end - saved.end).abs() < 24h { month } else { saved }
+}
+
 fn Plan.renewal(self, today: time.Date, months_ahead: Int) -> Moment? {
   date = try today.plus_months(months_ahead)
   date.with_day(@billing_day).start_of_day() - @utc_offset

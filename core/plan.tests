@@ -32,3 +32,19 @@ test "months hold their moments, and follow each other with no gap" (plan: Plan,
 test "the clock's last moment has no month" {
   expect Plan { allowance: 0, reserve: 0 }.month_at(Moment.epoch() + 1us * (1 << 59)) is none
 }
+
+test "a saved month follows a new offset, but not a new billing day" (
+  plan: Plan,
+  other: Plan,
+  now: Moment,
+) {
+  saved = plan.month_at(now) else return
+  expect plan.align(saved) == saved
+  expect Plan { ..plan, billing_day: other.billing_day }.align(saved).end == saved.end
+
+  shift = plan.utc_offset - other.utc_offset
+  if shift.abs() < 24h {
+    moved = Month { start: saved.start + shift, end: saved.end + shift }
+    expect Plan { ..plan, utc_offset: other.utc_offset }.align(saved) == moved
+  }
+}
