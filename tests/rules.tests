@@ -326,6 +326,16 @@ test "replies that outlive a power cut are counted twice, even into the reserve"
   expect trial.network.offer(:sales, 0, 0) == :wait(:allowance_spent)
 }
 
+test "a sale that's overtaken by a burst of orders is still answered" {
+  var network = Trial.new(tight, 1h).network
+  network.cellular = Conditions { delay: 70ms }
+  expect network.offer(:sales, 0, 100) == :transmit(:cellular)
+  network.cellular = Conditions { delay: 60ms }
+  for _ in 0..64 { expect network.offer(:orders, 0, 0) == :transmit(:cellular) }
+  network.run(1s)
+  expect network.tally(:sales).answered == 1
+}
+
 test "a copy that overtakes its original is counted once" {
   play(tight, [:run(1), :cellular(:echoing), :flood(:sales, 0, 1), :run(2)], 0, 0)
 }
