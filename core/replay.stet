@@ -37,9 +37,9 @@ pub fn ReplayWindow.accept(edit self, id: u16, now: Moment) -> Bool {
   claim if result { @is_stale(id) and @accepted_at == some(now) } else { self == before }
   claim if before.remembers(now) { @still_refuses(before) }
 
-  // No other frame is shut out, unless it's 64 or more behind.
+  // No other frame is shut out, however late it is. So only a copy is ever refused.
   claim every other: u16 {
-    if other != id and not before.is_stale(other) and @age(other) < 64 { not @is_stale(other) }
+    if other != id and @is_stale(other) { before.remembers(now) and before.is_stale(other) }
   }
 
   behind = @newest -% id

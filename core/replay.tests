@@ -1,12 +1,20 @@
 const noon = Moment.from_seconds(1_800_000_000)
 
-test "it agrees with a set of ids that never wrap" (first: u16, offsets: List<u8>) {
-  var window = ReplayWindow.new(), seen = Set<Int>(), newest = 0
-  for offset in offsets {
-    is_fresh = not seen.has(offset) and offset > newest - 64
-    expect window.accept(first +% u16(offset), noon) == is_fresh
-    seen.add(offset)
-    newest = max(newest, offset)
+// A frame is some way from the newest, or is a copy of a recent one.
+type Move = by(i16) | again(u8)
+
+test "it agrees with a set of ids that never wrap" (first: u16, moves: List<Move>) {
+  var window = ReplayWindow.new(), seen = List<Int>(), newest = Int(first)
+  for move in moves {
+    number = match move {
+      :by(distance) => newest + distance
+      :again(at) => seen.get(at % 8) else newest
+    }
+
+    if number < newest - 32_768 { continue }
+    expect window.accept(u16.wrap(number), noon) == not seen.has(number)
+    newest = if seen.is_empty() { number } else { max(newest, number) }
+    seen.insert(0, number)
   }
 }
 

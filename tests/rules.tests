@@ -208,10 +208,7 @@ test "if nothing is lost, each account comes to the carrier's figure" (
   seed: Int,
 ) {
   var trial = Trial.new(terms, 240h, seed)
-  harmless = steps.filter(step => not may_lose_something(step))
-
-  // The gateway drops a frame that 64 others have overtaken, so floods are kept apart.
-  trial.play(harmless.flat_map(step => [step, :run(3)]))
+  trial.play(steps.filter(step => not may_lose_something(step)))
   while not trial.network.is_quiet() { trial.network.run(100ms) }
 
   used = trial.network.router.used()
