@@ -70,7 +70,7 @@ pub fn Gateway.receive(
     }
   }
 
-  // Of a router's frames it ignores just the stale ones on cellular, which a copy then is.
+  // Of a router's frames it ignores just those that it has already seen on cellular.
   claim if asking_id(header) is some(id) {
     (result is :ignored) == (link == :cellular and window.remembers(now) and window.is_stale(id))
       and if link == :cellular { @cellular_ids.remembers(now) and @cellular_ids.is_stale(id) }
@@ -78,6 +78,9 @@ pub fn Gateway.receive(
 
   claim if link == :broadband or result is :ignored { @cellular_ids == window }
   claim if window.remembers(now) { @cellular_ids.still_refuses(window) }
+  claim every id: u16 {
+    if @cellular_ids.is_stale(id) { window.is_stale(id) or asking_id(header) == some(id) }
+  }
 
   answer.clear()
   match wire.read_header(frame) {

@@ -2,24 +2,32 @@
 
 import ./timing { is_recent, round_trip_limit }
 
-const window_size = 64
+const id_count = 1 << 16
 
-// Bit n of `seen` stands for the id n before `newest`. Ids wrap around.
-pub type ReplayWindow { newest: u16 = 0, seen: u64 = 0, accepted_at: Moment? = none }
+// Ids wrap around, so each is remembered with the lap in which it was last seen.
+pub type ReplayWindow {
+  laps: List<Int>,
+  newest: u16 = 0,
+  lap: Int = 0,  // The newest id's.
+  newest_at: Moment? = none,
+} where laps.size == id_count
+  claim every id: u16 {
+    @laps[id] <= if id <= @newest { @lap } else { @lap - 1 }
+  }
 
-pub fn ReplayWindow.new() -> ReplayWindow { ReplayWindow {} }
+pub fn ReplayWindow.new() -> ReplayWindow { ReplayWindow { laps: List.filled(id_count, -1) } }
 
-// Whether it has accepted an id within the last two minutes.
+// Whether the newest id arrived within the last two minutes.
 pub spec fn ReplayWindow.remembers(self, now: Moment) -> Bool {
-  @accepted_at is some(then) and 0s <= now - then < 2m
+  @newest_at is some(then) and 0s <= now - then < 2m
 }
 
 // How far an id is behind the newest. More than half of the way round counts as ahead.
 pub spec fn ReplayWindow.age(self, id: u16) -> Int { @newest -% id }
 
-// Whether an id has been seen, or is too old to tell.
+// Whether an id has been seen, and the ids haven't gone half of the way round since.
 pub spec fn ReplayWindow.is_stale(self, id: u16) -> Bool {
-  if @age(id) < 64 { (@seen >> @age(id)) & 1 == 1 } else { @age(id) <= 0x8000 }
+  @age(id) <= 0x8000 and @laps[id] == if id <= @newest { @lap } else { @lap - 1 }
 }
 
 // Whether each id that was stale still is, unless the ids have gone half of the way round since.
@@ -29,12 +37,13 @@ pub spec fn ReplayWindow.still_refuses(self, before: ReplayWindow) -> Bool {
   }
 }
 
-// Returns false for an id that has been seen, or is too old to tell.
+// Returns false for an id that has been seen.
 pub fn ReplayWindow.accept(edit self, id: u16, now: Moment) -> Bool {
   spec before = old self
 
   claim result == not (before.remembers(now) and before.is_stale(id))
-  claim if result { @is_stale(id) and @accepted_at == some(now) } else { self == before }
+  claim if result { @is_stale(id) and @remembers(now) } else { self == before }
+  claim if @newest != before.newest or not before.remembers(now) { @newest_at == some(now) }
   claim if before.remembers(now) { @still_refuses(before) }
 
   // No other frame is shut out, however late it is. So only a copy is ever refused.
@@ -42,19 +51,13 @@ pub fn ReplayWindow.accept(edit self, id: u16, now: Moment) -> Bool {
     if other != id and @is_stale(other) { before.remembers(now) and before.is_stale(other) }
   }
 
-  behind = @newest -% id
-  ahead = id -% @newest
-  if not is_recent(@accepted_at, round_trip_limit, now) {
+  if not is_recent(@newest_at, round_trip_limit, now) {
     // No copy can still be on its way. Starting over lets in a router that has lost its place.
-    (@newest, @seen) = (id, 1)
-  } else if 0 < ahead < 0x8000 {
-    (@newest, @seen) = (id, if ahead < window_size { (@seen <<% ahead) | 1 } else { 1 })
-  } else if behind < window_size and (@seen >> behind) & 1 == 0 {
-    @seen |= u64(1) << behind
-  } else {
-    return false
+    (@newest, @lap, @newest_at) = (id, @lap + 2, now)
+  } else if 0 < id -% @newest < 0x8000 {
+    (@newest, @lap, @newest_at) = (id, if id > @newest { @lap } else { @lap + 1 }, now)
   }
 
-  @accepted_at = now
-  true
+  lap = if id <= @newest { @lap } else { @lap - 1 }
+  replace(edit @laps[id], lap) != lap
 }

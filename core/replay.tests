@@ -20,16 +20,20 @@ test "it agrees with a set of ids that never wrap" (first: u16, moves: List<Move
 
 test "the window's edge, across the wrap" {
   var window = ReplayWindow.new()
-  expect window.accept(65_535, noon) and window.accept(62, noon)
-  expect not window.accept(65_535, noon) and not window.accept(65_534, noon)
-  expect window.accept(0, noon)
+  expect window.accept(65_534, noon) and window.accept(65_535, noon)
+  expect window.accept(100, noon) and window.accept(32_767, noon)
+  expect not window.accept(65_535, noon) and window.accept(0, noon)
+  expect window.accept(65_534, noon)
 }
 
 test "a router that starts its ids again is shut out for two minutes at most" {
   var window = ReplayWindow.new()
-  expect window.accept(500, noon)
+  for id in [u16(0), 2, 3, 500] { expect window.accept(id, noon) }
   expect not window.accept(0, noon + 119s)
-  expect window.accept(1, noon + 120s)
+
+  // An id that was lost the first time gets in, and that doesn't start the two minutes again.
+  expect window.accept(1, noon + 119s)
+  expect window.accept(2, noon + 120s) and window.accept(3, noon + 120s)
 }
 
 test "a clock that's set back doesn't shut a router out until it has caught up" {
