@@ -26,6 +26,12 @@ test "a copy of a cellular request gets no second ticket" {
   expect gateway.receive(noon, :cellular, [4, 0, 7, 0, 9], edit answer) is :ignored
 }
 
+test "a copy gets no second ticket when the clock has just been set back" {
+  var gateway = Gateway.new(), answer = List<u8>()
+  expect gateway.receive(noon, :cellular, [4, 0, 7, 0, 9], edit answer) is :request(_, _)
+  expect gateway.receive(noon - each(1ms, 1h), :cellular, [4, 0, 7, 0, 9], edit answer) is :ignored
+}
+
 test "answers and noise are ignored" {
   var gateway = Gateway.new(), answer = List<u8>()
   expect gateway.receive(noon, :cellular, [each(u8(1), 2, 3), 0, 9], edit answer) is :ignored
