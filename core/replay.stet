@@ -17,9 +17,9 @@ pub type ReplayWindow {
 
 pub fn ReplayWindow.new() -> ReplayWindow { ReplayWindow { laps: List.filled(id_count, -1) } }
 
-// Whether the newest id arrived within the last two minutes.
+// Whether the clock has yet to reach two minutes after the newest id arrived.
 pub spec fn ReplayWindow.remembers(self, now: Moment) -> Bool {
-  @newest_at is some(then) and 0s <= now - then < 2m
+  @newest_at is some(then) and now - then < 2m
 }
 
 // How far an id is behind the newest. More than half of the way round counts as ahead.
