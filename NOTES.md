@@ -30,6 +30,6 @@
 - An answer that was paid for in a month's last 2 minutes, and hasn't arrived by midnight, counts in both months.
 - Cellular ids come round after 65,536 frames. If an answer is still awaited then, and was paid for less than 2 minutes before, both answers with that id are accepted, and neither is refunded.
 - An answer to something that was sent on cellular before a restart is dropped, and counted again as stray.
-- The gateway drops a cellular frame that's a copy. It forgets 2 minutes after the newest frame, after a restart, or if its clock is set back to before that frame. It takes a frame that's more than 32,768 behind for a new one.
+- The gateway drops a cellular frame that's a copy. It forgets when it restarts, and 2 minutes after the newest frame by its own clock. Setting that back to before the frame starts the 2 minutes again. It takes a frame that's more than 32,768 behind for a new one.
 - A packet or a reply room that wouldn't fit in `max_frame_size` is refused, on either link.
 - A change of offset, by less than a day, moves the saved month to the new midnights and keeps its count. A change of billing day takes effect when the saved month ends.

@@ -97,7 +97,7 @@ These hold for each call that returns.
 **The gateway, the frames and restarts**
 - Each frame reads back as it was written. The gateway echoes only a heartbeat, and gives a ticket only for a request, with that request's room.
 - A reply is written exactly when it fits its ticket and its request arrived less than a minute before. The compiler lets a ticket be used only once.
-- The gateway takes every frame that it hasn't seen, however late. It ignores a copy of a cellular frame, until it has had no newer one for 2 minutes, has restarted, has had its clock set back, or has seen the ids go half of the way round.
+- The gateway takes every frame that it hasn't seen, however late. It ignores a copy of a cellular frame, until it has had no newer one for 2 minutes by its clock, has restarted, or has seen the ids go half of the way round.
 - A checkpoint and `resume` keep the month's end to within a day, its count, what's carried over, the next id and the broadband line's health. They don't lower the penalty, even by a fraction of a point, and cellular starts out healthy. That the month moves only with the plan's offset, and writing a checkpoint as bytes, are only tested.
 
 ### Only tested
@@ -110,7 +110,7 @@ These hold for each call that returns.
 That settings and checkpoints are in range, and that no count overflows.
 
 ### Assumed
-- The router's clock agrees with the carrier's, the gateway's isn't set back, and no datagram spends 30 seconds on its way.
+- The router's clock agrees with the carrier's, the gateway's doesn't jump, and no datagram spends 30 seconds on its way.
 - The gateway is this package's, and nobody else sends frames that pass for the tunnel's.
 - No datagram, or copy of one, is overtaken by 32,768 later cellular frames. Nor are 65,536 sent in 2 minutes that include a restart of the router.
 

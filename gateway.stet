@@ -76,7 +76,7 @@ pub fn Gateway.receive(
       and if link == :cellular { @cellular_ids.remembers(now) and @cellular_ids.is_stale(id) }
   }
 
-  claim if link == :broadband or result is :ignored { @cellular_ids == window }
+  claim if link == :broadband or asking_id(header) is none { @cellular_ids == window }
   claim if window.remembers(now) { @cellular_ids.still_refuses(window) }
   claim every id: u16 {
     if @cellular_ids.is_stale(id) { window.is_stale(id) or asking_id(header) == some(id) }

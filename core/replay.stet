@@ -42,8 +42,15 @@ pub fn ReplayWindow.accept(edit self, id: u16, now: Moment) -> Bool {
   spec before = old self
 
   claim result == not (before.remembers(now) and before.is_stale(id))
-  claim if result { @is_stale(id) and @remembers(now) } else { self == before }
-  claim if @newest != before.newest or not before.remembers(now) { @newest_at == some(now) }
+  claim @is_stale(id) and @remembers(now)
+  claim if not result { self == ReplayWindow { ..before, newest_at: @newest_at } }
+  claim @newest_at
+    == if before.remembers(now) and @newest == before.newest and before.newest_at is some(then) {
+      some(min(then, now))
+    } else {
+      some(now)
+    }
+
   claim if before.remembers(now) { @still_refuses(before) }
 
   // No other frame is shut out, however late it is. So only a copy is ever refused.
@@ -51,6 +58,8 @@ pub fn ReplayWindow.accept(edit self, id: u16, now: Moment) -> Bool {
     if other != id and @is_stale(other) { before.remembers(now) and before.is_stale(other) }
   }
 
+  // A clock that's set back doesn't say how long it has been, so the wait starts again.
+  @newest_at = @newest_at.map(then => min(then, now))
   if not is_recent(@newest_at, round_trip_limit, now) {
     // No copy can still be on its way. Starting over lets in a router that has lost its place.
     (@newest, @lap, @newest_at) = (id, @lap + 2, now)

@@ -40,4 +40,5 @@ test "a clock that's set back doesn't shut a router out until it has caught up" 
   var window = ReplayWindow.new()
   expect window.accept(500, noon)
   expect window.accept(0, noon - 1h) and not window.accept(0, noon - 1h)
+  expect not window.accept(500, noon - 1h + 119s) and window.accept(500, noon - 1h + 120s)
 }
