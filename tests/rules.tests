@@ -309,8 +309,7 @@ test "after other traffic has taken all that it can, the reserve is still there 
   expect network.tally(:sales).answered == 10
 }
 
-// This is the open question in NOTES.md. The test records today's answer.
-test "replies that outlive a power cut are counted twice, even into the reserve" {
+test "replies that outlive a power cut are counted once, and leave the reserve for sales" {
   var trial = Trial.new(tight, 1h)
   trial.network.server = Server { delay: 10s }
   while trial.network.offer(:orders, 0, 1000) is :transmit(_) {}
@@ -319,8 +318,11 @@ test "replies that outlive a power cut are counted twice, even into the reserve"
 
   // There were 27 orders, each with a reply of 750 bytes, and two heartbeats.
   expect trial.billed_this_month(_ => true) == 27 * (33 + 781) + 124
-  expect trial.network.router.used() == Usage { other: 27 * 1064, heartbeats: 124, stray: 27 * 781 }
-  expect trial.network.offer(:sales, 0, 0) == :wait(:allowance_spent)
+  expect trial.network.router.used() == Usage { other: 27 * 1064, heartbeats: 124 }
+  expect trial.network.tally(:orders).answered == 27
+  for _ in 0..tight.reserve() / 1000 {
+    expect trial.network.offer(:sales, 967, 0) == :transmit(:cellular)
+  }
 }
 
 test "a sale that's overtaken by a burst of orders is still answered" {
