@@ -57,7 +57,6 @@ type Step =
 type Trial {
   terms: Terms,
   network: Network,
-  has_router_restarted: Bool = false,
   // What a restarted gateway may have sent in answer to the network's copies. Nobody paid for it.
   unpaid: Int = 0,
 }
@@ -108,11 +107,9 @@ fn Trial.check_bill(self) {
   }
 
   // An answer that was taken for a stray would be counted twice, and could eat into the reserve.
-  if not @has_router_restarted {
-    is_new_month = @network.router.month().start == @terms.midnight()
-    unasked = @billed(is_new_month, purpose => purpose == :unasked)
-    expect @network.router.used().stray <= unasked + @unpaid
-  }
+  is_new_month = @network.router.month().start == @terms.midnight()
+  unasked = @billed(is_new_month, purpose => purpose == :unasked)
+  expect @network.router.used().stray <= unasked + @unpaid
 }
 
 fn Trial.offer(edit self, class: Class, size: Size, reply_room: Size) {
@@ -151,7 +148,6 @@ fn Trial.play(edit self, steps: [Step]) {
       :restart_gateway => @unpaid += @network.restart_gateway()
     }
 
-    if step is :reboot | :cut_power(_) { @has_router_restarted = true }
     @check_bill()
   }
 
@@ -188,7 +184,6 @@ test "the rules hold when the month was begun with another offset" (
   shift = 1m * shift_minutes
   month = Month { start: saved.month.start + shift, end: saved.month.end + shift }
   trial.network.resume_router(Checkpoint { ..saved, month })
-  trial.has_router_restarted = true
   trial.play(steps)
   trial.network.run(5m)
   expect trial.network.router.month().start == terms.midnight()
