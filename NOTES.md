@@ -1,7 +1,7 @@
 # Notes
 
 ## Open questions about the spec
-- **May a reply that's counted twice after a restart keep a sale waiting?** Today it can, which goes against rules 3 and 4. A checkpoint doesn't say which answers are awaited, so one that arrives after a restart looks like a copy, and is counted again as stray. The carrier's reserve is still there, but the count has eaten into it, by up to the replies that were on their way, for the rest of the month. It stays so, since counting too much is the safer mistake. Not counting them would miss real copies, against rule 1. Listing the awaited answers in the checkpoint would keep every rule, but the checkpoint would grow with the traffic, and it's saved before each cellular packet.
+None.
 
 ## Rules that must always hold
 1. Every byte that crosses the cellular link is counted, in both directions, with its headers, and heartbeats too.
@@ -16,7 +16,7 @@
 ## Other rules
 - While broadband is penalized, sales stay off it even if cellular is dead or spent. That has no limit while the line keeps failing.
 - Replies are prepaid: each packet out pays for at most one packet back. The far end can't start a conversation, and a download takes a request for each packet.
-- Bytes that nobody asked for, such as a port scan or a copy made by the network, are only counted. They alone can eat into the reserve or pass the allowance, but see the open question. A power cut loses the count of those that weren't yet saved, or that arrive while it lasts.
+- Bytes that nobody asked for, such as a port scan or a copy made by the network, are only counted. They alone can eat into the reserve or pass the allowance. A power cut loses the count of those that weren't yet saved, or that arrive while it lasts. If it hides an answer in that way, a later copy is taken for the answer, so only one of the two is counted.
 - The reserve is the month's last bytes. Sales draw on the rest of the allowance first, and everything else stops while the whole reserve is still there.
 - The router's clock is trusted, and ends the month at a fixed offset from UTC. Setting it back never renews the allowance. Setting it past the month's end does, and README.md says how to mend that.
 - A link is sick after 3 missed heartbeats in a row, or 6 of the last 16. Broadband is healthy again after 5 answers in a row, and cellular after one echo or reply. Both start out healthy.
@@ -29,7 +29,7 @@
 - A reply has to be sent within a minute of its request's arrival, on the same link. One that never arrives stays counted at its largest size, so a server with nothing to say should send an empty one.
 - An answer that was paid for in a month's last 2 minutes, and hasn't arrived by midnight, counts in both months.
 - Cellular ids come round after 65,536 frames. If an answer is still awaited then, and was paid for less than 2 minutes before, both answers with that id are accepted, and neither is refunded.
-- An answer to something that was sent on cellular before a restart is dropped, and counted again as stray.
+- An answer that was awaited when the checkpoint was saved is still accepted once after a restart. It stays counted at its largest size, in each month that paid for it.
 - The gateway drops a cellular frame that's a copy. It forgets when it restarts, and 2 minutes after the newest frame by its own clock. Setting that back to before the frame starts the 2 minutes again. It takes a frame that's more than 32,768 behind for a new one.
 - A packet or a reply room that wouldn't fit in `max_frame_size` is refused, on either link.
 - A change of offset, by less than a day, moves the saved month to the new midnights and keeps its count. A change of billing day takes effect when the saved month ends.

@@ -43,7 +43,7 @@ fn main() {
 It prints `approved by cellular, 145 bytes used`. In a real router:
 - Call `poll` until it returns none, at least once in each `heartbeat_interval`, which is a second by default. Polls may be uneven, and up to 5% further apart than that. Transmit each frame as soon as it's written.
 - Give `receive` every datagram that arrives, whoever sent it.
-- Save `checkpoint()` whenever it has changed, and always before you transmit on cellular. `bytes.encode` writes it. After a restart, call `Router.resume` and not `new`.
+- Save `checkpoint()` whenever it has changed, and always before you transmit on cellular. `bytes.encode` writes it, in 70 bytes and about 16 more for each answer that's awaited, so a burst is cheaper with one save before it's all transmitted. After a restart, call `Router.resume` and not `new`.
 - Keep a packet that's told to `:wait`, and offer it again later. The router has no queue, and doesn't retransmit.
 - The tunnel neither encrypts nor authenticates, so run it on a private network. If you wrap it in something that does, add those bytes to the plan's `packet_overhead`.
 
@@ -53,7 +53,7 @@ It prints `approved by cellular, 145 bytes used`. In a real router:
 To mend it, put the clock right, resume from a checkpoint with the right `month` and `used`, and save the new checkpoint:
 ```stet fragment
 month = settings.plan.month_at(now) else panic("the clock is still wrong")
-router = Router.resume(settings, Checkpoint { ..router.checkpoint(), month, used })
+router = Router.resume(settings, Checkpoint { ..router.checkpoint(), month, used, awaited: [] })
 ```
 `used` is a `Usage` with all that the real month has spent. Add what's been counted since the jump to the last count from before it. If that's lost, take the carrier's figure, as `Usage { other: bytes }`.
 
@@ -102,6 +102,7 @@ These hold for each call that returns.
 
 ### Only tested
 - **That the count covers the carrier's bill,** and equals it if nothing is lost. The proofs are about one end at a time, and don't join the two. tests/rules.tests generates plans, loss, delay, copies, port scans, slow servers, power cuts and restarts of the gateway, across the end of a month and a wrap of the ids. tests/ids.tests sends so fast that ids are used again while their replies are awaited.
+- **That a reply isn't counted twice after a restart** (tests/rules.tests and tests/ids.tests).
 - **That sales are answered once cellular works again** (tests/rules.tests).
 - **That traffic returns when the half-life says,** and at most three heartbeat intervals sooner after an outage, a power cut, a pause or a jump of the clock. tests/returning.tests generates settings and polling.
 - Pacing cellular's heartbeats and judging that link by them, counting a line's misses out of 16, the calendar, the projection, and when `orders` and `office` may move.
@@ -112,9 +113,9 @@ That settings and checkpoints are in range, and that no count overflows.
 ### Assumed
 - The router's clock agrees with the carrier's, the gateway's doesn't jump, and no datagram spends 30 seconds on its way.
 - The gateway is this package's, and nobody else sends frames that pass for the tunnel's.
-- No datagram, or copy of one, is overtaken by 32,768 later cellular frames. Nor are 65,536 sent in 2 minutes that include a restart of the router.
+- No datagram, or copy of one, is overtaken by 32,768 later cellular frames.
 
 ### Where the count and the bill can differ
-- Bytes that arrive unasked are counted, but can't be stopped. Those that arrive during a power cut, or just before it and unsaved, aren't counted.
+- Bytes that arrive unasked are counted, but can't be stopped. Those that arrive during a power cut, or just before it and unsaved, aren't counted. If a power cut hides an answer and its copy comes later, only one of the two is counted.
 - A restarted gateway may answer a network's copy of a request again. Nobody paid for that answer, so it can pass the allowance, and if either answer is lost, the count may miss it.
-- **A reply that arrives after the router has restarted is counted twice.** That can take the count into the reserve, and keep sales waiting while the carrier's allowance still has room. It's the open question in NOTES.md.
+- A reply that's lost, or that's awaited across a restart of the router, stays counted at its largest size.

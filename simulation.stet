@@ -41,7 +41,14 @@ pub data Tally { on_broadband: Int = 0, on_cellular: Int = 0, waited: Int = 0, a
 // A reply waits at the server until it's time to send it down.
 type Leg = up | at_server | down
 
-type Datagram { arrives_at: Moment, link: Link, leg: Leg, purpose: Purpose, frame: List<u8> }
+type Datagram {
+  arrives_at: Moment,
+  link: Link,
+  leg: Leg,
+  purpose: Purpose,
+  frame: List<u8>,
+  pair: Int? = none,  // A copy and its original have the same number.
+}
 
 pub type Network {
   pub broadband: Conditions = Conditions {},
@@ -53,9 +60,14 @@ pub type Network {
   tallies: [Tally; 4] = [Tally {}; 4],
   settings: Settings,
   // The checkpoint is saved only before each transmission on cellular, which is the least that
-  // keeps the allowance safe.
-  saved: Checkpoint,
+  // keeps the allowance safe. It's none while it's the same as the router's, so that a burst of
+  // packets doesn't have to list the awaited answers again for each.
+  saved: Checkpoint? = none,
   charges_when_saved: Size = 0,
+  pair_count: Int = 0,
+  // The pairs whose original has come down since the last save, or was forgotten in a power cut.
+  unsaved_pairs: List<Int> = [],
+  forgotten_pairs: Set<Int> = Set(),
   has_power: Bool = true,
   gateway: Gateway = Gateway.new(),
   next_poll_at: Moment,
@@ -66,8 +78,7 @@ pub type Network {
 pub fn Network.new(settings: Settings, now: Moment, seed: Int = 0) -> Network
     fails uplink.WrongClock {
   router = Router.new(settings, now)
-  saved = router.checkpoint()
-  Network { now, router, settings, saved, next_poll_at: now, rng: random.new(seed) }
+  Network { now, router, settings, next_poll_at: now, rng: random.new(seed) }
 }
 
 // What has become of a class's packets so far.
@@ -82,6 +93,7 @@ pub fn Network.is_quiet(self) -> Bool {
 pub fn Network.offer(edit self, class: Class, size: Size, reply_room: Size) -> Route
     fails uplink.TooLarge {
   var frame = List<u8>()
+  if @now >= @router.month().end { @keep_saved() }  // Even a packet that waits renews the month.
   route = @router.send(@now, class, List.filled(size, u8(0)), reply_room, edit frame)
   edit tally = @tallies[Int(class)]
   match route {
@@ -109,7 +121,8 @@ pub fn Network.cut_power(edit self, span: Duration) {
   @run(span)
   @has_power = true
   for edit charge in @bill[@charges_when_saved..] { charge.is_missed = charge.purpose == :unasked }
-  @resume_router(@saved)
+  @forgotten_pairs.extend(@unsaved_pairs)
+  @resume_router(@saved else @router.checkpoint())
 }
 
 // The gateway forgets which frames it has seen, so it may answer the copies that are on their way
@@ -138,8 +151,14 @@ pub fn Network.resume_router(edit self, checkpoint: Checkpoint) {
 }
 
 fn Network.save(edit self) {
-  @saved = @router.checkpoint()
+  @saved = none
   @charges_when_saved = @bill.size
+  @unsaved_pairs.clear()
+}
+
+// Call this before the router changes in a way that won't be saved.
+fn Network.keep_saved(edit self) {
+  if @saved is none { @saved = @router.checkpoint() }
 }
 
 pub fn Network.run(edit self, span: Duration) {
@@ -161,6 +180,7 @@ fn Network.poll(edit self) {
   @now = @next_poll_at
   @next_poll_at += @settings.heartbeat_interval
   if not @has_power { return }
+  @keep_saved()
   var frame = List<u8>()
   while @router.poll(@now, edit frame) is some(link) { @transmit(link, :up, :heartbeat, frame) }
 }
@@ -171,12 +191,24 @@ fn Network.deliver(edit self, take datagram: Datagram) {
     :up => @serve(datagram.link, datagram.frame)
     :at_server => @transmit(datagram.link, :down, datagram.purpose, datagram.frame)
     :down => {
-      if datagram.purpose == :unasked { @charge(datagram.link, :unasked, datagram.frame) }
+      if datagram.link == :cellular { @note_arrival(datagram) }
       if not @has_power { return }
+      @keep_saved()
       if @router.receive(@now, datagram.link, datagram.frame) is some([class, ..]) {
         @tallies[class].answered += 1
       }
     }
+  }
+}
+
+// If a power cut kept an answer from the router, its copy takes its place. The two are alike, so
+// it's as though the copy had come first, and been missed.
+fn Network.note_arrival(edit self, datagram: Datagram) {
+  if datagram.purpose == :unasked {
+    @charge(:cellular, :unasked, datagram.frame)
+    @bill[@bill.size - 1].is_missed = datagram.pair is some(pair) and @forgotten_pairs.has(pair)
+  } else if datagram.pair is some(pair) {
+    @unsaved_pairs.push(pair)
   }
 }
 
@@ -217,16 +249,21 @@ fn Network.transmit(edit self, link: Link, leg: Leg, purpose: Purpose, frame: [u
   }
 
   if @rng.chance(conditions.loss) { return }
-  var arrives_at = @arrival_time(conditions)
+  var arrives_at = @arrival_time(conditions), pair: Int? = none
   if @rng.chance(conditions.copies) {
     // The two are alike, so the one that nobody asked for is whichever comes second.
     other = @arrival_time(conditions)
     second = max(arrives_at, other) + 1us
-    @in_flight.push(Datagram { arrives_at: second, link, leg, purpose: :unasked, frame }, is_sooner)
+    @pair_count += 1
+    pair = @pair_count
+    @in_flight.push(
+      Datagram { arrives_at: second, link, leg, purpose: :unasked, frame, pair },
+      is_sooner,
+    )
     arrives_at = min(arrives_at, other)
   }
 
-  @in_flight.push(Datagram { arrives_at, link, leg, purpose, frame }, is_sooner)
+  @in_flight.push(Datagram { arrives_at, link, leg, purpose, frame, pair }, is_sooner)
 }
 
 fn Network.arrival_time(edit self, conditions: Conditions) -> Moment {

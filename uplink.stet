@@ -22,6 +22,7 @@ pub type Class = traffic.Class
 pub type Plan = plan.Plan
 pub type Month = plan.Month
 pub type Usage = meter.Usage
+pub type Awaited = prepaid.Awaited
 pub type Damping = damper.Damping
 pub type Points = damper.Points
 pub type Wait = ration.Wait
@@ -57,6 +58,7 @@ pub data Checkpoint {
   next_id: u16,
   is_broadband_healthy: Bool,
   penalty: Points,
+  awaited: List<Awaited> = [],  // The answers that `used` has paid for, and that may yet come.
 }
 
 pub Checkpoint is Bytes
@@ -114,6 +116,7 @@ pub fn Router.resume(settings: Settings, saved: Checkpoint) -> Router {
     cellular: Cellular.new(
       Meter.new(settings.plan, settings.plan.align(saved.month), saved.used, saved.carried),
       saved.next_id,
+      saved.awaited,
     ),
   }
 }
@@ -141,6 +144,7 @@ pub fn Router.checkpoint(self) -> Checkpoint {
     next_id: @cellular.next_id,
     is_broadband_healthy: @is_healthy(:broadband),
     penalty: @damper.penalty_to_save(),
+    awaited: @cellular.awaited(),
   }
 }
 

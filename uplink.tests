@@ -1,3 +1,5 @@
+import codec
+
 const noon = Moment.from_seconds(1_800_000_000)  // In the middle of January 2027.
 const bakery = Settings { plan: Plan { allowance: 50_000_000, reserve: 10_000_000 } }
 
@@ -139,7 +141,7 @@ test "a clock past the month's end renews the allowance, until the checkpoint is
 
   // As README.md says to.
   month = bakery.plan.month_at(noon + 5s) else panic("the clock is right again")
-  var mended = Router.resume(bakery, Checkpoint { ..router.checkpoint(), month, used })
+  var mended = Router.resume(bakery, Checkpoint { ..router.checkpoint(), month, used, awaited: [] })
   expect mended.send(noon + 5s, :sales, "", 0, edit frame) == :transmit(:cellular)
   expect mended.month() == january and mended.used().total() == before + 3 * 33
 }
@@ -179,4 +181,45 @@ test "a change to winter time doesn't bring a second allowance for the month's l
   var router = Router.resume(winter, saved), frame = List<u8>()
   expect router.send(saved.month.end, :sales, "", 0, edit frame) == :wait(:allowance_spent)
   expect router.send(saved.month.end + 1h, :sales, "", 0, edit frame) == :transmit(:cellular)
+}
+
+test "a reply is awaited through any number of restarts, and accepted once" {
+  var router = failed_over(), frame = List<u8>()
+  expect router.send(noon + 4s, :sales, "", 9, edit frame) == :transmit(:cellular)
+  reply: List<u8> = [2, frame[1], frame[2], 'o', 'k']
+  for second in 5..8 {
+    router = router.rebooted()
+    expect router.send(noon + 1s * second, :sales, "", 0, edit frame) == :transmit(:cellular)
+  }
+
+  used = router.used()
+  expect router.receive(noon + 9s, :cellular, reply) == some("ok".bytes) and router.used() == used
+  router = router.rebooted()
+  expect router.receive(noon + 9s, :cellular, reply) is none and router.used().stray == 33
+}
+
+test "the checkpoint doesn't grow with replies that were lost" {
+  var router = failed_over(), frame = List<u8>()
+  for second in 0..1000 {
+    expect router.send(noon + 1s * second, :sales, "", 9, edit frame) == :transmit(:cellular)
+    expect router.checkpoint().awaited.size == min(second + 1, 120)
+  }
+}
+
+test "a reply isn't taken as paid for if the count has been edited to leave it out" {
+  var router = failed_over(), frame = List<u8>()
+  expect router.send(noon + 4s, :sales, "", 9, edit frame) == :transmit(:cellular)
+  router = Router.resume(bakery, Checkpoint { ..router.checkpoint(), used: Usage { other: 39 } })
+  expect router.receive(noon + 5s, :cellular, [2, frame[1], frame[2]]) is none
+  expect router.used() == Usage { other: 39, stray: 31 }
+}
+
+test "a checkpoint from before it listed the awaited answers still opens" {
+  hex = "86c8043f1d0b3c8a917fd025d6848845e9762b9049eb0000186e00000219e803"
+    + "82241ff4611e00c0486f6666061e002034d2f66306848845e9762b9049eb00000000"
+  encoded = codec.from_hex(hex) else panic("it's hex")
+  saved = bytes.try_decode<Checkpoint>(encoded) else panic("it reads back")
+  router = Router.resume(bakery, saved)
+  expect router.used() == Usage { sales: 110 } and router.penalty() == 1000
+  expect router.month().start <= noon < router.month().end
 }

@@ -3,7 +3,7 @@
 import ./health { Health }
 import ./meter { Account, Meter }
 import ./plan { Plan, longest_month }
-import ./prepaid { Prepaid }
+import ./prepaid { Awaited, Prepaid, id_count }
 import ./pulse { Pulse }
 import ./ration { Wait }
 import ./timing { is_recent }
@@ -26,6 +26,7 @@ pub type Cellular {
   pub readonly health: Health,
   pub readonly next_id: u16,
   pub readonly prepaid: Prepaid,
+  open_ids: Size,  // No answer can still come, except to this many of the latest frames.
   pulse: Pulse,
   last_asked_at: Moment? = none,  // When the latest request that has room for a reply went out.
 }
@@ -33,11 +34,27 @@ pub type Cellular {
   claim @prepaid.is_covered_by(@meter)
   claim @health.answers_to_recover == 1
 
-pub fn Cellular.new(meter: Meter, next_id: u16 = 0) -> Cellular {
+pub fn Cellular.new(meter: Meter, next_id: u16 = 0, awaited: [Awaited] = []) -> Cellular {
   claim result.meter == meter
 
-  health = Health.new(true, answers_to_recover)
-  Cellular { meter, health, next_id, prepaid: Prepaid.new(), pulse: Pulse.new(echo_timeout) }
+  Cellular {
+    meter,
+    health: Health.new(true, answers_to_recover),
+    next_id,
+    prepaid: Prepaid.resume(awaited, meter),
+    open_ids: awaited.map(item => Int(next_id -% item.id -% 1) + 1).max() else 0,
+    pulse: Pulse.new(echo_timeout),
+  }
+}
+
+// The answers that have been paid for and haven't come, from the oldest that still may.
+pub fn Cellular.awaited(self) -> List<Awaited> {
+  var found = List<Awaited>()
+  for age in reverse 1..=@open_ids {
+    if @prepaid.awaited(@next_id -% u16.wrap(age)) is some(item) { found.push(item) }
+  }
+
+  found
 }
 
 // Pays for a request and its reply, and writes the request to `frame`. Or returns why it can't.
@@ -61,7 +78,7 @@ pub fn Cellular.send(
   // Claims say nothing of a call that panics, so this shows that the panic can't be reached.
   prove @meter.can_spend(account, cost)
   if not @meter.spend(account, cost) { panic("rationing is stricter than the meter") }
-  id = @take_id()
+  id = @take_id(now)
   if reply_room > 0 {
     @prepaid.open(edit @meter, id, account, u16(reply_size), now)
     @last_asked_at = now
@@ -91,7 +108,7 @@ pub fn Cellular.poll(edit self, now: Moment, is_needed: Bool, edit frame: List<u
   if not is_urgent and not @pulse.is_due(routine_interval(@meter.plan), now) { return false }
   if not @meter.spend(:heartbeats, heartbeat_cost(@meter.plan)) { return false }
 
-  id = @take_id()
+  id = @take_id(now)
   @prepaid.open(edit @meter, id, :heartbeats, wire.heartbeat_size, now)
   @pulse.start(id, now)
   wire.write_heartbeat(id, edit frame)
@@ -140,4 +157,16 @@ fn Cellular.renew(edit self, now: Moment) {
   if @meter.renew(now) { @prepaid.start_month() }
 }
 
-fn Cellular.take_id(edit self) -> u16 { replace(edit @next_id, @next_id +% 1) }
+fn Cellular.take_id(edit self, now: Moment) -> u16 {
+  @open_ids = min(@count_open_ids(now) + 1, id_count)
+  replace(edit @next_id, @next_id +% 1)
+}
+
+// How far back the oldest frame is that may still be answered.
+fn Cellular.count_open_ids(self, now: Moment) -> Size {
+  for age in reverse 1..=@open_ids {
+    if @prepaid.entries[@next_id -% u16.wrap(age)].may_be_answered(now) { return age }
+  }
+
+  0
+}

@@ -5,7 +5,7 @@
 import ./meter { Account, Meter }
 import ./timing { is_recent, round_trip_limit }
 
-const id_count = 1 << 16
+pub const id_count = 1 << 16
 
 // The answers that are awaited with one id. There's at most one, unless the ids came round before
 // it could arrive. Then they can't be told apart, so they share what was paid and get no refund.
@@ -17,10 +17,42 @@ pub data Entry {
   refund_to: Account? = none,
 }
 
+// What a checkpoint keeps of an entry. It has no account, so it gets no refund after a restart.
+pub data Awaited { id: u16, opened_at: Moment, paid: u32, carried: u32, answers: u16 }
+
 // There's an entry for every id, so no amount of other traffic can leave a sale without one.
 pub type Prepaid { pub readonly entries: List<Entry> } where entries.size == id_count
 
 pub fn Prepaid.new() -> Prepaid { Prepaid { entries: List.filled(id_count, Entry {}) } }
+
+// A caller may have edited the checkpoint, so this leaves out what the meter hasn't counted.
+pub fn Prepaid.resume(saved: [Awaited], meter: Meter) -> Prepaid {
+  claim result.is_covered_by(meter)
+
+  var prepaid = Prepaid.new(), used = meter.used.total(), carried = meter.carried.total()
+  for item in saved {
+    invariant used >= 0 and prepaid.paid() + used <= meter.used.total()
+    invariant carried >= 0 and prepaid.carried() + carried <= meter.carried.total()
+    invariant every entry in prepaid.entries { entry.refund_to is none }
+
+    if item.paid > used or item.carried > carried { continue }
+    used -= item.paid
+    carried -= item.carried
+    prepaid.entries[item.id] = Entry {
+      opened_at: item.opened_at,
+      paid: item.paid,
+      carried: item.carried,
+      answers: item.answers,
+    }
+  }
+
+  prepaid
+}
+
+pub fn Prepaid.awaited(self, id: u16) -> Awaited? {
+  Entry { opened_at, paid, carried, answers, .. } = @entries[id]
+  if answers > 0 { Awaited { id, opened_at, paid, carried, answers } } else { none }
+}
 
 // The most that all the awaited answers may cost.
 pub spec fn Prepaid.paid(self) -> Int { @entries.sum(entry => Int(entry.paid)) }
@@ -61,7 +93,7 @@ pub fn Prepaid.open(
   if carried > 0 { meter.carry(account, carried) }
 
   earlier = @entries[id]
-  @entries[id] = if earlier.answers > 0 and is_recent(earlier.opened_at, round_trip_limit, now) {
+  @entries[id] = if earlier.may_be_answered(now) {
     Entry {
       opened_at: now,
       paid: earlier.paid + paid,
@@ -114,4 +146,8 @@ pub fn Prepaid.start_month(edit self) {
 
 pub fn Entry.in_next_month(self) -> Entry {
   if @carried == 0 { Entry {} } else { Entry { ..self, paid: min(@paid, @carried), carried: 0 } }
+}
+
+pub fn Entry.may_be_answered(self, now: Moment) -> Bool {
+  @answers > 0 and is_recent(@opened_at, round_trip_limit, now)
 }

@@ -52,3 +52,11 @@ test "a flood of orders takes neither a sale's reply nor the reserve" {
   expect network.bill.sum(charge => charge.bytes) <= network.router.used().total()
   expect flood(edit network, :sales, 1000, 967, 0) == 1000
 }
+
+test "a restart keeps every awaited reply, even while the ids are coming round" {
+  var network = with_slow_server(Plan { allowance: 14_000_000, reserve: 1_000_000 })
+  expect flood(edit network, :orders, id_count + 100, 0, 10) == id_count + 100
+  network.cut_power(1s)
+  network.run(2m)
+  expect network.tally(:orders).answered == id_count + 100 and network.router.used().stray == 0
+}

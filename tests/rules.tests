@@ -320,6 +320,15 @@ test "replies that outlive a power cut are counted once, and leave the reserve f
   }
 }
 
+test "a power cut that hides a reply loses its copy's bytes, and no others" {
+  var trial = Trial.new(tight, 1h)
+  trial.play([:run(1), :cellular(:echoing), :flood(:orders, 0, 1), :run(1), :cut_power(0)])
+  expect trial.network.bill.any(
+    charge => charge.is_missed and charge.at > trial.terms.midnight() - 1h + 2s
+  )
+  expect trial.network.router.used().stray == trial.billed(false, purpose => purpose == :unasked)
+}
+
 test "a sale that's overtaken by a burst of orders is still answered" {
   var network = Trial.new(tight, 1h).network
   network.cellular = Conditions { delay: 70ms }
