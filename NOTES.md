@@ -1,7 +1,11 @@
 # Notes
 
 ## Open questions about the spec
-None.
+- **When does a new billing day take effect?** Today it's when the saved month ends, and the count then starts again. That's right if the carrier grants a short month in between. If it was renewing on the new day all along, that month gets two allowances, against rule 2. The alternative is to keep the count until the new day, which could keep sales waiting. README.md says how to set the month by hand.
+- **Should requests that go unanswered make cellular sick?** Today only heartbeats do, and they stop when only the reserve is left. A dead link then goes unnoticed, and a register that retries a 1 KB sale every second spends a 10 MB reserve in under 3 hours. Counting those requests as misses would save it, but a server that's down would then hold up all traffic.
+- **Should a sale that asks for no reply be sent on a sick link that nothing is checking?** Today it is, for rule 4, and it's lost if the link is still dead. If it waited, it could wait for the rest of the month on a link that works.
+- **Does the carrier bill a request when it's sent, or when it arrives?** Today it counts in the month in which it's written. If the carrier bills it after midnight, or its clock is ahead, the new month can go over by those last requests. The alternative is to count the month's last 30 seconds of requests in both months.
+- **Should a gateway that has just started ignore cellular for 30 seconds?** Today it answers at once, so it may pass on a network's copy of a sale again, and send a reply that nobody paid for. Waiting would stop that, and would lose those 30 seconds' sales.
 
 ## Rules that must always hold
 1. Every byte that crosses the cellular link is counted, in both directions, with its headers, and heartbeats too.

@@ -41,7 +41,7 @@ fn main() {
 }
 ```
 It prints `approved by cellular, 145 bytes used`. In a real router:
-- Call `poll` until it returns none, at least once in each `heartbeat_interval`, which is a second by default. Polls may be uneven, and up to 5% further apart than that. Transmit each frame as soon as it's written.
+- Call `poll` until it returns none, at least once in each `heartbeat_interval`, which is a second by default. Polls may be uneven, and up to 5% further apart than that. Transmit each frame as soon as you can after it's written.
 - Give `receive` every datagram that arrives, whoever sent it.
 - Save `checkpoint()` whenever it has changed, and always before you transmit on cellular. `bytes.encode` writes it, in 70 bytes and about 16 more for each answer that's awaited, so a burst is cheaper with one save before it's all transmitted. After a restart, call `Router.resume` and not `new`.
 - Keep a packet that's told to `:wait`, and offer it again later. The router has no queue, and doesn't retransmit.
@@ -56,6 +56,8 @@ month = settings.plan.month_at(now) else panic("the clock is still wrong")
 router = Router.resume(settings, Checkpoint { ..router.checkpoint(), month, used, awaited: [] })
 ```
 `used` is a `Usage` with all that the real month has spent. Add what's been counted since the jump to the last count from before it. If that's lost, take the carrier's figure, as `Usage { other: bytes }`.
+
+If the carrier follows summer time, resume with the new `utc_offset` when the clocks change, and the month's end moves with it. A new `billing_day` waits for the saved month's end. If the carrier is already using that day, mend the checkpoint as above, or its month can get two allowances.
 
 ## What moves to cellular
 | Class | Moves |
@@ -74,7 +76,7 @@ While broadband is penalized, sales stay off it even if cellular is dead or spen
 
 It prints a month with a day of bouncing, a day of loss and a cable that's cut for 13 days. No sale waits, and the month uses 33.6 of its 50 MB. Heartbeats take under 1% of the allowance, and so do tunnel headers.
 
-bench/main.stet, built the same way, times a request and its reply through both ends. On one core that took from 9 to about 120 ns, depending on the machine, the link, the class and the size.
+bench/main.stet, built the same way, times a request and its reply through both ends. On one core that took from 9 to about 140 ns, depending on the machine, the link, the class and the size. That leaves out the checkpoint.
 
 ## How sure it is
 ### Proved
@@ -97,13 +99,14 @@ These hold for each call that returns.
 **The gateway, the frames and restarts**
 - Each frame reads back as it was written. The gateway echoes only a heartbeat, and gives a ticket only for a request, with that request's room.
 - A reply is written exactly when it fits its ticket and its request arrived less than a minute before. The compiler lets a ticket be used only once.
-- The gateway takes every frame that it hasn't seen, however late. It ignores a copy of a cellular frame, until it has had no newer one for 2 minutes by its clock, has restarted, or has seen the ids go half of the way round.
-- A checkpoint and `resume` keep the month's end to within a day, its count, what's carried over, the next id and the broadband line's health. They don't lower the penalty, even by a fraction of a point, and cellular starts out healthy. That the month moves only with the plan's offset, and writing a checkpoint as bytes, are only tested.
+- The gateway takes every request and heartbeat that it hasn't seen, however late. It ignores a copy of a cellular frame, until it has had no newer one for 2 minutes by its clock, has restarted, or has seen the ids go half of the way round.
+- A checkpoint and `resume` keep the count, what's carried over, the next id and the broadband line's health, and cellular starts out healthy. The month's end moves by less than a day. That it moves only with the plan's offset is only tested, and so is writing a checkpoint as bytes.
+- A restart never lowers the penalty, or takes it past the ceiling. A penalty that's a point or more below the threshold stays below it.
 
 ### Only tested
 - **That the count covers the carrier's bill,** and equals it if nothing is lost. The proofs are about one end at a time, and don't join the two. tests/rules.tests generates plans, loss, delay, copies, port scans, slow servers, power cuts and restarts of the gateway, across the end of a month and a wrap of the ids. tests/ids.tests sends so fast that ids are used again while their replies are awaited.
 - **That a reply isn't counted twice after a restart** (tests/rules.tests and tests/ids.tests).
-- **That sales are answered once cellular works again** (tests/rules.tests).
+- **That sales stop waiting, and are answered, once cellular works again** (tests/rules.tests).
 - **That traffic returns when the half-life says,** and at most three heartbeat intervals sooner after an outage, a power cut, a pause or a jump of the clock. tests/returning.tests generates settings and polling.
 - Pacing cellular's heartbeats and judging that link by them, counting a line's misses out of 16, the calendar, the projection, and when `orders` and `office` may move.
 
@@ -112,10 +115,11 @@ That settings and checkpoints are in range, and that no count overflows.
 
 ### Assumed
 - The router's clock agrees with the carrier's, the gateway's doesn't jump, and no datagram spends 30 seconds on its way.
+- The carrier bills a request in the month in which the router wrote it.
 - The gateway is this package's, and nobody else sends frames that pass for the tunnel's.
 - No datagram, or copy of one, is overtaken by 32,768 later cellular frames.
 
 ### Where the count and the bill can differ
 - Bytes that arrive unasked are counted, but can't be stopped. Those that arrive during a power cut, or just before it and unsaved, aren't counted. If a power cut hides an answer and its copy comes later, only one of the two is counted.
-- A restarted gateway may answer a network's copy of a request again. Nobody paid for that answer, so it can pass the allowance, and if either answer is lost, the count may miss it.
+- A gateway that has restarted, or whose clock has jumped ahead, may answer a network's copy of a request again. Nobody paid for that answer, so it can pass the allowance, and if either answer is lost, the count may miss it.
 - A reply that's lost, or that's awaited across a restart of the router, stays counted at its largest size.
