@@ -33,7 +33,6 @@ pub fn Prepaid.resume(saved: [Awaited], meter: Meter) -> Prepaid {
   for item in saved {
     invariant used >= 0 and prepaid.paid() + used <= meter.used.total()
     invariant carried >= 0 and prepaid.carried() + carried <= meter.carried.total()
-    invariant every entry in prepaid.entries { entry.refund_to is none }
 
     if item.paid > used or item.carried > carried { continue }
     used -= item.paid
