@@ -23,3 +23,36 @@ internal fn leaves_a_silent_line(edit router: Router, polls: [Moment; 5]) -> Boo
 
   router.active_link() == :cellular
 }
+
+// After three sales and no answer, two polls that are 2 minutes apart leave cellular sick, however
+// far the clock was set back before them. Sales then stop pouring into the link.
+internal fn stops_feeding_a_dead_link(
+  edit router: Router,
+  sales: [Moment; 3],
+  polls: [Moment; 2],
+  retries: [Moment; 2],
+  payload: [u8],
+  reply_room: Size,
+) -> Bool {
+  claim if succeeds
+      and reply_room > 0
+      and polls[1] - polls[0] >= 2m
+      and 0s <= retries[1] - retries[0] < 30s {
+    result
+  }
+
+  var frame = List<u8>()
+  for at in 0..3 {
+    route = router.send(sales[at], :sales, payload, reply_room, edit frame)
+    if route != :transmit(:cellular) { return true }
+  }
+
+  // A poll that writes a heartbeat for broadband doesn't look at cellular.
+  if router.poll(polls[0], edit frame) == some(:broadband) { return true }
+  if router.poll(polls[1], edit frame) == some(:broadband) { return true }
+
+  first = router.send(retries[0], :sales, payload, reply_room, edit frame)
+  second = router.send(retries[1], :sales, payload, reply_room, edit frame)
+  not router.is_healthy(:cellular)
+    and (first != :transmit(:cellular) or second != :transmit(:cellular))
+}

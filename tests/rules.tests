@@ -78,6 +78,10 @@ fn Trial.new(terms: Terms, time_left: Duration, seed: Int = 0) -> Trial {
   Trial { terms, network }
 }
 
+fn Trial.leave_only_the_reserve(edit self) {
+  while @network.router.used().total() < @terms.allowance - @terms.reserve() { @network.scan(100) }
+}
+
 fn Trial.billed(self, is_new_month: Bool, matches: fn(Purpose) -> Bool) -> Int {
   midnight = @terms.midnight()
   @network.bill.sum(charge => {
@@ -254,6 +258,49 @@ test "sales of any kind stop waiting within 32 seconds of cellular's return, on 
     }
 
     trial.network.run(1s)
+  }
+}
+
+test "whatever has happened, a dead link soon gets only one sale in 30 seconds" (
+  steps: List<Step>,
+  has_heartbeats: Bool,
+  lead: u8,
+  seed: Int,
+) {
+  var trial = Trial.new(tight, 1s * (Int(lead) + 1), seed)
+  trial.play(steps)
+  trial.play([:broadband(:down), :cellular(:down)])
+  if not has_heartbeats { trial.leave_only_the_reserve() }
+
+  var tries = List<Moment>()
+  for _ in 0..240 {
+    if trial.network.offer(:sales, 0, 1) == :transmit(:cellular) { tries.push(trial.network.now) }
+    trial.network.run(1s)
+  }
+
+  for at in 3..tries.size {
+    if tries[at] - tries[2] > 121s { expect tries[at] - tries[at - 1] >= 30s }
+  }
+}
+
+test "sales that are answered never wait, however slow the server and the link are" (
+  stretches: List<(Load, Weather, u8)>,
+  lead: u8,
+  seed: Int,
+) {
+  var trial = Trial.new(Terms { allowance: 200_000, reserve_percent: 100 }, 1s * lead + 1s, seed)
+  for (load, weather, seconds) in stretches.first_items(20) {
+    if load == :overloaded or weather is :down | :lossy { continue }
+    trial.network.server = load.server
+    trial.network.cellular = weather.conditions
+    for _ in 0..3 {
+      expect trial.network.offer(:sales, 0, 1) == :transmit(:cellular)
+    }
+
+    for _ in 0..seconds {
+      trial.network.run(1s)
+      expect trial.network.router.is_healthy(:cellular)
+    }
   }
 }
 
