@@ -2,7 +2,6 @@
 
 ## Open questions about the spec
 - **When does a new billing day take effect?** Today it's when the saved month ends, and the count then starts again. That's right if the carrier grants a short month in between. If it was renewing on the new day all along, that month gets two allowances, against rule 2. The alternative is to keep the count until the new day, which could keep sales waiting. README.md says how to set the month by hand.
-- **Should requests that go unanswered make cellular sick?** Today only heartbeats do, and they stop when only the reserve is left. A dead link then goes unnoticed, and a register that retries a 1 KB sale every second spends a 10 MB reserve in under 3 hours. Counting those requests as misses would save it, but a server that's down would then hold up all traffic.
 - **Should a sale that asks for no reply be sent on a sick link that nothing is checking?** Today it is, for rule 4, and it's lost if the link is still dead. If it waited, it could wait for the rest of the month on a link that works.
 - **Does the carrier bill a request when it's sent, or when it arrives?** Today it counts in the month in which it's written. If the carrier bills it after midnight, or its clock is ahead, the new month can go over by those last requests. The alternative is to count the month's last 30 seconds of requests in both months.
 - **Should a gateway that has just started ignore cellular for 30 seconds?** Today it answers at once, so it may pass on a network's copy of a sale again, and send a reply that nobody paid for. Waiting would stop that, and would lose those 30 seconds' sales.
@@ -11,11 +10,13 @@
 1. Every byte that crosses the cellular link is counted, in both directions, with its headers, and heartbeats too.
 2. We never go over the month's allowance, even after a power cut.
 3. Nothing but a sale spends the registers' reserve.
-4. A sale goes through whenever cellular works and the allowance has room for it.
+4. A sale goes through whenever cellular works and the allowance has room for it. A silent server counts as a dead link when no echo shows otherwise.
 5. Traffic leaves a sick broadband line, and returns only after its penalty has decayed below the threshold.
 6. Heartbeats and tunnel headers take very little of the allowance: at most 1% for heartbeats, and 5 bytes a packet.
 7. Once the line works and keeps working, traffic returns as soon as the half-life says, give or take a few heartbeats. That goes for any half-life and heartbeat interval, with polls up to 105% of an interval apart.
 8. An outage, a power cut, a pause in polling or a jump of the clock brings the return forward by three heartbeat intervals at most.
+9. Sales that ask for a reply can't drain the reserve into a dead link: about 2 minutes after the third goes unanswered, only one is tried in each 30 seconds.
+10. Sales that are answered in time never make cellular sick, however slow the server is within its minute.
 
 ## Other rules
 - While broadband is penalized, sales stay off it even if cellular is dead or spent. That has no limit while the line keeps failing.
@@ -24,6 +25,7 @@
 - The reserve is the month's last bytes. Sales draw on the rest of the allowance first, and everything else stops while the whole reserve is still there.
 - The router's clock is trusted, and ends the month at a fixed offset from UTC. Setting it back never renews the allowance. Setting it past the month's end does, and README.md says how to mend that.
 - A link is sick after 3 missed heartbeats in a row, or 6 of the last 16. Broadband is healthy again after 5 answers in a row, and cellular after one echo or reply. Both start out healthy.
+- Unanswered sales are those with room for a reply that have gone out on cellular since the last paid-for answer arrived there. That answer may be a reply to any class, or an echo that's too late to revive the link. Once the third is 2 minutes old, the next poll that looks at cellular finds it sick. A restart forgets them. A poll whose clock has been set back to before the third starts the 2 minutes again.
 - An echo is missed if it takes a whole heartbeat interval on broadband, or 5 seconds on cellular.
 - The penalty decays only as heartbeats are answered on a healthy line, so it stands still during an outage or a power cut. Each answer counts for the time since the heartbeat before it. If that's unknown, or isn't from 1 to 2.05 intervals, it counts for one interval.
 - A restart rounds the penalty up to the next 100 points, but stops below the threshold, or at the ceiling. A penalty that's less than a point below the threshold becomes the threshold, and traffic returns at the next echo. A saved penalty that's above the ceiling is kept, and a failure leaves it as it is.

@@ -71,6 +71,12 @@ By default each failure of the broadband line adds 1000 points to its penalty, u
 
 While broadband is penalized, sales stay off it even if cellular is dead or spent. That wait has no limit while the line keeps failing. NOTES.md has the finer rules, and core/wire.stet the format.
 
+## When cellular dies
+Cellular's heartbeats slow down in a long failover, and stop when only the reserve is left. So sales count too: if three ask for a reply, and no echo or reply has come when the third is 2 minutes old, cellular is sick. Traffic then waits, and one such sale is tried every 30 seconds until an answer comes.
+- **A silent server looks like a dead link** when no echo shows otherwise, so it holds up traffic in the same way.
+- **Sales that ask for no reply can still drain the reserve unnoticed.** Give a sale room for a reply, even of one byte.
+- A restart forgets the unanswered sales, and a clock that jumps ahead makes them look older.
+
 ## The demo
     stet build demo/main.stet -o tmp/demo && tmp/demo
 
@@ -92,6 +98,8 @@ These hold for each call that returns.
 
 **The choice of link**
 - A sale that fits in a frame never waits if cellular is judged healthy and the count has room for it. Bulk traffic never takes cellular.
+- Once three sales have asked cellular for a reply since the last answer that was paid for, and the third is 2 minutes old, the next poll that looks at cellular finds it sick. Setting the clock back starts the 2 minutes again at most. Nothing else makes it sick, except a heartbeat that's overdue.
+- While cellular is sick it takes only sales, and of two that ask for a reply within 30 seconds, at most one.
 - `send` chooses broadband exactly when the line is judged healthy and its penalty is below the threshold.
 - Traffic leaves a silent line within five polls that are an interval or more apart. The line turns sick only when a heartbeat is overdue, and that adds one failure's points, up to the ceiling.
 - Only the awaited echo, on broadband and in time, can lower the penalty or make the line healthy. None lowers it while the line is sick. How far it falls is only tested.
@@ -107,6 +115,7 @@ These hold for each call that returns.
 - **That the count covers the carrier's bill,** and equals it if nothing is lost. The proofs are about one end at a time, and don't join the two. tests/rules.tests generates plans, loss, delay, copies, port scans, slow servers, power cuts and restarts of the gateway, across the end of a month and a wrap of the ids. tests/ids.tests sends so fast that ids are used again while their replies are awaited.
 - **That a reply isn't counted twice after a restart** (tests/rules.tests and tests/ids.tests).
 - **That sales stop waiting, and are answered, once cellular works again** (tests/rules.tests).
+- **That a slow server's replies come in time to keep cellular healthy** (tests/rules.tests and tests/unanswered.tests). tests/judging.tests checks the 2 minutes against the sales' true ages.
 - **That traffic returns when the half-life says,** and at most three heartbeat intervals sooner after an outage, a power cut, a pause or a jump of the clock. tests/returning.tests generates settings and polling.
 - Pacing cellular's heartbeats and judging that link by them, counting a line's misses out of 16, the calendar, the projection, and when `orders` and `office` may move.
 

@@ -93,6 +93,12 @@ spec fn Router.payment_for(self, now: Moment, frame: [u8]) -> prepaid.Entry? {
   if entry.answers > 0 and cost <= entry.paid { entry } else { none }
 }
 
+// How many sales have asked cellular for a reply since an answer last came, counting up to three.
+spec fn Router.unanswered_sales(self) -> Int { @cellular.silence.sales }
+
+// When the third of them went out, or the earliest that a poll's clock has read since.
+spec fn Router.third_sale_at(self) -> Moment? { @cellular.silence.since }
+
 // The part of the count that no refund can take back, and no later answer can use.
 spec fn Router.spent(self) -> Int { @used().total() - @cellular.prepaid.paid() }
 

@@ -102,7 +102,7 @@ pub fn Router.resume(settings: Settings, saved: Checkpoint) -> Router {
   claim result.cellular.meter.carried == saved.carried and result.cellular.next_id == saved.next_id
   claim result.penalty() == saved.penalty
   claim result.is_healthy(:broadband) == saved.is_broadband_healthy
-  claim result.is_healthy(:cellular)
+  claim result.is_healthy(:cellular) and result.unanswered_sales() == 0
   claim result.cellular.meter.plan == settings.plan and result.damper.damping == settings.damping
   claim result.heartbeat_interval == settings.heartbeat_interval
   claim result.max_frame_size == settings.max_frame_size
@@ -221,6 +221,21 @@ pub fn Router.send(
     if is_cellular { frame.size + terms.packet_overhead } else { 0 },
   )
 
+  // Only a sale that asks cellular for a reply can count against it, and not before a poll.
+  spec is_asking = is_cellular and class == :sales and reply_room > 0
+  spec unanswered = (old self).unanswered_sales()
+
+  claim @unanswered_sales() == if is_asking { min(unanswered + 1, 3) } else { unanswered }
+  claim @third_sale_at()
+    == if is_asking and unanswered == 2 { some(now) } else { (old self).third_sale_at() }
+  claim @is_healthy(:cellular) == old @is_healthy(:cellular)
+
+  // A sick link takes only sales, and none within 30 seconds of one that asked for a reply.
+  claim if is_asking { @cellular.last_asked_at == some(now) }
+  claim if is_cellular and not @is_healthy(:cellular) {
+    class == :sales and not (old @cellular.last_asked_at is some(at) and 0s <= now - at < 30s)
+  }
+
   // A sale never waits while there's a working link and room for it.
   claim if succeeds
       and class == :sales
@@ -288,6 +303,22 @@ pub fn Router.poll(edit self, now: Moment, edit frame: List<u8>) -> Link? {
   } else {
     @pulse == old @pulse
   }
+
+  // Cellular turns sick when the third unanswered sale is 2 minutes old, or else only by missing a
+  // heartbeat. Setting the clock back to before that sale starts the 2 minutes again.
+  spec looks_at_cellular = result != some(:broadband)
+  spec third_at = (old self).third_sale_at()
+  spec is_silent = looks_at_cellular and third_at is some(at) and now - at >= 2m
+
+  claim if is_silent or not old @is_healthy(:cellular) {
+    not @is_healthy(:cellular)
+  } else {
+    @is_healthy(:cellular) or (old @cellular.pulse).is_overdue(now)
+  }
+
+  claim @unanswered_sales() == (old self).unanswered_sales()
+  claim @third_sale_at()
+    == if looks_at_cellular and third_at is some(at) { some(min(at, now)) } else { third_at }
 
   // A cellular heartbeat is counted with its echo, and takes nothing from the reserve.
   claim if result == some(:cellular) {
@@ -372,6 +403,13 @@ pub fn Router.receive(edit self, now: Moment, link: Link, frame: [u8]) -> [u8]? 
   // Such a reply shows that cellular works, and nothing that arrives counts against it.
   claim if old @is_healthy(:cellular) or (link == :cellular and result is not none) {
     @is_healthy(:cellular)
+  }
+
+  // Any answer that was paid for, however late, clears the unanswered sales. A stray doesn't.
+  claim if payment is none {
+    @cellular.silence == old @cellular.silence
+  } else {
+    @unanswered_sales() == 0 and @third_sale_at() is none
   }
 
   // Only the awaited echo, on broadband and in time, speaks for the line, and it does so once.

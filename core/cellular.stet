@@ -6,6 +6,7 @@ import ./plan { Plan, longest_month }
 import ./prepaid { Awaited, Prepaid, id_count }
 import ./pulse { Pulse }
 import ./ration { Wait }
+import ./silence { Silence }
 import ./timing { is_recent }
 import ./traffic { Class }
 import ./wire
@@ -26,9 +27,11 @@ pub type Cellular {
   pub readonly health: Health,
   pub readonly next_id: u16,
   pub readonly prepaid: Prepaid,
+  pub readonly silence: Silence = Silence.new(),
+  pub readonly pulse: Pulse,
+  // When the latest request that has room for a reply went out.
+  pub readonly last_asked_at: Moment? = none,
   open_ids: Size,  // No answer can still come, except to this many of the latest frames.
-  pulse: Pulse,
-  last_asked_at: Moment? = none,  // When the latest request that has room for a reply went out.
 }
   // So an answer that's accepted as paid for has been counted, and a refund takes nothing else.
   claim @prepaid.is_covered_by(@meter)
@@ -82,6 +85,7 @@ pub fn Cellular.send(
   if reply_room > 0 {
     @prepaid.open(edit @meter, id, account, u16(reply_size), now)
     @last_asked_at = now
+    if class == :sales { @silence.record_sale(now) }
   }
 
   wire.write_request(wire.Request { id, class, reply_room: u16(reply_room) }, payload, edit frame)
@@ -101,6 +105,7 @@ fn Cellular.is_worth_trying(self, class: Class, reply_room: ReplyRoom, now: Mome
 pub fn Cellular.poll(edit self, now: Moment, is_needed: Bool, edit frame: List<u8>) -> Bool {
   @renew(now)
   if @pulse.take_miss(now) { @health.record_miss() }
+  if @silence.has_lasted(now) { @health.condemn() }
   if not @pulse.is_due(urgent_interval, now) { return false }
 
   is_in_doubt = @health.is_healthy and @health.missed_latest()
@@ -139,11 +144,13 @@ pub fn Cellular.receive(edit self, now: Moment, frame: [u8]) -> Bool {
   @renew(now)
   header = wire.read_header(frame)
   if header is some(:echo(id)) and @prepaid.settle(edit @meter, id, frame.size) {
+    @silence = Silence.new()
     if @pulse.take_echo(id, now) { @health.record_answer() }
     return false
   }
 
   if header is some(:reply(id)) and @prepaid.settle(edit @meter, id, frame.size) {
+    @silence = Silence.new()
     @health.record_answer()
     @pulse.postpone(now)
     return true

@@ -37,6 +37,12 @@ pub fn Health.record_miss(edit self) {
   }
 }
 
+// Something other than heartbeats has shown that the link is sick.
+pub fn Health.condemn(edit self) {
+  @is_healthy = false
+  @answers_in_a_row = 0
+}
+
 pub fn Health.record_answer(edit self) {
   claim @is_healthy == (old @is_healthy or old @answers_in_a_row + 1 >= @answers_to_recover)
   claim if not @is_healthy { @answers_in_a_row == old @answers_in_a_row + 1 }
