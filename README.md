@@ -7,7 +7,7 @@ The package does no input or output. You pass in the time and the datagrams that
 |-|-|
 | uplink | `Router`, the bakery's end of the tunnel |
 | gateway | `Gateway`, the far end, which sends only what the router has paid for |
-| simulation | `Network`, which joins the two by simulated links, with a carrier that keeps its own bill. It can also slow the server, cut the power and restart the gateway |
+| simulation | `Network`, which joins the two by simulated links, with a carrier that keeps its own bill, of when each datagram is sent and when it arrives. It can also slow the server, cut the power and restart the gateway |
 
 ## A sale during an outage
 Add the package with `stet add DIR bakery/uplink`.

@@ -30,7 +30,8 @@ pub type Purpose = traffic(Class) | heartbeat | unasked
 
 // A line of the carrier's bill. A datagram is billed even if it's then lost.
 pub data Charge {
-  at: Moment,
+  at: Moment,          // When it was sent, which is when some carriers bill it.
+  arrives_at: Moment,  // When the others do. One that's lost takes the link's delay.
   purpose: Purpose,
   bytes: Int,
   is_missed: Bool = false,  // It came unasked, and a power cut kept it out of the checkpoint.
@@ -205,7 +206,7 @@ fn Network.deliver(edit self, take datagram: Datagram) {
 // it's as though the copy had come first, and been missed.
 fn Network.note_arrival(edit self, datagram: Datagram) {
   if datagram.purpose == :unasked {
-    @charge(:cellular, :unasked, datagram.frame)
+    @charge(:cellular, :unasked, datagram.frame, @now)
     @bill[@bill.size - 1].is_missed = datagram.pair is some(pair) and @forgotten_pairs.has(pair)
   } else if datagram.pair is some(pair) {
     @unsaved_pairs.push(pair)
@@ -242,13 +243,16 @@ fn Network.reply(edit self, take ticket: Ticket) {
 // Copies are made on the Internet, so the carrier only bills those that come down to the bakery.
 fn Network.transmit(edit self, link: Link, leg: Leg, purpose: Purpose, frame: [u8]) {
   if link == :cellular and leg == :up { @save() }
-  @charge(link, purpose, frame)
   conditions = match link {
     :broadband => @broadband
     :cellular => @cellular
   }
 
-  if @rng.chance(conditions.loss) { return }
+  if @rng.chance(conditions.loss) {
+    @charge(link, purpose, frame, @now + conditions.delay)
+    return
+  }
+
   var arrives_at = @arrival_time(conditions), pair: Int? = none
   if @rng.chance(conditions.copies) {
     // The two are alike, so the one that nobody asked for is whichever comes second.
@@ -263,6 +267,7 @@ fn Network.transmit(edit self, link: Link, leg: Leg, purpose: Purpose, frame: [u
     arrives_at = min(arrives_at, other)
   }
 
+  @charge(link, purpose, frame, arrives_at)
   @in_flight.push(Datagram { arrives_at, link, leg, purpose, frame, pair }, is_sooner)
 }
 
@@ -274,9 +279,10 @@ fn Network.up_to(edit self, longest: Duration) -> Duration {
   1us * @rng.below(longest.micros() + 1)
 }
 
-fn Network.charge(edit self, link: Link, purpose: Purpose, frame: [u8]) {
+fn Network.charge(edit self, link: Link, purpose: Purpose, frame: [u8], arrives_at: Moment) {
   if link == :broadband { return }
-  @bill.push(Charge { at: @now, purpose, bytes: frame.size + @settings.plan.packet_overhead })
+  bytes = frame.size + @settings.plan.packet_overhead
+  @bill.push(Charge { at: @now, arrives_at, purpose, bytes })
 }
 
 fn is_sooner(a: Datagram, b: Datagram) -> Bool { a.arrives_at < b.arrives_at }

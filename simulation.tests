@@ -30,6 +30,21 @@ test "a slow server's reply is billed when it's sent, unless it took a minute" {
   expect network.tally(:sales).answered == 1
 }
 
+test "the bill says when each datagram arrives, even one that's lost" {
+  var network = Network.new(bakery, noon)
+  network.broadband = dead
+  network.run(5s)
+  for loss in [0.0, 1.0] {
+    network.cellular = Conditions { delay: 1s, loss }
+    expect network.offer(:sales, 300, 400) == :transmit(:cellular)
+    network.run(3s)
+  }
+
+  sales = network.bill.filter(charge => charge.purpose == :traffic(:sales))
+  expect sales.map(charge => charge.at - noon) == [5s, 6s, 8s]
+  expect sales.map(charge => charge.arrives_at - noon) == [6s, 7s, 9s]
+}
+
 test "a power cut loses the refunds and the strays since the last transmission, and no more" {
   var network = Network.new(bakery, noon)
   network.broadband = dead
