@@ -48,6 +48,9 @@ spec fn carried_over(before: Router, after: Router) -> Change {
 // Whether an answer to what's sent now might be billed in the next month.
 spec fn Router.is_near_month_end(self, now: Moment) -> Bool { now + 2m >= @month().end }
 
+// Whether what's sent now might itself arrive in the next month.
+spec fn Router.may_arrive_next_month(self, now: Moment) -> Bool { now + 30s >= @month().end }
+
 // Whether an answer with this id is still to come, and this much has been paid for it.
 spec fn Router.awaits(self, id: u16, account: Account, cost: Int) -> Bool {
   entry = @cellular.prepaid.entries[id]
@@ -102,7 +105,19 @@ spec fn Router.third_sale_at(self) -> Moment? { @cellular.silence.since }
 // The part of the count that no refund can take back, and no later answer can use.
 spec fn Router.spent(self) -> Int { @used().total() - @cellular.prepaid.paid() }
 
+// The same part of the count that the next month will start from.
+spec fn Router.spent_next_month(self) -> Int {
+  @cellular.meter.carried.total() - @cellular.prepaid.carried()
+}
+
 // Whether a call that saw these bytes cross the link counted them for good, and lost no others.
 spec fn keeps_counted(before: Router, after: Router, crossed: Int) -> Bool {
-  after.spent() >= crossed + if after.month() == before.month() { before.spent() } else { 0 }
+  earlier = if after.month() == before.month() { before.spent() } else { before.spent_next_month() }
+  after.spent() >= earlier + crossed
+}
+
+// The same for the next month, of a call that sent these bytes and can't know which will be billed.
+spec fn keeps_counted_next_month(before: Router, after: Router, now: Moment, sent: Int) -> Bool {
+  earlier = if after.month() == before.month() { before.spent_next_month() } else { 0 }
+  after.spent_next_month() >= earlier + if after.may_arrive_next_month(now) { sent } else { 0 }
 }

@@ -215,11 +215,12 @@ pub fn Router.send(
   }
 
   claim @cellular.next_id == old @cellular.next_id +% if is_cellular { 1 } else { 0 }
-  claim keeps_counted(
-    old self,
-    self,
-    if is_cellular { frame.size + terms.packet_overhead } else { 0 },
-  )
+
+  // Whichever month the carrier bills the frame in has counted it for good.
+  spec sent = if is_cellular { 5 + payload.size + terms.packet_overhead } else { 0 }
+
+  claim keeps_counted(old self, self, sent)
+  claim keeps_counted_next_month(old self, self, now, sent)
 
   // Only a sale that asks cellular for a reply can count against it, and not before a poll.
   spec is_asking = is_cellular and class == :sales and reply_room > 0
@@ -347,6 +348,7 @@ pub fn Router.poll(edit self, now: Moment, edit frame: List<u8>) -> Link? {
 
   claim @cellular.next_id == old @cellular.next_id +% if result == some(:cellular) { 1 } else { 0 }
   claim keeps_counted(old self, self, echo_cost)
+  claim keeps_counted_next_month(old self, self, now, echo_cost)
 
   frame.clear()
   if @pulse.take_miss(now) { @damper.record_miss() }
@@ -374,6 +376,7 @@ pub fn Router.receive(edit self, now: Moment, link: Link, frame: [u8]) -> [u8]? 
 
   claim @month() == if link == :cellular { (old self).month_at(now) } else { old @month() }
   claim keeps_counted(old self, self, cost)
+  claim keeps_counted_next_month(old self, self, now, 0)
   claim @cellular.next_id == old @cellular.next_id
   claim if link == :broadband { identical(@cellular, old @cellular) }
 

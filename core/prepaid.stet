@@ -56,7 +56,7 @@ pub fn Prepaid.awaited(self, id: u16) -> Awaited? {
 // The most that all the awaited answers may cost.
 pub spec fn Prepaid.paid(self) -> Int { @entries.sum(entry => Int(entry.paid)) }
 
-spec fn Prepaid.carried(self) -> Int { @entries.sum(entry => Int(entry.carried)) }
+pub spec fn Prepaid.carried(self) -> Int { @entries.sum(entry => Int(entry.carried)) }
 
 spec fn Prepaid.paid_by(self, account: Account) -> Int {
   @entries.sum(entry => if entry.refund_to == some(account) { Int(entry.paid) } else { 0 })

@@ -82,16 +82,13 @@ fn Trial.leave_only_the_reserve(edit self) {
   while @network.router.used().total() < @terms.allowance - @terms.reserve() { @network.scan(100) }
 }
 
+// One carrier bills a datagram when it's sent, and another when it arrives. One that's on its way
+// at midnight is in both months here, so a limit that holds of this holds of either carrier's bill.
 fn Trial.billed(self, is_new_month: Bool, matches: fn(Purpose) -> Bool) -> Int {
   midnight = @terms.midnight()
   @network.bill.sum(charge => {
-    if (charge.at >= midnight) == is_new_month
-        and not charge.is_missed
-        and matches(charge.purpose) {
-      charge.bytes
-    } else {
-      0
-    }
+    is_in_month = if is_new_month { charge.arrives_at >= midnight } else { charge.at < midnight }
+    if is_in_month and not charge.is_missed and matches(charge.purpose) { charge.bytes } else { 0 }
   })
 }
 
@@ -174,6 +171,29 @@ test "the rules hold whatever the traffic and the links do" (
 
 test "the rules hold on any plan" (terms: Terms, steps: List<Step>, lead: u8, seed: Int) {
   play(terms, steps, lead, seed)
+}
+
+// Few of the runs above have much on its way at midnight, and then spend the whole new month.
+test "what's on its way at midnight doesn't overdraw the new month" (
+  terms: Terms,
+  weather: Weather,
+  load: Load,
+  last_steps: List<Step>,
+  class: Class,
+  lead: u16,
+  seed: Int,
+) {
+  var trial = Trial.new(terms, 1ms * (Int(lead) % 32_000 + 1), seed)
+  early = [Step.cellular(weather), :server(load), :offer(class, 200, 0), :offer(:sales, 0, 200)]
+  trial.play(early + last_steps.first_items(4))
+  trial.play([:cellular(:clear), :offer(:sales, 0, 1)])
+  for spender in [class, :sales] {
+    for size in [1000, 100, 0] {
+      while trial.network.offer(spender, size, 0) == :transmit(:cellular) {}
+    }
+
+    trial.check_bill()
+  }
 }
 
 test "the rules hold when the month was begun with another offset" (
