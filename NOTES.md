@@ -3,12 +3,11 @@
 ## Open questions about the spec
 - **When does a new billing day take effect?** Today it's when the saved month ends, and the count then starts again. That's right if the carrier grants a short month in between. If it was renewing on the new day all along, that month gets two allowances, against rule 2. The alternative is to keep the count until the new day, which could keep sales waiting. README.md says how to set the month by hand.
 - **Should a sale that asks for no reply be sent on a sick link that nothing is checking?** Today it is, for rule 4, and it's lost if the link is still dead. If it waited, it could wait for the rest of the month on a link that works.
-- **Does the carrier bill a request when it's sent, or when it arrives?** Today it counts in the month in which it's written. If the carrier bills it after midnight, or its clock is ahead, the new month can go over by those last requests. The alternative is to count the month's last 30 seconds of requests in both months.
 - **Should a gateway that has just started ignore cellular for 30 seconds?** Today it answers at once, so it may pass on a network's copy of a sale again, and send a reply that nobody paid for. Waiting would stop that, and would lose those 30 seconds' sales.
 
 ## Rules that must always hold
 1. Every byte that crosses the cellular link is counted, in both directions, with its headers, and heartbeats too.
-2. We never go over the month's allowance, even after a power cut.
+2. We never go over the month's allowance, even after a power cut. No month's bill passes it through our own traffic, whether the carrier bills a datagram when it's sent or when it arrives.
 3. Nothing but a sale spends the registers' reserve.
 4. A sale goes through whenever cellular works and the allowance has room for it. A silent server counts as a dead link when no echo shows otherwise.
 5. Traffic leaves a sick broadband line, and returns only after its penalty has decayed below the threshold.
@@ -33,6 +32,7 @@
 - While cellular is sick, traffic waits, but one sale that asks for a reply is tried every 30 seconds. A sale that asks for none can't show that the link is back, so it waits only if a heartbeat or a request for a reply has gone out in the last 30 seconds. Otherwise it's sent, and may be lost.
 - The projection continues the month's average pace, and treats less than a day as a whole day.
 - A reply has to be sent within a minute of its request's arrival, on the same link. One that never arrives stays counted at its largest size, so a server with nothing to say should send an empty one.
+- A request or heartbeat that's written for cellular 30 seconds or less before the month's end counts in both months, with its headers and to the same account, whether or not it's answered. That survives a restart. If the router is off for all of the next month, what's carried over opens the month in which it starts again.
 - An answer that was paid for in a month's last 2 minutes, and hasn't arrived by midnight, counts in both months.
 - Cellular ids come round after 65,536 frames. If an answer is still awaited then, and was paid for less than 2 minutes before, both answers with that id are accepted, and neither is refunded.
 - An answer that was awaited when the checkpoint was saved is still accepted once after a restart. It stays counted at its largest size, in each month that paid for it.

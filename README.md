@@ -94,7 +94,7 @@ These hold for each call that returns.
 - `receive` counts a cellular datagram as stray, with the plan's overhead, unless it's an answer that was paid for. That uses up a payment, and refunds at most the room that it left, to the account that paid. A cellular reply is passed on exactly when it was paid for.
 - No other packet cancels the payment for an answer within 2 minutes, even if the ids come round. That payments last past midnight, and that several answers with one id are all accepted, is only tested.
 - The count includes all that was paid for the answers that are still awaited. No refund is more than was counted, or takes back a byte that the router has sent or received.
-- The month changes only once it has ended, and before anything more is counted. It opens with what was carried over, which includes each answer that was paid for in the last 2 minutes and hasn't arrived. Which dates a month has is only tested.
+- The month changes only once it has ended, and before anything more is counted. It opens with what was carried over, which includes each request and heartbeat of the last 30 seconds, and each answer that was paid for in the last 2 minutes and hasn't arrived. No refund takes those requests and heartbeats back. Which dates a month has is only tested.
 
 **The choice of link**
 - A sale that fits in a frame never waits if cellular is judged healthy and the count has room for it. Bulk traffic never takes cellular.
@@ -112,7 +112,7 @@ These hold for each call that returns.
 - A restart never lowers the penalty, or takes it past the ceiling. A penalty that's a point or more below the threshold stays below it.
 
 ### Only tested
-- **That the count covers the carrier's bill,** and equals it if nothing is lost. The proofs are about one end at a time, and don't join the two. tests/rules.tests generates plans, loss, delay, copies, port scans, slow servers, power cuts and restarts of the gateway, across the end of a month and a wrap of the ids. tests/ids.tests sends so fast that ids are used again while their replies are awaited.
+- **That the count covers the carrier's bill,** whether it bills a datagram when it's sent or when it arrives, so that neither bill passes the allowance. Away from the month's end, the count equals the bill if nothing is lost. The proofs are about one end at a time, and don't join the two. tests/rules.tests generates plans, loss, delay, copies, port scans, slow servers, power cuts and restarts of the gateway, across the end of a month and a wrap of the ids. tests/ids.tests sends so fast that ids are used again while their replies are awaited.
 - **That a reply isn't counted twice after a restart** (tests/rules.tests and tests/ids.tests).
 - **That sales stop waiting, and are answered, once cellular works again** (tests/rules.tests).
 - **That a slow server's replies come in time to keep cellular healthy** (tests/rules.tests and tests/unanswered.tests). tests/judging.tests checks the 2 minutes against the sales' true ages.
@@ -123,12 +123,13 @@ These hold for each call that returns.
 That settings and checkpoints are in range, and that no count overflows.
 
 ### Assumed
-- The router's clock agrees with the carrier's, the gateway's doesn't jump, and no datagram spends 30 seconds on its way.
-- The carrier bills a request in the month in which the router wrote it.
+- The router's clock agrees with the carrier's, the gateway's doesn't jump, and no datagram arrives 30 seconds or more after it was written.
+- The carrier bills a datagram between when it's written and when it arrives.
 - The gateway is this package's, and nobody else sends frames that pass for the tunnel's.
 - No datagram, or copy of one, is overtaken by 32,768 later cellular frames.
 
 ### Where the count and the bill can differ
 - Bytes that arrive unasked are counted, but can't be stopped. Those that arrive during a power cut, or just before it and unsaved, aren't counted. If a power cut hides an answer and its copy comes later, only one of the two is counted.
 - A gateway that has restarted, or whose clock has jumped ahead, may answer a network's copy of a request again. Nobody paid for that answer, so it can pass the allowance, and if either answer is lost, the count may miss it.
+- What's sent in a month's last 30 seconds is counted in both months, and billed in one. That goes by the month's end as it was known then, so don't change `utc_offset` within 2 minutes of the new midnight.
 - A reply that's lost, or that's awaited across a restart of the router, stays counted at its largest size.

@@ -51,6 +51,13 @@ spec fn Router.is_near_month_end(self, now: Moment) -> Bool { now + 2m >= @month
 // Whether what's sent now might itself arrive in the next month.
 spec fn Router.may_arrive_next_month(self, now: Moment) -> Bool { now + 30s >= @month().end }
 
+// How much of a frame that's sent now, and of its answer, counts in the next month too.
+spec fn Router.to_carry(self, now: Moment, frame_cost: Int, answer_cost: Int) -> Int {
+  frame = if @may_arrive_next_month(now) { frame_cost } else { 0 }
+  answer = if @is_near_month_end(now) { answer_cost } else { 0 }
+  frame + answer
+}
+
 // Whether an answer with this id is still to come, and this much has been paid for it.
 spec fn Router.awaits(self, id: u16, account: Account, cost: Int) -> Bool {
   entry = @cellular.prepaid.entries[id]

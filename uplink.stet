@@ -194,7 +194,7 @@ pub fn Router.send(
 
   claim added(old self, self) == charge(account, if is_cellular { cost } else { 0 })
   claim carried_over(old self, self)
-    == charge(account, if is_cellular and @is_near_month_end(now) { reply_cost } else { 0 })
+    == charge(account, if is_cellular { @to_carry(now, cost - reply_cost, reply_cost) } else { 0 })
 
   // The frame asks for the room that was paid for, and its reply will be expected.
   claim if succeeds and result is :transmit(link) {
@@ -335,8 +335,7 @@ pub fn Router.poll(edit self, now: Moment, edit frame: List<u8>) -> Link? {
 
   claim @month() == if result == some(:broadband) { old @month() } else { (old self).month_at(now) }
   claim added(old self, self) == charge(:heartbeats, 2 * echo_cost)
-  claim carried_over(old self, self)
-    == charge(:heartbeats, if @is_near_month_end(now) { echo_cost } else { 0 })
+  claim carried_over(old self, self) == charge(:heartbeats, @to_carry(now, echo_cost, echo_cost))
 
   claim if result == some(:cellular) {
     wire.read_header(frame) == some(:heartbeat(old @cellular.next_id))

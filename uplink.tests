@@ -96,13 +96,13 @@ test "a power cut forgets neither the bytes, the ids nor the penalty" {
   expect frame[2] == last_id + 1
 }
 
-test "a reply that may cross midnight is in the new month even after a power cut" {
+test "a sale and reply that may cross midnight are in the new month even after a power cut" {
   var router = failed_over(), frame = List<u8>()
   midnight = router.month().end
   expect router.send(midnight - 1s, :sales, "hi", 9, edit frame) == :transmit(:cellular)
   var resumed = router.rebooted()
   _ = resumed.send(midnight, :sales, "hi", 0, edit frame)
-  expect resumed.month().start == midnight and resumed.used() == Usage { sales: 40 + 35 }
+  expect resumed.month().start == midnight and resumed.used() == Usage { sales: 35 + 40 + 35 }
 }
 
 test "a router that boots in 1970 doesn't get a second allowance" {

@@ -70,9 +70,10 @@ pub fn Cellular.send(
   edit frame: List<u8>,
 ) -> Wait? {
   @renew(now)
+  request_size = wire.request_header_size + payload.size
   reply_size = wire.reply_header_size + reply_room
   reply_cost = if reply_room == 0 { 0 } else { @meter.plan.cost(reply_size) }
-  cost = @meter.plan.cost(wire.request_header_size + payload.size) + reply_cost
+  cost = @meter.plan.cost(request_size) + reply_cost
   if ration.refusal(@meter, class, cost, now) is some(reason) { return reason }
   if not @is_worth_trying(class, reply_room, now) { return :cellular_down }
 
@@ -81,6 +82,7 @@ pub fn Cellular.send(
   // Claims say nothing of a call that panics, so this shows that the panic can't be reached.
   prove @meter.can_spend(account, cost)
   if not @meter.spend(account, cost) { panic("rationing is stricter than the meter") }
+  @meter.carry_if_late(account, request_size, now)
   id = @take_id(now)
   if reply_room > 0 {
     @prepaid.open(edit @meter, id, account, u16(reply_size), now)
@@ -113,6 +115,7 @@ pub fn Cellular.poll(edit self, now: Moment, is_needed: Bool, edit frame: List<u
   if not is_urgent and not @pulse.is_due(routine_interval(@meter.plan), now) { return false }
   if not @meter.spend(:heartbeats, heartbeat_cost(@meter.plan)) { return false }
 
+  @meter.carry_if_late(:heartbeats, wire.heartbeat_size, now)
   id = @take_id(now)
   @prepaid.open(edit @meter, id, :heartbeats, wire.heartbeat_size, now)
   @pulse.start(id, now)

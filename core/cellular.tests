@@ -61,12 +61,13 @@ test "a datagram that's the first thing to happen in a month is counted in that 
   var link = cellular_with(1_000_000), frame = List<u8>()
   midnight = link.meter.month.end
   expect link.send(midnight - 1s, :sales, "pay", 100, edit frame) is none
+  request = 28 + 5 + 3
   if each(true, false) {
     expect link.receive(midnight, [2, 0, 0, 'o', 'k'])
-    expect link.meter.used == Usage { sales: 28 + 3 + 2 }
+    expect link.meter.used == Usage { sales: request + 28 + 3 + 2 }
   } else {
     expect not link.receive(midnight, "?")
-    expect link.meter.used == Usage { sales: 28 + 3 + 100, stray: 29 }
+    expect link.meter.used == Usage { sales: request + 28 + 3 + 100, stray: 29 }
   }
 
   expect link.meter.month.start == midnight

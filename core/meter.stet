@@ -1,6 +1,7 @@
 // Counts a month's cellular bytes, and refuses any that would break one of the plan's limits.
 
 import ./plan { Month, Plan }
+import ./timing { transit_limit }
 
 pub type Account = sales | other | heartbeats
 
@@ -33,7 +34,7 @@ pub type Meter {
   pub readonly plan: Plan,
   pub readonly month: Month,
   pub readonly used: Usage,
-  // The part of `used` that's for replies which might only be sent next month. It opens that month.
+  // The part of `used` that might only be billed next month. It opens that month.
   pub readonly carried: Usage,
 }
 
@@ -83,6 +84,11 @@ pub fn Meter.count_stray(edit self, bytes: Size) { @used.stray += bytes }
 
 // Has bytes that were spent this month count in the next one too.
 pub fn Meter.carry(edit self, account: Account, bytes: Size) { @carried.add(account, bytes) }
+
+// The carrier may bill a frame that's sent now when it arrives, which may be in the next month.
+pub fn Meter.carry_if_late(edit self, account: Account, frame_size: Size, now: Moment) {
+  if now + transit_limit >= @month.end { @carry(account, @plan.cost(frame_size)) }
+}
 
 pub fn Meter.cancel_carry(edit self, account: Account, bytes: Size) {
   require bytes <= @carried.of(account)

@@ -3,7 +3,10 @@
 // The gateway sends no reply later than this after its request arrived.
 pub const reply_limit = 1m
 
-// So a frame and its answer are over within this long, if neither spends 30 seconds on its way.
+// No datagram is expected to spend this long on its way.
+pub const transit_limit = 30s
+
+// So a frame and its answer are over within this long.
 pub const round_trip_limit = 2m
 
 // Whether less than `span` has passed since `then`. A time in the future isn't recent, so setting

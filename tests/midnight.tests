@@ -38,6 +38,7 @@ test "a sale that arrives just after midnight doesn't overdraw the new month" {
     }
   }
 
+  network.run(1s)  // By when the echo of midnight's heartbeat is on the bill too.
   billed = network.bill.sum(charge => if charge.arrives_at >= midnight { charge.bytes } else { 0 })
   expect 100_000 - 33 < billed <= 100_000
   expect opening == Usage { sales: 1033 }
