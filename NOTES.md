@@ -1,9 +1,7 @@
 # Notes
 
 ## Open questions about the spec
-- **When does a new billing day take effect?** Today it's when the saved month ends, and the count then starts again. That's right if the carrier grants a short month in between. If it was renewing on the new day all along, that month gets two allowances, against rule 2. The alternative is to keep the count until the new day, which could keep sales waiting. README.md says how to set the month by hand.
-- **Should a sale that asks for no reply be sent on a sick link that nothing is checking?** Today it is, for rule 4, and it's lost if the link is still dead. If it waited, it could wait for the rest of the month on a link that works.
-- **Should a gateway that has just started ignore cellular for 30 seconds?** Today it answers at once, so it may pass on a network's copy of a sale again, and send a reply that nobody paid for. Waiting would stop that, and would lose those 30 seconds' sales.
+None.
 
 ## Rules that must always hold
 1. Every byte that crosses the cellular link is counted, in both directions, with its headers, and heartbeats too.
@@ -29,13 +27,15 @@
 - The penalty decays only as heartbeats are answered on a healthy line, so it stands still during an outage or a power cut. Each answer counts for the time since the heartbeat before it. If that's unknown, or isn't from 1 to 2.05 intervals, it counts for one interval.
 - A restart rounds the penalty up to the next 100 points, but stops below the threshold, or at the ceiling. A penalty that's less than a point below the threshold becomes the threshold, and traffic returns at the next echo. A saved penalty that's above the ceiling is kept, and a failure leaves it as it is.
 - Routine cellular heartbeats are spaced to use half of their share, and at least a minute apart. The other half pays for one every 15 seconds during a failover or after a miss. A reply stands in for a heartbeat. They stop when only the reserve is left.
-- While cellular is sick, traffic waits, but one sale that asks for a reply is tried every 30 seconds. A sale that asks for none can't show that the link is back, so it waits only if a heartbeat or a request for a reply has gone out in the last 30 seconds. Otherwise it's sent, and may be lost.
+- While cellular is sick, traffic waits, but one sale that asks for a reply is tried every 30 seconds. A sale that asks for none can't show that the link is back, so it waits only if a heartbeat or a request for a reply has gone out in the last 30 seconds. If nothing is checking the link in that way, it's sent, and may be lost.
 - The projection continues the month's average pace, and treats less than a day as a whole day.
 - A reply has to be sent within a minute of its request's arrival, on the same link. One that never arrives stays counted at its largest size, so a server with nothing to say should send an empty one.
 - A request or heartbeat that's written for cellular 30 seconds or less before the month's end counts in both months, with its headers and to the same account, whether or not it's answered. That survives a restart. If the router is off for all of the next month, what's carried over opens the month in which it starts again.
 - An answer that was paid for in a month's last 2 minutes, and hasn't arrived by midnight, counts in both months.
 - Cellular ids come round after 65,536 frames. If an answer is still awaited then, and was paid for less than 2 minutes before, both answers with that id are accepted, and neither is refunded.
 - An answer that was awaited when the checkpoint was saved is still accepted once after a restart. It stays counted at its largest size, in each month that paid for it.
+- A gateway that has just started answers at once, even if a frame is a copy of one that it answered before.
 - The gateway drops a cellular frame that's a copy. It forgets when it restarts, and 2 minutes after the newest frame by its own clock. Setting that back to before the frame starts the 2 minutes again. It takes a frame that's more than 32,768 behind for a new one.
 - A packet or a reply room that wouldn't fit in `max_frame_size` is refused, on either link.
-- A change of offset, by less than a day, moves the saved month to the new midnights and keeps its count. A change of billing day takes effect when the saved month ends.
+- A change of offset, by less than a day, moves the saved month to the new midnights and keeps its count.
+- A new billing day takes effect when the saved month ends. The count then starts again, for a month that runs to the new day.

@@ -57,7 +57,7 @@ router = Router.resume(settings, Checkpoint { ..router.checkpoint(), month, used
 ```
 `used` is a `Usage` with all that the real month has spent. Add what's been counted since the jump to the last count from before it. If that's lost, take the carrier's figure, as `Usage { other: bytes }`.
 
-If the carrier follows summer time, resume with the new `utc_offset` when the clocks change, and the month's end moves with it. A new `billing_day` waits for the saved month's end. If the carrier is already using that day, mend the checkpoint as above, or its month can get two allowances.
+If the carrier follows summer time, resume with the new `utc_offset` when the clocks change, and the month's end moves with it. A new `billing_day` takes effect when the saved month ends, and the count then starts again. That's right if the carrier grants a short month in between. If the carrier is already using that day, mend the checkpoint as above, or its month can get two allowances.
 
 ## What moves to cellular
 | Class | Moves |
@@ -75,6 +75,7 @@ While broadband is penalized, sales stay off it even if cellular is dead or spen
 Cellular's heartbeats slow down in a long failover, and stop when only the reserve is left. So sales count too: if three ask for a reply, and no echo or reply has come when the third is 2 minutes old, cellular is sick. Traffic then waits, and one such sale is tried every 30 seconds until an answer comes.
 - **A silent server looks like a dead link** when no echo shows otherwise, so it holds up traffic in the same way.
 - **Sales that ask for no reply can still drain the reserve unnoticed.** Give a sale room for a reply, even of one byte.
+- Such a sale is also sent on a sick link that nothing is checking, which is when no heartbeat or request for a reply has gone out for 30 seconds. It's lost if the link is still dead.
 - A restart forgets the unanswered sales, and a clock that jumps ahead makes them look older.
 
 ## The demo
@@ -130,6 +131,6 @@ That settings and checkpoints are in range, and that no count overflows.
 
 ### Where the count and the bill can differ
 - Bytes that arrive unasked are counted, but can't be stopped. Those that arrive during a power cut, or just before it and unsaved, aren't counted. If a power cut hides an answer and its copy comes later, only one of the two is counted.
-- A gateway that has restarted, or whose clock has jumped ahead, may answer a network's copy of a request again. Nobody paid for that answer, so it can pass the allowance, and if either answer is lost, the count may miss it.
+- A gateway that has just started answers at once. So it may pass a network's copy of a request to the server a second time, and answer it again, as may one whose clock has jumped ahead. Nobody paid for that answer, so it can pass the allowance, and if either answer is lost, the count may miss it.
 - What's sent in a month's last 30 seconds is counted in both months, and billed in one. That goes by the month's end as it was known then, so don't change `utc_offset` within 2 minutes of the new midnight.
 - A reply that's lost, or that's awaited across a restart of the router, stays counted at its largest size.

@@ -183,6 +183,15 @@ test "a change to winter time doesn't bring a second allowance for the month's l
   expect router.send(saved.month.end + 1h, :sales, "", 0, edit frame) == :transmit(:cellular)
 }
 
+test "a new billing day takes effect when the saved month ends" {
+  saved = Checkpoint { ..failed_over().checkpoint(), used: Usage { sales: 50_000_000 } }
+  moved = Settings { plan: Plan { ..bakery.plan, billing_day: 20 } }
+  var router = Router.resume(moved, saved), frame = List<u8>()
+  expect router.send(saved.month.end - 1s, :sales, "", 0, edit frame) == :wait(:allowance_spent)
+  expect router.send(saved.month.end, :sales, "", 0, edit frame) == :transmit(:cellular)
+  expect router.used() == Usage { sales: 33 } and router.month().end == saved.month.end + 24h * 19
+}
+
 test "a reply is awaited through any number of restarts, and accepted once" {
   var router = failed_over(), frame = List<u8>()
   expect router.send(noon + 4s, :sales, "", 9, edit frame) == :transmit(:cellular)
