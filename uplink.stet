@@ -232,7 +232,8 @@ pub fn Router.send(
   claim @is_healthy(:cellular) == old @is_healthy(:cellular)
 
   // A sick link takes only sales, and none within 30 seconds of one that asked for a reply.
-  claim if is_asking { @cellular.last_asked_at == some(now) }
+  claim @cellular.last_asked_at
+    == if is_cellular and reply_room > 0 { some(now) } else { old @cellular.last_asked_at }
   claim if is_cellular and not @is_healthy(:cellular) {
     class == :sales and not (old @cellular.last_asked_at is some(at) and 0s <= now - at < 30s)
   }
@@ -317,6 +318,7 @@ pub fn Router.poll(edit self, now: Moment, edit frame: List<u8>) -> Link? {
     @is_healthy(:cellular) or (old @cellular.pulse).is_overdue(now)
   }
 
+  claim @cellular.last_asked_at == old @cellular.last_asked_at
   claim @unanswered_sales() == (old self).unanswered_sales()
   claim @third_sale_at()
     == if looks_at_cellular and third_at is some(at) { some(min(at, now)) } else { third_at }
@@ -377,6 +379,7 @@ pub fn Router.receive(edit self, now: Moment, link: Link, frame: [u8]) -> [u8]? 
   claim keeps_counted(old self, self, cost)
   claim keeps_counted_next_month(old self, self, now, 0)
   claim @cellular.next_id == old @cellular.next_id
+  claim @cellular.last_asked_at == old @cellular.last_asked_at
   claim if link == :broadband { identical(@cellular, old @cellular) }
 
   // An answer that was paid for gives back the room that it didn't use. All else is a stray.
@@ -409,7 +412,7 @@ pub fn Router.receive(edit self, now: Moment, link: Link, frame: [u8]) -> [u8]? 
 
   // Any answer that was paid for, however late, clears the unanswered sales. A stray doesn't.
   claim if payment is none {
-    @cellular.silence == old @cellular.silence
+    @cellular.silence == old @cellular.silence and @cellular.health == old @cellular.health
   } else {
     @unanswered_sales() == 0 and @third_sale_at() is none
   }
