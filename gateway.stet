@@ -94,7 +94,7 @@ pub fn Gateway.receive(
       ticket = Ticket { link, class, reply_room, id, arrived_at: now }
       :request(ticket, frame[wire.request_header_size..])
     }
-    some(:echo(_)) | some(:reply(_)) | none => :ignored
+    some(:echo(_) | :reply(_) | :job_reply(_, _) | :job_try(_)) | none => :ignored
   }
 }
 
@@ -102,7 +102,7 @@ spec fn asking_id(header: wire.Header?) -> u16? {
   match header {
     some(:heartbeat(id)) => id
     some(:request(request)) => request.id
-    some(:echo(_)) | some(:reply(_)) | none => none
+    some(:echo(_) | :reply(_) | :job_reply(_, _) | :job_try(_)) | none => none
   }
 }
 

@@ -28,3 +28,25 @@ test "what's short, padded or of an unknown kind isn't a frame" {
   expect read_header([4, 0, 0, 0]) is none
   expect read_header([each(u8(0), 1, 3, 8, 255), 0, 0, 0, 0]) is none
 }
+
+test "a job's frames, worked by hand" {
+  var frame = List<u8>()
+  job = 0x01_0203_0405
+  write_try(Try { id: 7, class: :office, reply_room: 300, job, index: 258 }, "hi", edit frame)
+  expect frame == [10, 0, 7, 1, 44, 1, 2, 3, 4, 5, 1, 2, 'h', 'i']
+  write_job_reply(7, job, "ok", edit frame)
+  expect frame == [3, 0, 7, 1, 2, 3, 4, 5, 'o', 'k']
+}
+
+test "a job's frames read back" (header: Try, payload: List<u8>) {
+  var frame = List<u8>()
+  write_try(header, payload, edit frame)
+  expect read_header(frame) == :job_try(header) and frame[12..] == payload
+  write_job_reply(header.id, header.job, payload, edit frame)
+  expect read_header(frame) == :job_reply(header.id, header.job) and frame[8..] == payload
+}
+
+test "a job's frame isn't one if its header is cut short or has no class" {
+  (tag, size) = each((u8(3), 7), (8, 11), (12, 12), (255, 12))
+  expect read_header(List.filled(size, tag)) is none
+}
