@@ -9,6 +9,7 @@ part laws, terms
 import bytes { Bytes }
 import ./core/cellular { Cellular }
 import ./core/damper { Damper }
+import ./core/jobs
 import ./core/meter { Account, Meter }
 import ./core/plan
 import ./core/prepaid
@@ -26,6 +27,11 @@ pub type Awaited = prepaid.Awaited
 pub type Damping = damper.Damping
 pub type Points = damper.Points
 pub type Wait = ration.Wait
+pub type Jobs = jobs.Jobs
+pub type Job = jobs.Job
+pub type JobNumber = wire.JobNumber
+pub type Outcome = jobs.Outcome
+pub type Ending = jobs.Ending
 
 pub data Settings {
   plan: Plan,
@@ -43,6 +49,19 @@ TooLarge is Shown {
   fn text(self) -> Text { "the {@name} and its header are larger than max_frame_size" }
 }
 
+pub type JobRefused = no_reply_room | bad_lifetime | too_large(TooLarge) | class_full
+
+JobRefused is Shown {
+  fn text(self) -> Text {
+    match self {
+      :no_reply_room => "a job needs a reply room of at least 1"
+      :bad_lifetime => "a job's lifetime has to be from 1 second to 24 hours"
+      :too_large(part) => "{part}"
+      :class_full => "the class has {jobs.jobs_per_class} jobs whose outcomes aren't yet collected"
+    }
+  }
+}
+
 pub data WrongClock {}
 
 WrongClock is Shown {
@@ -50,7 +69,7 @@ WrongClock is Shown {
 }
 
 // What a Router has to remember through a power cut. It only changes when cellular is used, when
-// the month ends, and a few times for each failure of the broadband line.
+// the month ends, when a job moves on, and a few times for each failure of the broadband line.
 pub data Checkpoint {
   month: Month,
   used: Usage,
@@ -59,6 +78,7 @@ pub data Checkpoint {
   is_broadband_healthy: Bool,
   penalty: Points,
   awaited: List<Awaited> = [],  // The answers that `used` has paid for, and that may yet come.
+  jobs: Jobs = Jobs.new(),
 }
 
 pub Checkpoint is Bytes
@@ -71,6 +91,7 @@ pub unique type Router {
   pulse: Pulse,
   heartbeat_id: u16 = 0,
   cellular: Cellular,
+  jobs: Jobs,
 }
   claim @pulse.timeout == @heartbeat_interval and @heartbeat_interval > 0s
   claim @damper.health.answers_to_recover == 5
@@ -118,6 +139,7 @@ pub fn Router.resume(settings: Settings, saved: Checkpoint) -> Router {
       saved.next_id,
       saved.awaited,
     ),
+    jobs: saved.jobs,
   }
 }
 
@@ -145,6 +167,7 @@ pub fn Router.checkpoint(self) -> Checkpoint {
     is_broadband_healthy: @is_healthy(:broadband),
     penalty: @damper.penalty_to_save(),
     awaited: @cellular.awaited(),
+    jobs: @jobs,
   }
 }
 
@@ -266,6 +289,33 @@ pub fn Router.send(
   }
 }
 
+// Takes a request that `poll` will try until it's answered or its lifetime runs out, and returns
+// the job's number. Save the checkpoint before you rely on that.
+pub fn Router.hand_in(
+  edit self,
+  now: Moment,
+  class: Class,
+  payload: [u8],
+  reply_room: Int,
+  lifetime: Duration,
+) -> JobNumber fails JobRefused {
+  if reply_room < 1 { fail :no_reply_room }
+  if lifetime < 1s or lifetime > 24h { fail :bad_lifetime }
+  if @oversized_part(payload.size, reply_room) is some(part) { fail :too_large(part) }
+  if @jobs.is_full(class) { fail :class_full }
+  @jobs.add(class, payload, u16(reply_room), now + lifetime)
+}
+
+// The part of a job that wouldn't fit in a frame.
+fn Router.oversized_part(self, payload_size: Size, reply_room: Int) -> TooLarge? {
+  if payload_size > Int(@max_frame_size) - wire.try_header_size { return :payload }
+  if reply_room > Int(@max_frame_size) - wire.job_reply_header_size { :reply_room } else { none }
+}
+
+// Returns each job's outcome once, in the order that they ended. Save the checkpoint before you act
+// on it, or a power cut could bring the job back.
+pub fn Router.collect(edit self) -> Outcome? { @jobs.collect() }
+
 // Writes a heartbeat to `frame` if one is due, and returns the link to transmit it on. Call it
 // until it returns none, at least once in each heartbeat_interval, or up to 5% later.
 pub fn Router.poll(edit self, now: Moment, edit frame: List<u8>) -> Link? {
@@ -352,6 +402,7 @@ pub fn Router.poll(edit self, now: Moment, edit frame: List<u8>) -> Link? {
   claim keeps_counted_next_month(old self, self, now, echo_cost)
 
   frame.clear()
+  @jobs.expire(now)
   if @pulse.take_miss(now) { @damper.record_miss() }
   if @pulse.is_due(@heartbeat_interval, now) {
     @heartbeat_id = @heartbeat_id +% 1
