@@ -143,8 +143,8 @@ pub fn Router.resume(settings: Settings, saved: Checkpoint) -> Router {
   }
 }
 
-// Save this whenever it has changed, and before you transmit on cellular. Otherwise a power cut
-// would lose the count of bytes that have been sent.
+// Save this whenever it has changed, and before you transmit a try or anything on cellular.
+// Otherwise a power cut would lose the count of bytes that have been sent, or call a job unsent.
 pub fn Router.checkpoint(self) -> Checkpoint {
   claim result.month == @month() and result.used == @used()
   claim result.carried == @cellular.meter.carried and result.next_id == @cellular.next_id
@@ -316,8 +316,9 @@ fn Router.oversized_part(self, payload_size: Size, reply_room: Int) -> TooLarge?
 // on it, or a power cut could bring the job back.
 pub fn Router.collect(edit self) -> Outcome? { @jobs.collect() }
 
-// Writes a heartbeat to `frame` if one is due, and returns the link to transmit it on. Call it
-// until it returns none, at least once in each heartbeat_interval, or up to 5% later.
+// Writes a heartbeat to `frame` if one is due, or else a job's try, and returns the link to
+// transmit it on. Call it until it returns none, at least once in each heartbeat_interval, or up to
+// 5% later.
 pub fn Router.poll(edit self, now: Moment, edit frame: List<u8>) -> Link? {
   spec terms = old @cellular.meter.plan
 
@@ -402,7 +403,7 @@ pub fn Router.poll(edit self, now: Moment, edit frame: List<u8>) -> Link? {
   claim keeps_counted_next_month(old self, self, now, echo_cost)
 
   frame.clear()
-  @jobs.expire(now)
+  @jobs.advance(now)
   if @pulse.take_miss(now) { @damper.record_miss() }
   if @pulse.is_due(@heartbeat_interval, now) {
     @heartbeat_id = @heartbeat_id +% 1
@@ -411,8 +412,29 @@ pub fn Router.poll(edit self, now: Moment, edit frame: List<u8>) -> Link? {
     return :broadband
   }
 
-  if @cellular.poll(now, not @damper.is_usable(), edit frame) { :cellular } else { none }
+  if @cellular.poll(now, not @damper.is_usable(), edit frame) { return :cellular }
+
+  at = try @jobs.next_to_try(job => @may_try(job, now))
+  job = @jobs.open[at]
+  link = @active_link()
+  id = match link {
+    :broadband => 0
+    :cellular => @cellular.pay(now, job.class, job.try_size(), u16(job.reply_size()))
+  }
+
+  @jobs.write_try(at, id, now, edit frame)
+  link
 }
+
+// A job may have been handed in before a restart, when max_frame_size was larger.
+fn Router.may_try(self, job: Job, now: Moment) -> Bool {
+  if @oversized_part(job.payload.size, job.reply_room) is not none { return false }
+  @damper.is_usable()
+    or @cellular.refusal(now, job.class, job.try_size(), u16(job.reply_size())) is none
+}
+
+// Whether `poll` wrote a try, which mustn't leave on either link until the checkpoint is saved.
+pub fn is_try(frame: [u8]) -> Bool { wire.read_header(frame) is some(:job_try(_)) }
 
 // Takes a datagram that arrived on a link, and returns its payload if it's a reply. Pass in all
 // that arrives on cellular, whoever sent it, since the carrier bills it.

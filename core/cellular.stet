@@ -71,36 +71,66 @@ pub fn Cellular.send(
 ) -> Wait? {
   @renew(now)
   request_size = wire.request_header_size + payload.size
-  reply_size = wire.reply_header_size + reply_room
-  reply_cost = if reply_room == 0 { 0 } else { @meter.plan.cost(reply_size) }
-  cost = @meter.plan.cost(request_size) + reply_cost
+  reply_size = if reply_room == 0 { 0 } else { u16(wire.reply_header_size + reply_room) }
+  if @refusal(now, class, request_size, reply_size) is some(reason) { return reason }
+
+  id = @pay(now, class, request_size, reply_size)
+  wire.write_request(wire.Request { id, class, reply_room: u16(reply_room) }, payload, edit frame)
+  none
+}
+
+// Returns none if a request may go. The sizes are of whole frames, and 0 stands for no reply.
+pub fn Cellular.refusal(
+  self,
+  now: Moment,
+  class: Class,
+  request_size: Size,
+  reply_size: u16,
+) -> Wait? {
+  cost = @cost(request_size, reply_size)
   if ration.refusal(@meter, class, cost, now) is some(reason) { return reason }
-  if not @is_worth_trying(class, reply_room, now) { return :cellular_down }
+  if @is_worth_trying(class, reply_size > 0, now) { none } else { :cellular_down }
+}
+
+// Pays for a request and its reply, and returns the id for its frame. `send` or `poll` has to have
+// renewed the month by this clock.
+pub fn Cellular.pay(
+  edit self,
+  now: Moment,
+  class: Class,
+  request_size: Size,
+  reply_size: u16,
+) -> u16 {
+  proved require @refusal(now, class, request_size, reply_size) is none
 
   account = ration.account_of(class)
+  cost = @cost(request_size, reply_size)
 
   // Claims say nothing of a call that panics, so this shows that the panic can't be reached.
   prove @meter.can_spend(account, cost)
   if not @meter.spend(account, cost) { panic("rationing is stricter than the meter") }
   @meter.carry_if_late(account, request_size, now)
   id = @take_id(now)
-  if reply_room > 0 {
-    @prepaid.open(edit @meter, id, account, u16(reply_size), now)
+  if reply_size > 0 {
+    @prepaid.open(edit @meter, id, account, reply_size, now)
     @last_asked_at = now
     if class == :sales { @silence.record_sale(now) }
   }
 
-  wire.write_request(wire.Request { id, class, reply_room: u16(reply_room) }, payload, edit frame)
-  none
+  id
+}
+
+fn Cellular.cost(self, request_size: Size, reply_size: u16) -> Int {
+  @meter.plan.cost(request_size) + if reply_size == 0 { 0 } else { @meter.plan.cost(reply_size) }
 }
 
 // Sending into a dead link wastes the allowance. But heartbeats may have run out, so now and then a
 // sale is let through to find out whether the link is back. One with no reply can't find that out,
 // so it waits only while something else is trying to.
-fn Cellular.is_worth_trying(self, class: Class, reply_room: ReplyRoom, now: Moment) -> Bool {
+fn Cellular.is_worth_trying(self, class: Class, wants_reply: Bool, now: Moment) -> Bool {
   if @health.is_healthy { return true }
   if class != :sales or is_recent(@last_asked_at, trial_interval, now) { return false }
-  reply_room > 0 or not is_recent(@pulse.last_at, trial_interval, now)
+  wants_reply or not is_recent(@pulse.last_at, trial_interval, now)
 }
 
 // Writes a heartbeat to `frame` and returns true, if one is due and can be paid for.

@@ -1,10 +1,12 @@
 // The router's jobs, from when they're handed in until their outcomes are collected.
 
 import bytes { Bytes }
+import ./timing { is_recent }
 import ./traffic { Class }
 import ./wire { JobNumber }
 
 pub const jobs_per_class = 64
+const first_wait = 5s
 
 pub data Job {
   number: JobNumber,
@@ -12,7 +14,17 @@ pub data Job {
   payload: List<u8>,
   reply_room: u16,
   ends_at: Moment,
+  tries: Size = 0,
+  // When the latest try was written, until the next is due. It's none from then on, so that a try
+  // which has to wait stays due whatever the clock does.
+  resting_since: Moment? = none,
+  rest: Duration = 0s,  // How long after the latest try the next is due.
 }
+
+pub fn Job.try_size(self) -> Int { wire.try_header_size + @payload.size }
+
+// Of the largest frame that may answer a try.
+pub fn Job.reply_size(self) -> Int { wire.job_reply_header_size + Int(@reply_room) }
 
 pub type Ending =
   | answered(List<u8>)
@@ -52,11 +64,44 @@ pub fn Jobs.add(
   number
 }
 
-// Ends the jobs whose lifetimes have run out, from the earliest.
-pub fn Jobs.expire(edit self, now: Moment) {
+// Ends the jobs whose lifetimes have run out, from the earliest, and finds which others are due.
+pub fn Jobs.advance(edit self, now: Moment) {
   while @open.find_min_by(job => job.ends_at) is some(at) and @open[at].ends_at <= now {
-    @end(at, :unsent)
+    @end(at, if @open[at].tries == 0 { :unsent } else { :unknown })
   }
+
+  for edit job in @open {
+    if not is_recent(job.resting_since, job.rest, now) { job.resting_since = none }
+  }
+}
+
+// The position of the job to try next, out of those that are due and may go.
+pub fn Jobs.next_to_try(self, may_go: pure fn(Job) -> Bool) -> Size? {
+  for class in Class.all {
+    found =
+      @open.find_where(job => job.class == class and job.resting_since is none and may_go(job))
+    if found is some(at) { return at }
+  }
+
+  none
+}
+
+pub fn Jobs.write_try(edit self, at: Size, id: u16, now: Moment, edit frame: List<u8>) {
+  edit job = @open[at]
+
+  // Only a clock that's set back again and again could make the index come round.
+  header = wire.Try {
+    id,
+    class: job.class,
+    reply_room: job.reply_room,
+    job: job.number,
+    index: u16.wrap(job.tries),
+  }
+
+  wire.write_try(header, job.payload, edit frame)
+  job.rest = if job.tries == 0 { first_wait } else { job.rest * 2 }
+  job.resting_since = now
+  job.tries += 1
 }
 
 fn Jobs.end(edit self, at: Size, take ending: Ending) {

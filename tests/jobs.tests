@@ -2,7 +2,8 @@
 
 import bytes
 import codec
-import ../uplink { Checkpoint, Class, JobRefused, Outcome, Plan, Router, Settings, Usage }
+import ../core/wire
+import ../uplink { Checkpoint, Class, JobRefused, Link, Outcome, Plan, Router, Settings, Usage }
 
 const noon = Moment.from_seconds(1_800_000_000)
 const bakery = Settings { plan: Plan { allowance: 50_000_000, reserve: 10_000_000 } }
@@ -15,6 +16,40 @@ fn Router.rebooted(self, settings: Settings = bakery) -> Router {
 fn Router.poll_once(edit self, now: Moment) {
   var frame = List<u8>()
   _ = @poll(now, edit frame)
+}
+
+// Polls until there's nothing more, and returns each try's job and link. Heartbeats are echoed,
+// unless they're on the dead link.
+fn Router.tries_at(edit self, now: Moment, dead: Link? = none) -> List<(Int, Link)> {
+  var tries = List<(Int, Link)>(), frame = List<u8>()
+  while @poll(now, edit frame) is some(link) {
+    if wire.read_header(frame) is some(:job_try(header)) {
+      expect uplink.is_try(frame)
+      tries.push((header.job, link))
+    } else {
+      expect tries.is_empty() and not uplink.is_try(frame)
+      if dead != link { _ = @receive(now, link, [1, frame[1], frame[2]]) }
+    }
+  }
+
+  tries
+}
+
+// The seconds at which there was a try.
+fn Router.seconds_tried(edit self, from: Int, to: Int, dead: Link? = none) -> List<Int> {
+  var seconds = List<Int>()
+  for second in from..to {
+    for _ in @tries_at(noon + 1s * second, dead) { seconds.push(second) }
+  }
+
+  seconds
+}
+
+// Traffic has left broadband, and this much of the allowance is left.
+fn failed_over(left: Size) -> Router {
+  saved = Router.new(bakery, noon).checkpoint()
+  used = Usage { other: 50_000_000 - left }
+  Router.resume(bakery, Checkpoint { ..saved, used, penalty: 8000 })
 }
 
 fn Router.outcomes(edit self) -> List<Outcome> {
@@ -88,4 +123,94 @@ test "a checkpoint from before there were jobs still opens" {
   var router = Router.resume(bakery, saved)
   expect router.used() == Usage { sales: 75 } and router.checkpoint().awaited.size == 1
   expect router.collect() is none and router.hand_in(noon, :sales, "", 1, 1s) == 0
+}
+
+test "each wait is twice the one before, across restarts too" {
+  var router = Router.new(bakery, noon)
+  _ = router.hand_in(noon, :sales, "hi", 9, 155s)
+  expect router.seconds_tried(0, 20) == [0, 5, 15]
+  if each(true, false) { router = router.rebooted() }
+  expect router.seconds_tried(20, 155) == [35, 75] and router.collect() is none
+  expect router.seconds_tried(155, 156) == []
+  expect router.outcomes() == [Outcome { number: 0, class: :sales, ending: :unknown }]
+}
+
+test "a wait runs from when the try before it was really made" {
+  var router = Router.new(bakery, noon)
+  _ = router.hand_in(noon, :sales, "hi", 9, 1h)
+  expect router.seconds_tried(2, 3) == [2]
+  expect router.seconds_tried(100, 140) == [100, 110, 130]
+}
+
+test "a clock that's set back to before the latest try makes the next one due" {
+  var router = Router.new(bakery, noon)
+  _ = router.hand_in(noon, :sales, "hi", 9, 1h)
+  expect router.seconds_tried(0, 10) == [0, 5]
+  expect router.seconds_tried(5, 10) == []
+  expect router.seconds_tried(4, 30) == [4, 24]
+  for second in 1..=300 {
+    expect router.seconds_tried(-second, 1 - second) == [-second]
+  }
+
+  expect router.rebooted().checkpoint().jobs == router.checkpoint().jobs
+}
+
+test "a try that's due stays due while it waits, whatever the clock does" {
+  var router = Router.new(bakery, noon)
+  _ = router.hand_in(noon, :bulk, "hi", 9, 1h)
+  expect router.seconds_tried(0, 1) == [0]
+  saved = router.checkpoint()
+  router = Router.resume(bakery, Checkpoint { ..saved, penalty: 8000 })
+  expect router.tries_at(noon + each(-1s, 5s)) == []
+  router = Router.resume(bakery, Checkpoint { ..router.checkpoint(), penalty: 0 })
+  expect router.seconds_tried(2, 3) == [2]
+}
+
+test "tries follow the heartbeats, by class and then from the oldest" {
+  var router = Router.new(bakery, noon)
+  for class in [Class.bulk, :office, :sales, :orders, :bulk, :sales] {
+    _ = router.hand_in(noon, class, "hi", 9, 1h)
+  }
+
+  expect router.tries_at(noon).map(item => item.0) == [2, 5, 3, 1, 0, 4]
+  expect router.used() == Usage { heartbeats: 62 }
+}
+
+test "a try that has to wait costs nothing, isn't made, and holds up no other" {
+  var router = failed_over(1000)
+  _ = router.hand_in(noon, :sales, [0; 800], 125, 1m)
+  _ = router.hand_in(noon, :orders, "", 1, 1m)
+  _ = router.hand_in(noon, :sales, [0; 800], 124, 1m)
+  expect router.tries_at(noon) == [(2, :cellular)]
+  expect router.seconds_tried(1, 61) == [] and router.used().sales == 1000
+  expect router.outcomes().map(outcome => outcome.ending) == [:unsent, :unsent, :unknown]
+}
+
+test "a sale's tries count as unanswered sales, and a sick link gets one in 30 seconds" {
+  var router = failed_over(10_000_000)
+  _ = router.hand_in(noon, :sales, "hi", 9, 1h)
+  expect router.seconds_tried(0, 135, Link.broadband) == [0, 5, 15, 35, 75]
+  expect router.is_healthy(:cellular)
+  for _ in 0..3 { _ = router.hand_in(noon + 135s, :sales, "hi", 9, 1h) }
+  expect router.seconds_tried(135, 200, Link.broadband) == [135, 165, 195]
+  expect not router.is_healthy(:cellular)
+}
+
+test "a try and its reply that may cross midnight count in both months" {
+  var router = failed_over(10_000_000)
+  midnight = router.month().end
+  _ = router.hand_in(midnight - 1s, :sales, "hi", 9, 1h)
+  expect router.tries_at(midnight - 1s) == [(0, :cellular)]
+  expect router.tries_at(midnight) == [] and router.used().sales == (12 + 2 + 28) + (8 + 9 + 28)
+}
+
+test "a saved job that no longer fits in a frame isn't tried" {
+  var router = Router.new(bakery, noon)
+  _ = router.hand_in(noon, :sales, [0; 489], 1, 1m)
+  _ = router.hand_in(noon, :sales, "", 493, 1m)
+  _ = router.hand_in(noon, :sales, [0; 488], 492, 1m)
+  router = router.rebooted(Settings { ..bakery, max_frame_size: 500 })
+  expect router.tries_at(noon) == [(2, :broadband)]
+  router = router.rebooted()
+  expect router.tries_at(noon) == [(0, :broadband), (1, :broadband)]
 }
