@@ -89,8 +89,8 @@ spec fn adds_payment(before: Router, after: Router, now: Moment, cost: Int) -> B
 
 spec fn answer_id(frame: [u8]) -> u16? {
   match wire.read_header(frame) {
-    some(:echo(id)) | some(:reply(id)) => id
-    some(:heartbeat(_) | :request(_) | :job_try(_) | :job_reply(_, _)) | none => none
+    some(:echo(id) | :reply(id) | :job_reply(id, _)) => id
+    some(:heartbeat(_) | :request(_) | :job_try(_)) | none => none
   }
 }
 

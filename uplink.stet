@@ -436,8 +436,9 @@ fn Router.may_try(self, job: Job, now: Moment) -> Bool {
 // Whether `poll` wrote a try, which mustn't leave on either link until the checkpoint is saved.
 pub fn is_try(frame: [u8]) -> Bool { wire.read_header(frame) is some(:job_try(_)) }
 
-// Takes a datagram that arrived on a link, and returns its payload if it's a reply. Pass in all
-// that arrives on cellular, whoever sent it, since the carrier bills it.
+// Takes a datagram that arrived on a link, and returns its payload if it's a plain packet's reply.
+// A job's is left for `collect`. Pass in all that arrives on cellular, whoever sent it, since the
+// carrier bills it.
 pub fn Router.receive(edit self, now: Moment, link: Link, frame: [u8]) -> [u8]? {
   spec header = wire.read_header(frame)
   spec cost = if link == :cellular {
@@ -512,13 +513,19 @@ pub fn Router.receive(edit self, now: Moment, link: Link, frame: [u8]) -> [u8]? 
     :cellular => @cellular.receive(now, frame)
   }
 
-  if is_reply { frame[wire.reply_header_size..] } else { none }
+  if not is_reply { return none }
+  if wire.read_header(frame) is some(:job_reply(_, number)) {
+    @jobs.answer(number, frame[wire.job_reply_header_size..])
+    return none
+  }
+
+  frame[wire.reply_header_size..]
 }
 
 fn Router.receive_broadband(edit self, now: Moment, frame: [u8]) -> Bool {
   header = wire.read_header(frame)
   if header is some(:echo(id)) and @pulse.take_echo(id, now) { @damper.record_answer(@pulse.gap) }
-  header is some(:reply(_))
+  header is some(:reply(_) | :job_reply(_, _))
 }
 
 // The link that traffic takes now, if it may move at all.

@@ -182,7 +182,8 @@ pub fn Cellular.receive(edit self, now: Moment, frame: [u8]) -> Bool {
     return false
   }
 
-  if header is some(:reply(id)) and @prepaid.settle(edit @meter, id, frame.size) {
+  if header is some(:reply(id) | :job_reply(id, _))
+      and @prepaid.settle(edit @meter, id, frame.size) {
     @silence = Silence.new()
     @health.record_answer()
     @pulse.postpone(now)

@@ -104,6 +104,12 @@ pub fn Jobs.write_try(edit self, at: Size, id: u16, now: Moment, edit frame: Lis
   job.tries += 1
 }
 
+// Drops the reply if its job has ended, or couldn't have asked for it.
+pub fn Jobs.answer(edit self, number: JobNumber, reply: [u8]) {
+  at = @open.find_where(job => job.number == number) else return
+  if @open[at].tries > 0 and reply.size <= @open[at].reply_room { @end(at, :answered(reply)) }
+}
+
 fn Jobs.end(edit self, at: Size, take ending: Ending) {
   Job { number, class, .. } = @open.remove(at)
   @ended.push(Outcome { number, class, ending })

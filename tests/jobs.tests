@@ -214,3 +214,49 @@ test "a saved job that no longer fits in a frame isn't tried" {
   router = router.rebooted()
   expect router.tries_at(noon) == [(0, :broadband), (1, :broadband)]
 }
+
+fn Router.take_reply(edit self, now: Moment, link: Link, id: u16, job: Int, payload: [u8]) {
+  var frame = List<u8>()
+  wire.write_job_reply(id, job, payload, edit frame)
+  expect @receive(now, link, frame) is none
+}
+
+fn answered(number: Int, reply: [u8]) -> Outcome {
+  Outcome { number, class: :sales, ending: :answered(reply) }
+}
+
+test "a job ends with the first reply to any of its tries, and is tried no more" {
+  var router = Router.new(bakery, noon)
+  for _ in 0..2 { _ = router.hand_in(noon, :sales, "hi", 9, 1h) }
+  expect router.seconds_tried(0, 6) == [0, 0, 5, 5]
+  router.take_reply(noon + 6s, :broadband, 0, 1, "second")
+  router.take_reply(noon + 6s, :broadband, 0, 1, "again")
+  router.take_reply(noon + 6s, :broadband, 0, 0, "")
+  if each(true, false) { router = router.rebooted() }
+  expect router.seconds_tried(6, 60) == []
+  expect router.outcomes() == [answered(1, "second"), answered(0, "")]
+}
+
+test "a reply is in time until the poll at which the lifetime runs out, and is counted even then" {
+  var router = failed_over(10_000_000)
+  for _ in 0..2 { _ = router.hand_in(noon, :sales, "hi", 9, 1s) }
+  expect router.seconds_tried(0, 1) == [0, 0] and router.used().sales == 2 * (42 + 45)
+  router.take_reply(noon + 2s, :cellular, 1, 1, "ok")
+  router.poll_once(noon + 2s)
+  router.take_reply(noon + 2s, :cellular, 0, 0, "ok")
+  expect router.outcomes()
+    == [answered(1, "ok"), Outcome { number: 0, class: :sales, ending: :unknown }]
+  expect router.used() == Usage { sales: 2 * (42 + 38), other: 40_000_000 }
+}
+
+test "a reply that no try asked for answers nothing" {
+  var router = failed_over(10_000_000)
+  _ = router.hand_in(noon, :sales, "hi", 2, 1h)
+  _ = router.hand_in(noon, :bulk, "hi", 2, 1h)
+  expect router.tries_at(noon) == [(0, :cellular)]
+  router.take_reply(noon, :cellular, 9, 0, "ok")
+  router.take_reply(noon, :broadband, 0, 0, "too long")
+  router.take_reply(noon, :broadband, 0, each(1, 2), "ok")
+  expect router.receive(noon, :broadband, [2, 0, 0, 'o', 'k']) == some("ok".bytes)
+  expect router.collect() is none and router.used().stray == 38
+}
