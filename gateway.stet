@@ -4,6 +4,7 @@
 pub module
 
 import ./core/replay { ReplayWindow }
+import ./core/seats { ArrivedTry, Seats }
 import ./core/timing { is_recent, reply_limit }
 import ./core/traffic
 import ./core/wire
@@ -12,8 +13,12 @@ pub type Link = traffic.Link
 
 pub type Class = traffic.Class
 
+pub type JobNumber = wire.JobNumber
+
+pub type Delivery = seats.Delivery
+
 // It serves one router.
-pub type Gateway { cellular_ids: ReplayWindow }
+pub type Gateway { cellular_ids: ReplayWindow, seats: Seats }
 
 // The right to answer one request, once.
 pub unique type Ticket {
@@ -25,10 +30,15 @@ pub unique type Ticket {
   arrived_at: Moment,
 }
 
+// A job that's passed to the server. Give it back to `Gateway.reply`, however long that takes.
+pub data Job { number: JobNumber, class: Class, reply_room: u16 }
+
 pub type Arrival =
-  | ignored  // It's a copy, or isn't from a router.
+  | ignored  // It's a copy, isn't from a router, or is a try that can't be answered yet.
   | echo     // Transmit `answer` on the same link.
   | request(Ticket, [u8])
+  | job(Job, [u8])
+  | answer(Link)  // It's a later try of a job. Transmit `answer` on this link.
 
 pub type ReplyRefused = no_room | too_late
 
@@ -41,9 +51,11 @@ ReplyRefused is Shown {
   }
 }
 
-pub fn Gateway.new() -> Gateway { Gateway { cellular_ids: ReplayWindow.new() } }
+pub fn Gateway.new() -> Gateway {
+  Gateway { cellular_ids: ReplayWindow.new(), seats: Seats.new() }
+}
 
-// Takes a datagram that arrived on a link. A request's payload is a view of `frame`.
+// Takes a datagram that arrived on a link. A payload is a view of `frame`.
 pub fn Gateway.receive(
   edit self,
   now: Moment,
@@ -68,6 +80,12 @@ pub fn Gateway.receive(
         and ticket.arrived_at == now
         and payload == frame[5..]
     }
+    :job(job, payload) => {
+      header is some(:job_try(sent))
+        and job == Job { number: sent.job, class: sent.class, reply_room: sent.reply_room }
+        and payload == frame[12..]
+    }
+    :answer(_) => header is some(:job_try(_))
   }
 
   // Of a router's frames it ignores just those that it has already seen on cellular.
@@ -94,7 +112,19 @@ pub fn Gateway.receive(
       ticket = Ticket { link, class, reply_room, id, arrived_at: now }
       :request(ticket, frame[wire.request_header_size..])
     }
-    some(:echo(_) | :reply(_) | :job_reply(_, _) | :job_try(_)) | none => :ignored
+    some(:job_try(sent)) => {
+      // The window has to see the ids go by, but a seat knows better which tries are copies.
+      _ = @is_fresh(link, sent.id, now)
+      match @seats.receive(ArrivedTry { header: sent, link, arrived_at: now }, edit answer) {
+        :nothing => :ignored
+        :transmit(answer_link) => :answer(answer_link)
+        :pass_on => {
+          job = Job { number: sent.job, class: sent.class, reply_room: sent.reply_room }
+          :job(job, frame[wire.try_header_size..])
+        }
+      }
+    }
+    some(:echo(_) | :reply(_) | :job_reply(_, _)) | none => :ignored
   }
 }
 
@@ -109,6 +139,20 @@ spec fn asking_id(header: wire.Header?) -> u16? {
 // A copy on broadband costs nothing, so it's passed on as any IP link would pass it.
 fn Gateway.is_fresh(edit self, link: Link, id: u16, now: Moment) -> Bool {
   link == :broadband or @cellular_ids.accept(id, now)
+}
+
+// Keeps the server's reply to a job, and writes it to `frame` if a try can take it now. One that's
+// too large changes nothing, so the server can give a shorter one.
+pub fn Gateway.reply(
+  edit self,
+  now: Moment,
+  job: Job,
+  payload: [u8],
+  edit frame: List<u8>,
+) -> Delivery fails ReplyRefused {
+  frame.clear()
+  if payload.size > job.reply_room { fail :no_room }
+  @seats.reply(now, job.class, job.number, payload, edit frame)
 }
 
 // Writes the reply to `frame`, and returns the link to transmit it on, which is the request's.

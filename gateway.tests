@@ -45,3 +45,103 @@ test "a reply has to fit its room, and be on time" {
   expect ticket_with_room(0).reply(noon, "", edit frame) fails :no_room
   expect ticket_with_room(2).reply(noon + 60s, "ok", edit frame) fails :too_late
 }
+
+const sale = Job { number: 5, class: :sales, reply_room: 2 }
+
+// Each try's id is 100 more than its index.
+fn try_of(job: Job, index: u16) -> List<u8> {
+  var frame = List<u8>()
+  header = wire.Try {
+    id: 100 + index,
+    class: job.class,
+    reply_room: job.reply_room,
+    job: job.number,
+    index,
+  }
+
+  wire.write_try(header, "hi", edit frame)
+  frame
+}
+
+fn Gateway.passes_on(edit self, now: Moment, link: Link, job: Job, index: u16) -> Bool {
+  var answer = List<u8>()
+  frame = try_of(job, index)
+  @receive(now, link, frame, edit answer) is :job(passed, payload)
+    and passed == job
+    and payload == "hi".bytes
+}
+
+fn Gateway.ignores(edit self, now: Moment, link: Link, job: Job, index: u16) -> Bool {
+  var answer = List<u8>()
+  @receive(now, link, try_of(job, index), edit answer) is :ignored and answer.is_empty()
+}
+
+fn Gateway.answers(edit self, now: Moment, link: Link, job: Job, index: u16) -> (Link, List<u8>)? {
+  var answer = List<u8>()
+  :answer(answer_link) = @receive(now, link, try_of(job, index), edit answer) else return none
+  (answer_link, answer)
+}
+
+fn serving_a_sale(link: Link) -> Gateway {
+  var gateway = Gateway.new()
+  expect gateway.passes_on(noon, link, sale, 0)
+  gateway
+}
+
+test "a job's reply answers the try that arrived last, and a copy isn't that" {
+  var gateway = serving_a_sale(:broadband), frame = List<u8>()
+  expect gateway.ignores(noon + 15s, :broadband, sale, 2)
+  expect gateway.ignores(noon + 20s, :cellular, sale, 1)
+  expect gateway.ignores(noon + 25s, :broadband, sale, 2)
+  expect gateway.reply(noon + 80s - 1us, sale, "ok", edit frame) == :transmit(:cellular)
+  expect frame == [3, 0, 101, 0, 0, 0, 0, 5, 'o', 'k']
+}
+
+test "a reply that no try can take is kept, and answers each later try once" {
+  link = each(Link.all)
+  var gateway = serving_a_sale(link), frame = List<u8>()
+  expect gateway.ignores(noon + 30s, link, sale, 0)
+  expect gateway.reply(noon + each(1m, -1us), sale, "ok", edit frame) == :kept and frame.is_empty()
+  for (index, now) in [(u8(2), noon + 1000h), (u8(1), noon - 1000h)] {
+    expect gateway.answers(now, link, sale, index)
+      == (link, [3, 0, 100 + index, 0, 0, 0, 0, 5, 'o', 'k'])
+    expect gateway.ignores(now + 1h, link, sale, index)
+  }
+}
+
+test "a job keeps the first reply that fits its room" {
+  var gateway = serving_a_sale(:broadband), frame = List<u8>()
+  expect gateway.reply(noon, sale, "yes", edit frame) fails :no_room
+  expect gateway.reply(noon, sale, "ok", edit frame) == :transmit(:broadband)
+  expect gateway.reply(noon, sale, "no", edit frame) == :dropped and frame.is_empty()
+  expect gateway.answers(noon, :broadband, sale, 1) is some((_, answer)) and answer.ends_with("ok")
+  expect gateway.ignores(noon, :cellular, Job { ..sale, reply_room: 1 }, 2)
+}
+
+test "a later job takes an earlier one's seat, and never gets its reply" {
+  var gateway = serving_a_sale(:broadband), frame = List<u8>()
+  later = Job { ..sale, number: 5 + 128 }
+  expect gateway.passes_on(noon, :broadband, Job { ..sale, number: 5 + 64 * 3, class: :bulk }, 0)
+  expect gateway.passes_on(noon, :broadband, later, 0)
+  expect gateway.reply(noon, sale, "no", edit frame) == :dropped
+  expect gateway.ignores(noon, :broadband, Job { ..sale, number: each(5, 5 + 64) }, each(u16(0), 1))
+  expect gateway.reply(noon, later, "ok", edit frame) == :transmit(:broadband)
+}
+
+test "a gateway that has restarted drops the replies to jobs that it hasn't seen" {
+  var gateway = Gateway.new(), frame = List<u8>()
+  expect gateway.reply(noon, sale, "ok", edit frame) == :dropped
+  expect gateway.passes_on(noon, :broadband, sale, 1)
+}
+
+test "a plain request isn't taken for a copy after tries have brought the ids round" {
+  var gateway = Gateway.new(), frame = List<u8>(), answer = List<u8>()
+  expect gateway.receive(noon, :cellular, [4, 0, 0, 0, 9], edit answer) is :request(_, _)
+  for id in 1..=0xffff {
+    header = wire.Try { id: u16(id), class: :orders, reply_room: 1, job: id, index: 0 }
+    wire.write_try(header, "", edit frame)
+    expect gateway.receive(noon, :cellular, frame, edit answer) is :job(_, _)
+  }
+
+  expect gateway.receive(noon, :cellular, [4, 0, 0, 0, 9], edit answer) is :request(_, _)
+}

@@ -219,6 +219,7 @@ fn Network.serve(edit self, link: Link, frame: [u8]) {
     :ignored => {}
     :echo => @transmit(link, :down, :heartbeat, answer)
     :request(ticket, _) => if ticket.reply_room > 0 { @reply(ticket) }
+    :job(_, _) | :answer(_) => panic("the simulation has no jobs")
   }
 }
 

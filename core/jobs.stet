@@ -26,6 +26,11 @@ pub fn Job.try_size(self) -> Int { wire.try_header_size + @payload.size }
 // Of the largest frame that may answer a try.
 pub fn Job.reply_size(self) -> Int { wire.job_reply_header_size + Int(@reply_room) }
 
+// Where the gateway remembers a job. See seats.stet.
+pub fn seat_of(class: Class, number: Size) -> Size {
+  Int(class) * jobs_per_class + number % jobs_per_class
+}
+
 pub type Ending =
   | answered(List<u8>)
   | unsent   // No try was ever written, so the server hasn't seen it and never will.
@@ -58,7 +63,9 @@ pub fn Jobs.add(
 ) -> JobNumber {
   require not @is_full(class)
 
-  number = @next_number
+  // The class isn't full, so one of the next 64 numbers has a free seat.
+  var number = @next_number
+  while @open.any(job => seat_of(job.class, job.number) == seat_of(class, number)) { number += 1 }
   @open.push(Job { number, class, payload, reply_room, ends_at })
   @next_number = number + 1
   number

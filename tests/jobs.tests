@@ -260,3 +260,14 @@ test "a reply that no try asked for answers nothing" {
   expect router.receive(noon, :broadband, [2, 0, 0, 'o', 'k']) == some("ok".bytes)
   expect router.collect() is none and router.used().stray == 38
 }
+
+test "a number is skipped while an open job of its class has its seat" {
+  var router = Router.new(bakery, noon)
+  for number in 0..64 {
+    _ = router.hand_in(noon, :sales, "", 1, if number == 9 { 1s } else { 1h })
+  }
+
+  router.poll_once(noon + 1s)
+  expect router.collect()?.number == 9
+  expect router.hand_in(noon + 1s, :sales, "", 1, 1h) == 64 + 9
+}
