@@ -7,7 +7,7 @@ pub module
 import random
 import ./core/wire
 import ./gateway { Gateway, Ticket }
-import ./uplink { Checkpoint, Class, Link, Route, Router, Settings }
+import ./uplink { Checkpoint, Class, JobNumber, Link, Outcome, Route, Router, Settings }
 
 // How a link treats each datagram, in either direction. `loss` and `copies` are probabilities.
 pub data Conditions {
@@ -19,12 +19,14 @@ pub data Conditions {
 
 pub const dead: Conditions = Conditions { loss: 1.0 }
 
-// How the server behind the gateway answers. The gateway refuses a reply that takes a minute.
+// How the server behind the gateway answers. The gateway refuses a reply that takes a minute,
+// unless it's a job's.
 pub data Server {
   delay: Duration = 0s,
   jitter: Duration = 0s,         // Up to this much is added to the delay.
-  is_size_random: Bool = false,  // Otherwise a reply fills three quarters of its room.
-} where delay >= 0s and jitter >= 0s
+  is_size_random: Bool = false,  // Otherwise a reply fills `percent_of_room`, rounded up.
+  percent_of_room: Int = 75,
+} where delay >= 0s and jitter >= 0s and 0 < percent_of_room <= 100
 
 pub type Purpose = traffic(Class) | heartbeat | unasked
 
@@ -39,8 +41,14 @@ pub data Charge {
 
 pub data Tally { on_broadband: Int = 0, on_cellular: Int = 0, waited: Int = 0, answered: Int = 0 }
 
-// A reply waits at the server until it's time to send it down.
-type Leg = up | at_server | down
+// A try that the router transmitted.
+pub data JobTry { at: Moment, job: JobNumber, link: Link }
+
+// A job that the server was given. Its reply is random bytes, so that two can be told apart.
+pub data Serving { at: Moment, job: JobNumber, reply: List<u8> }
+
+// A reply waits at the server until it's time to send it down. A job's has no header until then.
+type Leg = up | at_server | serving(gateway.Job) | down
 
 type Datagram {
   arrives_at: Moment,
@@ -58,11 +66,14 @@ pub type Network {
   pub readonly now: Moment,
   pub readonly router: Router,
   pub readonly bill: List<Charge> = [],
+  pub readonly tries: List<JobTry> = [],
+  pub readonly served: List<Serving> = [],
   tallies: [Tally; 4] = [Tally {}; 4],
+  own_servers: Map<Int, Server> = Map(),  // By job.
   settings: Settings,
-  // The checkpoint is saved only before each transmission on cellular, which is the least that
-  // keeps the allowance safe. It's none while it's the same as the router's, so that a burst of
-  // packets doesn't have to list the awaited answers again for each.
+  // The checkpoint is saved only before each try or transmission on cellular, and after handing in
+  // or collecting a job, which is the least that's safe. It's none while it's the same as the
+  // router's, so that a burst of packets doesn't have to list the awaited answers again for each.
   saved: Checkpoint? = none,
   charges_when_saved: Size = 0,
   pair_count: Int = 0,
@@ -82,7 +93,7 @@ pub fn Network.new(settings: Settings, now: Moment, seed: Int = 0) -> Network
   Network { now, router, settings, next_poll_at: now, rng: random.new(seed) }
 }
 
-// What has become of a class's packets so far.
+// What has become of a class's plain packets so far.
 pub fn Network.tally(self, class: Class) -> Tally { @tallies[Int(class)] }
 
 // Whether nothing is on its way over cellular.
@@ -107,6 +118,27 @@ pub fn Network.offer(edit self, class: Class, size: Size, reply_room: Size) -> R
   route
 }
 
+// Hands the router a job. With `server`, it's served in that way and not as the others are.
+pub fn Network.hand_in(
+  edit self,
+  class: Class,
+  size: Size,
+  reply_room: Int,
+  lifetime: Duration,
+  server: Server? = none,
+) -> JobNumber fails uplink.JobRefused {
+  job = @router.hand_in(@now, class, List.filled(size, u8(0)), reply_room, lifetime)
+  @save()
+  if server is some(own) { @own_servers[job] = own }
+  job
+}
+
+pub fn Network.collect(edit self) -> Outcome? {
+  outcome = try @router.collect()
+  @save()
+  outcome
+}
+
 // Someone else sends the router a datagram on cellular, as a port scan would. It arrives at once.
 pub fn Network.scan(edit self, size: Size) {
   frame = List.filled(size, u8(0xff))
@@ -126,7 +158,7 @@ pub fn Network.cut_power(edit self, span: Duration) {
   @resume_router(@saved else @router.checkpoint())
 }
 
-// The gateway forgets which frames it has seen, so it may answer the copies that are on their way
+// The gateway forgets its jobs and frames, so it may answer the copies that are on their way
 // to it. Returns the most that those answers can add to the bill.
 pub fn Network.restart_gateway(edit self) -> Int {
   @gateway = Gateway.new()
@@ -141,8 +173,11 @@ pub fn Network.restart_gateway(edit self) -> Int {
 }
 
 fn largest_answer(frame: [u8]) -> Int {
-  some(:request(request)) = wire.read_header(frame) else return wire.heartbeat_size
-  wire.reply_header_size + request.reply_room
+  match wire.read_header(frame) {
+    some(:request(request)) => wire.reply_header_size + request.reply_room
+    some(:job_try(sent)) => wire.job_reply_header_size + sent.reply_room
+    else => wire.heartbeat_size
+  }
 }
 
 // Starts the router again from any checkpoint.
@@ -183,7 +218,19 @@ fn Network.poll(edit self) {
   if not @has_power { return }
   @keep_saved()
   var frame = List<u8>()
-  while @router.poll(@now, edit frame) is some(link) { @transmit(link, :up, :heartbeat, frame) }
+  while @router.poll(@now, edit frame) is some(link) {
+    if wire.read_header(frame) is some(:job_try(sent)) {
+      @save()
+      @tries.push(JobTry { at: @now, job: sent.job, link })
+    }
+
+    @transmit(link, :up, purpose_of(frame), frame)
+  }
+}
+
+// Of a frame that `poll` wrote.
+fn purpose_of(frame: [u8]) -> Purpose {
+  if wire.read_header(frame) is some(:job_try(sent)) { :traffic(sent.class) } else { :heartbeat }
 }
 
 fn Network.deliver(edit self, take datagram: Datagram) {
@@ -191,6 +238,7 @@ fn Network.deliver(edit self, take datagram: Datagram) {
   match datagram.leg {
     :up => @serve(datagram.link, datagram.frame)
     :at_server => @transmit(datagram.link, :down, datagram.purpose, datagram.frame)
+    :serving(job) => @reply_to_job(job, datagram.frame)
     :down => {
       if datagram.link == :cellular { @note_arrival(datagram) }
       if not @has_power { return }
@@ -219,17 +267,16 @@ fn Network.serve(edit self, link: Link, frame: [u8]) {
     :ignored => {}
     :echo => @transmit(link, :down, :heartbeat, answer)
     :request(ticket, _) => if ticket.reply_room > 0 { @reply(ticket) }
-    :job(_, _) | :answer(_) => panic("the simulation has no jobs")
+    :job(job, _) => @start_job(job, link)
+    :answer(answer_link) => @transmit(answer_link, :down, purpose_of(frame), answer)
   }
 }
 
 // Each byte of a reply is its request's class, so that the bakery can tell whose it is.
 fn Network.reply(edit self, take ticket: Ticket) {
   class = ticket.class
-  room = Int(ticket.reply_room)
-  size = if @server.is_size_random { @rng.between(1, room) } else { (3 * room).ceil_div(4) }
-  var ready_at = @now + @server.delay, frame = List<u8>()
-  if @server.jitter > 0s { ready_at += @up_to(@server.jitter) }
+  (size, ready_at) = @plan_reply(@server, ticket.reply_room)
+  var frame = List<u8>()
   link = ticket.reply(ready_at, List.filled(size, u8(Int(class))), edit frame) catch refusal {
     if refusal == :too_late { return }
     panic("the reply fits its room")
@@ -239,6 +286,30 @@ fn Network.reply(edit self, take ticket: Ticket) {
     Datagram { arrives_at: ready_at, link, leg: :at_server, purpose: :traffic(class), frame },
     is_sooner,
   )
+}
+
+fn Network.start_job(edit self, job: gateway.Job, link: Link) {
+  (size, ready_at) = @plan_reply(@own_servers.get(job.number) else @server, job.reply_room)
+  reply = @rng.bytes(size)
+  @served.push(Serving { at: @now, job: job.number, reply })
+  purpose = Purpose.traffic(job.class)
+  @in_flight.push(
+    Datagram { arrives_at: ready_at, link, leg: :serving(job), purpose, frame: reply },
+    is_sooner,
+  )
+}
+
+fn Network.reply_to_job(edit self, job: gateway.Job, reply: [u8]) {
+  var frame = List<u8>()
+  delivery = @gateway.reply(@now, job, reply, edit frame) catch _ { panic("it fits its room") }
+  if delivery is :transmit(link) { @transmit(link, :down, :traffic(job.class), frame) }
+}
+
+// How large the server's reply will be, and when it will be ready.
+fn Network.plan_reply(edit self, server: Server, room: Size) -> (Size, Moment) {
+  share = (server.percent_of_room * room).ceil_div(100)
+  size = if server.is_size_random { @rng.between(1, room) } else { share }
+  (size, @now + server.delay + if server.jitter > 0s { @up_to(server.jitter) } else { 0s })
 }
 
 // Copies are made on the Internet, so the carrier only bills those that come down to the bakery.

@@ -1,0 +1,251 @@
+// Jobs that cross the simulated links. Times are from second 0, when the first job is handed in.
+
+import ../gateway { Gateway }
+import ../simulation { Conditions, Network, Server, dead }
+import ../uplink { Checkpoint, Class, Ending, Link, Outcome, Plan, Router, Settings, Usage }
+
+const zero = Moment.from_seconds(1_800_000_000)
+const bakery = Settings { plan: Plan { allowance: 50_000_000, reserve: 10_000_000 } }
+
+// It replies with 50 bytes.
+fn taking(delay: Duration) -> Server { Server { delay, percent_of_room: 25 } }
+
+fn open_shop(at: Moment = zero) -> Network {
+  var network = Network.new(bakery, at)
+  network.server = taking(0s)
+  network
+}
+
+// Broadband has been dead for a minute, and the poll of second 0 is about to happen.
+fn with_only_the_reserve() -> Network {
+  var network = open_shop(zero - 1m)
+  network.broadband = dead
+  network.run_to(-1us)
+  used = Usage { other: 40_000_000 }
+  network.resume_router(Checkpoint { ..network.router.checkpoint(), used })
+  network
+}
+
+fn Network.run_to(edit self, time: Duration) { @run(zero + time - @now) }
+
+fn Network.add(edit self, class: Class = :sales, lifetime: Duration = 2m) -> Int {
+  @hand_in(class, 800, 200, lifetime)
+}
+
+fn Network.seconds_tried(self, job: Int) -> List<Int> {
+  @tries.filter(sent => sent.job == job).map(sent => (sent.at - zero).seconds())
+}
+
+fn Network.billed_for_sales(self) -> Int {
+  @bill.sum(charge => if charge.purpose == :traffic(:sales) { charge.bytes } else { 0 })
+}
+
+// The ending that the server's one reply to this job would give it.
+fn Network.own_reply(self, job: Int) -> Ending {
+  [serving] = @served.filter(serving => serving.job == job) else panic("it wasn't served once")
+  expect serving.reply.size == 50
+  :answered(serving.reply)
+}
+
+// Expects the next outcome to be this job's, and to come at just this time.
+fn Network.ending_at(edit self, time: Duration, job: Int) -> Ending {
+  @run_to(time - 1us)
+  expect @collect() is none
+  @run_to(time)
+  outcome = @collect() else panic("no job has ended")
+  expect outcome.number == job
+  outcome.ending
+}
+
+fn Network.is_answered_at(edit self, time: Duration, job: Int) -> Bool {
+  ending = @ending_at(time, job)
+  ending == @own_reply(job)
+}
+
+test "two jobs get their own replies, in the order that the server finishes them" {
+  var network = open_shop()
+  first = network.hand_in(:sales, 800, 200, 2m, taking(3s))
+  second = network.hand_in(:sales, 800, 200, 2m, taking(1s))
+  expect network.is_answered_at(1040ms, second) and network.is_answered_at(3040ms, first)
+  network.run(5m)
+  expect network.own_reply(first) != network.own_reply(second)
+  expect network.seconds_tried(first) == [0] and network.seconds_tried(second) == [0]
+  expect network.router.used().sales == 0
+}
+
+test "a job that's lost as broadband dies is answered on cellular, and counted as it's billed" {
+  var network = open_shop()
+  network.broadband = dead
+  job = network.add()
+  expect network.is_answered_at(5120ms, job)
+  expect network.seconds_tried(job) == [0, 5]
+  expect network.tries.map(sent => sent.link) == [:broadband, :cellular]
+  expect network.router.used().sales == 906 + 12 + 8 and network.billed_for_sales() == 906 + 12 + 8
+}
+
+test "a reply that was lost answers the next try" {
+  var network = open_shop()
+  job = network.add()
+  network.run_to(10ms)
+  network.broadband = dead
+  network.run_to(30ms)
+  network.broadband = Conditions {}
+  expect network.is_answered_at(5040ms, job)
+  expect network.seconds_tried(job) == [0, 5] and network.served[0].at == zero + 20ms
+}
+
+test "a line that delivers everything twice gives a job one try and one outcome" {
+  var network = open_shop()
+  network.broadband = Conditions { copies: 1.0 }
+  job = network.add()
+  expect network.is_answered_at(40ms, job)
+  network.run(5m)
+  expect network.seconds_tried(job) == [0] and network.served.size == 1
+  expect network.collect() is none
+}
+
+test "a slow server's reply comes back on the link of the latest try" {
+  var network = open_shop()
+  network.server = taking(10s)
+  job = network.add()
+  network.run_to(500ms)
+  network.broadband = dead
+  expect network.is_answered_at(10_080ms, job)
+  network.run(5m)
+  expect network.seconds_tried(job) == [0, 5] and network.tries[1].link == :cellular
+  expect network.billed_for_sales() == 906 + 12 + 8
+}
+
+test "a reply that's ready over a minute after the latest try waits for the next" {
+  var network = open_shop()
+  network.server = taking(140s)
+  job = network.add(lifetime: 5m)
+  expect network.is_answered_at(155_040ms, job)
+  expect network.seconds_tried(job) == [0, 5, 15, 35, 75, 155]
+}
+
+test "a job that the server never answers ends unknown" {
+  (lifetime, tries) = each((2m, 5), (24h, 15))
+  var network = open_shop()
+  network.server = taking(1000h)
+  job = network.add(lifetime: lifetime)
+  expect network.ending_at(lifetime, job) == :unknown
+  expect network.seconds_tried(job)[..5] == [0, 5, 15, 35, 75]
+  expect network.tries.size == tries and network.served.size == 1
+}
+
+test "with only the reserve left a sale is answered, and the other jobs end unsent" {
+  var network = with_only_the_reserve()
+  bulk = network.add(:bulk)
+  orders = network.add(:orders)
+  sale = network.add()
+  expect network.is_answered_at(120ms, sale)
+  expect network.ending_at(120s, bulk) == :unsent
+  expect network.collect() == Outcome { number: orders, class: :orders, ending: :unsent }
+  expect network.router.used() == Usage { other: 40_000_000, sales: 926 }
+  expect network.tries.size == 1 and network.served.size == 1
+}
+
+test "jobs that had to wait are tried as soon as traffic returns to broadband" {
+  var network = with_only_the_reserve()
+  bulk = network.add(:bulk, 1h)
+  orders = network.add(:orders, 1h)
+  network.run_to(10m)
+  network.broadband = Conditions {}
+  while network.router.active_link() == :cellular { network.run(1s) }
+  expect network.tries.map(sent => (sent.job, sent.at, sent.link))
+    == [(orders, network.now, :broadband), (bulk, network.now, :broadband)]
+  network.run(1s)
+  for _ in 0..2 {
+    expect network.collect() is some(outcome)
+      and outcome.ending == network.own_reply(outcome.number)
+  }
+}
+
+test "a job whose reply is lost in a power cut is tried again at once, and served only once" {
+  var network = open_shop()
+  job = network.add()
+  network.run_to(30ms)
+  network.cut_power(20s - 30ms - 1us)
+  expect network.is_answered_at(20_040ms, job)
+  expect network.seconds_tried(job) == [0, 20]
+  network.cut_power(1s)
+  expect network.collect() is none and network.add() > job
+}
+
+test "a job that outlives its lifetime in a power cut ends unknown, with no second try" {
+  var network = open_shop()
+  job = network.add()
+  network.run_to(30ms)
+  network.cut_power(3m)
+  expect network.ending_at(181s, job) == :unknown
+  expect network.seconds_tried(job) == [0] and network.served.size == 1
+}
+
+test "a gateway that restarts passes a job on again" {
+  var network = open_shop()
+  network.server = taking(10s)
+  job = network.add()
+  network.run_to(1s)
+  _ = network.restart_gateway()
+  expect network.ending_at(10_040ms, job) == :answered(network.served[0].reply)
+  expect network.served.map(serving => serving.job) == [job, job]
+}
+
+test "on a line that loses 3% each way, 720 sales are all answered and each is served once" {
+  var network = open_shop()
+  network.broadband = Conditions { loss: 0.03 }
+  for _ in 0..720 {
+    job = network.add()
+    while network.router.checkpoint().jobs.ended.is_empty() { network.run(1s) }
+    expect network.collect()?.ending == network.own_reply(job)
+  }
+
+  expect network.tries.size > 720
+}
+
+// The router's next try. Any heartbeats before it are lost.
+fn Router.next_try(edit self, now: Moment, link: Link) -> List<u8> {
+  var frame = List<u8>()
+  while @poll(now, edit frame) is some(chosen) {
+    if not uplink.is_try(frame) { continue }
+    expect chosen == link
+    return frame
+  }
+
+  panic("no try is due")
+}
+
+test "a job's reply outlasts 100,000 other jobs, and so does the memory of the first of them" {
+  link = each(Link.all)
+  settings = Settings { plan: Plan { allowance: 1_000_000_000, reserve: 0 } }
+  penalty = if link == :cellular { 1000 } else { 0 }
+  saved = Checkpoint { ..Router.new(settings, zero).checkpoint(), penalty }
+  var router = Router.resume(settings, saved), far_end = Gateway.new(), answer = List<u8>()
+
+  order = router.hand_in(zero, :orders, "cake", 200, 2m)
+  first_try = router.next_try(zero, link)
+  :job(job, _) = take far_end.receive(zero, link, first_try, edit answer) else panic("it's new")
+  expect far_end.reply(zero, job, "lost at first", edit answer) == :transmit(link)
+
+  var first_sale = List<u8>()
+  for count in 0..100_000 {
+    number = router.hand_in(zero + 1s, :sales, [0; 800], 200, 2m)
+    frame = router.next_try(zero + 1s, link)
+    if count == 0 { first_sale = frame }
+    :job(sale, _) = take far_end.receive(zero + 1s, link, frame, edit answer) else panic("it's new")
+    reply = "sale {count}"
+    expect far_end.reply(zero + 1s, sale, reply, edit answer) == :transmit(link)
+    expect router.receive(zero + 1s, link, answer) is none
+    expect router.collect() == Outcome { number, class: :sales, ending: :answered(reply.bytes) }
+  }
+
+  second_try = router.next_try(zero + 5s, link)
+  expect far_end.receive(zero + 5s, link, second_try, edit answer) is :answer(_)
+  expect router.receive(zero + 5s, link, answer) is none
+  expect router.collect()
+    == Outcome { number: order, class: :orders, ending: :answered("lost at first".bytes) }
+  for now in [zero + 5s, zero + 1000h] {
+    expect far_end.receive(now, link, first_sale, edit answer) is :ignored
+  }
+}
