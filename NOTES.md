@@ -48,5 +48,6 @@ None.
 - A lifetime runs out at the first poll whose clock has reached its end, before any try, so setting the clock back lengthens it. Jobs that run out at one poll end in the order of their lifetimes' ends, and then oldest first.
 - A job is answered by the first reply that's accepted for it, which on cellular has to have been paid for. A later one is counted like any reply, and dropped.
 - The server's reply to a job answers the try that arrived last, on its link, if that was less than a minute before. The gateway keeps it, and answers each later try with it. No try gets two answers, and a copy of a try isn't a later try.
+- A sale's cellular try gets an echo as its answer if a try on broadband takes its place within a minute, or if it's the first to arrive there for a job that the gateway has since replaced. Otherwise a sale that's answered on broadband would count against a working link, and break rule 10. Any other try that's left unanswered stays counted at its largest size.
 - The gateway remembers one job for each class and each remainder of its number by 64. A later job in that place shows that the earlier one has ended, so the gateway no longer passes that one on or sends its reply. A restart forgets them all.
 - Jobs and uncollected outcomes survive the router's restart as they were.

@@ -38,7 +38,7 @@ pub type Arrival =
   | echo     // Transmit `answer` on the same link.
   | request(Ticket, [u8])
   | job(Job, [u8])
-  | answer(Link)  // It's a later try of a job. Transmit `answer` on this link.
+  | answer(Link)  // Transmit `answer` on this link, which may not be the one that the try took.
 
 pub type ReplyRefused = no_room | too_late
 

@@ -145,3 +145,29 @@ test "a plain request isn't taken for a copy after tries have brought the ids ro
 
   expect gateway.receive(noon, :cellular, [4, 0, 0, 0, 9], edit answer) is :request(_, _)
 }
+
+test "a sale's cellular try gets an echo if a broadband try takes its place within a minute" {
+  var gateway = serving_a_sale(:cellular), frame = List<u8>()
+  expect gateway.answers(noon + 59s, :broadband, sale, 1) == (Link.cellular, [1, 0, 100])
+  expect gateway.ignores(noon + 59s, :cellular, sale, 0)
+  expect gateway.reply(noon + 59s, sale, "ok", edit frame) == :transmit(:broadband)
+
+  gateway = serving_a_sale(:cellular)
+  expect gateway.ignores(noon + 1m, :broadband, sale, 1)
+
+  order = Job { ..sale, class: :orders }
+  expect gateway.passes_on(noon, :cellular, order, 0)
+  expect gateway.ignores(noon, :broadband, order, 1)
+}
+
+test "a forgotten sale's cellular try gets an echo, unless it could be a copy" {
+  link = each(Link.all)
+  var gateway = serving_a_sale(link)
+  expect gateway.passes_on(noon, :broadband, Job { ..sale, number: 5 + 64 }, 0)
+  if link == :broadband {
+    expect gateway.answers(noon, :cellular, sale, 1) == (Link.cellular, [1, 0, 101])
+    expect gateway.ignores(noon + 1h, :cellular, sale, 1)
+  } else {
+    expect gateway.ignores(noon + 1h, :cellular, sale, 0)
+  }
+}

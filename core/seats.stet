@@ -16,7 +16,12 @@ pub type Progress =
   | serving(ArrivedTry)  // The try that arrived last, which the server's reply will answer.
   | replied(List<u8>)
 
-pub data Seat { job: JobNumber, tries_seen: Set<u16>, progress: Progress }
+pub data Seat {
+  job: JobNumber,
+  tries_seen: Set<u16>,
+  progress: Progress,
+  newest_on_cellular: JobNumber?,  // No try of a later job has come to this seat on cellular.
+}
 
 pub type Seats { seats: List<Seat?> } where seats.size == seat_count
 
@@ -32,23 +37,32 @@ pub type Delivery =
 pub fn Seats.new() -> Seats { Seats { seats: List.filled(seat_count, none) } }
 
 pub fn Seats.receive(edit self, arrival: ArrivedTry, edit answer: List<u8>) -> Verdict {
-  header = arrival.header
-  edit place = @seats[seat_of(header.class, header.job)]
-  if edit place is some(seat) and seat.job >= header.job {
-    if seat.job > header.job or seat.tries_seen.has(header.index) { return :nothing }
-    seat.tries_seen.add(header.index)
-    return seat.take_later_try(arrival, edit answer)
+  Try { class, job, index, .. } = arrival.header
+  edit place = @seats[seat_of(class, job)]
+  newest = if place is some(seat) { seat.newest_on_cellular } else { none }
+  is_first_on_cellular = arrival.link == :cellular and not (newest is some(other) and other >= job)
+  newest_on_cellular = if is_first_on_cellular { job } else { newest }
+
+  if edit place is some(seat) and seat.job >= job {
+    seat.newest_on_cellular = newest_on_cellular
+    if seat.job == job { return seat.take_later_try(arrival, edit answer) }
+
+    // Its job has ended and is forgotten, so only the first such try is known not to be a copy.
+    return if is_first_on_cellular { arrival.dismiss(edit answer) } else { :nothing }
   }
 
-  place = Seat { job: header.job, tries_seen: Set.of([header.index]), progress: :serving(arrival) }
+  place = Seat { job, tries_seen: Set.of([index]), progress: :serving(arrival), newest_on_cellular }
   :pass_on
 }
 
 fn Seat.take_later_try(edit self, later: ArrivedTry, edit answer: List<u8>) -> Verdict {
+  if @tries_seen.has(later.header.index) { return :nothing }
+  @tries_seen.add(later.header.index)
   match @progress {
-    :serving(_) => {
+    :serving(earlier) => {
       @progress = :serving(later)
-      :nothing
+      is_in_time = is_recent(earlier.arrived_at, reply_limit, later.arrived_at)
+      if later.link == :broadband and is_in_time { earlier.dismiss(edit answer) } else { :nothing }
     }
     :replied(reply) => if later.answer(reply, edit answer) {
       :transmit(later.link)
@@ -56,6 +70,14 @@ fn Seat.take_later_try(edit self, later: ArrivedTry, edit answer: List<u8>) -> V
       :nothing
     }
   }
+}
+
+// The router counts a sale's try against cellular until some answer comes there. So one whose job
+// is answered on broadband gets an echo, out of the room that it paid for.
+fn ArrivedTry.dismiss(self, edit frame: List<u8>) -> Verdict {
+  if @link != :cellular or @header.class != :sales { return :nothing }
+  wire.write_echo(@header.id, edit frame)
+  :transmit(:cellular)
 }
 
 pub fn Seats.reply(

@@ -249,3 +249,46 @@ test "a job's reply outlasts 100,000 other jobs, and so does the memory of the f
     expect far_end.receive(now, link, first_sale, edit answer) is :ignored
   }
 }
+
+// Nothing but jobs can show whether cellular works, and broadband is back at the poll of second 1.
+fn about_to_return() -> Network {
+  var network = open_shop()
+  used = Usage { other: 40_000_000 }
+  network.resume_router(Checkpoint { ..network.router.checkpoint(), used, penalty: 800 })
+  network
+}
+
+test "sales that move to broadband while they're served don't leave cellular looking dead" {
+  is_cellular_dead = each(false, true)
+  var network = about_to_return()
+  if is_cellular_dead { network.cellular = dead }
+  network.server = taking(10s)
+  for _ in 0..3 { _ = network.add() }
+  network.run_to(5m)
+
+  for job in 0..3 {
+    expect network.tries.filter(sent => sent.job == job).map(sent => sent.link)[..2]
+      == [:cellular, :broadband]
+    expect network.collect() is some(outcome)
+      and outcome.ending == network.own_reply(outcome.number)
+  }
+
+  expect network.router.is_healthy(:cellular) == not is_cellular_dead
+  if not is_cellular_dead {
+    expect network.router.used().sales == 3 * (840 + 31) and network.billed_for_sales() == 3 * 871
+  }
+}
+
+test "nor do sales whose cellular tries arrive after later jobs have taken their seats" {
+  var network = about_to_return()
+  network.cellular = Conditions { delay: 20s, copies: 1.0 }
+  for second in [6s, 8s] {
+    for _ in 0..64 { _ = network.add() }
+    network.run_to(second)
+    for _ in 0..64 { expect network.collect()?.ending is some(:answered(_)) }
+  }
+
+  network.run_to(5m)
+  expect network.router.is_healthy(:cellular) and network.served.size == 128
+  expect network.router.used().sales == 64 * 871 and network.billed_for_sales() == 64 * 871
+}
