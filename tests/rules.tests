@@ -2,7 +2,7 @@
 
 import time
 import ../simulation { Conditions, Network, Purpose, Server, dead }
-import ../uplink { Checkpoint, Class, Month, Plan, Settings, Usage }
+import ../uplink { Checkpoint, Class, Damping, Month, Plan, Settings, Usage }
 
 // These are small enough that a few bursts use them up.
 type Allowance = Int where 0 <= it <= 200_000
@@ -45,6 +45,7 @@ table Load   | server: Server {
 type Step =
   | offer(Class, u8, u8)
   | flood(Class, u8, u8)
+  | hand_in(Class, u8, u8, u8)
   | run(u8)
   | broadband(Weather)
   | cellular(Weather)
@@ -134,11 +135,21 @@ fn Trial.offer(edit self, class: Class, size: Size, reply_room: Size) {
   }
 }
 
+fn Trial.hand_in(edit self, class: Class, size: Size, reply_room: Size, lifetime: Duration) {
+  while @network.collect() is not none {}
+  for _ in 0..4 {
+    _ = @network.hand_in(class, size, reply_room, lifetime) catch :class_full { return }
+  }
+}
+
 fn Trial.play(edit self, steps: [Step]) {
   for step in steps {
     match step {
       :offer(class, size, room) => @offer(class, size, room)
       :flood(class, size, room) => for _ in 0..30 { @offer(class, 5 * Int(size), 5 * Int(room)) }
+      :hand_in(class, size, room, seconds) => {
+        @hand_in(class, 5 * Int(size), 5 * Int(room) + 1, 1s * seconds + 1s)
+      }
       :run(seconds) => @network.run(1s * (seconds % 64))
       :broadband(weather) => @network.broadband = weather.conditions
       :cellular(weather) => @network.cellular = weather.conditions
@@ -216,6 +227,7 @@ test "the rules hold when the month was begun with another offset" (
 fn may_lose_something(step: Step) -> Bool {
   step is :reboot
     | :cut_power(_)
+    | :hand_in(_, _, _, _)  // A try gets no answer if the next arrives before the server's reply.
     | :cellular(:down | :lossy | :slow | :slowest)
     | :server(:overloaded)
 }
@@ -322,6 +334,48 @@ test "sales that are answered never wait, however slow the server and the link a
       expect trial.network.router.is_healthy(:cellular)
     }
   }
+}
+
+test "jobs that are answered never make cellular sick, whichever links their tries take" (
+  stretches: List<(Load, Weather, Bool, u8)>,
+  lead: u8,
+  seed: Int,
+) {
+  // There are no heartbeats on cellular, and traffic returns as soon as broadband is healthy.
+  plan = Plan { allowance: 10_000_000, reserve: 10_000_000 }
+  settings = Settings { plan, damping: Damping { per_failure: 0 } }
+  var network = Network.new(settings, tight.midnight() - 1s * lead - 1s, seed)
+  for (load, weather, is_line_up, seconds) in stretches.first_items(12)
+      + [(:idle, :clear, true, 255)] {
+    if load == :overloaded or weather is :down | :lossy { continue }
+    network.server = load.server
+    network.cellular = weather.conditions
+    network.broadband = if is_line_up { Conditions {} } else { dead }
+    for second in 0..seconds {
+      if second == 0 {
+        for _ in 0..3 { _ = network.hand_in(:sales, 0, 1, 1h) }
+      }
+
+      network.run(1s)
+      expect network.router.is_healthy(:cellular)
+    }
+  }
+}
+
+test "jobs that are each answered at the first try are counted just as they're billed" (
+  jobs: List<(Class, u8, u8)>,
+  terms: Terms,
+  seed: Int,
+) {
+  var trial = Trial.new(terms, 240h, seed)
+  trial.network.server = Server { jitter: 4s, is_size_random: true }
+  trial.play(jobs.map(((class, size, room)) => Step.hand_in(class, size, room, 60)))
+  while not trial.network.is_quiet() { trial.network.run(100ms) }
+
+  used = trial.network.router.used()
+  expect used.total() == trial.billed(false, _ => true) and used.stray == 0
+  expect used.sales == trial.billed(false, purpose => purpose == :traffic(:sales))
+  expect used.other == trial.billed(false, purpose => purpose is :traffic(:orders | :office))
 }
 
 test "a sale that wants no reply doesn't keep the others waiting once heartbeats have stopped" {
