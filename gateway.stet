@@ -66,7 +66,9 @@ pub fn Gateway.receive(
   spec header = wire.read_header(frame)
   spec window = old @cellular_ids
 
-  claim answer.size == if result is :echo { wire.heartbeat_size } else { 0 }
+  claim if result is not :answer(_) {
+    answer.size == if result is :echo { wire.heartbeat_size } else { 0 }
+  }
 
   // It answers just what was asked, and a ticket has the room that the router paid for.
   claim match result {
@@ -88,9 +90,11 @@ pub fn Gateway.receive(
     :answer(_) => header is some(:job_try(_))
   }
 
-  // Of a router's frames it ignores just those that it has already seen on cellular.
+  // Of the heartbeats and plain requests it ignores just those that it has already seen on
+  // cellular.
   claim if asking_id(header) is some(id) {
-    (result is :ignored) == (link == :cellular and window.remembers(now) and window.is_stale(id))
+    is_copy = link == :cellular and window.remembers(now) and window.is_stale(id)
+    (header is some(:job_try(_)) or (result is :ignored) == is_copy)
       and if link == :cellular { @cellular_ids.remembers(now) and @cellular_ids.is_stale(id) }
   }
 
@@ -132,7 +136,8 @@ spec fn asking_id(header: wire.Header?) -> u16? {
   match header {
     some(:heartbeat(id)) => id
     some(:request(request)) => request.id
-    some(:echo(_) | :reply(_) | :job_reply(_, _) | :job_try(_)) | none => none
+    some(:job_try(sent)) => sent.id
+    some(:echo(_) | :reply(_) | :job_reply(_, _)) | none => none
   }
 }
 

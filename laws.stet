@@ -50,8 +50,8 @@ internal fn stops_feeding_a_dead_link(
   }
 
   // A poll that writes a heartbeat for broadband doesn't look at cellular.
-  if router.poll(polls[0], edit frame) == some(:broadband) { return true }
-  if router.poll(polls[1], edit frame) == some(:broadband) { return true }
+  if router.poll(polls[0], edit frame) == some(:broadband) and not is_try(frame) { return true }
+  if router.poll(polls[1], edit frame) == some(:broadband) and not is_try(frame) { return true }
 
   first = router.send(retries[0], :sales, payload, reply_room, edit frame)
   second = router.send(retries[1], :sales, payload, reply_room, edit frame)

@@ -94,6 +94,20 @@ spec fn answer_id(frame: [u8]) -> u16? {
   }
 }
 
+spec fn try_in(frame: [u8]) -> wire.Try? {
+  if wire.read_header(frame) is some(:job_try(header)) { header } else { none }
+}
+
+// Of a frame that `poll` wrote, the account that should pay, and the largest answer that it allows.
+spec fn payer_of(frame: [u8]) -> Account {
+  header = try_in(frame) else return :heartbeats
+  if header.class == :sales { :sales } else { :other }
+}
+
+spec fn answer_size(frame: [u8]) -> Int {
+  if try_in(frame) is some(header) { 8 + Int(header.reply_room) } else { 3 }
+}
+
 // What had been paid for a datagram that arrives on cellular, or none if it's a stray.
 spec fn Router.payment_for(self, now: Moment, frame: [u8]) -> prepaid.Entry? {
   id = answer_id(frame) else return none

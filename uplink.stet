@@ -321,9 +321,20 @@ pub fn Router.collect(edit self) -> Outcome? { @jobs.collect() }
 // 5% later.
 pub fn Router.poll(edit self, now: Moment, edit frame: List<u8>) -> Link? {
   spec terms = old @cellular.meter.plan
+  spec is_cellular = result == some(:cellular)
+  spec is_heartbeat_due = not (old @pulse).is_in_time(now)  // On broadband.
 
   claim @cellular.meter.plan == terms
-  claim frame.size == if result is none { 0 } else { 3 }
+  claim if try_in(frame) is none {
+    frame.size == if result is none { 0 } else { 3 }
+  }
+
+  // A try takes broadband exactly when a plain packet would, and it fits in a frame.
+  claim if try_in(frame) is some(header) {
+    is_usable = @is_healthy(:broadband) and @penalty() < @damper.damping.threshold
+    result == some(if is_usable { Link.broadband } else { :cellular })
+      and max(frame.size, 8 + header.reply_room) <= @max_frame_size
+  }
 
   // Only an echo lowers the penalty, so neither silence nor the clock alone can.
   claim @penalty() >= old @penalty()
@@ -348,8 +359,8 @@ pub fn Router.poll(edit self, now: Moment, edit frame: List<u8>) -> Link? {
   }
 
   // A heartbeat goes out on broadband once the last one is an interval old, and no sooner.
-  claim (result == some(:broadband)) == not (old @pulse).is_in_time(now)
-  claim if result == some(:broadband) {
+  claim (result == some(:broadband) and try_in(frame) is none) == is_heartbeat_due
+  claim if is_heartbeat_due {
     wire.read_header(frame) is some(:heartbeat(id))
       and @pulse.awaited == some(id)
       and @pulse.last_at == some(now)
@@ -359,7 +370,7 @@ pub fn Router.poll(edit self, now: Moment, edit frame: List<u8>) -> Link? {
 
   // Cellular turns sick when the third unanswered sale is 2 minutes old, or else only by missing a
   // heartbeat. Setting the clock back to before that sale starts the 2 minutes again.
-  spec looks_at_cellular = result != some(:broadband)
+  spec looks_at_cellular = not is_heartbeat_due
   spec third_at = (old self).third_sale_at()
   spec is_silent = looks_at_cellular and third_at is some(at) and now - at >= 2m
 
@@ -369,38 +380,66 @@ pub fn Router.poll(edit self, now: Moment, edit frame: List<u8>) -> Link? {
     @is_healthy(:cellular) or (old @cellular.pulse).is_overdue(now)
   }
 
-  claim @cellular.last_asked_at == old @cellular.last_asked_at
-  claim @unanswered_sales() == (old self).unanswered_sales()
-  claim @third_sale_at()
-    == if looks_at_cellular and third_at is some(at) { some(min(at, now)) } else { third_at }
+  // A sale's try counts among the unanswered sales, and a sick link takes one as it would a packet.
+  spec unanswered = (old self).unanswered_sales()
 
-  // A cellular heartbeat is counted with its echo, and takes nothing from the reserve.
-  claim if result == some(:cellular) {
-    @used().total() == opening_total(old self, self) + 2 * (3 + terms.packet_overhead)
-      and @used().total() <= terms.allowance - terms.reserve
-      and 100 * @used().heartbeats <= terms.allowance
+  claim @unanswered_sales()
+    == if is_cellular and payer_of(frame) == :sales { min(unanswered + 1, 3) } else { unanswered }
+  claim @third_sale_at()
+    == if looks_at_cellular and third_at is some(at) {
+      some(min(at, now))
+    } else if is_cellular and payer_of(frame) == :sales and unanswered == 2 {
+      some(now)
+    } else {
+      third_at
+    }
+
+  claim @cellular.last_asked_at
+    == if is_cellular and try_in(frame) is not none {
+      some(now)
+    } else {
+      old @cellular.last_asked_at
+    }
+
+  claim if is_cellular and try_in(frame) is some(header) and not @is_healthy(:cellular) {
+    header.class == :sales
+      and not (old @cellular.last_asked_at is some(at) and 0s <= now - at < 30s)
+  }
+
+  // A cellular frame is counted with its largest answer, and only a sale takes from the reserve.
+  claim if is_cellular {
+    account = payer_of(frame)
+    cost = frame.size + answer_size(frame) + 2 * terms.packet_overhead
+    @used().total() == opening_total(old self, self) + cost
+      and @used().total() <= terms.allowance - if account == :sales { 0 } else { terms.reserve }
+      and (account != :heartbeats or 100 * @used().heartbeats <= terms.allowance)
+      and try_in(frame)?.class != some(:bulk)
   } else {
     @used().total() == opening_total(old self, self)
   }
 
-  // It's charged to the heartbeats in the month that's running, and nothing else is charged.
-  spec echo_cost = if result == some(:cellular) { 3 + terms.packet_overhead } else { 0 }
+  // It's charged to its own account in the month that's running, and nothing else is charged.
+  claim @month() == if looks_at_cellular { (old self).month_at(now) } else { old @month() }
+  claim {
+    sent = if is_cellular { frame.size + terms.packet_overhead } else { 0 }
+    answer = if is_cellular { answer_size(frame) + terms.packet_overhead } else { 0 }
+    added(old self, self) == charge(payer_of(frame), sent + answer)
+      and carried_over(old self, self) == charge(payer_of(frame), @to_carry(now, sent, answer))
+      and keeps_counted(old self, self, sent)
+      and keeps_counted_next_month(old self, self, now, sent)
+  }
 
-  claim @month() == if result == some(:broadband) { old @month() } else { (old self).month_at(now) }
-  claim added(old self, self) == charge(:heartbeats, 2 * echo_cost)
-  claim carried_over(old self, self) == charge(:heartbeats, @to_carry(now, echo_cost, echo_cost))
-
-  claim if result == some(:cellular) {
-    wire.read_header(frame) == some(:heartbeat(old @cellular.next_id))
-      and @awaits(old @cellular.next_id, :heartbeats, echo_cost)
-      and adds_payment(old self, self, now, echo_cost)
+  claim if is_cellular {
+    id = old @cellular.next_id
+    answer = answer_size(frame) + terms.packet_overhead
+    (wire.read_header(frame) == some(:heartbeat(id)) or try_in(frame)?.id == some(id))
+      and @awaits(id, payer_of(frame), answer)
+      and adds_payment(old self, self, now, answer)
   } else {
     keeps_payments(old self, self, none)
   }
 
-  claim @cellular.next_id == old @cellular.next_id +% if result == some(:cellular) { 1 } else { 0 }
-  claim keeps_counted(old self, self, echo_cost)
-  claim keeps_counted_next_month(old self, self, now, echo_cost)
+  claim @cellular.next_id == old @cellular.next_id +% if is_cellular { 1 } else { 0 }
 
   frame.clear()
   @jobs.advance(now)
@@ -475,12 +514,14 @@ pub fn Router.receive(edit self, now: Moment, link: Link, frame: [u8]) -> [u8]? 
   }
 
   // A reply is passed on whole, unless it came over cellular and nobody paid for it.
-  claim (result is not none)
-    == (header is some(:reply(_)) and (link == :broadband or payment is not none))
+  spec is_accepted = link == :broadband or payment is not none
+
+  claim (result is not none) == (header is some(:reply(_)) and is_accepted)
   claim if result is some(payload) { payload == frame[3..] }
 
   // Such a reply shows that cellular works, and nothing that arrives counts against it.
-  claim if old @is_healthy(:cellular) or (link == :cellular and result is not none) {
+  claim if old @is_healthy(:cellular)
+      or (payment is not none and header is some(:reply(_) | :job_reply(_, _))) {
     @is_healthy(:cellular)
   }
 

@@ -92,8 +92,8 @@ pub fn Cellular.refusal(
   if @is_worth_trying(class, reply_size > 0, now) { none } else { :cellular_down }
 }
 
-// Pays for a request and its reply, and returns the id for its frame. `send` or `poll` has to have
-// renewed the month by this clock.
+// Pays for a request that has no refusal and for its reply, and returns the id for its frame.
+// `send` or `poll` has to have renewed the month by this clock.
 pub fn Cellular.pay(
   edit self,
   now: Moment,
@@ -101,13 +101,11 @@ pub fn Cellular.pay(
   request_size: Size,
   reply_size: u16,
 ) -> u16 {
-  proved require @refusal(now, class, request_size, reply_size) is none
+  // Claims say nothing of a call that panics, so this shows that the panic can't be reached.
+  proved require @meter.can_spend(ration.account_of(class), @cost(request_size, reply_size))
 
   account = ration.account_of(class)
   cost = @cost(request_size, reply_size)
-
-  // Claims say nothing of a call that panics, so this shows that the panic can't be reached.
-  prove @meter.can_spend(account, cost)
   if not @meter.spend(account, cost) { panic("rationing is stricter than the meter") }
   @meter.carry_if_late(account, request_size, now)
   id = @take_id(now)
