@@ -104,6 +104,14 @@ pub unique type Router {
       and @max_frame_size == old @max_frame_size
   }
 
+  // No call makes a job unsent once it has been tried, or opens one that has ended.
+  claim every pub method {
+    every number: JobNumber {
+      (not @jobs.may_end_unsent(number) or (old @jobs).may_end_unsent(number))
+        and (not @jobs.may_be_tried(number) or (old @jobs).may_be_tried(number))
+    }
+  }
+
 // Starts with the whole of this month's allowance. Use it once, and `resume` ever after.
 pub fn Router.new(settings: Settings, now: Moment) -> Router fails WrongClock {
   unused = Checkpoint {
@@ -127,6 +135,7 @@ pub fn Router.resume(settings: Settings, saved: Checkpoint) -> Router {
   claim result.cellular.meter.plan == settings.plan and result.damper.damping == settings.damping
   claim result.heartbeat_interval == settings.heartbeat_interval
   claim result.max_frame_size == settings.max_frame_size
+  claim result.jobs == saved.jobs
 
   interval = settings.heartbeat_interval
   Router {
@@ -148,7 +157,7 @@ pub fn Router.resume(settings: Settings, saved: Checkpoint) -> Router {
 pub fn Router.checkpoint(self) -> Checkpoint {
   claim result.month == @month() and result.used == @used()
   claim result.carried == @cellular.meter.carried and result.next_id == @cellular.next_id
-  claim result.is_broadband_healthy == @is_healthy(:broadband)
+  claim result.is_broadband_healthy == @is_healthy(:broadband) and result.jobs == @jobs
   claim @damper.is_penalty_at_most(result.penalty) and result.penalty <= @penalty() + 100
 
   // A restart mustn't send traffic away again, or for longer than the ceiling says. Only the last
@@ -186,7 +195,7 @@ pub fn Router.send(
   spec cost = 5 + payload.size + terms.packet_overhead + reply_cost
 
   claim fails == (max(5 + payload.size, 3 + reply_room) > @max_frame_size)
-  claim @cellular.meter.plan == terms and @damper == old @damper
+  claim @cellular.meter.plan == terms and @damper == old @damper and @jobs == old @jobs
   claim frame.size == if succeeds and result is :transmit(_) { 5 + payload.size } else { 0 }
 
   // Broadband is taken exactly when it's healthy and its penalty is below the threshold.
@@ -299,6 +308,34 @@ pub fn Router.hand_in(
   reply_room: Int,
   lifetime: Duration,
 ) -> JobNumber fails JobRefused {
+  spec before = old @jobs
+  spec held = before.open.count(job => job.class == class)
+    + before.ended.count(outcome => outcome.class == class)
+
+  claim succeeds
+    == (reply_room >= 1
+      and 1s <= lifetime <= 24h
+      and max(12 + payload.size, 8 + reply_room) <= @max_frame_size
+      and held < 64)
+
+  claim identical(@cellular, old @cellular) and @damper == old @damper and @pulse == old @pulse
+  claim if fails { @jobs == before }
+
+  // The number is higher than any before it, and the job is due at once.
+  claim if succeeds {
+    job = Job {
+      number: result,
+      class,
+      payload,
+      reply_room: u16(reply_room),
+      ends_at: now + lifetime,
+    }
+
+    before.next_number <= result < @jobs.next_number
+      and @jobs.open == before.open + [job]
+      and @jobs.ended == before.ended
+  }
+
   if reply_room < 1 { fail :no_reply_room }
   if lifetime < 1s or lifetime > 24h { fail :bad_lifetime }
   if @oversized_part(payload.size, reply_room) is some(part) { fail :too_large(part) }
@@ -314,7 +351,21 @@ fn Router.oversized_part(self, payload_size: Size, reply_room: Int) -> TooLarge?
 
 // Returns each job's outcome once, in the order that they ended. Save the checkpoint before you act
 // on it, or a power cut could bring the job back.
-pub fn Router.collect(edit self) -> Outcome? { @jobs.collect() }
+pub fn Router.collect(edit self) -> Outcome? {
+  spec before = old @jobs
+
+  claim identical(@cellular, old @cellular) and @damper == old @damper and @pulse == old @pulse
+  claim @jobs.open == before.open and @jobs.next_number == before.next_number
+  claim result == before.ended.first() and @jobs.ended == before.ended[min(1, before.ended.size)..]
+
+  // So it's safe to take cash instead of a job that's unsent.
+  claim if result is some(outcome) {
+    not @jobs.may_be_tried(outcome.number)
+      and (outcome.ending != :unsent or before.may_end_unsent(outcome.number))
+  }
+
+  @jobs.collect()
+}
 
 // Writes a heartbeat to `frame` if one is due, or else a job's try, and returns the link to
 // transmit it on. Call it until it returns none, at least once in each heartbeat_interval, or up to
@@ -441,6 +492,30 @@ pub fn Router.poll(edit self, now: Moment, edit frame: List<u8>) -> Link? {
 
   claim @cellular.next_id == old @cellular.next_id +% if is_cellular { 1 } else { 0 }
 
+  // Lifetimes run out first, and then at most one job that's due is tried.
+  spec found = (old @jobs).open_at(now)
+
+  claim @jobs.has_expired(old @jobs, now)
+  claim if try_in(frame) is some(header) {
+    @jobs.has_tried(found, frame, now)
+      and (old @jobs).may_be_tried(header.job)
+      and not @jobs.may_end_unsent(header.job)
+  } else {
+    @jobs.open == found
+  }
+
+  // No job that's due waits on broadband, and no sale while there's a working link and room for it.
+  claim if result is none {
+    every job in @jobs.open {
+      fits = max(12 + job.payload.size, 8 + job.reply_room) <= @max_frame_size
+      cost = 12 + job.payload.size + 8 + job.reply_room + 2 * terms.packet_overhead
+      has_room = @used().total() + cost <= terms.allowance
+      may_go = @active_link() == :broadband
+        or (job.class == :sales and @is_healthy(:cellular) and has_room)
+      not (job.resting_since is none and fits and may_go)
+    }
+  }
+
   frame.clear()
   @jobs.advance(now)
   if @pulse.take_miss(now) { @damper.record_miss() }
@@ -452,6 +527,9 @@ pub fn Router.poll(edit self, now: Moment, edit frame: List<u8>) -> Link? {
   }
 
   if @cellular.poll(now, not @damper.is_usable(), edit frame) { return :cellular }
+
+  // So a try is counted in the right month.
+  prove @month() == (old self).month_at(now)
 
   at = try @jobs.next_to_try(job => @may_try(job, now))
   job = @jobs.open[at]
@@ -518,6 +596,13 @@ pub fn Router.receive(edit self, now: Moment, link: Link, frame: [u8]) -> [u8]? 
 
   claim (result is not none) == (header is some(:reply(_)) and is_accepted)
   claim if result is some(payload) { payload == frame[3..] }
+
+  // A job's reply is accepted in the same way, and goes to the job whose number it has.
+  claim if header is some(:job_reply(_, number)) and is_accepted {
+    @jobs.has_taken_reply(old @jobs, number, frame[8..])
+  } else {
+    @jobs == old @jobs
+  }
 
   // Such a reply shows that cellular works, and nothing that arrives counts against it.
   claim if old @is_healthy(:cellular)

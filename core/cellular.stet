@@ -87,6 +87,10 @@ pub fn Cellular.refusal(
   request_size: Size,
   reply_size: u16,
 ) -> Wait? {
+  claim if result is none {
+    @meter.can_spend(ration.account_of(class), @cost(request_size, reply_size))
+  }
+
   cost = @cost(request_size, reply_size)
   if ration.refusal(@meter, class, cost, now) is some(reason) { return reason }
   if @is_worth_trying(class, reply_size > 0, now) { none } else { :cellular_down }

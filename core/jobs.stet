@@ -1,5 +1,7 @@
 // The router's jobs, from when they're handed in until their outcomes are collected.
 
+part job_terms
+
 import bytes { Bytes }
 import ./timing { is_recent }
 import ./traffic { Class }
@@ -31,6 +33,8 @@ pub fn seat_of(class: Class, number: Size) -> Size {
   Int(class) * jobs_per_class + number % jobs_per_class
 }
 
+fn Job.seat(self) -> Size { seat_of(@class, @number) }
+
 pub type Ending =
   | answered(List<u8>)
   | unsent   // No try was ever written, so the server hasn't seen it and never will.
@@ -43,6 +47,27 @@ pub type Jobs {
   pub readonly open: List<Job> = [],       // From the oldest.
   pub readonly ended: List<Outcome> = [],  // From the first to end.
 }
+  claim every class in Class.all {
+    @open.count(job => job.class == class) + @ended.count(outcome => outcome.class == class) <= 64
+  }
+
+  claim every job in @open { job.number < @next_number }
+  claim every outcome in @ended { outcome.number < @next_number }
+
+  // A number belongs to one job, which is either open or has one outcome. No two open jobs have one
+  // seat, so the gateway has room for them all.
+  // allow(slow-guard): there are at most 256 jobs.
+  claim every i in 0..@open.size {
+    every j in 0..i {
+      @open[j].number < @open[i].number and @open[j].seat() != @open[i].seat()
+    }
+  }
+
+  // allow(slow-guard): there are at most 256 jobs.
+  claim every i in 0..@ended.size {
+    every j in 0..i { @ended[j].number != @ended[i].number }
+      and every job in @open { job.number != @ended[i].number }
+  }
 
 pub Jobs is Bytes
 Jobs is Equal
@@ -65,7 +90,7 @@ pub fn Jobs.add(
 
   // The class isn't full, so one of the next 64 numbers has a free seat.
   var number = @next_number
-  while @open.any(job => seat_of(job.class, job.number) == seat_of(class, number)) { number += 1 }
+  while @open.any(job => job.seat() == seat_of(class, number)) { number += 1 }
   @open.push(Job { number, class, payload, reply_room, ends_at })
   @next_number = number + 1
   number
@@ -73,7 +98,15 @@ pub fn Jobs.add(
 
 // Ends the jobs whose lifetimes have run out, from the earliest, and finds which others are due.
 pub fn Jobs.advance(edit self, now: Moment) {
+  claim @has_expired(old self, now)
+  claim @open == (old self).open_at(now)
+
   while @open.find_min_by(job => job.ends_at) is some(at) and @open[at].ends_at <= now {
+    invariant @has_only_expired(old self, now)
+    invariant every job in @open { (old @open).has(job) }
+    invariant every job in old @open { @open.has(job) or @ended.has(job.lapsed()) }
+    invariant @open_at(now) == (old self).open_at(now)
+
     @end(at, if @open[at].tries == 0 { :unsent } else { :unknown })
   }
 
@@ -84,6 +117,10 @@ pub fn Jobs.advance(edit self, now: Moment) {
 
 // The position of the job to try next, out of those that are due and may go.
 pub fn Jobs.next_to_try(self, may_go: pure fn(Job) -> Bool) -> Size? {
+  claim if result is some(at) {
+    at < @open.size and @open[at].resting_since is none and may_go(@open[at])
+  }
+
   for class in Class.all {
     found =
       @open.find_where(job => job.class == class and job.resting_since is none and may_go(job))
@@ -94,6 +131,10 @@ pub fn Jobs.next_to_try(self, may_go: pure fn(Job) -> Bool) -> Size? {
 }
 
 pub fn Jobs.write_try(edit self, at: Size, id: u16, now: Moment, edit frame: List<u8>) {
+  require at < @open.size
+
+  claim if (old @open)[at].resting_since is none { @has_tried(old @open, frame, now) }
+
   edit job = @open[at]
 
   // Only a clock that's set back again and again could make the index come round.
