@@ -19,6 +19,14 @@ pub type Delivery = seats.Delivery
 
 // It serves one router.
 pub type Gateway { cellular_ids: ReplayWindow, seats: Seats }
+  // No call and no clock makes it forget that a job was passed on.
+  claim every method {
+    every class: Class {
+      every job: JobNumber {
+        if (old @seats).has_passed(class, job) { @seats.has_passed(class, job) }
+      }
+    }
+  }
 
 // The right to answer one request, once.
 pub unique type Ticket {
@@ -65,6 +73,7 @@ pub fn Gateway.receive(
 ) -> Arrival {
   spec header = wire.read_header(frame)
   spec window = old @cellular_ids
+  spec before = old @seats
 
   claim if result is not :answer(_) {
     answer.size == if result is :echo { wire.heartbeat_size } else { 0 }
@@ -87,7 +96,53 @@ pub fn Gateway.receive(
         and job == Job { number: sent.job, class: sent.class, reply_room: sent.reply_room }
         and payload == frame[12..]
     }
-    :answer(_) => header is some(:job_try(_))
+    :answer(answer_link) => {
+      header is some(:job_try(sent))
+        and not before.has_seen(sent)
+        and if before.kept_reply(sent.class, sent.job) is some(reply) {
+          answer_link == link and seats.is_reply_to(sent, reply, answer)
+        } else {
+          asker = before.waiting_try(sent.class, sent.job)
+            else ArrivedTry { header: sent, link, arrived_at: now }
+          (answer_link, asker.link) == (:cellular, :cellular)
+            and wire.read_header(answer) == some(:echo(asker.header.id))
+        }
+    }
+  }
+
+  // A job is passed on at its first try and at no other. Only a later job in its seat prevents
+  // that.
+  claim if header is some(:job_try(sent)) {
+    (result is :job(_, _)) == not before.has_passed(sent.class, sent.job)
+      and @seats.has_passed(sent.class, sent.job)
+      and every class: Class {
+        every job: JobNumber {
+          if @seats.has_passed(class, job) and not before.has_passed(class, job) {
+            class == sent.class and job % 64 == sent.job % 64 and job <= sent.job
+          }
+        }
+      }
+  } else {
+    identical(@seats, before)
+  }
+
+  // A reply is kept until a later job takes its seat, and answers each try that isn't a copy.
+  claim every class: Class {
+    every job: JobNumber {
+      @seats.kept_reply(class, job) == before.kept_reply(class, job)
+        or (@seats.kept_reply(class, job) is none
+          and result is :job(later, _)
+          and later.class == class
+          and later.number > job
+          and later.number % 64 == job % 64)
+    }
+  }
+
+  claim if header is some(:job_try(sent))
+      and not before.has_seen(sent)
+      and before.kept_reply(sent.class, sent.job) is some(reply)
+      and reply.size <= sent.reply_room {
+    result is :answer(_) and @seats.has_seen(sent)
   }
 
   // Of the heartbeats and plain requests it ignores just those that it has already seen on
@@ -155,6 +210,39 @@ pub fn Gateway.reply(
   payload: [u8],
   edit frame: List<u8>,
 ) -> Delivery fails ReplyRefused {
+  spec before = old @seats
+  spec waiting = before.waiting_try(job.class, job.number)
+
+  claim fails == (payload.size > job.reply_room)
+  claim @cellular_ids == old @cellular_ids
+
+  // It's kept for this job and no other, if it's the first.
+  claim every class: Class {
+    every number: JobNumber {
+      is_kept = succeeds and waiting is not none and (class, number) == (job.class, job.number)
+      if is_kept {
+        @seats.kept_reply(class, number) is some(reply) and reply == payload
+      } else {
+        @seats.kept_reply(class, number) == before.kept_reply(class, number)
+      }
+    }
+  }
+
+  // It answers the waiting try exactly when that arrived less than a minute before, and has room.
+  claim if succeeds
+      and waiting is some(last)
+      and 0s <= now - last.arrived_at < 1m
+      and payload.size <= last.header.reply_room {
+    result == :transmit(last.link)
+      and last.header.job == job.number
+      and seats.is_reply_to(last.header, payload, frame)
+  } else {
+    frame.is_empty()
+      and if succeeds {
+        result == if waiting is none { Delivery.dropped } else { :kept }
+      }
+  }
+
   frame.clear()
   if payload.size > job.reply_room { fail :no_room }
   @seats.reply(now, job.class, job.number, payload, edit frame)

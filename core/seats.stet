@@ -24,6 +24,9 @@ pub data Seat {
 }
 
 pub type Seats { seats: List<Seat?> } where seats.size == seat_count
+  claim every place in @seats {
+    if place is some(seat) and seat.progress is :serving(last) { last.header.job == seat.job }
+  }
 
 // What to do about a try.
 pub type Verdict = nothing | pass_on | transmit(Link)
@@ -35,6 +38,34 @@ pub type Delivery =
   | dropped  // The job has ended, has a reply already, or was forgotten in a restart.
 
 pub fn Seats.new() -> Seats { Seats { seats: List.filled(seat_count, none) } }
+
+// Whether this job, or a later one with its seat, has been passed to the server.
+pub spec fn Seats.has_passed(self, class: Class, job: JobNumber) -> Bool {
+  @seats[seat_of(class, job)] is some(seat) and seat.job >= job
+}
+
+spec fn Seats.seat(self, class: Class, job: JobNumber) -> Seat? {
+  if @seats[seat_of(class, job)] is some(seat) and seat.job == job { seat } else { none }
+}
+
+pub spec fn Seats.has_seen(self, header: Try) -> Bool {
+  @seat(header.class, header.job) is some(seat) and seat.tries_seen.has(header.index)
+}
+
+pub spec fn Seats.waiting_try(self, class: Class, job: JobNumber) -> ArrivedTry? {
+  if @seat(class, job)?.progress is some(:serving(last)) { last } else { none }
+}
+
+pub spec fn Seats.kept_reply(self, class: Class, job: JobNumber) -> List<u8>? {
+  if @seat(class, job)?.progress is some(:replied(reply)) { reply } else { none }
+}
+
+// Whether the frame is this reply to the try, and within the room that the try paid for.
+pub spec fn is_reply_to(header: Try, reply: [u8], frame: [u8]) -> Bool {
+  wire.read_header(frame) == some(:job_reply(header.id, header.job))
+    and frame[8..] == reply
+    and reply.size <= header.reply_room
+}
 
 pub fn Seats.receive(edit self, arrival: ArrivedTry, edit answer: List<u8>) -> Verdict {
   Try { class, job, index, .. } = arrival.header
