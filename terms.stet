@@ -108,6 +108,17 @@ spec fn answer_size(frame: [u8]) -> Int {
   if try_in(frame) is some(header) { 8 + Int(header.reply_room) } else { 3 }
 }
 
+// Whether a job fits in a frame, and either broadband is in use or it's a sale that cellular is
+// healthy enough for and has room for.
+spec fn Router.has_way_for(self, job: Job) -> Bool {
+  terms = @cellular.meter.plan
+  cost = 12 + job.payload.size + 8 + job.reply_room + 2 * terms.packet_overhead
+  has_room = @used().total() + cost <= terms.allowance
+  max(12 + job.payload.size, 8 + job.reply_room) <= @max_frame_size
+    and (@active_link() == :broadband
+      or (job.class == :sales and @is_healthy(:cellular) and has_room))
+}
+
 // What had been paid for a datagram that arrives on cellular, or none if it's a stray.
 spec fn Router.payment_for(self, now: Moment, frame: [u8]) -> prepaid.Entry? {
   id = answer_id(frame) else return none

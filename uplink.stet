@@ -506,18 +506,11 @@ pub fn Router.poll(edit self, now: Moment, edit frame: List<u8>) -> Link? {
 
   // No job that's due waits on broadband, and no sale while there's a working link and room for it.
   claim if result is none {
-    every job in @jobs.open {
-      fits = max(12 + job.payload.size, 8 + job.reply_room) <= @max_frame_size
-      cost = 12 + job.payload.size + 8 + job.reply_room + 2 * terms.packet_overhead
-      has_room = @used().total() + cost <= terms.allowance
-      may_go = @active_link() == :broadband
-        or (job.class == :sales and @is_healthy(:cellular) and has_room)
-      not (job.resting_since is none and fits and may_go)
-    }
+    every job in @jobs.open { job.resting_since is not none or not @has_way_for(job) }
   }
 
   frame.clear()
-  @jobs.advance(now)
+  if not @jobs.open.is_empty() { @jobs.advance(now) }
   if @pulse.take_miss(now) { @damper.record_miss() }
   if @pulse.is_due(@heartbeat_interval, now) {
     @heartbeat_id = @heartbeat_id +% 1
@@ -531,6 +524,7 @@ pub fn Router.poll(edit self, now: Moment, edit frame: List<u8>) -> Link? {
   // So a try is counted in the right month.
   prove @month() == (old self).month_at(now)
 
+  if @jobs.open.is_empty() { return none }
   at = try @jobs.next_to_try(job => @may_try(job, now))
   job = @jobs.open[at]
   link = @active_link()
@@ -545,6 +539,8 @@ pub fn Router.poll(edit self, now: Moment, edit frame: List<u8>) -> Link? {
 
 // A job may have been handed in before a restart, when max_frame_size was larger.
 fn Router.may_try(self, job: Job, now: Moment) -> Bool {
+  claim if @has_way_for(job) { result }
+
   if @oversized_part(job.payload.size, job.reply_room) is not none { return false }
   @damper.is_usable()
     or @cellular.refusal(now, job.class, job.try_size(), u16(job.reply_size())) is none

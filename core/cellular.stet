@@ -98,7 +98,7 @@ pub fn Cellular.refusal(
 
 // Pays for a request that has no refusal and for its reply, and returns the id for its frame.
 // `send` or `poll` has to have renewed the month by this clock.
-pub fn Cellular.pay(
+pub inline fn Cellular.pay(
   edit self,
   now: Moment,
   class: Class,

@@ -119,6 +119,8 @@ pub fn Jobs.advance(edit self, now: Moment) {
 pub fn Jobs.next_to_try(self, may_go: pure fn(Job) -> Bool) -> Size? {
   claim if result is some(at) {
     at < @open.size and @open[at].resting_since is none and may_go(@open[at])
+  } else {
+    every job in @open { job.resting_since is not none or not may_go(job) }
   }
 
   for class in Class.all {
