@@ -292,3 +292,18 @@ test "nor do sales whose cellular tries arrive after later jobs have taken their
   expect network.router.is_healthy(:cellular) and network.served.size == 128
   expect network.router.used().sales == 64 * 871 and network.billed_for_sales() == 64 * 871
 }
+
+test "a router that starts afresh needs a new gateway, or it can get an earlier job's reply" {
+  is_gateway_new = each(true, false)
+  var network = open_shop()
+  afresh = network.router.checkpoint()
+  _ = network.add()
+  network.run_to(2m)
+
+  if is_gateway_new { _ = network.restart_gateway() }
+  network.resume_router(afresh)
+  _ = network.add()
+  network.run(10s)
+  expect network.served.size == if is_gateway_new { 2 } else { 1 }
+  expect network.collect()?.ending == :answered(network.served[network.served.size - 1].reply)
+}

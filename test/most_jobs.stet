@@ -1,0 +1,58 @@
+// Runs the most and the largest jobs that there can be through both ends and a restart, on each
+// link.
+
+import bytes
+import gateway { Gateway }
+import uplink { Checkpoint, Class, Link, Outcome, Plan, Router, Settings }
+
+const noon = Moment.from_seconds(1_800_000_000)
+const largest = Settings { plan: Plan { allowance: 1 << 40, reserve: 0 }, max_frame_size: 0xffff }
+
+fn insist(holds: Bool, rule: Str) {
+  if not holds { panic("broken: {rule}") }
+}
+
+fn reply_to(number: Int) -> List<u8> { List.filled(0xffff - 8, u8.wrap(number)) }
+
+fn restarted(saved: Checkpoint) -> Router {
+  Router.resume(largest, bytes.try_decode<Checkpoint>(bytes.encode(saved)) else panic("it reads"))
+}
+
+fn run_on(link: Link) {
+  var router = Router.new(largest, noon), far_end = Gateway.new()
+  var frame = List<u8>(), answer = List<u8>(), served = 0, outcomes = List<Outcome>()
+  for class in Class.all {
+    for _ in 0..64 {
+      _ = router.hand_in(noon, class, List.filled(0xffff - 12, u8(7)), 0xffff - 8, 24h)
+    }
+  }
+
+  // The first replies are all lost in a power cut.
+  penalty = if link == :cellular { 1000 } else { 0 }
+  for now in [noon, noon + 5s, noon + 24h] {
+    router = restarted(Checkpoint { ..router.checkpoint(), penalty })
+    while router.poll(now, edit frame) is some(chosen) {
+      match take far_end.receive(now, chosen, frame, edit answer) {
+        :job(job, _) => {
+          served += 1
+          _ = far_end.reply(now, job, reply_to(job.number), edit answer)
+        }
+        :answer(back) => _ = router.receive(now, back, answer)
+        :ignored | :echo | :request(_, _) => {}
+      }
+    }
+  }
+
+  while router.collect() is some(outcome) { outcomes.push(outcome) }
+  insist(outcomes.size == 256, "each job has an outcome")
+  insist(served == if link == :cellular { 192 } else { 256 }, "each is served once, if it may move")
+  for outcome in outcomes {
+    may_move = link == :broadband or outcome.class != :bulk
+    is_true = outcome.ending == if may_move { :answered(reply_to(outcome.number)) } else { :unsent }
+    insist(is_true, "each outcome is true")
+  }
+}
+
+fn main() {
+  for link in Link.all { run_on(link) }
+}
