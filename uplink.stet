@@ -176,7 +176,7 @@ pub fn Router.checkpoint(self) -> Checkpoint {
     is_broadband_healthy: @is_healthy(:broadband),
     penalty: @damper.penalty_to_save(),
     awaited: @cellular.awaited(),
-    jobs: @jobs,
+    jobs: copy @jobs,
   }
 }
 

@@ -33,8 +33,6 @@ pub fn seat_of(class: Class, number: Size) -> Size {
   Int(class) * jobs_per_class + number % jobs_per_class
 }
 
-fn Job.seat(self) -> Size { seat_of(@class, @number) }
-
 pub type Ending =
   | answered(List<u8>)
   | unsent   // No try was ever written, so the server hasn't seen it and never will.
@@ -59,7 +57,8 @@ pub type Jobs {
   // allow(slow-guard): there are at most 256 jobs.
   claim every i in 0..@open.size {
     every j in 0..i {
-      @open[j].number < @open[i].number and @open[j].seat() != @open[i].seat()
+      @open[j].number < @open[i].number
+        and (@open[j].class != @open[i].class or @open[j].number % 64 != @open[i].number % 64)
     }
   }
 
@@ -90,7 +89,7 @@ pub fn Jobs.add(
 
   // The class isn't full, so one of the next 64 numbers has a free seat.
   var number = @next_number
-  while @open.any(job => job.seat() == seat_of(class, number)) { number += 1 }
+  while @open.any(job => seat_of(job.class, job.number) == seat_of(class, number)) { number += 1 }
   @open.push(Job { number, class, payload, reply_room, ends_at })
   @next_number = number + 1
   number
