@@ -37,7 +37,7 @@ None.
 - Cellular ids come round after 65,536 frames. If an answer is still awaited then, and was paid for less than 2 minutes before, both answers with that id are accepted, and neither is refunded.
 - An answer that was awaited when the checkpoint was saved is still accepted once after a restart. It stays counted at its largest size, in each month that paid for it.
 - A gateway that has just started answers at once, even if a frame is a copy of one that it answered before.
-- The gateway drops a cellular frame that's a copy. It forgets when it restarts, and 2 minutes after the newest frame by its own clock. Setting that back to before the frame starts the 2 minutes again. It takes a frame that's more than 32,768 behind for a new one.
+- The gateway drops a cellular heartbeat or plain request that's a copy. It forgets when it restarts, and 2 minutes after the newest frame by its own clock. Setting that back to before the frame starts the 2 minutes again. It takes a frame that's more than 32,768 behind for a new one.
 - A packet or a reply room that wouldn't fit in `max_frame_size` is refused, on either link.
 - A change of offset, by less than a day, moves the saved month to the new midnights and keeps its count.
 - A new billing day takes effect when the saved month ends. The count then starts again, for a month that runs to the new day.
@@ -51,3 +51,4 @@ None.
 - A sale's cellular try gets an echo as its answer if a try on broadband takes its place within a minute, or if it's the first to arrive there for a job that the gateway has since replaced. Otherwise a sale that's answered on broadband would count against a working link, and break rule 10. Any other try that's left unanswered stays counted at its largest size.
 - The gateway remembers one job for each class and each remainder of its number by 64. A later job in that place shows that the earlier one has ended, so the gateway no longer passes that one on or sends its reply. A restart forgets them all.
 - Jobs and uncollected outcomes survive the router's restart as they were.
+- A router that starts afresh gives out its numbers again, so it needs a new gateway, as README.md says.

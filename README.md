@@ -1,5 +1,5 @@
 # uplink
-Moves a bakery's traffic to a metered cellular link when its broadband is sick. It judges both links by heartbeats of 3 bytes, keeps traffic off a line that bounces, projects the allowance to the month's end, and holds back a reserve for the registers.
+Moves a bakery's traffic to a metered cellular link when its broadband is sick. It judges both links by heartbeats of 3 bytes, keeps traffic off a line that bounces, projects the allowance to the month's end, and holds back a reserve for the registers. A request that's handed in as a job is retried until it's answered, and served only once.
 
 The package does no input or output. You pass in the time and the datagrams that arrive, and transmit the frames that it writes.
 
@@ -7,7 +7,7 @@ The package does no input or output. You pass in the time and the datagrams that
 |-|-|
 | uplink | `Router`, the bakery's end of the tunnel |
 | gateway | `Gateway`, the far end, which sends only what the router has paid for |
-| simulation | `Network`, which joins the two by simulated links, with a carrier that keeps its own bill, of when each datagram is sent and when it arrives. It can also slow the server, cut the power and restart the gateway |
+| simulation | `Network`, which joins the two by simulated links, with a carrier that keeps its own bill, of when each datagram is sent and when it arrives. It can also carry jobs, slow the server, cut the power and restart the gateway |
 
 ## A sale during an outage
 Add the package with `stet add DIR bakery/uplink`.
@@ -43,9 +43,68 @@ fn main() {
 It prints `approved by cellular, 145 bytes used`. In a real router:
 - Call `poll` until it returns none, at least once in each `heartbeat_interval`, which is a second by default. Polls may be uneven, and up to 5% further apart than that. Transmit each frame as soon as you can after it's written.
 - Give `receive` every datagram that arrives, whoever sent it.
-- Save `checkpoint()` whenever it has changed, and always before you transmit on cellular. `bytes.encode` writes it, in 70 bytes and about 16 more for each answer that's awaited, so a burst is cheaper with one save before it's all transmitted. After a restart, call `Router.resume` and not `new`.
-- Keep a packet that's told to `:wait`, and offer it again later. The router has no queue, and doesn't retransmit.
+- Save `checkpoint()` whenever it has changed, and always before you transmit on cellular. `bytes.encode` writes it, in about 80 bytes and 16 more for each answer that's awaited, so a burst is cheaper with one save before it's all transmitted. After a restart, call `Router.resume` and not `new`.
+- Keep a packet that's told to `:wait`, and offer it again later. The router doesn't queue or retransmit plain packets. If you resend one, the server may see it twice, so make a card payment a job.
 - The tunnel neither encrypts nor authenticates, so run it on a private network. If you wrap it in something that does, add those bytes to the plan's `packet_overhead`.
+
+## A sale as a job
+```stet
+import bakery/uplink { Plan, Router, Settings }
+import bakery/uplink/gateway { Gateway }
+
+fn main() {
+  var now = Clock.now(), frame = List<u8>(), answer = List<u8>()
+  var router = Router.new(Settings { plan: Plan { allowance: 50_000_000, reserve: 10_000_000 } }, now)
+  var far_end = Gateway.new()
+
+  // Its reply may have up to 200 bytes, and it's tried for 2 minutes.
+  _ = router.hand_in(now, :sales, "2 baguettes", 200, 2m)
+  // A real router saves router.checkpoint() here.
+
+  for second in 0..=5 {
+    while router.poll(now, edit frame) is some(link) {
+      // And here, if uplink.is_try(frame) or the link is cellular.
+      back = match take far_end.receive(now, link, frame, edit answer) {
+        :echo => link
+        :answer(answer_link) => answer_link
+        :job(job, order) => {
+          Console.print("the server charges job {job.number} for {order.utf8_lossy()}")
+          :transmit(reply_link) = far_end.reply(now, job, "approved", edit answer) else continue
+          reply_link
+        }
+        :request(_, _) | :ignored => continue
+      }
+
+      // The first reply is lost, so it's the try at second 5 that's answered.
+      if second > 0 { _ = router.receive(now, back, answer) }
+    }
+
+    now += 1s
+  }
+
+  while router.collect() is some(outcome) {
+    // And here, before it acts on the outcome.
+    match outcome.ending {
+      :answered(reply) => Console.print("job {outcome.number}: {reply.utf8_lossy()}")
+      :unsent => Console.print("job {outcome.number} never left, so take cash")
+      :unknown => Console.print("job {outcome.number} may have been charged, so look it up")
+    }
+  }
+}
+```
+It prints `the server charges job 0 for 2 baguettes`, once, and then `job 0: approved`.
+- A job needs a reply room of at least 1, and a lifetime from 1 second to 24 hours. A class holds 64 jobs, and each counts until you collect its outcome. Numbers only grow, and may skip.
+- `poll` writes the first try at once, the second 5 seconds later, and then doubles the wait. A try is routed, rationed and counted like any packet of its class. If it has to wait, it goes at the first poll that allows it.
+- **A try's header is 12 bytes, and its reply's is 8,** where a plain packet's are 5 and 3. So by default a job's payload has at most 1388 bytes, and its reply room 1392.
+- **Save the checkpoint after handing in or collecting a job, and before transmitting a try on either link.** Otherwise a power cut can bring a number or an outcome back, or call a job unsent that the server has seen. The checkpoint holds each open job's payload and each uncollected reply, which by default is 365 KB at most.
+- The server may take any time to give `Gateway.reply` its reply. That answers the try which arrived last, if it came less than a minute before, and is kept for the later ones. The gateway remembers at most 256 jobs.
+- Checkpoints from before there were jobs still open, but an older version of this package can't open a new one. An older gateway ignores tries, so update that end first.
+- An unknown job may still reach the server after it has ended, if its try was delayed.
+- Each cellular try pays for a reply. So a slow server costs the full reply room of each try that's left unanswered.
+
+**A gateway that restarts forgets its jobs, so it may pass one on again.** If that matters, have the server remember the numbers that it has served. The gateway drops a reply to a job that it has forgotten.
+
+**A router that starts afresh gives out its numbers again.** That's `Router.new`, or `resume` from an out-of-date checkpoint. A gateway that kept running would ignore the new jobs, or answer them with the old jobs' replies. So stop the old router and the gateway, wait 2 minutes for their datagrams to die out, and start with a new `Gateway`. Throw away the replies that the server still owes, and have it forget the numbers that it has served.
 
 ## Set the clock first
 **The router trusts its clock. One call with a clock that's set past the month's end renews the allowance,** so the carrier's real one can be overrun. Putting the clock right doesn't undo that: the router stays in the later month, and doesn't renew again until that month ends.
@@ -76,6 +135,7 @@ Cellular's heartbeats slow down in a long failover, and stop when only the reser
 - **A silent server looks like a dead link** when no echo shows otherwise, so it holds up traffic in the same way.
 - **Sales that ask for no reply can still drain the reserve unnoticed.** Give a sale room for a reply, even of one byte.
 - Such a sale is also sent on a sick link that nothing is checking, which is when no heartbeat or request for a reply has gone out for 30 seconds. It's lost if the link is still dead.
+- Each try of a sale's job counts as a sale. If the job moves to broadband while the server has it, the gateway echoes its cellular try, so that a working link doesn't look dead. A sick link's one try goes to the oldest sale that's due, even if the server is stuck on that one.
 - A restart forgets the unanswered sales, and a clock that jumps ahead makes them look older.
 
 ## The demo
@@ -92,45 +152,56 @@ These hold for each call that returns.
 **The count**
 - `send` and `poll` add each cellular frame that they write to the count, with its headers and the largest answer that it allows. They write one only if the count then stays within the allowance. The frame asks for just the room that was paid for.
 - Unless that frame is a sale, the count also leaves the whole reserve. The count of heartbeats stays within 1% of the allowance. Sales, other traffic and heartbeats are each charged to their own account.
-- `receive` counts a cellular datagram as stray, with the plan's overhead, unless it's an answer that was paid for. That uses up a payment, and refunds at most the room that it left, to the account that paid. A cellular reply is passed on exactly when it was paid for.
+- `receive` counts a cellular datagram as stray, with the plan's overhead, unless it's an answer that was paid for. That uses up a payment, and refunds at most the room that it left, to the account that paid. A cellular reply is accepted exactly when it was paid for.
 - No other packet cancels the payment for an answer within 2 minutes, even if the ids come round. That payments last past midnight, and that several answers with one id are all accepted, is only tested.
 - The count includes all that was paid for the answers that are still awaited. No refund is more than was counted, or takes back a byte that the router has sent or received.
 - The month changes only once it has ended, and before anything more is counted. It opens with what was carried over, which includes each request and heartbeat of the last 30 seconds, and each answer that was paid for in the last 2 minutes and hasn't arrived. No refund takes those requests and heartbeats back. Which dates a month has is only tested.
 
 **The choice of link**
-- A sale that fits in a frame never waits if cellular is judged healthy and the count has room for it. Bulk traffic never takes cellular.
+- A sale that fits in a frame never waits if cellular is judged healthy and the count has room for it, and nor does a sale's try that's due. Bulk traffic never takes cellular.
 - Once three sales have asked cellular for a reply since the last answer that was paid for, and the third is 2 minutes old, the next poll that looks at cellular finds it sick. Setting the clock back starts the 2 minutes again at most. Nothing else makes it sick, except a heartbeat that's overdue.
 - While cellular is sick it takes only sales, and of two that ask for a reply within 30 seconds, at most one.
-- `send` chooses broadband exactly when the line is judged healthy and its penalty is below the threshold.
+- A packet or a try takes broadband exactly when the line is judged healthy and its penalty is below the threshold.
 - Traffic leaves a silent line within five polls that are an interval or more apart. The line turns sick only when a heartbeat is overdue, and that adds one failure's points, up to the ceiling.
 - Only the awaited echo, on broadband and in time, can lower the penalty or make the line healthy. None lowers it while the line is sick. How far it falls is only tested.
 
 **The gateway, the frames and restarts**
-- Each frame reads back as it was written. The gateway echoes only a heartbeat, and gives a ticket only for a request, with that request's room.
-- A reply is written exactly when it fits its ticket and its request arrived less than a minute before. The compiler lets a ticket be used only once.
-- The gateway takes every request and heartbeat that it hasn't seen, however late. It ignores a copy of a cellular frame, until it has had no newer one for 2 minutes by its clock, has restarted, or has seen the ids go half of the way round.
-- A checkpoint and `resume` keep the count, what's carried over, the next id and the broadband line's health, and cellular starts out healthy. The month's end moves by less than a day. That it moves only with the plan's offset is only tested, and so is writing a checkpoint as bytes.
+- Each frame reads back as it was written. The gateway echoes only a heartbeat or a cellular try, and gives a ticket only for a request, with that request's room.
+- A plain reply is written exactly when it fits its ticket and its request arrived less than a minute before. The compiler lets a ticket be used only once.
+- The gateway takes every plain request and heartbeat that it hasn't seen, however late. It ignores a copy of one on cellular, until it has had no newer one for 2 minutes by its clock, has restarted, or has seen the ids go half of the way round.
+- A checkpoint and `resume` keep the count, what's carried over, the next id, the jobs and their outcomes, and the broadband line's health, and cellular starts out healthy. The month's end moves by less than a day. That it moves only with the plan's offset is only tested, and so is writing a checkpoint as bytes.
 - A restart never lowers the penalty, or takes it past the ceiling. A penalty that's a point or more below the threshold stays below it.
 
+**Jobs**
+- A job is refused exactly when it's out of range, too large or its class has 64. Otherwise it gets a number that's higher than any before.
+- A job is open until it gets its one outcome, and outcomes are collected in the order that they came. A poll ends just the jobs whose lifetimes it has reached, before it writes a try.
+- A job that has been tried never ends unsent, and one that has ended is never tried. One that was never tried ends unsent.
+- A try has its job's number, class, room and payload, and is written only when it's due. None that's due and fits in a frame waits while broadband is in use.
+- A reply that's accepted ends the open job whose number it has, if that job has been tried and has room for it. It changes no other job, and never comes out of `receive`.
+- A gateway passes a job on at the first try that arrives, and never again, whatever its clock says. It leaves a job out only if it has passed on a later one whose class and remainder by 64 are the same. The router never has two such jobs open.
+- The gateway keeps a job's first reply until such a later job comes. It sends that reply only with that job's number and within a try's room, and answers each later try with it, unless it takes the try for a copy.
+
 ### Only tested
-- **That the count covers the carrier's bill,** whether it bills a datagram when it's sent or when it arrives, so that neither bill passes the allowance. Away from the month's end, the count equals the bill if nothing is lost. The proofs are about one end at a time, and don't join the two. tests/rules.tests generates plans, loss, delay, copies, port scans, slow servers, power cuts and restarts of the gateway, across the end of a month and a wrap of the ids. tests/ids.tests sends so fast that ids are used again while their replies are awaited.
+- **That the two ends together serve each job at most once and give it one true outcome,** that no try gets two answers, that a reply goes to the try which arrived last, and the order of the tries. tests/once.tests compares both ends with a model, while any frame can arrive at any time, both clocks jump and the router loses power. tests/retries.tests has jobs on the simulated links, and test/most_jobs.stet the largest load.
+- **That the count covers the carrier's bill,** whether it bills a datagram when it's sent or when it arrives, so that neither bill passes the allowance. Away from the month's end, the count equals the bill if nothing is lost. The proofs are about one end at a time, and don't join the two. tests/rules.tests generates plans, jobs, loss, delay, copies, port scans, slow servers, power cuts and restarts of the gateway, across the end of a month and a wrap of the ids. tests/ids.tests sends so fast that ids are used again while their replies are awaited.
 - **That a reply isn't counted twice after a restart** (tests/rules.tests and tests/ids.tests).
 - **That sales stop waiting, and are answered, once cellular works again** (tests/rules.tests).
-- **That a slow server's replies come in time to keep cellular healthy** (tests/rules.tests and tests/unanswered.tests). tests/judging.tests checks the 2 minutes against the sales' true ages.
+- **That a slow server's replies come in time to keep cellular healthy,** even if a job changes links (tests/rules.tests, tests/unanswered.tests and tests/retries.tests). tests/judging.tests checks the 2 minutes against the sales' true ages.
 - **That traffic returns when the half-life says,** and at most three heartbeat intervals sooner after an outage, a power cut, a pause or a jump of the clock. tests/returning.tests generates settings and polling.
 - Pacing cellular's heartbeats and judging that link by them, counting a line's misses out of 16, the calendar, the projection, and when `orders` and `office` may move.
 
 ### Checked at run time
-That settings and checkpoints are in range, and that no count overflows.
+That settings and checkpoints are in range, and that no count overflows. Job numbers have 40 bits, which is enough for at least 17 billion jobs.
 
 ### Assumed
 - The router's clock agrees with the carrier's, the gateway's doesn't jump, and no datagram arrives 30 seconds or more after it was written.
 - The carrier bills a datagram between when it's written and when it arrives.
 - The gateway is this package's, and nobody else sends frames that pass for the tunnel's.
 - No datagram, or copy of one, is overtaken by 32,768 later cellular frames.
+- No job has more than 65,536 tries, or the gateway may take the later ones for copies. It has at most 15 unless the router's clock is set back.
 
 ### Where the count and the bill can differ
 - Bytes that arrive unasked are counted, but can't be stopped. Those that arrive during a power cut, or just before it and unsaved, aren't counted. If a power cut hides an answer and its copy comes later, only one of the two is counted.
-- A gateway that has just started answers at once. So it may pass a network's copy of a request to the server a second time, and answer it again, as may one whose clock has jumped ahead. Nobody paid for that answer, so it can pass the allowance, and if either answer is lost, the count may miss it.
+- A gateway that has just started answers at once. So it may pass a network's copy of a request or a try to the server a second time, and answer it again. One whose clock has jumped ahead may do that with a plain request. Nobody paid for that answer, so it can pass the allowance, and if either answer is lost, the count may miss it.
 - What's sent in a month's last 30 seconds is counted in both months, and billed in one. That goes by the month's end as it was known then, so don't change `utc_offset` within 2 minutes of the new midnight.
-- A reply that's lost, or that's awaited across a restart of the router, stays counted at its largest size.
+- A reply that's lost, or that's awaited across a restart of the router, stays counted at its largest size. So does one that a try paid for and didn't get, as when its job has ended and the gateway has replaced it with a later one.
