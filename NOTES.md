@@ -1,7 +1,7 @@
 # Notes
 
 ## Open questions about the spec
-None.
+- **What should cancelling do to a job that has already been tried?** The ticket says that a cancelled job ends unsent, so that the cashier takes cash. But once a try has been written, the card may have been charged, or may yet be, and the customer would pay twice. Rule 12 forbids that, so such a job is cancelled but ends *unknown*. To make it safe to take cash, the server would have to be able to void a sale.
 
 ## Rules that must always hold
 1. Every byte that crosses the cellular link is counted, in both directions, with its headers, and heartbeats too.
@@ -16,6 +16,8 @@ None.
 10. Sales that are answered in time never make cellular sick, however slow the server is within its minute.
 11. A gateway that keeps running never passes a job to the server twice, whatever is lost, copied or delayed, and whatever the clocks do.
 12. Each job gets one true outcome: an answered job has its own reply, and the server never sees an unsent one.
+13. Once a job is cancelled, the router never tries it again.
+14. Cancelling one job changes no other job or outcome.
 
 ## Other rules
 - While broadband is penalized, sales stay off it even if cellular is dead or spent. That has no limit while the line keeps failing.
@@ -46,6 +48,9 @@ None.
 - Tries are written after any heartbeats, in the order sales, orders, office, bulk, and oldest first within a class. Each is routed, rationed and counted like any packet of its class. One that has to wait costs nothing, isn't counted as made, and holds up no other job.
 - A saved job that no longer fits in `max_frame_size` is kept, and its tries wait.
 - A lifetime runs out at the first poll whose clock has reached its end, before any try, so setting the clock back lengthens it. Jobs that run out at one poll end in the order of their lifetimes' ends, and then oldest first.
+- Cancelling ends an open job at once, even if its lifetime's end has passed. It ends unsent if it was never tried, and unknown if it was. Its outcome is collected like any other, and counts towards its class's 64 until then.
+- Cancelling is refused, and changes nothing, if the job's outcome is waiting to be collected, or if the router has no job with that number.
+- Cancelling writes no frame, and neither costs nor refunds a byte. Tries that were already made stay counted, among the unanswered sales too, or cancelling each sale would hide a dead link and break rule 9.
 - A job is answered by the first reply that's accepted for it, which on cellular has to have been paid for. A later one is counted like any reply, and dropped.
 - The server's reply to a job answers the try that arrived last, on its link, if that was less than a minute before. The gateway keeps it, and answers each later try with it. No try gets two answers, and a copy of a try isn't a later try.
 - A sale's cellular try gets an echo as its answer if a try on broadband takes its place within a minute, or if it's the first to arrive there for a job that the gateway has since replaced. Otherwise a sale that's answered on broadband would count against a working link, and break rule 10. Any other try that's left unanswered stays counted at its largest size.
