@@ -32,6 +32,7 @@ pub type Job = jobs.Job
 pub type JobNumber = wire.JobNumber
 pub type Outcome = jobs.Outcome
 pub type Ending = jobs.Ending
+pub type CancelRefused = jobs.CancelRefused
 
 pub data Settings {
   plan: Plan,
@@ -348,6 +349,10 @@ fn Router.oversized_part(self, payload_size: Size, reply_room: Int) -> TooLarge?
   if payload_size > Int(@max_frame_size) - wire.try_header_size { return :payload }
   if reply_room > Int(@max_frame_size) - wire.job_reply_header_size { :reply_room } else { none }
 }
+
+// Ends an open job at once, so that it's never tried again. Save the checkpoint, and go by the
+// outcome that `collect` gives: it's unsent only if the job was never tried, and else unknown.
+pub fn Router.cancel(edit self, number: Int) fails CancelRefused { @jobs.cancel(number) }
 
 // Returns each job's outcome once, in the order that they ended. Save the checkpoint before you act
 // on it, or a power cut could bring the job back.

@@ -40,6 +40,17 @@ pub type Ending =
 
 pub data Outcome { number: JobNumber, class: Class, ending: Ending }
 
+pub type CancelRefused = already_ended | no_such_job
+
+CancelRefused is Shown {
+  fn text(self) -> Text {
+    match self {
+      :already_ended => "the job has already ended, and its outcome is waiting to be collected"
+      :no_such_job => "the router has no job with that number"
+    }
+  }
+}
+
 pub type Jobs {
   pub readonly next_number: Size = 0,
   pub readonly open: List<Job> = [],       // From the oldest.
@@ -106,7 +117,7 @@ pub fn Jobs.advance(edit self, now: Moment) {
     invariant every job in old @open { @open.has(job) or @ended.has(job.lapsed()) }
     invariant @open_at(now) == (old self).open_at(now)
 
-    @end(at, if @open[at].tries == 0 { :unsent } else { :unknown })
+    @give_up(at)
   }
 
   for edit job in @open {
@@ -157,6 +168,17 @@ pub fn Jobs.write_try(edit self, at: Size, id: u16, now: Moment, edit frame: Lis
 pub fn Jobs.answer(edit self, number: JobNumber, reply: [u8]) {
   at = @open.find_where(job => job.number == number) else return
   if @open[at].tries > 0 and reply.size <= @open[at].reply_room { @end(at, :answered(reply)) }
+}
+
+pub fn Jobs.cancel(edit self, number: Int) fails CancelRefused {
+  if @ended.any(outcome => outcome.number == number) { fail :already_ended }
+  at = @open.find_where(job => job.number == number) else fail :no_such_job
+  @give_up(at)
+}
+
+// A try can't be called back, so only a job that has had none is unsent.
+fn Jobs.give_up(edit self, at: Size) {
+  @end(at, if @open[at].tries == 0 { :unsent } else { :unknown })
 }
 
 fn Jobs.end(edit self, at: Size, take ending: Ending) {

@@ -3,7 +3,9 @@
 import bytes
 import codec
 import ../core/wire
-import ../uplink { Checkpoint, Class, JobRefused, Link, Outcome, Plan, Router, Settings, Usage }
+import ../uplink {
+  CancelRefused, Checkpoint, Class, JobRefused, Link, Outcome, Plan, Router, Settings, Usage,
+}
 
 const noon = Moment.from_seconds(1_800_000_000)
 const bakery = Settings { plan: Plan { allowance: 50_000_000, reserve: 10_000_000 } }
@@ -270,4 +272,77 @@ test "a number is skipped while an open job of its class has its seat" {
   router.poll_once(noon + 1s)
   expect router.collect()?.number == 9
   expect router.hand_in(noon + 1s, :sales, "", 1, 1h) == 64 + 9
+}
+
+test "a job of any class that's cancelled before its first try ends unsent, on either link" {
+  class = each(Class.all)
+  var router = if each(true, false) { Router.new(bakery, noon) } else { failed_over(20_000_000) }
+  used = router.used()
+  number = router.hand_in(noon, class, "hi", 9, 1h)
+  router.cancel(number)
+  expect router.used() == used
+  if each(true, false) { router = router.rebooted() }
+  expect router.seconds_tried(0, 60) == []
+  expect router.outcomes() == [Outcome { number, class, ending: :unsent }]
+}
+
+test "a job that's cancelled after a try ends unknown, and its reply is counted and dropped" {
+  var router = failed_over(10_000_000)
+  number = router.hand_in(noon, :sales, "hi", 9, 1h)
+  expect router.tries_at(noon) == [(number, :cellular)]
+  router.cancel(number)
+  expect router.used().sales == 42 + 45
+  router.take_reply(noon, :cellular, 0, number, "ok")
+  expect router.used() == Usage { sales: 42 + 38, other: 40_000_000 }
+  if each(true, false) { router = router.rebooted() }
+  expect router.seconds_tried(1, 60) == []
+  expect router.outcomes() == [Outcome { number, class: :sales, ending: :unknown }]
+}
+
+test "a job that was tried before a restart isn't unsent when it's cancelled after it" {
+  var router = Router.new(bakery, noon)
+  number = router.hand_in(noon, :sales, "hi", 9, 1h)
+  expect router.seconds_tried(0, 1) == [0]
+  router = router.rebooted()
+  router.cancel(number)
+  expect router.collect()?.ending == :unknown
+}
+
+test "cancelling a job leaves the others' outcomes and the times of their tries as they were" {
+  var router = Router.new(bakery, noon)
+  for _ in 0..3 { _ = router.hand_in(noon, :sales, "hi", 9, 1h) }
+  expect router.seconds_tried(0, 2) == [0, 0, 0]
+  router.take_reply(noon + 2s, :broadband, 0, 2, "ok")
+  router.cancel(0)
+  expect router.seconds_tried(2, 20) == [5, 15]
+  expect router.outcomes()
+    == [answered(2, "ok"), Outcome { number: 0, class: :sales, ending: :unknown }]
+}
+
+test "a cancellation that's refused says why, and changes nothing" {
+  var router = Router.new(bakery, noon)
+  for lifetime in [1s, 1s, 1h] { _ = router.hand_in(noon, :sales, "hi", 9, lifetime) }
+  router.poll_once(noon + 1s)
+  expect router.collect()?.number == 0
+  before = router.checkpoint()
+  expect router.cancel(1) fails :already_ended
+  for number in [0, 3, 2 + 64, 2 + (1 << 40), -1, Int.min_value(), Int.max_value()] {
+    expect router.cancel(number) fails :no_such_job
+  }
+
+  expect router.checkpoint() == before
+}
+
+expect "{CancelRefused.no_such_job}" == "the router has no job with that number"
+
+test "sales that are tried and then cancelled still show that cellular is dead" {
+  var router = failed_over(10_000_000), tried = List<Int>()
+  for second in 0..200 by 10 {
+    number = router.hand_in(noon + 1s * second, :sales, "hi", 9, 1h)
+    tried.extend(router.seconds_tried(second, second + 4, Link.broadband))
+    router.cancel(number)
+  }
+
+  expect not router.is_healthy(:cellular)
+  expect tried.filter(second => second >= 130) == [130, 160, 190]
 }
