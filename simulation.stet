@@ -71,9 +71,9 @@ pub type Network {
   tallies: [Tally; 4] = [Tally {}; 4],
   own_servers: Map<Int, Server> = Map(),  // By job.
   settings: Settings,
-  // The checkpoint is saved only before each try or transmission on cellular, and after handing in
-  // or collecting a job, which is the least that's safe. It's none while it's the same as the
-  // router's, so that a burst of packets doesn't have to list the awaited answers again for each.
+  // The checkpoint is saved only before each try or transmission on cellular, and after handing
+  // in, cancelling or collecting a job, which is the least that's safe. It's none while it's the
+  // same as the router's, so that a burst doesn't have to list the awaited answers for each packet.
   saved: Checkpoint? = none,
   charges_when_saved: Size = 0,
   pair_count: Int = 0,
@@ -131,6 +131,11 @@ pub fn Network.hand_in(
   @save()
   if server is some(own) { @own_servers[job] = own }
   job
+}
+
+pub fn Network.cancel(edit self, job: Int) fails uplink.CancelRefused {
+  @router.cancel(job)
+  @save()
 }
 
 pub fn Network.collect(edit self) -> Outcome? {

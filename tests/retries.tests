@@ -307,3 +307,134 @@ test "a router that starts afresh needs a new gateway, or it can get an earlier 
   expect network.served.size == if is_gateway_new { 2 } else { 1 }
   expect network.collect()?.ending == :answered(network.served[network.served.size - 1].reply)
 }
+
+const no_allowance = Settings { plan: Plan { allowance: 0, reserve: 0 } }
+
+// As `with_only_the_reserve`, but nothing can go on cellular.
+fn cut_off() -> Network {
+  var network = Network.new(no_allowance, zero - 1m)
+  network.server = taking(0s)
+  network.broadband = dead
+  network.run_to(-1us)
+  network
+}
+
+fn Network.mend_broadband_at_30(edit self) {
+  @run_to(30s - 1us)
+  @broadband = Conditions {}
+}
+
+fn unsent(number: Int, class: Class = :sales) -> Outcome {
+  Outcome { number, class, ending: :unsent }
+}
+
+test "a sale that's waiting for broadband is charged when it returns, unless it's cancelled" {
+  var network = cut_off()
+  job = network.add(lifetime: 5m)
+  network.run_to(20_500ms)
+  if each(true, false) {
+    network.cancel(job)
+    expect network.collect() == unsent(job)
+    network.mend_broadband_at_30()
+    network.run_to(400s)
+    expect network.tries.is_empty() and network.served.is_empty() and network.collect() is none
+  } else {
+    network.mend_broadband_at_30()
+    expect network.is_answered_at(132_040ms, job)
+  }
+}
+
+test "the sales before and after a cancelled one are answered" {
+  var network = cut_off()
+  first = network.add(lifetime: 5m)
+  second = network.add(lifetime: 5m)
+  third = network.add(lifetime: 5m)
+  network.run_to(20_500ms)
+  network.cancel(second)
+  expect network.collect() == unsent(second)
+  network.mend_broadband_at_30()
+  expect network.is_answered_at(132_040ms, first)
+  expect network.collect()
+    == Outcome { number: third, class: :sales, ending: network.own_reply(third) }
+  expect network.served.size == 2
+}
+
+test "a job that's cancelled between two polls is never tried" {
+  var network = open_shop()
+  network.run_to(200ms)
+  job = network.add(lifetime: 5m)
+  network.run_to(700ms)
+  network.cancel(job)
+  network.run_to(1s)
+  expect network.tries.is_empty() and network.collect() == unsent(job)
+}
+
+test "a job that has been answered can't be cancelled, and keeps its reply" {
+  var network = open_shop()
+  job = network.add(lifetime: 5m)
+  network.run_to(500ms)
+  expect network.cancel(job) fails :already_ended
+  expect network.collect()?.ending == network.own_reply(job)
+  expect network.cancel(each(job, 1_000_000)) fails :no_such_job
+}
+
+test "a cancelled job counts towards its class's 64 until its outcome is collected" {
+  var network = cut_off(), numbers = List<Int>()
+  for _ in 0..64 { numbers.push(network.add(:bulk, 5m)) }
+  job = numbers[each(0, 9, 63)]
+  network.run_to(20_500ms)
+  network.cancel(job)
+  expect network.cancel(job) fails :already_ended
+  expect network.add(:bulk, 5m) fails :class_full
+  expect network.collect() == unsent(job, :bulk)
+  expect not numbers.has(network.add(:bulk, 5m))
+}
+
+test "a cancelled job stays cancelled through a power cut" {
+  var network = cut_off()
+  first = network.add(lifetime: 5m)
+  second = network.add(lifetime: 5m)
+  network.run_to(20_500ms)
+  network.cancel(first)
+  network.cut_power(4500ms - 1us)
+  expect network.collect() == unsent(first)
+  network.mend_broadband_at_30()
+  expect network.is_answered_at(132_040ms, second)
+  network.run_to(400s)
+  expect network.seconds_tried(first) == [] and network.collect() is none
+}
+
+test "a job can be cancelled after its lifetime's end, until a poll ends it" {
+  var network = cut_off()
+  first = network.add(lifetime: 10s)
+  second = network.add(lifetime: 10s)
+  network.run_to(9s)
+
+  // The network would poll on each second, so its router is carried on by hand.
+  var router = Router.resume(no_allowance, network.router.checkpoint()), frame = List<u8>()
+  router.cancel(second)
+  while router.poll(zero + 12s, edit frame) is not none { expect not uplink.is_try(frame) }
+  for job in [second, first] { expect router.collect() == unsent(job) }
+}
+
+test "a sale that's cancelled while its try is on its way is still charged, so it isn't unsent" {
+  var network = if each(true, false) { open_shop() } else { with_only_the_reserve() }
+  job = network.add(lifetime: 5m)
+  network.run_to(10ms)
+  network.cancel(job)
+  expect network.collect()?.ending == :unknown and network.served.is_empty()
+  network.run_to(400s)
+  expect network.seconds_tried(job) == [0] and network.served.size == 1
+  expect network.collect() is none
+}
+
+test "sales that are cancelled while a slow server has them don't leave cellular looking dead" {
+  var network = with_only_the_reserve()
+  network.server = taking(59s)
+  for _ in 0..3 { _ = network.add(lifetime: 5m) }
+  network.run_to(500ms)
+  for job in 0..3 { network.cancel(job) }
+  network.run_to(400s)
+  expect network.router.is_healthy(:cellular) and network.tries.size == 3
+  expect network.router.used().sales == 3 * 926 and network.billed_for_sales() == 3 * 926
+}
