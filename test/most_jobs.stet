@@ -1,5 +1,5 @@
 // Runs the most and the largest jobs that there can be through both ends and a restart, on each
-// link.
+// link, and cancels as many.
 
 import bytes
 import gateway { Gateway }
@@ -18,14 +18,20 @@ fn restarted(saved: Checkpoint) -> Router {
   Router.resume(largest, bytes.try_decode<Checkpoint>(bytes.encode(saved)) else panic("it reads"))
 }
 
-fn run_on(link: Link) {
-  var router = Router.new(largest, noon), far_end = Gateway.new()
-  var frame = List<u8>(), answer = List<u8>(), served = 0, outcomes = List<Outcome>()
+fn full_router() -> Router {
+  var router = Router.new(largest, noon)
   for class in Class.all {
     for _ in 0..64 {
       _ = router.hand_in(noon, class, List.filled(0xffff - 12, u8(7)), 0xffff - 8, 24h)
     }
   }
+
+  router
+}
+
+fn run_on(link: Link) {
+  var router = full_router(), far_end = Gateway.new()
+  var frame = List<u8>(), answer = List<u8>(), served = 0, outcomes = List<Outcome>()
 
   // The first replies are all lost in a power cut.
   penalty = if link == :cellular { 1000 } else { 0 }
@@ -53,6 +59,27 @@ fn run_on(link: Link) {
   }
 }
 
+// On cellular, all but the bulk jobs have been tried.
+fn cancel_all() {
+  var router = restarted(Checkpoint { ..full_router().checkpoint(), penalty: 1000 })
+  var frame = List<u8>()
+  while router.poll(noon, edit frame) is not none {}
+  for number in reverse 0..256 { router.cancel(number) }
+
+  router = restarted(Checkpoint { ..router.checkpoint(), penalty: 0 })
+  while router.poll(noon + 5s, edit frame) is not none {
+    insist(not uplink.is_try(frame), "no cancelled job is tried")
+  }
+
+  for number in reverse 0..256 {
+    outcome = router.collect() else panic("broken: each cancelled job has an outcome")
+    insist(outcome.number == number, "outcomes come in the order of cancelling")
+    is_true = outcome.ending == if outcome.class == :bulk { :unsent } else { :unknown }
+    insist(is_true, "only a job that wasn't tried is unsent")
+  }
+}
+
 fn main() {
   for link in Link.all { run_on(link) }
+  cancel_all()
 }

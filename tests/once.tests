@@ -20,6 +20,7 @@ type Step =
   | deliver_all
   | reply(u8)
   | reply_to_all
+  | cancel(u8)
   | collect(u8)
   | cut_power(Link)  // Traffic then takes this link.
 
@@ -66,6 +67,7 @@ type World {
   frames: List<(Link, List<u8>)> = [],
   delivered: Size = 0,
   numbers: Set<Int> = Set(),
+  cancelled: Set<Int> = Set(),
   collected: Map<Int, Ending> = Map(),
   served: Set<Int> = Set(),
   owed: List<gateway.Job> = [],
@@ -97,11 +99,27 @@ fn World.hand_in(edit self, class: Class, lifetime: Duration) {
   @model.open.push(OpenJob { number, class, ends_at: @now + lifetime })
 }
 
+// The number may be one that was skipped, or the one after the latest.
+fn World.cancel(edit self, age: u8) {
+  unused = (@numbers.keys().max() else -1) + 1
+  number = unused - age % (unused + 1)
+  if @model.open.first_where(job => job.number == number) is some(job) {
+    @router.cancel(number)
+    @model.end(job, if job.tries.is_empty() { :unsent } else { :unknown })
+    @cancelled.add(number)
+    @save()
+  } else if @model.ended.any(outcome => outcome.number == number) {
+    expect @router.cancel(number) fails :already_ended
+  } else {
+    expect @router.cancel(number) fails :no_such_job
+  }
+}
+
 fn World.poll(edit self) {
   var frame = List<u8>(), tried = List<Int>()
   while @router.poll(@now, edit frame) is some(link) {
     if wire.read_header(frame) is some(:job_try(header)) {
-      expect link == @router.active_link()
+      expect link == @router.active_link() and not @cancelled.has(header.job)
       tried.push(header.job)
       @frames.push((link, frame))
     } else {
@@ -223,6 +241,7 @@ fn World.play(edit self, step: Step) {
     :deliver_all => for at in replace(edit @delivered, @frames.size)..@frames.size { @deliver(at) }
     :reply(age) => if not @owed.is_empty() { @reply(@owed.size - 1 - age % @owed.size) }
     :reply_to_all => while not @owed.is_empty() { @reply(0) }
+    :cancel(age) => @cancel(age)
     :collect(count) => for _ in 0..=count { @collect() }
     :cut_power(link) => {
       saved = bytes.try_decode<Checkpoint>(@saved.0) else panic("it reads back")

@@ -46,6 +46,7 @@ type Step =
   | offer(Class, u8, u8)
   | flood(Class, u8, u8)
   | hand_in(Class, u8, u8, u8)
+  | cancel(u8)
   | run(u8)
   | broadband(Weather)
   | cellular(Weather)
@@ -142,6 +143,11 @@ fn Trial.hand_in(edit self, class: Class, size: Size, reply_room: Size, lifetime
   }
 }
 
+fn Trial.cancel(edit self, choice: u8) {
+  open = @network.router.checkpoint().jobs.open
+  if not open.is_empty() { @network.cancel(open[choice % open.size].number) }
+}
+
 fn Trial.play(edit self, steps: [Step]) {
   for step in steps {
     match step {
@@ -150,6 +156,7 @@ fn Trial.play(edit self, steps: [Step]) {
       :hand_in(class, size, room, seconds) => {
         @hand_in(class, 5 * Int(size), 5 * Int(room) + 1, 1s * seconds + 1s)
       }
+      :cancel(choice) => @cancel(choice)
       :run(seconds) => @network.run(1s * (seconds % 64))
       :broadband(weather) => @network.broadband = weather.conditions
       :cellular(weather) => @network.cellular = weather.conditions
