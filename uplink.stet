@@ -352,7 +352,27 @@ fn Router.oversized_part(self, payload_size: Size, reply_room: Int) -> TooLarge?
 
 // Ends an open job at once, so that it's never tried again. Save the checkpoint, and go by the
 // outcome that `collect` gives: it's unsent only if the job was never tried, and else unknown.
-pub fn Router.cancel(edit self, number: Int) fails CancelRefused { @jobs.cancel(number) }
+pub fn Router.cancel(edit self, number: Int) fails CancelRefused {
+  spec before = old @jobs
+
+  claim if before.open.any(job => job.number == number) {
+    succeeds
+  } else if before.ended.any(outcome => outcome.number == number) {
+    fails :already_ended
+  } else {
+    fails :no_such_job
+  }
+
+  claim identical(self, Router { ..old self, jobs: @jobs })
+  claim if succeeds { @jobs.has_cancelled(before, number) } else { @jobs == before }
+
+  // The job is never tried again, and nobody is told to take cash for one that was tried before.
+  claim if succeeds {
+    not @jobs.may_be_tried(number) and @jobs.may_end_unsent(number) == before.may_end_unsent(number)
+  }
+
+  @jobs.cancel(number)
+}
 
 // Returns each job's outcome once, in the order that they ended. Save the checkpoint before you act
 // on it, or a power cut could bring the job back.

@@ -31,7 +31,7 @@ spec fn Jobs.has_only_expired(self, before: Jobs, now: Moment) -> Bool {
     }
 }
 
-// The outcome of a job whose lifetime runs out.
+// The outcome of a job whose lifetime runs out, or that's cancelled.
 spec fn Job.lapsed(self) -> Outcome {
   Outcome { number: @number, class: @class, ending: if @tries == 0 { :unsent } else { :unknown } }
 }
@@ -70,4 +70,12 @@ pub spec fn Jobs.has_taken_reply(self, before: Jobs, number: JobNumber, reply: [
   @next_number == before.next_number
     and @open == before.open[..at] + before.open[at + 1..]
     and @ended == before.ended + [Outcome { number, class: job.class, ending: :answered(reply) }]
+}
+
+// Whether this job was open and is now the latest to have ended, and nothing else has changed.
+pub spec fn Jobs.has_cancelled(self, before: Jobs, number: Int) -> Bool {
+  at = before.open.find_where(job => job.number == number) else return false
+  @next_number == before.next_number
+    and @open == before.open[..at] + before.open[at + 1..]
+    and @ended == before.ended + [before.open[at].lapsed()]
 }
