@@ -2,6 +2,7 @@
 
 ## Open questions about the spec
 - **What should cancelling do to a job that has already been tried?** The ticket says that a cancelled job ends unsent, so that the cashier takes cash. But once a try has been written, the card may have been charged, or may yet be, and the customer would pay twice. Rule 12 forbids that, so such a job is cancelled but ends *unknown*. To make it safe to take cash, the server would have to be able to void a sale.
+- **Does rule 10 cover a sale that's cancelled, or runs out, while the server has it?** It's taken not to, since that job is never answered. The server's reply normally comes back anyway, and keeps cellular healthy. But if a job whose number is 64 or more higher has replaced it at the gateway by then, the reply is dropped, and its cellular try counts as unanswered.
 
 ## Rules that must always hold
 1. Every byte that crosses the cellular link is counted, in both directions, with its headers, and heartbeats too.

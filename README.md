@@ -96,7 +96,7 @@ It prints `the server charges job 0 for 2 baguettes`, once, and then `job 0: app
 - A job needs a reply room of at least 1, and a lifetime from 1 second to 24 hours. A class holds 64 jobs, and each counts until you collect its outcome. Numbers only grow, and may skip.
 - `poll` writes the first try at once, the second 5 seconds later, and then doubles the wait. A try is routed, rationed and counted like any packet of its class. If it has to wait, it goes at the first poll that allows it.
 - **A try's header is 12 bytes, and its reply's is 8,** where a plain packet's are 5 and 3. So by default a job's payload has at most 1388 bytes, and its reply room 1392.
-- **Save the checkpoint after handing in or collecting a job, and before transmitting a try on either link.** Otherwise a power cut can bring a number or an outcome back, or call a job unsent that the server has seen. The checkpoint holds each open job's payload and each uncollected reply, which by default is 365 KB at most.
+- **Save the checkpoint after handing in, cancelling or collecting a job, and before transmitting a try on either link.** Otherwise a power cut can bring a number, a cancelled job or an outcome back, or call a job unsent that the server has seen. The checkpoint holds each open job's payload and each uncollected reply, which by default is 365 KB at most.
 - The server may take any time to give `Gateway.reply` its reply. That answers the try which arrived last, if it came less than a minute before, and is kept for the later ones. The gateway remembers at most 256 jobs.
 - Checkpoints from before there were jobs still open, but an older version of this package can't open a new one. An older gateway ignores tries, so update that end first.
 - An unknown job may still reach the server after it has ended, if its try was delayed.
@@ -105,6 +105,23 @@ It prints `the server charges job 0 for 2 baguettes`, once, and then `job 0: app
 **A gateway that restarts forgets its jobs, so it may pass one on again.** If that matters, have the server remember the numbers that it has served. The gateway drops a reply to a job that it has forgotten.
 
 **A router that starts afresh gives out its numbers again.** That's `Router.new`, or `resume` from an out-of-date checkpoint. A gateway that kept running would ignore the new jobs, or answer them with the old jobs' replies. So stop the old router and the gateway, wait 2 minutes for their datagrams to die out, and start with a new `Gateway`. Throw away the replies that the server still owes, and have it forget the numbers that it has served.
+
+## When the customer won't wait
+```stet fragment
+router.cancel(number) catch refusal { Console.print("{refusal}") }
+// A real router saves router.checkpoint() here, and then collects as above.
+```
+`cancel` ends an open job of any class at once, and it's never tried again. That writes no frame and costs no bytes. **It doesn't take back a try that has already been made, so don't take cash just because `cancel` succeeded.** Collect the job's outcome, which comes after those of any jobs that ended earlier, save the checkpoint, and go by that:
+
+| Outcome | What happened | What the cashier does |
+|-|-|-|
+| `:unsent` | It was cancelled before any try | Take cash. The card will never be charged |
+| `:unknown` | It had been tried, so the card may have been charged, or may yet be | Look the sale up on the server, and void it there before taking cash. If that can't be done now, note the job's number, so that a charge can be refunded |
+| `:answered(reply)` | The reply came first, so cancelling was refused | Go by the reply |
+
+- Cancelling is refused with `:already_ended` if the job's outcome is waiting to be collected, and with `:no_such_job` if it has been collected or the number was never given out. A refusal changes nothing.
+- A job whose lifetime's end has passed can be cancelled until a poll ends it.
+- A cancelled job counts towards its class's 64 until you collect its outcome. A reply that comes for it is counted, and dropped.
 
 ## Set the clock first
 **The router trusts its clock. One call with a clock that's set past the month's end renews the allowance,** so the carrier's real one can be overrun. Putting the clock right doesn't undo that: the router stays in the later month, and doesn't renew again until that month ends.
@@ -136,6 +153,7 @@ Cellular's heartbeats slow down in a long failover, and stop when only the reser
 - **Sales that ask for no reply can still drain the reserve unnoticed.** Give a sale room for a reply, even of one byte.
 - Such a sale is also sent on a sick link that nothing is checking, which is when no heartbeat or request for a reply has gone out for 30 seconds. It's lost if the link is still dead.
 - Each try of a sale's job counts as a sale. If the job moves to broadband while the server has it, the gateway echoes its cellular try, so that a working link doesn't look dead. A sick link's one try goes to the oldest sale that's due, even if the server is stuck on that one.
+- A try still counts after its job is cancelled or runs out. If a later job replaces that one at the gateway before the server has replied, the try gets no answer, so three such tries can make a working link look dead until its next echo or reply.
 - A restart forgets the unanswered sales, and a clock that jumps ahead makes them look older.
 
 ## The demo
@@ -176,14 +194,15 @@ These hold for each call that returns.
 - A job is refused exactly when it's out of range, too large or its class has 64. Otherwise it gets a number that's higher than any before.
 - A job is open until it gets its one outcome, and outcomes are collected in the order that they came. A poll ends just the jobs whose lifetimes it has reached, before it writes a try.
 - A job that has been tried never ends unsent, and one that has ended is never tried. One that was never tried ends unsent.
+- Cancelling succeeds exactly when the job is open. It ends that job at once, so that it's never tried again, and changes nothing else in the router. A refusal gives the right reason, and changes nothing.
 - A try has its job's number, class, room and payload, and is written only when it's due. None that's due and fits in a frame waits while broadband is in use.
 - A reply that's accepted ends the open job whose number it has, if that job has been tried and has room for it. It changes no other job, and never comes out of `receive`.
 - A gateway passes a job on at the first try that arrives, and never again, whatever its clock says. It leaves a job out only if it has passed on a later one whose class and remainder by 64 are the same. The router never has two such jobs open.
 - The gateway keeps a job's first reply until such a later job comes. It sends that reply only with that job's number and within a try's room, and answers each later try with it, unless it takes the try for a copy.
 
 ### Only tested
-- **That the two ends together serve each job at most once and give it one true outcome,** that no try gets two answers, that a reply goes to the try which arrived last, and the order of the tries. tests/once.tests compares both ends with a model, while any frame can arrive at any time, both clocks jump and the router loses power. tests/retries.tests has jobs on the simulated links, and test/most_jobs.stet the largest load.
-- **That the count covers the carrier's bill,** whether it bills a datagram when it's sent or when it arrives, so that neither bill passes the allowance. Away from the month's end, the count equals the bill if nothing is lost. The proofs are about one end at a time, and don't join the two. tests/rules.tests generates plans, jobs, loss, delay, copies, port scans, slow servers, power cuts and restarts of the gateway, across the end of a month and a wrap of the ids. tests/ids.tests sends so fast that ids are used again while their replies are awaited.
+- **That the two ends together serve each job at most once and give it one true outcome,** that no try gets two answers, that a reply goes to the try which arrived last, and the order of the tries. tests/once.tests compares both ends with a model, while any frame can arrive at any time, both clocks jump, jobs are cancelled and the router loses power. tests/retries.tests has jobs on the simulated links, and test/most_jobs.stet the largest load.
+- **That the count covers the carrier's bill,** whether it bills a datagram when it's sent or when it arrives, so that neither bill passes the allowance. Away from the month's end, the count equals the bill if nothing is lost. The proofs are about one end at a time, and don't join the two. tests/rules.tests generates plans, jobs, cancellations, loss, delay, copies, port scans, slow servers, power cuts and restarts of the gateway, across the end of a month and a wrap of the ids. tests/ids.tests sends so fast that ids are used again while their replies are awaited.
 - **That a reply isn't counted twice after a restart** (tests/rules.tests and tests/ids.tests).
 - **That sales stop waiting, and are answered, once cellular works again** (tests/rules.tests).
 - **That a slow server's replies come in time to keep cellular healthy,** even if a job changes links (tests/rules.tests, tests/unanswered.tests and tests/retries.tests). tests/judging.tests checks the 2 minutes against the sales' true ages.
