@@ -165,40 +165,40 @@ bench/main.stet, built the same way, times a request and its reply through both 
 
 ## How sure it is
 ### Proved
-These hold for each call that returns.
+These hold for each call that returns, at one end of the tunnel, with times as that end's clock gives them. They don't reach across a restart unless they say so: a router then knows only the checkpoint that you last saved, and a gateway knows nothing.
 
 **The count**
 - `send` and `poll` add each cellular frame that they write to the count, with its headers and the largest answer that it allows. They write one only if the count then stays within the allowance. The frame asks for just the room that was paid for.
 - Unless that frame is a sale, the count also leaves the whole reserve. The count of heartbeats stays within 1% of the allowance. Sales, other traffic and heartbeats are each charged to their own account.
-- `receive` counts a cellular datagram as stray, with the plan's overhead, unless it's an answer that was paid for. That uses up a payment, and refunds at most the room that it left, to the account that paid. A cellular reply is accepted exactly when it was paid for.
-- No other packet cancels the payment for an answer within 2 minutes, even if the ids come round. That payments last past midnight, and that several answers with one id are all accepted, is only tested.
+- `receive` accepts a cellular reply exactly when it was paid for. Each payment is used once, and refunds at most the room that its answer left unused, to the account that paid. A cellular datagram that wasn't paid for is counted as stray, with the plan's overhead.
+- For 2 minutes, no other packet cancels the payment for an answer, even if it reuses the same id, unless the clock is set back. That payments last into a new month, and that several answers with one id are all accepted, is only tested.
 - The count includes all that was paid for the answers that are still awaited. No refund is more than was counted, or takes back a byte that the router has sent or received.
 - The month changes only once it has ended, and before anything more is counted. It opens with what was carried over, which includes each request and heartbeat of the last 30 seconds, and each answer that was paid for in the last 2 minutes and hasn't arrived. No refund takes those requests and heartbeats back. Which dates a month has is only tested.
 
 **The choice of link**
 - A sale that fits in a frame never waits if cellular is judged healthy and the count has room for it, and nor does a sale's try that's due. Bulk traffic never takes cellular.
-- Once three sales have asked cellular for a reply since the last answer that was paid for, and the third is 2 minutes old, the next poll that looks at cellular finds it sick. Setting the clock back starts the 2 minutes again at most. Nothing else makes it sick, except a heartbeat that's overdue.
-- While cellular is sick it takes only sales, and of two that ask for a reply within 30 seconds, at most one.
+- If three sales ask cellular for a reply, and no answer has come when the third is 2 minutes old, cellular is sick by the time that `poll` next returns none. Setting the clock back can only start the 2 minutes again. Nothing else makes it sick, except a heartbeat that's overdue.
+- While cellular is sick it takes only heartbeats and sales, and at most one sale that asks for a reply in any 30 seconds.
 - A packet or a try takes broadband exactly when the line is judged healthy and its penalty is below the threshold.
 - Traffic leaves a silent line within five polls that are an interval or more apart. The line turns sick only when a heartbeat is overdue, and that adds one failure's points, up to the ceiling.
-- Only the awaited echo, on broadband and in time, can lower the penalty or make the line healthy. None lowers it while the line is sick. How far it falls is only tested.
+- Only a timely echo of broadband's latest heartbeat can lower the penalty or make the line healthy. The penalty never falls while the line is sick. How fast it falls is only tested.
 
 **The gateway, the frames and restarts**
 - Each frame reads back as it was written. The gateway echoes only a heartbeat or a cellular try, and gives a ticket only for a request, with that request's room.
 - A plain reply is written exactly when it fits its ticket and its request arrived less than a minute before. The compiler lets a ticket be used only once.
-- The gateway takes every plain request and heartbeat that it hasn't seen, however late. It ignores a copy of one on cellular, until it has had no newer one for 2 minutes by its clock, has restarted, or has seen the ids go half of the way round.
-- A checkpoint and `resume` keep the count, what's carried over, the next id, the jobs and their outcomes, and the broadband line's health, and cellular starts out healthy. The month's end moves by less than a day. That it moves only with the plan's offset is only tested, and so is writing a checkpoint as bytes.
+- The gateway ignores a plain request or a heartbeat only on cellular, and exactly when it remembers that frame's id. It remembers an id until 2 minutes pass with no newer one, or the ids move on by more than 32,768. So a late frame is taken, but a new one can be mistaken for a copy if the router has started afresh, or about 32,768 frames in a row were lost.
+- A checkpoint and `resume` keep the count, what's carried over, the next id, the jobs and their outcomes, and the broadband line's health, and cellular starts out healthy. The month's end moves by less than a day. Where it moves to, keeping the answers that are awaited, and writing a checkpoint as bytes are only tested. REVIEWS.md has bugs in the first two.
 - A restart never lowers the penalty, or takes it past the ceiling. A penalty that's a point or more below the threshold stays below it.
 
 **Jobs**
 - A job is refused exactly when it's out of range, too large or its class has 64. Otherwise it gets a number that's higher than any before.
 - A job is open until it gets its one outcome, and outcomes are collected in the order that they came. A poll ends just the jobs whose lifetimes it has reached, before it writes a try.
 - A job that has been tried never ends unsent, and one that has ended is never tried. One that was never tried ends unsent.
-- Cancelling succeeds exactly when the job is open. It ends that job at once, so that it's never tried again, and changes nothing else in the router. A refusal gives the right reason, and changes nothing.
+- Cancelling succeeds exactly when the job is open. It ends that job at once, as unsent if it was never tried and as unknown if it was, and changes nothing else in the router. A refusal gives the right reason, and changes nothing.
 - A try has its job's number, class, room and payload, and is written only when it's due. None that's due and fits in a frame waits while broadband is in use.
-- A reply that's accepted ends the open job whose number it has, if that job has been tried and has room for it. It changes no other job, and never comes out of `receive`.
-- A gateway passes a job on at the first try that arrives, and never again, whatever its clock says. It leaves a job out only if it has passed on a later one whose class and remainder by 64 are the same. The router never has two such jobs open.
-- The gateway keeps a job's first reply until such a later job comes. It sends that reply only with that job's number and within a try's room, and answers each later try with it, unless it takes the try for a copy.
+- A job's reply that's accepted ends the open job whose number it has, if that job has been tried and has room for it. It changes no other job, and never comes out of `receive`.
+- A gateway that keeps running passes a job on at the first try that arrives, and never again, whatever its clock says. It skips a job only if a later one has replaced it, which is one of the same class whose number is higher by a multiple of 64. The router never has two such jobs open.
+- The gateway keeps a job's first reply until the job is replaced. It sends that reply only with that job's number and within a try's room, and answers each later try with it, unless it takes the try for a copy. Telling a new try from a copy is only tested.
 
 ### Only tested
 - **That the two ends together serve each job at most once and give it one true outcome,** that no try gets two answers, that a reply goes to the try which arrived last, and the order of the tries. tests/once.tests compares both ends with a model, while any frame can arrive at any time, both clocks jump, jobs are cancelled and the router loses power. tests/retries.tests has jobs on the simulated links, and test/most_jobs.stet the largest load.
