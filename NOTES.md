@@ -1,8 +1,7 @@
 # Notes
 
 ## Open questions about the spec
-- **What should cancelling do to a job that has already been tried?** The ticket says that a cancelled job ends unsent, so that the cashier takes cash. But once a try has been written, the card may have been charged, or may yet be, and the customer would pay twice. Rule 12 forbids that, so such a job is cancelled but ends *unknown*. To make it safe to take cash, the server would have to be able to void a sale.
-- **Does rule 10 cover a sale that's cancelled, or runs out, while the server has it?** It's taken not to, since that job is never answered. The server's reply normally comes back anyway, and keeps cellular healthy. But if a job whose number is 64 or more higher has replaced it at the gateway by then, the reply is dropped, and its cellular try counts as unanswered.
+None.
 
 ## Rules that must always hold
 1. Every byte that crosses the cellular link is counted, in both directions, with its headers, and heartbeats too.
@@ -14,7 +13,7 @@
 7. Once the line works and keeps working, traffic returns as soon as the half-life says, give or take a few heartbeats. That goes for any half-life and heartbeat interval, with polls up to 105% of an interval apart.
 8. An outage, a power cut, a pause in polling or a jump of the clock brings the return forward by three heartbeat intervals at most.
 9. Sales that ask for a reply can't drain the reserve into a dead link: about 2 minutes after the third goes unanswered, only one is tried in each 30 seconds.
-10. Sales that are answered in time never make cellular sick, however slow the server is within its minute.
+10. Sales that are answered in time never make cellular sick, however slow the server is within its minute. That doesn't cover a sale that's cancelled, or runs out, while the server has it.
 11. A gateway that keeps running never passes a job to the server twice, whatever is lost, copied or delayed, and whatever the clocks do.
 12. Each job gets one true outcome: an answered job has its own reply, and the server never sees an unsent one.
 13. Once a job is cancelled, the router never tries it again.
@@ -49,7 +48,7 @@
 - Tries are written after any heartbeats, in the order sales, orders, office, bulk, and oldest first within a class. Each is routed, rationed and counted like any packet of its class. One that has to wait costs nothing, isn't counted as made, and holds up no other job.
 - A saved job that no longer fits in `max_frame_size` is kept, and its tries wait.
 - A lifetime runs out at the first poll whose clock has reached its end, before any try, so setting the clock back lengthens it. Jobs that run out at one poll end in the order of their lifetimes' ends, and then oldest first.
-- Cancelling ends an open job at once, even if its lifetime's end has passed. It ends unsent if it was never tried, and unknown if it was. Its outcome is collected like any other, and counts towards its class's 64 until then.
+- Cancelling ends an open job at once, even if its lifetime's end has passed. It ends unsent if it was never tried, and unknown if it was, since its card may have been charged. Its outcome is collected like any other, and counts towards its class's 64 until then.
 - Cancelling is refused, and changes nothing, if the job's outcome is waiting to be collected, or if the router has no job with that number.
 - Cancelling writes no frame, and neither costs nor refunds a byte. Tries that were already made stay counted, among the unanswered sales too, or cancelling each sale would hide a dead link and break rule 9.
 - A job is answered by the first reply that's accepted for it, which on cellular has to have been paid for. A later one is counted like any reply, and dropped.
