@@ -1,8 +1,9 @@
 // What's held back for sales in a long outage, by the month's busiest day.
 
 import bytes
+import time
 import ../simulation { Conditions, Network, Server, dead }
-import ../uplink { Checkpoint, Plan, Router, Settings }
+import ../uplink { Checkpoint, Class, Plan, Router, Settings }
 
 const new_year = Moment.from_seconds(1_798_761_600)
 const bakery = Settings { plan: Plan { allowance: 50_000_000, reserve: 10_000_000 } }
@@ -82,4 +83,127 @@ test "one busy day is held back for each day that's left, until the month ends" 
     network.run_to(january(day, 12h))
     expect network.router.held_for_sales(network.now) == held
   }
+}
+
+type OffsetMinutes = Int where -24 * 60 < it < 24 * 60
+
+type Step =
+  | sell(u8, u8)  // This many sales, with this much room for each reply.
+  | hand_in(Class)
+  | reply(u8)  // To the latest sales, with nothing, so that their room is refunded.
+  | flood(Class)
+  | poll
+  | wait_hours(u8)
+  | near_midnight(i8)
+  | restart
+
+// A router in a long outage, beside a diary of its count for sales at each of the carrier's
+// midnights.
+type Outage {
+  settings: Settings,
+  router: Router,
+  now: Moment,
+  at_midnights: List<Int> = [0],  // This month's.
+  replies: List<List<u8>> = [],
+}
+
+fn Outage.local_time(self) -> Moment { @now + @settings.plan.utc_offset }
+
+fn Outage.next_midnight(self) -> Moment {
+  @local_time().round_down(24h) + 24h - @settings.plan.utc_offset
+}
+
+fn Outage.is_billing_day(self, days_ahead: Int) -> Bool {
+  date = time.date(@local_time() + 24h * days_ahead)
+  date.day == min(Int(@settings.plan.billing_day), time.days_in_month(date.year, date.month))
+}
+
+fn Outage.days_left(self) -> Int {
+  var days = 1
+  while not @is_billing_day(days) { days += 1 }
+  days
+}
+
+// The router only finds out that a month has ended at its next call.
+fn Outage.sales(self) -> Int {
+  if @now < @router.month().end { @router.used().sales } else { @router.checkpoint().carried.sales }
+}
+
+fn Outage.wait(edit self, span: Duration) {
+  end = @now + span
+  while @next_midnight() <= end {
+    @now = @next_midnight()
+    if @is_billing_day(0) { @at_midnights.clear() }
+    @at_midnights.push(@sales())
+  }
+
+  @now = end
+}
+
+fn Outage.sales_need(self) -> Int {
+  counts = @at_midnights + [@sales()]
+  var busiest = 0
+  for day in 1..counts.size { busiest = max(busiest, counts[day] - counts[day - 1]) }
+  busiest * @days_left()
+}
+
+fn Outage.left(self) -> Int { @settings.plan.allowance - @router.used().total() }
+
+fn Outage.heartbeats_unspent(self) -> Int {
+  @settings.plan.allowance / 100 - @router.used().heartbeats
+}
+
+fn Outage.play(edit self, step: Step) {
+  var frame = List<u8>()
+  match step {
+    :sell(count, room) => for _ in 0..=count % 16 {
+      if @router.send(@now, :sales, [0; 100], room, edit frame) is :transmit(_) {
+        @replies.push([2, frame[1], frame[2]])
+      }
+    }
+    :hand_in(class) => _ = @router.hand_in(@now, class, [0; 1000], 1000, 24h)
+    :reply(count) => for _ in 0..=count {
+      if @replies.pop() is some(reply) { _ = @router.receive(@now, :cellular, reply) }
+    }
+    :flood(class) => for _ in 0..if class == :sales { 5 } else { 100 } {
+      route = @router.send(@now, class, [0; 1000], 0, edit frame)
+      if route is :transmit(_) and class != :sales { @check_sales_have_enough() }
+    }
+    :poll => loop {
+      other = @router.used().other
+      link = @router.poll(@now, edit frame) else break
+      if uplink.is_try(frame) and @router.used().other > other { @check_sales_have_enough() }
+      if link == :cellular { _ = @router.receive(@now, link, [1, frame[1], frame[2]]) }
+    }
+    :wait_hours(hours) => @wait(1h * (hours % 100))
+    :near_midnight(seconds) => @wait(max(@next_midnight() + 1s * (seconds % 40) - @now, 0s))
+    :restart => @router = Router.resume(@settings, reread(@router.checkpoint()))
+  }
+
+  if @now < @router.month().end { @check_held_back() }
+}
+
+fn Outage.check_sales_have_enough(self) { expect @left() >= @sales_need() + @heartbeats_unspent() }
+
+// Holding back too much would keep orders waiting for nothing.
+fn Outage.check_held_back(self) {
+  month = @router.month()
+  elapsed = max(@now - month.start, 24h).ms()
+  at_this_pace = (@sales() * ((month.end - month.start).ms() - elapsed)).ceil_div(elapsed)
+  for_sales = max(max(@settings.plan.reserve, at_this_pace), @sales_need())
+  expect @router.held_back(@now) == min(for_sales + @heartbeats_unspent(), max(@left(), 0))
+}
+
+test "other traffic leaves what sales would need if each day were like the busiest" (
+  steps: List<Step>,
+  billing_day: time.Day,
+  offset_minutes: OffsetMinutes,
+  start_hour: u16,
+) {
+  plan = Plan { allowance: 400_000, reserve: 1000, billing_day, utc_offset: 1m * offset_minutes }
+  settings = Settings { plan }
+  now = new_year + 1h * start_hour
+  saved = Checkpoint { ..Router.new(settings, now).checkpoint(), penalty: 8000 }
+  var outage = Outage { settings, router: Router.resume(settings, saved), now }
+  for step in steps.first_items(60) { outage.play(step) }
 }
