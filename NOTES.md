@@ -18,6 +18,7 @@ None.
 12. Each job gets one true outcome: an answered job has its own reply, and the server never sees an unsent one.
 13. Once a job is cancelled, the router never tries it again.
 14. Cancelling one job changes no other job or outcome.
+15. Other traffic never spends what the rest of the month's sales would need, if each day were like the busiest so far.
 
 ## Other rules
 - While broadband is penalized, sales stay off it even if cellular is dead or spent. That has no limit while the line keeps failing.
@@ -33,6 +34,8 @@ None.
 - Routine cellular heartbeats are spaced to use half of their share, and at least a minute apart. The other half pays for one every 15 seconds during a failover or after a miss. A reply stands in for a heartbeat. They stop when only the reserve is left.
 - While cellular is sick, traffic waits, but one sale that asks for a reply is tried every 30 seconds. A sale that asks for none can't show that the link is back, so it waits only if a heartbeat or a request for a reply has gone out in the last 30 seconds. If nothing is checking the link in that way, it's sent, and may be lost.
 - The projection continues the month's average pace, and treats less than a day as a whole day.
+- A day's sales include the replies that are paid for, less that day's refunds, even those for yesterday's sales. What's carried into a month belongs to none of its days, and nor do the sales in a checkpoint from before there was a busiest day.
+- Setting the clock back never returns to an earlier day, so sales go on counting in the later one. The days that are left go by the clock, and are at most the month's. A new offset moves today's end with the month's.
 - A plain packet's reply has to be sent within a minute of its request's arrival, on the same link. One that never arrives stays counted at its largest size, so a server with nothing to say should send an empty one.
 - A request or heartbeat that's written for cellular 30 seconds or less before the month's end counts in both months, with its headers and to the same account, whether or not it's answered. That survives a restart. If the router is off for all of the next month, what's carried over opens the month in which it starts again.
 - An answer that was paid for in a month's last 2 minutes, and hasn't arrived by midnight, counts in both months.

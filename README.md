@@ -131,7 +131,9 @@ To mend it, put the clock right, resume from a checkpoint with the right `month`
 month = settings.plan.month_at(now) else panic("the clock is still wrong")
 router = Router.resume(settings, Checkpoint { ..router.checkpoint(), month, used, awaited: [] })
 ```
-`used` is a `Usage` with all that the real month has spent. Add what's been counted since the jump to the last count from before it. If that's lost, take the carrier's figure, as `Usage { other: bytes }`.
+`used` is a `Usage` with all that the real month has spent. Add what's been counted since the jump to the last count from before it. If that's lost, take the carrier's figure, as `Usage { other: bytes }`. The jump also forgot the busiest day, so put back `daily_sales` if you have a checkpoint from before it.
+
+A clock that's set ahead within the month starts that later day. If it's then put right, all the sales until that day ends count as one day's, so too much is held back from other traffic. To mend that, resume with `daily_sales` from before the jump, or with `DailySales {}` for no busiest day.
 
 If the carrier follows summer time, resume with the new `utc_offset` when the clocks change, and the month's end moves with it. A new `billing_day` takes effect when the saved month ends, and the count then starts again. That's right if the carrier grants a short month in between. If the carrier is already using that day, mend the checkpoint as above, or its month can get two allowances.
 
@@ -139,9 +141,11 @@ If the carrier follows summer time, resume with the new `utc_offset` when the cl
 | Class | Moves |
 |-|-|
 | `sales` | While any of the allowance is left |
-| `orders` | While it leaves what's held back: the reserve, or what sales are projected to need if that's more, and the heartbeats' unspent share |
+| `orders` | While it leaves what's held back: the reserve, or what sales will need if that's more, and the heartbeats' unspent share |
 | `office` | As `orders`, and only while the month is projected to end outside the reserve |
 | `bulk` | Never |
+
+What sales will need is the larger of two guesses: the rest of the month at their average pace so far, and the month's busiest day of sales times the days that are left. Both the busiest day and the days left include today. A day's sales are what the count for sales grew by between two of the carrier's midnights. The busiest day survives a restart, and each month starts with none. **Sales can still wait if they get busier after other traffic has had its share.**
 
 By default each failure of the broadband line adds 1000 points to its penalty, up to 8000. The penalty halves in every 5 minutes that the line works, and traffic returns below 800. So one failure keeps traffic away for 102 seconds after the line is back, and many for at most 17 minutes. Uneven polls add a few heartbeats to the 102 seconds.
 
@@ -170,6 +174,7 @@ These hold for each call that returns, at one end of the tunnel, with times as t
 **The count**
 - `send` and `poll` add each cellular frame that they write to the count, with its headers and the largest answer that it allows. They write one only if the count then stays within the allowance. The frame asks for just the room that was paid for.
 - Unless that frame is a sale, the count also leaves the whole reserve. The count of heartbeats stays within 1% of the allowance. Sales, other traffic and heartbeats are each charged to their own account.
+- A packet or a try of another class also leaves the heartbeats' unspent share, and the busiest day's sales for each day that's left. Today's sales move with the count for sales. The end of a day or a restart keeps the busiest day, and a new month has none. That days end at the carrier's midnights is only tested.
 - `receive` accepts a cellular reply exactly when it was paid for. Each payment is used once, and refunds at most the room that its answer left unused, to the account that paid. A cellular datagram that wasn't paid for is counted as stray, with the plan's overhead.
 - For 2 minutes, no other packet cancels the payment for an answer, even if it reuses the same id, unless the clock is set back. That payments last into a new month, and that several answers with one id are all accepted, is only tested.
 - The count includes all that was paid for the answers that are still awaited. No refund is more than was counted, or takes back a byte that the router has sent or received.
@@ -203,11 +208,12 @@ These hold for each call that returns, at one end of the tunnel, with times as t
 ### Only tested
 - **That the two ends together serve each job at most once and give it one true outcome,** that no try gets two answers, that a reply goes to the try which arrived last, and the order of the tries. tests/once.tests compares both ends with a model, while any frame can arrive at any time, both clocks jump, jobs are cancelled and the router loses power. tests/retries.tests has jobs on the simulated links, and test/most_jobs.stet the largest load.
 - **That the count covers the carrier's bill,** whether it bills a datagram when it's sent or when it arrives, so that neither bill passes the allowance. Away from the month's end, the count equals the bill if nothing is lost. The proofs are about one end at a time, and don't join the two. tests/rules.tests generates plans, jobs, cancellations, loss, delay, copies, port scans, slow servers, power cuts and restarts of the gateway, across the end of a month and a wrap of the ids. tests/ids.tests sends so fast that ids are used again while their replies are awaited.
+- **That what's held back is just what the rules say,** and that no sale waits in a long outage with steady sales. tests/busiest.tests compares it with a diary of the count at each midnight, among refunds, jobs and restarts.
 - **That a reply isn't counted twice after a restart** (tests/rules.tests and tests/ids.tests).
 - **That sales stop waiting, and are answered, once cellular works again** (tests/rules.tests).
 - **That a slow server's replies come in time to keep cellular healthy,** even if a job changes links (tests/rules.tests, tests/unanswered.tests and tests/retries.tests). tests/judging.tests checks the 2 minutes against the sales' true ages.
 - **That traffic returns when the half-life says,** and at most three heartbeat intervals sooner after an outage, a power cut, a pause or a jump of the clock. tests/returning.tests generates settings and polling.
-- Pacing cellular's heartbeats and judging that link by them, counting a line's misses out of 16, the calendar, the projection, and when `orders` and `office` may move.
+- Pacing cellular's heartbeats and judging that link by them, counting a line's misses out of 16, the calendar, the projection, and the other rules on when `orders` and `office` may move.
 
 ### Checked at run time
 That settings and checkpoints are in range, and that no count overflows. Job numbers have 40 bits, which is enough for at least 17 billion jobs.

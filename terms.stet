@@ -45,6 +45,19 @@ spec fn carried_over(before: Router, after: Router) -> Change {
   difference(start, after.cellular.meter.carried)
 }
 
+// The most that the count for sales has grown by in one of this month's days, today included.
+spec fn Router.busiest_day(self) -> Int { busiest_of(@cellular.meter.daily_sales) }
+
+spec fn busiest_of(sales: DailySales) -> Int { max(sales.busiest_before_today, sales.today) }
+
+// Whether what's left would pay for the heartbeats' share, and for each remaining day's sales if it
+// were like the busiest.
+spec fn Router.has_enough_for_sales(self, now: Moment) -> Bool {
+  allowance = @cellular.meter.plan.allowance
+  heartbeats_to_come = max(allowance / 100 - @used().heartbeats, 0)
+  @used().total() + heartbeats_to_come + @busiest_day() * @month().days_left(now) <= allowance
+}
+
 // Whether an answer to what's sent now might be billed in the next month.
 spec fn Router.is_near_month_end(self, now: Moment) -> Bool { now + 2m >= @month().end }
 

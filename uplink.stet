@@ -9,6 +9,7 @@ part laws, terms
 import bytes { Bytes }
 import ./core/cellular { Cellular }
 import ./core/damper { Damper }
+import ./core/days
 import ./core/jobs
 import ./core/meter { Account, Meter }
 import ./core/plan
@@ -18,11 +19,14 @@ import ./core/ration
 import ./core/traffic
 import ./core/wire
 
+pub type Growth = days.Growth
+
 pub type Link = traffic.Link
 pub type Class = traffic.Class
 pub type Plan = plan.Plan
 pub type Month = plan.Month
 pub type Usage = meter.Usage
+pub type DailySales = days.DailySales
 pub type Awaited = prepaid.Awaited
 pub type Damping = damper.Damping
 pub type Points = damper.Points
@@ -70,7 +74,7 @@ WrongClock is Shown {
 }
 
 // What a Router has to remember through a power cut. It only changes when cellular is used, when
-// the month ends, when a job moves on, and a few times for each failure of the broadband line.
+// a day ends, when a job moves on, and a few times for each failure of the broadband line.
 pub data Checkpoint {
   month: Month,
   used: Usage,
@@ -80,6 +84,7 @@ pub data Checkpoint {
   penalty: Points,
   awaited: List<Awaited> = [],  // The answers that `used` has paid for, and that may yet come.
   jobs: Jobs = Jobs.new(),
+  daily_sales: DailySales = DailySales {},
 }
 
 pub Checkpoint is Bytes
@@ -137,7 +142,10 @@ pub fn Router.resume(settings: Settings, saved: Checkpoint) -> Router {
   claim result.heartbeat_interval == settings.heartbeat_interval
   claim result.max_frame_size == settings.max_frame_size
   claim result.jobs == saved.jobs
+  claim result.busiest_day() == busiest_of(saved.daily_sales)
 
+  month = settings.plan.align(saved.month)
+  daily_sales = saved.daily_sales.align(saved.month, month)
   interval = settings.heartbeat_interval
   Router {
     heartbeat_interval: interval,
@@ -145,7 +153,7 @@ pub fn Router.resume(settings: Settings, saved: Checkpoint) -> Router {
     damper: Damper.new(settings.damping, interval, saved.is_broadband_healthy, saved.penalty),
     pulse: Pulse.new(interval),
     cellular: Cellular.new(
-      Meter.new(settings.plan, settings.plan.align(saved.month), saved.used, saved.carried),
+      Meter.new(settings.plan, month, saved.used, saved.carried, daily_sales),
       saved.next_id,
       saved.awaited,
     ),
@@ -159,6 +167,7 @@ pub fn Router.checkpoint(self) -> Checkpoint {
   claim result.month == @month() and result.used == @used()
   claim result.carried == @cellular.meter.carried and result.next_id == @cellular.next_id
   claim result.is_broadband_healthy == @is_healthy(:broadband) and result.jobs == @jobs
+  claim result.daily_sales == @cellular.meter.daily_sales
   claim @damper.is_penalty_at_most(result.penalty) and result.penalty <= @penalty() + 100
 
   // A restart mustn't send traffic away again, or for longer than the ceiling says. Only the last
@@ -178,6 +187,7 @@ pub fn Router.checkpoint(self) -> Checkpoint {
     penalty: @damper.penalty_to_save(),
     awaited: @cellular.awaited(),
     jobs: copy @jobs,
+    daily_sales: @cellular.meter.daily_sales,
   }
 }
 
@@ -228,6 +238,8 @@ pub fn Router.send(
   claim added(old self, self) == charge(account, if is_cellular { cost } else { 0 })
   claim carried_over(old self, self)
     == charge(account, if is_cellular { @to_carry(now, cost - reply_cost, reply_cost) } else { 0 })
+
+  claim if is_cellular and class != :sales { @has_enough_for_sales(now) }
 
   // The frame asks for the room that was paid for, and its reply will be expected.
   claim if succeeds and result is :transmit(link) {
@@ -493,6 +505,8 @@ pub fn Router.poll(edit self, now: Moment, edit frame: List<u8>) -> Link? {
   } else {
     @used().total() == opening_total(old self, self)
   }
+
+  claim if is_cellular and payer_of(frame) == :other { @has_enough_for_sales(now) }
 
   // It's charged to its own account in the month that's running, and nothing else is charged.
   claim @month() == if looks_at_cellular { (old self).month_at(now) } else { old @month() }

@@ -1,5 +1,6 @@
 // Counts a month's cellular bytes, and refuses any that would break one of the plan's limits.
 
+import ./days { DailySales }
 import ./plan { Month, Plan }
 import ./timing { transit_limit }
 
@@ -36,15 +37,28 @@ pub type Meter {
   pub readonly used: Usage,
   // The part of `used` that might only be billed next month. It opens that month.
   pub readonly carried: Usage,
+  pub readonly daily_sales: DailySales,
 }
+  // The day began with a count that was in range, so no refund can make today's sales overflow.
+  claim @used.sales - @daily_sales.today <= 1 << 56
+
+  // Today's sales move with the count for sales, and only `renew` ends a day.
+  claim every method except [renew] {
+    before = old @daily_sales
+    @daily_sales.today - before.today == @used.sales - old @used.sales
+      and @daily_sales == DailySales { ..before, today: @daily_sales.today }
+  }
 
 pub fn Meter.new(
   plan: Plan,
   month: Month,
   used: Usage = Usage {},
   carried: Usage = Usage {},
+  daily_sales: DailySales = DailySales {},
 ) -> Meter {
-  Meter { plan, month, used, carried }
+  require used.sales - daily_sales.today <= 1 << 56
+
+  Meter { plan, month, used, carried, daily_sales }
 }
 
 // This is negative if stray bytes have overrun the allowance.
@@ -70,6 +84,7 @@ pub fn Meter.spend(edit self, account: Account, bytes: Size) -> Bool {
 
   if not @can_spend(account, bytes) { return false }
   @used.add(account, bytes)
+  if account == :sales { @daily_sales.today += bytes }
   true
 }
 
@@ -78,6 +93,7 @@ pub fn Meter.refund(edit self, account: Account, bytes: Size) {
   require bytes <= @used.of(account)
 
   @used.add(account, -bytes)
+  if account == :sales { @daily_sales.today -= bytes }
 }
 
 pub fn Meter.count_stray(edit self, bytes: Size) { @used.stray += bytes }
@@ -96,14 +112,25 @@ pub fn Meter.cancel_carry(edit self, account: Account, bytes: Size) {
   @carried.add(account, -bytes)
 }
 
-// Starts a new month if this one has ended, and returns whether it did. It never goes back to an
-// earlier month, or a clock that was reset and then corrected would bring a second allowance.
+// Starts a new day or month if this one has ended, and returns whether the month is new. It never
+// goes back to an earlier month, or a clock that was reset and then corrected would bring a second
+// allowance.
 pub fn Meter.renew(edit self, now: Moment) -> Bool {
   claim if result { now >= old @month.end and @month.start <= now < @month.end }
-  claim if result { @used == old @carried } else { self == old self }
+  claim if result {
+    @used == old @carried
+  } else {
+    self == Meter { ..old self, daily_sales: @daily_sales }
+  }
 
-  if now < @month.end { return false }
-  month = @plan.month_at(now) else return false
-  self = Meter.new(@plan, month, used: @carried)
-  true
+  claim @daily_sales.busiest() == if result { 0 } else { (old @daily_sales).busiest() }
+
+  has_ended = now >= @month.end
+  if has_ended {
+    month = @plan.month_at(now) else return false
+    self = Meter.new(@plan, month, used: @carried)
+  }
+
+  @daily_sales.advance(@month, now)
+  has_ended
 }

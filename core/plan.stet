@@ -16,6 +16,14 @@ pub data Plan {
 // It includes its start, and not its end.
 pub data Month { start: Moment, end: Moment } where start < end and end - start <= longest_month
 
+// Today counts as a whole day. A clock that's before the month leaves all of its days.
+pub fn Month.days_left(self, now: Moment) -> Int {
+  claim 0 <= result <= 31
+  claim if @start <= now < @end { 24h * (result - 1) < @end - now <= 24h * result }
+
+  if now >= @end { 0 } else { (@end - max(now, @start) - 1us) / 24h + 1 }
+}
+
 // The most that heartbeats and their echoes may spend in a month.
 pub fn Plan.heartbeat_share(self) -> Size { @allowance / 100 }
 

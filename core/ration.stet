@@ -27,13 +27,14 @@ pub fn project(meter: Meter, bytes: Int, now: Moment) -> Int {
   bytes + (bytes.mul_div(remaining, elapsed.micros(), :ceiling) else panic("a month is too long"))
 }
 
-// What other traffic has to leave alone. It's more than the reserve if sales are on course to need
-// more, and has room for the rest of the month's heartbeats.
+// What other traffic has to leave alone. It's more than the reserve if sales would need more, at
+// the month's pace or with each day like its busiest, and has room for the rest of its heartbeats.
 pub fn held_back(meter: Meter, now: Moment) -> Int {
   claim result >= meter.plan.reserve
 
-  sales_to_come = project(meter, meter.used.sales, now) - meter.used.sales
-  max(meter.plan.reserve, sales_to_come) + max(meter.heartbeats_left(), 0)
+  at_this_pace = project(meter, meter.used.sales, now) - meter.used.sales
+  at_busiest = meter.daily_sales.busiest() * meter.month.days_left(now)
+  max(meter.plan.reserve, max(at_this_pace, at_busiest)) + max(meter.heartbeats_left(), 0)
 }
 
 // Returns none if a packet that costs this much may move to cellular.

@@ -218,7 +218,7 @@ fn Router.next_try(edit self, now: Moment, link: Link) -> List<u8> {
 
 test "a job's reply outlasts 100,000 other jobs, and so does the memory of the first of them" {
   link = each(Link.all)
-  settings = Settings { plan: Plan { allowance: 1_000_000_000, reserve: 0 } }
+  settings = Settings { plan: Plan { allowance: 2_000_000_000, reserve: 0 } }
   penalty = if link == :cellular { 1000 } else { 0 }
   saved = Checkpoint { ..Router.new(settings, zero).checkpoint(), penalty }
   var router = Router.resume(settings, saved), far_end = Gateway.new(), answer = List<u8>()
