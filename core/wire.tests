@@ -50,3 +50,20 @@ test "a job's frame isn't one if its header is cut short or has no class" {
   (tag, size) = each((u8(3), 7), (8, 11), (12, 12), (255, 12))
   expect read_header(List.filled(size, tag)) is none
 }
+
+// Each byte is judged by itself, so the share of datagrams that pass is the product of the bytes'.
+test "fewer than one random datagram in a billion passes for a try" (header: Try, size: u8) {
+  var frame = List<u8>(), share = 1.0
+  write_try(header, List.filled(size % 8, u8(0)), edit frame)
+  for at in 0..frame.size {
+    var changed = copy frame, passing = 0
+    for byte in 0..256 {
+      changed[at] = u8(byte)
+      if read_header(changed) is some(:job_try(_)) { passing += 1 }
+    }
+
+    share *= F64(passing) / 256.0
+  }
+
+  expect 0.0 < share < 1e-9
+}

@@ -3,7 +3,7 @@
 import codec
 import random
 import ../gateway { Gateway }
-import ../uplink { Outcome, Plan, Router, Settings }
+import ../uplink { Link, Outcome, Plan, Router, Settings }
 
 const noon = Moment.from_seconds(1_800_000_000)
 const bakery = Settings { plan: Plan { allowance: 50_000_000, reserve: 10_000_000 } }
@@ -59,4 +59,14 @@ test "a DNS query isn't a job, whatever its id" {
 test "none of a million random datagrams is a job" {
   var far_end = Gateway.new(), rng = random.new(1)
   for _ in 0..1_000_000 { expect not far_end.passes_on(rng.bytes(rng.below(64))) }
+}
+
+// Generated bytes lean toward the small numbers that real protocols are full of.
+test "no stray datagram costs a sale" (strays: List<(Link, u8, [u8; 16], List<u8>)>) {
+  var far_end = Gateway.new(), answer = List<u8>()
+  for (link, first, middle, rest) in strays {
+    _ = far_end.receive(noon, link, concat([[first % 16], middle, rest]), edit answer)
+  }
+
+  expect far_end.sales_answered(64) == 64
 }
