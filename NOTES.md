@@ -9,7 +9,7 @@ None.
 3. Nothing but a sale spends the registers' reserve.
 4. A sale goes through whenever cellular works and the allowance has room for it. A silent server counts as a dead link when no echo shows otherwise.
 5. Traffic leaves a sick broadband line, and returns only after its penalty has decayed below the threshold.
-6. Heartbeats and tunnel headers take very little of the allowance: at most 1% for heartbeats, 5 bytes a plain packet, and 12 for a job's try or its reply.
+6. Heartbeats and tunnel headers take very little of the allowance: at most 1% for heartbeats, 5 bytes a plain packet, 16 for a job's try and 8 for its reply.
 7. Once the line works and keeps working, traffic returns as soon as the half-life says, give or take a few heartbeats. That goes for any half-life and heartbeat interval, with polls up to 105% of an interval apart.
 8. An outage, a power cut, a pause in polling or a jump of the clock brings the return forward by three heartbeat intervals at most.
 9. Sales that ask for a reply can't drain the reserve into a dead link: about 2 minutes after the third goes unanswered, only one is tried in each 30 seconds.
@@ -19,6 +19,7 @@ None.
 13. Once a job is cancelled, the router never tries it again.
 14. Cancelling one job changes no other job or outcome.
 15. Other traffic never spends what the rest of the month's sales would need, if each day were like the busiest so far.
+16. Fewer than one random datagram in a billion passes for a try, and an older gateway ignores a try rather than misread it.
 
 ## Other rules
 - While broadband is penalized, sales stay off it even if cellular is dead or spent. That has no limit while the line keeps failing.

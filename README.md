@@ -46,6 +46,7 @@ It prints `approved by cellular, 145 bytes used`. In a real router:
 - Save `checkpoint()` whenever it has changed, and always before you transmit on cellular. `bytes.encode` writes it, in about 80 bytes and 16 more for each answer that's awaited, so a burst is cheaper with one save before it's all transmitted. After a restart, call `Router.resume` and not `new`.
 - Keep a packet that's told to `:wait`, and offer it again later. The router doesn't queue or retransmit plain packets. If you resend one, the server may see it twice, so make a card payment a job.
 - The tunnel neither encrypts nor authenticates, so run it on a private network. If you wrap it in something that does, add those bytes to the plan's `packet_overhead`.
+- **A stray datagram can pass for a plain packet or its reply by accident.** About 1 random datagram in 70 does at the gateway, and 1 in 260 at the router on broadband, so check what they hold. Fewer than one in a billion passes for a job's try.
 
 ## A sale as a job
 ```stet
@@ -95,10 +96,10 @@ fn main() {
 It prints `the server charges job 0 for 2 baguettes`, once, and then `job 0: approved`.
 - A job needs a reply room of at least 1, and a lifetime from 1 second to 24 hours. A class holds 64 jobs, and each counts until you collect its outcome. Numbers only grow, and may skip.
 - `poll` writes the first try at once, the second 5 seconds later, and then doubles the wait. A try is routed, rationed and counted like any packet of its class. If it has to wait, it goes at the first poll that allows it.
-- **A try's header is 12 bytes, and its reply's is 8,** where a plain packet's are 5 and 3. So by default a job's payload has at most 1388 bytes, and its reply room 1392.
+- **A try's header is 16 bytes, and its reply's is 8,** where a plain packet's are 5 and 3. So by default a job's payload has at most 1384 bytes, and its reply room 1392.
 - **Save the checkpoint after handing in, cancelling or collecting a job, and before transmitting a try on either link.** Otherwise a power cut can bring a number, a cancelled job or an outcome back, or call a job unsent that the server has seen. The checkpoint holds each open job's payload and each uncollected reply, which by default is 365 KB at most.
 - The server may take any time to give `Gateway.reply` its reply. That answers the try which arrived last, if it came less than a minute before, and is kept for the later ones. The gateway remembers at most 256 jobs.
-- Checkpoints from before there were jobs still open, but an older version of this package can't open a new one. An older gateway ignores tries, so update that end first.
+- Older checkpoints still open, but an older version of this package can't open a new one. **Update both ends together,** since a gateway ignores the tries of a version whose header has another size. A job that an older version saved with a payload which no longer fits isn't tried again, and runs out.
 - An unknown job may still reach the server after it has ended, if its try was delayed.
 - Each cellular try pays for a reply. So a slow server costs the full reply room of each try that's left unanswered.
 
@@ -190,6 +191,7 @@ These hold for each call that returns, at one end of the tunnel, with times as t
 
 **The gateway, the frames and restarts**
 - Each frame reads back as it was written. The gateway echoes only a heartbeat or a cellular try, and gives a ticket only for a request, with that request's room.
+- A datagram is read as a try only if 38 of its bits are right, and no other datagram changes which jobs the gateway remembers.
 - A plain reply is written exactly when it fits its ticket and its request arrived less than a minute before. The compiler lets a ticket be used only once.
 - The gateway ignores a plain request or a heartbeat only on cellular, and exactly when it remembers that frame's id. It remembers an id until 2 minutes pass with no newer one, or the ids move on by more than 32,768. So a late frame is taken, but a new one can be mistaken for a copy if the router has started afresh, or about 32,768 frames in a row were lost.
 - A checkpoint and `resume` keep the count, what's carried over, the next id, the jobs and their outcomes, and the broadband line's health, and cellular starts out healthy. The month's end moves by less than a day. Where it moves to, keeping the answers that are awaited, and writing a checkpoint as bytes are only tested. REVIEWS.md has bugs in the first two.
@@ -221,7 +223,7 @@ That settings and checkpoints are in range, and that no count overflows. Job num
 ### Assumed
 - The router's clock agrees with the carrier's, the gateway's doesn't jump, and no datagram arrives 30 seconds or more after it was written.
 - The carrier bills a datagram between when it's written and when it arrives.
-- The gateway is this package's, and nobody else sends frames that pass for the tunnel's.
+- The gateway is this package's, and nobody else sends frames that pass for the tunnel's, whether on purpose or by accident.
 - No datagram, or copy of one, is overtaken by 32,768 later cellular frames.
 - No job has more than 65,536 tries, or the gateway may take the later ones for copies. It has at most 15 unless the router's clock is set back.
 

@@ -94,7 +94,7 @@ pub fn Gateway.receive(
     :job(job, payload) => {
       header is some(:job_try(sent))
         and job == Job { number: sent.job, class: sent.class, reply_room: sent.reply_room }
-        and payload == frame[12..]
+        and payload == frame[16..]
     }
     :answer(answer_link) => {
       header is some(:job_try(sent))

@@ -125,9 +125,9 @@ spec fn answer_size(frame: [u8]) -> Int {
 // healthy enough for and has room for.
 spec fn Router.has_way_for(self, job: Job) -> Bool {
   terms = @cellular.meter.plan
-  cost = 12 + job.payload.size + 8 + job.reply_room + 2 * terms.packet_overhead
+  cost = 16 + job.payload.size + 8 + job.reply_room + 2 * terms.packet_overhead
   has_room = @used().total() + cost <= terms.allowance
-  max(12 + job.payload.size, 8 + job.reply_room) <= @max_frame_size
+  max(16 + job.payload.size, 8 + job.reply_room) <= @max_frame_size
     and (@active_link() == :broadband
       or (job.class == :sales and @is_healthy(:cellular) and has_room))
 }

@@ -328,7 +328,7 @@ pub fn Router.hand_in(
   claim succeeds
     == (reply_room >= 1
       and 1s <= lifetime <= 24h
-      and max(12 + payload.size, 8 + reply_room) <= @max_frame_size
+      and max(16 + payload.size, 8 + reply_room) <= @max_frame_size
       and held < 64)
 
   claim identical(@cellular, old @cellular) and @damper == old @damper and @pulse == old @pulse

@@ -33,7 +33,7 @@ test "a job's frames, worked by hand" {
   var frame = List<u8>()
   job = 0x01_0203_0405
   write_try(Try { id: 7, class: :office, reply_room: 300, job, index: 258 }, "hi", edit frame)
-  expect frame == [10, 0, 7, 1, 44, 1, 2, 3, 4, 5, 1, 2, 'h', 'i']
+  expect frame == [14, 0, 7, 1, 44, 1, 2, 3, 4, 5, 1, 2, 0xb5, 0xd2, 0x8a, 0xe7, 'h', 'i']
   write_job_reply(7, job, "ok", edit frame)
   expect frame == [3, 0, 7, 1, 2, 3, 4, 5, 'o', 'k']
 }
@@ -41,7 +41,7 @@ test "a job's frames, worked by hand" {
 test "a job's frames read back" (header: Try, payload: List<u8>) {
   var frame = List<u8>()
   write_try(header, payload, edit frame)
-  expect read_header(frame) == :job_try(header) and frame[12..] == payload
+  expect read_header(frame) == :job_try(header) and frame[16..] == payload
   write_job_reply(header.id, header.job, payload, edit frame)
   expect read_header(frame) == :job_reply(header.id, header.job) and frame[8..] == payload
 }
@@ -49,6 +49,14 @@ test "a job's frames read back" (header: Try, payload: List<u8>) {
 test "a job's frame isn't one if its header is cut short or has no class" {
   (tag, size) = each((u8(3), 7), (8, 11), (12, 12), (255, 12))
   expect read_header(List.filled(size, tag)) is none
+}
+
+test "a try isn't one if it's cut short, or has an older release's tag or one with no class" {
+  var frame = List<u8>()
+  write_try(Try { id: 7, class: :sales, reply_room: 9, job: 5, index: 0 }, "", edit frame)
+  expect read_header(frame[..15]) is none
+  frame[0] = each(u8(8), 11, 16, 255)
+  expect read_header(frame) is none
 }
 
 // Each byte is judged by itself, so the share of datagrams that pass is the product of the bytes'.

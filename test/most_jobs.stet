@@ -22,7 +22,7 @@ fn full_router() -> Router {
   var router = Router.new(largest, noon)
   for class in Class.all {
     for _ in 0..64 {
-      _ = router.hand_in(noon, class, List.filled(0xffff - 12, u8(7)), 0xffff - 8, 24h)
+      _ = router.hand_in(noon, class, List.filled(0xffff - 16, u8(7)), 0xffff - 8, 24h)
     }
   }
 

@@ -65,14 +65,14 @@ test "a job that's out of range is refused, and changes nothing" {
   before = router.checkpoint()
   expect router.hand_in(noon, :sales, "", each(0, -1), 2m) fails :no_reply_room
   expect router.hand_in(noon, :sales, "", 1, each(0s, 1s - 1us, 24h + 1us, 25h)) fails :bad_lifetime
-  expect router.hand_in(noon, :sales, [0; 1389], 1, 2m) fails :too_large(:payload)
+  expect router.hand_in(noon, :sales, [0; 1385], 1, 2m) fails :too_large(:payload)
   for room in [1393, Int.max_value()] {
     expect router.hand_in(noon, :sales, "", room, 2m) fails :too_large(:reply_room)
   }
 
   expect router.checkpoint() == before
   expect router.hand_in(noon, :sales, "", 1, 1s) == 0
-  expect router.hand_in(noon, :sales, [0; 1388], 1392, 24h) == 1
+  expect router.hand_in(noon, :sales, [0; 1384], 1392, 24h) == 1
 }
 
 expect "{JobRefused.too_large(:payload)}"
@@ -180,9 +180,9 @@ test "tries follow the heartbeats, by class and then from the oldest" {
 
 test "a try that has to wait costs nothing, isn't made, and holds up no other" {
   var router = failed_over(1000)
-  _ = router.hand_in(noon, :sales, [0; 800], 125, 1m)
+  _ = router.hand_in(noon, :sales, [0; 796], 125, 1m)
   _ = router.hand_in(noon, :orders, "", 1, 1m)
-  _ = router.hand_in(noon, :sales, [0; 800], 124, 1m)
+  _ = router.hand_in(noon, :sales, [0; 796], 124, 1m)
   expect router.tries_at(noon) == [(2, :cellular)]
   expect router.seconds_tried(1, 61) == [] and router.used().sales == 1000
   expect router.outcomes().map(outcome => outcome.ending) == [:unsent, :unsent, :unknown]
@@ -203,14 +203,14 @@ test "a try and its reply that may cross midnight count in both months" {
   midnight = router.month().end
   _ = router.hand_in(midnight - 1s, :sales, "hi", 9, 1h)
   expect router.tries_at(midnight - 1s) == [(0, :cellular)]
-  expect router.tries_at(midnight) == [] and router.used().sales == (12 + 2 + 28) + (8 + 9 + 28)
+  expect router.tries_at(midnight) == [] and router.used().sales == (16 + 2 + 28) + (8 + 9 + 28)
 }
 
 test "a saved job that no longer fits in a frame isn't tried" {
   var router = Router.new(bakery, noon)
-  _ = router.hand_in(noon, :sales, [0; 489], 1, 1m)
+  _ = router.hand_in(noon, :sales, [0; 485], 1, 1m)
   _ = router.hand_in(noon, :sales, "", 493, 1m)
-  _ = router.hand_in(noon, :sales, [0; 488], 492, 1m)
+  _ = router.hand_in(noon, :sales, [0; 484], 492, 1m)
   router = router.rebooted(Settings { ..bakery, max_frame_size: 500 })
   expect router.tries_at(noon) == [(2, :broadband)]
   router = router.rebooted()
@@ -242,13 +242,13 @@ test "a job ends with the first reply to any of its tries, and is tried no more"
 test "a reply is in time until the poll at which the lifetime runs out, and is counted even then" {
   var router = failed_over(10_000_000)
   for _ in 0..2 { _ = router.hand_in(noon, :sales, "hi", 9, 1s) }
-  expect router.seconds_tried(0, 1) == [0, 0] and router.used().sales == 2 * (42 + 45)
+  expect router.seconds_tried(0, 1) == [0, 0] and router.used().sales == 2 * (46 + 45)
   router.take_reply(noon + 2s, :cellular, 1, 1, "ok")
   router.poll_once(noon + 2s)
   router.take_reply(noon + 2s, :cellular, 0, 0, "ok")
   expect router.outcomes()
     == [answered(1, "ok"), Outcome { number: 0, class: :sales, ending: :unknown }]
-  expect router.used() == Usage { sales: 2 * (42 + 38), other: 40_000_000 }
+  expect router.used() == Usage { sales: 2 * (46 + 38), other: 40_000_000 }
 }
 
 test "a reply that no try asked for answers nothing" {
@@ -291,9 +291,9 @@ test "a job that's cancelled after a try ends unknown, and its reply is counted 
   number = router.hand_in(noon, :sales, "hi", 9, 1h)
   expect router.tries_at(noon) == [(number, :cellular)]
   router.cancel(number)
-  expect router.used().sales == 42 + 45
+  expect router.used().sales == 46 + 45
   router.take_reply(noon, :cellular, 0, number, "ok")
-  expect router.used() == Usage { sales: 42 + 38, other: 40_000_000 }
+  expect router.used() == Usage { sales: 46 + 38, other: 40_000_000 }
   if each(true, false) { router = router.rebooted() }
   expect router.seconds_tried(1, 60) == []
   expect router.outcomes() == [Outcome { number, class: :sales, ending: :unknown }]

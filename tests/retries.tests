@@ -80,7 +80,7 @@ test "a job that's lost as broadband dies is answered on cellular, and counted a
   expect network.is_answered_at(5120ms, job)
   expect network.seconds_tried(job) == [0, 5]
   expect network.tries.map(sent => sent.link) == [:broadband, :cellular]
-  expect network.router.used().sales == 906 + 12 + 8 and network.billed_for_sales() == 906 + 12 + 8
+  expect network.router.used().sales == 906 + 16 + 8 and network.billed_for_sales() == 906 + 16 + 8
 }
 
 test "a reply that was lost answers the next try" {
@@ -113,7 +113,7 @@ test "a slow server's reply comes back on the link of the latest try" {
   expect network.is_answered_at(10_080ms, job)
   network.run(5m)
   expect network.seconds_tried(job) == [0, 5] and network.tries[1].link == :cellular
-  expect network.billed_for_sales() == 906 + 12 + 8
+  expect network.billed_for_sales() == 906 + 16 + 8
 }
 
 test "a reply that's ready over a minute after the latest try waits for the next" {
@@ -142,7 +142,7 @@ test "with only the reserve left a sale is answered, and the other jobs end unse
   expect network.is_answered_at(120ms, sale)
   expect network.ending_at(120s, bulk) == :unsent
   expect network.collect() == Outcome { number: orders, class: :orders, ending: :unsent }
-  expect network.router.used() == Usage { other: 40_000_000, sales: 926 }
+  expect network.router.used() == Usage { other: 40_000_000, sales: 930 }
   expect network.tries.size == 1 and network.served.size == 1
 }
 
@@ -275,7 +275,7 @@ test "sales that move to broadband while they're served don't leave cellular loo
 
   expect network.router.is_healthy(:cellular) == not is_cellular_dead
   if not is_cellular_dead {
-    expect network.router.used().sales == 3 * (840 + 31) and network.billed_for_sales() == 3 * 871
+    expect network.router.used().sales == 3 * (844 + 31) and network.billed_for_sales() == 3 * 875
   }
 }
 
@@ -290,7 +290,7 @@ test "nor do sales whose cellular tries arrive after later jobs have taken their
 
   network.run_to(5m)
   expect network.router.is_healthy(:cellular) and network.served.size == 128
-  expect network.router.used().sales == 64 * 871 and network.billed_for_sales() == 64 * 871
+  expect network.router.used().sales == 64 * 875 and network.billed_for_sales() == 64 * 875
 }
 
 test "a router that starts afresh needs a new gateway, or it can get an earlier job's reply" {
@@ -436,5 +436,5 @@ test "sales that are cancelled while a slow server has them don't leave cellular
   for job in 0..3 { network.cancel(job) }
   network.run_to(400s)
   expect network.router.is_healthy(:cellular) and network.tries.size == 3
-  expect network.router.used().sales == 3 * 926 and network.billed_for_sales() == 3 * 926
+  expect network.router.used().sales == 3 * 930 and network.billed_for_sales() == 3 * 930
 }
