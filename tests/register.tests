@@ -15,8 +15,9 @@ data Cut { steps: u8, seconds: u8 }
 
 type Till {
   router: Router,
-  fates: List<Fate>,  // By job.
-  cuts: List<Cut>,    // Those to come.
+  fates: List<Fate>,             // By job.
+  cuts: List<Cut>,               // Those to come.
+  extra_saves: List<Bool> = [],  // Whether the checkpoint is also saved after each step to come.
   far_end: Gateway = Gateway.new(),
   now: Moment = noon,
   steps: Int = 0,
@@ -35,6 +36,7 @@ fn Till.new(fates: [Fate], cuts: [Cut]) -> Till {
 }
 
 fn Till.end_step(edit self) fails Cut {
+  if @extra_saves.pop() == true { @saved = bytes.encode(@router.checkpoint()) }
   @steps += 1
   if @cuts.first() is some(cut) and @steps > cut.steps {
     @steps = 0
@@ -126,4 +128,20 @@ test "each of three sales gets one outcome in the register's record, wherever th
     till.run()
     expect till.cuts.is_empty()
   }
+}
+
+// A router that's busy with other traffic may have to save at any step.
+test "no power cuts lose or change an outcome, whatever else is saved" (
+  fates: List<Fate>,
+  cuts: List<Cut>,
+  extra_saves: [Bool; 200],
+  is_on_cellular: Bool,
+) {
+  var till = Till.new(fates.first_items(8), cuts.map(cut => Cut { ..cut, steps: cut.steps % 32 }))
+  till.extra_saves = copy extra_saves[..]
+  if is_on_cellular {
+    till.router = Router.resume(bakery, Checkpoint { ..till.router.checkpoint(), penalty: 8000 })
+  }
+
+  till.run()
 }
