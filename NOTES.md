@@ -20,6 +20,7 @@ None.
 14. Cancelling one job changes no other job or outcome.
 15. Other traffic never spends what the rest of the month's sales would need, if each day were like the busiest so far.
 16. Fewer than one random datagram in a billion passes for a try, and an older gateway ignores a try rather than misread it.
+17. A power cut never loses or changes a job's outcome, for a register that follows README.md.
 
 ## Other rules
 - While broadband is penalized, sales stay off it even if cellular is dead or spent. That has no limit while the line keeps failing.
@@ -59,5 +60,5 @@ None.
 - The server's reply to a job answers the try that arrived last, on its link, if that was less than a minute before. The gateway keeps it, and answers each later try with it. No try gets two answers, and a copy of a try isn't a later try.
 - A sale's cellular try gets an echo as its answer if a try on broadband takes its place within a minute, or if it's the first to arrive there for a job that the gateway has since replaced. Otherwise a sale that's answered on broadband would count against a working link, and break rule 10. Any other try that's left unanswered stays counted at its largest size.
 - The gateway remembers one job for each class and each remainder of its number by 64. A later job in that place shows that the earlier one has ended, so the gateway no longer passes that one on or sends its reply. A restart forgets them all.
-- Jobs and uncollected outcomes survive the router's restart as they were.
+- Jobs and uncollected outcomes survive the router's restart as they were. An outcome is final once it's saved: after a cut before that, the job is open again, and may end in another way.
 - A router that starts afresh gives out its numbers again, so it needs a new gateway, as README.md says.

@@ -50,13 +50,14 @@ It prints `approved by cellular, 145 bytes used`. In a real router:
 
 ## A sale as a job
 ```stet
-import bakery/uplink { Plan, Router, Settings }
+import bakery/uplink { Ending, Plan, Router, Settings }
 import bakery/uplink/gateway { Gateway }
 
 fn main() {
   var now = Clock.now(), frame = List<u8>(), answer = List<u8>()
   var router = Router.new(Settings { plan: Plan { allowance: 50_000_000, reserve: 10_000_000 } }, now)
   var far_end = Gateway.new()
+  var record = Map<Int, Ending>()  // The register's own. A real one keeps it on disk.
 
   // Its reply may have up to 200 bytes, and it's tried for 2 minutes.
   _ = router.hand_in(now, :sales, "2 baguettes", 200, 2m)
@@ -83,12 +84,20 @@ fn main() {
     now += 1s
   }
 
-  while router.collect() is some(outcome) {
-    // And here, before it acts on the outcome.
-    match outcome.ending {
-      :answered(reply) => Console.print("job {outcome.number}: {reply.utf8_lossy()}")
-      :unsent => Console.print("job {outcome.number} never left, so take cash")
-      :unknown => Console.print("job {outcome.number} may have been charged, so look it up")
+  while router.next_outcome() is some(outcome) {
+    // 1. Save router.checkpoint() here, so that a power cut can't change the outcome.
+    // 2. Record the outcome, and wait until that's on disk. After a cut, it may be there already.
+    if not record.has(outcome.number) { record[outcome.number] = outcome.ending }
+
+    // 3. Only now let the router forget it, and save the checkpoint again.
+    _ = router.collect()
+  }
+
+  for number, ending in record {
+    match ending {
+      :answered(reply) => Console.print("job {number}: {reply.utf8_lossy()}")
+      :unsent => Console.print("job {number} never left, so take cash")
+      :unknown => Console.print("job {number} may have been charged, so look it up")
     }
   }
 }
@@ -98,6 +107,7 @@ It prints `the server charges job 0 for 2 baguettes`, once, and then `job 0: app
 - `poll` writes the first try at once, the second 5 seconds later, and then doubles the wait. A try is routed, rationed and counted like any packet of its class. If it has to wait, it goes at the first poll that allows it.
 - **A try's header is 16 bytes, and its reply's is 8,** where a plain packet's are 5 and 3. So by default a job's payload has at most 1384 bytes, and its reply room 1392.
 - **Save the checkpoint after handing in, cancelling or collecting a job, and before transmitting a try on either link.** Otherwise a power cut can bring a number, a cancelled job or an outcome back, or call a job unsent that the server has seen. The checkpoint holds each open job's payload and each uncollected reply, which by default is 365 KB at most.
+- **Take each outcome in the example's three steps: save, record and only then collect.** Act on your record, and not on what `collect` returns. After a power cut you may be given an outcome again, but it's the same one, and its job is never tried again. The router may be polled and saved at any point in between.
 - The server may take any time to give `Gateway.reply` its reply. That answers the try which arrived last, if it came less than a minute before, and is kept for the later ones. The gateway remembers at most 256 jobs.
 - Older checkpoints still open, but an older version of this package can't open a new one. **Update both ends together,** since a gateway ignores the tries of a version whose header has another size. A job that an older version saved with a payload which no longer fits isn't tried again, and runs out.
 - An unknown job may still reach the server after it has ended, if its try was delayed.
@@ -105,14 +115,14 @@ It prints `the server charges job 0 for 2 baguettes`, once, and then `job 0: app
 
 **A gateway that restarts forgets its jobs, so it may pass one on again.** If that matters, have the server remember the numbers that it has served. The gateway drops a reply to a job that it has forgotten.
 
-**A router that starts afresh gives out its numbers again.** That's `Router.new`, or `resume` from an out-of-date checkpoint. A gateway that kept running would ignore the new jobs, or answer them with the old jobs' replies. So stop the old router and the gateway, wait 2 minutes for their datagrams to die out, and start with a new `Gateway`. Throw away the replies that the server still owes, and have it forget the numbers that it has served.
+**A router that starts afresh gives out its numbers again.** That's `Router.new`, or `resume` from an out-of-date checkpoint. A gateway that kept running would ignore the new jobs, or answer them with the old jobs' replies. So stop the old router and the gateway, wait 2 minutes for their datagrams to die out, and start with a new `Gateway`. Throw away the replies that the server still owes, and have it forget the numbers that it has served. The register has to start a new record too, or it would take the new outcomes for ones that it has.
 
 ## When the customer won't wait
 ```stet fragment
 router.cancel(number) catch refusal { Console.print("{refusal}") }
-// A real router saves router.checkpoint() here, and then collects as above.
+// A real router saves router.checkpoint() here, and then takes the outcome as above.
 ```
-`cancel` ends an open job of any class at once, and it's never tried again. That writes no frame and costs no bytes. **It doesn't take back a try that has already been made, so don't take cash just because `cancel` succeeded.** Collect the job's outcome, which comes after those of any jobs that ended earlier, save the checkpoint, and go by that:
+`cancel` ends an open job of any class at once, and it's never tried again. That writes no frame and costs no bytes. **It doesn't take back a try that has already been made, so don't take cash just because `cancel` succeeded.** Save, record and collect the job's outcome, which comes after those of any jobs that ended earlier, and go by that:
 
 | Outcome | What happened | What the cashier does |
 |-|-|-|
@@ -200,6 +210,7 @@ These hold for each call that returns, at one end of the tunnel, with times as t
 **Jobs**
 - A job is refused exactly when it's out of range, too large or its class has 64. Otherwise it gets a number that's higher than any before.
 - A job is open until it gets its one outcome, and outcomes are collected in the order that they came. A poll ends just the jobs whose lifetimes it has reached, before it writes a try.
+- `next_outcome` is the outcome that `collect` will return, and its job is never tried again. No other call changes it, and nor does resuming from a checkpoint that was taken while it was next.
 - A job that has been tried never ends unsent, and one that has ended is never tried. One that was never tried ends unsent.
 - Cancelling succeeds exactly when the job is open. It ends that job at once, as unsent if it was never tried and as unknown if it was, and changes nothing else in the router. A refusal gives the right reason, and changes nothing.
 - A try has its job's number, class, room and payload, and is written only when it's due. None that's due and fits in a frame waits while broadband is in use.
@@ -209,6 +220,7 @@ These hold for each call that returns, at one end of the tunnel, with times as t
 
 ### Only tested
 - **That the two ends together serve each job at most once and give it one true outcome,** that no try gets two answers, that a reply goes to the try which arrived last, and the order of the tries. tests/once.tests compares both ends with a model, while any frame can arrive at any time, both clocks jump, jobs are cancelled and the router loses power. tests/retries.tests has jobs on the simulated links, and test/most_jobs.stet the largest load.
+- **That a register which takes outcomes as the example does gets each one into its record,** wherever the power is cut (tests/register.tests).
 - **That the count covers the carrier's bill,** whether it bills a datagram when it's sent or when it arrives, so that neither bill passes the allowance. Away from the month's end, the count equals the bill if nothing is lost. The proofs are about one end at a time, and don't join the two. tests/rules.tests generates plans, jobs, cancellations, loss, delay, copies, port scans, slow servers, power cuts and restarts of the gateway, across the end of a month and a wrap of the ids. tests/ids.tests sends so fast that ids are used again while their replies are awaited.
 - **That what's held back is just what the rules say,** and that no sale waits in a long outage with steady sales. tests/busiest.tests compares it with a diary of the count at each midnight, among refunds, jobs and restarts.
 - **That a reply isn't counted twice after a restart** (tests/rules.tests and tests/ids.tests).

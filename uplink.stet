@@ -118,6 +118,11 @@ pub unique type Router {
     }
   }
 
+  // The next outcome stays as it is until it's collected.
+  claim every pub method except [collect] {
+    if (old @jobs).ended.first() is some(outcome) { @jobs.ended.first() == some(outcome) }
+  }
+
 // Starts with the whole of this month's allowance. Use it once, and `resume` ever after.
 pub fn Router.new(settings: Settings, now: Moment) -> Router fails WrongClock {
   unused = Checkpoint {
@@ -363,7 +368,7 @@ fn Router.oversized_part(self, payload_size: Size, reply_room: Int) -> TooLarge?
 }
 
 // Ends an open job at once, so that it's never tried again. Save the checkpoint, and go by the
-// outcome that `collect` gives: it's unsent only if the job was never tried, and else unknown.
+// job's outcome, which is unsent only if the job was never tried, and else unknown.
 pub fn Router.cancel(edit self, number: Int) fails CancelRefused {
   spec before = old @jobs
 
@@ -386,8 +391,17 @@ pub fn Router.cancel(edit self, number: Int) fails CancelRefused {
   @jobs.cancel(number)
 }
 
-// Returns each job's outcome once, in the order that they ended. Save the checkpoint before you act
-// on it, or a power cut could bring the job back.
+// The outcome that `collect` will return. Save the checkpoint so that a power cut can't change it,
+// and then write it in your own record. After a cut you may be given the same one again.
+pub fn Router.next_outcome(self) -> Outcome? {
+  claim result == @jobs.ended.first()
+  claim if result is some(outcome) { not @jobs.may_be_tried(outcome.number) }
+
+  @jobs.ended.first()
+}
+
+// Returns each job's outcome once, in the order that they ended, and forgets it. So record
+// `next_outcome` first, or a power cut could lose it.
 pub fn Router.collect(edit self) -> Outcome? {
   spec before = old @jobs
 

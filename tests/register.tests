@@ -75,11 +75,14 @@ fn Till.poll(edit self) {
 }
 
 fn Till.take_outcomes(edit self) {
-  while @router.collect() is some(outcome) {
-    @end_step()
+  while @router.next_outcome() is some(outcome) {
     @save()
     @write_down(outcome)
+    expect @router.collect() == outcome
+    @end_step()
   }
+
+  @save()
 }
 
 fn Till.write_down(edit self, outcome: Outcome) {
