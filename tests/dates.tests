@@ -1,0 +1,49 @@
+// Changes the billing day and the offset while a month is running.
+
+import bytes
+import time
+import ../uplink { Checkpoint, Month, Plan, Route, Router, Settings, Usage }
+
+fn at(text: Str) -> Moment { time.parse("2027-{text}:00Z") else panic("not a time") }
+
+fn settings(billing_day: time.Day, utc_offset: Duration) -> Settings {
+  Settings { plan: Plan { allowance: 50_000_000, reserve: 10_000_000, billing_day, utc_offset } }
+}
+
+fn Router.restarted(self, next: Settings) -> Router {
+  saved = bytes.try_decode<Checkpoint>(bytes.encode(@checkpoint())) else panic("it reads back")
+  Router.resume(next, saved)
+}
+
+// Traffic has left broadband, and sales have used this much.
+fn failed_over(first: Settings, now: Moment, sales: Size) -> Router {
+  saved = Router.new(first, now).checkpoint()
+  Router.resume(first, Checkpoint { ..saved, used: Usage { sales }, penalty: 8000 })
+}
+
+fn Router.sell(edit self, now: Moment) -> Route {
+  var frame = List<u8>()
+  @send(now, :sales, "2 baguettes", 200, edit frame)
+}
+
+test "a new billing day and a new offset, in any order, don't renew the allowance early" {
+  (day, new_day, waits_at, goes_at) = each(
+    (1, 15, at("10-31T23:30"), at("11-01T00:00")),
+    (2, 1, at("11-01T00:30"), at("11-02T00:00")),
+  )
+
+  var router = failed_over(settings(day, 1h), at("10-20T12:00"), 50_000_000)
+  router = router.restarted(each(settings(new_day, 1h), settings(day, 0s), settings(day, 1h)))
+  router = router.restarted(settings(new_day, 0s))
+  expect router.sell(waits_at) == :wait(:allowance_spent)
+  expect router.sell(goes_at) == :transmit(:cellular)
+}
+
+test "a new billing day leaves the running month's dates, projection and what's held back alone" {
+  now = at("02-01T00:00")
+  router = failed_over(settings(28, 0s), now, 4_000_000)
+  changed = router.restarted(settings(31, 0s))
+  expect changed.month() == Month { start: at("01-28T00:00"), end: at("02-28T00:00") }
+  expect changed.projected(now) == 31_000_000 and changed.held_back(now) == 27_500_000
+  expect router.projected(now) == 31_000_000 and router.held_back(now) == 27_500_000
+}
