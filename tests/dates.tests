@@ -47,3 +47,36 @@ test "a new billing day leaves the running month's dates, projection and what's 
   expect changed.projected(now) == 31_000_000 and changed.held_back(now) == 27_500_000
   expect router.projected(now) == 31_000_000 and router.held_back(now) == 27_500_000
 }
+
+type OffsetMinutes = Int where -24 * 60 < it < 24 * 60
+
+data Terms { billing_day: time.Day, offset_minutes: OffsetMinutes }
+
+fn Terms.offset(self) -> Duration { 1m * @offset_minutes }
+
+fn Terms.settings(self) -> Settings { settings(@billing_day, @offset()) }
+
+test "whatever the settings become, each month keeps its dates and its count until they're over" (
+  first: Terms,
+  months: List<List<Terms>>,
+  start_hour: u16,
+) {
+  var terms = first
+  var router = failed_over(terms.settings(), at("01-01T00:00") + 1h * start_hour, 1000)
+  for changes in months.first_items(4) {
+    used = router.used()
+    first_date = time.date(router.month().start + terms.offset())
+    renewal_date = time.date(router.month().end + terms.offset())
+    for change in changes.first_items(4) {
+      terms = change
+      router = router.restarted(terms.settings())
+    }
+
+    start = first_date.start_of_day() - terms.offset()
+    end = renewal_date.start_of_day() - terms.offset()
+    expect router.sell(end - 1us) == :transmit(:cellular) and router.used().sales > used.sales
+    expect router.month() == Month { start, end }
+    expect router.sell(end) == :transmit(:cellular) and router.month().end > end
+    expect router.month() == terms.settings().plan.month_at(end)
+  }
+}
