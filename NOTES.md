@@ -21,6 +21,7 @@ None.
 15. Other traffic never spends what the rest of the month's sales would need, if each day were like the busiest so far.
 16. Fewer than one random datagram in a billion passes for a try, and an older gateway ignores a try rather than misread it.
 17. A power cut never loses or changes a job's outcome, for a register that follows README.md.
+18. Changing the billing day or the offset never renews the allowance before the running month's last date is over.
 
 ## Other rules
 - While broadband is penalized, sales stay off it even if cellular is dead or spent. That has no limit while the line keeps failing.
@@ -46,7 +47,7 @@ None.
 - A gateway that has just started answers at once, even if a frame is a copy of one that it answered before.
 - The gateway drops a cellular heartbeat or plain request that's a copy. It forgets when it restarts, and 2 minutes after the newest frame by its own clock. Setting that back to before the frame starts the 2 minutes again. It takes a frame that's more than 32,768 behind for a new one.
 - A packet or a reply room that wouldn't fit in `max_frame_size` is refused, on either link.
-- A change of offset, by less than a day, moves the saved month to the new midnights and keeps its count.
+- A change of offset moves the saved month to the same dates' new midnights, and keeps its count. An old checkpoint has no offset, and a mended one's may not fit its month. Such a month becomes the new plan's if their ends are less than a day apart, and else stays as it is.
 - A new billing day takes effect when the saved month ends. The count then starts again, for a month that runs to the new day.
 - A job has a reply room of at least 1 and a lifetime from 1 second to 24 hours. A class has at most 64 jobs, and each counts until its outcome is collected. No number is given out twice, and some are skipped.
 - A job's first try is due at once, its second 5 seconds after the first, and each later wait is twice the one before. A poll whose clock is set back to before the latest try makes the next one due. It stays due until it's made, whatever the clock then does.

@@ -146,7 +146,9 @@ router = Router.resume(settings, Checkpoint { ..router.checkpoint(), month, used
 
 A clock that's set ahead within the month starts that later day. If it's then put right, all the sales until that day ends count as one day's, so too much is held back from other traffic. To mend that, resume with `daily_sales` from before the jump, or with `DailySales {}` for no busiest day.
 
-If the carrier follows summer time, resume with the new `utc_offset` when the clocks change, and the month's end moves with it. A new `billing_day` takes effect when the saved month ends, and the count then starts again. That's right if the carrier grants a short month in between. If the carrier is already using that day, mend the checkpoint as above, or its month can get two allowances.
+If the carrier follows summer time, resume with the new `utc_offset` when the clocks change, and the month moves to the same dates' new midnights. A new `billing_day` leaves the running month's dates alone, whether it comes before the offset, after it or with it. It takes effect when that month ends, and the count then starts again. That's right if the carrier grants a short month in between. If the carrier is already using that day, mend the checkpoint as above, or its month can get two allowances.
+
+A checkpoint from an older version doesn't have its offset, so its month's dates are guessed from the plan. Resume it with the settings that it had, and save a new checkpoint, before you change either.
 
 ## What moves to cellular
 | Class | Moves |
@@ -204,7 +206,8 @@ These hold for each call that returns, at one end of the tunnel, with times as t
 - A datagram is read as a try only if 38 of its bits are right, and no other datagram changes which jobs the gateway remembers.
 - A plain reply is written exactly when it fits its ticket and its request arrived less than a minute before. The compiler lets a ticket be used only once.
 - The gateway ignores a plain request or a heartbeat only on cellular, and exactly when it remembers that frame's id. It remembers an id until 2 minutes pass with no newer one, or the ids move on by more than 32,768. So a late frame is taken, but a new one can be mistaken for a copy if the router has started afresh, or about 32,768 frames in a row were lost.
-- A checkpoint and `resume` keep the count, what's carried over, the next id, the jobs and their outcomes, and the broadband line's health, and cellular starts out healthy. The month's end moves by less than a day. Where it moves to, keeping the answers that are awaited, and writing a checkpoint as bytes are only tested. REVIEWS.md has bugs in the first two.
+- A checkpoint and `resume` keep the count, what's carried over, the next id, the jobs and their outcomes, and the broadband line's health, and cellular starts out healthy. Keeping the answers that are awaited, and writing a checkpoint as bytes, are only tested.
+- A month that ends at a midnight of the checkpoint's offset keeps its dates, whatever billing day and offset it's resumed with. That the router's months do end at midnight is only tested (tests/dates.tests). The end of any other month moves by less than a day.
 - A restart never lowers the penalty, or takes it past the ceiling. A penalty that's a point or more below the threshold stays below it.
 
 **Jobs**

@@ -25,6 +25,7 @@ pub type Link = traffic.Link
 pub type Class = traffic.Class
 pub type Plan = plan.Plan
 pub type Month = plan.Month
+pub type UtcOffset = plan.UtcOffset
 pub type Usage = meter.Usage
 pub type DailySales = days.DailySales
 pub type Awaited = prepaid.Awaited
@@ -85,6 +86,7 @@ pub data Checkpoint {
   awaited: List<Awaited> = [],  // The answers that `used` has paid for, and that may yet come.
   jobs: Jobs = Jobs.new(),
   daily_sales: DailySales = DailySales {},
+  utc_offset: UtcOffset? = none,  // The plan's, which says what dates the month has.
 }
 
 pub Checkpoint is Bytes
@@ -138,7 +140,8 @@ pub fn Router.new(settings: Settings, now: Moment) -> Router fails WrongClock {
 }
 
 pub fn Router.resume(settings: Settings, saved: Checkpoint) -> Router {
-  claim result.month() == settings.plan.align(saved.month) and result.used() == saved.used
+  claim result.month() == settings.plan.align(saved.month, saved.utc_offset)
+  claim result.used() == saved.used
   claim result.cellular.meter.carried == saved.carried and result.cellular.next_id == saved.next_id
   claim result.penalty() == saved.penalty
   claim result.is_healthy(:broadband) == saved.is_broadband_healthy
@@ -149,7 +152,7 @@ pub fn Router.resume(settings: Settings, saved: Checkpoint) -> Router {
   claim result.jobs == saved.jobs
   claim result.busiest_day() == busiest_of(saved.daily_sales)
 
-  month = settings.plan.align(saved.month)
+  month = settings.plan.align(saved.month, saved.utc_offset)
   daily_sales = saved.daily_sales.align(saved.month, month)
   interval = settings.heartbeat_interval
   Router {
@@ -172,6 +175,7 @@ pub fn Router.checkpoint(self) -> Checkpoint {
   claim result.month == @month() and result.used == @used()
   claim result.carried == @cellular.meter.carried and result.next_id == @cellular.next_id
   claim result.is_broadband_healthy == @is_healthy(:broadband) and result.jobs == @jobs
+  claim result.utc_offset == some(@cellular.meter.plan.utc_offset)
   claim result.daily_sales == @cellular.meter.daily_sales
   claim @damper.is_penalty_at_most(result.penalty) and result.penalty <= @penalty() + 100
 
@@ -193,6 +197,7 @@ pub fn Router.checkpoint(self) -> Checkpoint {
     awaited: @cellular.awaited(),
     jobs: copy @jobs,
     daily_sales: @cellular.meter.daily_sales,
+    utc_offset: @cellular.meter.plan.utc_offset,
   }
 }
 

@@ -13,6 +13,8 @@ pub data Plan {
   packet_overhead: u8 = 28,   // What's billed on top of each frame. This default is IPv4 and UDP.
 } where reserve <= allowance and -24h < utc_offset < 24h
 
+pub type UtcOffset = Duration where -24h < it < 24h
+
 // It includes its start, and not its end.
 pub data Month { start: Moment, end: Moment } where start < end and end - start <= longest_month
 
@@ -41,13 +43,29 @@ pub fn Plan.month_at(self, now: Moment) -> Month? {
   if start <= now < end { Month { start, end } } else { none }
 }
 
-// Moves a month that was begun with another offset to this plan's midnights. One that ends on
-// another day is left alone, since only the carrier knows when a new billing day takes effect.
-pub fn Plan.align(self, saved: Month) -> Month {
-  claim -24h < result.end - saved.end < 24h
+// Moves a saved month to this plan's midnights on the same dates. The billing day has no say, since
+// only the carrier knows when a new one takes effect.
+pub fn Plan.align(self, saved: Month, saved_offset: UtcOffset? = none) -> Month {
+  claim if saved_offset is some(offset) and saved.ends_at_midnight(offset) {
+    result.start + @utc_offset == saved.start + offset
+      and result.end + @utc_offset == saved.end + offset
+  } else {
+    -24h < result.end - saved.end < 24h
+  }
 
+  if saved_offset is some(offset) and saved.ends_at_midnight(offset) {
+    shift = offset - @utc_offset
+    return Month { start: saved.start + shift, end: saved.end + shift }
+  }
+
+  // An old checkpoint has no offset, and a mended one may have the wrong one. So this guesses the
+  // dates from the plan, and leaves alone a month that ends on another day.
   month = @month_at(saved.start + (saved.end - saved.start) / 2) else return saved
   if (month.end - saved.end).abs() < 24h { month } else { saved }
+}
+
+fn Month.ends_at_midnight(self, offset: UtcOffset) -> Bool {
+  time.date(@end + offset).start_of_day() == @end + offset
 }
 
 fn Plan.renewal(self, today: time.Date, months_ahead: Int) -> Moment? {

@@ -48,6 +48,19 @@ test "a new billing day leaves the running month's dates, projection and what's 
   expect router.projected(now) == 31_000_000 and router.held_back(now) == 27_500_000
 }
 
+test "a month that's mended for a new day and offset is taken as it is" {
+  saved = failed_over(settings(1, 1h), at("10-20T12:00"), 0).checkpoint()
+  next = settings(15, each(0s, 1h, 2h))
+  month = next.plan.month_at(at("10-20T12:00")) else panic("it has a month")
+  expect Router.resume(next, Checkpoint { ..saved, month }).month() == month
+}
+
+test "a month that was saved without its offset still follows a new one" {
+  saved = failed_over(settings(1, 1h), at("10-20T12:00"), 0).checkpoint()
+  router = Router.resume(settings(1, 0s), Checkpoint { ..saved, utc_offset: none })
+  expect router.month() == Month { start: at("10-01T00:00"), end: at("11-01T00:00") }
+}
+
 type OffsetMinutes = Int where -24 * 60 < it < 24 * 60
 
 data Terms { billing_day: time.Day, offset_minutes: OffsetMinutes }
