@@ -92,7 +92,7 @@ spec fn adds_payment(before: Router, after: Router, now: Moment, cost: Int) -> B
   earlier = before.cellular.prepaid.entries[id]
   entry = after.cellular.prepaid.entries[id]
   may_come =
-    after.month() == before.month() and earlier.answers > 0 and 0s <= now - earlier.opened_at < 2m
+    after.month() == before.month() and earlier.answers > 0 and now - earlier.opened_at < 2m
   keeps_payments(before, after, id)
     and entry.opened_at == now
     and if may_come {

@@ -36,3 +36,42 @@ test "a reply is accepted once, though the clock was set back before a restart" 
   expect router.receive(arrives_at, :cellular, reply) is none
   expect router.used() == Usage { sales: 2128, stray: 81 }
 }
+
+type Step = sell | hand_in | poll | wait(u8) | set_back(u16) | restart | answer(u8)
+
+data Owed { asked_at: Duration, frame: List<u8> }
+
+test "each answer that comes in time is accepted once, however the clock is set back" (
+  steps: List<Step>,
+) {
+  var router = failed_over(), frame = List<u8>(), now = noon, elapsed = 0s, owed = List<Owed>()
+  for step in steps.first_items(60) + [:restart] + List.filled(200, Step.answer(0)) {
+    match step {
+      :sell => if router.is_healthy(:cellular) {
+        owed.push(Owed { asked_at: elapsed, frame: router.sell(now) })
+      }
+      :hand_in => _ = router.hand_in(now, :orders, "", 1, 1s)
+      :poll => while router.poll(now, edit frame) is some(link) {
+        var answer = List<u8>()
+        wire.write_echo(frame.be16(1) else panic("it has an id"), edit answer)
+        if link == :cellular { owed.push(Owed { asked_at: elapsed, frame: answer }) }
+      }
+      :wait(seconds) => {
+        now += 1s * (seconds % 64)
+        elapsed += 1s * (seconds % 64)
+      }
+      :set_back(seconds) => now -= 1s * seconds
+      :restart => router = router.rebooted()
+      :answer(choice) => {
+        owed.retain(item => elapsed - item.asked_at < 2m)
+        if owed.is_empty() { continue }
+        answer = owed.remove(choice % owed.size).frame
+        strays = router.used().stray
+        is_passed_on = router.receive(now, :cellular, answer) is not none
+        expect router.used().stray == strays and is_passed_on == (answer.size > 3)
+        expect router.receive(now, :cellular, answer) is none
+        expect router.used().stray == strays + answer.size + 28
+      }
+    }
+  }
+}
