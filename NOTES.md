@@ -44,6 +44,7 @@ None.
 - An answer that was paid for in a month's last 2 minutes, and hasn't arrived by midnight, counts in both months.
 - Cellular ids come round after 65,536 frames. If an answer is still awaited then, and was paid for less than 2 minutes before, both answers with that id are accepted, and neither is refunded.
 - An answer that was awaited when the checkpoint was saved is still accepted once after a restart. It stays counted at its largest size, in each month that paid for it.
+- The checkpoint keeps an awaited answer until a cellular frame is written 2 minutes or more after its payment, by the clock. So setting the clock back keeps it for longer, and setting it ahead can drop it early.
 - A gateway that has just started answers at once, even if a frame is a copy of one that it answered before.
 - The gateway drops a cellular heartbeat or plain request that's a copy. It forgets when it restarts, and 2 minutes after the newest frame by its own clock. Setting that back to before the frame starts the 2 minutes again. It takes a frame that's more than 32,768 behind for a new one.
 - A packet or a reply room that wouldn't fit in `max_frame_size` is refused, on either link.

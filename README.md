@@ -189,7 +189,7 @@ These hold for each call that returns, at one end of the tunnel, with times as t
 - Unless that frame is a sale, the count also leaves the whole reserve. The count of heartbeats stays within 1% of the allowance. Sales, other traffic and heartbeats are each charged to their own account.
 - A packet or a try of another class also leaves the heartbeats' unspent share, and the busiest day's sales for each day that's left. Today's sales move with the count for sales. The end of a day or a restart keeps the busiest day, and a new month has none. That days end at the carrier's midnights is only tested.
 - `receive` accepts a cellular reply exactly when it was paid for. Each payment is used once, and refunds at most the room that its answer left unused, to the account that paid. A cellular datagram that wasn't paid for is counted as stray, with the plan's overhead.
-- For 2 minutes, no other packet cancels the payment for an answer, even if it reuses the same id, unless the clock is set back. That payments last into a new month, and that several answers with one id are all accepted, is only tested.
+- For 2 minutes, no other packet cancels the payment for an answer, even if it reuses the same id or the clock is set back. That payments last into a new month, and that several answers with one id are all accepted, is only tested.
 - The count includes all that was paid for the answers that are still awaited. No refund is more than was counted, or takes back a byte that the router has sent or received.
 - The month changes only once it has ended, and before anything more is counted. It opens with what was carried over, which includes each request and heartbeat of the last 30 seconds, and each answer that was paid for in the last 2 minutes and hasn't arrived. No refund takes those requests and heartbeats back. Which dates a month has is only tested.
 
@@ -226,7 +226,7 @@ These hold for each call that returns, at one end of the tunnel, with times as t
 - **That a register which takes outcomes as the example does gets each one into its record,** wherever the power is cut (tests/register.tests).
 - **That the count covers the carrier's bill,** whether it bills a datagram when it's sent or when it arrives, so that neither bill passes the allowance. Away from the month's end, the count equals the bill if nothing is lost. The proofs are about one end at a time, and don't join the two. tests/rules.tests generates plans, jobs, cancellations, loss, delay, copies, port scans, slow servers, power cuts and restarts of the gateway, across the end of a month and a wrap of the ids. tests/ids.tests sends so fast that ids are used again while their replies are awaited.
 - **That what's held back is just what the rules say,** and that no sale waits in a long outage with steady sales. tests/busiest.tests compares it with a diary of the count at each midnight, among refunds, jobs and restarts.
-- **That a reply isn't counted twice after a restart** (tests/rules.tests and tests/ids.tests).
+- **That a reply is accepted, and isn't counted twice, after a restart** (tests/rules.tests and tests/ids.tests), even if the clock was set back (tests/set_back.tests).
 - **That sales stop waiting, and are answered, once cellular works again** (tests/rules.tests).
 - **That a slow server's replies come in time to keep cellular healthy,** even if a job changes links (tests/rules.tests, tests/unanswered.tests and tests/retries.tests). tests/judging.tests checks the 2 minutes against the sales' true ages.
 - **That traffic returns when the half-life says,** and at most three heartbeat intervals sooner after an outage, a power cut, a pause or a jump of the clock. tests/returning.tests generates settings and polling.
@@ -246,4 +246,5 @@ That settings and checkpoints are in range, and that no count overflows. Job num
 - Bytes that arrive unasked are counted, but can't be stopped. Those that arrive during a power cut, or just before it and unsaved, aren't counted. If a power cut hides an answer and its copy comes later, only one of the two is counted.
 - A gateway that has just started answers at once. So it may pass a network's copy of a request or a try to the server a second time, and answer it again. One whose clock has jumped ahead may do that with a plain request. Nobody paid for that answer, so it can pass the allowance, and if either answer is lost, the count may miss it.
 - What's sent in a month's last 30 seconds is counted in both months, and billed in one. That goes by the month's end as it was known then, so don't change `utc_offset` within 2 minutes of the new midnight.
+- A clock that jumps ahead makes the awaited answers look older. The checkpoint leaves out those that look 2 minutes old, so after a restart they're dropped, and counted again as stray.
 - A reply that's lost, or that's awaited across a restart of the router, stays counted at its largest size. So does one that a try paid for and didn't get, as when its job has ended and the gateway has replaced it with a later one.

@@ -32,6 +32,7 @@ pub type Cellular {
   // When the latest request that has room for a reply went out.
   pub readonly last_asked_at: Moment? = none,
   open_ids: Size,  // No answer can still come, except to this many of the latest frames.
+  last_sent_at: Moment? = none,
 }
   // So an answer that's accepted as paid for has been counted, and a refund takes nothing else.
   claim @prepaid.is_covered_by(@meter)
@@ -50,11 +51,14 @@ pub fn Cellular.new(meter: Meter, next_id: u16 = 0, awaited: [Awaited] = []) -> 
   }
 }
 
-// The answers that have been paid for and haven't come, from the oldest that still may.
+// The answers that have been paid for and may still come. One from before the clock was set back
+// keeps the ids open until the clock catches up, so those after it may have run out.
 pub fn Cellular.awaited(self) -> List<Awaited> {
   var found = List<Awaited>()
   for age in reverse 1..=@open_ids {
-    if @prepaid.awaited(@next_id -% u16.wrap(age)) is some(item) { found.push(item) }
+    id = @next_id -% u16.wrap(age)
+    if @last_sent_at is some(now) and not @prepaid.entries[id].may_be_answered(now) { continue }
+    if @prepaid.awaited(id) is some(item) { found.push(item) }
   }
 
   found
@@ -202,6 +206,7 @@ fn Cellular.renew(edit self, now: Moment) {
 
 fn Cellular.take_id(edit self, now: Moment) -> u16 {
   @open_ids = min(@count_open_ids(now) + 1, id_count)
+  @last_sent_at = now
   replace(edit @next_id, @next_id +% 1)
 }
 

@@ -3,7 +3,7 @@
 // An answer that never arrives stays counted in full, since the carrier may have billed it.
 
 import ./meter { Account, Meter }
-import ./timing { is_recent, round_trip_limit }
+import ./timing { round_trip_limit }
 
 pub const id_count = 1 << 16
 
@@ -147,6 +147,8 @@ pub fn Entry.in_next_month(self) -> Entry {
   if @carried == 0 { Entry {} } else { Entry { ..self, paid: min(@paid, @carried), carried: 0 } }
 }
 
+// If the clock has been set back to before the payment, its answer may well be on its way. So this
+// can't use `is_recent`.
 pub fn Entry.may_be_answered(self, now: Moment) -> Bool {
-  @answers > 0 and is_recent(@opened_at, round_trip_limit, now)
+  @answers > 0 and now - @opened_at < round_trip_limit
 }

@@ -53,6 +53,13 @@ test "answers that share an id are each accepted once, and stay counted in full"
   expect books.used == Usage { sales: 128, other: 38 }
 }
 
+test "a clock that's set back doesn't make an id as good as new" {
+  var (prepaid, books) = opened_at(month.start + 2h)
+  expect books.spend(:other, 38)
+  prepaid.open(edit books, 7, :other, 10, month.start + 2h - each(1us, 1h))
+  expect prepaid.settle(edit books, 7, 100) and prepaid.settle(edit books, 7, 10)
+}
+
 test "answers that share an id can't take more than their month has paid" {
   var (prepaid, books) = opened_at(month.end - 3m)
   expect books.spend(:other, 38)

@@ -37,6 +37,15 @@ test "a reply is accepted once, though the clock was set back before a restart" 
   expect router.used() == Usage { sales: 2128, stray: 81 }
 }
 
+test "the checkpoint doesn't grow with lost replies while the clock is behind" {
+  var router = failed_over()
+  _ = router.sell(noon)
+  for second in 0..1000 {
+    _ = router.sell(Moment.epoch() + 1s * second)
+    expect router.checkpoint().awaited.size == 1 + min(second + 1, 120)
+  }
+}
+
 type Step = sell | hand_in | poll | wait(u8) | set_back(u16) | restart | answer(u8)
 
 data Owed { asked_at: Duration, frame: List<u8> }
