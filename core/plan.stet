@@ -65,6 +65,10 @@ pub fn Plan.align(self, saved: Month, saved_offset: UtcOffset? = none) -> Month 
 }
 
 fn Month.ends_at_midnight(self, offset: UtcOffset) -> Bool {
+  spec local = (@end + offset).micros()
+
+  claim result == (local % 24h.micros() == 0 and time.min_millis <= local / 1000 <= time.max_millis)
+
   time.date(@end + offset).start_of_day() == @end + offset
 }
 
