@@ -18,7 +18,7 @@ None.
 12. Each job gets one true outcome: an answered job has its own reply, and the server never sees an unsent one.
 13. Once a job is cancelled, the router never tries it again.
 14. Cancelling one job changes no other job or outcome.
-15. Other traffic never spends what the rest of the month's sales would need, if each day were like the busiest so far.
+15. Other traffic never spends what the rest of the month's sales would need, if each day were like the busiest so far. Heartbeats have their own share, which is held back on top of that.
 16. Fewer than one random datagram in a billion passes for a try, and an older gateway ignores a try rather than misread it.
 17. A power cut never loses or changes a job's outcome, for a register that follows README.md.
 18. Changing the billing day or the offset never renews the allowance before the running month's last date is over.

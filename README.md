@@ -43,7 +43,7 @@ fn main() {
 It prints `approved by cellular, 145 bytes used`. In a real router:
 - Call `poll` until it returns none, at least once in each `heartbeat_interval`, which is a second by default. Polls may be uneven, and up to 5% further apart than that. Transmit each frame as soon as you can after it's written.
 - Give `receive` every datagram that arrives, whoever sent it.
-- Save `checkpoint()` whenever it has changed, and always before you transmit on cellular. `bytes.encode` writes it, in about 80 bytes and 16 more for each answer that's awaited, so a burst is cheaper with one save before it's all transmitted. After a restart, call `Router.resume` and not `new`.
+- Save `checkpoint()` whenever it has changed, and always before you transmit on cellular. `bytes.encode` writes it, in about 120 bytes and 16 more for each answer that's awaited, so a burst is cheaper with one save before it's all transmitted. After a restart, call `Router.resume` and not `new`.
 - Keep a packet that's told to `:wait`, and offer it again later. The router doesn't queue or retransmit plain packets. If you resend one, the server may see it twice, so make a card payment a job.
 - The tunnel neither encrypts nor authenticates, so run it on a private network. If you wrap it in something that does, add those bytes to the plan's `packet_overhead`.
 - **A stray datagram can pass for a plain packet or its reply by accident.** About 1 random datagram in 70 does at the gateway, and 1 in 260 at the router on broadband, so check what they hold. Fewer than one in a billion passes for a job's try.
@@ -187,7 +187,7 @@ These hold for each call that returns, at one end of the tunnel, with times as t
 **The count**
 - `send` and `poll` add each cellular frame that they write to the count, with its headers and the largest answer that it allows. They write one only if the count then stays within the allowance. The frame asks for just the room that was paid for.
 - Unless that frame is a sale, the count also leaves the whole reserve. The count of heartbeats stays within 1% of the allowance. Sales, other traffic and heartbeats are each charged to their own account.
-- A packet or a try of another class also leaves the heartbeats' unspent share, and the busiest day's sales for each day that's left. Today's sales move with the count for sales. The end of a day or a restart keeps the busiest day, and a new month has none. That days end at the carrier's midnights is only tested.
+- A packet or a try that isn't a sale takes cellular only if it also leaves the heartbeats' unspent share, and the busiest day's sales for each day that's left. Today's sales move with the count for sales. The end of a day or a restart keeps the busiest day, and a new month has none. That days end at the carrier's midnights is only tested.
 - `receive` accepts a cellular reply exactly when it was paid for. Each payment is used once, and refunds at most the room that its answer left unused, to the account that paid. A cellular datagram that wasn't paid for is counted as stray, with the plan's overhead.
 - For 2 minutes, no other packet cancels the payment for an answer, even if it reuses the same id or the clock is set back. That payments last into a new month, and that several answers with one id are all accepted, is only tested.
 - The count includes all that was paid for the answers that are still awaited. No refund is more than was counted, or takes back a byte that the router has sent or received.
@@ -225,7 +225,7 @@ These hold for each call that returns, at one end of the tunnel, with times as t
 - **That the two ends together serve each job at most once and give it one true outcome,** that no try gets two answers, that a reply goes to the try which arrived last, and the order of the tries. tests/once.tests compares both ends with a model, while any frame can arrive at any time, both clocks jump, jobs are cancelled and the router loses power. tests/retries.tests has jobs on the simulated links, and test/most_jobs.stet the largest load.
 - **That a register which takes outcomes as the example does gets each one into its record,** wherever the power is cut (tests/register.tests).
 - **That the count covers the carrier's bill,** whether it bills a datagram when it's sent or when it arrives, so that neither bill passes the allowance. Away from the month's end, the count equals the bill if nothing is lost. The proofs are about one end at a time, and don't join the two. tests/rules.tests generates plans, jobs, cancellations, loss, delay, copies, port scans, slow servers, power cuts and restarts of the gateway, across the end of a month and a wrap of the ids. tests/ids.tests sends so fast that ids are used again while their replies are awaited.
-- **That what's held back is just what the rules say,** and that no sale waits in a long outage with steady sales. tests/busiest.tests compares it with a diary of the count at each midnight, among refunds, jobs and restarts.
+- **That what's held back is just what the rules say,** and no more. tests/busiest.tests compares it with a diary of the count at each midnight, among refunds, jobs and restarts, and plays three long outages in which no sale waits.
 - **That a reply is accepted, and isn't counted twice, after a restart** (tests/rules.tests and tests/ids.tests), even if the clock was set back (tests/set_back.tests).
 - **That sales stop waiting, and are answered, once cellular works again** (tests/rules.tests).
 - **That a slow server's replies come in time to keep cellular healthy,** even if a job changes links (tests/rules.tests, tests/unanswered.tests and tests/retries.tests). tests/judging.tests checks the 2 minutes against the sales' true ages.

@@ -1,4 +1,5 @@
 # Reviews
+Bugs 2, 3 and 4 and gaps 9, 10 and 12 have since been fixed. The other findings stay as they are, at the owner's wish.
 
 ## 2027-01-07, at 8de8641
 Three bugs, none of them in cancelling. Unless given, the plan is 50,000,000 with a reserve of 10,000,000, the other settings are the defaults, and times are UTC.
