@@ -1,10 +1,8 @@
+import ./tests/setup { bakery, morning }
 import ./uplink { Plan, Usage }
 
-const noon = Moment.from_seconds(1_800_000_000)
-const bakery = Settings { plan: Plan { allowance: 50_000_000, reserve: 10_000_000 } }
-
 test "a sale crosses either link, and the count matches the carrier's bill to the byte" {
-  var network = Network.new(bakery, noon)
+  var network = Network.new(bakery, morning)
   expect network.offer(:sales, 300, 400) == :transmit(:broadband)
   network.broadband = dead
   network.run(5s)
@@ -16,7 +14,7 @@ test "a sale crosses either link, and the count matches the carrier's bill to th
 }
 
 test "a slow server's reply is billed when it's sent, unless it took a minute" {
-  var network = Network.new(bakery, noon)
+  var network = Network.new(bakery, morning)
   network.broadband = dead
   network.run(5s)
   for delay in [59s, 60s] {
@@ -26,12 +24,12 @@ test "a slow server's reply is billed when it's sent, unless it took a minute" {
   }
 
   sales = network.bill.filter(charge => charge.purpose == :traffic(:sales))
-  expect sales.map(charge => charge.at - noon) == [5s, 64_060ms, 125s]
+  expect sales.map(charge => charge.at - morning) == [5s, 64_060ms, 125s]
   expect network.tally(:sales).answered == 1
 }
 
 test "the bill says when each datagram arrives, even one that's lost" {
-  var network = Network.new(bakery, noon)
+  var network = Network.new(bakery, morning)
   network.broadband = dead
   network.run(5s)
   for loss in [0.0, 1.0] {
@@ -41,12 +39,12 @@ test "the bill says when each datagram arrives, even one that's lost" {
   }
 
   sales = network.bill.filter(charge => charge.purpose == :traffic(:sales))
-  expect sales.map(charge => charge.at - noon) == [5s, 6s, 8s]
-  expect sales.map(charge => charge.arrives_at - noon) == [6s, 7s, 9s]
+  expect sales.map(charge => charge.at - morning) == [5s, 6s, 8s]
+  expect sales.map(charge => charge.arrives_at - morning) == [6s, 7s, 9s]
 }
 
 test "a power cut loses the refunds and the strays since the last transmission, and no more" {
-  var network = Network.new(bakery, noon)
+  var network = Network.new(bakery, morning)
   network.broadband = dead
   network.run(5s)
   network.scan(10)
@@ -60,14 +58,14 @@ test "a power cut loses the refunds and the strays since the last transmission, 
 }
 
 test "a line that's slow or lossy is as sick as a dead one" {
-  var network = Network.new(bakery, noon)
+  var network = Network.new(bakery, morning)
   network.broadband = each(Conditions { delay: 600ms }, Conditions { loss: 0.3 })
   network.run(1m)
   expect network.router.active_link() == :cellular
 }
 
 test "a line that loses a packet now and then is kept" {
-  var network = Network.new(bakery, noon)
+  var network = Network.new(bakery, morning)
   network.broadband = Conditions { loss: 0.005, jitter: 100ms }
   for _ in 0..60 {
     network.run(1m)
@@ -76,7 +74,7 @@ test "a line that loses a packet now and then is kept" {
 }
 
 test "a line that bounces twenty times moves the traffic only twice" {
-  var network = Network.new(bakery, noon), links: List<Link> = [:broadband]
+  var network = Network.new(bakery, morning), links: List<Link> = [:broadband]
   for second in 0..3000 {
     network.broadband = if second < 1200 and second % 60 < 10 { dead } else { Conditions {} }
     network.run(1s)
@@ -90,7 +88,7 @@ test "a line that bounces twenty times moves the traffic only twice" {
 test "sales stay off a line that keeps failing, even with cellular dead or spent" {
   is_spent = each(true, false)
   settings = if is_spent { Settings { plan: Plan { allowance: 0, reserve: 0 } } } else { bakery }
-  var network = Network.new(settings, noon)
+  var network = Network.new(settings, morning)
   if not is_spent { network.cellular = dead }
   for _ in 0..60 {
     network.broadband = dead

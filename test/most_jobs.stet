@@ -5,7 +5,7 @@ import bytes
 import gateway { Gateway }
 import uplink { Checkpoint, Class, Link, Outcome, Plan, Router, Settings }
 
-const noon = Moment.from_seconds(1_800_000_000)
+const start = Moment.from_seconds(1_800_000_000)
 const largest = Settings { plan: Plan { allowance: 1 << 40, reserve: 0 }, max_frame_size: 0xffff }
 
 fn insist(holds: Bool, rule: Str) {
@@ -19,10 +19,10 @@ fn restarted(saved: Checkpoint) -> Router {
 }
 
 fn full_router() -> Router {
-  var router = Router.new(largest, noon)
+  var router = Router.new(largest, start)
   for class in Class.all {
     for _ in 0..64 {
-      _ = router.hand_in(noon, class, List.filled(0xffff - 16, u8(7)), 0xffff - 8, 24h)
+      _ = router.hand_in(start, class, List.filled(0xffff - 16, u8(7)), 0xffff - 8, 24h)
     }
   }
 
@@ -35,7 +35,7 @@ fn run_on(link: Link) {
 
   // The first replies are all lost in a power cut.
   penalty = if link == :cellular { 1000 } else { 0 }
-  for now in [noon, noon + 5s, noon + 24h] {
+  for now in [start, start + 5s, start + 24h] {
     router = restarted(Checkpoint { ..router.checkpoint(), penalty })
     while router.poll(now, edit frame) is some(chosen) {
       match take far_end.receive(now, chosen, frame, edit answer) {
@@ -63,11 +63,11 @@ fn run_on(link: Link) {
 fn cancel_all() {
   var router = restarted(Checkpoint { ..full_router().checkpoint(), penalty: 1000 })
   var frame = List<u8>()
-  while router.poll(noon, edit frame) is not none {}
+  while router.poll(start, edit frame) is not none {}
   for number in reverse 0..256 { router.cancel(number) }
 
   router = restarted(Checkpoint { ..router.checkpoint(), penalty: 0 })
-  while router.poll(noon + 5s, edit frame) is not none {
+  while router.poll(start + 5s, edit frame) is not none {
     insist(not uplink.is_try(frame), "no cancelled job is tried")
   }
 

@@ -1,25 +1,13 @@
 // What's held back for sales in a long outage, by the month's busiest day.
 
-import bytes
 import codec
 import time
 import ../simulation { Conditions, Network, Server, dead }
 import ../uplink { Checkpoint, Class, Plan, Router, Settings }
-
-const new_year = Moment.from_seconds(1_798_761_600)
-const bakery = Settings { plan: Plan { allowance: 50_000_000, reserve: 10_000_000 } }
-
-// The 32nd is 1 February.
-fn january(day: Int, time_of_day: Duration = 0s) -> Moment {
-  new_year + 24h * (day - 1) + time_of_day
-}
+import ./setup { bakery, decoded, january, restarted, through_bytes }
 
 fn Router.held_for_sales(self, now: Moment) -> Int {
   @held_back(now) - (500_000 - @used().heartbeats)
-}
-
-fn reread(saved: Checkpoint) -> Checkpoint {
-  bytes.try_decode<Checkpoint>(bytes.encode(saved)) else panic("it reads back")
 }
 
 // Traffic has left broadband, and nothing has used cellular.
@@ -79,7 +67,10 @@ test "one busy day is held back for each day that's left, until the month ends" 
   expect network.router.held_for_sales(network.now) == 22_000_000
 
   network.run_to(january(15))
-  if each(true, false) { network.resume_router(reread(network.router.checkpoint())) }
+  if each(true, false) {
+    network.resume_router(through_bytes(network.router.checkpoint()))
+  }
+
   for (day, held) in [(20, 12_000_000), (25, 10_000_000), (32, 10_000_000)] {
     network.run_to(january(day, 12h))
     expect network.router.held_for_sales(network.now) == held
@@ -130,8 +121,7 @@ test "a checkpoint from before there was a busiest day opens with none" {
   hex = "88c8043f1d0b3cc2908a917fd025d67af4848845e9762b9049eb00001a40420f000119e8036019e80382241ff4"
     + "611e00c0486f6666061e002034d2f66306848845e9762b9049eb000000008397170ba55fe9a10847327c33aa4426"
     + "60766bc1a03bb62ad7091e00242cff176506426869e000c02b9000006001"
-  encoded = codec.from_hex(hex) else panic("it's hex")
-  saved = bytes.try_decode<Checkpoint>(encoded) else panic("it reads back")
+  saved = decoded(codec.from_hex(hex) else panic("it's hex"))
   var router = Router.resume(bakery, saved)
   now = january(15, 9h)
   expect router.used().sales == 1_000_000 and router.held_for_sales(now) == 10_000_000
@@ -232,7 +222,7 @@ fn Outage.play(edit self, step: Step) {
     }
     :wait_hours(hours) => @wait(1h * (hours % 100))
     :near_midnight(seconds) => @wait(max(@next_midnight() + 1s * (seconds % 40) - @now, 0s))
-    :restart => @router = Router.resume(@settings, reread(@router.checkpoint()))
+    :restart => @router = restarted(@router, @settings)
   }
 
   if @now < @router.month().end { @check_held_back() }
@@ -257,7 +247,7 @@ test "other traffic leaves what sales would need if each day were like the busie
 ) {
   plan = Plan { allowance: 400_000, reserve: 1000, billing_day, utc_offset: 1m * offset_minutes }
   settings = Settings { plan }
-  now = new_year + 1h * start_hour
+  now = january(1) + 1h * start_hour
   saved = Checkpoint { ..Router.new(settings, now).checkpoint(), penalty: 8000 }
   var outage = Outage { settings, router: Router.resume(settings, saved), now }
   for step in steps.first_items(60) { outage.play(step) }

@@ -1,18 +1,13 @@
 // Changes the billing day and the offset while a month is running.
 
-import bytes
 import time
 import ../uplink { Checkpoint, Month, Plan, Route, Router, Settings, Usage }
+import ./setup { bakery, restarted }
 
 fn at(text: Str) -> Moment { time.parse("2027-{text}:00Z") else panic("not a time") }
 
 fn settings(billing_day: time.Day, utc_offset: Duration) -> Settings {
-  Settings { plan: Plan { allowance: 50_000_000, reserve: 10_000_000, billing_day, utc_offset } }
-}
-
-fn Router.restarted(self, next: Settings) -> Router {
-  saved = bytes.try_decode<Checkpoint>(bytes.encode(@checkpoint())) else panic("it reads back")
-  Router.resume(next, saved)
+  Settings { plan: Plan { ..bakery.plan, billing_day, utc_offset } }
 }
 
 // Traffic has left broadband, and sales have used this much.
@@ -33,8 +28,8 @@ test "a new billing day and a new offset, in any order, don't renew the allowanc
   )
 
   var router = failed_over(settings(day, 1h), at("10-20T12:00"), 50_000_000)
-  router = router.restarted(each(settings(new_day, 1h), settings(day, 0s), settings(day, 1h)))
-  router = router.restarted(settings(new_day, 0s))
+  router = restarted(router, each(settings(new_day, 1h), settings(day, 0s), settings(day, 1h)))
+  router = restarted(router, settings(new_day, 0s))
   expect router.sell(waits_at) == :wait(:allowance_spent)
   expect router.sell(goes_at) == :transmit(:cellular)
 }
@@ -42,7 +37,7 @@ test "a new billing day and a new offset, in any order, don't renew the allowanc
 test "a new billing day leaves the running month's dates, projection and what's held back alone" {
   now = at("02-01T00:00")
   router = failed_over(settings(28, 0s), now, 4_000_000)
-  changed = router.restarted(settings(31, 0s))
+  changed = restarted(router, settings(31, 0s))
   expect changed.month() == Month { start: at("01-28T00:00"), end: at("02-28T00:00") }
   expect changed.projected(now) == 31_000_000 and changed.held_back(now) == 27_500_000
   expect router.projected(now) == 31_000_000 and router.held_back(now) == 27_500_000
@@ -82,7 +77,7 @@ test "whatever the settings become, each month keeps its dates and its count unt
     renewal_date = time.date(router.month().end + terms.offset())
     for change in changes.first_items(4) {
       terms = change
-      router = router.restarted(terms.settings())
+      router = restarted(router, terms.settings())
     }
 
     start = first_date.start_of_day() - terms.offset()

@@ -2,11 +2,12 @@
 
 import ../simulation { Network, Server, dead }
 import ../uplink { Class, Plan, Settings }
+import ./setup { morning }
 
 const id_count = 65_536
 
 fn with_slow_server(plan: Plan) -> Network {
-  var network = Network.new(Settings { plan }, Moment.from_seconds(1_800_000_000))
+  var network = Network.new(Settings { plan }, morning)
   network.broadband = dead
   network.server = Server { delay: 59s }
   network.run(4s)

@@ -1,19 +1,11 @@
 // A router's jobs, with no gateway.
 
-import bytes
 import codec
 import ../core/wire
 import ../uplink {
-  CancelRefused, Checkpoint, Class, JobRefused, Link, Outcome, Plan, Router, Settings, Usage,
+  CancelRefused, Checkpoint, Class, JobRefused, Link, Outcome, Router, Settings, Usage,
 }
-
-const noon = Moment.from_seconds(1_800_000_000)
-const bakery = Settings { plan: Plan { allowance: 50_000_000, reserve: 10_000_000 } }
-
-fn Router.rebooted(self, settings: Settings = bakery) -> Router {
-  saved = bytes.try_decode<Checkpoint>(bytes.encode(@checkpoint())) else panic("it reads back")
-  Router.resume(settings, saved)
-}
+import ./setup { bakery, decoded, morning, restarted }
 
 fn Router.poll_once(edit self, now: Moment) {
   var frame = List<u8>()
@@ -41,7 +33,7 @@ fn Router.tries_at(edit self, now: Moment, dead: Link? = none) -> List<(Int, Lin
 fn Router.seconds_tried(edit self, from: Int, to: Int, dead: Link? = none) -> List<Int> {
   var seconds = List<Int>()
   for second in from..to {
-    for _ in @tries_at(noon + 1s * second, dead) { seconds.push(second) }
+    for _ in @tries_at(morning + 1s * second, dead) { seconds.push(second) }
   }
 
   seconds
@@ -49,7 +41,7 @@ fn Router.seconds_tried(edit self, from: Int, to: Int, dead: Link? = none) -> Li
 
 // Traffic has left broadband, and this much of the allowance is left.
 fn failed_over(left: Size) -> Router {
-  saved = Router.new(bakery, noon).checkpoint()
+  saved = Router.new(bakery, morning).checkpoint()
   used = Usage { other: 50_000_000 - left }
   Router.resume(bakery, Checkpoint { ..saved, used, penalty: 8000 })
 }
@@ -61,92 +53,97 @@ fn Router.outcomes(edit self) -> List<Outcome> {
 }
 
 test "a job that's out of range is refused, and changes nothing" {
-  var router = Router.new(bakery, noon)
+  var router = Router.new(bakery, morning)
   before = router.checkpoint()
-  expect router.hand_in(noon, :sales, "", each(0, -1), 2m) fails :no_reply_room
-  expect router.hand_in(noon, :sales, "", 1, each(0s, 1s - 1us, 24h + 1us, 25h)) fails :bad_lifetime
-  expect router.hand_in(noon, :sales, [0; 1385], 1, 2m) fails :too_large(:payload)
+  expect router.hand_in(morning, :sales, "", each(0, -1), 2m) fails :no_reply_room
+  expect router.hand_in(
+    morning,
+    :sales,
+    "",
+    1,
+    each(0s, 1s - 1us, 24h + 1us, 25h),
+  ) fails :bad_lifetime
+  expect router.hand_in(morning, :sales, [0; 1385], 1, 2m) fails :too_large(:payload)
   for room in [1393, Int.max_value()] {
-    expect router.hand_in(noon, :sales, "", room, 2m) fails :too_large(:reply_room)
+    expect router.hand_in(morning, :sales, "", room, 2m) fails :too_large(:reply_room)
   }
 
   expect router.checkpoint() == before
-  expect router.hand_in(noon, :sales, "", 1, 1s) == 0
-  expect router.hand_in(noon, :sales, [0; 1384], 1392, 24h) == 1
+  expect router.hand_in(morning, :sales, "", 1, 1s) == 0
+  expect router.hand_in(morning, :sales, [0; 1384], 1392, 24h) == 1
 }
 
 expect "{JobRefused.too_large(:payload)}"
   == "the payload and its header are larger than max_frame_size"
 
 test "a class has 64 jobs at most, and each counts until its outcome is collected" {
-  var router = Router.new(bakery, noon)
-  for _ in 0..64 { _ = router.hand_in(noon, :bulk, "", 1, 1s) }
-  expect router.hand_in(noon, :bulk, "", 1, 1s) fails :class_full
-  expect router.hand_in(noon, :sales, "", 1, 1s) == 64
+  var router = Router.new(bakery, morning)
+  for _ in 0..64 { _ = router.hand_in(morning, :bulk, "", 1, 1s) }
+  expect router.hand_in(morning, :bulk, "", 1, 1s) fails :class_full
+  expect router.hand_in(morning, :sales, "", 1, 1s) == 64
 
-  router.poll_once(noon + 1s)
-  expect router.hand_in(noon + 1s, :bulk, "", 1, 1s) fails :class_full
+  router.poll_once(morning + 1s)
+  expect router.hand_in(morning + 1s, :bulk, "", 1, 1s) fails :class_full
   expect router.collect() == Outcome { number: 0, class: :bulk, ending: :unsent }
-  expect router.hand_in(noon + 1s, :bulk, "", 1, 1s) == 65
-  expect router.hand_in(noon + 1s, :bulk, "", 1, 1s) fails :class_full
+  expect router.hand_in(morning + 1s, :bulk, "", 1, 1s) == 65
+  expect router.hand_in(morning + 1s, :bulk, "", 1, 1s) fails :class_full
 }
 
 test "lifetimes run out at a poll, from the earliest end and then the oldest job" {
-  var router = Router.new(bakery, noon)
+  var router = Router.new(bakery, morning)
   jobs: [(Class, Duration); 4] = [(:sales, 3s), (:bulk, 2s), (:sales, 2s), (:office, 1s)]
-  for (class, lifetime) in jobs { _ = router.hand_in(noon, class, "", 1, lifetime) }
+  for (class, lifetime) in jobs { _ = router.hand_in(morning, class, "", 1, lifetime) }
 
-  router.poll_once(noon + 1s - 1us)
+  router.poll_once(morning + 1s - 1us)
   expect router.collect() is none
-  router.poll_once(noon + 3s)
+  router.poll_once(morning + 3s)
   expect router.outcomes().map(outcome => outcome.number) == [3, 1, 2, 0]
 }
 
 test "jobs, outcomes and the next number survive a restart" {
-  var router = Router.new(bakery, noon)
-  for lifetime in [1s, 1s, 2s] { _ = router.hand_in(noon, :sales, "hi", 9, lifetime) }
-  router.poll_once(noon + 1s)
+  var router = Router.new(bakery, morning)
+  for lifetime in [1s, 1s, 2s] { _ = router.hand_in(morning, :sales, "hi", 9, lifetime) }
+  router.poll_once(morning + 1s)
   expect router.collect()?.number == 0
 
-  router = router.rebooted()
+  router = restarted(router)
   expect router.outcomes() == [Outcome { number: 1, class: :sales, ending: :unsent }]
-  router.poll_once(noon + 2s)
+  router.poll_once(morning + 2s)
   expect router.outcomes() == [Outcome { number: 2, class: :sales, ending: :unsent }]
-  router = router.rebooted()
-  expect router.hand_in(noon + 2s, :sales, "hi", 9, 1s) == 3
+  router = restarted(router)
+  expect router.hand_in(morning + 2s, :sales, "hi", 9, 1s) == 3
 }
 
 test "a checkpoint from before there were jobs still opens" {
   hex = "87c8043f1d0b3cc2908a917fd025d6848845e9762b9049eb0000184b000101a1056c28d85db69d25d643"
     + "f901001e0080982817650600182819e80382241ff4611e00c0486f6666061e002034d2f66306848845e9"
     + "762b9049eb00000000"
-  encoded = codec.from_hex(hex) else panic("it's hex")
-  saved = bytes.try_decode<Checkpoint>(encoded) else panic("it reads back")
+  saved = decoded(codec.from_hex(hex) else panic("it's hex"))
   var router = Router.resume(bakery, saved)
   expect router.used() == Usage { sales: 75 } and router.checkpoint().awaited.size == 1
-  expect router.collect() is none and router.hand_in(noon, :sales, "", 1, 1s) == 0
+  expect router.collect() is none and router.hand_in(morning, :sales, "", 1, 1s) == 0
 }
 
 test "each wait is twice the one before, across restarts too" {
-  var router = Router.new(bakery, noon)
-  _ = router.hand_in(noon, :sales, "hi", 9, 155s)
+  var router = Router.new(bakery, morning)
+  _ = router.hand_in(morning, :sales, "hi", 9, 155s)
   expect router.seconds_tried(0, 20) == [0, 5, 15]
-  if each(true, false) { router = router.rebooted() }
+  if each(true, false) { router = restarted(router) }
   expect router.seconds_tried(20, 155) == [35, 75] and router.collect() is none
   expect router.seconds_tried(155, 156) == []
   expect router.outcomes() == [Outcome { number: 0, class: :sales, ending: :unknown }]
 }
 
 test "a wait runs from when the try before it was really made" {
-  var router = Router.new(bakery, noon)
-  _ = router.hand_in(noon, :sales, "hi", 9, 1h)
+  var router = Router.new(bakery, morning)
+  _ = router.hand_in(morning, :sales, "hi", 9, 1h)
   expect router.seconds_tried(2, 3) == [2]
   expect router.seconds_tried(100, 140) == [100, 110, 130]
 }
 
 test "a clock that's set back to before the latest try makes the next one due" {
-  var router = Router.new(bakery, noon)
-  _ = router.hand_in(noon, :sales, "hi", 9, 1h)
+  var router = Router.new(bakery, morning)
+  _ = router.hand_in(morning, :sales, "hi", 9, 1h)
   expect router.seconds_tried(0, 10) == [0, 5]
   expect router.seconds_tried(5, 10) == []
   expect router.seconds_tried(4, 30) == [4, 24]
@@ -154,46 +151,46 @@ test "a clock that's set back to before the latest try makes the next one due" {
     expect router.seconds_tried(-second, 1 - second) == [-second]
   }
 
-  expect router.rebooted().checkpoint().jobs == router.checkpoint().jobs
+  expect restarted(router).checkpoint().jobs == router.checkpoint().jobs
 }
 
 test "a try that's due stays due while it waits, whatever the clock does" {
-  var router = Router.new(bakery, noon)
-  _ = router.hand_in(noon, :bulk, "hi", 9, 1h)
+  var router = Router.new(bakery, morning)
+  _ = router.hand_in(morning, :bulk, "hi", 9, 1h)
   expect router.seconds_tried(0, 1) == [0]
   saved = router.checkpoint()
   router = Router.resume(bakery, Checkpoint { ..saved, penalty: 8000 })
-  expect router.tries_at(noon + each(-1s, 5s)) == []
+  expect router.tries_at(morning + each(-1s, 5s)) == []
   router = Router.resume(bakery, Checkpoint { ..router.checkpoint(), penalty: 0 })
   expect router.seconds_tried(2, 3) == [2]
 }
 
 test "tries follow the heartbeats, by class and then from the oldest" {
-  var router = Router.new(bakery, noon)
+  var router = Router.new(bakery, morning)
   for class in [Class.bulk, :office, :sales, :orders, :bulk, :sales] {
-    _ = router.hand_in(noon, class, "hi", 9, 1h)
+    _ = router.hand_in(morning, class, "hi", 9, 1h)
   }
 
-  expect router.tries_at(noon).map(item => item.0) == [2, 5, 3, 1, 0, 4]
+  expect router.tries_at(morning).map(item => item.0) == [2, 5, 3, 1, 0, 4]
   expect router.used() == Usage { heartbeats: 62 }
 }
 
 test "a try that has to wait costs nothing, isn't made, and holds up no other" {
   var router = failed_over(1000)
-  _ = router.hand_in(noon, :sales, [0; 796], 125, 1m)
-  _ = router.hand_in(noon, :orders, "", 1, 1m)
-  _ = router.hand_in(noon, :sales, [0; 796], 124, 1m)
-  expect router.tries_at(noon) == [(2, :cellular)]
+  _ = router.hand_in(morning, :sales, [0; 796], 125, 1m)
+  _ = router.hand_in(morning, :orders, "", 1, 1m)
+  _ = router.hand_in(morning, :sales, [0; 796], 124, 1m)
+  expect router.tries_at(morning) == [(2, :cellular)]
   expect router.seconds_tried(1, 61) == [] and router.used().sales == 1000
   expect router.outcomes().map(outcome => outcome.ending) == [:unsent, :unsent, :unknown]
 }
 
 test "a sale's tries count as unanswered sales, and a sick link gets one in 30 seconds" {
   var router = failed_over(10_000_000)
-  _ = router.hand_in(noon, :sales, "hi", 9, 1h)
+  _ = router.hand_in(morning, :sales, "hi", 9, 1h)
   expect router.seconds_tried(0, 135, Link.broadband) == [0, 5, 15, 35, 75]
   expect router.is_healthy(:cellular)
-  for _ in 0..3 { _ = router.hand_in(noon + 135s, :sales, "hi", 9, 1h) }
+  for _ in 0..3 { _ = router.hand_in(morning + 135s, :sales, "hi", 9, 1h) }
   expect router.seconds_tried(135, 200, Link.broadband) == [135, 165, 195]
   expect not router.is_healthy(:cellular)
 }
@@ -207,14 +204,14 @@ test "a try and its reply that may cross midnight count in both months" {
 }
 
 test "a saved job that no longer fits in a frame isn't tried" {
-  var router = Router.new(bakery, noon)
-  _ = router.hand_in(noon, :sales, [0; 485], 1, 1m)
-  _ = router.hand_in(noon, :sales, "", 493, 1m)
-  _ = router.hand_in(noon, :sales, [0; 484], 492, 1m)
-  router = router.rebooted(Settings { ..bakery, max_frame_size: 500 })
-  expect router.tries_at(noon) == [(2, :broadband)]
-  router = router.rebooted()
-  expect router.tries_at(noon) == [(0, :broadband), (1, :broadband)]
+  var router = Router.new(bakery, morning)
+  _ = router.hand_in(morning, :sales, [0; 485], 1, 1m)
+  _ = router.hand_in(morning, :sales, "", 493, 1m)
+  _ = router.hand_in(morning, :sales, [0; 484], 492, 1m)
+  router = restarted(router, Settings { ..bakery, max_frame_size: 500 })
+  expect router.tries_at(morning) == [(2, :broadband)]
+  router = restarted(router)
+  expect router.tries_at(morning) == [(0, :broadband), (1, :broadband)]
 }
 
 fn Router.take_reply(edit self, now: Moment, link: Link, id: u16, job: Int, payload: [u8]) {
@@ -228,24 +225,24 @@ fn answered(number: Int, reply: [u8]) -> Outcome {
 }
 
 test "a job ends with the first reply to any of its tries, and is tried no more" {
-  var router = Router.new(bakery, noon)
-  for _ in 0..2 { _ = router.hand_in(noon, :sales, "hi", 9, 1h) }
+  var router = Router.new(bakery, morning)
+  for _ in 0..2 { _ = router.hand_in(morning, :sales, "hi", 9, 1h) }
   expect router.seconds_tried(0, 6) == [0, 0, 5, 5]
-  router.take_reply(noon + 6s, :broadband, 0, 1, "second")
-  router.take_reply(noon + 6s, :broadband, 0, 1, "again")
-  router.take_reply(noon + 6s, :broadband, 0, 0, "")
-  if each(true, false) { router = router.rebooted() }
+  router.take_reply(morning + 6s, :broadband, 0, 1, "second")
+  router.take_reply(morning + 6s, :broadband, 0, 1, "again")
+  router.take_reply(morning + 6s, :broadband, 0, 0, "")
+  if each(true, false) { router = restarted(router) }
   expect router.seconds_tried(6, 60) == []
   expect router.outcomes() == [answered(1, "second"), answered(0, "")]
 }
 
 test "a reply is in time until the poll at which the lifetime runs out, and is counted even then" {
   var router = failed_over(10_000_000)
-  for _ in 0..2 { _ = router.hand_in(noon, :sales, "hi", 9, 1s) }
+  for _ in 0..2 { _ = router.hand_in(morning, :sales, "hi", 9, 1s) }
   expect router.seconds_tried(0, 1) == [0, 0] and router.used().sales == 2 * (46 + 45)
-  router.take_reply(noon + 2s, :cellular, 1, 1, "ok")
-  router.poll_once(noon + 2s)
-  router.take_reply(noon + 2s, :cellular, 0, 0, "ok")
+  router.take_reply(morning + 2s, :cellular, 1, 1, "ok")
+  router.poll_once(morning + 2s)
+  router.take_reply(morning + 2s, :cellular, 0, 0, "ok")
   expect router.outcomes()
     == [answered(1, "ok"), Outcome { number: 0, class: :sales, ending: :unknown }]
   expect router.used() == Usage { sales: 2 * (46 + 38), other: 40_000_000 }
@@ -253,66 +250,66 @@ test "a reply is in time until the poll at which the lifetime runs out, and is c
 
 test "a reply that no try asked for answers nothing" {
   var router = failed_over(10_000_000)
-  _ = router.hand_in(noon, :sales, "hi", 2, 1h)
-  _ = router.hand_in(noon, :bulk, "hi", 2, 1h)
-  expect router.tries_at(noon) == [(0, :cellular)]
-  router.take_reply(noon, :cellular, 9, 0, "ok")
-  router.take_reply(noon, :broadband, 0, 0, "too long")
-  router.take_reply(noon, :broadband, 0, each(1, 2), "ok")
-  expect router.receive(noon, :broadband, [2, 0, 0, 'o', 'k']) == some("ok".bytes)
+  _ = router.hand_in(morning, :sales, "hi", 2, 1h)
+  _ = router.hand_in(morning, :bulk, "hi", 2, 1h)
+  expect router.tries_at(morning) == [(0, :cellular)]
+  router.take_reply(morning, :cellular, 9, 0, "ok")
+  router.take_reply(morning, :broadband, 0, 0, "too long")
+  router.take_reply(morning, :broadband, 0, each(1, 2), "ok")
+  expect router.receive(morning, :broadband, [2, 0, 0, 'o', 'k']) == some("ok".bytes)
   expect router.collect() is none and router.used().stray == 38
 }
 
 test "a number is skipped while an open job of its class has its seat" {
-  var router = Router.new(bakery, noon)
+  var router = Router.new(bakery, morning)
   for number in 0..64 {
-    _ = router.hand_in(noon, :sales, "", 1, if number == 9 { 1s } else { 1h })
+    _ = router.hand_in(morning, :sales, "", 1, if number == 9 { 1s } else { 1h })
   }
 
-  router.poll_once(noon + 1s)
+  router.poll_once(morning + 1s)
   expect router.collect()?.number == 9
-  expect router.hand_in(noon + 1s, :sales, "", 1, 1h) == 64 + 9
+  expect router.hand_in(morning + 1s, :sales, "", 1, 1h) == 64 + 9
 }
 
 test "a job of any class that's cancelled before its first try ends unsent, on either link" {
   class = each(Class.all)
-  var router = if each(true, false) { Router.new(bakery, noon) } else { failed_over(20_000_000) }
+  var router = if each(true, false) { Router.new(bakery, morning) } else { failed_over(20_000_000) }
   used = router.used()
-  number = router.hand_in(noon, class, "hi", 9, 1h)
+  number = router.hand_in(morning, class, "hi", 9, 1h)
   router.cancel(number)
   expect router.used() == used
-  if each(true, false) { router = router.rebooted() }
+  if each(true, false) { router = restarted(router) }
   expect router.seconds_tried(0, 60) == []
   expect router.outcomes() == [Outcome { number, class, ending: :unsent }]
 }
 
 test "a job that's cancelled after a try ends unknown, and its reply is counted and dropped" {
   var router = failed_over(10_000_000)
-  number = router.hand_in(noon, :sales, "hi", 9, 1h)
-  expect router.tries_at(noon) == [(number, :cellular)]
+  number = router.hand_in(morning, :sales, "hi", 9, 1h)
+  expect router.tries_at(morning) == [(number, :cellular)]
   router.cancel(number)
   expect router.used().sales == 46 + 45
-  router.take_reply(noon, :cellular, 0, number, "ok")
+  router.take_reply(morning, :cellular, 0, number, "ok")
   expect router.used() == Usage { sales: 46 + 38, other: 40_000_000 }
-  if each(true, false) { router = router.rebooted() }
+  if each(true, false) { router = restarted(router) }
   expect router.seconds_tried(1, 60) == []
   expect router.outcomes() == [Outcome { number, class: :sales, ending: :unknown }]
 }
 
 test "a job that was tried before a restart isn't unsent when it's cancelled after it" {
-  var router = Router.new(bakery, noon)
-  number = router.hand_in(noon, :sales, "hi", 9, 1h)
+  var router = Router.new(bakery, morning)
+  number = router.hand_in(morning, :sales, "hi", 9, 1h)
   expect router.seconds_tried(0, 1) == [0]
-  router = router.rebooted()
+  router = restarted(router)
   router.cancel(number)
   expect router.collect()?.ending == :unknown
 }
 
 test "cancelling a job leaves the others' outcomes and the times of their tries as they were" {
-  var router = Router.new(bakery, noon)
-  for _ in 0..3 { _ = router.hand_in(noon, :sales, "hi", 9, 1h) }
+  var router = Router.new(bakery, morning)
+  for _ in 0..3 { _ = router.hand_in(morning, :sales, "hi", 9, 1h) }
   expect router.seconds_tried(0, 2) == [0, 0, 0]
-  router.take_reply(noon + 2s, :broadband, 0, 2, "ok")
+  router.take_reply(morning + 2s, :broadband, 0, 2, "ok")
   router.cancel(0)
   expect router.seconds_tried(2, 20) == [5, 15]
   expect router.outcomes()
@@ -320,9 +317,9 @@ test "cancelling a job leaves the others' outcomes and the times of their tries 
 }
 
 test "a cancellation that's refused says why, and changes nothing" {
-  var router = Router.new(bakery, noon)
-  for lifetime in [1s, 1s, 1h] { _ = router.hand_in(noon, :sales, "hi", 9, lifetime) }
-  router.poll_once(noon + 1s)
+  var router = Router.new(bakery, morning)
+  for lifetime in [1s, 1s, 1h] { _ = router.hand_in(morning, :sales, "hi", 9, lifetime) }
+  router.poll_once(morning + 1s)
   expect router.collect()?.number == 0
   before = router.checkpoint()
   expect router.cancel(1) fails :already_ended
@@ -338,7 +335,7 @@ expect "{CancelRefused.no_such_job}" == "the router has no job with that number"
 test "sales that are tried and then cancelled still show that cellular is dead" {
   var router = failed_over(10_000_000), tried = List<Int>()
   for second in 0..200 by 10 {
-    number = router.hand_in(noon + 1s * second, :sales, "hi", 9, 1h)
+    number = router.hand_in(morning + 1s * second, :sales, "hi", 9, 1h)
     tried.extend(router.seconds_tried(second, second + 4, Link.broadband))
     router.cancel(number)
   }

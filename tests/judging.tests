@@ -1,9 +1,7 @@
 // Checks when unanswered sales make cellular sick, against a plain list of their ages.
 
-import ../uplink { Checkpoint, Class, Plan, Router, Settings, Usage }
-
-const noon = Moment.from_seconds(1_800_000_000)
-const bakery = Settings { plan: Plan { allowance: 50_000_000, reserve: 10_000_000 } }
+import ../uplink { Checkpoint, Class, Router, Usage }
+import ./setup { bakery, morning }
 
 type Step =
   | sales(u8)
@@ -20,7 +18,7 @@ type Sale { age: Duration = 0s, steady: Duration = 0s }
 
 type Watch {
   router: Router,
-  clock: Moment = noon,
+  clock: Moment = morning,
   unanswered: List<Sale> = [],
   owed: List<List<u8>> = [],
   last_answer: List<u8> = [],
@@ -29,7 +27,7 @@ type Watch {
 // Broadband is dead. Two heartbeats are left, so there are echoes, but too few misses to matter.
 fn Watch.new() -> Watch {
   saved = Checkpoint {
-    ..Router.new(bakery, noon).checkpoint(),
+    ..Router.new(bakery, morning).checkpoint(),
     used: Usage { heartbeats: 500_000 - 2 * 62 },
     is_broadband_healthy: false,
   }

@@ -1,10 +1,10 @@
 // Sends requests in the last moments of a month, which the carrier may bill in the next.
 
-import bytes
 import ../simulation { Network, dead }
-import ../uplink { Checkpoint, Class, Plan, Router, Settings, Usage }
+import ../uplink { Class, Plan, Router, Settings, Usage }
+import ./setup { january, through_bytes }
 
-const midnight = Moment.from_seconds(1_801_440_000)  // The end of January 2027.
+const midnight = january(32)
 const small = Settings { plan: Plan { allowance: 100_000, reserve: 20_000 } }
 
 // Broadband is dead, and the latest heartbeat on cellular was answered long ago.
@@ -27,8 +27,7 @@ test "a sale that arrives just after midnight doesn't overdraw the new month" {
   var network = before_midnight(50ms)
   expect network.offer(:sales, 1000, 0) == :transmit(:cellular)
   if each(true, false) {
-    saved = bytes.encode(network.router.checkpoint())
-    network.resume_router(bytes.try_decode<Checkpoint>(saved) else panic("it reads back"))
+    network.resume_router(through_bytes(network.router.checkpoint()))
   }
 
   opening = network.run_to_midnight()

@@ -5,8 +5,8 @@ import bytes
 import ../core/wire { Try }
 import ../gateway { Gateway }
 import ../uplink { Checkpoint, Class, Ending, Link, Outcome, Plan, Router, Settings }
+import ./setup { decoded, morning }
 
-const noon = Moment.from_seconds(1_800_000_000)
 const roomy = Settings { plan: Plan { allowance: 1 << 40, reserve: 0 } }
 
 // A frame or a job is chosen by counting back from the latest.
@@ -60,8 +60,8 @@ data Sent { header: Try, link: Link }
 type World {
   router: Router,
   far_end: Gateway = Gateway.new(),
-  now: Moment = noon,
-  gateway_now: Moment = noon,
+  now: Moment = morning,
+  gateway_now: Moment = morning,
   model: Model = Model {},
   saved: (List<u8>, Model),
   frames: List<(Link, List<u8>)> = [],
@@ -76,7 +76,7 @@ type World {
 }
 
 fn World.new() -> World {
-  router = Router.new(roomy, noon)
+  router = Router.new(roomy, morning)
   saved = (bytes.encode(router.checkpoint()), Model {})
   World { router, saved }
 }
@@ -244,9 +244,8 @@ fn World.play(edit self, step: Step) {
     :cancel(age) => @cancel(age)
     :collect(count) => for _ in 0..=count { @collect() }
     :cut_power(link) => {
-      saved = bytes.try_decode<Checkpoint>(@saved.0) else panic("it reads back")
       penalty = if link == :cellular { 8000 } else { 0 }
-      @router = Router.resume(roomy, Checkpoint { ..saved, penalty })
+      @router = Router.resume(roomy, Checkpoint { ..decoded(@saved.0), penalty })
       @model = @saved.1
     }
   }

@@ -3,10 +3,8 @@
 import bytes
 import ../core/wire
 import ../gateway { Gateway }
-import ../uplink { Checkpoint, Ending, Outcome, Plan, Router, Settings }
-
-const noon = Moment.from_seconds(1_800_000_000)
-const bakery = Settings { plan: Plan { allowance: 50_000_000, reserve: 10_000_000 } }
+import ../uplink { Checkpoint, Ending, Outcome, Router }
+import ./setup { bakery, decoded, morning }
 
 type Fate = answered | cancelled | runs_out
 
@@ -19,7 +17,7 @@ type Till {
   cuts: List<Cut>,               // Those to come.
   extra_saves: List<Bool> = [],  // Whether the checkpoint is also saved after each step to come.
   far_end: Gateway = Gateway.new(),
-  now: Moment = noon,
+  now: Moment = morning,
   steps: Int = 0,
   served: Set<Int> = Set(),
   // Only these two outlast a cut.
@@ -29,8 +27,8 @@ type Till {
 
 // The sales have been handed in and saved.
 fn Till.new(fates: [Fate], cuts: [Cut]) -> Till {
-  var router = Router.new(bakery, noon)
-  for _ in fates { _ = router.hand_in(noon, :sales, "2 baguettes", 200, 7s) }
+  var router = Router.new(bakery, morning)
+  for _ in fates { _ = router.hand_in(morning, :sales, "2 baguettes", 200, 7s) }
   saved = bytes.encode(router.checkpoint())
   Till { router, fates, cuts, saved }
 }
@@ -104,8 +102,7 @@ fn Till.run(edit self) {
   for second in 0..@cuts.size + 10 {
     @run_second(second) catch Cut(cut) {
       @now += 1s * cut.seconds
-      saved = bytes.try_decode<Checkpoint>(@saved) else panic("it reads back")
-      @router = Router.resume(bakery, saved)
+      @router = Router.resume(bakery, decoded(@saved))
     }
 
     @now += 1s

@@ -3,9 +3,9 @@
 import ../gateway { Gateway }
 import ../simulation { Conditions, Network, Server, dead }
 import ../uplink { Checkpoint, Class, Ending, Link, Outcome, Plan, Router, Settings, Usage }
+import ./setup { bakery, morning }
 
-const zero = Moment.from_seconds(1_800_000_000)
-const bakery = Settings { plan: Plan { allowance: 50_000_000, reserve: 10_000_000 } }
+const zero = morning
 
 // It replies with 50 bytes.
 fn taking(delay: Duration) -> Server { Server { delay, percent_of_room: 25 } }

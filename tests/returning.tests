@@ -1,9 +1,8 @@
 // Checks when traffic returns to broadband, however the host polls.
 
-import ../uplink { Checkpoint, Damping, Plan, Settings }
+import ../uplink { Checkpoint, Damping, Settings }
+import ./setup { bakery }
 import ./shop { Polling, Shop, regular }
-
-const bakery = Settings { plan: Plan { allowance: 50_000_000, reserve: 10_000_000 } }
 
 fn after_one_failure(settings: Settings, polling: Polling) -> Shop {
   var shop = Shop.new(settings, polling)

@@ -1,19 +1,13 @@
 // Replies that are awaited while the router's clock is set back and it restarts.
 
-import bytes
 import ../core/wire
-import ../uplink { Checkpoint, Plan, Router, Settings, Usage }
+import ../uplink { Checkpoint, Router, Usage }
+import ./setup { bakery, january, restarted }
 
-const noon = Moment.from_seconds(1_800_014_400)
-const bakery = Settings { plan: Plan { allowance: 50_000_000, reserve: 10_000_000 } }
+const noon = january(15, 12h)
 
 fn failed_over() -> Router {
   Router.resume(bakery, Checkpoint { ..Router.new(bakery, noon).checkpoint(), penalty: 8000 })
-}
-
-fn Router.rebooted(self) -> Router {
-  saved = bytes.try_decode<Checkpoint>(bytes.encode(@checkpoint())) else panic("it reads back")
-  Router.resume(bakery, saved)
 }
 
 // Returns the reply that the sale will get.
@@ -29,7 +23,7 @@ test "a reply is accepted once, though the clock was set back before a restart" 
   var router = failed_over()
   reply = router.sell(noon)
   _ = router.sell(set_back_to)
-  router = router.rebooted()
+  router = restarted(router)
 
   expect router.receive(arrives_at, :cellular, reply) == some(reply[3..])
   expect router.used() == Usage { sales: 2128 }
@@ -70,7 +64,7 @@ test "each answer that comes in time is accepted once, however the clock is set 
         elapsed += 1s * (seconds % 64)
       }
       :set_back(seconds) => now -= 1s * seconds
-      :restart => router = router.rebooted()
+      :restart => router = restarted(router)
       :answer(choice) => {
         owed.retain(item => elapsed - item.asked_at < 2m)
         if owed.is_empty() { continue }

@@ -1,10 +1,8 @@
 // A router whose host polls it at uneven times, and whose clock and power can be upset.
 
-import bytes
 import random
 import ../uplink { Checkpoint, Link, Router, Settings }
-
-pub const noon = Moment.from_seconds(1_800_000_000)
+import ./setup { morning, restarted }
 
 // A timer whose ticks are from `shortest` to `longest` apart, and which may wake late for each.
 pub data Polling { shortest: Duration, longest: Duration, lateness: Duration = 0s }
@@ -16,20 +14,20 @@ type Echo { arrives_at: Moment, link: Link, frame: [u8; 3] }
 // Cellular always works. An echo takes a 25th of the heartbeat interval, which is 40 ms by default.
 pub type Shop {
   pub readonly router: Router,
-  pub readonly now: Moment = noon,  // The true time.
+  pub readonly now: Moment = morning,  // The true time.
   pub readonly broadband_heartbeats: Int = 0,
   pub is_line_up: Bool = true,
   pub clock_error: Duration = 0s,
   settings: Settings,
   polling: Polling,
-  tick_at: Moment = noon,
-  poll_at: Moment = noon,
+  tick_at: Moment = morning,
+  poll_at: Moment = morning,
   echoes: Deque<Echo> = Deque(),
   rng: random.Rng,
 }
 
 pub fn Shop.new(settings: Settings, polling: Polling, seed: Int = 0) -> Shop {
-  Shop { router: Router.new(settings, noon), settings, polling, rng: random.new(seed) }
+  Shop { router: Router.new(settings, morning), settings, polling, rng: random.new(seed) }
 }
 
 pub fn Shop.run(edit self, span: Duration) {
@@ -66,9 +64,8 @@ pub fn Shop.pause(edit self, span: Duration) {
 pub fn Shop.resume(edit self, saved: Checkpoint) { @router = Router.resume(@settings, saved) }
 
 pub fn Shop.power_cut(edit self, span: Duration) {
-  saved = bytes.encode(@router.checkpoint())
   @pause(span)
-  @resume(bytes.try_decode<Checkpoint>(saved) else panic("it reads back"))
+  @router = restarted(@router, @settings)
 }
 
 fn Shop.next_event_at(self) -> Moment {

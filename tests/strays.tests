@@ -3,10 +3,8 @@
 import codec
 import random
 import ../gateway { Gateway }
-import ../uplink { Link, Outcome, Plan, Router, Settings }
-
-const noon = Moment.from_seconds(1_800_000_000)
-const bakery = Settings { plan: Plan { allowance: 50_000_000, reserve: 10_000_000 } }
+import ../uplink { Link, Outcome, Router }
+import ./setup { bakery, morning }
 
 // For example.com.
 fn dns_query() -> List<u8> {
@@ -16,18 +14,18 @@ fn dns_query() -> List<u8> {
 
 fn Gateway.passes_on(edit self, datagram: [u8]) -> Bool {
   var answer = List<u8>()
-  @receive(noon, :broadband, datagram, edit answer) is :job(_, _)
+  @receive(morning, :broadband, datagram, edit answer) is :job(_, _)
 }
 
 // Hands a new router this many sales, one at a time, and returns how many were answered.
 fn Gateway.sales_answered(edit self, count: Int) -> Int {
-  var router = Router.new(bakery, noon), frame = List<u8>(), answer = List<u8>(), answered = 0
+  var router = Router.new(bakery, morning), frame = List<u8>(), answer = List<u8>(), answered = 0
   for _ in 0..count {
-    number = router.hand_in(noon, :sales, "2 baguettes", 200, 2m)
-    while router.poll(noon, edit frame) is some(link) {
-      :job(job, _) = take @receive(noon, link, frame, edit answer) else continue
-      expect @reply(noon, job, "approved", edit answer) == :transmit(link)
-      _ = router.receive(noon, link, answer)
+    number = router.hand_in(morning, :sales, "2 baguettes", 200, 2m)
+    while router.poll(morning, edit frame) is some(link) {
+      :job(job, _) = take @receive(morning, link, frame, edit answer) else continue
+      expect @reply(morning, job, "approved", edit answer) == :transmit(link)
+      _ = router.receive(morning, link, answer)
     }
 
     if router.collect() == Outcome { number, class: :sales, ending: :answered("approved".bytes) } {
@@ -43,7 +41,7 @@ fn Gateway.sales_answered(edit self, count: Int) -> Int {
 
 test "a DNS query is ignored, and the sales after it are all answered" {
   var far_end = Gateway.new(), answer = List<u8>()
-  is_ignored = far_end.receive(noon, :broadband, dns_query(), edit answer) is :ignored
+  is_ignored = far_end.receive(morning, :broadband, dns_query(), edit answer) is :ignored
   expect far_end.sales_answered(640) == 640
   expect is_ignored
 }
@@ -65,7 +63,7 @@ test "none of a million random datagrams is a job" {
 test "no stray datagram costs a sale" (strays: List<(Link, u8, [u8; 16], List<u8>)>) {
   var far_end = Gateway.new(), answer = List<u8>()
   for (link, first, middle, rest) in strays {
-    _ = far_end.receive(noon, link, concat([[first % 16], middle, rest]), edit answer)
+    _ = far_end.receive(morning, link, concat([[first % 16], middle, rest]), edit answer)
   }
 
   expect far_end.sales_answered(64) == 64

@@ -1,14 +1,13 @@
 // Sales go unanswered on cellular, while broadband is dead and heartbeats are few or have stopped.
 
 import ../simulation { Conditions, Network, Server, Tally, dead }
-import ../uplink { Checkpoint, Plan, Settings, Usage }
+import ../uplink { Checkpoint, Usage }
+import ./setup { bakery, january }
 
-const second_day = Moment.from_seconds(1_798_848_000)  // Of January 2027.
-const bakery = Settings { plan: Plan { allowance: 50_000_000, reserve: 10_000_000 } }
 const working = Conditions { delay: 60ms }
 
 fn failed_over(ago: Duration) -> Network {
-  var network = Network.new(bakery, second_day)
+  var network = Network.new(bakery, january(2))
   network.broadband = dead
   network.run(ago)
   network
