@@ -1,4 +1,5 @@
 import codec
+import ./tests/answers { echo_to, reply_to }
 import ./tests/setup { bakery, decoded, morning, restarted }
 
 // Polls each second from `from` until `to`. Heartbeats are answered on cellular, and on broadband
@@ -8,9 +9,7 @@ fn Router.run(edit self, from: Duration, to: Duration, is_broadband_up: Bool) {
   for second in from.seconds()..to.seconds() {
     now = morning + 1s * second
     while @poll(now, edit frame) is some(link) {
-      if link == :cellular or is_broadband_up {
-        expect @receive(now, link, [1, frame[1], frame[2]]) is none
-      }
+      if link == :cellular or is_broadband_up { expect @receive(now, link, echo_to(frame)) is none }
     }
   }
 }
@@ -26,7 +25,7 @@ test "everything takes broadband while it's well, and costs nothing" {
   class = each(Class.all)
   expect router.send(morning, class, "hi", 9, edit frame) == :transmit(:broadband)
   expect frame == [4 + u8(Int(class)), 0, 0, 0, 9, 'h', 'i']
-  expect router.receive(morning, :broadband, [2, 0, 0, 'o', 'k']) == some("ok".bytes)
+  expect router.receive(morning, :broadband, answers.reply(0, "ok")) == some("ok".bytes)
   expect router.used() == Usage {}
 }
 
@@ -188,7 +187,7 @@ test "a new billing day takes effect when the saved month ends" {
 test "a reply is awaited through any number of restarts, and accepted once" {
   var router = failed_over(), frame = List<u8>()
   expect router.send(morning + 4s, :sales, "", 9, edit frame) == :transmit(:cellular)
-  reply: List<u8> = [2, frame[1], frame[2], 'o', 'k']
+  reply = reply_to(frame, "ok")
   for second in 5..8 {
     router = restarted(router)
     expect router.send(morning + 1s * second, :sales, "", 0, edit frame) == :transmit(:cellular)
@@ -213,7 +212,7 @@ test "a reply isn't taken as paid for if the count has been edited to leave it o
   var router = failed_over(), frame = List<u8>()
   expect router.send(morning + 4s, :sales, "", 9, edit frame) == :transmit(:cellular)
   router = Router.resume(bakery, Checkpoint { ..router.checkpoint(), used: Usage { other: 39 } })
-  expect router.receive(morning + 5s, :cellular, [2, frame[1], frame[2]]) is none
+  expect router.receive(morning + 5s, :cellular, reply_to(frame)) is none
   expect router.used() == Usage { other: 39, stray: 31 }
 }
 

@@ -1,3 +1,4 @@
+import ../tests/answers { echo_to, reply_to }
 import ./meter { Usage }
 import ./plan { Month }
 
@@ -20,7 +21,7 @@ fn Cellular.heartbeats(
     now = start + 5s * step
     if not @poll(now, is_needed, edit frame) { continue }
     times.push(now)
-    if is_answered { expect not @receive(now, [1, frame[1], frame[2]]) }
+    if is_answered { expect not @receive(now, echo_to(frame)) }
   }
 
   times
@@ -31,24 +32,24 @@ test "a request and its reply are counted with their headers" {
   expect link.send(start, :sales, "pay", 100, edit frame) is none
   expect frame == [4, 0, 0, 0, 100, 'p', 'a', 'y']
   expect link.meter.used == Usage { sales: (28 + 5 + 3) + (28 + 3 + 100) }
-  expect link.receive(start, [2, 0, 0, 'o', 'k'])
+  expect link.receive(start, answers.reply(0, "ok"))
   expect link.meter.used == Usage { sales: (28 + 5 + 3) + (28 + 3 + 2) }
 }
 
 test "a copy of a reply, and noise, are counted and dropped" {
   var link = cellular_with(1_000_000), frame = List<u8>()
   expect link.send(start, :orders, "", 10, edit frame) is none
-  expect link.receive(start, [2, 0, 0, 'x'])
-  expect not link.receive(start, [2, 0, 0, 'x']) and not link.receive(start, "?")
+  expect link.receive(start, answers.reply(0, "x"))
+  expect not link.receive(start, answers.reply(0, "x")) and not link.receive(start, "?")
   expect link.meter.used == Usage { other: 33 + 32, stray: 32 + 29 }
 }
 
 test "every kind of datagram is counted with the plan's own overhead" {
   overhead = each(0, 48, 255)
   var link = cellular_with(1_000_000, u8(overhead)), frame = List<u8>()
-  expect link.poll(start, false, edit frame) and not link.receive(start, [1, 0, 0])
+  expect link.poll(start, false, edit frame) and not link.receive(start, answers.echo(0))
   expect link.send(start, :sales, "pay", 100, edit frame) is none
-  expect link.receive(start, [2, 0, 1, 'o', 'k'])
+  expect link.receive(start, answers.reply(1, "ok"))
   expect not link.receive(start, "?") and not link.receive(start, [])
   expect link.meter.used == Usage {
     sales: 8 + 5 + 2 * overhead,
@@ -63,7 +64,7 @@ test "a datagram that's the first thing to happen in a month is counted in that 
   expect link.send(midnight - 1s, :sales, "pay", 100, edit frame) is none
   request = 28 + 5 + 3
   if each(true, false) {
-    expect link.receive(midnight, [2, 0, 0, 'o', 'k'])
+    expect link.receive(midnight, answers.reply(0, "ok"))
     expect link.meter.used == Usage { sales: request + 28 + 3 + 2 }
   } else {
     expect not link.receive(midnight, "?")
@@ -77,7 +78,8 @@ test "a reply stands in for a heartbeat, and a copy of it doesn't" {
   var link = cellular_with(1_000_000), frame = List<u8>()
   expect link.heartbeats(5s, true, true) == [start]
   expect link.send(start + 9s, :sales, "", 10, edit frame) is none
-  expect link.receive(start + 10s, [2, 0, 1]) and not link.receive(start + 20s, [2, 0, 1])
+  expect link.receive(start + 10s, answers.reply(1))
+    and not link.receive(start + 20s, answers.reply(1))
   expect not link.poll(start + 24s, true, edit frame)
   expect link.poll(start + 25s, true, edit frame)
 }
@@ -86,7 +88,7 @@ test "a reply stands in for an echo that's lost" {
   var link = cellular_with(1_000_000), frame = List<u8>()
   expect link.heartbeats(5s, false, false) == [start]
   expect link.send(start + 1s, :sales, "", 10, edit frame) is none
-  expect link.receive(start + 2s, [2, 0, 1])
+  expect link.receive(start + 2s, answers.reply(1))
   expect not link.poll(start + 1m, false, edit frame) and not link.health.missed_latest()
 }
 
@@ -118,7 +120,7 @@ test "only an occasional sale tries a dead link, and its reply revives the link"
   expect link.send(now, :sales, "", 10, edit frame) is none
   expect link.send(now + 29s, :sales, "", 10, edit frame) == :cellular_down
   expect link.send(now + 30s, :sales, "", 10, edit frame) is none
-  expect link.receive(now + 31s, [2, frame[1], frame[2]])
+  expect link.receive(now + 31s, reply_to(frame))
   expect link.send(now + 31s, :orders, "", 10, edit frame) is none
 }
 
@@ -146,7 +148,7 @@ test "an echo revives a dead link, unless it takes five seconds" {
   _ = link.heartbeats(1m, false, false)
   expect not link.health.is_healthy and link.poll(start + 1m, true, edit frame)
   delay = each(4999ms, 5s)
-  expect not link.receive(start + 1m + delay, [1, frame[1], frame[2]])
+  expect not link.receive(start + 1m + delay, echo_to(frame))
   expect link.health.is_healthy == (delay < 5s) and link.meter.used.stray == 0
 }
 

@@ -4,6 +4,7 @@ import codec
 import time
 import ../simulation { Conditions, Network, Server, dead }
 import ../uplink { Checkpoint, Class, Plan, Router, Settings }
+import ./answers { echo_to, reply_to }
 import ./setup { bakery, decoded, january, restarted, through_bytes }
 
 fn Router.held_for_sales(self, now: Moment) -> Int {
@@ -203,7 +204,7 @@ fn Outage.play(edit self, step: Step) {
   match step {
     :sell(count, room) => for _ in 0..=count % 16 {
       if @router.send(@now, :sales, [0; 100], room, edit frame) is :transmit(_) {
-        @replies.push([2, frame[1], frame[2]])
+        @replies.push(reply_to(frame))
       }
     }
     :hand_in(class) => _ = @router.hand_in(@now, class, [0; 1000], 1000, 24h)
@@ -218,7 +219,7 @@ fn Outage.play(edit self, step: Step) {
       other = @router.used().other
       link = @router.poll(@now, edit frame) else break
       if uplink.is_try(frame) and @router.used().other > other { @check_sales_have_enough() }
-      if link == :cellular { _ = @router.receive(@now, link, [1, frame[1], frame[2]]) }
+      if link == :cellular { _ = @router.receive(@now, link, echo_to(frame)) }
     }
     :wait_hours(hours) => @wait(1h * (hours % 100))
     :near_midnight(seconds) => @wait(max(@next_midnight() + 1s * (seconds % 40) - @now, 0s))

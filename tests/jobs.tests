@@ -5,6 +5,7 @@ import ../core/wire
 import ../uplink {
   CancelRefused, Checkpoint, Class, JobRefused, Link, Outcome, Router, Settings, Usage,
 }
+import ./answers { echo_to }
 import ./setup { bakery, decoded, morning, restarted }
 
 fn Router.poll_once(edit self, now: Moment) {
@@ -22,7 +23,7 @@ fn Router.tries_at(edit self, now: Moment, dead: Link? = none) -> List<(Int, Lin
       tries.push((header.job, link))
     } else {
       expect tries.is_empty() and not uplink.is_try(frame)
-      if dead != link { _ = @receive(now, link, [1, frame[1], frame[2]]) }
+      if dead != link { _ = @receive(now, link, echo_to(frame)) }
     }
   }
 
@@ -256,7 +257,7 @@ test "a reply that no try asked for answers nothing" {
   router.take_reply(morning, :cellular, 9, 0, "ok")
   router.take_reply(morning, :broadband, 0, 0, "too long")
   router.take_reply(morning, :broadband, 0, each(1, 2), "ok")
-  expect router.receive(morning, :broadband, [2, 0, 0, 'o', 'k']) == some("ok".bytes)
+  expect router.receive(morning, :broadband, answers.reply(0, "ok")) == some("ok".bytes)
   expect router.collect() is none and router.used().stray == 38
 }
 

@@ -1,6 +1,7 @@
 // Checks when unanswered sales make cellular sick, against a plain list of their ages.
 
 import ../uplink { Checkpoint, Class, Router, Usage }
+import ./answers { echo_to, reply_to }
 import ./setup { bakery, morning }
 
 type Step =
@@ -39,7 +40,7 @@ fn Watch.offer(edit self, class: Class, wants_reply: Bool) {
   var frame = List<u8>()
   route = @router.send(@clock, class, "", if wants_reply { 1 } else { 0 }, edit frame)
   if route != :transmit(:cellular) or not wants_reply { return }
-  @owed.push([2, frame[1], frame[2]])
+  @owed.push(reply_to(frame))
   if class == :sales { @unanswered.push(Sale {}) }
 }
 
@@ -47,7 +48,7 @@ fn Watch.poll(edit self) {
   var frame = List<u8>()
   was_healthy = @router.is_healthy(:cellular)
   while @router.poll(@clock, edit frame) is some(link) {
-    if link == :cellular { @owed.push([1, frame[1], frame[2]]) }
+    if link == :cellular { @owed.push(echo_to(frame)) }
   }
 
   third = @unanswered.get(2) else Sale {}

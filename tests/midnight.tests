@@ -2,6 +2,7 @@
 
 import ../simulation { Network, dead }
 import ../uplink { Class, Plan, Router, Settings, Usage }
+import ./answers { reply_to }
 import ./setup { january, through_bytes }
 
 const midnight = january(32)
@@ -56,7 +57,7 @@ test "a reply that comes before midnight takes back its own room, and not its re
   saved = before_midnight(10s).router.checkpoint()
   var router = Router.resume(small, saved), frame = List<u8>()
   expect router.send(midnight - 10s, :sales, [0; 800], 200, edit frame) == :transmit(:cellular)
-  reply = concat([[2, frame[1], frame[2]], [0; 50]])
+  reply = reply_to(frame, [0; 50])
   expect router.receive(midnight - 10s, :cellular, reply) is not none
   expect router.used().sales == 914
   expect router.send(midnight, :bulk, "", 0, edit frame) == :wait(:broadband_only)

@@ -5,6 +5,7 @@ import bytes
 import ../core/wire { Try }
 import ../gateway { Gateway }
 import ../uplink { Checkpoint, Class, Ending, Link, Outcome, Plan, Router, Settings }
+import ./answers { echo_to }
 import ./setup { decoded, morning }
 
 const roomy = Settings { plan: Plan { allowance: 1 << 40, reserve: 0 } }
@@ -123,7 +124,7 @@ fn World.poll(edit self) {
       tried.push(header.job)
       @frames.push((link, frame))
     } else {
-      _ = @router.receive(@now, link, [1, frame[1], frame[2]])
+      _ = @router.receive(@now, link, echo_to(frame))
     }
   }
 

@@ -1,7 +1,7 @@
 // Replies that are awaited while the router's clock is set back and it restarts.
 
-import ../core/wire
 import ../uplink { Checkpoint, Router, Usage }
+import ./answers { echo_to, reply_to }
 import ./setup { bakery, january, restarted }
 
 const noon = january(15, 12h)
@@ -12,10 +12,9 @@ fn failed_over() -> Router {
 
 // Returns the reply that the sale will get.
 fn Router.sell(edit self, now: Moment) -> List<u8> {
-  var frame = List<u8>(), reply = List<u8>()
+  var frame = List<u8>()
   expect @send(now, :sales, [0; 800], 200, edit frame) == :transmit(:cellular)
-  wire.write_reply(frame.be16(1) else panic("it has an id"), [7; 50], edit reply)
-  reply
+  reply_to(frame, [7; 50])
 }
 
 test "a reply is accepted once, though the clock was set back before a restart" {
@@ -55,9 +54,7 @@ test "each answer that comes in time is accepted once, however the clock is set 
       }
       :hand_in => _ = router.hand_in(now, :orders, "", 1, 1s)
       :poll => while router.poll(now, edit frame) is some(link) {
-        var answer = List<u8>()
-        wire.write_echo(frame.be16(1) else panic("it has an id"), edit answer)
-        if link == :cellular { owed.push(Owed { asked_at: elapsed, frame: answer }) }
+        if link == :cellular { owed.push(Owed { asked_at: elapsed, frame: echo_to(frame) }) }
       }
       :wait(seconds) => {
         now += 1s * (seconds % 64)

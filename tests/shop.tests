@@ -2,6 +2,7 @@
 
 import random
 import ../uplink { Checkpoint, Link, Router, Settings }
+import ./answers { echo_to }
 import ./setup { morning, restarted }
 
 // A timer whose ticks are from `shortest` to `longest` apart, and which may wake late for each.
@@ -9,7 +10,7 @@ pub data Polling { shortest: Duration, longest: Duration, lateness: Duration = 0
 
 pub fn regular(gap: Duration) -> Polling { Polling { shortest: gap, longest: gap } }
 
-type Echo { arrives_at: Moment, link: Link, frame: [u8; 3] }
+type Echo { arrives_at: Moment, link: Link, frame: List<u8> }
 
 // Cellular always works. An echo takes a 25th of the heartbeat interval, which is 40 ms by default.
 pub type Shop {
@@ -88,7 +89,7 @@ fn Shop.poll(edit self) {
     if link == :broadband { @broadband_heartbeats += 1 }
     if link == :cellular or @is_line_up {
       arrives_at = @now + @settings.heartbeat_interval / 25
-      @echoes.push_back(Echo { arrives_at, link, frame: [1, frame[1], frame[2]] })
+      @echoes.push_back(Echo { arrives_at, link, frame: echo_to(frame) })
     }
   }
 
