@@ -1,4 +1,4 @@
-import ./tests/setup { bakery, morning }
+import ./tests/setup { bakery, in_outage, morning }
 import ./uplink { Plan, Usage }
 
 test "a sale crosses either link, and the count matches the carrier's bill to the byte" {
@@ -14,9 +14,7 @@ test "a sale crosses either link, and the count matches the carrier's bill to th
 }
 
 test "a slow server's reply is billed when it's sent, unless it took a minute" {
-  var network = Network.new(bakery, morning)
-  network.broadband = dead
-  network.run(5s)
+  var network = in_outage(morning, 5s)
   for delay in [59s, 60s] {
     network.server = Server { delay }
     expect network.offer(:sales, 300, 400) == :transmit(:cellular)
@@ -29,9 +27,7 @@ test "a slow server's reply is billed when it's sent, unless it took a minute" {
 }
 
 test "the bill says when each datagram arrives, even one that's lost" {
-  var network = Network.new(bakery, morning)
-  network.broadband = dead
-  network.run(5s)
+  var network = in_outage(morning, 5s)
   for loss in [0.0, 1.0] {
     network.cellular = Conditions { delay: 1s, loss }
     expect network.offer(:sales, 300, 400) == :transmit(:cellular)
@@ -44,9 +40,7 @@ test "the bill says when each datagram arrives, even one that's lost" {
 }
 
 test "a power cut loses the refunds and the strays since the last transmission, and no more" {
-  var network = Network.new(bakery, morning)
-  network.broadband = dead
-  network.run(5s)
+  var network = in_outage(morning, 5s)
   network.scan(10)
   expect network.offer(:sales, 300, 400) == :transmit(:cellular)
   network.run(1s)

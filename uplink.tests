@@ -1,24 +1,6 @@
 import codec
-import ./tests/answers { echo_to, reply_to }
-import ./tests/setup { bakery, decoded, morning, restarted }
-
-// Polls each second from `from` until `to`. Heartbeats are answered on cellular, and on broadband
-// only if it's up.
-fn Router.run(edit self, from: Duration, to: Duration, is_broadband_up: Bool) {
-  var frame = List<u8>()
-  for second in from.seconds()..to.seconds() {
-    now = morning + 1s * second
-    while @poll(now, edit frame) is some(link) {
-      if link == :cellular or is_broadband_up { expect @receive(now, link, echo_to(frame)) is none }
-    }
-  }
-}
-
-fn failed_over() -> Router {
-  var router = Router.new(bakery, morning)
-  router.run(0s, 4s, false)
-  router
-}
+import ./tests/answers { reply_to }
+import ./tests/setup { bakery, decoded, failed_over, keep_polling, morning, restarted }
 
 test "everything takes broadband while it's well, and costs nothing" {
   var router = Router.new(bakery, morning), frame = List<u8>()
@@ -31,15 +13,15 @@ test "everything takes broadband while it's well, and costs nothing" {
 
 test "traffic leaves after three silent seconds, and returns once the penalty is below 800" {
   var router = Router.new(bakery, morning), frame = List<u8>()
-  router.run(0s, 3s, false)
+  keep_polling(edit router, 0s, 3s, false)
   expect router.active_link() == :broadband
-  router.run(3s, 4s, false)
+  keep_polling(edit router, 3s, 4s, false)
   expect router.active_link() == :cellular and not router.is_healthy(:broadband)
 
-  router.run(4s, 105s, true)
+  keep_polling(edit router, 4s, 105s, true)
   expect router.is_healthy(:broadband) and router.penalty() == 801
   expect router.send(morning + 105s, :sales, "", 0, edit frame) == :transmit(:cellular)
-  router.run(105s, 106s, true)
+  keep_polling(edit router, 105s, 106s, true)
   expect router.send(morning + 106s, :sales, "", 0, edit frame) == :transmit(:broadband)
 }
 
@@ -66,8 +48,8 @@ test "a packet that would be fragmented is refused on either link" {
 
 test "a jump of the clock doesn't shorten the penalty" {
   var router = failed_over()
-  router.run(4s, 20s, true)
-  router.run(5h, 5h + 2s, true)
+  keep_polling(edit router, 4s, 20s, true)
+  keep_polling(edit router, 5h, 5h + 2s, true)
   expect router.active_link() == :cellular
 }
 
@@ -77,7 +59,7 @@ test "a clock that's beyond the calendar is refused" {
 
 test "a power cut forgets neither the bytes, the ids nor the penalty" {
   var router = failed_over(), frame = List<u8>()
-  router.run(4s, 30s, true)
+  keep_polling(edit router, 4s, 30s, true)
   expect router.send(morning + 30s, :sales, "hi", 9, edit frame) == :transmit(:cellular)
   last_id = frame[2]
 
@@ -107,9 +89,9 @@ test "a router that boots in 1970 doesn't get a second allowance" {
 
 test "a quiet line doesn't wear out the disk" {
   var router = Router.new(bakery, morning)
-  router.run(0s, 1s, true)
+  keep_polling(edit router, 0s, 1s, true)
   saved = router.checkpoint()
-  router.run(1s, 10m, true)
+  keep_polling(edit router, 1s, 10m, true)
   expect router.checkpoint() == saved
 }
 
@@ -140,7 +122,7 @@ test "a clock past the month's end renews the allowance, until the checkpoint is
 
 test "cellular gets a heartbeat every 15 seconds for as long as traffic is on it" {
   var router = failed_over()
-  router.run(4s, 10m, true)
+  keep_polling(edit router, 4s, 10m, true)
 
   // Traffic returns after 105 seconds, so they go out at 0, 15 and so on up to 90.
   expect router.used() == Usage { heartbeats: 7 * 62 }
@@ -149,7 +131,7 @@ test "cellular gets a heartbeat every 15 seconds for as long as traffic is on it
 test "a checkpoint has the line's health, and its penalty to the next 100 points" {
   var router = failed_over()
   expect not restarted(router).is_healthy(:broadband)
-  router.run(4s, 40s, true)
+  keep_polling(edit router, 4s, 40s, true)
   expect router.penalty() == 930 and restarted(router).penalty() == 1000
   expect restarted(router).is_healthy(:broadband)
 }

@@ -5,14 +5,14 @@ import time
 import ../simulation { Conditions, Network, Server, dead }
 import ../uplink { Checkpoint, Class, Plan, Router, Settings }
 import ./answers { echo_to, reply_to }
-import ./setup { bakery, decoded, january, restarted, through_bytes }
+import ./setup { bakery, decoded, january, penalized, restarted, through_bytes }
 
 fn Router.held_for_sales(self, now: Moment) -> Int {
   @held_back(now) - (500_000 - @used().heartbeats)
 }
 
-// Traffic has left broadband, and nothing has used cellular.
-fn cut_off(now: Moment) -> Network {
+// Traffic has left broadband, nothing has used cellular, and each reply will fill its room.
+fn with_sick_line(now: Moment) -> Network {
   var network = Network.new(bakery, now)
   network.broadband = dead
   network.server = Server { percent_of_room: 100 }
@@ -21,7 +21,7 @@ fn cut_off(now: Moment) -> Network {
   network
 }
 
-fn Network.run_to(edit self, now: Moment) { @run(now - @now) }
+fn Network.run_until(edit self, now: Moment) { @run(now - @now) }
 
 fn Network.round(edit self) {
   _ = @offer(:sales, 1200, 200)
@@ -29,7 +29,7 @@ fn Network.round(edit self) {
 }
 
 test "orders leave sales enough in an outage that begins on the 5th" {
-  var network = cut_off(january(5))
+  var network = with_sick_line(january(5))
   while network.now < january(32) {
     if network.now == january(6) {
       expect network.router.held_for_sales(network.now) == 27_406_080
@@ -45,17 +45,17 @@ test "orders leave sales enough in an outage that begins on the 5th" {
 
 test "no sale waits in a shop that's open by day, whenever the outage begins" {
   first_dead_day = each(11, 1)
-  var network = cut_off(january(1))
+  var network = with_sick_line(january(1))
   for day in 1..=31 {
     network.broadband = if day >= first_dead_day { dead } else { Conditions {} }
     for minute in 6 * 60..18 * 60 {
-      network.run_to(january(day, 1m * minute))
+      network.run_until(january(day, 1m * minute))
       network.round()
       is_dead = day >= first_dead_day or (day == 2 and 9 * 60 <= minute < 9 * 60 + 10)
       network.broadband = if is_dead { dead } else { Conditions {} }
     }
 
-    network.run_to(january(day + 1))
+    network.run_until(january(day + 1))
   }
 
   expect network.tally(:sales).waited == 0
@@ -63,17 +63,17 @@ test "no sale waits in a shop that's open by day, whenever the outage begins" {
 }
 
 test "one busy day is held back for each day that's left, until the month ends" {
-  var network = cut_off(january(10, 12h))
+  var network = with_sick_line(january(10, 12h))
   for _ in 0..1000 { expect network.offer(:sales, 967, 0) == :transmit(:cellular) }
   expect network.router.held_for_sales(network.now) == 22_000_000
 
-  network.run_to(january(15))
+  network.run_until(january(15))
   if each(true, false) {
     network.resume_router(through_bytes(network.router.checkpoint()))
   }
 
   for (day, held) in [(20, 12_000_000), (25, 10_000_000), (32, 10_000_000)] {
-    network.run_to(january(day, 12h))
+    network.run_until(january(day, 12h))
     expect network.router.held_for_sales(network.now) == held
   }
 }
@@ -86,12 +86,8 @@ fn Router.sell(edit self, now: Moment, count: Int) {
   }
 }
 
-fn failed_over() -> Router {
-  Router.resume(bakery, cut_off(january(1)).router.checkpoint())
-}
-
 test "a clock that's set back doesn't split a day" {
-  var router = failed_over()
+  var router = penalized(january(1))
   router.sell(january(10, 12h), 500)
   router.sell(each(Moment.epoch(), january(9, 23h)), 1)
   router.sell(january(10, 13h), 499)
@@ -99,7 +95,7 @@ test "a clock that's set back doesn't split a day" {
 }
 
 test "a new offset moves today's end to the new midnight" {
-  var router = failed_over()
+  var router = penalized(january(1))
   router.sell(january(10, 12h), 500)
   utc_offset = each(1h, -1h)
   router = Router.resume(Settings { plan: Plan { ..bakery.plan, utc_offset } }, router.checkpoint())
@@ -110,7 +106,7 @@ test "a new offset moves today's end to the new midnight" {
 }
 
 test "days end again once a checkpoint from a later month has been mended" {
-  var router = failed_over()
+  var router = penalized(january(1))
   month = router.month()
   router.sell(january(50), 1)
   router = Router.resume(bakery, Checkpoint { ..router.checkpoint(), month, awaited: [] })
@@ -249,7 +245,6 @@ test "other traffic leaves what sales would need if each day were like the busie
   plan = Plan { allowance: 400_000, reserve: 1000, billing_day, utc_offset: 1m * offset_minutes }
   settings = Settings { plan }
   now = january(1) + 1h * start_hour
-  saved = Checkpoint { ..Router.new(settings, now).checkpoint(), penalty: 8000 }
-  var outage = Outage { settings, router: Router.resume(settings, saved), now }
+  var outage = Outage { settings, router: penalized(now, settings), now }
   for step in steps.first_items(60) { outage.play(step) }
 }

@@ -2,18 +2,12 @@
 
 import time
 import ../uplink { Checkpoint, Month, Plan, Route, Router, Settings, Usage }
-import ./setup { bakery, restarted }
+import ./setup { bakery, penalized, restarted }
 
 fn at(text: Str) -> Moment { time.parse("2027-{text}:00Z") else panic("not a time") }
 
 fn settings(billing_day: time.Day, utc_offset: Duration) -> Settings {
   Settings { plan: Plan { ..bakery.plan, billing_day, utc_offset } }
-}
-
-// Traffic has left broadband, and sales have used this much.
-fn failed_over(first: Settings, now: Moment, sales: Size) -> Router {
-  saved = Router.new(first, now).checkpoint()
-  Router.resume(first, Checkpoint { ..saved, used: Usage { sales }, penalty: 8000 })
 }
 
 fn Router.sell(edit self, now: Moment) -> Route {
@@ -27,7 +21,7 @@ test "a new billing day and a new offset, in any order, don't renew the allowanc
     (2, 1, at("11-01T00:30"), at("11-02T00:00")),
   )
 
-  var router = failed_over(settings(day, 1h), at("10-20T12:00"), 50_000_000)
+  var router = penalized(at("10-20T12:00"), settings(day, 1h), Usage { sales: 50_000_000 })
   router = restarted(router, each(settings(new_day, 1h), settings(day, 0s), settings(day, 1h)))
   router = restarted(router, settings(new_day, 0s))
   expect router.sell(waits_at) == :wait(:allowance_spent)
@@ -36,7 +30,7 @@ test "a new billing day and a new offset, in any order, don't renew the allowanc
 
 test "a new billing day leaves the running month's dates, projection and what's held back alone" {
   now = at("02-01T00:00")
-  router = failed_over(settings(28, 0s), now, 4_000_000)
+  router = penalized(now, settings(28, 0s), Usage { sales: 4_000_000 })
   changed = restarted(router, settings(31, 0s))
   expect changed.month() == Month { start: at("01-28T00:00"), end: at("02-28T00:00") }
   expect changed.projected(now) == 31_000_000 and changed.held_back(now) == 27_500_000
@@ -44,14 +38,14 @@ test "a new billing day leaves the running month's dates, projection and what's 
 }
 
 test "a month that's mended for a new day and offset is taken as it is" {
-  saved = failed_over(settings(1, 1h), at("10-20T12:00"), 0).checkpoint()
+  saved = penalized(at("10-20T12:00"), settings(1, 1h)).checkpoint()
   next = settings(15, each(0s, 1h, 2h))
   month = next.plan.month_at(at("10-20T12:00")) else panic("it has a month")
   expect Router.resume(next, Checkpoint { ..saved, month }).month() == month
 }
 
 test "a month that was saved without its offset still follows a new one" {
-  saved = failed_over(settings(1, 1h), at("10-20T12:00"), 0).checkpoint()
+  saved = penalized(at("10-20T12:00"), settings(1, 1h)).checkpoint()
   router = Router.resume(settings(1, 0s), Checkpoint { ..saved, utc_offset: none })
   expect router.month() == Month { start: at("10-01T00:00"), end: at("11-01T00:00") }
 }
@@ -70,7 +64,8 @@ test "whatever the settings become, each month keeps its dates and its count unt
   start_hour: u16,
 ) {
   var terms = first
-  var router = failed_over(terms.settings(), at("01-01T00:00") + 1h * start_hour, 1000)
+  var router =
+    penalized(at("01-01T00:00") + 1h * start_hour, terms.settings(), Usage { sales: 1000 })
   for changes in months.first_items(4) {
     used = router.used()
     first_date = time.date(router.month().start + terms.offset())

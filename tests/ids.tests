@@ -1,16 +1,14 @@
 // Sends so fast that the 16-bit ids come round while a slow server still owes replies.
 
-import ../simulation { Network, Server, dead }
+import ../simulation { Network, Server }
 import ../uplink { Class, Plan, Settings }
-import ./setup { morning }
+import ./setup { in_outage, morning }
 
 const id_count = 65_536
 
 fn with_slow_server(plan: Plan) -> Network {
-  var network = Network.new(Settings { plan }, morning)
-  network.broadband = dead
+  var network = in_outage(morning, 4s, Settings { plan })
   network.server = Server { delay: 59s }
-  network.run(4s)
   network
 }
 

@@ -6,7 +6,7 @@ import ../uplink {
   CancelRefused, Checkpoint, Class, JobRefused, Link, Outcome, Router, Settings, Usage,
 }
 import ./answers { echo_to }
-import ./setup { bakery, decoded, morning, restarted }
+import ./setup { bakery, decoded, morning, penalized, restarted }
 
 fn Router.poll_once(edit self, now: Moment) {
   var frame = List<u8>()
@@ -38,13 +38,6 @@ fn Router.seconds_tried(edit self, from: Int, to: Int, dead: Link? = none) -> Li
   }
 
   seconds
-}
-
-// Traffic has left broadband, and this much of the allowance is left.
-fn failed_over(left: Size) -> Router {
-  saved = Router.new(bakery, morning).checkpoint()
-  used = Usage { other: 50_000_000 - left }
-  Router.resume(bakery, Checkpoint { ..saved, used, penalty: 8000 })
 }
 
 fn Router.outcomes(edit self) -> List<Outcome> {
@@ -177,7 +170,7 @@ test "tries follow the heartbeats, by class and then from the oldest" {
 }
 
 test "a try that has to wait costs nothing, isn't made, and holds up no other" {
-  var router = failed_over(1000)
+  var router = penalized(used: Usage { other: 49_999_000 })
   _ = router.hand_in(morning, :sales, [0; 796], 125, 1m)
   _ = router.hand_in(morning, :orders, "", 1, 1m)
   _ = router.hand_in(morning, :sales, [0; 796], 124, 1m)
@@ -187,7 +180,7 @@ test "a try that has to wait costs nothing, isn't made, and holds up no other" {
 }
 
 test "a sale's tries count as unanswered sales, and a sick link gets one in 30 seconds" {
-  var router = failed_over(10_000_000)
+  var router = penalized(used: Usage { other: 40_000_000 })
   _ = router.hand_in(morning, :sales, "hi", 9, 1h)
   expect router.seconds_tried(0, 135, Link.broadband) == [0, 5, 15, 35, 75]
   expect router.is_healthy(:cellular)
@@ -197,7 +190,7 @@ test "a sale's tries count as unanswered sales, and a sick link gets one in 30 s
 }
 
 test "a try and its reply that may cross midnight count in both months" {
-  var router = failed_over(10_000_000)
+  var router = penalized(used: Usage { other: 40_000_000 })
   midnight = router.month().end
   _ = router.hand_in(midnight - 1s, :sales, "hi", 9, 1h)
   expect router.tries_at(midnight - 1s) == [(0, :cellular)]
@@ -238,7 +231,7 @@ test "a job ends with the first reply to any of its tries, and is tried no more"
 }
 
 test "a reply is in time until the poll at which the lifetime runs out, and is counted even then" {
-  var router = failed_over(10_000_000)
+  var router = penalized(used: Usage { other: 40_000_000 })
   for _ in 0..2 { _ = router.hand_in(morning, :sales, "hi", 9, 1s) }
   expect router.seconds_tried(0, 1) == [0, 0] and router.used().sales == 2 * (46 + 45)
   router.take_reply(morning + 2s, :cellular, 1, 1, "ok")
@@ -250,7 +243,7 @@ test "a reply is in time until the poll at which the lifetime runs out, and is c
 }
 
 test "a reply that no try asked for answers nothing" {
-  var router = failed_over(10_000_000)
+  var router = penalized(used: Usage { other: 40_000_000 })
   _ = router.hand_in(morning, :sales, "hi", 2, 1h)
   _ = router.hand_in(morning, :bulk, "hi", 2, 1h)
   expect router.tries_at(morning) == [(0, :cellular)]
@@ -274,7 +267,12 @@ test "a number is skipped while an open job of its class has its seat" {
 
 test "a job of any class that's cancelled before its first try ends unsent, on either link" {
   class = each(Class.all)
-  var router = if each(true, false) { Router.new(bakery, morning) } else { failed_over(20_000_000) }
+  var router = if each(true, false) {
+    Router.new(bakery, morning)
+  } else {
+    penalized(used: Usage { other: 30_000_000 })
+  }
+
   used = router.used()
   number = router.hand_in(morning, class, "hi", 9, 1h)
   router.cancel(number)
@@ -285,7 +283,7 @@ test "a job of any class that's cancelled before its first try ends unsent, on e
 }
 
 test "a job that's cancelled after a try ends unknown, and its reply is counted and dropped" {
-  var router = failed_over(10_000_000)
+  var router = penalized(used: Usage { other: 40_000_000 })
   number = router.hand_in(morning, :sales, "hi", 9, 1h)
   expect router.tries_at(morning) == [(number, :cellular)]
   router.cancel(number)
@@ -334,7 +332,7 @@ test "a cancellation that's refused says why, and changes nothing" {
 expect "{CancelRefused.no_such_job}" == "the router has no job with that number"
 
 test "sales that are tried and then cancelled still show that cellular is dead" {
-  var router = failed_over(10_000_000), tried = List<Int>()
+  var router = penalized(used: Usage { other: 40_000_000 }), tried = List<Int>()
   for second in 0..200 by 10 {
     number = router.hand_in(morning + 1s * second, :sales, "hi", 9, 1h)
     tried.extend(router.seconds_tried(second, second + 4, Link.broadband))

@@ -3,17 +3,14 @@
 import ../simulation { Network, dead }
 import ../uplink { Class, Plan, Router, Settings, Usage }
 import ./answers { reply_to }
-import ./setup { january, through_bytes }
+import ./setup { in_outage, january, through_bytes }
 
 const midnight = january(32)
 const small = Settings { plan: Plan { allowance: 100_000, reserve: 20_000 } }
 
 // Broadband is dead, and the latest heartbeat on cellular was answered long ago.
 fn before_midnight(time_left: Duration) -> Network {
-  var network = Network.new(small, midnight - 1h)
-  network.broadband = dead
-  network.run(1h - time_left)
-  network
+  in_outage(midnight - 1h, 1h - time_left, small)
 }
 
 // Returns what the new month opens with. Its first poll may have added a heartbeat to that.

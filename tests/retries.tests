@@ -3,26 +3,23 @@
 import ../gateway { Gateway }
 import ../simulation { Conditions, Network, Server, dead }
 import ../uplink { Checkpoint, Class, Ending, Link, Outcome, Plan, Router, Settings, Usage }
-import ./setup { bakery, morning }
+import ./setup { bakery, in_outage, morning, with_only_the_reserve }
 
 const zero = morning
 
 // It replies with 50 bytes.
 fn taking(delay: Duration) -> Server { Server { delay, percent_of_room: 25 } }
 
-fn open_shop(at: Moment = zero) -> Network {
-  var network = Network.new(bakery, at)
+fn open_shop() -> Network {
+  var network = Network.new(bakery, zero)
   network.server = taking(0s)
   network
 }
 
 // Broadband has been dead for a minute, and the poll of second 0 is about to happen.
-fn with_only_the_reserve() -> Network {
-  var network = open_shop(zero - 1m)
-  network.broadband = dead
-  network.run_to(-1us)
-  used = Usage { other: 40_000_000 }
-  network.resume_router(Checkpoint { ..network.router.checkpoint(), used })
+fn shop_in_outage(settings: Settings = bakery) -> Network {
+  var network = in_outage(zero - 1m, 1m - 1us, settings)
+  network.server = taking(0s)
   network
 }
 
@@ -135,7 +132,7 @@ test "a job that the server never answers ends unknown" {
 }
 
 test "with only the reserve left a sale is answered, and the other jobs end unsent" {
-  var network = with_only_the_reserve()
+  var network = with_only_the_reserve(shop_in_outage())
   bulk = network.add(:bulk)
   orders = network.add(:orders)
   sale = network.add()
@@ -147,7 +144,7 @@ test "with only the reserve left a sale is answered, and the other jobs end unse
 }
 
 test "jobs that had to wait are tried as soon as traffic returns to broadband" {
-  var network = with_only_the_reserve()
+  var network = with_only_the_reserve(shop_in_outage())
   bulk = network.add(:bulk, 1h)
   orders = network.add(:orders, 1h)
   network.run_to(10m)
@@ -310,15 +307,6 @@ test "a router that starts afresh needs a new gateway, or it can get an earlier 
 
 const no_allowance = Settings { plan: Plan { allowance: 0, reserve: 0 } }
 
-// As `with_only_the_reserve`, but nothing can go on cellular.
-fn cut_off() -> Network {
-  var network = Network.new(no_allowance, zero - 1m)
-  network.server = taking(0s)
-  network.broadband = dead
-  network.run_to(-1us)
-  network
-}
-
 fn Network.mend_broadband_at_30(edit self) {
   @run_to(30s - 1us)
   @broadband = Conditions {}
@@ -329,7 +317,7 @@ fn unsent(number: Int, class: Class = :sales) -> Outcome {
 }
 
 test "a sale that's waiting for broadband is charged when it returns, unless it's cancelled" {
-  var network = cut_off()
+  var network = shop_in_outage(no_allowance)
   job = network.add(lifetime: 5m)
   network.run_to(20_500ms)
   if each(true, false) {
@@ -345,7 +333,7 @@ test "a sale that's waiting for broadband is charged when it returns, unless it'
 }
 
 test "the sales before and after a cancelled one are answered" {
-  var network = cut_off()
+  var network = shop_in_outage(no_allowance)
   first = network.add(lifetime: 5m)
   second = network.add(lifetime: 5m)
   third = network.add(lifetime: 5m)
@@ -379,7 +367,7 @@ test "a job that has been answered can't be cancelled, and keeps its reply" {
 }
 
 test "a cancelled job counts towards its class's 64 until its outcome is collected" {
-  var network = cut_off(), numbers = List<Int>()
+  var network = shop_in_outage(no_allowance), numbers = List<Int>()
   for _ in 0..64 { numbers.push(network.add(:bulk, 5m)) }
   job = numbers[each(0, 9, 63)]
   network.run_to(20_500ms)
@@ -391,7 +379,7 @@ test "a cancelled job counts towards its class's 64 until its outcome is collect
 }
 
 test "a cancelled job stays cancelled through a power cut" {
-  var network = cut_off()
+  var network = shop_in_outage(no_allowance)
   first = network.add(lifetime: 5m)
   second = network.add(lifetime: 5m)
   network.run_to(20_500ms)
@@ -405,7 +393,7 @@ test "a cancelled job stays cancelled through a power cut" {
 }
 
 test "a job can be cancelled after its lifetime's end, until a poll ends it" {
-  var network = cut_off()
+  var network = shop_in_outage(no_allowance)
   first = network.add(lifetime: 10s)
   second = network.add(lifetime: 10s)
   network.run_to(9s)
@@ -418,7 +406,12 @@ test "a job can be cancelled after its lifetime's end, until a poll ends it" {
 }
 
 test "a sale that's cancelled while its try is on its way is still charged, so it isn't unsent" {
-  var network = if each(true, false) { open_shop() } else { with_only_the_reserve() }
+  var network = if each(true, false) {
+    open_shop()
+  } else {
+    with_only_the_reserve(shop_in_outage())
+  }
+
   job = network.add(lifetime: 5m)
   network.run_to(10ms)
   network.cancel(job)
@@ -429,7 +422,7 @@ test "a sale that's cancelled while its try is on its way is still charged, so i
 }
 
 test "sales that are cancelled while a slow server has them don't leave cellular looking dead" {
-  var network = with_only_the_reserve()
+  var network = with_only_the_reserve(shop_in_outage())
   network.server = taking(59s)
   for _ in 0..3 { _ = network.add(lifetime: 5m) }
   network.run_to(500ms)

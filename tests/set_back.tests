@@ -1,14 +1,10 @@
 // Replies that are awaited while the router's clock is set back and it restarts.
 
-import ../uplink { Checkpoint, Router, Usage }
+import ../uplink { Router, Usage }
 import ./answers { echo_to, reply_to }
-import ./setup { bakery, january, restarted }
+import ./setup { january, penalized, restarted }
 
 const noon = january(15, 12h)
-
-fn failed_over() -> Router {
-  Router.resume(bakery, Checkpoint { ..Router.new(bakery, noon).checkpoint(), penalty: 8000 })
-}
 
 // Returns the reply that the sale will get.
 fn Router.sell(edit self, now: Moment) -> List<u8> {
@@ -19,7 +15,7 @@ fn Router.sell(edit self, now: Moment) -> List<u8> {
 
 test "a reply is accepted once, though the clock was set back before a restart" {
   (set_back_to, arrives_at) = each((noon - 1s, noon + 28s), (noon - 1h, noon - 1h + 28s))
-  var router = failed_over()
+  var router = penalized(noon)
   reply = router.sell(noon)
   _ = router.sell(set_back_to)
   router = restarted(router)
@@ -31,7 +27,7 @@ test "a reply is accepted once, though the clock was set back before a restart" 
 }
 
 test "the checkpoint doesn't grow with lost replies while the clock is behind" {
-  var router = failed_over()
+  var router = penalized(noon)
   _ = router.sell(noon)
   for second in 0..1000 {
     _ = router.sell(Moment.epoch() + 1s * second)
@@ -46,7 +42,7 @@ data Owed { asked_at: Duration, frame: List<u8> }
 test "each answer that comes in time is accepted once, however the clock is set back" (
   steps: List<Step>,
 ) {
-  var router = failed_over(), frame = List<u8>(), now = noon, elapsed = 0s, owed = List<Owed>()
+  var router = penalized(noon), frame = List<u8>(), now = noon, elapsed = 0s, owed = List<Owed>()
   for step in steps.first_items(60) + [:restart] + List.filled(200, Step.answer(0)) {
     match step {
       :sell => if router.is_healthy(:cellular) {

@@ -1,24 +1,9 @@
 // Sales go unanswered on cellular, while broadband is dead and heartbeats are few or have stopped.
 
 import ../simulation { Conditions, Network, Server, Tally, dead }
-import ../uplink { Checkpoint, Usage }
-import ./setup { bakery, january }
+import ./setup { in_outage, january, with_only_the_reserve }
 
 const working = Conditions { delay: 60ms }
-
-fn failed_over(ago: Duration) -> Network {
-  var network = Network.new(bakery, january(2))
-  network.broadband = dead
-  network.run(ago)
-  network
-}
-
-fn with_only_the_reserve() -> Network {
-  var network = failed_over(5s)
-  used = Usage { other: 40_000_000 }
-  network.resume_router(Checkpoint { ..network.router.checkpoint(), used })
-  network
-}
 
 // Offers a sale that costs 1064 bytes in each second.
 fn Network.sell_for(edit self, span: Duration) {
@@ -29,7 +14,7 @@ fn Network.sell_for(edit self, span: Duration) {
 }
 
 test "a sale that's retried on a dead link leaves the reserve for when the link is back" {
-  var network = with_only_the_reserve()
+  var network = with_only_the_reserve(in_outage(january(2), 5s))
   network.cellular = dead
   network.sell_for(120s)
   expect network.router.is_healthy(:cellular)
@@ -44,14 +29,14 @@ test "a sale that's retried on a dead link leaves the reserve for when the link 
 }
 
 test "a day into a failover, sales show within 124 seconds that cellular has died" {
-  var network = failed_over(24h)
+  var network = in_outage(january(2), 24h)
   network.cellular = dead
   network.sell_for(124s)
   expect not network.router.is_healthy(:cellular)
 }
 
 test "a server that takes 59 seconds keeps no sale waiting" {
-  var network = with_only_the_reserve()
+  var network = with_only_the_reserve(in_outage(january(2), 5s))
   network.server = Server { delay: 59s }
   network.sell_for(10m)
   network.run(1m)
@@ -59,7 +44,7 @@ test "a server that takes 59 seconds keeps no sale waiting" {
 }
 
 test "the third lost sale makes the link sick after 2 minutes, unless a later one is answered" {
-  var network = with_only_the_reserve()
+  var network = with_only_the_reserve(in_outage(january(2), 5s))
   network.cellular = dead
   network.sell_for(2s)
   network.run(1h)
@@ -79,7 +64,7 @@ test "the third lost sale makes the link sick after 2 minutes, unless a later on
 }
 
 test "a silent server keeps no sale waiting while heartbeats are echoed" {
-  var network = failed_over(1m)
+  var network = in_outage(january(2), 1m)
   network.server = Server { delay: 1h }
   network.sell_for(10m)
   expect network.tally(:sales) == Tally { on_cellular: 600 }
