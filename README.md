@@ -226,7 +226,7 @@ These hold for each call that returns, at one end of the tunnel, with times as t
 - **That a register which takes outcomes as the example does gets each one into its record,** wherever the power is cut (tests/register.tests).
 - **That the count covers the carrier's bill,** whether it bills a datagram when it's sent or when it arrives, so that neither bill passes the allowance. Away from the month's end, the count equals the bill if nothing is lost. The proofs are about one end at a time, and don't join the two. tests/rules.tests generates plans, jobs, cancellations, loss, delay, copies, port scans, slow servers, power cuts and restarts of the gateway, across the end of a month and a wrap of the ids. tests/ids.tests sends so fast that ids are used again while their replies are awaited.
 - **That what's held back is just what the rules say,** and no more. tests/busiest.tests compares it with a diary of the count at each midnight, among refunds, jobs and restarts, and plays three long outages in which no sale waits.
-- **That a reply is accepted, and isn't counted twice, after a restart** (tests/rules.tests and tests/ids.tests), even if the clock was set back (tests/set_back.tests).
+- **That a reply is accepted, and isn't counted twice, after a restart** (tests/rules.tests and tests/ids.tests), even if the clock was set back (tests/awaited.tests).
 - **That sales stop waiting, and are answered, once cellular works again** (tests/rules.tests).
 - **That a slow server's replies come in time to keep cellular healthy,** even if a job changes links (tests/rules.tests, tests/unanswered.tests and tests/retries.tests). tests/judging.tests checks the 2 minutes against the sales' true ages.
 - **That traffic returns when the half-life says,** and at most three heartbeat intervals sooner after an outage, a power cut, a pause or a jump of the clock. tests/returning.tests generates settings and polling.

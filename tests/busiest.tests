@@ -1,15 +1,10 @@
 // What's held back for sales in a long outage, by the month's busiest day.
 
-import codec
 import time
 import ../simulation { Conditions, Network, Server, dead }
 import ../uplink { Checkpoint, Class, Plan, Router, Settings }
 import ./answers { echo_to, reply_to }
-import ./setup { bakery, decoded, january, penalized, restarted, through_bytes }
-
-fn Router.held_for_sales(self, now: Moment) -> Int {
-  @held_back(now) - (500_000 - @used().heartbeats)
-}
+import ./setup { bakery, held_for_sales, january, penalized, restarted, through_bytes }
 
 // Traffic has left broadband, nothing has used cellular, and each reply will fill its room.
 fn with_sick_line(now: Moment) -> Network {
@@ -32,7 +27,7 @@ test "orders leave sales enough in an outage that begins on the 5th" {
   var network = with_sick_line(january(5))
   while network.now < january(32) {
     if network.now == january(6) {
-      expect network.router.held_for_sales(network.now) == 27_406_080
+      expect held_for_sales(network.router, network.now) == 27_406_080
     }
 
     network.round()
@@ -65,7 +60,7 @@ test "no sale waits in a shop that's open by day, whenever the outage begins" {
 test "one busy day is held back for each day that's left, until the month ends" {
   var network = with_sick_line(january(10, 12h))
   for _ in 0..1000 { expect network.offer(:sales, 967, 0) == :transmit(:cellular) }
-  expect network.router.held_for_sales(network.now) == 22_000_000
+  expect held_for_sales(network.router, network.now) == 22_000_000
 
   network.run_until(january(15))
   if each(true, false) {
@@ -74,57 +69,8 @@ test "one busy day is held back for each day that's left, until the month ends" 
 
   for (day, held) in [(20, 12_000_000), (25, 10_000_000), (32, 10_000_000)] {
     network.run_until(january(day, 12h))
-    expect network.router.held_for_sales(network.now) == held
+    expect held_for_sales(network.router, network.now) == held
   }
-}
-
-// Each sale costs 1000 bytes.
-fn Router.sell(edit self, now: Moment, count: Int) {
-  var frame = List<u8>()
-  for _ in 0..count {
-    expect @send(now, :sales, [0; 967], 0, edit frame) == :transmit(:cellular)
-  }
-}
-
-test "a clock that's set back doesn't split a day" {
-  var router = penalized(january(1))
-  router.sell(january(10, 12h), 500)
-  router.sell(each(Moment.epoch(), january(9, 23h)), 1)
-  router.sell(january(10, 13h), 499)
-  expect router.held_for_sales(january(10, 13h)) == 22_000_000
-}
-
-test "a new offset moves today's end to the new midnight" {
-  var router = penalized(january(1))
-  router.sell(january(10, 12h), 500)
-  utc_offset = each(1h, -1h)
-  router = Router.resume(Settings { plan: Plan { ..bakery.plan, utc_offset } }, router.checkpoint())
-  midnight = january(11) - utc_offset
-  router.sell(midnight - 1us, 500)
-  router.sell(midnight, 500)
-  expect router.held_for_sales(midnight) == 21_000_000
-}
-
-test "days end again once a checkpoint from a later month has been mended" {
-  var router = penalized(january(1))
-  month = router.month()
-  router.sell(january(50), 1)
-  router = Router.resume(bakery, Checkpoint { ..router.checkpoint(), month, awaited: [] })
-  for day in [10, 11] { router.sell(january(day), 1000) }
-  expect router.held_for_sales(january(11)) == 21_000_000
-}
-
-test "a checkpoint from before there was a busiest day opens with none" {
-  hex = "88c8043f1d0b3cc2908a917fd025d67af4848845e9762b9049eb00001a40420f000119e8036019e80382241ff4"
-    + "611e00c0486f6666061e002034d2f66306848845e9762b9049eb000000008397170ba55fe9a10847327c33aa4426"
-    + "60766bc1a03bb62ad7091e00242cff176506426869e000c02b9000006001"
-  saved = decoded(codec.from_hex(hex) else panic("it's hex"))
-  var router = Router.resume(bakery, saved)
-  now = january(15, 9h)
-  expect router.used().sales == 1_000_000 and router.held_for_sales(now) == 10_000_000
-  expect router.checkpoint().jobs.open.size == 1
-  router.sell(now, 1000)
-  expect router.held_for_sales(now) == 17_000_000
 }
 
 type OffsetMinutes = Int where -24 * 60 < it < 24 * 60

@@ -2,7 +2,9 @@
 
 import time
 import ../uplink { Checkpoint, Month, Plan, Route, Router, Settings, Usage }
-import ./setup { bakery, penalized, restarted }
+import ./setup {
+  bakery, failed_over, held_for_sales, january, penalized, restarted, send_plain_sales,
+}
 
 fn at(text: Str) -> Moment { time.parse("2027-{text}:00Z") else panic("not a time") }
 
@@ -82,4 +84,32 @@ test "whatever the settings become, each month keeps its dates and its count unt
     expect router.sell(end) == :transmit(:cellular) and router.month().end > end
     expect router.month() == terms.settings().plan.month_at(end)
   }
+}
+
+test "a change to winter time doesn't bring a second allowance for the month's last hour" {
+  saved = Checkpoint { ..failed_over().checkpoint(), used: Usage { sales: 50_000_000 } }
+  winter = Settings { plan: Plan { ..bakery.plan, utc_offset: -1h } }
+  var router = Router.resume(winter, saved), frame = List<u8>()
+  expect router.send(saved.month.end, :sales, "", 0, edit frame) == :wait(:allowance_spent)
+  expect router.send(saved.month.end + 1h, :sales, "", 0, edit frame) == :transmit(:cellular)
+}
+
+test "a new billing day takes effect when the saved month ends" {
+  saved = Checkpoint { ..failed_over().checkpoint(), used: Usage { sales: 50_000_000 } }
+  moved = Settings { plan: Plan { ..bakery.plan, billing_day: 20 } }
+  var router = Router.resume(moved, saved), frame = List<u8>()
+  expect router.send(saved.month.end - 1s, :sales, "", 0, edit frame) == :wait(:allowance_spent)
+  expect router.send(saved.month.end, :sales, "", 0, edit frame) == :transmit(:cellular)
+  expect router.used() == Usage { sales: 33 } and router.month().end == saved.month.end + 24h * 19
+}
+
+test "a new offset moves today's end to the new midnight" {
+  var router = penalized(january(1))
+  send_plain_sales(edit router, january(10, 12h), 500)
+  utc_offset = each(1h, -1h)
+  router = Router.resume(Settings { plan: Plan { ..bakery.plan, utc_offset } }, router.checkpoint())
+  midnight = january(11) - utc_offset
+  send_plain_sales(edit router, midnight - 1us, 500)
+  send_plain_sales(edit router, midnight, 500)
+  expect held_for_sales(router, midnight) == 21_000_000
 }

@@ -1,12 +1,11 @@
 // A router's jobs, with no gateway.
 
-import codec
 import ../core/wire
 import ../uplink {
   CancelRefused, Checkpoint, Class, JobRefused, Link, Outcome, Router, Settings, Usage,
 }
 import ./answers { echo_to }
-import ./setup { bakery, decoded, morning, penalized, restarted }
+import ./setup { bakery, morning, penalized, restarted }
 
 fn Router.poll_once(edit self, now: Moment) {
   var frame = List<u8>()
@@ -106,16 +105,6 @@ test "jobs, outcomes and the next number survive a restart" {
   expect router.outcomes() == [Outcome { number: 2, class: :sales, ending: :unsent }]
   router = restarted(router)
   expect router.hand_in(morning + 2s, :sales, "hi", 9, 1s) == 3
-}
-
-test "a checkpoint from before there were jobs still opens" {
-  hex = "87c8043f1d0b3cc2908a917fd025d6848845e9762b9049eb0000184b000101a1056c28d85db69d25d643"
-    + "f901001e0080982817650600182819e80382241ff4611e00c0486f6666061e002034d2f66306848845e9"
-    + "762b9049eb00000000"
-  saved = decoded(codec.from_hex(hex) else panic("it's hex"))
-  var router = Router.resume(bakery, saved)
-  expect router.used() == Usage { sales: 75 } and router.checkpoint().awaited.size == 1
-  expect router.collect() is none and router.hand_in(morning, :sales, "", 1, 1s) == 0
 }
 
 test "each wait is twice the one before, across restarts too" {

@@ -3,7 +3,7 @@
 import ../simulation { Network, dead }
 import ../uplink { Class, Plan, Router, Settings, Usage }
 import ./answers { reply_to }
-import ./setup { in_outage, january, through_bytes }
+import ./setup { failed_over, in_outage, january, restarted, through_bytes }
 
 const midnight = january(32)
 const small = Settings { plan: Plan { allowance: 100_000, reserve: 20_000 } }
@@ -69,4 +69,12 @@ test "a heartbeat counts in both months too, and so does its echo if that hasn't
   network.run(1s)
   expect network.router.checkpoint().carried
     == Usage { heartbeats: heartbeat + if is_lost { 31 } else { 0 } }
+}
+
+test "a sale and reply that may cross midnight are in the new month even after a power cut" {
+  var router = failed_over(), frame = List<u8>()
+  expect router.send(midnight - 1s, :sales, "hi", 9, edit frame) == :transmit(:cellular)
+  var resumed = restarted(router)
+  _ = resumed.send(midnight, :sales, "hi", 0, edit frame)
+  expect resumed.month().start == midnight and resumed.used() == Usage { sales: 35 + 40 + 35 }
 }

@@ -74,3 +74,16 @@ pub fn with_only_the_reserve(take network: Network) -> Network {
   network.resume_router(Checkpoint { ..network.router.checkpoint(), used })
   network
 }
+
+// A plain sale asks for no reply, and costs 1000 bytes.
+pub fn send_plain_sales(edit router: Router, now: Moment, count: Int) {
+  var frame = List<u8>()
+  for _ in 0..count {
+    expect router.send(now, :sales, [0; 967], 0, edit frame) == :transmit(:cellular)
+  }
+}
+
+// What a router on the plan of `bakery` holds back, without the heartbeats' unspent share.
+pub fn held_for_sales(router: Router, now: Moment) -> Int {
+  router.held_back(now) - (500_000 - router.used().heartbeats)
+}

@@ -1,10 +1,42 @@
-// Replies that are awaited while the router's clock is set back and it restarts.
+// Replies that are awaited while the router restarts, or its clock is set back.
 
-import ../uplink { Router, Usage }
+import ../uplink { Checkpoint, Router, Usage }
 import ./answers { echo_to, reply_to }
-import ./setup { january, penalized, restarted }
+import ./setup { bakery, failed_over, january, morning, penalized, restarted }
 
 const noon = january(15, 12h)
+
+test "a reply is awaited through any number of restarts, and accepted once" {
+  var router = failed_over(), frame = List<u8>()
+  expect router.send(morning + 4s, :sales, "", 9, edit frame) == :transmit(:cellular)
+  reply = reply_to(frame, "ok")
+  for second in 5..8 {
+    router = restarted(router)
+    expect router.send(morning + 1s * second, :sales, "", 0, edit frame) == :transmit(:cellular)
+  }
+
+  used = router.used()
+  expect router.receive(morning + 9s, :cellular, reply) == some("ok".bytes)
+    and router.used() == used
+  router = restarted(router)
+  expect router.receive(morning + 9s, :cellular, reply) is none and router.used().stray == 33
+}
+
+test "the checkpoint doesn't grow with replies that were lost" {
+  var router = failed_over(), frame = List<u8>()
+  for second in 0..1000 {
+    expect router.send(morning + 1s * second, :sales, "", 9, edit frame) == :transmit(:cellular)
+    expect router.checkpoint().awaited.size == min(second + 1, 120)
+  }
+}
+
+test "a reply isn't taken as paid for if the count has been edited to leave it out" {
+  var router = failed_over(), frame = List<u8>()
+  expect router.send(morning + 4s, :sales, "", 9, edit frame) == :transmit(:cellular)
+  router = Router.resume(bakery, Checkpoint { ..router.checkpoint(), used: Usage { other: 39 } })
+  expect router.receive(morning + 5s, :cellular, reply_to(frame)) is none
+  expect router.used() == Usage { other: 39, stray: 31 }
+}
 
 // Returns the reply that the sale will get.
 fn Router.sell(edit self, now: Moment) -> List<u8> {
