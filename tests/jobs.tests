@@ -1,49 +1,11 @@
 // A router's jobs, with no gateway.
 
-import ../core/wire
 import ../uplink {
   CancelRefused, Checkpoint, Class, JobRefused, Link, Outcome, Router, Settings, Usage,
 }
-import ./answers { echo_to }
+import ./answers
+import ./by_hand { answered, outcomes, poll_once, seconds_tried, take_reply, tries_at }
 import ./setup { bakery, morning, penalized, restarted }
-
-fn Router.poll_once(edit self, now: Moment) {
-  var frame = List<u8>()
-  _ = @poll(now, edit frame)
-}
-
-// Polls until there's nothing more, and returns each try's job and link. Heartbeats are echoed,
-// unless they're on the dead link.
-fn Router.tries_at(edit self, now: Moment, dead: Link? = none) -> List<(Int, Link)> {
-  var tries = List<(Int, Link)>(), frame = List<u8>()
-  while @poll(now, edit frame) is some(link) {
-    if wire.read_header(frame) is some(:job_try(header)) {
-      expect uplink.is_try(frame)
-      tries.push((header.job, link))
-    } else {
-      expect tries.is_empty() and not uplink.is_try(frame)
-      if dead != link { _ = @receive(now, link, echo_to(frame)) }
-    }
-  }
-
-  tries
-}
-
-// The seconds at which there was a try.
-fn Router.seconds_tried(edit self, from: Int, to: Int, dead: Link? = none) -> List<Int> {
-  var seconds = List<Int>()
-  for second in from..to {
-    for _ in @tries_at(morning + 1s * second, dead) { seconds.push(second) }
-  }
-
-  seconds
-}
-
-fn Router.outcomes(edit self) -> List<Outcome> {
-  var outcomes = List<Outcome>()
-  while @collect() is some(outcome) { outcomes.push(outcome) }
-  outcomes
-}
 
 test "a job that's out of range is refused, and changes nothing" {
   var router = Router.new(bakery, morning)
@@ -75,7 +37,7 @@ test "a class has 64 jobs at most, and each counts until its outcome is collecte
   expect router.hand_in(morning, :bulk, "", 1, 1s) fails :class_full
   expect router.hand_in(morning, :sales, "", 1, 1s) == 64
 
-  router.poll_once(morning + 1s)
+  poll_once(edit router, morning + 1s)
   expect router.hand_in(morning + 1s, :bulk, "", 1, 1s) fails :class_full
   expect router.collect() == Outcome { number: 0, class: :bulk, ending: :unsent }
   expect router.hand_in(morning + 1s, :bulk, "", 1, 1s) == 65
@@ -87,22 +49,22 @@ test "lifetimes run out at a poll, from the earliest end and then the oldest job
   jobs: [(Class, Duration); 4] = [(:sales, 3s), (:bulk, 2s), (:sales, 2s), (:office, 1s)]
   for (class, lifetime) in jobs { _ = router.hand_in(morning, class, "", 1, lifetime) }
 
-  router.poll_once(morning + 1s - 1us)
+  poll_once(edit router, morning + 1s - 1us)
   expect router.collect() is none
-  router.poll_once(morning + 3s)
-  expect router.outcomes().map(outcome => outcome.number) == [3, 1, 2, 0]
+  poll_once(edit router, morning + 3s)
+  expect outcomes(edit router).map(outcome => outcome.number) == [3, 1, 2, 0]
 }
 
 test "jobs, outcomes and the next number survive a restart" {
   var router = Router.new(bakery, morning)
   for lifetime in [1s, 1s, 2s] { _ = router.hand_in(morning, :sales, "hi", 9, lifetime) }
-  router.poll_once(morning + 1s)
+  poll_once(edit router, morning + 1s)
   expect router.collect()?.number == 0
 
   router = restarted(router)
-  expect router.outcomes() == [Outcome { number: 1, class: :sales, ending: :unsent }]
-  router.poll_once(morning + 2s)
-  expect router.outcomes() == [Outcome { number: 2, class: :sales, ending: :unsent }]
+  expect outcomes(edit router) == [Outcome { number: 1, class: :sales, ending: :unsent }]
+  poll_once(edit router, morning + 2s)
+  expect outcomes(edit router) == [Outcome { number: 2, class: :sales, ending: :unsent }]
   router = restarted(router)
   expect router.hand_in(morning + 2s, :sales, "hi", 9, 1s) == 3
 }
@@ -110,28 +72,28 @@ test "jobs, outcomes and the next number survive a restart" {
 test "each wait is twice the one before, across restarts too" {
   var router = Router.new(bakery, morning)
   _ = router.hand_in(morning, :sales, "hi", 9, 155s)
-  expect router.seconds_tried(0, 20) == [0, 5, 15]
+  expect seconds_tried(edit router, 0, 20) == [0, 5, 15]
   if each(true, false) { router = restarted(router) }
-  expect router.seconds_tried(20, 155) == [35, 75] and router.collect() is none
-  expect router.seconds_tried(155, 156) == []
-  expect router.outcomes() == [Outcome { number: 0, class: :sales, ending: :unknown }]
+  expect seconds_tried(edit router, 20, 155) == [35, 75] and router.collect() is none
+  expect seconds_tried(edit router, 155, 156) == []
+  expect outcomes(edit router) == [Outcome { number: 0, class: :sales, ending: :unknown }]
 }
 
 test "a wait runs from when the try before it was really made" {
   var router = Router.new(bakery, morning)
   _ = router.hand_in(morning, :sales, "hi", 9, 1h)
-  expect router.seconds_tried(2, 3) == [2]
-  expect router.seconds_tried(100, 140) == [100, 110, 130]
+  expect seconds_tried(edit router, 2, 3) == [2]
+  expect seconds_tried(edit router, 100, 140) == [100, 110, 130]
 }
 
 test "a clock that's set back to before the latest try makes the next one due" {
   var router = Router.new(bakery, morning)
   _ = router.hand_in(morning, :sales, "hi", 9, 1h)
-  expect router.seconds_tried(0, 10) == [0, 5]
-  expect router.seconds_tried(5, 10) == []
-  expect router.seconds_tried(4, 30) == [4, 24]
+  expect seconds_tried(edit router, 0, 10) == [0, 5]
+  expect seconds_tried(edit router, 5, 10) == []
+  expect seconds_tried(edit router, 4, 30) == [4, 24]
   for second in 1..=300 {
-    expect router.seconds_tried(-second, 1 - second) == [-second]
+    expect seconds_tried(edit router, -second, 1 - second) == [-second]
   }
 
   expect restarted(router).checkpoint().jobs == router.checkpoint().jobs
@@ -140,12 +102,12 @@ test "a clock that's set back to before the latest try makes the next one due" {
 test "a try that's due stays due while it waits, whatever the clock does" {
   var router = Router.new(bakery, morning)
   _ = router.hand_in(morning, :bulk, "hi", 9, 1h)
-  expect router.seconds_tried(0, 1) == [0]
+  expect seconds_tried(edit router, 0, 1) == [0]
   saved = router.checkpoint()
   router = Router.resume(bakery, Checkpoint { ..saved, penalty: 8000 })
-  expect router.tries_at(morning + each(-1s, 5s)) == []
+  expect tries_at(edit router, morning + each(-1s, 5s)) == []
   router = Router.resume(bakery, Checkpoint { ..router.checkpoint(), penalty: 0 })
-  expect router.seconds_tried(2, 3) == [2]
+  expect seconds_tried(edit router, 2, 3) == [2]
 }
 
 test "tries follow the heartbeats, by class and then from the oldest" {
@@ -154,7 +116,7 @@ test "tries follow the heartbeats, by class and then from the oldest" {
     _ = router.hand_in(morning, class, "hi", 9, 1h)
   }
 
-  expect router.tries_at(morning).map(item => item.0) == [2, 5, 3, 1, 0, 4]
+  expect tries_at(edit router, morning).map(item => item.0) == [2, 5, 3, 1, 0, 4]
   expect router.used() == Usage { heartbeats: 62 }
 }
 
@@ -163,18 +125,18 @@ test "a try that has to wait costs nothing, isn't made, and holds up no other" {
   _ = router.hand_in(morning, :sales, [0; 796], 125, 1m)
   _ = router.hand_in(morning, :orders, "", 1, 1m)
   _ = router.hand_in(morning, :sales, [0; 796], 124, 1m)
-  expect router.tries_at(morning) == [(2, :cellular)]
-  expect router.seconds_tried(1, 61) == [] and router.used().sales == 1000
-  expect router.outcomes().map(outcome => outcome.ending) == [:unsent, :unsent, :unknown]
+  expect tries_at(edit router, morning) == [(2, :cellular)]
+  expect seconds_tried(edit router, 1, 61) == [] and router.used().sales == 1000
+  expect outcomes(edit router).map(outcome => outcome.ending) == [:unsent, :unsent, :unknown]
 }
 
 test "a sale's tries count as unanswered sales, and a sick link gets one in 30 seconds" {
   var router = penalized(used: Usage { other: 40_000_000 })
   _ = router.hand_in(morning, :sales, "hi", 9, 1h)
-  expect router.seconds_tried(0, 135, Link.broadband) == [0, 5, 15, 35, 75]
+  expect seconds_tried(edit router, 0, 135, Link.broadband) == [0, 5, 15, 35, 75]
   expect router.is_healthy(:cellular)
   for _ in 0..3 { _ = router.hand_in(morning + 135s, :sales, "hi", 9, 1h) }
-  expect router.seconds_tried(135, 200, Link.broadband) == [135, 165, 195]
+  expect seconds_tried(edit router, 135, 200, Link.broadband) == [135, 165, 195]
   expect not router.is_healthy(:cellular)
 }
 
@@ -182,8 +144,9 @@ test "a try and its reply that may cross midnight count in both months" {
   var router = penalized(used: Usage { other: 40_000_000 })
   midnight = router.month().end
   _ = router.hand_in(midnight - 1s, :sales, "hi", 9, 1h)
-  expect router.tries_at(midnight - 1s) == [(0, :cellular)]
-  expect router.tries_at(midnight) == [] and router.used().sales == (16 + 2 + 28) + (8 + 9 + 28)
+  expect tries_at(edit router, midnight - 1s) == [(0, :cellular)]
+  expect tries_at(edit router, midnight) == []
+    and router.used().sales == (16 + 2 + 28) + (8 + 9 + 28)
 }
 
 test "a saved job that no longer fits in a frame isn't tried" {
@@ -192,41 +155,31 @@ test "a saved job that no longer fits in a frame isn't tried" {
   _ = router.hand_in(morning, :sales, "", 493, 1m)
   _ = router.hand_in(morning, :sales, [0; 484], 492, 1m)
   router = restarted(router, Settings { ..bakery, max_frame_size: 500 })
-  expect router.tries_at(morning) == [(2, :broadband)]
+  expect tries_at(edit router, morning) == [(2, :broadband)]
   router = restarted(router)
-  expect router.tries_at(morning) == [(0, :broadband), (1, :broadband)]
-}
-
-fn Router.take_reply(edit self, now: Moment, link: Link, id: u16, job: Int, payload: [u8]) {
-  var frame = List<u8>()
-  wire.write_job_reply(id, job, payload, edit frame)
-  expect @receive(now, link, frame) is none
-}
-
-fn answered(number: Int, reply: [u8]) -> Outcome {
-  Outcome { number, class: :sales, ending: :answered(reply) }
+  expect tries_at(edit router, morning) == [(0, :broadband), (1, :broadband)]
 }
 
 test "a job ends with the first reply to any of its tries, and is tried no more" {
   var router = Router.new(bakery, morning)
   for _ in 0..2 { _ = router.hand_in(morning, :sales, "hi", 9, 1h) }
-  expect router.seconds_tried(0, 6) == [0, 0, 5, 5]
-  router.take_reply(morning + 6s, :broadband, 0, 1, "second")
-  router.take_reply(morning + 6s, :broadband, 0, 1, "again")
-  router.take_reply(morning + 6s, :broadband, 0, 0, "")
+  expect seconds_tried(edit router, 0, 6) == [0, 0, 5, 5]
+  take_reply(edit router, morning + 6s, :broadband, 0, 1, "second")
+  take_reply(edit router, morning + 6s, :broadband, 0, 1, "again")
+  take_reply(edit router, morning + 6s, :broadband, 0, 0, "")
   if each(true, false) { router = restarted(router) }
-  expect router.seconds_tried(6, 60) == []
-  expect router.outcomes() == [answered(1, "second"), answered(0, "")]
+  expect seconds_tried(edit router, 6, 60) == []
+  expect outcomes(edit router) == [answered(1, "second"), answered(0, "")]
 }
 
 test "a reply is in time until the poll at which the lifetime runs out, and is counted even then" {
   var router = penalized(used: Usage { other: 40_000_000 })
   for _ in 0..2 { _ = router.hand_in(morning, :sales, "hi", 9, 1s) }
-  expect router.seconds_tried(0, 1) == [0, 0] and router.used().sales == 2 * (46 + 45)
-  router.take_reply(morning + 2s, :cellular, 1, 1, "ok")
-  router.poll_once(morning + 2s)
-  router.take_reply(morning + 2s, :cellular, 0, 0, "ok")
-  expect router.outcomes()
+  expect seconds_tried(edit router, 0, 1) == [0, 0] and router.used().sales == 2 * (46 + 45)
+  take_reply(edit router, morning + 2s, :cellular, 1, 1, "ok")
+  poll_once(edit router, morning + 2s)
+  take_reply(edit router, morning + 2s, :cellular, 0, 0, "ok")
+  expect outcomes(edit router)
     == [answered(1, "ok"), Outcome { number: 0, class: :sales, ending: :unknown }]
   expect router.used() == Usage { sales: 2 * (46 + 38), other: 40_000_000 }
 }
@@ -235,10 +188,10 @@ test "a reply that no try asked for answers nothing" {
   var router = penalized(used: Usage { other: 40_000_000 })
   _ = router.hand_in(morning, :sales, "hi", 2, 1h)
   _ = router.hand_in(morning, :bulk, "hi", 2, 1h)
-  expect router.tries_at(morning) == [(0, :cellular)]
-  router.take_reply(morning, :cellular, 9, 0, "ok")
-  router.take_reply(morning, :broadband, 0, 0, "too long")
-  router.take_reply(morning, :broadband, 0, each(1, 2), "ok")
+  expect tries_at(edit router, morning) == [(0, :cellular)]
+  take_reply(edit router, morning, :cellular, 9, 0, "ok")
+  take_reply(edit router, morning, :broadband, 0, 0, "too long")
+  take_reply(edit router, morning, :broadband, 0, each(1, 2), "ok")
   expect router.receive(morning, :broadband, answers.reply(0, "ok")) == some("ok".bytes)
   expect router.collect() is none and router.used().stray == 38
 }
@@ -249,7 +202,7 @@ test "a number is skipped while an open job of its class has its seat" {
     _ = router.hand_in(morning, :sales, "", 1, if number == 9 { 1s } else { 1h })
   }
 
-  router.poll_once(morning + 1s)
+  poll_once(edit router, morning + 1s)
   expect router.collect()?.number == 9
   expect router.hand_in(morning + 1s, :sales, "", 1, 1h) == 64 + 9
 }
@@ -267,27 +220,27 @@ test "a job of any class that's cancelled before its first try ends unsent, on e
   router.cancel(number)
   expect router.used() == used
   if each(true, false) { router = restarted(router) }
-  expect router.seconds_tried(0, 60) == []
-  expect router.outcomes() == [Outcome { number, class, ending: :unsent }]
+  expect seconds_tried(edit router, 0, 60) == []
+  expect outcomes(edit router) == [Outcome { number, class, ending: :unsent }]
 }
 
 test "a job that's cancelled after a try ends unknown, and its reply is counted and dropped" {
   var router = penalized(used: Usage { other: 40_000_000 })
   number = router.hand_in(morning, :sales, "hi", 9, 1h)
-  expect router.tries_at(morning) == [(number, :cellular)]
+  expect tries_at(edit router, morning) == [(number, :cellular)]
   router.cancel(number)
   expect router.used().sales == 46 + 45
-  router.take_reply(morning, :cellular, 0, number, "ok")
+  take_reply(edit router, morning, :cellular, 0, number, "ok")
   expect router.used() == Usage { sales: 46 + 38, other: 40_000_000 }
   if each(true, false) { router = restarted(router) }
-  expect router.seconds_tried(1, 60) == []
-  expect router.outcomes() == [Outcome { number, class: :sales, ending: :unknown }]
+  expect seconds_tried(edit router, 1, 60) == []
+  expect outcomes(edit router) == [Outcome { number, class: :sales, ending: :unknown }]
 }
 
 test "a job that was tried before a restart isn't unsent when it's cancelled after it" {
   var router = Router.new(bakery, morning)
   number = router.hand_in(morning, :sales, "hi", 9, 1h)
-  expect router.seconds_tried(0, 1) == [0]
+  expect seconds_tried(edit router, 0, 1) == [0]
   router = restarted(router)
   router.cancel(number)
   expect router.collect()?.ending == :unknown
@@ -296,18 +249,18 @@ test "a job that was tried before a restart isn't unsent when it's cancelled aft
 test "cancelling a job leaves the others' outcomes and the times of their tries as they were" {
   var router = Router.new(bakery, morning)
   for _ in 0..3 { _ = router.hand_in(morning, :sales, "hi", 9, 1h) }
-  expect router.seconds_tried(0, 2) == [0, 0, 0]
-  router.take_reply(morning + 2s, :broadband, 0, 2, "ok")
+  expect seconds_tried(edit router, 0, 2) == [0, 0, 0]
+  take_reply(edit router, morning + 2s, :broadband, 0, 2, "ok")
   router.cancel(0)
-  expect router.seconds_tried(2, 20) == [5, 15]
-  expect router.outcomes()
+  expect seconds_tried(edit router, 2, 20) == [5, 15]
+  expect outcomes(edit router)
     == [answered(2, "ok"), Outcome { number: 0, class: :sales, ending: :unknown }]
 }
 
 test "a cancellation that's refused says why, and changes nothing" {
   var router = Router.new(bakery, morning)
   for lifetime in [1s, 1s, 1h] { _ = router.hand_in(morning, :sales, "hi", 9, lifetime) }
-  router.poll_once(morning + 1s)
+  poll_once(edit router, morning + 1s)
   expect router.collect()?.number == 0
   before = router.checkpoint()
   expect router.cancel(1) fails :already_ended
@@ -324,7 +277,7 @@ test "sales that are tried and then cancelled still show that cellular is dead" 
   var router = penalized(used: Usage { other: 40_000_000 }), tried = List<Int>()
   for second in 0..200 by 10 {
     number = router.hand_in(morning + 1s * second, :sales, "hi", 9, 1h)
-    tried.extend(router.seconds_tried(second, second + 4, Link.broadband))
+    tried.extend(seconds_tried(edit router, second, second + 4, Link.broadband))
     router.cancel(number)
   }
 

@@ -1,143 +1,94 @@
 // Jobs that cross the simulated links. Times are from second 0, when the first job is handed in.
 
 import ../gateway { Gateway }
-import ../simulation { Conditions, Network, Server, dead }
-import ../uplink { Checkpoint, Class, Ending, Link, Outcome, Plan, Router, Settings, Usage }
-import ./setup { bakery, in_outage, morning, with_only_the_reserve }
-
-const zero = morning
-
-// It replies with 50 bytes.
-fn taking(delay: Duration) -> Server { Server { delay, percent_of_room: 25 } }
-
-fn open_shop() -> Network {
-  var network = Network.new(bakery, zero)
-  network.server = taking(0s)
-  network
-}
-
-// Broadband has been dead for a minute, and the poll of second 0 is about to happen.
-fn shop_in_outage(settings: Settings = bakery) -> Network {
-  var network = in_outage(zero - 1m, 1m - 1us, settings)
-  network.server = taking(0s)
-  network
-}
-
-fn Network.run_to(edit self, time: Duration) { @run(zero + time - @now) }
-
-fn Network.add(edit self, class: Class = :sales, lifetime: Duration = 2m) -> Int {
-  @hand_in(class, 800, 200, lifetime)
-}
-
-fn Network.seconds_tried(self, job: Int) -> List<Int> {
-  @tries.filter(sent => sent.job == job).map(sent => (sent.at - zero).seconds())
-}
-
-fn Network.billed_for_sales(self) -> Int {
-  @bill.sum(charge => if charge.purpose == :traffic(:sales) { charge.bytes } else { 0 })
-}
-
-// The ending that the server's one reply to this job would give it.
-fn Network.own_reply(self, job: Int) -> Ending {
-  [serving] = @served.filter(serving => serving.job == job) else panic("it wasn't served once")
-  expect serving.reply.size == 50
-  :answered(serving.reply)
-}
-
-// Expects the next outcome to be this job's, and to come at just this time.
-fn Network.ending_at(edit self, time: Duration, job: Int) -> Ending {
-  @run_to(time - 1us)
-  expect @collect() is none
-  @run_to(time)
-  outcome = @collect() else panic("no job has ended")
-  expect outcome.number == job
-  outcome.ending
-}
-
-fn Network.is_answered_at(edit self, time: Duration, job: Int) -> Bool {
-  ending = @ending_at(time, job)
-  ending == @own_reply(job)
+import ../simulation { Conditions, Network, dead }
+import ../uplink { Checkpoint, Class, Link, Outcome, Plan, Router, Settings, Usage }
+import ./setup { with_only_the_reserve }
+import ./timeline {
+  add_job, billed_for_sales, ending_at, is_answered_at, open_shop, own_reply, run_to,
+  seconds_of_tries, shop_in_outage, taking, zero,
 }
 
 test "two jobs get their own replies, in the order that the server finishes them" {
   var network = open_shop()
   first = network.hand_in(:sales, 800, 200, 2m, taking(3s))
   second = network.hand_in(:sales, 800, 200, 2m, taking(1s))
-  expect network.is_answered_at(1040ms, second) and network.is_answered_at(3040ms, first)
+  expect is_answered_at(edit network, 1040ms, second)
+    and is_answered_at(edit network, 3040ms, first)
   network.run(5m)
-  expect network.own_reply(first) != network.own_reply(second)
-  expect network.seconds_tried(first) == [0] and network.seconds_tried(second) == [0]
+  expect own_reply(network, first) != own_reply(network, second)
+  expect seconds_of_tries(network, first) == [0] and seconds_of_tries(network, second) == [0]
   expect network.router.used().sales == 0
 }
 
 test "a job that's lost as broadband dies is answered on cellular, and counted as it's billed" {
   var network = open_shop()
   network.broadband = dead
-  job = network.add()
-  expect network.is_answered_at(5120ms, job)
-  expect network.seconds_tried(job) == [0, 5]
+  job = add_job(edit network)
+  expect is_answered_at(edit network, 5120ms, job)
+  expect seconds_of_tries(network, job) == [0, 5]
   expect network.tries.map(sent => sent.link) == [:broadband, :cellular]
-  expect network.router.used().sales == 906 + 16 + 8 and network.billed_for_sales() == 906 + 16 + 8
+  expect network.router.used().sales == 906 + 16 + 8 and billed_for_sales(network) == 906 + 16 + 8
 }
 
 test "a reply that was lost answers the next try" {
   var network = open_shop()
-  job = network.add()
-  network.run_to(10ms)
+  job = add_job(edit network)
+  run_to(edit network, 10ms)
   network.broadband = dead
-  network.run_to(30ms)
+  run_to(edit network, 30ms)
   network.broadband = Conditions {}
-  expect network.is_answered_at(5040ms, job)
-  expect network.seconds_tried(job) == [0, 5] and network.served[0].at == zero + 20ms
+  expect is_answered_at(edit network, 5040ms, job)
+  expect seconds_of_tries(network, job) == [0, 5] and network.served[0].at == zero + 20ms
 }
 
 test "a line that delivers everything twice gives a job one try and one outcome" {
   var network = open_shop()
   network.broadband = Conditions { copies: 1.0 }
-  job = network.add()
-  expect network.is_answered_at(40ms, job)
+  job = add_job(edit network)
+  expect is_answered_at(edit network, 40ms, job)
   network.run(5m)
-  expect network.seconds_tried(job) == [0] and network.served.size == 1
+  expect seconds_of_tries(network, job) == [0] and network.served.size == 1
   expect network.collect() is none
 }
 
 test "a slow server's reply comes back on the link of the latest try" {
   var network = open_shop()
   network.server = taking(10s)
-  job = network.add()
-  network.run_to(500ms)
+  job = add_job(edit network)
+  run_to(edit network, 500ms)
   network.broadband = dead
-  expect network.is_answered_at(10_080ms, job)
+  expect is_answered_at(edit network, 10_080ms, job)
   network.run(5m)
-  expect network.seconds_tried(job) == [0, 5] and network.tries[1].link == :cellular
-  expect network.billed_for_sales() == 906 + 16 + 8
+  expect seconds_of_tries(network, job) == [0, 5] and network.tries[1].link == :cellular
+  expect billed_for_sales(network) == 906 + 16 + 8
 }
 
 test "a reply that's ready over a minute after the latest try waits for the next" {
   var network = open_shop()
   network.server = taking(140s)
-  job = network.add(lifetime: 5m)
-  expect network.is_answered_at(155_040ms, job)
-  expect network.seconds_tried(job) == [0, 5, 15, 35, 75, 155]
+  job = add_job(edit network, lifetime: 5m)
+  expect is_answered_at(edit network, 155_040ms, job)
+  expect seconds_of_tries(network, job) == [0, 5, 15, 35, 75, 155]
 }
 
 test "a job that the server never answers ends unknown" {
   (lifetime, tries) = each((2m, 5), (24h, 15))
   var network = open_shop()
   network.server = taking(1000h)
-  job = network.add(lifetime: lifetime)
-  expect network.ending_at(lifetime, job) == :unknown
-  expect network.seconds_tried(job)[..5] == [0, 5, 15, 35, 75]
+  job = add_job(edit network, lifetime: lifetime)
+  expect ending_at(edit network, lifetime, job) == :unknown
+  expect seconds_of_tries(network, job)[..5] == [0, 5, 15, 35, 75]
   expect network.tries.size == tries and network.served.size == 1
 }
 
 test "with only the reserve left a sale is answered, and the other jobs end unsent" {
   var network = with_only_the_reserve(shop_in_outage())
-  bulk = network.add(:bulk)
-  orders = network.add(:orders)
-  sale = network.add()
-  expect network.is_answered_at(120ms, sale)
-  expect network.ending_at(120s, bulk) == :unsent
+  bulk = add_job(edit network, :bulk)
+  orders = add_job(edit network, :orders)
+  sale = add_job(edit network)
+  expect is_answered_at(edit network, 120ms, sale)
+  expect ending_at(edit network, 120s, bulk) == :unsent
   expect network.collect() == Outcome { number: orders, class: :orders, ending: :unsent }
   expect network.router.used() == Usage { other: 40_000_000, sales: 930 }
   expect network.tries.size == 1 and network.served.size == 1
@@ -145,9 +96,9 @@ test "with only the reserve left a sale is answered, and the other jobs end unse
 
 test "jobs that had to wait are tried as soon as traffic returns to broadband" {
   var network = with_only_the_reserve(shop_in_outage())
-  bulk = network.add(:bulk, 1h)
-  orders = network.add(:orders, 1h)
-  network.run_to(10m)
+  bulk = add_job(edit network, :bulk, 1h)
+  orders = add_job(edit network, :orders, 1h)
+  run_to(edit network, 10m)
   network.broadband = Conditions {}
   while network.router.active_link() == :cellular { network.run(1s) }
   expect network.tries.map(sent => (sent.job, sent.at, sent.link))
@@ -155,37 +106,37 @@ test "jobs that had to wait are tried as soon as traffic returns to broadband" {
   network.run(1s)
   for _ in 0..2 {
     expect network.collect() is some(outcome)
-      and outcome.ending == network.own_reply(outcome.number)
+      and outcome.ending == own_reply(network, outcome.number)
   }
 }
 
 test "a job whose reply is lost in a power cut is tried again at once, and served only once" {
   var network = open_shop()
-  job = network.add()
-  network.run_to(30ms)
+  job = add_job(edit network)
+  run_to(edit network, 30ms)
   network.cut_power(20s - 30ms - 1us)
-  expect network.is_answered_at(20_040ms, job)
-  expect network.seconds_tried(job) == [0, 20]
+  expect is_answered_at(edit network, 20_040ms, job)
+  expect seconds_of_tries(network, job) == [0, 20]
   network.cut_power(1s)
-  expect network.collect() is none and network.add() > job
+  expect network.collect() is none and add_job(edit network) > job
 }
 
 test "a job that outlives its lifetime in a power cut ends unknown, with no second try" {
   var network = open_shop()
-  job = network.add()
-  network.run_to(30ms)
+  job = add_job(edit network)
+  run_to(edit network, 30ms)
   network.cut_power(3m)
-  expect network.ending_at(181s, job) == :unknown
-  expect network.seconds_tried(job) == [0] and network.served.size == 1
+  expect ending_at(edit network, 181s, job) == :unknown
+  expect seconds_of_tries(network, job) == [0] and network.served.size == 1
 }
 
 test "a gateway that restarts passes a job on again" {
   var network = open_shop()
   network.server = taking(10s)
-  job = network.add()
-  network.run_to(1s)
+  job = add_job(edit network)
+  run_to(edit network, 1s)
   _ = network.restart_gateway()
-  expect network.ending_at(10_040ms, job) == :answered(network.served[0].reply)
+  expect ending_at(edit network, 10_040ms, job) == :answered(network.served[0].reply)
   expect network.served.map(serving => serving.job) == [job, job]
 }
 
@@ -193,9 +144,9 @@ test "on a line that loses 3% each way, 720 sales are all answered and each is s
   var network = open_shop()
   network.broadband = Conditions { loss: 0.03 }
   for _ in 0..720 {
-    job = network.add()
+    job = add_job(edit network)
     while network.router.checkpoint().jobs.ended.is_empty() { network.run(1s) }
-    expect network.collect()?.ending == network.own_reply(job)
+    expect network.collect()?.ending == own_reply(network, job)
   }
 
   expect network.tries.size > 720
@@ -260,19 +211,19 @@ test "sales that move to broadband while they're served don't leave cellular loo
   var network = about_to_return()
   if is_cellular_dead { network.cellular = dead }
   network.server = taking(10s)
-  for _ in 0..3 { _ = network.add() }
-  network.run_to(5m)
+  for _ in 0..3 { _ = add_job(edit network) }
+  run_to(edit network, 5m)
 
   for job in 0..3 {
     expect network.tries.filter(sent => sent.job == job).map(sent => sent.link)[..2]
       == [:cellular, :broadband]
     expect network.collect() is some(outcome)
-      and outcome.ending == network.own_reply(outcome.number)
+      and outcome.ending == own_reply(network, outcome.number)
   }
 
   expect network.router.is_healthy(:cellular) == not is_cellular_dead
   if not is_cellular_dead {
-    expect network.router.used().sales == 3 * (844 + 31) and network.billed_for_sales() == 3 * 875
+    expect network.router.used().sales == 3 * (844 + 31) and billed_for_sales(network) == 3 * 875
   }
 }
 
@@ -280,26 +231,26 @@ test "nor do sales whose cellular tries arrive after later jobs have taken their
   var network = about_to_return()
   network.cellular = Conditions { delay: 20s, copies: 1.0 }
   for second in [6s, 8s] {
-    for _ in 0..64 { _ = network.add() }
-    network.run_to(second)
+    for _ in 0..64 { _ = add_job(edit network) }
+    run_to(edit network, second)
     for _ in 0..64 { expect network.collect()?.ending is some(:answered(_)) }
   }
 
-  network.run_to(5m)
+  run_to(edit network, 5m)
   expect network.router.is_healthy(:cellular) and network.served.size == 128
-  expect network.router.used().sales == 64 * 875 and network.billed_for_sales() == 64 * 875
+  expect network.router.used().sales == 64 * 875 and billed_for_sales(network) == 64 * 875
 }
 
 test "a router that starts afresh needs a new gateway, or it can get an earlier job's reply" {
   is_gateway_new = each(true, false)
   var network = open_shop()
   afresh = network.router.checkpoint()
-  _ = network.add()
-  network.run_to(2m)
+  _ = add_job(edit network)
+  run_to(edit network, 2m)
 
   if is_gateway_new { _ = network.restart_gateway() }
   network.resume_router(afresh)
-  _ = network.add()
+  _ = add_job(edit network)
   network.run(10s)
   expect network.served.size == if is_gateway_new { 2 } else { 1 }
   expect network.collect()?.ending == :answered(network.served[network.served.size - 1].reply)
@@ -308,7 +259,7 @@ test "a router that starts afresh needs a new gateway, or it can get an earlier 
 const no_allowance = Settings { plan: Plan { allowance: 0, reserve: 0 } }
 
 fn Network.mend_broadband_at_30(edit self) {
-  @run_to(30s - 1us)
+  run_to(edit self, 30s - 1us)
   @broadband = Conditions {}
 }
 
@@ -318,85 +269,85 @@ fn unsent(number: Int, class: Class = :sales) -> Outcome {
 
 test "a sale that's waiting for broadband is charged when it returns, unless it's cancelled" {
   var network = shop_in_outage(no_allowance)
-  job = network.add(lifetime: 5m)
-  network.run_to(20_500ms)
+  job = add_job(edit network, lifetime: 5m)
+  run_to(edit network, 20_500ms)
   if each(true, false) {
     network.cancel(job)
     expect network.collect() == unsent(job)
     network.mend_broadband_at_30()
-    network.run_to(400s)
+    run_to(edit network, 400s)
     expect network.tries.is_empty() and network.served.is_empty() and network.collect() is none
   } else {
     network.mend_broadband_at_30()
-    expect network.is_answered_at(132_040ms, job)
+    expect is_answered_at(edit network, 132_040ms, job)
   }
 }
 
 test "the sales before and after a cancelled one are answered" {
   var network = shop_in_outage(no_allowance)
-  first = network.add(lifetime: 5m)
-  second = network.add(lifetime: 5m)
-  third = network.add(lifetime: 5m)
-  network.run_to(20_500ms)
+  first = add_job(edit network, lifetime: 5m)
+  second = add_job(edit network, lifetime: 5m)
+  third = add_job(edit network, lifetime: 5m)
+  run_to(edit network, 20_500ms)
   network.cancel(second)
   expect network.collect() == unsent(second)
   network.mend_broadband_at_30()
-  expect network.is_answered_at(132_040ms, first)
+  expect is_answered_at(edit network, 132_040ms, first)
   expect network.collect()
-    == Outcome { number: third, class: :sales, ending: network.own_reply(third) }
+    == Outcome { number: third, class: :sales, ending: own_reply(network, third) }
   expect network.served.size == 2
 }
 
 test "a job that's cancelled between two polls is never tried" {
   var network = open_shop()
-  network.run_to(200ms)
-  job = network.add(lifetime: 5m)
-  network.run_to(700ms)
+  run_to(edit network, 200ms)
+  job = add_job(edit network, lifetime: 5m)
+  run_to(edit network, 700ms)
   network.cancel(job)
-  network.run_to(1s)
+  run_to(edit network, 1s)
   expect network.tries.is_empty() and network.collect() == unsent(job)
 }
 
 test "a job that has been answered can't be cancelled, and keeps its reply" {
   var network = open_shop()
-  job = network.add(lifetime: 5m)
-  network.run_to(500ms)
+  job = add_job(edit network, lifetime: 5m)
+  run_to(edit network, 500ms)
   expect network.cancel(job) fails :already_ended
-  expect network.collect()?.ending == network.own_reply(job)
+  expect network.collect()?.ending == own_reply(network, job)
   expect network.cancel(each(job, 1_000_000)) fails :no_such_job
 }
 
 test "a cancelled job counts towards its class's 64 until its outcome is collected" {
   var network = shop_in_outage(no_allowance), numbers = List<Int>()
-  for _ in 0..64 { numbers.push(network.add(:bulk, 5m)) }
+  for _ in 0..64 { numbers.push(add_job(edit network, :bulk, 5m)) }
   job = numbers[each(0, 9, 63)]
-  network.run_to(20_500ms)
+  run_to(edit network, 20_500ms)
   network.cancel(job)
   expect network.cancel(job) fails :already_ended
-  expect network.add(:bulk, 5m) fails :class_full
+  expect add_job(edit network, :bulk, 5m) fails :class_full
   expect network.collect() == unsent(job, :bulk)
-  expect not numbers.has(network.add(:bulk, 5m))
+  expect not numbers.has(add_job(edit network, :bulk, 5m))
 }
 
 test "a cancelled job stays cancelled through a power cut" {
   var network = shop_in_outage(no_allowance)
-  first = network.add(lifetime: 5m)
-  second = network.add(lifetime: 5m)
-  network.run_to(20_500ms)
+  first = add_job(edit network, lifetime: 5m)
+  second = add_job(edit network, lifetime: 5m)
+  run_to(edit network, 20_500ms)
   network.cancel(first)
   network.cut_power(4500ms - 1us)
   expect network.collect() == unsent(first)
   network.mend_broadband_at_30()
-  expect network.is_answered_at(132_040ms, second)
-  network.run_to(400s)
-  expect network.seconds_tried(first) == [] and network.collect() is none
+  expect is_answered_at(edit network, 132_040ms, second)
+  run_to(edit network, 400s)
+  expect seconds_of_tries(network, first) == [] and network.collect() is none
 }
 
 test "a job can be cancelled after its lifetime's end, until a poll ends it" {
   var network = shop_in_outage(no_allowance)
-  first = network.add(lifetime: 10s)
-  second = network.add(lifetime: 10s)
-  network.run_to(9s)
+  first = add_job(edit network, lifetime: 10s)
+  second = add_job(edit network, lifetime: 10s)
+  run_to(edit network, 9s)
 
   // The network would poll on each second, so its router is carried on by hand.
   var router = Router.resume(no_allowance, network.router.checkpoint()), frame = List<u8>()
@@ -412,22 +363,22 @@ test "a sale that's cancelled while its try is on its way is still charged, so i
     with_only_the_reserve(shop_in_outage())
   }
 
-  job = network.add(lifetime: 5m)
-  network.run_to(10ms)
+  job = add_job(edit network, lifetime: 5m)
+  run_to(edit network, 10ms)
   network.cancel(job)
   expect network.collect()?.ending == :unknown and network.served.is_empty()
-  network.run_to(400s)
-  expect network.seconds_tried(job) == [0] and network.served.size == 1
+  run_to(edit network, 400s)
+  expect seconds_of_tries(network, job) == [0] and network.served.size == 1
   expect network.collect() is none
 }
 
 test "sales that are cancelled while a slow server has them don't leave cellular looking dead" {
   var network = with_only_the_reserve(shop_in_outage())
   network.server = taking(59s)
-  for _ in 0..3 { _ = network.add(lifetime: 5m) }
-  network.run_to(500ms)
+  for _ in 0..3 { _ = add_job(edit network, lifetime: 5m) }
+  run_to(edit network, 500ms)
   for job in 0..3 { network.cancel(job) }
-  network.run_to(400s)
+  run_to(edit network, 400s)
   expect network.router.is_healthy(:cellular) and network.tries.size == 3
-  expect network.router.used().sales == 3 * 930 and network.billed_for_sales() == 3 * 930
+  expect network.router.used().sales == 3 * 930 and billed_for_sales(network) == 3 * 930
 }
