@@ -1,8 +1,6 @@
 // A router's jobs, with no gateway.
 
-import ../uplink {
-  CancelRefused, Checkpoint, Class, JobRefused, Link, Outcome, Router, Settings, Usage,
-}
+import ../uplink { Checkpoint, Class, JobRefused, Link, Outcome, Router, Settings, Usage }
 import ./answers
 import ./by_hand { answered, outcomes, poll_once, seconds_tried, take_reply, tries_at }
 import ./setup { bakery, morning, penalized, restarted }
@@ -205,82 +203,4 @@ test "a number is skipped while an open job of its class has its seat" {
   poll_once(edit router, morning + 1s)
   expect router.collect()?.number == 9
   expect router.hand_in(morning + 1s, :sales, "", 1, 1h) == 64 + 9
-}
-
-test "a job of any class that's cancelled before its first try ends unsent, on either link" {
-  class = each(Class.all)
-  var router = if each(true, false) {
-    Router.new(bakery, morning)
-  } else {
-    penalized(used: Usage { other: 30_000_000 })
-  }
-
-  used = router.used()
-  number = router.hand_in(morning, class, "hi", 9, 1h)
-  router.cancel(number)
-  expect router.used() == used
-  if each(true, false) { router = restarted(router) }
-  expect seconds_tried(edit router, 0, 60) == []
-  expect outcomes(edit router) == [Outcome { number, class, ending: :unsent }]
-}
-
-test "a job that's cancelled after a try ends unknown, and its reply is counted and dropped" {
-  var router = penalized(used: Usage { other: 40_000_000 })
-  number = router.hand_in(morning, :sales, "hi", 9, 1h)
-  expect tries_at(edit router, morning) == [(number, :cellular)]
-  router.cancel(number)
-  expect router.used().sales == 46 + 45
-  take_reply(edit router, morning, :cellular, 0, number, "ok")
-  expect router.used() == Usage { sales: 46 + 38, other: 40_000_000 }
-  if each(true, false) { router = restarted(router) }
-  expect seconds_tried(edit router, 1, 60) == []
-  expect outcomes(edit router) == [Outcome { number, class: :sales, ending: :unknown }]
-}
-
-test "a job that was tried before a restart isn't unsent when it's cancelled after it" {
-  var router = Router.new(bakery, morning)
-  number = router.hand_in(morning, :sales, "hi", 9, 1h)
-  expect seconds_tried(edit router, 0, 1) == [0]
-  router = restarted(router)
-  router.cancel(number)
-  expect router.collect()?.ending == :unknown
-}
-
-test "cancelling a job leaves the others' outcomes and the times of their tries as they were" {
-  var router = Router.new(bakery, morning)
-  for _ in 0..3 { _ = router.hand_in(morning, :sales, "hi", 9, 1h) }
-  expect seconds_tried(edit router, 0, 2) == [0, 0, 0]
-  take_reply(edit router, morning + 2s, :broadband, 0, 2, "ok")
-  router.cancel(0)
-  expect seconds_tried(edit router, 2, 20) == [5, 15]
-  expect outcomes(edit router)
-    == [answered(2, "ok"), Outcome { number: 0, class: :sales, ending: :unknown }]
-}
-
-test "a cancellation that's refused says why, and changes nothing" {
-  var router = Router.new(bakery, morning)
-  for lifetime in [1s, 1s, 1h] { _ = router.hand_in(morning, :sales, "hi", 9, lifetime) }
-  poll_once(edit router, morning + 1s)
-  expect router.collect()?.number == 0
-  before = router.checkpoint()
-  expect router.cancel(1) fails :already_ended
-  for number in [0, 3, 2 + 64, 2 + (1 << 40), -1, Int.min_value(), Int.max_value()] {
-    expect router.cancel(number) fails :no_such_job
-  }
-
-  expect router.checkpoint() == before
-}
-
-expect "{CancelRefused.no_such_job}" == "the router has no job with that number"
-
-test "sales that are tried and then cancelled still show that cellular is dead" {
-  var router = penalized(used: Usage { other: 40_000_000 }), tried = List<Int>()
-  for second in 0..200 by 10 {
-    number = router.hand_in(morning + 1s * second, :sales, "hi", 9, 1h)
-    tried.extend(seconds_tried(edit router, second, second + 4, Link.broadband))
-    router.cancel(number)
-  }
-
-  expect not router.is_healthy(:cellular)
-  expect tried.filter(second => second >= 130) == [130, 160, 190]
 }

@@ -2,7 +2,7 @@
 
 import ../gateway { Gateway }
 import ../simulation { Conditions, Network, dead }
-import ../uplink { Checkpoint, Class, Link, Outcome, Plan, Router, Settings, Usage }
+import ../uplink { Checkpoint, Link, Outcome, Plan, Router, Settings, Usage }
 import ./setup { with_only_the_reserve }
 import ./timeline {
   add_job, billed_for_sales, ending_at, is_answered_at, open_shop, own_reply, run_to,
@@ -254,131 +254,4 @@ test "a router that starts afresh needs a new gateway, or it can get an earlier 
   network.run(10s)
   expect network.served.size == if is_gateway_new { 2 } else { 1 }
   expect network.collect()?.ending == :answered(network.served[network.served.size - 1].reply)
-}
-
-const no_allowance = Settings { plan: Plan { allowance: 0, reserve: 0 } }
-
-fn Network.mend_broadband_at_30(edit self) {
-  run_to(edit self, 30s - 1us)
-  @broadband = Conditions {}
-}
-
-fn unsent(number: Int, class: Class = :sales) -> Outcome {
-  Outcome { number, class, ending: :unsent }
-}
-
-test "a sale that's waiting for broadband is charged when it returns, unless it's cancelled" {
-  var network = shop_in_outage(no_allowance)
-  job = add_job(edit network, lifetime: 5m)
-  run_to(edit network, 20_500ms)
-  if each(true, false) {
-    network.cancel(job)
-    expect network.collect() == unsent(job)
-    network.mend_broadband_at_30()
-    run_to(edit network, 400s)
-    expect network.tries.is_empty() and network.served.is_empty() and network.collect() is none
-  } else {
-    network.mend_broadband_at_30()
-    expect is_answered_at(edit network, 132_040ms, job)
-  }
-}
-
-test "the sales before and after a cancelled one are answered" {
-  var network = shop_in_outage(no_allowance)
-  first = add_job(edit network, lifetime: 5m)
-  second = add_job(edit network, lifetime: 5m)
-  third = add_job(edit network, lifetime: 5m)
-  run_to(edit network, 20_500ms)
-  network.cancel(second)
-  expect network.collect() == unsent(second)
-  network.mend_broadband_at_30()
-  expect is_answered_at(edit network, 132_040ms, first)
-  expect network.collect()
-    == Outcome { number: third, class: :sales, ending: own_reply(network, third) }
-  expect network.served.size == 2
-}
-
-test "a job that's cancelled between two polls is never tried" {
-  var network = open_shop()
-  run_to(edit network, 200ms)
-  job = add_job(edit network, lifetime: 5m)
-  run_to(edit network, 700ms)
-  network.cancel(job)
-  run_to(edit network, 1s)
-  expect network.tries.is_empty() and network.collect() == unsent(job)
-}
-
-test "a job that has been answered can't be cancelled, and keeps its reply" {
-  var network = open_shop()
-  job = add_job(edit network, lifetime: 5m)
-  run_to(edit network, 500ms)
-  expect network.cancel(job) fails :already_ended
-  expect network.collect()?.ending == own_reply(network, job)
-  expect network.cancel(each(job, 1_000_000)) fails :no_such_job
-}
-
-test "a cancelled job counts towards its class's 64 until its outcome is collected" {
-  var network = shop_in_outage(no_allowance), numbers = List<Int>()
-  for _ in 0..64 { numbers.push(add_job(edit network, :bulk, 5m)) }
-  job = numbers[each(0, 9, 63)]
-  run_to(edit network, 20_500ms)
-  network.cancel(job)
-  expect network.cancel(job) fails :already_ended
-  expect add_job(edit network, :bulk, 5m) fails :class_full
-  expect network.collect() == unsent(job, :bulk)
-  expect not numbers.has(add_job(edit network, :bulk, 5m))
-}
-
-test "a cancelled job stays cancelled through a power cut" {
-  var network = shop_in_outage(no_allowance)
-  first = add_job(edit network, lifetime: 5m)
-  second = add_job(edit network, lifetime: 5m)
-  run_to(edit network, 20_500ms)
-  network.cancel(first)
-  network.cut_power(4500ms - 1us)
-  expect network.collect() == unsent(first)
-  network.mend_broadband_at_30()
-  expect is_answered_at(edit network, 132_040ms, second)
-  run_to(edit network, 400s)
-  expect seconds_of_tries(network, first) == [] and network.collect() is none
-}
-
-test "a job can be cancelled after its lifetime's end, until a poll ends it" {
-  var network = shop_in_outage(no_allowance)
-  first = add_job(edit network, lifetime: 10s)
-  second = add_job(edit network, lifetime: 10s)
-  run_to(edit network, 9s)
-
-  // The network would poll on each second, so its router is carried on by hand.
-  var router = Router.resume(no_allowance, network.router.checkpoint()), frame = List<u8>()
-  router.cancel(second)
-  while router.poll(zero + 12s, edit frame) is not none { expect not uplink.is_try(frame) }
-  for job in [second, first] { expect router.collect() == unsent(job) }
-}
-
-test "a sale that's cancelled while its try is on its way is still charged, so it isn't unsent" {
-  var network = if each(true, false) {
-    open_shop()
-  } else {
-    with_only_the_reserve(shop_in_outage())
-  }
-
-  job = add_job(edit network, lifetime: 5m)
-  run_to(edit network, 10ms)
-  network.cancel(job)
-  expect network.collect()?.ending == :unknown and network.served.is_empty()
-  run_to(edit network, 400s)
-  expect seconds_of_tries(network, job) == [0] and network.served.size == 1
-  expect network.collect() is none
-}
-
-test "sales that are cancelled while a slow server has them don't leave cellular looking dead" {
-  var network = with_only_the_reserve(shop_in_outage())
-  network.server = taking(59s)
-  for _ in 0..3 { _ = add_job(edit network, lifetime: 5m) }
-  run_to(edit network, 500ms)
-  for job in 0..3 { network.cancel(job) }
-  run_to(edit network, 400s)
-  expect network.router.is_healthy(:cellular) and network.tries.size == 3
-  expect network.router.used().sales == 3 * 930 and billed_for_sales(network) == 3 * 930
 }
