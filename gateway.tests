@@ -1,4 +1,4 @@
-import ./tests/setup { morning }
+import ./tests/helpers/setup { morning }
 
 fn ticket_with_room(room: u8) -> Ticket {
   var gateway = Gateway.new(), answer = List<u8>()

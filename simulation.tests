@@ -1,4 +1,4 @@
-import ./tests/setup { bakery, in_outage, morning }
+import ./tests/helpers/setup { bakery, in_outage, morning }
 import ./uplink { Plan, Usage }
 
 test "a sale crosses either link, and the count matches the carrier's bill to the byte" {

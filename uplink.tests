@@ -1,5 +1,5 @@
-import ./tests/answers
-import ./tests/setup { bakery, failed_over, keep_polling, morning }
+import ./tests/helpers/answers
+import ./tests/helpers/setup { bakery, failed_over, keep_polling, morning }
 
 test "everything takes broadband while it's well, and costs nothing" {
   var router = Router.new(bakery, morning), frame = List<u8>()

@@ -1,4 +1,4 @@
-import ../tests/answers { echo_to, reply_to }
+import ../tests/helpers/answers { echo_to, reply_to }
 import ./meter { Usage }
 import ./plan { Month }
 

@@ -1,8 +1,8 @@
 // Replies that are awaited while the router restarts, or its clock is set back.
 
 import ../uplink { Checkpoint, Router, Usage }
-import ./answers { echo_to, reply_to }
-import ./setup { bakery, failed_over, january, morning, penalized, restarted }
+import ./helpers/answers { echo_to, reply_to }
+import ./helpers/setup { bakery, failed_over, january, morning, penalized, restarted }
 
 const noon = january(15, 12h)
 

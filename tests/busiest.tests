@@ -3,8 +3,8 @@
 import time
 import ../simulation { Conditions, Network, Server, dead }
 import ../uplink { Checkpoint, Class, Plan, Router, Settings }
-import ./answers { echo_to, reply_to }
-import ./setup { bakery, held_for_sales, january, penalized, restarted, through_bytes }
+import ./helpers/answers { echo_to, reply_to }
+import ./helpers/setup { bakery, held_for_sales, january, penalized, restarted, through_bytes }
 
 // Traffic has left broadband, nothing has used cellular, and each reply will fill its room.
 fn with_sick_line(now: Moment) -> Network {

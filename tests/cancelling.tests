@@ -2,9 +2,9 @@
 
 import ../simulation { Conditions, Network }
 import ../uplink { CancelRefused, Class, Link, Outcome, Plan, Router, Settings, Usage }
-import ./by_hand { answered, outcomes, poll_once, seconds_tried, take_reply, tries_at }
-import ./setup { bakery, morning, penalized, restarted, with_only_the_reserve }
-import ./timeline {
+import ./helpers/by_hand { answered, outcomes, poll_once, seconds_tried, take_reply, tries_at }
+import ./helpers/setup { bakery, morning, penalized, restarted, with_only_the_reserve }
+import ./helpers/timeline {
   add_job, billed_for_sales, is_answered_at, open_shop, own_reply, run_to, seconds_of_tries,
   shop_in_outage, taking, zero,
 }

@@ -2,7 +2,7 @@
 
 import codec
 import ../uplink { Router, Usage }
-import ./setup {
+import ./helpers/setup {
   bakery, decoded, failed_over, held_for_sales, january, keep_polling, morning, restarted,
   send_plain_sales,
 }

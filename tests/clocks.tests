@@ -1,7 +1,7 @@
 // A router whose clock is wrong, and the ways that README.md gives to mend its checkpoint.
 
 import ../uplink { Checkpoint, Router, Usage, WrongClock }
-import ./setup {
+import ./helpers/setup {
   bakery, failed_over, held_for_sales, january, keep_polling, morning, penalized, restarted,
   send_plain_sales,
 }

@@ -2,7 +2,7 @@
 
 import time
 import ../uplink { Checkpoint, Month, Plan, Route, Router, Settings, Usage }
-import ./setup {
+import ./helpers/setup {
   bakery, failed_over, held_for_sales, january, penalized, restarted, send_plain_sales,
 }
 

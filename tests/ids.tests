@@ -2,7 +2,7 @@
 
 import ../simulation { Network, Server }
 import ../uplink { Class, Plan, Settings }
-import ./setup { in_outage, morning }
+import ./helpers/setup { in_outage, morning }
 
 const id_count = 65_536
 

@@ -1,9 +1,9 @@
 // A router's jobs, with no gateway.
 
 import ../uplink { Checkpoint, Class, JobRefused, Link, Outcome, Router, Settings, Usage }
-import ./answers
-import ./by_hand { answered, outcomes, poll_once, seconds_tried, take_reply, tries_at }
-import ./setup { bakery, morning, penalized, restarted }
+import ./helpers/answers
+import ./helpers/by_hand { answered, outcomes, poll_once, seconds_tried, take_reply, tries_at }
+import ./helpers/setup { bakery, morning, penalized, restarted }
 
 test "a job that's out of range is refused, and changes nothing" {
   var router = Router.new(bakery, morning)

@@ -1,8 +1,8 @@
 // Checks when unanswered sales make cellular sick, against a plain list of their ages.
 
 import ../uplink { Checkpoint, Class, Router, Usage }
-import ./answers { echo_to, reply_to }
-import ./setup { bakery, morning }
+import ./helpers/answers { echo_to, reply_to }
+import ./helpers/setup { bakery, morning }
 
 type Step =
   | sales(u8)

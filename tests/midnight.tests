@@ -2,8 +2,8 @@
 
 import ../simulation { Network, dead }
 import ../uplink { Class, Plan, Router, Settings, Usage }
-import ./answers { reply_to }
-import ./setup { failed_over, in_outage, january, restarted, through_bytes }
+import ./helpers/answers { reply_to }
+import ./helpers/setup { failed_over, in_outage, january, restarted, through_bytes }
 
 const midnight = january(32)
 const small = Settings { plan: Plan { allowance: 100_000, reserve: 20_000 } }

@@ -5,8 +5,8 @@ import bytes
 import ../core/wire { Try }
 import ../gateway { Gateway }
 import ../uplink { Checkpoint, Class, Ending, Link, Outcome, Plan, Router, Settings }
-import ./answers { echo_to }
-import ./setup { decoded, morning }
+import ./helpers/answers { echo_to }
+import ./helpers/setup { decoded, morning }
 
 const roomy = Settings { plan: Plan { allowance: 1 << 40, reserve: 0 } }
 

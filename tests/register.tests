@@ -4,7 +4,7 @@ import bytes
 import ../core/wire
 import ../gateway { Gateway }
 import ../uplink { Checkpoint, Ending, Outcome, Router }
-import ./setup { bakery, decoded, morning }
+import ./helpers/setup { bakery, decoded, morning }
 
 type Fate = answered | cancelled | runs_out
 

@@ -3,8 +3,8 @@
 import ../gateway { Gateway }
 import ../simulation { Conditions, Network, dead }
 import ../uplink { Checkpoint, Link, Outcome, Plan, Router, Settings, Usage }
-import ./setup { with_only_the_reserve }
-import ./timeline {
+import ./helpers/setup { with_only_the_reserve }
+import ./helpers/timeline {
   add_job, billed_for_sales, ending_at, is_answered_at, open_shop, own_reply, run_to,
   seconds_of_tries, shop_in_outage, taking, zero,
 }

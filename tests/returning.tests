@@ -1,8 +1,8 @@
 // Checks when traffic returns to broadband, however the host polls.
 
 import ../uplink { Checkpoint, Damping, Settings }
-import ./setup { bakery }
-import ./shop { Polling, Shop, regular }
+import ./helpers/setup { bakery }
+import ./helpers/shop { Polling, Shop, regular }
 
 fn after_one_failure(settings: Settings, polling: Polling) -> Shop {
   var shop = Shop.new(settings, polling)

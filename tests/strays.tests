@@ -4,7 +4,7 @@ import codec
 import random
 import ../gateway { Gateway }
 import ../uplink { Link, Outcome, Router }
-import ./setup { bakery, morning }
+import ./helpers/setup { bakery, morning }
 
 // For example.com.
 fn dns_query() -> List<u8> {

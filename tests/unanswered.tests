@@ -1,7 +1,7 @@
 // Sales go unanswered on cellular, while broadband is dead and heartbeats are few or have stopped.
 
 import ../simulation { Conditions, Network, Server, Tally, dead }
-import ./setup { in_outage, january, with_only_the_reserve }
+import ./helpers/setup { in_outage, january, with_only_the_reserve }
 
 const working = Conditions { delay: 60ms }
 

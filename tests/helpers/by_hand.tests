@@ -1,7 +1,7 @@
-// Drives a router's jobs by hand, with no gateway. It has no tests of its own.
+// Drives a router's jobs by hand, with no gateway.
 
-import ../core/wire
-import ../uplink { Link, Outcome, Router }
+import ../../core/wire
+import ../../uplink { Link, Outcome, Router }
 import ./answers { echo_to }
 import ./setup { morning }
 

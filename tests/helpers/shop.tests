@@ -1,7 +1,7 @@
 // A router whose host polls it at uneven times, and whose clock and power can be upset.
 
 import random
-import ../uplink { Checkpoint, Link, Router, Settings }
+import ../../uplink { Checkpoint, Link, Router, Settings }
 import ./answers { echo_to }
 import ./setup { morning, restarted }
 

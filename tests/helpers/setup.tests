@@ -1,9 +1,8 @@
-// The settings, the times, the routers and the networks that tests start from. It has no tests of
-// its own.
+// The settings, the times, the routers and the networks that tests start from.
 
 import bytes
-import ../simulation { Network, dead }
-import ../uplink { Checkpoint, Plan, Router, Settings, Usage }
+import ../../simulation { Network, dead }
+import ../../uplink { Checkpoint, Plan, Router, Settings, Usage }
 import ./answers { echo_to }
 
 pub const bakery = Settings { plan: Plan { allowance: 50_000_000, reserve: 10_000_000 } }

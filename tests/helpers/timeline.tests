@@ -1,8 +1,8 @@
-// Drives jobs across the simulated links, and has no tests of its own. Times are from second 0,
-// when the first job is handed in.
+// Drives jobs across the simulated links. Times are from second 0, when the first job is handed
+// in.
 
-import ../simulation { Network, Server }
-import ../uplink { Class, Ending, Settings }
+import ../../simulation { Network, Server }
+import ../../uplink { Class, Ending, Settings }
 import ./setup { bakery, in_outage, morning }
 
 pub const zero = morning
