@@ -51,6 +51,17 @@ test "a power cut loses the refunds and the strays since the last transmission, 
   expect network.router.used() == Usage { heartbeats: 62, stray: 38, sales: 333 + 431 }
 }
 
+test "a reboot keeps the penalty, and a power cut forgets it if nothing has been saved since" {
+  var network = in_outage(morning, 10s, Settings { plan: Plan { allowance: 1000, reserve: 1000 } })
+  if each(true, false) {
+    network.reboot_router()
+    expect network.router.penalty() == 1000
+  } else {
+    network.cut_power(1s)
+    expect network.router.penalty() == 0
+  }
+}
+
 test "a line that's slow or lossy is as sick as a dead one" {
   var network = Network.new(bakery, morning)
   network.broadband = each(Conditions { delay: 600ms }, Conditions { loss: 0.3 })

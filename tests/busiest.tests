@@ -2,9 +2,12 @@
 
 import time
 import ../simulation { Conditions, Network, Server, dead }
-import ../uplink { Checkpoint, Class, Plan, Router, Settings }
+import ../uplink { Checkpoint, Class, Link, Plan, Router, Settings }
 import ./helpers/answers { echo_to, reply_to }
-import ./helpers/setup { bakery, held_for_sales, january, penalized, restarted, through_bytes }
+import ./helpers/by_hand { tries_at }
+import ./helpers/setup {
+  bakery, held_for_sales, january, penalized, restarted, send_plain_sales, through_bytes,
+}
 
 // Traffic has left broadband, nothing has used cellular, and each reply will fill its room.
 fn with_sick_line(now: Moment) -> Network {
@@ -71,6 +74,37 @@ test "one busy day is held back for each day that's left, until the month ends" 
     network.run_until(january(day, 12h))
     expect held_for_sales(network.router, network.now) == held
   }
+}
+
+test "an order that's held back after a busy day is tried at midnight, when a day fewer is left" {
+  noon = january(10, 12h)
+  var router = penalized(noon)
+  send_plain_sales(edit router, noon, 2200)
+  order = router.hand_in(noon, :orders, [0; 800], 200, 24h)
+  for now in [noon, january(11) - 1s] { expect tries_at(edit router, now, Link.broadband) == [] }
+  expect tries_at(edit router, january(11), Link.broadband) == [(order, :cellular)]
+  expect router.used().other == 1080
+}
+
+test "refunds that come after midnight come off the new day's sales, and not the busiest day's" {
+  sent_at = january(11) - 10s
+  var router = penalized(sent_at), frame = List<u8>(), replies = List<List<u8>>()
+  for _ in 0..1000 {
+    expect router.send(sent_at, :sales, "", 936, edit frame) == :transmit(:cellular)
+    replies.push(reply_to(frame))
+  }
+
+  for reply in replies {
+    expect router.receive(sent_at + 20s, :cellular, reply) is not none
+  }
+
+  expect router.used().sales == 64_000 and held_for_sales(router, sent_at + 20s) == 21_000_000
+
+  noon = january(11, 12h)
+  send_plain_sales(edit router, noon, 1936)
+  expect held_for_sales(router, noon) == 21_000_000
+  send_plain_sales(edit router, noon, 1)
+  expect held_for_sales(router, noon) == 21_021_000
 }
 
 type OffsetMinutes = Int where -24 * 60 < it < 24 * 60

@@ -59,6 +59,19 @@ test "cancelling a job leaves the others' outcomes and the times of their tries 
     == [answered(2, "ok"), Outcome { number: 0, class: :sales, ending: :unknown }]
 }
 
+test "a cancelled sale keeps its class full while its outcome is only looked at" {
+  var router = Router.new(bakery, morning)
+  for _ in 0..64 { _ = router.hand_in(morning, :sales, "hi", 9, 2m) }
+  router.cancel(5)
+  saved = router.checkpoint()
+  for _ in 0..2 { expect router.next_outcome() == unsent(5) }
+  expect router.checkpoint() == saved
+  expect router.hand_in(morning, :sales, "hi", 9, 2m) fails :class_full
+
+  expect router.collect() == unsent(5) and router.next_outcome() is none
+  expect router.hand_in(morning, :sales, "hi", 9, 2m) succeeds
+}
+
 test "a cancellation that's refused says why, and changes nothing" {
   var router = Router.new(bakery, morning)
   for lifetime in [1s, 1s, 1h] { _ = router.hand_in(morning, :sales, "hi", 9, lifetime) }

@@ -1,7 +1,9 @@
 // What a checkpoint keeps through a restart, and the checkpoints that older versions wrote.
 
+import bytes
 import codec
-import ../uplink { Router, Usage }
+import ../uplink { Link, Router, Usage }
+import ./helpers/by_hand { tries_at }
 import ./helpers/setup {
   bakery, decoded, failed_over, held_for_sales, january, keep_polling, morning, restarted,
   send_plain_sales,
@@ -44,6 +46,22 @@ test "a quiet line doesn't wear out the disk" {
 }
 
 fn unhex(hex: Str) -> List<u8> { codec.from_hex(hex) else panic("it's hex") }
+
+test "a checkpoint of this version opens, and is written again as the same bytes" {
+  hex = "8ac8043f1d71220b3cc2908a917fd025d675f17af4848845e9762b9049eb00001a9b420f187c000019eb03a1"
+    + "056c28d85db69d25d643f90119ea031e0030b2edb5640600182d19e80382241ff4611e00c0486f6666061e00"
+    + "2034d2f66306848845e9762b9049eb0000000083bd3028632ee71a9b420f1e00e09dfcbf6406008397170ba5"
+    + "5fe9a10847327c33aa442660766bc1a03bb62ad7091e0090890bca64064268691e0030b2edb5640600c02b90"
+    + "011a404b4c6001"
+  var router = Router.resume(bakery, decoded(unhex(hex)))
+  expect bytes.encode(router.checkpoint()) == unhex(hex)
+
+  noon = january(10, 12h)
+  expect router.used().sales == 1_000_091 and router.penalty() == 1000
+  expect held_for_sales(router, noon) == 22_002_002
+  expect tries_at(edit router, noon + 4s, Link.broadband) == []
+  expect tries_at(edit router, noon + 5s, Link.broadband) == [(0, :cellular)]
+}
 
 test "a checkpoint from before it listed the awaited answers still opens" {
   hex = "86c8043f1d0b3c8a917fd025d6848845e9762b9049eb0000186e00000219e803"

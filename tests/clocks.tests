@@ -1,6 +1,7 @@
 // A router whose clock is wrong, and the ways that README.md gives to mend its checkpoint.
 
-import ../uplink { Checkpoint, Router, Usage, WrongClock }
+import ../uplink { Checkpoint, DailySales, Link, Outcome, Router, Usage, WrongClock }
+import ./helpers/by_hand { tries_at }
 import ./helpers/setup {
   bakery, failed_over, held_for_sales, january, keep_polling, morning, penalized, restarted,
   send_plain_sales,
@@ -63,4 +64,30 @@ test "days end again once a checkpoint from a later month has been mended" {
   router = Router.resume(bakery, Checkpoint { ..router.checkpoint(), month, awaited: [] })
   for day in [10, 11] { send_plain_sales(edit router, january(day), 1000) }
   expect held_for_sales(router, january(11)) == 21_000_000
+}
+
+test "a clock that was days ahead makes one day of several, until the checkpoint is mended" {
+  var router = penalized(january(10))
+  expect tries_at(edit router, january(20, 12h), Link.broadband) == []
+  for day in [10, 11] { send_plain_sales(edit router, january(day, 12h), 1000) }
+  now = january(11, 12h)
+  expect held_for_sales(router, now) == 42_000_000
+
+  mended = Router.resume(bakery, Checkpoint { ..router.checkpoint(), daily_sales: DailySales {} })
+  expect held_for_sales(mended, now) == 10_000_000 and mended.used().sales == 2_000_000
+}
+
+test "a router that boots in 1970 tries a saved sale, until its clock reaches the lifetime's end" {
+  noon = january(15, 12h)
+  var router = Router.new(bakery, noon)
+  number = router.hand_in(noon, :sales, "2 baguettes", 200, 2m)
+  router = restarted(router)
+  expect tries_at(edit router, Moment.epoch()) == [(number, :broadband)]
+  for now in [Moment.epoch() + 1h, noon + 2m - 1us] {
+    _ = tries_at(edit router, now)
+    expect router.next_outcome() is none
+  }
+
+  expect tries_at(edit router, noon + 2m) == []
+  expect router.collect() == Outcome { number, class: :sales, ending: :unknown }
 }
