@@ -3,6 +3,7 @@
 
 pub module
 
+import ./core/promised
 import ./core/replay { ReplayWindow }
 import ./core/seats { ArrivedTry, Seats }
 import ./core/timing { is_recent, reply_limit }
@@ -89,12 +90,12 @@ pub fn Gateway.receive(
           == (request.id, request.class, request.reply_room)
         and ticket.link == link
         and ticket.arrived_at == now
-        and payload == frame[5..]
+        and payload == frame[promised.request_header_size..]
     }
     :job(job, payload) => {
       header is some(:job_try(sent))
         and job == Job { number: sent.job, class: sent.class, reply_room: sent.reply_room }
-        and payload == frame[16..]
+        and payload == frame[promised.try_header_size..]
     }
     :answer(answer_link) => {
       header is some(:job_try(sent))
@@ -264,7 +265,7 @@ pub fn Ticket.reply(take self, now: Moment, payload: [u8], edit frame: List<u8>)
   claim if succeeds {
     result == old @link
       and wire.read_header(frame) == some(:reply(old @id))
-      and frame[3..] == payload
+      and frame[promised.reply_header_size..] == payload
   }
 
   frame.clear()

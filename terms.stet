@@ -118,16 +118,25 @@ spec fn payer_of(frame: [u8]) -> Account {
 }
 
 spec fn answer_size(frame: [u8]) -> Int {
-  if try_in(frame) is some(header) { 8 + Int(header.reply_room) } else { 3 }
+  if try_in(frame) is some(header) {
+    promised.job_reply_header_size + Int(header.reply_room)
+  } else {
+    promised.echo_size
+  }
 }
 
 // Whether a job fits in a frame, and either broadband is in use or it's a sale that cellular is
 // healthy enough for and has room for.
 spec fn Router.has_way_for(self, job: Job) -> Bool {
   terms = @cellular.meter.plan
-  cost = 16 + job.payload.size + 8 + job.reply_room + 2 * terms.packet_overhead
+  cost = promised.try_header_size
+    + job.payload.size
+    + promised.job_reply_header_size
+    + job.reply_room
+    + 2 * terms.packet_overhead
   has_room = @used().total() + cost <= terms.allowance
-  max(16 + job.payload.size, 8 + job.reply_room) <= @max_frame_size
+  max(promised.try_header_size + job.payload.size, promised.job_reply_header_size + job.reply_room)
+      <= @max_frame_size
     and (@active_link() == :broadband
       or (job.class == :sales and @is_healthy(:cellular) and has_room))
 }

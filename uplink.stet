@@ -14,6 +14,7 @@ import ./core/jobs
 import ./core/meter { Account, Meter }
 import ./core/plan
 import ./core/prepaid
+import ./core/promised
 import ./core/pulse { Pulse }
 import ./core/ration
 import ./core/traffic
@@ -212,12 +213,24 @@ pub fn Router.send(
   edit frame: List<u8>,
 ) -> Route fails TooLarge {
   spec terms = old @cellular.meter.plan
-  spec reply_cost = if reply_room == 0 { 0 } else { 3 + reply_room + terms.packet_overhead }
-  spec cost = 5 + payload.size + terms.packet_overhead + reply_cost
+  spec reply_cost = if reply_room == 0 {
+    0
+  } else {
+    promised.reply_header_size + reply_room + terms.packet_overhead
+  }
 
-  claim fails == (max(5 + payload.size, 3 + reply_room) > @max_frame_size)
+  spec cost = promised.request_header_size + payload.size + terms.packet_overhead + reply_cost
+
+  claim fails
+    == (max(promised.request_header_size + payload.size, promised.reply_header_size + reply_room)
+      > @max_frame_size)
   claim @cellular.meter.plan == terms and @damper == old @damper and @jobs == old @jobs
-  claim frame.size == if succeeds and result is :transmit(_) { 5 + payload.size } else { 0 }
+  claim frame.size
+    == if succeeds and result is :transmit(_) {
+      promised.request_header_size + payload.size
+    } else {
+      0
+    }
 
   // Broadband is taken exactly when it's healthy and its penalty is below the threshold.
   claim if succeeds {
@@ -256,7 +269,7 @@ pub fn Router.send(
     wire.read_header(frame) is some(:request(request))
       and request.class == class
       and request.reply_room == reply_room
-      and frame[5..] == payload
+      and frame[promised.request_header_size..] == payload
       and if link == :cellular {
         request.id == old @cellular.next_id
           and if reply_room > 0 { @awaits(request.id, account, reply_cost) }
@@ -272,7 +285,11 @@ pub fn Router.send(
   claim @cellular.next_id == old @cellular.next_id +% if is_cellular { 1 } else { 0 }
 
   // Whichever month the carrier bills the frame in has counted it for good.
-  spec sent = if is_cellular { 5 + payload.size + terms.packet_overhead } else { 0 }
+  spec sent = if is_cellular {
+    promised.request_header_size + payload.size + terms.packet_overhead
+  } else {
+    0
+  }
 
   claim keeps_counted(old self, self, sent)
   claim keeps_counted_next_month(old self, self, now, sent)
@@ -338,7 +355,8 @@ pub fn Router.hand_in(
   claim succeeds
     == (reply_room >= 1
       and 1s <= lifetime <= 24h
-      and max(16 + payload.size, 8 + reply_room) <= @max_frame_size
+      and max(promised.try_header_size + payload.size, promised.job_reply_header_size + reply_room)
+        <= @max_frame_size
       and held < 64)
 
   claim identical(@cellular, old @cellular) and @damper == old @damper and @pulse == old @pulse
@@ -433,14 +451,14 @@ pub fn Router.poll(edit self, now: Moment, edit frame: List<u8>) -> Link? {
 
   claim @cellular.meter.plan == terms
   claim if try_in(frame) is none {
-    frame.size == if result is none { 0 } else { 3 }
+    frame.size == if result is none { 0 } else { promised.heartbeat_size }
   }
 
   // A try takes broadband exactly when a plain packet would, and it fits in a frame.
   claim if try_in(frame) is some(header) {
     is_usable = @is_healthy(:broadband) and @penalty() < @damper.damping.threshold
     result == some(if is_usable { Link.broadband } else { :cellular })
-      and max(frame.size, 8 + header.reply_room) <= @max_frame_size
+      and max(frame.size, promised.job_reply_header_size + header.reply_room) <= @max_frame_size
   }
 
   // Only an echo lowers the penalty, so neither silence nor the clock alone can.
@@ -649,11 +667,11 @@ pub fn Router.receive(edit self, now: Moment, link: Link, frame: [u8]) -> [u8]? 
   spec is_accepted = link == :broadband or payment is not none
 
   claim (result is not none) == (header is some(:reply(_)) and is_accepted)
-  claim if result is some(payload) { payload == frame[3..] }
+  claim if result is some(payload) { payload == frame[promised.reply_header_size..] }
 
   // A job's reply is accepted in the same way, and goes to the job whose number it has.
   claim if header is some(:job_reply(_, number)) and is_accepted {
-    @jobs.has_taken_reply(old @jobs, number, frame[8..])
+    @jobs.has_taken_reply(old @jobs, number, frame[promised.job_reply_header_size..])
   } else {
     @jobs == old @jobs
   }

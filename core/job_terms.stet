@@ -55,7 +55,7 @@ pub spec fn Jobs.has_tried(self, found: [Job], frame: [u8], now: Moment) -> Bool
     job.resting_since is none
       and (header.job, header.class, header.reply_room) == (job.number, job.class, job.reply_room)
       and header.index == job.tries % 0x1_0000
-      and frame[16..] == job.payload
+      and frame[promised.try_header_size..] == job.payload
       and @open[at].tries == job.tries + 1
       and @open[at] == Job { ..job, tries: @open[at].tries, resting_since: now, rest }
       and every other in 0..found.size { other == at or @open[other] == found[other] }

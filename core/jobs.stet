@@ -3,6 +3,7 @@
 part job_terms
 
 import bytes { Bytes }
+import ./promised
 import ./timing { is_recent }
 import ./traffic { Class }
 import ./wire { JobNumber }

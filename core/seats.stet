@@ -4,6 +4,7 @@
 // open jobs with one seat. So a seat need only remember its highest number: the others have ended.
 
 import ./jobs { jobs_per_class, seat_of }
+import ./promised
 import ./timing { is_recent, reply_limit }
 import ./traffic { Class, Link }
 import ./wire { JobNumber, Try }
@@ -63,7 +64,7 @@ pub spec fn Seats.kept_reply(self, class: Class, job: JobNumber) -> List<u8>? {
 // Whether the frame is this reply to the try, and within the room that the try paid for.
 pub spec fn is_reply_to(header: Try, reply: [u8], frame: [u8]) -> Bool {
   wire.read_header(frame) == some(:job_reply(header.id, header.job))
-    and frame[8..] == reply
+    and frame[promised.job_reply_header_size..] == reply
     and reply.size <= header.reply_room
 }
 
