@@ -88,7 +88,7 @@ spec fn keeps_payments(before: Router, after: Router, except_id: u16?) -> Bool {
 
 // Whether a call that paid for one more answer still awaits any others that may come with its id.
 spec fn adds_payment(before: Router, after: Router, now: Moment, cost: Int) -> Bool {
-  id = before.cellular.next_id
+  id = before.cellular.prepaid.next_id
   earlier = before.cellular.prepaid.entries[id]
   entry = after.cellular.prepaid.entries[id]
   may_come =

@@ -143,7 +143,8 @@ pub fn Router.new(settings: Settings, now: Moment) -> Router fails WrongClock {
 pub fn Router.resume(settings: Settings, saved: Checkpoint) -> Router {
   claim result.month() == settings.plan.align(saved.month, saved.utc_offset)
   claim result.used() == saved.used
-  claim result.cellular.meter.carried == saved.carried and result.cellular.next_id == saved.next_id
+  claim result.cellular.meter.carried == saved.carried
+    and result.cellular.prepaid.next_id == saved.next_id
   claim result.penalty() == saved.penalty
   claim result.is_healthy(:broadband) == saved.is_broadband_healthy
   claim result.is_healthy(:cellular) and result.unanswered_sales() == 0
@@ -174,7 +175,7 @@ pub fn Router.resume(settings: Settings, saved: Checkpoint) -> Router {
 // Otherwise a power cut would lose the count of bytes that have been sent, or call a job unsent.
 pub fn Router.checkpoint(self) -> Checkpoint {
   claim result.month == @month() and result.used == @used()
-  claim result.carried == @cellular.meter.carried and result.next_id == @cellular.next_id
+  claim result.carried == @cellular.meter.carried and result.next_id == @cellular.prepaid.next_id
   claim result.is_broadband_healthy == @is_healthy(:broadband) and result.jobs == @jobs
   claim result.utc_offset == some(@cellular.meter.plan.utc_offset)
   claim result.daily_sales == @cellular.meter.daily_sales
@@ -192,10 +193,10 @@ pub fn Router.checkpoint(self) -> Checkpoint {
     month: @month(),
     used: @used(),
     carried: @cellular.meter.carried,
-    next_id: @cellular.next_id,
+    next_id: @cellular.prepaid.next_id,
     is_broadband_healthy: @is_healthy(:broadband),
     penalty: @damper.penalty_to_save(),
-    awaited: @cellular.awaited(),
+    awaited: @cellular.prepaid.awaited(),
     jobs: copy @jobs,
     daily_sales: @cellular.meter.daily_sales,
     utc_offset: @cellular.meter.plan.utc_offset,
@@ -271,7 +272,7 @@ pub fn Router.send(
       and request.reply_room == reply_room
       and frame[promised.request_header_size..] == payload
       and if link == :cellular {
-        request.id == old @cellular.next_id
+        request.id == old @cellular.prepaid.next_id
           and if reply_room > 0 { @awaits(request.id, account, reply_cost) }
       }
   }
@@ -282,7 +283,8 @@ pub fn Router.send(
     keeps_payments(old self, self, none)
   }
 
-  claim @cellular.next_id == old @cellular.next_id +% if is_cellular { 1 } else { 0 }
+  claim @cellular.prepaid.next_id
+    == old @cellular.prepaid.next_id +% if is_cellular { 1 } else { 0 }
 
   // Whichever month the carrier bills the frame in has counted it for good.
   spec sent = if is_cellular {
@@ -557,7 +559,7 @@ pub fn Router.poll(edit self, now: Moment, edit frame: List<u8>) -> Link? {
   }
 
   claim if is_cellular {
-    id = old @cellular.next_id
+    id = old @cellular.prepaid.next_id
     answer = answer_size(frame) + terms.packet_overhead
     (wire.read_header(frame) == some(:heartbeat(id)) or try_in(frame)?.id == some(id))
       and @awaits(id, payer_of(frame), answer)
@@ -566,7 +568,8 @@ pub fn Router.poll(edit self, now: Moment, edit frame: List<u8>) -> Link? {
     keeps_payments(old self, self, none)
   }
 
-  claim @cellular.next_id == old @cellular.next_id +% if is_cellular { 1 } else { 0 }
+  claim @cellular.prepaid.next_id
+    == old @cellular.prepaid.next_id +% if is_cellular { 1 } else { 0 }
 
   // Lifetimes run out first, and then at most one job that's due is tried.
   spec found = (old @jobs).open_at(now)
@@ -641,7 +644,7 @@ pub fn Router.receive(edit self, now: Moment, link: Link, frame: [u8]) -> [u8]? 
   claim @month() == if link == :cellular { (old self).month_at(now) } else { old @month() }
   claim keeps_counted(old self, self, cost)
   claim keeps_counted_next_month(old self, self, now, 0)
-  claim @cellular.next_id == old @cellular.next_id
+  claim @cellular.prepaid.next_id == old @cellular.prepaid.next_id
   claim @cellular.last_asked_at == old @cellular.last_asked_at
   claim if link == :broadband { identical(@cellular, old @cellular) }
 

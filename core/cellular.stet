@@ -3,7 +3,7 @@
 import ./health { Health }
 import ./meter { Account, Meter }
 import ./plan { Plan, longest_month }
-import ./prepaid { Awaited, Prepaid, id_count }
+import ./prepaid { Awaited, Prepaid }
 import ./pulse { Pulse }
 import ./ration { Wait }
 import ./silence { Silence }
@@ -25,14 +25,11 @@ pub type ReplyRoom = Int where 0 <= it <= 0xffff - wire.reply_header_size
 pub type Cellular {
   pub readonly meter: Meter,
   pub readonly health: Health,
-  pub readonly next_id: u16,
   pub readonly prepaid: Prepaid,
   pub readonly silence: Silence = Silence.new(),
   pub readonly pulse: Pulse,
   // When the latest request that has room for a reply went out.
   pub readonly last_asked_at: Moment? = none,
-  open_ids: Size,  // No answer can still come, except to this many of the latest frames.
-  last_sent_at: Moment? = none,
 }
   // So an answer that's accepted as paid for has been counted, and a refund takes nothing else.
   claim @prepaid.is_covered_by(@meter)
@@ -44,24 +41,9 @@ pub fn Cellular.new(meter: Meter, next_id: u16 = 0, awaited: [Awaited] = []) -> 
   Cellular {
     meter,
     health: Health.new(true, answers_to_recover),
-    next_id,
-    prepaid: Prepaid.resume(awaited, meter),
-    open_ids: awaited.map(item => Int(next_id -% item.id -% 1) + 1).max() else 0,
+    prepaid: Prepaid.resume(awaited, next_id, meter),
     pulse: Pulse.new(echo_timeout),
   }
-}
-
-// The answers that have been paid for and may still come. One from before the clock was set back
-// keeps the ids open until the clock catches up, so those after it may have run out.
-pub fn Cellular.awaited(self) -> List<Awaited> {
-  var found = List<Awaited>()
-  for age in reverse 1..=@open_ids {
-    id = @next_id -% u16.wrap(age)
-    if @last_sent_at is some(now) and not @prepaid.entries[id].may_be_answered(now) { continue }
-    if @prepaid.awaited(id) is some(item) { found.push(item) }
-  }
-
-  found
 }
 
 // Pays for a request and its reply, and writes the request to `frame`. Or returns why it can't.
@@ -116,7 +98,7 @@ pub inline fn Cellular.pay(
   cost = @cost(request_size, reply_size)
   if not @meter.spend(account, cost) { panic("rationing is stricter than the meter") }
   @meter.carry_if_late(account, request_size, now)
-  id = @take_id(now)
+  id = @prepaid.take_id(now)
   if reply_size > 0 {
     @prepaid.open(edit @meter, id, account, reply_size, now)
     @last_asked_at = now
@@ -152,7 +134,7 @@ pub fn Cellular.poll(edit self, now: Moment, is_needed: Bool, edit frame: List<u
   if not @meter.spend(:heartbeats, heartbeat_cost(@meter.plan)) { return false }
 
   @meter.carry_if_late(:heartbeats, wire.heartbeat_size, now)
-  id = @take_id(now)
+  id = @prepaid.take_id(now)
   @prepaid.open(edit @meter, id, :heartbeats, wire.heartbeat_size, now)
   @pulse.start(id, now)
   wire.write_heartbeat(id, edit frame)
@@ -202,19 +184,4 @@ pub fn Cellular.receive(edit self, now: Moment, frame: [u8]) -> Bool {
 
 fn Cellular.renew(edit self, now: Moment) {
   if @meter.renew(now) { @prepaid.start_month() }
-}
-
-fn Cellular.take_id(edit self, now: Moment) -> u16 {
-  @open_ids = min(@count_open_ids(now) + 1, id_count)
-  @last_sent_at = now
-  replace(edit @next_id, @next_id +% 1)
-}
-
-// How far back the oldest frame is that may still be answered.
-fn Cellular.count_open_ids(self, now: Moment) -> Size {
-  for age in reverse 1..=@open_ids {
-    if @prepaid.entries[@next_id -% u16.wrap(age)].may_be_answered(now) { return age }
-  }
-
-  0
 }

@@ -1,11 +1,11 @@
-// Remembers which answers have been paid for, so that each is counted once, at its real size.
+// Gives each cellular frame its id, and remembers which answers have been paid for, so that each is
+// counted once, at its real size.
 //
 // An answer that never arrives stays counted in full, since the carrier may have billed it.
 
 import ./meter { Account, Meter }
 import ./timing { round_trip_limit }
-
-pub const id_count = 1 << 16
+import ./wire { id_count }
 
 // The answers that are awaited with one id. There's at most one, unless the ids came round before
 // it could arrive. Then they can't be told apart, so they share what was paid and get no refund.
@@ -20,16 +20,26 @@ pub data Entry {
 // What a checkpoint keeps of an entry. It has no account, so it gets no refund after a restart.
 pub data Awaited { id: u16, opened_at: Moment, paid: u32, carried: u32, answers: u16 }
 
-// There's an entry for every id, so no amount of other traffic can leave a sale without one.
-pub type Prepaid { pub readonly entries: List<Entry> } where entries.size == id_count
+pub type Prepaid {
+  // There's one for every id, so no amount of other traffic can leave a sale without one.
+  pub readonly entries: List<Entry>,
+  pub readonly next_id: u16,
+  // No frame that's older than this may still be answered, so a checkpoint needn't look at them
+  // all.
+  oldest_age: Size = 0,
+  last_sent_at: Moment? = none,
+} where entries.size == id_count
 
-pub fn Prepaid.new() -> Prepaid { Prepaid { entries: List.filled(id_count, Entry {}) } }
+pub fn Prepaid.new(next_id: u16 = 0) -> Prepaid {
+  Prepaid { entries: List.filled(id_count, Entry {}), next_id }
+}
 
 // A caller may have edited the checkpoint, so this leaves out what the meter hasn't counted.
-pub fn Prepaid.resume(saved: [Awaited], meter: Meter) -> Prepaid {
-  claim result.is_covered_by(meter)
+pub fn Prepaid.resume(saved: [Awaited], next_id: u16, meter: Meter) -> Prepaid {
+  claim result.is_covered_by(meter) and result.next_id == next_id
 
-  var prepaid = Prepaid.new(), used = meter.used.total(), carried = meter.carried.total()
+  var prepaid = Prepaid.new(next_id), used = meter.used.total(), carried = meter.carried.total()
+  prepaid.oldest_age = saved.map(item => prepaid.age_of(item.id)).max() else 0
   for item in saved {
     invariant used >= 0 and prepaid.paid() + used <= meter.used.total()
     invariant carried >= 0 and prepaid.carried() + carried <= meter.carried.total()
@@ -48,9 +58,48 @@ pub fn Prepaid.resume(saved: [Awaited], meter: Meter) -> Prepaid {
   prepaid
 }
 
-pub fn Prepaid.awaited(self, id: u16) -> Awaited? {
-  Entry { opened_at, paid, carried, answers, .. } = @entries[id]
-  if answers > 0 { Awaited { id, opened_at, paid, carried, answers } } else { none }
+// A frame's age counts back from the latest, whose age is 1. Ids wrap around, so the oldest frame
+// that can be told apart has `next_id` itself, and its age is id_count and not 0.
+fn Prepaid.age_of(self, id: u16) -> Size {
+  latest = @next_id -% 1
+  Int(latest -% id) + 1
+}
+
+fn Prepaid.id_at(self, age: Size) -> u16 { @next_id -% u16.wrap(age) }
+
+// Returns the id for a frame that's about to be sent, which makes every other frame one older.
+pub fn Prepaid.take_id(edit self, now: Moment) -> u16 {
+  claim @entries == old @entries
+
+  @oldest_age = min(@oldest_answerable_age(now) + 1, id_count)
+  @last_sent_at = now
+  replace(edit @next_id, @next_id +% 1)
+}
+
+// It's 0 if no answer can still come.
+fn Prepaid.oldest_answerable_age(self, now: Moment) -> Size {
+  for age in reverse 1..=@oldest_age {
+    if @entries[@id_at(age)].may_be_answered(now) { return age }
+  }
+
+  0
+}
+
+// The answers that could still come when the latest frame was sent, from the oldest. One from
+// before the clock was set back stays the oldest until the clock catches up, so later ones may have
+// run out.
+pub fn Prepaid.awaited(self) -> List<Awaited> {
+  var found = List<Awaited>()
+  for age in reverse 1..=@oldest_age {
+    id = @id_at(age)
+    if @last_sent_at is some(now) and not @entries[id].may_be_answered(now) { continue }
+    Entry { opened_at, paid, carried, answers, .. } = @entries[id]
+    if answers > 0 {
+      found.push(Awaited { id, opened_at, paid, carried, answers })
+    }
+  }
+
+  found
 }
 
 // The most that all the awaited answers may cost.

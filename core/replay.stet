@@ -1,8 +1,7 @@
 // Recognizes copies of a cellular frame, since answering one would send bytes that nobody paid for.
 
 import ./timing { is_recent, round_trip_limit }
-
-const id_count = 1 << 16
+import ./wire { id_count }
 
 // Ids wrap around, so each is remembered with the lap in which it was last seen.
 pub type ReplayWindow {

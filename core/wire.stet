@@ -22,6 +22,9 @@ pub const request_header_size = 5
 pub const job_reply_header_size = 8
 pub const try_header_size = 16
 
+// An id has 16 bits, so each comes round again after this many frames.
+pub const id_count = 1 << 16
+
 const heartbeat_tag: u8 = 0
 const echo_tag: u8 = 1
 const reply_tag: u8 = 2
