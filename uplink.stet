@@ -590,39 +590,31 @@ pub fn Router.poll(edit self, now: Moment, edit frame: List<u8>) -> Link? {
 
   frame.clear()
   if not @jobs.open.is_empty() { @jobs.advance(now) }
+  if @poll_broadband(now, edit frame) { return :broadband }
+  if @cellular.poll(now, not @damper.is_usable(), edit frame) { return :cellular }
+  if @jobs.open.is_empty() { none } else { @send_try(now, edit frame) }
+}
+
+// Writes a heartbeat to `frame` and returns true, if one is due.
+fn Router.poll_broadband(edit self, now: Moment, edit frame: List<u8>) -> Bool {
   if @pulse.take_miss(now) { @damper.record_miss() }
-  if @pulse.is_due(@heartbeat_interval, now) {
-    @heartbeat_id = @heartbeat_id +% 1
-    @pulse.start(@heartbeat_id, now)
-    wire.write_heartbeat(@heartbeat_id, edit frame)
+  if not @pulse.is_due(@heartbeat_interval, now) { return false }
+
+  @heartbeat_id = @heartbeat_id +% 1
+  @pulse.start(@heartbeat_id, now)
+  wire.write_heartbeat(@heartbeat_id, edit frame)
+  true
+}
+
+// Writes the next try that's due and may go, and returns its link.
+fn Router.send_try(edit self, now: Moment, edit frame: List<u8>) -> Link? {
+  if @damper.is_usable() {
+    at = try @jobs.next_to_try(job => jobs.fits_in_frame(job, @max_frame_size))
+    @jobs.write_try(at, 0, now, edit frame)
     return :broadband
   }
 
-  if @cellular.poll(now, not @damper.is_usable(), edit frame) { return :cellular }
-
-  // So a try is counted in the right month.
-  prove @month() == (old self).month_at(now)
-
-  if @jobs.open.is_empty() { return none }
-  at = try @jobs.next_to_try(job => @may_try(job, now))
-  job = @jobs.open[at]
-  link = @active_link()
-  id = match link {
-    :broadband => 0
-    :cellular => @cellular.pay(now, job.class, job.try_size(), u16(job.reply_size()))
-  }
-
-  @jobs.write_try(at, id, now, edit frame)
-  link
-}
-
-// A job may have been handed in before a restart, when max_frame_size was larger.
-fn Router.may_try(self, job: Job, now: Moment) -> Bool {
-  claim if @has_way_for(job) { result }
-
-  if @oversized_part(job.payload.size, job.reply_room) is not none { return false }
-  @damper.is_usable()
-    or @cellular.refusal(now, job.class, job.try_size(), u16(job.reply_size())) is none
+  if @cellular.send_try(now, edit @jobs, @max_frame_size, edit frame) { :cellular } else { none }
 }
 
 // Whether `poll` wrote a try, which mustn't leave on either link until the checkpoint is saved.

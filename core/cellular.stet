@@ -1,6 +1,7 @@
 // The cellular link. Every frame that crosses it passes through here, and is counted.
 
 import ./health { Health }
+import ./jobs { Jobs, fits_in_frame }
 import ./meter { Account, Meter }
 import ./plan { Plan, longest_month }
 import ./prepaid { Awaited, Prepaid }
@@ -60,19 +61,33 @@ pub fn Cellular.send(
   reply_size = if reply_room == 0 { 0 } else { u16(wire.reply_header_size + reply_room) }
   if @refusal(now, class, request_size, reply_size) is some(reason) { return reason }
 
-  id = @pay(now, class, request_size, reply_size)
+  id = @pay_for_request(now, class, request_size, reply_size)
   wire.write_request(wire.Request { id, class, reply_room: u16(reply_room) }, payload, edit frame)
   none
 }
 
-// Returns none if a request may go. The sizes are of whole frames, and 0 stands for no reply.
-pub fn Cellular.refusal(
-  self,
+// Pays for the next try that's due and may go, and writes it to `frame`. Or returns false.
+pub fn Cellular.send_try(
+  edit self,
   now: Moment,
-  class: Class,
-  request_size: Size,
-  reply_size: u16,
-) -> Wait? {
+  edit jobs: Jobs,
+  max_frame_size: u16,
+  edit frame: List<u8>,
+) -> Bool {
+  @renew(now)
+  at = jobs.next_to_try(job => {
+    fits_in_frame(job, max_frame_size)
+      and @refusal(now, job.class, job.try_size(), u16(job.reply_size())) is none
+  }) else return false
+
+  job = jobs.open[at]
+  id = @pay_for_request(now, job.class, job.try_size(), u16(job.reply_size()))
+  jobs.write_try(at, id, now, edit frame)
+  true
+}
+
+// Returns none if a request may go. The sizes are of whole frames, and 0 stands for no reply.
+fn Cellular.refusal(self, now: Moment, class: Class, request_size: Size, reply_size: u16) -> Wait? {
   claim if result is none {
     @meter.can_spend(ration.account_of(class), @cost(request_size, reply_size))
   }
@@ -82,34 +97,44 @@ pub fn Cellular.refusal(
   if @is_worth_trying(class, reply_size > 0, now) { none } else { :cellular_down }
 }
 
-// Pays for a request that has no refusal and for its reply, and returns the id for its frame.
-// `send` or `poll` has to have renewed the month by this clock.
-pub inline fn Cellular.pay(
+// Pays for a request that has no refusal, and notes that the link has been asked for a reply.
+inline fn Cellular.pay_for_request(
   edit self,
   now: Moment,
   class: Class,
   request_size: Size,
   reply_size: u16,
 ) -> u16 {
-  // Claims say nothing of a call that panics, so this shows that the panic can't be reached.
   proved require @meter.can_spend(ration.account_of(class), @cost(request_size, reply_size))
 
-  account = ration.account_of(class)
-  cost = @cost(request_size, reply_size)
-  if not @meter.spend(account, cost) { panic("rationing is stricter than the meter") }
-  @meter.carry_if_late(account, request_size, now)
-  id = @prepaid.take_id(now)
   if reply_size > 0 {
-    @prepaid.open(edit @meter, id, account, reply_size, now)
     @last_asked_at = now
     if class == :sales { @silence.record_sale(now) }
   }
 
+  @pay(now, ration.account_of(class), request_size, reply_size)
+}
+
+// Every frame that's sent is paid for here, with its largest answer. Returns the frame's id.
+inline fn Cellular.pay(
+  edit self,
+  now: Moment,
+  account: Account,
+  frame_size: Size,
+  answer_size: u16,
+) -> u16 {
+  // Claims say nothing of a call that panics, so this shows that the panic can't be reached.
+  proved require @meter.can_spend(account, @cost(frame_size, answer_size))
+
+  if not @meter.spend(account, @cost(frame_size, answer_size)) { panic("the caller found room") }
+  @meter.carry_if_late(account, frame_size, now)
+  id = @prepaid.take_id(now)
+  if answer_size > 0 { @prepaid.open(edit @meter, id, account, answer_size, now) }
   id
 }
 
-fn Cellular.cost(self, request_size: Size, reply_size: u16) -> Int {
-  @meter.plan.cost(request_size) + if reply_size == 0 { 0 } else { @meter.plan.cost(reply_size) }
+fn Cellular.cost(self, frame_size: Size, answer_size: u16) -> Int {
+  @meter.plan.cost(frame_size) + if answer_size == 0 { 0 } else { @meter.plan.cost(answer_size) }
 }
 
 // Sending into a dead link wastes the allowance. But heartbeats may have run out, so now and then a
@@ -131,11 +156,9 @@ pub fn Cellular.poll(edit self, now: Moment, is_needed: Bool, edit frame: List<u
   is_in_doubt = @health.is_healthy and @health.missed_latest()
   is_urgent = (is_needed or is_in_doubt) and @can_spare_heartbeat(now)
   if not is_urgent and not @pulse.is_due(routine_interval(@meter.plan), now) { return false }
-  if not @meter.spend(:heartbeats, heartbeat_cost(@meter.plan)) { return false }
+  if not @meter.can_spend(:heartbeats, heartbeat_cost(@meter.plan)) { return false }
 
-  @meter.carry_if_late(:heartbeats, wire.heartbeat_size, now)
-  id = @prepaid.take_id(now)
-  @prepaid.open(edit @meter, id, :heartbeats, wire.heartbeat_size, now)
+  id = @pay(now, :heartbeats, wire.heartbeat_size, wire.heartbeat_size)
   @pulse.start(id, now)
   wire.write_heartbeat(id, edit frame)
   true

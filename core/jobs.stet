@@ -29,6 +29,11 @@ pub fn Job.try_size(self) -> Int { wire.try_header_size + @payload.size }
 // Of the largest frame that may answer a try.
 pub fn Job.reply_size(self) -> Int { wire.job_reply_header_size + Int(@reply_room) }
 
+// A job may have been handed in before a restart, when max_frame_size was larger.
+pub fn fits_in_frame(job: Job, max_frame_size: u16) -> Bool {
+  max(job.try_size(), job.reply_size()) <= max_frame_size
+}
+
 // Where the gateway remembers a job. See seats.stet.
 pub fn seat_of(class: Class, number: Size) -> Size {
   Int(class) * jobs_per_class + number % jobs_per_class
