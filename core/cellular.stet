@@ -56,7 +56,7 @@ pub fn Cellular.send(
   reply_room: ReplyRoom,
   edit frame: List<u8>,
 ) -> Wait? {
-  @renew(now)
+  @advance(now)
   request_size = wire.request_header_size + payload.size
   reply_size = if reply_room == 0 { 0 } else { u16(wire.reply_header_size + reply_room) }
   if @refusal(now, class, request_size, reply_size) is some(reason) { return reason }
@@ -74,7 +74,7 @@ pub fn Cellular.send_try(
   max_frame_size: u16,
   edit frame: List<u8>,
 ) -> Bool {
-  @renew(now)
+  @advance(now)
   at = jobs.next_to_try(job => {
     fits_in_frame(job, max_frame_size)
       and @refusal(now, job.class, job.try_size(), u16(job.reply_size())) is none
@@ -148,7 +148,7 @@ fn Cellular.is_worth_trying(self, class: Class, wants_reply: Bool, now: Moment) 
 
 // Writes a heartbeat to `frame` and returns true, if one is due and can be paid for.
 pub fn Cellular.poll(edit self, now: Moment, is_needed: Bool, edit frame: List<u8>) -> Bool {
-  @renew(now)
+  @advance(now)
   if @pulse.take_miss(now) { @health.record_miss() }
   if @silence.has_lasted(now) { @health.condemn() }
   if not @pulse.is_due(urgent_interval, now) { return false }
@@ -185,7 +185,7 @@ fn Cellular.can_spare_heartbeat(self, now: Moment) -> Bool {
 pub fn Cellular.receive(edit self, now: Moment, frame: [u8]) -> Bool {
   claim if result { frame.size >= wire.reply_header_size }
 
-  @renew(now)
+  @advance(now)
   header = wire.read_header(frame)
   if header is some(:echo(id)) and @prepaid.settle(edit @meter, id, frame.size) {
     @silence = Silence.new()
@@ -205,6 +205,7 @@ pub fn Cellular.receive(edit self, now: Moment, frame: [u8]) -> Bool {
   false
 }
 
-fn Cellular.renew(edit self, now: Moment) {
-  if @meter.renew(now) { @prepaid.start_month() }
+// Each call that may count a byte begins with this, so that it counts in the right day and month.
+fn Cellular.advance(edit self, now: Moment) {
+  if @meter.advance(now) { @prepaid.start_month() }
 }

@@ -17,7 +17,7 @@ pub spec fn Jobs.may_be_tried(self, number: Int) -> Bool {
 // Whether the jobs that have ended are just those whose lifetimes' ends `now` has reached.
 pub spec fn Jobs.has_expired(self, before: Jobs, now: Moment) -> Bool {
   @has_only_expired(before, now) and every job in before.open {
-    if job.ends_at <= now { @ended.has(job.lapsed()) }
+    if job.ends_at <= now { @ended.has(job.given_up()) }
   }
 }
 
@@ -27,12 +27,12 @@ spec fn Jobs.has_only_expired(self, before: Jobs, now: Moment) -> Bool {
     and earlier <= @ended.size
     and @ended[..earlier] == before.ended
     and every at in earlier..@ended.size {
-      any job in before.open { job.ends_at <= now and @ended[at] == job.lapsed() }
+      any job in before.open { job.ends_at <= now and @ended[at] == job.given_up() }
     }
 }
 
 // The outcome of a job whose lifetime runs out, or that's cancelled.
-spec fn Job.lapsed(self) -> Outcome {
+spec fn Job.given_up(self) -> Outcome {
   Outcome { number: @number, class: @class, ending: if @tries == 0 { :unsent } else { :unknown } }
 }
 
@@ -77,5 +77,5 @@ pub spec fn Jobs.has_cancelled(self, before: Jobs, number: Int) -> Bool {
   at = before.open.find_where(job => job.number == number) else return false
   @next_number == before.next_number
     and @open == before.open[..at] + before.open[at + 1..]
-    and @ended == before.ended + [before.open[at].lapsed()]
+    and @ended == before.ended + [before.open[at].given_up()]
 }

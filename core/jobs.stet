@@ -120,7 +120,7 @@ pub fn Jobs.advance(edit self, now: Moment) {
   while @open.find_min_by(job => job.ends_at) is some(at) and @open[at].ends_at <= now {
     invariant @has_only_expired(old self, now)
     invariant every job in @open { (old @open).has(job) }
-    invariant every job in old @open { @open.has(job) or @ended.has(job.lapsed()) }
+    invariant every job in old @open { @open.has(job) or @ended.has(job.given_up()) }
     invariant @open_at(now) == (old self).open_at(now)
 
     @give_up(at)

@@ -1,4 +1,5 @@
-// Counts a month's cellular bytes, and refuses any that would break one of the plan's limits.
+// Counts a month's cellular bytes and each day's sales, and refuses any bytes that would break one
+// of the plan's limits.
 
 import ./days { DailySales }
 import ./plan { Month, Plan }
@@ -42,8 +43,8 @@ pub type Meter {
   // The day began with a count that was in range, so no refund can make today's sales overflow.
   claim @used.sales - @daily_sales.today <= 1 << 56
 
-  // Today's sales move with the count for sales, and only `renew` ends a day.
-  claim every method except [renew] {
+  // Today's sales move with the count for sales, and only `advance` ends a day.
+  claim every method except [advance] {
     before = old @daily_sales
     @daily_sales.today - before.today == @used.sales - old @used.sales
       and @daily_sales == DailySales { ..before, today: @daily_sales.today }
@@ -83,8 +84,7 @@ pub fn Meter.spend(edit self, account: Account, bytes: Size) -> Bool {
   claim if account == :sales and old @used.total() + bytes <= @plan.allowance { result }
 
   if not @can_spend(account, bytes) { return false }
-  @used.add(account, bytes)
-  if account == :sales { @daily_sales.today += bytes }
+  @count(account, bytes)
   true
 }
 
@@ -92,8 +92,13 @@ pub fn Meter.spend(edit self, account: Account, bytes: Size) -> Bool {
 pub fn Meter.refund(edit self, account: Account, bytes: Size) {
   require bytes <= @used.of(account)
 
-  @used.add(account, -bytes)
-  if account == :sales { @daily_sales.today -= bytes }
+  @count(account, -bytes)
+}
+
+// Every change to an account goes through here, so today's sales keep in step with the month's.
+fn Meter.count(edit self, account: Account, bytes: Int) {
+  @used.add(account, bytes)
+  if account == :sales { @daily_sales.today += bytes }
 }
 
 pub fn Meter.count_stray(edit self, bytes: Size) { @used.stray += bytes }
@@ -115,7 +120,7 @@ pub fn Meter.cancel_carry(edit self, account: Account, bytes: Size) {
 // Starts a new day or month if this one has ended, and returns whether the month is new. It never
 // goes back to an earlier month, or a clock that was reset and then corrected would bring a second
 // allowance.
-pub fn Meter.renew(edit self, now: Moment) -> Bool {
+pub fn Meter.advance(edit self, now: Moment) -> Bool {
   claim if result { now >= old @month.end and @month.start <= now < @month.end }
   claim if result {
     @used == old @carried

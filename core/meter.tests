@@ -32,8 +32,8 @@ test "a new month opens with what was carried, and setting the clock back doesn'
   meter.carry(:sales, 500)
   meter.cancel_carry(:sales, 200)
   meter.refund(:sales, 50)
-  expect not meter.renew(end - 1us) and meter.used == Usage { sales: 850 }
-  expect meter.renew(end) and meter.used == Usage { sales: 300 } and meter.carried == Usage {}
-  expect not meter.renew(Moment.epoch()) and not meter.renew(end + 1h)
+  expect not meter.advance(end - 1us) and meter.used == Usage { sales: 850 }
+  expect meter.advance(end) and meter.used == Usage { sales: 300 } and meter.carried == Usage {}
+  expect not meter.advance(Moment.epoch()) and not meter.advance(end + 1h)
   expect meter.month.start == end and meter.used == Usage { sales: 300 }
 }

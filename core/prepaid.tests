@@ -21,19 +21,19 @@ test "an answer is settled once, at its real size" {
 test "an answer that comes before midnight costs the next month nothing" {
   var (prepaid, books) = opened_at(month.end - 1s)
   expect prepaid.settle(edit books, 7, 40)
-  expect books.renew(month.end) and books.used.sales == 0
+  expect books.advance(month.end) and books.used.sales == 0
 }
 
 test "an answer that comes after midnight is counted in the new month" {
   var (prepaid, books) = opened_at(month.end - 2m)
-  expect books.renew(month.end) and books.used.sales == 128
+  expect books.advance(month.end) and books.used.sales == 128
   prepaid.start_month()
   expect prepaid.settle(edit books, 7, 40) and books.used.sales == 68
 }
 
 test "an answer that was lost long before midnight is forgotten" {
   var (prepaid, books) = opened_at(month.end - 121s)
-  expect books.renew(month.end) and books.used.sales == 0
+  expect books.advance(month.end) and books.used.sales == 0
   prepaid.start_month()
   expect not prepaid.settle(edit books, 7, 40)
 }
@@ -43,7 +43,7 @@ test "answers that share an id are each accepted once, and stay counted in full"
   expect books.spend(:other, 38)
   prepaid.open(edit books, 7, :other, 10, month.end - 1us)
   if each(true, false) {
-    expect books.renew(month.end)
+    expect books.advance(month.end)
     prepaid.start_month()
   }
 
@@ -65,7 +65,7 @@ test "answers that share an id can't take more than their month has paid" {
   expect books.spend(:other, 38)
   prepaid.open(edit books, 7, :other, 10, month.end - 90s)
   if each(true, false) {
-    expect books.renew(month.end) and books.used == Usage { other: 38 }
+    expect books.advance(month.end) and books.used == Usage { other: 38 }
     prepaid.start_month()
   } else {
     expect prepaid.settle(edit books, 7, 100)
@@ -100,7 +100,7 @@ test "midnight doesn't give back what answers that share an id have used" {
   var (prepaid, books) = opened_at(month.end - 2s)
   expect books.spend(:other, 38)
   prepaid.open(edit books, 7, :other, 10, month.end - 1s)
-  expect prepaid.settle(edit books, 7, 100) and books.renew(month.end)
+  expect prepaid.settle(edit books, 7, 100) and books.advance(month.end)
   prepaid.start_month()
   expect not prepaid.settle(edit books, 7, 11) and prepaid.settle(edit books, 7, 10)
 }
