@@ -43,8 +43,9 @@ pub fn Plan.month_at(self, now: Moment) -> Month? {
   if start <= now < end { Month { start, end } } else { none }
 }
 
-// Moves a saved month to this plan's midnights on the same dates. The billing day has no say, since
-// only the carrier knows when a new one takes effect.
+// Moves a saved month to this plan's midnights. That's exact if the saved offset tells its dates,
+// and a guess otherwise. A new billing day doesn't move the month's end, since only the carrier
+// knows when it takes effect.
 pub fn Plan.align(self, saved: Month, saved_offset: UtcOffset? = none) -> Month {
   claim if saved_offset is some(offset) and saved.ends_at_midnight(offset) {
     result.start + @utc_offset == saved.start + offset
@@ -54,12 +55,20 @@ pub fn Plan.align(self, saved: Month, saved_offset: UtcOffset? = none) -> Month 
   }
 
   if saved_offset is some(offset) and saved.ends_at_midnight(offset) {
-    shift = offset - @utc_offset
-    return Month { start: saved.start + shift, end: saved.end + shift }
+    saved.on_same_dates(offset, @utc_offset)
+  } else {
+    @guess_dates(saved)
   }
+}
 
-  // An old checkpoint has no offset, and a mended one may have the wrong one. So this guesses the
-  // dates from the plan, and leaves alone a month that ends on another day.
+fn Month.on_same_dates(self, old_offset: UtcOffset, new_offset: UtcOffset) -> Month {
+  shift = old_offset - new_offset
+  Month { start: @start + shift, end: @end + shift }
+}
+
+// An old checkpoint has no offset, and a mended one may have the wrong one. So this takes the
+// plan's own month, unless that ends a day or more from the saved one.
+fn Plan.guess_dates(self, saved: Month) -> Month {
   month = @month_at(saved.start + (saved.end - saved.start) / 2) else return saved
   if (month.end - saved.end).abs() < 24h { month } else { saved }
 }

@@ -33,7 +33,18 @@ test "the clock's last moment has no month" {
   expect Plan { allowance: 0, reserve: 0 }.month_at(Moment.epoch() + 1us * (1 << 59)) is none
 }
 
-test "a saved month follows a new offset, but not a new billing day" (
+test "a month that's saved with its offset follows any new one, and no new billing day" (
+  plan: Plan,
+  other: Plan,
+  now: Moment,
+) {
+  saved = plan.month_at(now) else return
+  shift = plan.utc_offset - other.utc_offset
+  expect other.align(saved, plan.utc_offset)
+    == Month { start: saved.start + shift, end: saved.end + shift }
+}
+
+test "a month whose dates are guessed follows a nearby offset, but not a new billing day" (
   plan: Plan,
   other: Plan,
   now: Moment,

@@ -214,7 +214,29 @@ test "what's on its way at midnight doesn't overdraw the new month" (
   }
 }
 
+// Plays the steps from a checkpoint that has this offset, and a month that's out by `shift`.
+fn Trial.play_shifted(edit self, utc_offset: Duration, shift: Duration, steps: [Step]) {
+  saved = @network.router.checkpoint()
+  month = Month { start: saved.month.start + shift, end: saved.month.end + shift }
+  @network.resume_router(Checkpoint { ..saved, month, utc_offset })
+  @play(steps)
+  @network.run(5m)
+  expect @network.router.month().start == @terms.midnight()
+}
+
 test "the rules hold when the month was begun with another offset" (
+  terms: Terms,
+  first_offset_minutes: OffsetMinutes,
+  steps: List<Step>,
+  lead: u8,
+  seed: Int,
+) {
+  var trial = Trial.new(terms, 1s * (Int(lead) + 1), seed)
+  shift = 1m * (terms.offset_minutes - first_offset_minutes)
+  trial.play_shifted(1m * first_offset_minutes, shift, steps)
+}
+
+test "the rules hold when the month doesn't fit its saved offset, so that its dates are guessed" (
   terms: Terms,
   shift_minutes: OffsetMinutes,
   steps: List<Step>,
@@ -222,13 +244,7 @@ test "the rules hold when the month was begun with another offset" (
   seed: Int,
 ) {
   var trial = Trial.new(terms, 1s * (Int(lead) + 1), seed)
-  saved = trial.network.router.checkpoint()
-  shift = 1m * shift_minutes
-  month = Month { start: saved.month.start + shift, end: saved.month.end + shift }
-  trial.network.resume_router(Checkpoint { ..saved, month })
-  trial.play(steps)
-  trial.network.run(5m)
-  expect trial.network.router.month().start == terms.midnight()
+  trial.play_shifted(1m * terms.offset_minutes, 1m * shift_minutes, steps)
 }
 
 fn may_lose_something(step: Step) -> Bool {
