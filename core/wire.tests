@@ -46,15 +46,18 @@ test "a job's frames read back" (header: Try, payload: List<u8>) {
   expect read_header(frame) == :job_reply(header.id, header.job) and frame[8..] == payload
 }
 
-test "a job's frame isn't one if its header is cut short or has no class" {
-  (tag, size) = each((u8(3), 7), (8, 11), (12, 12), (255, 12))
-  expect read_header(List.filled(size, tag)) is none
+test "a job's reply isn't one if its header is cut short" {
+  expect read_header(List.filled(each(0..8), u8(3))) is none
+}
+
+test "a datagram with no mark isn't a try, at any size up to the header's" {
+  expect read_header(List.filled(each(0..=16), each(u8(8), 12, 255))) is none
 }
 
 test "a try isn't one if it's cut short, or has an older release's tag or one with no class" {
   var frame = List<u8>()
   write_try(Try { id: 7, class: :sales, reply_room: 9, job: 5, index: 0 }, "", edit frame)
-  expect read_header(frame[..15]) is none
+  for size in 0..16 { expect read_header(frame[..size]) is none }
   frame[0] = each(u8(8), 11, 16, 255)
   expect read_header(frame) is none
 }
