@@ -17,14 +17,13 @@ pub type Progress =
   | serving(ArrivedTry)  // The try that arrived last, which the server's reply will answer.
   | replied(List<u8>)
 
-pub data Seat {
-  job: JobNumber,
-  tries_seen: Set<u16>,
-  progress: Progress,
-  newest_on_cellular: JobNumber?,  // No try of a later job has come to this seat on cellular.
-}
+pub data Seat { job: JobNumber, tries_seen: Set<u16>, progress: Progress }
 
-pub type Seats { seats: List<Seat?> } where seats.size == seat_count
+pub type Seats {
+  seats: List<Seat?>,
+  // For each seat, the highest job that a try has come for on cellular.
+  newest_on_cellular: List<JobNumber?>,
+} where seats.size == seat_count and newest_on_cellular.size == seat_count
   claim every place in @seats {
     if place is some(seat) and seat.progress is :serving(last) { last.header.job == seat.job }
   }
@@ -38,7 +37,9 @@ pub type Delivery =
   | kept     // No try can take it now, so it will answer the next.
   | dropped  // The job has ended, has a reply already, or was forgotten in a restart.
 
-pub fn Seats.new() -> Seats { Seats { seats: List.filled(seat_count, none) } }
+pub fn Seats.new() -> Seats {
+  Seats { seats: List.filled(seat_count, none), newest_on_cellular: List.filled(seat_count, none) }
+}
 
 // Whether this job, or a later one with its seat, has been passed to the server.
 pub spec fn Seats.has_passed(self, class: Class, job: JobNumber) -> Bool {
@@ -70,21 +71,31 @@ pub spec fn is_reply_to(header: Try, reply: [u8], frame: [u8]) -> Bool {
 
 pub fn Seats.receive(edit self, arrival: ArrivedTry, edit answer: List<u8>) -> Verdict {
   Try { class, job, index, .. } = arrival.header
-  edit place = @seats[seat_of(class, job)]
-  newest = if place is some(seat) { seat.newest_on_cellular } else { none }
-  is_first_on_cellular = arrival.link == :cellular and not (newest is some(other) and other >= job)
-  newest_on_cellular = if is_first_on_cellular { job } else { newest }
+  at = seat_of(class, job)
 
-  if edit place is some(seat) and seat.job >= job {
-    seat.newest_on_cellular = newest_on_cellular
-    if seat.job == job { return seat.take_later_try(arrival, edit answer) }
-
-    // Its job has ended and is forgotten, so only the first such try is known not to be a copy.
-    return if is_first_on_cellular { arrival.dismiss(edit answer) } else { :nothing }
+  // A job is passed on when it takes its seat, and a seat never goes back to an earlier job.
+  verdict = match edit @seats[at] {
+    some(seat) if seat.job == job => seat.take_later_try(arrival, edit answer)
+    some(seat) if seat.job > job => @take_forgotten_try(at, arrival, edit answer)
+    some(_) | none => {
+      @seats[at] = Seat { job, tries_seen: Set.of([index]), progress: :serving(arrival) }
+      :pass_on
+    }
   }
 
-  place = Seat { job, tries_seen: Set.of([index]), progress: :serving(arrival), newest_on_cellular }
-  :pass_on
+  if @is_first_on_cellular(at, arrival) { @newest_on_cellular[at] = job }
+  verdict
+}
+
+// The seat has forgotten this job's tries, so only its first on cellular is known not to be a copy.
+fn Seats.take_forgotten_try(self, at: Size, arrival: ArrivedTry, edit answer: List<u8>) -> Verdict {
+  if not @is_first_on_cellular(at, arrival) { return :nothing }
+  arrival.echo_if_cellular_sale(edit answer)
+}
+
+fn Seats.is_first_on_cellular(self, at: Size, arrival: ArrivedTry) -> Bool {
+  arrival.link == :cellular
+    and not (@newest_on_cellular[at] is some(newest) and newest >= arrival.header.job)
 }
 
 fn Seat.take_later_try(edit self, later: ArrivedTry, edit answer: List<u8>) -> Verdict {
@@ -94,7 +105,8 @@ fn Seat.take_later_try(edit self, later: ArrivedTry, edit answer: List<u8>) -> V
     :serving(earlier) => {
       @progress = :serving(later)
       is_in_time = is_recent(earlier.arrived_at, reply_limit, later.arrived_at)
-      if later.link == :broadband and is_in_time { earlier.dismiss(edit answer) } else { :nothing }
+      if later.link != :broadband or not is_in_time { return :nothing }
+      earlier.echo_if_cellular_sale(edit answer)
     }
     :replied(reply) => if later.answer(reply, edit answer) {
       :transmit(later.link)
@@ -106,7 +118,7 @@ fn Seat.take_later_try(edit self, later: ArrivedTry, edit answer: List<u8>) -> V
 
 // The router counts a sale's try against cellular until some answer comes there. So one whose job
 // is answered on broadband gets an echo, out of the room that it paid for.
-fn ArrivedTry.dismiss(self, edit frame: List<u8>) -> Verdict {
+fn ArrivedTry.echo_if_cellular_sale(self, edit frame: List<u8>) -> Verdict {
   if @link != :cellular or @header.class != :sales { return :nothing }
   wire.write_echo(@header.id, edit frame)
   :transmit(:cellular)
