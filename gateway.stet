@@ -163,18 +163,18 @@ pub fn Gateway.receive(
   answer.clear()
   match wire.read_header(frame) {
     some(:heartbeat(id)) => {
-      if not @is_fresh(link, id, now) { return :ignored }
+      if not @accept_id(link, id, now) { return :ignored }
       wire.write_echo(id, edit answer)
       :echo
     }
     some(:request(wire.Request { id, class, reply_room })) => {
-      if not @is_fresh(link, id, now) { return :ignored }
+      if not @accept_id(link, id, now) { return :ignored }
       ticket = Ticket { link, class, reply_room, id, arrived_at: now }
       :request(ticket, frame[wire.request_header_size..])
     }
     some(:job_try(sent)) => {
       // The window has to see the ids go by, but a seat knows better which tries are copies.
-      _ = @is_fresh(link, sent.id, now)
+      if link == :cellular { @cellular_ids.record(sent.id, now) }
       match @seats.receive(ArrivedTry { header: sent, link, arrived_at: now }, edit answer) {
         :nothing => :ignored
         :transmit(answer_link) => :answer(answer_link)
@@ -197,8 +197,9 @@ spec fn asking_id(header: wire.Header?) -> u16? {
   }
 }
 
-// A copy on broadband costs nothing, so it's passed on as any IP link would pass it.
-fn Gateway.is_fresh(edit self, link: Link, id: u16, now: Moment) -> Bool {
+// Remembers a cellular frame's id, and returns false for a copy. A copy on broadband costs nothing,
+// so it's passed on as any IP link would pass it.
+fn Gateway.accept_id(edit self, link: Link, id: u16, now: Moment) -> Bool {
   link == :broadband or @cellular_ids.accept(id, now)
 }
 

@@ -57,6 +57,19 @@ pub fn ReplayWindow.accept(edit self, id: u16, now: Moment) -> Bool {
     if other != id and @is_stale(other) { before.remembers(now) and before.is_stale(other) }
   }
 
+  @move_to(id, now)
+  lap = @lap_of(id)
+  replace(edit @laps[id], lap) != lap
+}
+
+// Remembers an id as `accept` does, for a caller that has its own way to tell a copy.
+pub fn ReplayWindow.record(edit self, id: u16, now: Moment) {
+  @move_to(id, now)
+  @laps[id] = @lap_of(id)
+}
+
+// Makes this id the newest, unless it's behind one that's still remembered.
+fn ReplayWindow.move_to(edit self, id: u16, now: Moment) {
   // A clock that's set back doesn't say how long it has been, so the wait starts again.
   @newest_at = @newest_at.map(then => min(then, now))
   if not is_recent(@newest_at, round_trip_limit, now) {
@@ -65,7 +78,8 @@ pub fn ReplayWindow.accept(edit self, id: u16, now: Moment) -> Bool {
   } else if 0 < id -% @newest < 0x8000 {
     (@newest, @lap, @newest_at) = (id, if id > @newest { @lap } else { @lap + 1 }, now)
   }
+}
 
-  lap = if id <= @newest { @lap } else { @lap - 1 }
-  replace(edit @laps[id], lap) != lap
+fn ReplayWindow.lap_of(self, id: u16) -> Int {
+  if id <= @newest { @lap } else { @lap - 1 }
 }
