@@ -43,7 +43,7 @@ internal fn stops_feeding_a_dead_link(
 
   var frame = List<u8>()
   for at in 0..3 {
-    invariant if reply_room > 0 { router.unanswered_sales() >= at }
+    invariant if reply_room > 0 { router.cellular.unanswered_sales() >= at }
 
     route = router.send(sales[at], :sales, payload, reply_room, edit frame)
     if route != :transmit(:cellular) { return true }

@@ -1,109 +1,19 @@
 // The terms that the Router's claims use. `before` and `after` are a router on each side of a call.
+// Those about the cellular link are in core/cellular_terms.stet and core/cellular_rules.stet.
 
 part of uplink
 
-// A change in each account, which is negative for a refund.
-spec data Change { sales: Int = 0, other: Int = 0, heartbeats: Int = 0, stray: Int = 0 }
-
-spec fn charge(account: Account, amount: Int) -> Change {
-  match account {
-    :sales => Change { sales: amount }
-    :other => Change { other: amount }
-    :heartbeats => Change { heartbeats: amount }
-  }
+// Whether the line is judged healthy, and its penalty is below the threshold.
+spec fn Router.may_use_broadband(self) -> Bool {
+  @is_healthy(:broadband) and @penalty() < @damper.damping.threshold
 }
 
-spec fn difference(before: Usage, after: Usage) -> Change {
-  Change {
-    sales: after.sales - before.sales,
-    other: after.other - before.other,
-    heartbeats: after.heartbeats - before.heartbeats,
-    stray: after.stray - before.stray,
-  }
-}
-
-// The month to count in. It changes only once it has ended, and then to the plan's month for `now`.
-spec fn Router.month_at(self, now: Moment) -> Month {
-  if now < @month().end { @month() } else { @cellular.meter.plan.month_at(now) else @month() }
-}
-
-// The count that a call starts from, which is what was carried over if it began a new month.
-spec fn opening(before: Router, after: Router) -> Usage {
-  if after.month() == before.month() { before.used() } else { before.cellular.meter.carried }
-}
-
-spec fn opening_total(before: Router, after: Router) -> Int { opening(before, after).total() }
-
-// What a call added to this month's count.
-spec fn added(before: Router, after: Router) -> Change {
-  difference(opening(before, after), after.used())
-}
-
-// What a call added to the count that the next month will start from.
-spec fn carried_over(before: Router, after: Router) -> Change {
-  start = if after.month() == before.month() { before.cellular.meter.carried } else { Usage {} }
-  difference(start, after.cellular.meter.carried)
-}
-
-// The most that the count for sales has grown by in one of this month's days, today included.
-spec fn Router.busiest_day(self) -> Int { busiest_of(@cellular.meter.daily_sales) }
-
-spec fn busiest_of(sales: DailySales) -> Int { max(sales.busiest_before_today, sales.today) }
-
-// Whether what's left would pay for the heartbeats' share, and for each remaining day's sales if it
-// were like the busiest.
-spec fn Router.has_enough_for_sales(self, now: Moment) -> Bool {
-  allowance = @cellular.meter.plan.allowance
-  heartbeats_to_come = max(allowance / 100 - @used().heartbeats, 0)
-  @used().total() + heartbeats_to_come + @busiest_day() * @month().days_left(now) <= allowance
-}
-
-// Whether an answer to what's sent now might be billed in the next month.
-spec fn Router.is_near_month_end(self, now: Moment) -> Bool { now + 2m >= @month().end }
-
-// Whether what's sent now might itself arrive in the next month.
-spec fn Router.may_arrive_next_month(self, now: Moment) -> Bool { now + 30s >= @month().end }
-
-// How much of a frame that's sent now, and of its answer, counts in the next month too.
-spec fn Router.to_carry(self, now: Moment, frame_cost: Int, answer_cost: Int) -> Int {
-  frame = if @may_arrive_next_month(now) { frame_cost } else { 0 }
-  answer = if @is_near_month_end(now) { answer_cost } else { 0 }
-  frame + answer
-}
-
-// Whether an answer with this id is still to come, and this much has been paid for it.
-spec fn Router.awaits(self, id: u16, account: Account, cost: Int) -> Bool {
-  entry = @cellular.prepaid.entries[id]
-  is_shared = entry.answers > 1 and entry.refund_to is none and entry.paid >= cost
-  is_shared or (entry.answers == 1 and entry.refund_to == some(account) and entry.paid == cost)
-}
-
-// Whether a call left alone the payments for every id but one. A new month drops some of them.
-spec fn keeps_payments(before: Router, after: Router, except_id: u16?) -> Bool {
-  after.month() != before.month() or every id: u16 {
-    some(id) == except_id
-      or after.cellular.prepaid.entries[id] == before.cellular.prepaid.entries[id]
-  }
-}
-
-// Whether a call that paid for one more answer still awaits any others that may come with its id.
-spec fn adds_payment(before: Router, after: Router, now: Moment, cost: Int) -> Bool {
-  id = before.cellular.prepaid.next_id
-  earlier = before.cellular.prepaid.entries[id]
-  entry = after.cellular.prepaid.entries[id]
-  may_come =
-    after.month() == before.month() and earlier.answers > 0 and now - earlier.opened_at < 2m
-  keeps_payments(before, after, id)
-    and entry.opened_at == now
-    and if may_come {
-      entry.answers == earlier.answers + 1 and entry.paid == earlier.paid + cost
-    }
-}
-
-spec fn answer_id(frame: [u8]) -> u16? {
-  match wire.read_header(frame) {
-    some(:echo(id) | :reply(id) | :job_reply(id, _)) => id
-    some(:heartbeat(_) | :request(_) | :job_try(_)) | none => none
+// Whether a job fits in a frame while broadband is in use, or else has a way on cellular.
+spec fn Router.has_way_for(self, job: Job) -> Bool {
+  if @active_link() == :broadband {
+    jobs.has_room_in_frames(job, @max_frame_size)
+  } else {
+    @cellular.has_way_for(job, @max_frame_size)
   }
 }
 
@@ -111,67 +21,77 @@ spec fn try_in(frame: [u8]) -> wire.Try? {
   if wire.read_header(frame) is some(:job_try(header)) { header } else { none }
 }
 
-// Of a frame that `poll` wrote, the account that should pay, and the largest answer that it allows.
-spec fn payer_of(frame: [u8]) -> Account {
-  header = try_in(frame) else return :heartbeats
-  if header.class == :sales { :sales } else { :other }
-}
+// The rest are what `poll` claims.
 
-spec fn answer_size(frame: [u8]) -> Int {
+// It writes a try, a heartbeat or nothing. A try takes broadband exactly when a plain packet would,
+// and both it and its reply fit in a frame.
+spec fn is_polled_frame(after: Router, link: Link?, frame: [u8]) -> Bool {
   if try_in(frame) is some(header) {
-    promised.job_reply_header_size + Int(header.reply_room)
+    largest = max(frame.size, promised.job_reply_header_size + header.reply_room)
+    link == some(if after.may_use_broadband() { Link.broadband } else { :cellular })
+      and largest <= after.max_frame_size
+  } else if link is none {
+    frame.is_empty()
   } else {
-    promised.echo_size
+    wire.read_header(frame) is some(:heartbeat(_)) and frame.size == promised.heartbeat_size
   }
 }
 
-// Whether a job fits in a frame, and either broadband is in use or it's a sale that cellular is
-// healthy enough for and has room for.
-spec fn Router.has_way_for(self, job: Job) -> Bool {
-  terms = @cellular.meter.plan
-  cost = promised.try_header_size
-    + job.payload.size
-    + promised.job_reply_header_size
-    + job.reply_room
-    + 2 * terms.packet_overhead
-  has_room = @used().total() + cost <= terms.allowance
-  max(promised.try_header_size + job.payload.size, promised.job_reply_header_size + job.reply_room)
-      <= @max_frame_size
-    and (@active_link() == :broadband
-      or (job.class == :sales and @is_healthy(:cellular) and has_room))
+// A heartbeat goes out on broadband once the last one is an interval old, and no sooner.
+spec fn paces_broadband(
+  before: Router,
+  after: Router,
+  now: Moment,
+  link: Link?,
+  frame: [u8],
+) -> Bool {
+  is_sent = link == some(:broadband) and try_in(frame) is none
+  if before.pulse.is_in_time(now) { return not is_sent and after.pulse == before.pulse }
+  is_sent
+    and wire.read_header(frame) is some(:heartbeat(id))
+    and after.pulse.awaited == some(id)
+    and after.pulse.last_at == some(now)
 }
 
-// What had been paid for a datagram that arrives on cellular, or none if it's a stray.
-spec fn Router.payment_for(self, now: Moment, frame: [u8]) -> prepaid.Entry? {
-  id = answer_id(frame) else return none
-  saved = @cellular.prepaid.entries[id]
-  entry = if @month_at(now) == @month() { saved } else { saved.in_next_month() }
-  cost = frame.size + @cellular.meter.plan.packet_overhead
-  if entry.answers > 0 and cost <= entry.paid { entry } else { none }
+// The line fails when it misses once too often, and each failure is penalized once.
+spec fn judges_broadband(before: Router, after: Router, now: Moment) -> Bool {
+  if not before.pulse.is_overdue(now) { return after.damper == before.damper }
+  has_failed = before.is_healthy(:broadband) and before.damper.health.is_on_last_chance()
+  damping = before.damper.damping
+  raised = max(min(before.penalty() + damping.per_failure, damping.ceiling), before.penalty())
+  after.is_healthy(:broadband) == (before.is_healthy(:broadband) and not has_failed)
+    and after.penalty() == if has_failed { raised } else { before.penalty() }
+    and after.damper.health.chances() <= max(before.damper.health.chances() - 1, 0)
 }
 
-// How many sales have asked cellular for a reply since an answer last came, counting up to three.
-spec fn Router.unanswered_sales(self) -> Int { @cellular.silence.sales }
+// A poll that writes a heartbeat for broadband goes no further.
+spec fn Router.looks_at_cellular(self, now: Moment) -> Bool { @pulse.is_in_time(now) }
 
-// When the third of them went out, or the earliest that a poll's clock has read since.
-spec fn Router.third_sale_at(self) -> Moment? { @cellular.silence.since }
+// Cellular turns sick when the third unanswered sale is 2 minutes old, or else only by missing a
+// heartbeat. Setting the clock back to before that sale starts the 2 minutes again.
+spec fn judges_cellular(before: Router, after: Router, now: Moment) -> Bool {
+  is_looking = before.looks_at_cellular(now)
+  is_silent = is_looking and before.cellular.third_sale_at() is some(third) and now - third >= 2m
+  is_judged = if is_silent or not before.is_healthy(:cellular) {
+    not after.is_healthy(:cellular)
+  } else {
+    after.is_healthy(:cellular) or before.cellular.pulse.is_overdue(now)
+  }
 
-// The part of the count that no refund can take back, and no later answer can use.
-spec fn Router.spent(self) -> Int { @used().total() - @cellular.prepaid.paid() }
-
-// The same part of the count that the next month will start from.
-spec fn Router.spent_next_month(self) -> Int {
-  @cellular.meter.carried.total() - @cellular.prepaid.carried()
+  is_judged
+    and if before.cellular.third_sale_at() is some(at) {
+      after.cellular.third_sale_at() == some(if is_looking { min(at, now) } else { at })
+    }
 }
 
-// Whether a call that saw these bytes cross the link counted them for good, and lost no others.
-spec fn keeps_counted(before: Router, after: Router, crossed: Int) -> Bool {
-  earlier = if after.month() == before.month() { before.spent() } else { before.spent_next_month() }
-  after.spent() >= earlier + crossed
-}
-
-// The same for the next month, of a call that sent these bytes and can't know which will be billed.
-spec fn keeps_counted_next_month(before: Router, after: Router, now: Moment, sent: Int) -> Bool {
-  earlier = if after.month() == before.month() { before.spent_next_month() } else { 0 }
-  after.spent_next_month() >= earlier + if after.may_arrive_next_month(now) { sent } else { 0 }
+// Lifetimes run out first, and then at most one job that's due is tried.
+spec fn advances_jobs(before: Jobs, after: Jobs, now: Moment, frame: [u8]) -> Bool {
+  after.has_expired(before, now)
+    and if try_in(frame) is some(header) {
+      after.has_tried(before.open_at(now), frame, now)
+        and before.may_be_tried(header.job)
+        and not after.may_end_unsent(header.job)
+    } else {
+      after.open == before.open_at(now)
+    }
 }

@@ -7,11 +7,14 @@ pub module
 part laws, terms
 
 import bytes { Bytes }
-import ./core/cellular { Cellular }
+import ./core/cellular {
+  Cellular, Change, added, answer_id, busiest_of, carried_over, charge, follows_cellular_rules,
+  keeps_counted, keeps_counted_next_month, keeps_payments,
+}
 import ./core/damper { Damper }
 import ./core/days
 import ./core/jobs
-import ./core/meter { Account, Meter }
+import ./core/meter { Meter }
 import ./core/plan
 import ./core/prepaid
 import ./core/promised
@@ -147,12 +150,12 @@ pub fn Router.resume(settings: Settings, saved: Checkpoint) -> Router {
     and result.cellular.prepaid.next_id == saved.next_id
   claim result.penalty() == saved.penalty
   claim result.is_healthy(:broadband) == saved.is_broadband_healthy
-  claim result.is_healthy(:cellular) and result.unanswered_sales() == 0
+  claim result.is_healthy(:cellular) and result.cellular.unanswered_sales() == 0
   claim result.cellular.meter.plan == settings.plan and result.damper.damping == settings.damping
   claim result.heartbeat_interval == settings.heartbeat_interval
   claim result.max_frame_size == settings.max_frame_size
   claim result.jobs == saved.jobs
-  claim result.busiest_day() == busiest_of(saved.daily_sales)
+  claim result.cellular.busiest_day() == busiest_of(saved.daily_sales)
 
   month = settings.plan.align(saved.month, saved.utc_offset)
   daily_sales = saved.daily_sales.align(saved.month, month)
@@ -213,111 +216,37 @@ pub fn Router.send(
   reply_room: Size,
   edit frame: List<u8>,
 ) -> Route fails TooLarge {
-  spec terms = old @cellular.meter.plan
-  spec reply_cost = if reply_room == 0 {
-    0
-  } else {
-    promised.reply_header_size + reply_room + terms.packet_overhead
-  }
+  spec link = if succeeds and result is :transmit(chosen) { some(chosen) } else { none }
+  spec request_size = promised.request_header_size + payload.size
+  spec reply_size = promised.reply_header_size + reply_room
 
-  spec cost = promised.request_header_size + payload.size + terms.packet_overhead + reply_cost
-
-  claim fails
-    == (max(promised.request_header_size + payload.size, promised.reply_header_size + reply_room)
-      > @max_frame_size)
-  claim @cellular.meter.plan == terms and @damper == old @damper and @jobs == old @jobs
-  claim frame.size
-    == if succeeds and result is :transmit(_) {
-      promised.request_header_size + payload.size
-    } else {
-      0
-    }
-
-  // Broadband is taken exactly when it's healthy and its penalty is below the threshold.
-  claim if succeeds {
-    (result == :transmit(:broadband))
-      == (@is_healthy(:broadband) and @penalty() < @damper.damping.threshold)
-  }
-
-  // A cellular packet is counted with its largest reply, and both fit.
-  claim if succeeds and result == :transmit(:cellular) {
-    @used().total() == opening_total(old self, self) + cost
-      and @used().total() <= terms.allowance - if class == :sales { 0 } else { terms.reserve }
-      and class != :bulk
-  } else {
-    @used().total() == opening_total(old self, self)
-  }
-
-  // It's charged to its class's account in the month that's running, and nothing else is charged.
-  spec is_cellular = succeeds and result == :transmit(:cellular)
-  spec account = if class == :sales { Account.sales } else { :other }
-
+  claim fails == (max(request_size, reply_size) > @max_frame_size)
+  claim @damper == old @damper and @jobs == old @jobs
+  claim if succeeds { (link == some(:broadband)) == @may_use_broadband() }
+  claim follows_cellular_rules(old @cellular, @cellular, now, link == some(:cellular), frame)
   claim @month()
-    == if fails or result == :transmit(:broadband) {
-      old @month()
-    } else {
-      (old self).month_at(now)
-    }
+    == if fails or link == some(:broadband) { old @month() } else { (old @cellular).month_at(now) }
 
-  claim added(old self, self) == charge(account, if is_cellular { cost } else { 0 })
-  claim carried_over(old self, self)
-    == charge(account, if is_cellular { @to_carry(now, cost - reply_cost, reply_cost) } else { 0 })
-
-  claim if is_cellular and class != :sales { @has_enough_for_sales(now) }
-
-  // The frame asks for the room that was paid for, and its reply will be expected.
-  claim if succeeds and result is :transmit(link) {
+  // The frame is this packet, so what's paid for is the room that was asked for.
+  claim if link is none {
+    frame.is_empty()
+  } else {
     wire.read_header(frame) is some(:request(request))
       and request.class == class
       and request.reply_room == reply_room
       and frame[promised.request_header_size..] == payload
-      and if link == :cellular {
-        request.id == old @cellular.prepaid.next_id
-          and if reply_room > 0 { @awaits(request.id, account, reply_cost) }
-      }
   }
 
-  claim if is_cellular and reply_room > 0 {
-    adds_payment(old self, self, now, reply_cost)
-  } else {
-    keeps_payments(old self, self, none)
-  }
-
-  claim @cellular.prepaid.next_id
-    == old @cellular.prepaid.next_id +% if is_cellular { 1 } else { 0 }
-
-  // Whichever month the carrier bills the frame in has counted it for good.
-  spec sent = if is_cellular {
-    promised.request_header_size + payload.size + terms.packet_overhead
-  } else {
-    0
-  }
-
-  claim keeps_counted(old self, self, sent)
-  claim keeps_counted_next_month(old self, self, now, sent)
-
-  // Only a sale that asks cellular for a reply can count against it, and not before a poll.
-  spec is_asking = is_cellular and class == :sales and reply_room > 0
-  spec unanswered = (old self).unanswered_sales()
-
-  claim @unanswered_sales() == if is_asking { min(unanswered + 1, 3) } else { unanswered }
-  claim @third_sale_at()
-    == if is_asking and unanswered == 2 { some(now) } else { (old self).third_sale_at() }
+  // Only a poll judges cellular by its unanswered sales.
   claim @is_healthy(:cellular) == old @is_healthy(:cellular)
-
-  // A sick link takes only sales, and none within 30 seconds of one that asked for a reply.
-  claim @cellular.last_asked_at
-    == if is_cellular and reply_room > 0 { some(now) } else { old @cellular.last_asked_at }
-  claim if is_cellular and not @is_healthy(:cellular) {
-    class == :sales and not (old @cellular.last_asked_at is some(at) and 0s <= now - at < 30s)
-  }
+  claim if (old @cellular).third_sale_at() is some(at) { @cellular.third_sale_at() == some(at) }
 
   // A sale never waits while there's a working link and room for it.
-  claim if succeeds
-      and class == :sales
-      and @is_healthy(:cellular)
-      and opening_total(old self, self) + cost <= terms.allowance {
-    result is :transmit(_)
+  claim if succeeds and class == :sales and @is_healthy(:cellular) {
+    terms = @cellular.meter.plan
+    reply_cost = if reply_room == 0 { 0 } else { reply_size + terms.packet_overhead }
+    cost = request_size + terms.packet_overhead + reply_cost
+    link is not none or cellular.opening(old @cellular, @cellular).total() + cost > terms.allowance
   }
 
   frame.clear()
@@ -447,141 +376,17 @@ pub fn Router.collect(edit self) -> Outcome? {
 // transmit it on. Call it until it returns none, at least once in each heartbeat_interval, or up to
 // 5% later.
 pub fn Router.poll(edit self, now: Moment, edit frame: List<u8>) -> Link? {
-  spec terms = old @cellular.meter.plan
-  spec is_cellular = result == some(:cellular)
-  spec is_heartbeat_due = not (old @pulse).is_in_time(now)  // On broadband.
-
-  claim @cellular.meter.plan == terms
-  claim if try_in(frame) is none {
-    frame.size == if result is none { 0 } else { promised.heartbeat_size }
-  }
-
-  // A try takes broadband exactly when a plain packet would, and it fits in a frame.
-  claim if try_in(frame) is some(header) {
-    is_usable = @is_healthy(:broadband) and @penalty() < @damper.damping.threshold
-    result == some(if is_usable { Link.broadband } else { :cellular })
-      and max(frame.size, promised.job_reply_header_size + header.reply_room) <= @max_frame_size
-  }
+  claim is_polled_frame(self, result, frame)
+  claim advances_jobs(old @jobs, @jobs, now, frame)
+  claim paces_broadband(old self, self, now, result, frame)
+  claim judges_broadband(old self, self, now)
+  claim judges_cellular(old self, self, now)
+  claim follows_cellular_rules(old @cellular, @cellular, now, result == some(:cellular), frame)
+  claim @month()
+    == if (old self).looks_at_cellular(now) { (old @cellular).month_at(now) } else { old @month() }
 
   // Only an echo lowers the penalty, so neither silence nor the clock alone can.
   claim @penalty() >= old @penalty()
-
-  // The line fails when it misses once too often, and each failure is penalized once.
-  spec is_miss = (old @pulse).is_overdue(now)
-  spec has_failed =
-    is_miss and old @is_healthy(:broadband) and old @damper.health.is_on_last_chance()
-  spec damping = old @damper.damping
-
-  claim if not is_miss { @damper == old @damper }
-  claim @is_healthy(:broadband) == (old @is_healthy(:broadband) and not has_failed)
-  claim @penalty()
-    == if has_failed {
-      max(min(old @penalty() + damping.per_failure, damping.ceiling), old @penalty())
-    } else {
-      old @penalty()
-    }
-
-  claim if is_miss {
-    @damper.health.chances() <= max(old @damper.health.chances() - 1, 0)
-  }
-
-  // A heartbeat goes out on broadband once the last one is an interval old, and no sooner.
-  claim (result == some(:broadband) and try_in(frame) is none) == is_heartbeat_due
-  claim if is_heartbeat_due {
-    wire.read_header(frame) is some(:heartbeat(id))
-      and @pulse.awaited == some(id)
-      and @pulse.last_at == some(now)
-  } else {
-    @pulse == old @pulse
-  }
-
-  // Cellular turns sick when the third unanswered sale is 2 minutes old, or else only by missing a
-  // heartbeat. Setting the clock back to before that sale starts the 2 minutes again.
-  spec looks_at_cellular = not is_heartbeat_due
-  spec third_at = (old self).third_sale_at()
-  spec is_silent = looks_at_cellular and third_at is some(at) and now - at >= 2m
-
-  claim if is_silent or not old @is_healthy(:cellular) {
-    not @is_healthy(:cellular)
-  } else {
-    @is_healthy(:cellular) or (old @cellular.pulse).is_overdue(now)
-  }
-
-  // A sale's try counts among the unanswered sales, and a sick link takes one as it would a packet.
-  spec unanswered = (old self).unanswered_sales()
-
-  claim @unanswered_sales()
-    == if is_cellular and payer_of(frame) == :sales { min(unanswered + 1, 3) } else { unanswered }
-  claim @third_sale_at()
-    == if looks_at_cellular and third_at is some(at) {
-      some(min(at, now))
-    } else if is_cellular and payer_of(frame) == :sales and unanswered == 2 {
-      some(now)
-    } else {
-      third_at
-    }
-
-  claim @cellular.last_asked_at
-    == if is_cellular and try_in(frame) is not none {
-      some(now)
-    } else {
-      old @cellular.last_asked_at
-    }
-
-  claim if is_cellular and try_in(frame) is some(header) and not @is_healthy(:cellular) {
-    header.class == :sales
-      and not (old @cellular.last_asked_at is some(at) and 0s <= now - at < 30s)
-  }
-
-  // A cellular frame is counted with its largest answer, and only a sale takes from the reserve.
-  claim if is_cellular {
-    account = payer_of(frame)
-    cost = frame.size + answer_size(frame) + 2 * terms.packet_overhead
-    @used().total() == opening_total(old self, self) + cost
-      and @used().total() <= terms.allowance - if account == :sales { 0 } else { terms.reserve }
-      and (account != :heartbeats or 100 * @used().heartbeats <= terms.allowance)
-      and try_in(frame)?.class != some(:bulk)
-  } else {
-    @used().total() == opening_total(old self, self)
-  }
-
-  claim if is_cellular and payer_of(frame) == :other { @has_enough_for_sales(now) }
-
-  // It's charged to its own account in the month that's running, and nothing else is charged.
-  claim @month() == if looks_at_cellular { (old self).month_at(now) } else { old @month() }
-  claim {
-    sent = if is_cellular { frame.size + terms.packet_overhead } else { 0 }
-    answer = if is_cellular { answer_size(frame) + terms.packet_overhead } else { 0 }
-    added(old self, self) == charge(payer_of(frame), sent + answer)
-      and carried_over(old self, self) == charge(payer_of(frame), @to_carry(now, sent, answer))
-      and keeps_counted(old self, self, sent)
-      and keeps_counted_next_month(old self, self, now, sent)
-  }
-
-  claim if is_cellular {
-    id = old @cellular.prepaid.next_id
-    answer = answer_size(frame) + terms.packet_overhead
-    (wire.read_header(frame) == some(:heartbeat(id)) or try_in(frame)?.id == some(id))
-      and @awaits(id, payer_of(frame), answer)
-      and adds_payment(old self, self, now, answer)
-  } else {
-    keeps_payments(old self, self, none)
-  }
-
-  claim @cellular.prepaid.next_id
-    == old @cellular.prepaid.next_id +% if is_cellular { 1 } else { 0 }
-
-  // Lifetimes run out first, and then at most one job that's due is tried.
-  spec found = (old @jobs).open_at(now)
-
-  claim @jobs.has_expired(old @jobs, now)
-  claim if try_in(frame) is some(header) {
-    @jobs.has_tried(found, frame, now)
-      and (old @jobs).may_be_tried(header.job)
-      and not @jobs.may_end_unsent(header.job)
-  } else {
-    @jobs.open == found
-  }
 
   // No job that's due waits on broadband, and no sale while there's a working link and room for it.
   claim if result is none {
@@ -608,6 +413,25 @@ fn Router.poll_broadband(edit self, now: Moment, edit frame: List<u8>) -> Bool {
 
 // Writes the next try that's due and may go, and returns its link.
 fn Router.send_try(edit self, now: Moment, edit frame: List<u8>) -> Link? {
+  claim follows_cellular_rules(old @cellular, @cellular, now, result == some(:cellular), frame)
+  claim if (old @cellular).month_at(now) == old @month() { @month() == old @month() }
+  claim if (old frame).is_empty() { is_polled_frame(self, result, frame) }
+  claim if result is none {
+    @jobs == old @jobs and frame == old frame
+  } else {
+    @jobs.has_tried(old @jobs.open, frame, now)
+  }
+
+  claim @jobs.ended == old @jobs.ended and @jobs.next_number == old @jobs.next_number
+  claim @is_healthy(:cellular) == old @is_healthy(:cellular)
+  claim if (old @cellular).third_sale_at() is some(third) {
+    @cellular.third_sale_at() == some(third)
+  }
+
+  claim if result is none {
+    every job in @jobs.open { job.resting_since is not none or not @has_way_for(job) }
+  }
+
   if @damper.is_usable() {
     at = try @jobs.next_to_try(job => jobs.fits_in_frame(job, @max_frame_size))
     @jobs.write_try(at, 0, now, edit frame)
@@ -631,11 +455,11 @@ pub fn Router.receive(edit self, now: Moment, link: Link, frame: [u8]) -> [u8]? 
     0
   }
 
-  spec payment = if link == :cellular { (old self).payment_for(now, frame) } else { none }
+  spec payment = if link == :cellular { (old @cellular).payment_for(now, frame) } else { none }
 
-  claim @month() == if link == :cellular { (old self).month_at(now) } else { old @month() }
-  claim keeps_counted(old self, self, cost)
-  claim keeps_counted_next_month(old self, self, now, 0)
+  claim @month() == if link == :cellular { (old @cellular).month_at(now) } else { old @month() }
+  claim keeps_counted(old @cellular, @cellular, cost)
+  claim keeps_counted_next_month(old @cellular, @cellular, now, 0)
   claim @cellular.prepaid.next_id == old @cellular.prepaid.next_id
   claim @cellular.last_asked_at == old @cellular.last_asked_at
   claim if link == :broadband { identical(@cellular, old @cellular) }
@@ -643,17 +467,23 @@ pub fn Router.receive(edit self, now: Moment, link: Link, frame: [u8]) -> [u8]? 
   // An answer that was paid for gives back the room that it didn't use. All else is a stray.
   claim if payment is some(entry) {
     if entry.refund_to is some(account) {
-      added(old self, self) == charge(account, cost - entry.paid)
-        and carried_over(old self, self) == charge(account, -Int(entry.carried))
+      added(old @cellular, @cellular) == charge(account, cost - entry.paid)
+        and carried_over(old @cellular, @cellular) == charge(account, -Int(entry.carried))
     } else {
-      added(old self, self) == Change {} and carried_over(old self, self) == Change {}
+      added(old @cellular, @cellular) == Change {}
+        and carried_over(old @cellular, @cellular) == Change {}
     }
   } else {
-    added(old self, self) == Change { stray: cost } and carried_over(old self, self) == Change {}
+    added(old @cellular, @cellular) == Change { stray: cost }
+      and carried_over(old @cellular, @cellular) == Change {}
   }
 
   // Each payment is used once, so a copy is a stray.
-  claim keeps_payments(old self, self, if payment is none { none } else { answer_id(frame) })
+  claim keeps_payments(
+    old @cellular,
+    @cellular,
+    if payment is none { none } else { answer_id(frame) },
+  )
   claim if payment is some(entry) and answer_id(frame) is some(id) {
     @cellular.prepaid.entries[id].answers < entry.answers
   }
@@ -681,7 +511,7 @@ pub fn Router.receive(edit self, now: Moment, link: Link, frame: [u8]) -> [u8]? 
   claim if payment is none {
     @cellular.silence == old @cellular.silence and @cellular.health == old @cellular.health
   } else {
-    @unanswered_sales() == 0 and @third_sale_at() is none
+    @cellular.unanswered_sales() == 0 and @cellular.third_sale_at() is none
   }
 
   // Only the awaited echo, on broadband and in time, speaks for the line, and it does so once.

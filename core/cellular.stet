@@ -1,10 +1,14 @@
 // The cellular link. Every frame that crosses it passes through here, and is counted.
 
+part cellular_rules, cellular_terms
+
+import ./days { DailySales }
 import ./health { Health }
-import ./jobs { Jobs, fits_in_frame }
-import ./meter { Account, Meter }
-import ./plan { Plan, longest_month }
-import ./prepaid { Awaited, Prepaid }
+import ./jobs { Job, Jobs, fits_in_frame, has_room_in_frames }
+import ./meter { Account, Meter, Usage }
+import ./plan { Month, Plan, longest_month }
+import ./prepaid { Awaited, Entry, Prepaid }
+import ./promised
 import ./pulse { Pulse }
 import ./ration { Wait }
 import ./silence { Silence }
@@ -56,6 +60,8 @@ pub fn Cellular.send(
   reply_room: ReplyRoom,
   edit frame: List<u8>,
 ) -> Wait? {
+  claim follows_cellular_rules(old self, self, now, result is none, frame)
+
   @advance(now)
   request_size = wire.request_header_size + payload.size
   reply_size = if reply_room == 0 { 0 } else { u16(wire.reply_header_size + reply_room) }
@@ -74,16 +80,39 @@ pub fn Cellular.send_try(
   max_frame_size: u16,
   edit frame: List<u8>,
 ) -> Bool {
-  @advance(now)
-  at = jobs.next_to_try(job => {
-    fits_in_frame(job, max_frame_size)
-      and @refusal(now, job.class, job.try_size(), u16(job.reply_size())) is none
-  }) else return false
+  claim follows_cellular_rules(old self, self, now, result, frame)
+  claim @meter.plan == old @meter.plan and @meter.month == (old self).month_at(now)
+  claim if (old self).third_sale_at() is some(third) { @third_sale_at() == some(third) }
+  claim if not result {
+    every job in jobs.open {
+      job.resting_since is not none or not @has_way_for(job, max_frame_size)
+    }
+  }
 
+  @advance(now)
+  at = jobs.next_to_try(job => @may_try(job, max_frame_size, now)) else return false
   job = jobs.open[at]
+  prove @health.is_healthy or (job.class == :sales and not @was_asked_lately(now))
   id = @pay_for_request(now, job.class, job.try_size(), u16(job.reply_size()))
+  spec overhead = @meter.plan.packet_overhead
+  spec sent = Sent.request(id, job.class, job.try_size() + overhead, job.reply_size() + overhead)
+  prove sent.is_paid_for(old self, self, now)
+  prove sent.is_within_limits(self, now)
+  prove sent.is_counted_as_unanswered(old self, self, now)
+  prove sent.spares_a_sick_link(old self, self, now)
   jobs.write_try(at, id, now, edit frame)
+  prove read_sent(frame, overhead) == some(sent)
   true
+}
+
+fn Cellular.may_try(self, job: Job, max_frame_size: u16, now: Moment) -> Bool {
+  claim if @has_way_for(job, max_frame_size) { result }
+  claim if result {
+    @health.is_healthy or (job.class == :sales and not @was_asked_lately(now))
+  }
+
+  fits_in_frame(job, max_frame_size)
+    and @refusal(now, job.class, job.try_size(), u16(job.reply_size())) is none
 }
 
 // Returns none if a request may go. The sizes are of whole frames, and 0 stands for no reply.
@@ -107,6 +136,13 @@ inline fn Cellular.pay_for_request(
 ) -> u16 {
   proved require @meter.can_spend(ration.account_of(class), @cost(request_size, reply_size))
 
+  spec overhead = old @meter.plan.packet_overhead
+  spec reply_cost = if reply_size == 0 { 0 } else { Int(reply_size) + overhead }
+  spec sent = Sent.request(result, class, request_size + overhead, reply_cost)
+
+  claim sent.is_paid_for(old self, self, now) and sent.is_counted_as_unanswered(old self, self, now)
+  claim if (old self).third_sale_at() is some(third) { @third_sale_at() == some(third) }
+
   if reply_size > 0 {
     @last_asked_at = now
     if class == :sales { @silence.record_sale(now) }
@@ -125,6 +161,12 @@ inline fn Cellular.pay(
 ) -> u16 {
   // Claims say nothing of a call that panics, so this shows that the panic can't be reached.
   proved require @meter.can_spend(account, @cost(frame_size, answer_size))
+
+  spec overhead = old @meter.plan.packet_overhead
+  spec answer_cost = if answer_size == 0 { 0 } else { Int(answer_size) + overhead }
+  spec sent = Sent { id: result, payer: account, cost: frame_size + overhead, answer_cost }
+
+  claim sent.is_paid_for(old self, self, now)
 
   if not @meter.spend(account, @cost(frame_size, answer_size)) { panic("the caller found room") }
   @meter.carry_if_late(account, frame_size, now)
@@ -148,6 +190,14 @@ fn Cellular.is_worth_trying(self, class: Class, wants_reply: Bool, now: Moment) 
 
 // Writes a heartbeat to `frame` and returns true, if one is due and can be paid for.
 pub fn Cellular.poll(edit self, now: Moment, is_needed: Bool, edit frame: List<u8>) -> Bool {
+  claim follows_cellular_rules(old self, self, now, result, frame)
+  claim @meter.month == (old self).month_at(now) and @month_at(now) == @meter.month
+  claim if result {
+    wire.read_header(frame) is some(:heartbeat(_)) and frame.size == promised.heartbeat_size
+  } else {
+    frame == old frame
+  }
+
   @advance(now)
   if @pulse.take_miss(now) { @health.record_miss() }
   if @silence.has_lasted(now) { @health.condemn() }
@@ -207,5 +257,7 @@ pub fn Cellular.receive(edit self, now: Moment, frame: [u8]) -> Bool {
 
 // Each call that may count a byte begins with this, so that it counts in the right day and month.
 fn Cellular.advance(edit self, now: Moment) {
+  claim @meter.month == (old self).month_at(now) and pays_for_nothing(old self, self, now)
+
   if @meter.advance(now) { @prepaid.start_month() }
 }

@@ -79,3 +79,9 @@ pub spec fn Jobs.has_cancelled(self, before: Jobs, number: Int) -> Bool {
     and @open == before.open[..at] + before.open[at + 1..]
     and @ended == before.ended + [before.open[at].given_up()]
 }
+
+// Whether a job's try and its largest reply are both within this size.
+pub spec fn has_room_in_frames(job: Job, max_frame_size: Int) -> Bool {
+  promised.try_header_size + job.payload.size <= max_frame_size
+    and promised.job_reply_header_size + job.reply_room <= max_frame_size
+}

@@ -151,7 +151,12 @@ pub fn Jobs.next_to_try(self, may_go: pure fn(Job) -> Bool) -> Size? {
 pub fn Jobs.write_try(edit self, at: Size, id: u16, now: Moment, edit frame: List<u8>) {
   require at < @open.size
 
-  claim if (old @open)[at].resting_since is none { @has_tried(old @open, frame, now) }
+  spec tried = (old @open)[at]
+
+  claim if tried.resting_since is none { @has_tried(old @open, frame, now) }
+  claim frame.size == tried.try_size()
+  claim wire.read_header(frame) is some(:job_try(sent))
+    and (sent.id, sent.class, sent.reply_room) == (id, tried.class, tried.reply_room)
 
   edit job = @open[at]
 
