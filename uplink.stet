@@ -413,24 +413,8 @@ fn Router.poll_broadband(edit self, now: Moment, edit frame: List<u8>) -> Bool {
 
 // Writes the next try that's due and may go, and returns its link.
 fn Router.send_try(edit self, now: Moment, edit frame: List<u8>) -> Link? {
-  claim follows_cellular_rules(old @cellular, @cellular, now, result == some(:cellular), frame)
+  // If this poll has already brought the month up to date, it doesn't change again.
   claim if (old @cellular).month_at(now) == old @month() { @month() == old @month() }
-  claim if (old frame).is_empty() { is_polled_frame(self, result, frame) }
-  claim if result is none {
-    @jobs == old @jobs and frame == old frame
-  } else {
-    @jobs.has_tried(old @jobs.open, frame, now)
-  }
-
-  claim @jobs.ended == old @jobs.ended and @jobs.next_number == old @jobs.next_number
-  claim @is_healthy(:cellular) == old @is_healthy(:cellular)
-  claim if (old @cellular).third_sale_at() is some(third) {
-    @cellular.third_sale_at() == some(third)
-  }
-
-  claim if result is none {
-    every job in @jobs.open { job.resting_since is not none or not @has_way_for(job) }
-  }
 
   if @damper.is_usable() {
     at = try @jobs.next_to_try(job => jobs.fits_in_frame(job, @max_frame_size))

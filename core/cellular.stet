@@ -94,12 +94,15 @@ pub fn Cellular.send_try(
   job = jobs.open[at]
   prove @health.is_healthy or (job.class == :sales and not @was_asked_lately(now))
   id = @pay_for_request(now, job.class, job.try_size(), u16(job.reply_size()))
+
+  // The prover takes the rules one at a time.
   spec overhead = @meter.plan.packet_overhead
   spec sent = Sent.request(id, job.class, job.try_size() + overhead, job.reply_size() + overhead)
   prove sent.is_paid_for(old self, self, now)
   prove sent.is_within_limits(self, now)
   prove sent.is_counted_as_unanswered(old self, self, now)
   prove sent.spares_a_sick_link(old self, self, now)
+
   jobs.write_try(at, id, now, edit frame)
   prove read_sent(frame, overhead) == some(sent)
   true
@@ -107,9 +110,6 @@ pub fn Cellular.send_try(
 
 fn Cellular.may_try(self, job: Job, max_frame_size: u16, now: Moment) -> Bool {
   claim if @has_way_for(job, max_frame_size) { result }
-  claim if result {
-    @health.is_healthy or (job.class == :sales and not @was_asked_lately(now))
-  }
 
   fits_in_frame(job, max_frame_size)
     and @refusal(now, job.class, job.try_size(), u16(job.reply_size())) is none

@@ -3,7 +3,7 @@
 
 part of cellular
 
-// Whether a call kept all of the rules, if it wrote `frame` for cellular and if it didn't.
+// Whether a call kept all of the rules. `is_sent` says whether it wrote `frame` for cellular.
 pub spec fn follows_cellular_rules(
   before: Cellular,
   after: Cellular,

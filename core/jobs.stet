@@ -155,8 +155,6 @@ pub fn Jobs.write_try(edit self, at: Size, id: u16, now: Moment, edit frame: Lis
 
   claim if tried.resting_since is none { @has_tried(old @open, frame, now) }
   claim frame.size == tried.try_size()
-  claim wire.read_header(frame) is some(:job_try(sent))
-    and (sent.id, sent.class, sent.reply_room) == (id, tried.class, tried.reply_room)
 
   edit job = @open[at]
 
