@@ -1,43 +1,24 @@
 // A Router and a Gateway, joined by two simulated links. Use it to try a plan against outages.
 //
-// The simulated carrier keeps its own bill, from the datagrams that it carries and nothing else.
+// A Network keeps the time, and moves each datagram to its next stop. What the links, the server
+// and the carrier do with it is in simulated/.
 
 pub module
 
 import random
 import ./core/wire
 import ./gateway { Gateway, Ticket }
+import ./simulated/carrier
+import ./simulated/links
+import ./simulated/servers
 import ./uplink { Checkpoint, Class, JobNumber, Link, Outcome, Route, Router, Settings }
 
-// How a link treats each datagram, in either direction. `loss` and `copies` are probabilities.
-pub data Conditions {
-  delay: Duration = 20ms,
-  jitter: Duration = 0s,  // Up to this much is added to the delay, which reorders datagrams.
-  loss: F64 = 0.0,
-  copies: F64 = 0.0,
-} where delay >= 0s and jitter >= 0s and 0.0 <= loss <= 1.0 and 0.0 <= copies <= 1.0
+pub type Conditions = links.Conditions
+pub type Server = servers.Server
+pub type Purpose = carrier.Purpose
+pub type Charge = carrier.Charge
 
 pub const dead: Conditions = Conditions { loss: 1.0 }
-
-// How the server behind the gateway answers. The gateway refuses a reply that takes a minute,
-// unless it's a job's.
-pub data Server {
-  delay: Duration = 0s,
-  jitter: Duration = 0s,         // Up to this much is added to the delay.
-  is_size_random: Bool = false,  // Otherwise a reply fills `percent_of_room`, rounded up.
-  percent_of_room: Int = 75,
-} where delay >= 0s and jitter >= 0s and 0 < percent_of_room <= 100
-
-pub type Purpose = traffic(Class) | heartbeat | unasked
-
-// A line of the carrier's bill. A datagram is billed even if it's then lost.
-pub data Charge {
-  at: Moment,          // When it was sent, which is when some carriers bill it.
-  arrives_at: Moment,  // When the others do. One that's lost takes the link's delay.
-  purpose: Purpose,
-  bytes: Int,
-  is_missed: Bool = false,  // It came unasked, and a power cut kept it out of the checkpoint.
-}
 
 pub data Tally { on_broadband: Int = 0, on_cellular: Int = 0, waited: Int = 0, answered: Int = 0 }
 
@@ -47,13 +28,16 @@ pub data JobTry { at: Moment, job: JobNumber, link: Link }
 // A job that the server was given. Its reply is random bytes, so that two can be told apart.
 pub data Serving { at: Moment, job: JobNumber, reply: List<u8> }
 
-// A reply waits at the server until it's time to send it down. A job's has no header until then.
-type Leg = up | at_server | serving(gateway.Job) | down
+type Stop =
+  | gateway
+  | router
+  | plain_reply_ready      // The server holds a reply until then.
+  | job_done(gateway.Job)  // The datagram is the server's reply, which has no header yet.
 
 type Datagram {
+  next_stop: Stop,
   arrives_at: Moment,
   link: Link,
-  leg: Leg,
   purpose: Purpose,
   frame: List<u8>,
   pair: Int? = none,  // A copy and its original have the same number.
@@ -114,7 +98,7 @@ pub fn Network.offer(edit self, class: Class, size: Size, reply_room: Size) -> R
     :wait(_) => tally.waited += 1
   }
 
-  if route is :transmit(link) { @transmit(link, :up, :traffic(class), frame) }
+  if route is :transmit(link) { @transmit(link, :gateway, :traffic(class), frame) }
   route
 }
 
@@ -147,7 +131,13 @@ pub fn Network.collect(edit self) -> Outcome? {
 // Someone else sends the router a datagram on cellular, as a port scan would. It arrives at once.
 pub fn Network.scan(edit self, size: Size) {
   frame = List.filled(size, u8(0xff))
-  @deliver(Datagram { arrives_at: @now, link: :cellular, leg: :down, purpose: :unasked, frame })
+  @deliver(Datagram {
+    next_stop: :router,
+    arrives_at: @now,
+    link: :cellular,
+    purpose: :unasked,
+    frame,
+  })
 }
 
 // Cuts the router's power. It starts again at once, from its checkpoint.
@@ -168,21 +158,14 @@ pub fn Network.cut_power(edit self, span: Duration) {
 pub fn Network.restart_gateway(edit self) -> Int {
   @gateway = Gateway.new()
   @in_flight.unordered().sum(datagram => {
-    is_copy = datagram.link == :cellular and datagram.leg == :up and datagram.purpose == :unasked
+    is_copy =
+      datagram.link == :cellular and datagram.next_stop == :gateway and datagram.purpose == :unasked
     if is_copy {
-      largest_answer(datagram.frame) + @settings.plan.packet_overhead
+      carrier.billed_size(@settings.plan, carrier.largest_answer_size(datagram.frame))
     } else {
       0
     }
   })
-}
-
-fn largest_answer(frame: [u8]) -> Int {
-  match wire.read_header(frame) {
-    some(:request(request)) => wire.reply_header_size + request.reply_room
-    some(:job_try(sent)) => wire.job_reply_header_size + sent.reply_room
-    else => wire.heartbeat_size
-  }
 }
 
 // Starts the router again from any checkpoint.
@@ -229,29 +212,26 @@ fn Network.poll(edit self) {
       @tries.push(JobTry { at: @now, job: sent.job, link })
     }
 
-    @transmit(link, :up, purpose_of(frame), frame)
+    @transmit(link, :gateway, carrier.purpose_of(frame), frame)
   }
-}
-
-// Of a frame that `poll` wrote.
-fn purpose_of(frame: [u8]) -> Purpose {
-  if wire.read_header(frame) is some(:job_try(sent)) { :traffic(sent.class) } else { :heartbeat }
 }
 
 fn Network.deliver(edit self, take datagram: Datagram) {
   @now = datagram.arrives_at
-  match datagram.leg {
-    :up => @serve(datagram.link, datagram.frame)
-    :at_server => @transmit(datagram.link, :down, datagram.purpose, datagram.frame)
-    :serving(job) => @reply_to_job(job, datagram.frame)
-    :down => {
-      if datagram.link == :cellular { @note_arrival(datagram) }
-      if not @has_power { return }
-      @keep_saved()
-      if @router.receive(@now, datagram.link, datagram.frame) is some([class, ..]) {
-        @tallies[class].answered += 1
-      }
-    }
+  match datagram.next_stop {
+    :gateway => @reach_gateway(datagram.link, datagram.frame)
+    :router => @reach_router(datagram)
+    :plain_reply_ready => @transmit(datagram.link, :router, datagram.purpose, datagram.frame)
+    :job_done(job) => @finish_job(job, datagram.frame)
+  }
+}
+
+fn Network.reach_router(edit self, datagram: Datagram) {
+  if datagram.link == :cellular { @note_arrival(datagram) }
+  if not @has_power { return }
+  @keep_saved()
+  if @router.receive(@now, datagram.link, datagram.frame) is some([class, ..]) {
+    @tallies[class].answered += 1
   }
 }
 
@@ -266,100 +246,67 @@ fn Network.note_arrival(edit self, datagram: Datagram) {
   }
 }
 
-fn Network.serve(edit self, link: Link, frame: [u8]) {
+fn Network.reach_gateway(edit self, link: Link, frame: [u8]) {
   var answer = List<u8>()
   match take @gateway.receive(@now, link, frame, edit answer) {
     :ignored => {}
-    :echo => @transmit(link, :down, :heartbeat, answer)
-    :request(ticket, _) => if ticket.reply_room > 0 { @reply(ticket) }
+    :echo => @transmit(link, :router, :heartbeat, answer)
+    :answer(answer_link) => @transmit(answer_link, :router, carrier.purpose_of(frame), answer)
+    :request(ticket, _) => @start_request(ticket)
     :job(job, _) => @start_job(job, link)
-    :answer(answer_link) => @transmit(answer_link, :down, purpose_of(frame), answer)
   }
 }
 
-// Each byte of a reply is its request's class, so that the bakery can tell whose it is.
-fn Network.reply(edit self, take ticket: Ticket) {
-  class = ticket.class
-  (size, ready_at) = @plan_reply(@server, ticket.reply_room)
-  var frame = List<u8>()
-  link = ticket.reply(ready_at, List.filled(size, u8(Int(class))), edit frame) catch refusal {
-    if refusal == :too_late { return }
-    panic("the reply fits its room")
-  }
-
-  @in_flight.push(
-    Datagram { arrives_at: ready_at, link, leg: :at_server, purpose: :traffic(class), frame },
-    is_sooner,
-  )
+fn Network.start_request(edit self, take ticket: Ticket) {
+  (link, purpose) = (ticket.link, Purpose.traffic(ticket.class))
+  (arrives_at, frame) = servers.serve_request(@server, ticket, @now, edit @rng) else return
+  @schedule(Datagram { next_stop: :plain_reply_ready, arrives_at, link, purpose, frame })
 }
 
 fn Network.start_job(edit self, job: gateway.Job, link: Link) {
-  (size, ready_at) = @plan_reply(@own_servers.get(job.number) else @server, job.reply_room)
-  reply = @rng.bytes(size)
+  server = @own_servers.get(job.number) else @server
+  (arrives_at, reply) = servers.serve_job(server, job, @now, edit @rng)
   @served.push(Serving { at: @now, job: job.number, reply })
   purpose = Purpose.traffic(job.class)
-  @in_flight.push(
-    Datagram { arrives_at: ready_at, link, leg: :serving(job), purpose, frame: reply },
-    is_sooner,
-  )
+  @schedule(Datagram { next_stop: :job_done(job), arrives_at, link, purpose, frame: reply })
 }
 
-fn Network.reply_to_job(edit self, job: gateway.Job, reply: [u8]) {
+fn Network.finish_job(edit self, job: gateway.Job, reply: [u8]) {
   var frame = List<u8>()
   delivery = @gateway.reply(@now, job, reply, edit frame) catch _ { panic("it fits its room") }
-  if delivery is :transmit(link) { @transmit(link, :down, :traffic(job.class), frame) }
-}
-
-// How large the server's reply will be, and when it will be ready.
-fn Network.plan_reply(edit self, server: Server, room: Size) -> (Size, Moment) {
-  share = (server.percent_of_room * room).ceil_div(100)
-  size = if server.is_size_random { @rng.between(1, room) } else { share }
-  (size, @now + server.delay + if server.jitter > 0s { @up_to(server.jitter) } else { 0s })
+  if delivery is :transmit(link) { @transmit(link, :router, :traffic(job.class), frame) }
 }
 
 // Copies are made on the Internet, so the carrier only bills those that come down to the bakery.
-fn Network.transmit(edit self, link: Link, leg: Leg, purpose: Purpose, frame: [u8]) {
-  if link == :cellular and leg == :up { @save() }
+fn Network.transmit(edit self, link: Link, next_stop: Stop, purpose: Purpose, frame: [u8]) {
+  if link == :cellular and next_stop == :gateway { @save() }
   conditions = match link {
     :broadband => @broadband
     :cellular => @cellular
   }
 
-  if @rng.chance(conditions.loss) {
-    @charge(link, purpose, frame, @now + conditions.delay)
-    return
+  match links.draw_fate(conditions, @now, edit @rng) {
+    :lost => @charge(link, purpose, frame, @now + conditions.delay)
+    :arrives(arrives_at) => {
+      @charge(link, purpose, frame, arrives_at)
+      @schedule(Datagram { next_stop, arrives_at, link, purpose, frame })
+    }
+    :arrives_twice(arrives_at, again_at) => {
+      @charge(link, purpose, frame, arrives_at)
+      @pair_count += 1
+      original = Datagram { next_stop, arrives_at, link, purpose, frame, pair: @pair_count }
+      @schedule(Datagram { ..original, arrives_at: again_at, purpose: :unasked })
+      @schedule(original)
+    }
   }
-
-  var arrives_at = @arrival_time(conditions), pair: Int? = none
-  if @rng.chance(conditions.copies) {
-    // The two are alike, so the one that nobody asked for is whichever comes second.
-    other = @arrival_time(conditions)
-    second = max(arrives_at, other) + 1us
-    @pair_count += 1
-    pair = @pair_count
-    @in_flight.push(
-      Datagram { arrives_at: second, link, leg, purpose: :unasked, frame, pair },
-      is_sooner,
-    )
-    arrives_at = min(arrives_at, other)
-  }
-
-  @charge(link, purpose, frame, arrives_at)
-  @in_flight.push(Datagram { arrives_at, link, leg, purpose, frame, pair }, is_sooner)
-}
-
-fn Network.arrival_time(edit self, conditions: Conditions) -> Moment {
-  @now + conditions.delay + @up_to(conditions.jitter)
-}
-
-fn Network.up_to(edit self, longest: Duration) -> Duration {
-  1us * @rng.below(longest.micros() + 1)
 }
 
 fn Network.charge(edit self, link: Link, purpose: Purpose, frame: [u8], arrives_at: Moment) {
   if link == :broadband { return }
-  bytes = frame.size + @settings.plan.packet_overhead
+  bytes = carrier.billed_size(@settings.plan, frame.size)
   @bill.push(Charge { at: @now, arrives_at, purpose, bytes })
 }
+
+fn Network.schedule(edit self, take datagram: Datagram) { @in_flight.push(datagram, is_sooner) }
 
 fn is_sooner(a: Datagram, b: Datagram) -> Bool { a.arrives_at < b.arrives_at }
