@@ -1,7 +1,7 @@
 // A Router and a Gateway, joined by two simulated links. Use it to try a plan against outages.
 //
-// A Network keeps the time, and moves each datagram to its next stop. What the links, the server
-// and the carrier do with it is in simulated/.
+// A Network keeps the time, and moves each datagram to its next stop. What the router's host, the
+// links, the server and the carrier do with it is in simulated/.
 
 pub module
 
@@ -9,6 +9,7 @@ import random
 import ./core/wire
 import ./gateway { Gateway, Ticket }
 import ./simulated/carrier
+import ./simulated/host { Host }
 import ./simulated/links
 import ./simulated/servers
 import ./uplink { Checkpoint, Class, JobNumber, Link, Outcome, Route, Router, Settings }
@@ -20,6 +21,7 @@ pub type Charge = carrier.Charge
 
 pub const dead: Conditions = Conditions { loss: 1.0 }
 
+// `answered` counts each reply that reaches the bakery, so broadband's copies count too.
 pub data Tally { on_broadband: Int = 0, on_cellular: Int = 0, waited: Int = 0, answered: Int = 0 }
 
 // A try that the router transmitted.
@@ -55,19 +57,11 @@ pub type Network {
   tallies: [Tally; 4] = [Tally {}; 4],
   own_servers: Map<Int, Server> = Map(),  // By job.
   settings: Settings,
-  // The checkpoint is saved only before each try or transmission on cellular, and after handing
-  // in, cancelling or collecting a job, which is the least that's safe. It's none while it's the
-  // same as the router's, so that a burst doesn't have to list the awaited answers for each packet.
-  saved: Checkpoint? = none,
-  charges_when_saved: Size = 0,
-  pair_count: Int = 0,
-  // The pairs whose original has come down since the last save, or was forgotten in a power cut.
-  unsaved_pairs: List<Int> = [],
-  forgotten_pairs: Set<Int> = Set(),
-  has_power: Bool = true,
+  host: Host = Host.new(),
   gateway: Gateway = Gateway.new(),
   next_poll_at: Moment,
   in_flight: Heap<Datagram> = Heap(),
+  pair_count: Int = 0,
   rng: random.Rng,
 }
 
@@ -89,8 +83,8 @@ pub fn Network.is_quiet(self) -> Bool {
 pub fn Network.offer(edit self, class: Class, size: Size, reply_room: Size) -> Route
     fails uplink.TooLarge {
   var frame = List<u8>()
-  if @now >= @router.month().end { @keep_saved() }  // Even a packet that waits renews the month.
-  route = @router.send(@now, class, List.filled(size, u8(0)), reply_room, edit frame)
+  payload = List.filled(size, u8(0))
+  route = @host.send(edit @router, @now, class, payload, reply_room, edit frame)
   edit tally = @tallies[Int(class)]
   match route {
     :transmit(:broadband) => tally.on_broadband += 1
@@ -112,19 +106,19 @@ pub fn Network.hand_in(
   server: Server? = none,
 ) -> JobNumber fails uplink.JobRefused {
   job = @router.hand_in(@now, class, List.filled(size, u8(0)), reply_room, lifetime)
-  @save()
+  @host.save()
   if server is some(own) { @own_servers[job] = own }
   job
 }
 
 pub fn Network.cancel(edit self, job: Int) fails uplink.CancelRefused {
   @router.cancel(job)
-  @save()
+  @host.save()
 }
 
 pub fn Network.collect(edit self) -> Outcome? {
   outcome = try @router.collect()
-  @save()
+  @host.save()
   outcome
 }
 
@@ -140,17 +134,16 @@ pub fn Network.scan(edit self, size: Size) {
   })
 }
 
-// Cuts the router's power. It starts again at once, from its checkpoint.
+// Saves the router's checkpoint, and starts it again from that at once.
 pub fn Network.reboot_router(edit self) { @resume_router(@router.checkpoint()) }
 
-// Cuts the router's power without warning. After `span` it starts again from what was last saved.
+// Cuts the router's power without warning. After `span` it starts again from what was last saved,
+// which was at the latest try, transmission on cellular, restart or call about a job. A real host
+// saves more often, so it wouldn't forget the penalty as this can.
 pub fn Network.cut_power(edit self, span: Duration) {
-  @has_power = false
+  @host.power_off()
   @run(span)
-  @has_power = true
-  for edit charge in @bill[@charges_when_saved..] { charge.is_missed = charge.purpose == :unasked }
-  @forgotten_pairs.extend(@unsaved_pairs)
-  @resume_router(@saved else @router.checkpoint())
+  @resume_router(@host.power_on(@router, edit @bill))
 }
 
 // The gateway forgets its jobs and frames, so it may answer the copies that are on their way
@@ -171,18 +164,7 @@ pub fn Network.restart_gateway(edit self) -> Int {
 // Starts the router again from any checkpoint.
 pub fn Network.resume_router(edit self, checkpoint: Checkpoint) {
   @router = Router.resume(@settings, checkpoint)
-  @save()
-}
-
-fn Network.save(edit self) {
-  @saved = none
-  @charges_when_saved = @bill.size
-  @unsaved_pairs.clear()
-}
-
-// Call this before the router changes in a way that won't be saved.
-fn Network.keep_saved(edit self) {
-  if @saved is none { @saved = @router.checkpoint() }
+  @host.save()
 }
 
 pub fn Network.run(edit self, span: Duration) {
@@ -203,12 +185,8 @@ pub fn Network.run(edit self, span: Duration) {
 fn Network.poll(edit self) {
   @now = @next_poll_at
   @next_poll_at += @settings.heartbeat_interval
-  if not @has_power { return }
-  @keep_saved()
-  var frame = List<u8>()
-  while @router.poll(@now, edit frame) is some(link) {
+  for (link, frame) in take @host.poll(edit @router, @now) {
     if wire.read_header(frame) is some(:job_try(sent)) {
-      @save()
       @tries.push(JobTry { at: @now, job: sent.job, link })
     }
 
@@ -227,22 +205,16 @@ fn Network.deliver(edit self, take datagram: Datagram) {
 }
 
 fn Network.reach_router(edit self, datagram: Datagram) {
-  if datagram.link == :cellular { @note_arrival(datagram) }
-  if not @has_power { return }
-  @keep_saved()
-  if @router.receive(@now, datagram.link, datagram.frame) is some([class, ..]) {
-    @tallies[class].answered += 1
+  Datagram { link, purpose, frame, pair, .. } = datagram
+  if link == :cellular and purpose == :unasked {
+    @charge(link, purpose, frame, @now)
+    @host.note_unasked(pair, edit @bill)
+  } else if link == :cellular and pair is some(number) {
+    @host.note_original(number)
   }
-}
 
-// If a power cut kept an answer from the router, its copy takes its place. The two are alike, so
-// it's as though the copy had come first, and been missed.
-fn Network.note_arrival(edit self, datagram: Datagram) {
-  if datagram.purpose == :unasked {
-    @charge(:cellular, :unasked, datagram.frame, @now)
-    @bill[@bill.size - 1].is_missed = datagram.pair is some(pair) and @forgotten_pairs.has(pair)
-  } else if datagram.pair is some(pair) {
-    @unsaved_pairs.push(pair)
+  if @host.receive(edit @router, @now, link, frame) is some([class, ..]) {
+    @tallies[class].answered += 1
   }
 }
 
@@ -278,8 +250,13 @@ fn Network.finish_job(edit self, job: gateway.Job, reply: [u8]) {
 }
 
 // Copies are made on the Internet, so the carrier only bills those that come down to the bakery.
-fn Network.transmit(edit self, link: Link, next_stop: Stop, purpose: Purpose, frame: [u8]) {
-  if link == :cellular and next_stop == :gateway { @save() }
+fn Network.transmit(
+  edit self,
+  link: Link,
+  next_stop: Stop,
+  purpose: Purpose,
+  take frame: List<u8>,
+) {
   conditions = match link {
     :broadband => @broadband
     :cellular => @cellular
