@@ -256,7 +256,7 @@ pub fn Cellular.receive(edit self, now: Moment, frame: [u8]) -> Bool {
 }
 
 // Each call that may count a byte begins with this, so that it counts in the right day and month.
-fn Cellular.advance(edit self, now: Moment) {
+inline fn Cellular.advance(edit self, now: Moment) {
   claim @meter.month == (old self).month_at(now) and pays_for_nothing(old self, self, now)
 
   if @meter.advance(now) { @prepaid.start_month() }
