@@ -1,84 +1,50 @@
 # uplink
-Moves a bakery's traffic to a metered cellular link when its broadband is sick. It judges both links by heartbeats of 3 bytes, keeps traffic off a line that bounces, projects the allowance to the month's end, and holds back a reserve for the registers. A request that's handed in as a job is retried until it's answered, and served only once.
+When a bakery's broadband fails, its registers have to move to a cellular link with a small monthly allowance. This package decides when to move, and what may move. It judges both links by tiny heartbeats, keeps traffic off a line that bounces, counts every cellular byte, and holds back a reserve for sales.
 
-The package does no input or output. You pass in the time and the datagrams that arrive, and transmit the frames that it writes.
+It is a tunnel with two ends, and it does no input or output. Your program, the *host*, passes in the time and the datagrams that arrive, and transmits the frames that the package writes.
 
 | Module | What it has |
 |-|-|
-| uplink | `Router`, the bakery's end of the tunnel |
-| gateway | `Gateway`, the far end, which sends only what the router has paid for |
-| simulation | `Network`, which joins the two by simulated links, with a carrier that keeps its own bill, of when each datagram is sent and when it arrives. It can also carry jobs, slow the server, cut the power and restart the gateway |
+| uplink | `Router` is the bakery's end. |
+| gateway | `Gateway` is the far end, beside your server. It sends only what the router has paid for. |
+| simulation | `Network` joins the two by simulated links, so that you can try a plan against outages and power cuts. |
 
-## A sale during an outage
-Add the package with `stet add DIR bakery/uplink`.
+Start with [the example](#send-a-sale-through-an-outage), and then read what [a host](#what-a-host-must-do) and [a register](#what-a-register-must-do) must do. Read [the limits](#limits) before you rely on it. [How sure it is](#how-sure-it-is) says what is proved and what is only tested.
 
-```stet
-import bakery/uplink { Plan, Router, Settings }
-import bakery/uplink/gateway { Gateway }
+## Send a sale through an outage
+Hand a sale to the router as a *job*. The router tries it until it's answered or its lifetime runs out, and the gateway passes it to the server only once. Add the package with `stet add DIR bakery/uplink`, and run this program.
 
-fn main() {
-  var now = Clock.now(), frame = List<u8>(), answer = List<u8>()
-  var router = Router.new(Settings { plan: Plan { allowance: 50_000_000, reserve: 10_000_000 } }, now)
-  var far_end = Gateway.new()
-
-  // Broadband is dead, so only the heartbeats on cellular get through.
-  for _ in 0..4 {
-    now += 1s
-    while router.poll(now, edit frame) is some(link) {
-      if link == :cellular and far_end.receive(now, link, frame, edit answer) is :echo {
-        _ = router.receive(now, link, answer)
-      }
-    }
-  }
-
-  // The sale pays for a reply of up to 200 bytes, and gets back what the reply doesn't use.
-  :transmit(link) = router.send(now, :sales, "2 baguettes", 200, edit frame) else return
-  // A real router saves router.checkpoint() here, before the frame leaves.
-  :request(ticket, _) = take far_end.receive(now, link, frame, edit answer) else return
-  _ = ticket.reply(now, "approved", edit answer)
-  reply = router.receive(now, link, answer) else return
-  Console.print("{reply.utf8_lossy()} by {link}, {router.used().total()} bytes used")
-}
-```
-It prints `approved by cellular, 145 bytes used`. In a real router:
-- Call `poll` until it returns none, at least once in each `heartbeat_interval`, which is a second by default. Polls may be uneven, and up to 5% further apart than that. Transmit each frame as soon as you can after it's written.
-- Give `receive` every datagram that arrives, whoever sent it.
-- Save `checkpoint()` whenever it has changed, and always before you transmit on cellular. `bytes.encode` writes it, in about 120 bytes and 16 more for each answer that's awaited, so a burst is cheaper with one save before it's all transmitted. After a restart, call `Router.resume` and not `new`.
-- Keep a packet that's told to `:wait`, and offer it again later. The router doesn't queue or retransmit plain packets. If you resend one, the server may see it twice, so make a card payment a job.
-- The tunnel neither encrypts nor authenticates, so run it on a private network. If you wrap it in something that does, add those bytes to the plan's `packet_overhead`.
-- **A stray datagram can pass for a plain packet or its reply by accident.** About 1 random datagram in 70 does at the gateway, and 1 in 260 at the router on broadband, so check what they hold. Fewer than one in a billion passes for a job's try.
-
-## A sale as a job
 ```stet
 import bakery/uplink { Ending, Plan, Router, Settings }
 import bakery/uplink/gateway { Gateway }
 
 fn main() {
   var now = Clock.now(), frame = List<u8>(), answer = List<u8>()
-  var router = Router.new(Settings { plan: Plan { allowance: 50_000_000, reserve: 10_000_000 } }, now)
-  var far_end = Gateway.new()
+  plan = Plan { allowance: 50_000_000, reserve: 10_000_000 }
+  var router = Router.new(Settings { plan }, now), far_end = Gateway.new()
   var record = Map<Int, Ending>()  // The register's own. A real one keeps it on disk.
 
-  // Its reply may have up to 200 bytes, and it's tried for 2 minutes.
+  // The reply may have up to 200 bytes, and the sale is tried for 2 minutes.
   _ = router.hand_in(now, :sales, "2 baguettes", 200, 2m)
-  // A real router saves router.checkpoint() here.
+  // A real host saves router.checkpoint() here.
 
-  for second in 0..=5 {
+  for _ in 0..10 {
     while router.poll(now, edit frame) is some(link) {
-      // And here, if uplink.is_try(frame) or the link is cellular.
+      // It also saves here, if uplink.is_try(frame) or the link is cellular.
+      if link == :broadband { continue }  // The line is dead, so the frame is lost.
+
       back = match take far_end.receive(now, link, frame, edit answer) {
         :echo => link
         :answer(answer_link) => answer_link
         :job(job, order) => {
-          Console.print("the server charges job {job.number} for {order.utf8_lossy()}")
+          Console.print("the server charges job {job.number} for {order.utf8_lossy()}, by {link}")
           :transmit(reply_link) = far_end.reply(now, job, "approved", edit answer) else continue
           reply_link
         }
         :request(_, _) | :ignored => continue
       }
 
-      // The first reply is lost, so it's the try at second 5 that's answered.
-      if second > 0 { _ = router.receive(now, back, answer) }
+      _ = router.receive(now, back, answer)
     }
 
     now += 1s
@@ -102,138 +68,143 @@ fn main() {
   }
 }
 ```
-It prints `the server charges job 0 for 2 baguettes`, once, and then `job 0: approved`.
-- A job needs a reply room of at least 1, and a lifetime from 1 second to 24 hours. A class holds 64 jobs, and each counts until you collect its outcome. Numbers only grow, and may skip.
-- `poll` writes the first try at once, the second 5 seconds later, and then doubles the wait. A try is routed, rationed and counted like any packet of its class. If it has to wait, it goes at the first poll that allows it.
-- **A try's header is 16 bytes, and its reply's is 8,** where a plain packet's are 5 and 3. So by default a job's payload has at most 1384 bytes, and its reply room 1392.
-- **Save the checkpoint after handing in, cancelling or collecting a job, and before transmitting a try on either link.** Otherwise a power cut can bring a number, a cancelled job or an outcome back, or call a job unsent that the server has seen. The checkpoint holds each open job's payload and each uncollected reply, which by default is 365 KB at most.
-- **Take each outcome in the example's three steps: save, record and only then collect.** Act on your record, and not on what `collect` returns. After a power cut you may be given an outcome again, but it's the same one, and its job is never tried again. The router may be polled and saved at any point in between.
-- The server may take any time to give `Gateway.reply` its reply. That answers the try which arrived last, if it came less than a minute before, and is kept for the later ones. The gateway remembers at most 256 jobs.
-- Older checkpoints still open, but an older version of this package can't open a new one. **Update both ends together,** since a gateway ignores the tries of a version whose header has another size. A job that an older version saved with a payload which no longer fits isn't tried again, and runs out.
-- An unknown job may still reach the server after it has ended, if its try was delayed.
-- Each cellular try pays for a reply. So a slow server costs the full reply room of each try that's left unanswered.
-
-**A gateway that restarts forgets its jobs, so it may pass one on again.** If that matters, have the server remember the numbers that it has served. The gateway drops a reply to a job that it has forgotten.
-
-**A router that starts afresh gives out its numbers again.** That's `Router.new`, or `resume` from an out-of-date checkpoint. A gateway that kept running would ignore the new jobs, or answer them with the old jobs' replies. So stop the old router and the gateway, wait 2 minutes for their datagrams to die out, and start with a new `Gateway`. Throw away the replies that the server still owes, and have it forget the numbers that it has served. The register has to start a new record too, or it would take the new outcomes for ones that it has.
-
-## When the customer won't wait
-```stet fragment
-router.cancel(number) catch refusal { Console.print("{refusal}") }
-// A real router saves router.checkpoint() here, and then takes the outcome as above.
+The first try is lost on broadband. The router finds the line sick after 3 seconds, so the second try takes cellular, and the program prints this:
+```text
+the server charges job 0 for 2 baguettes, by cellular
+job 0: approved
 ```
-`cancel` ends an open job of any class at once, and it's never tried again. That writes no frame and costs no bytes. **It doesn't take back a try that has already been made, so don't take cash just because `cancel` succeeded.** Save, record and collect the job's outcome, which comes after those of any jobs that ended earlier, and go by that:
+
+Traffic that doesn't need retries can go as a *plain packet*. `Router.send` writes its frame and names the link, or tells it to wait. The gateway gives the server a ticket for one reply, and `Router.receive` returns that reply. The server sees a plain packet twice if you send it twice, so make a card payment a job.
+
+## What a host must do
+1. **Set the clock first,** because the router trusts it.
+2. **Call `poll` until it returns none,** at least once in each `heartbeat_interval`, which is a second by default. Polls may be uneven, and up to 5% further apart than that. Transmit each frame as soon as you can.
+3. **Call `receive` as each datagram arrives,** whoever sent it.
+4. **Save `checkpoint()` whenever it has changed.** Always save it before you transmit a try or anything on cellular, and after handing in, cancelling or collecting a job. Otherwise a power cut can lose the count, bring back a job or its number, or call a job unsent that the server has seen. `bytes.encode` writes it, and one save is enough for a burst of frames.
+5. **After a restart, call `Router.resume`** and not `Router.new`.
+6. **Keep a plain packet that's told to wait,** and offer it again later. Give a sale room for a reply, even of one byte, and have a server with nothing to say send an empty one.
+7. **Run the tunnel on a private network,** because it neither encrypts nor authenticates. If you wrap it in something that does, add those bytes to the plan's `packet_overhead`.
+8. **Update both ends together.**
+
+At the far end, give every datagram to `Gateway.receive`, and transmit each answer that it writes. The server has a minute to reply to a plain packet with `Ticket.reply`. It may take any time to reply to a job with `Gateway.reply`.
+
+## What a register must do
+**Take each outcome in three steps, as the example does: save the checkpoint, record the outcome, and only then collect it.** Act on your record, and not on what `collect` returns. After a power cut you may be given an outcome again, but it's the same one, and its job is never tried again. The router may be polled and saved between the steps.
 
 | Outcome | What happened | What the cashier does |
 |-|-|-|
-| `:unsent` | It was cancelled before any try | Take cash. The card will never be charged |
-| `:unknown` | It had been tried, so the card may have been charged, or may yet be | Look the sale up on the server, and void it there before taking cash. If that can't be done now, note the job's number, so that a charge can be refunded |
-| `:answered(reply)` | The reply came first, so cancelling was refused | Go by the reply |
+| `:answered(reply)` | The server replied. | Go by the reply. |
+| `:unsent` | The job was never tried, so the card will never be charged. | Take cash. |
+| `:unknown` | The job was tried, so the card may have been charged, or may yet be. | Void the sale on the server before taking cash. If that can't be done now, note the job's number for a refund. |
 
-- Cancelling is refused with `:already_ended` if the job's outcome is waiting to be collected, and with `:no_such_job` if it has been collected or the number was never given out. A refusal changes nothing.
-- A job whose lifetime's end has passed can be cancelled until a poll ends it.
-- A cancelled job counts towards its class's 64 until you collect its outcome. A reply that comes for it is counted, and dropped.
+If the customer won't wait, call `router.cancel(number)`. It ends an open job at once, at no cost in bytes, and the job is never tried again. **Don't take cash just because `cancel` succeeded,** since it can't take back a try. Take the job's outcome in the same three steps, after those of any jobs that ended earlier, and go by that.
 
-## Set the clock first
-**The router trusts its clock. One call with a clock that's set past the month's end renews the allowance,** so the carrier's real one can be overrun. Putting the clock right doesn't undo that: the router stays in the later month, and doesn't renew again until that month ends.
+## How the router decides
+By default each failure of the broadband line adds 1000 points to its penalty, up to 8000. The penalty halves in every 5 minutes that the line works, and traffic returns below 800. So one failure keeps traffic away for about 102 seconds after the line is back, and many failures for at most 17 minutes. Until then, traffic moves to cellular by its class.
 
-To mend it, put the clock right, resume from a checkpoint with the right `month` and `used`, and save the new checkpoint:
+| Class | When it moves to cellular |
+|-|-|
+| `sales` | It moves while any of the allowance is left. |
+| `orders` | It moves while it leaves what's held back. |
+| `office` | It moves as `orders` does, but only while the month is projected to end outside the reserve. |
+| `bulk` | It never moves. |
+
+The router holds back the reserve, or more if the month's pace or its busiest day says that sales will need more. It also holds back the heartbeats' unspent share. A cellular packet pays in advance for its largest reply, and gets back what the reply doesn't use.
+
+Cellular's heartbeats slow down in a long outage, and stop when only the reserve is left, so three unanswered sales also make that link sick. Traffic then waits, and one sale is tried every 30 seconds until an answer comes. NOTES.md has the finer rules.
+
+## Changing and mending a router
+**When the clocks change for summer time,** resume with the carrier's new `utc_offset`. The month keeps its dates and its count, and moves to the new midnights.
+
+**A new `billing_day`** takes effect when the running month ends, and the count then starts again. That's right if the carrier grants a short month in between. If the carrier is already using the new day, mend the checkpoint as below, or its month can get two allowances.
+
+**If the clock was set past the month's end,** put it right, resume with the right `month` and `used`, and save the new checkpoint.
 ```stet fragment
 month = settings.plan.month_at(now) else panic("the clock is still wrong")
 router = Router.resume(settings, Checkpoint { ..router.checkpoint(), month, used, awaited: [] })
 ```
-`used` is a `Usage` with all that the real month has spent. Add what's been counted since the jump to the last count from before it. If that's lost, take the carrier's figure, as `Usage { other: bytes }`. The jump also forgot the busiest day, so put back `daily_sales` if you have a checkpoint from before it.
+`used` is a `Usage` with all that the real month has spent, which is the last count from before the jump plus what's been counted since. If that's lost, take the carrier's figure, as `Usage { other: bytes }`. Put back `daily_sales` too, if you have a checkpoint from before the jump.
 
-A clock that's set ahead within the month starts that later day. If it's then put right, all the sales until that day ends count as one day's, so too much is held back from other traffic. To mend that, resume with `daily_sales` from before the jump, or with `DailySales {}` for no busiest day.
+**If the clock was set ahead within the month,** resume with `daily_sales` from before the jump, or with `DailySales {}` for no busiest day.
 
-If the carrier follows summer time, resume with the new `utc_offset` when the clocks change, and the month moves to the same dates' new midnights. A new `billing_day` leaves the running month's dates alone, whether it comes before the offset, after it or with it. It takes effect when that month ends, and the count then starts again. That's right if the carrier grants a short month in between. If the carrier is already using that day, mend the checkpoint as above, or its month can get two allowances.
+**A checkpoint from an older version** still opens, but it may not have its offset, and its month's dates are then guessed. Resume it with the settings that it had, and save it, before you change the offset or the billing day.
 
-A checkpoint from an older version doesn't have its offset, so its month's dates are guessed from the plan. Resume it with the settings that it had, and save a new checkpoint, before you change either.
+**To start afresh,** with `Router.new` or an out-of-date checkpoint, first stop the old router and the gateway, and wait 2 minutes. Then start a new `Gateway`, throw away the replies that the server still owes, have the server forget the numbers that it has served, and start a new record in the register.
 
-## What moves to cellular
-| Class | Moves |
-|-|-|
-| `sales` | While any of the allowance is left |
-| `orders` | While it leaves what's held back: the reserve, or what sales will need if that's more, and the heartbeats' unspent share |
-| `office` | As `orders`, and only while the month is projected to end outside the reserve |
-| `bulk` | Never |
+## Limits
+### Sizes and versions
+- A packet or a reply room that wouldn't fit in `max_frame_size`, which is 1400 bytes by default, is refused. A plain packet's header takes 5 bytes and its reply's takes 3. A try's takes 16 and its reply's takes 8, so by default a job's payload has at most 1384 bytes, and its reply room at most 1392.
+- A job needs a reply room of at least 1, and a lifetime from 1 second to 24 hours. A class holds 64 jobs, and each counts until you collect its outcome, even if it was cancelled. There are enough numbers for at least 17 billion jobs.
+- A checkpoint takes about 120 bytes, and 16 more for each answer that's awaited. It also holds each open job's payload and each uncollected reply, which by default come to 365 KB at most.
+- An older version can't open a new checkpoint, and a gateway ignores the tries of a version whose header has another size. A saved job that no longer fits in a frame is kept, but isn't tried.
 
-What sales will need is the larger of two guesses: the rest of the month at their average pace so far, and the month's busiest day of sales times the days that are left. Both the busiest day and the days left include today. A day's sales are what the count for sales grew by between two of the carrier's midnights. The busiest day survives a restart, and each month starts with none. **Sales can still wait if they get busier after other traffic has had its share.**
+### Charging a card
+- A gateway that restarts forgets its jobs, so it drops their replies and may pass them on again. To prevent a second charge, have the server remember the numbers that it has served.
+- A router that starts afresh gives out its numbers again. A gateway that kept running would ignore the new jobs, or answer them with the old jobs' replies.
+- An unknown job may still reach the server after it has ended, if its try was delayed. A reply to a job that has ended is counted, and dropped.
+- A stray datagram can pass for a plain packet or its reply, so check what those hold. About 1 random datagram in 70 does at the gateway, and 1 in 260 at the router on broadband. Fewer than one in a billion passes for a try.
 
-By default each failure of the broadband line adds 1000 points to its penalty, up to 8000. The penalty halves in every 5 minutes that the line works, and traffic returns below 800. So one failure keeps traffic away for 102 seconds after the line is back, and many for at most 17 minutes. Uneven polls add a few heartbeats to the 102 seconds.
+### Judging broadband
+- `receive` has to be called as datagrams arrive. If they're read only at each poll, every echo is late, and broadband looks sick.
+- A line that drops only large datagrams is never left, because the heartbeats get through.
+- While broadband is penalized, sales stay off it even if cellular is dead or spent. That wait has no limit while the line keeps failing.
+- A restart rounds the penalty up to the next 100 points. If your `Damping` uses small numbers, that can turn a small penalty into the longest wait.
 
-While broadband is penalized, sales stay off it even if cellular is dead or spent. That wait has no limit while the line keeps failing. NOTES.md has the finer rules, and core/wire.stet the format.
+### Judging cellular
+- Orders don't count against a dead cellular link, so once heartbeats are rare they can pour into it for hours.
+- Sales that ask for no reply don't count against it either, so they can drain the reserve unnoticed.
+- A silent server looks like a dead link when no echo shows otherwise. A sick link's one try goes to the oldest sale that's due, even if the server is stuck on that one.
+- A try still counts as an unanswered sale after its job is cancelled or runs out. If a later job replaces that one at the gateway before the server replies, three such tries can make a working link look dead until its next echo or reply.
+- A restart forgets the unanswered sales.
+- The gateway can mistake a new heartbeat or plain request for a copy if the router has started afresh, or about 32,768 frames in a row were lost.
 
-## When cellular dies
-Cellular's heartbeats slow down in a long failover, and stop when only the reserve is left. So sales count too: if three ask for a reply, and no echo or reply has come when the third is 2 minutes old, cellular is sick. Traffic then waits, and one such sale is tried every 30 seconds until an answer comes.
-- **A silent server looks like a dead link** when no echo shows otherwise, so it holds up traffic in the same way.
-- **Sales that ask for no reply can still drain the reserve unnoticed.** Give a sale room for a reply, even of one byte.
-- Such a sale is also sent on a sick link that nothing is checking, which is when no heartbeat or request for a reply has gone out for 30 seconds. It's lost if the link is still dead.
-- Each try of a sale's job counts as a sale. If the job moves to broadband while the server has it, the gateway echoes its cellular try, so that a working link doesn't look dead. A sick link's one try goes to the oldest sale that's due, even if the server is stuck on that one.
-- A try still counts after its job is cancelled or runs out. If a later job replaces that one at the gateway before the server has replied, the try gets no answer, so three such tries can make a working link look dead until its next echo or reply.
-- A restart forgets the unanswered sales, and a clock that jumps ahead makes them look older.
+### Rationing
+- Sales can still wait if they get busier after other traffic has had its share.
+- Each cellular try pays for a reply, so a slow server costs the full reply room of each try that's left unanswered.
+- After a new billing day, the short month's start and projection go by a whole month. So the projection is too low, and other traffic may get too much.
 
-## The demo
-    stet build demo/main.stet -o tmp/demo && tmp/demo
+### A wrong clock
+- One call with a clock that's past the month's end renews the allowance and forgets the busiest day, so the carrier's real allowance can be overrun. Until you mend the checkpoint, the router stays in the later month.
+- If a clock is set ahead within the month and then put right, all the sales until that later day ends count as one day's, so too much is held back.
+- A wrong clock can lengthen a job's lifetime, and mending the checkpoint doesn't mend that. A card can then be charged after the customer has left.
+- A clock that jumps ahead makes unanswered sales and awaited answers look older. The checkpoint leaves out answers that look 2 minutes old, so after a restart they're dropped, and counted again as stray.
 
-It prints a month with a day of bouncing, a day of loss and a cable that's cut for 13 days. No sale waits, and the month uses 33.6 of its 50 MB. Heartbeats take under 1% of the allowance, and so do tunnel headers.
+### Where the count and the bill can differ
+- Bytes that arrive unasked are counted, but can't be stopped, so they can eat into the reserve or pass the allowance. Those that arrive during a power cut, or just before it and unsaved, aren't counted. If a cut hides an answer and its copy comes later, only one of the two is counted.
+- A gateway that has just started may take a network's copy for a new frame, pass it on and answer it again. One whose clock has jumped ahead may do that with a plain request. Nobody paid for that answer, so it can pass the allowance, and the count may miss it if either answer is lost.
+- What's sent in a month's last 30 seconds is counted in both months, and billed in one. That goes by the month's end as it was known then, so don't change `utc_offset` within 2 minutes of the new midnight.
+- A reply that never arrives, or that's awaited across a restart of the router, stays counted at its largest size.
 
-bench/main.stet, built the same way, times a request and its reply through both ends. On one core that took from 9 to about 140 ns, depending on the machine, the link, the class and the size. That leaves out the checkpoint.
+### The simulation
+- A tally's `answered` counts copies, so on a broadband line that makes them it can pass the number that were sent.
+- `cut_power` can forget the penalty, because the simulation saves less often than a real host must. So a plan can look better there than it is. `reboot_router` saves first, and keeps it.
 
 ## How sure it is
 ### Proved
-These hold for each call that returns, at one end of the tunnel, with times as that end's clock gives them. They don't reach across a restart unless they say so: a router then knows only the checkpoint that you last saved, and a gateway knows nothing.
-
-**The count**
-- `send` and `poll` add each cellular frame that they write to the count, with its headers and the largest answer that it allows. They write one only if the count then stays within the allowance. The frame asks for just the room that was paid for.
-- Unless that frame is a sale, the count also leaves the whole reserve. The count of heartbeats stays within 1% of the allowance. Sales, other traffic and heartbeats are each charged to their own account.
-- A packet or a try that isn't a sale takes cellular only if it also leaves the heartbeats' unspent share, and the busiest day's sales for each day that's left. Today's sales move with the count for sales. The end of a day or a restart keeps the busiest day, and a new month has none. That days end at the carrier's midnights is only tested.
-- `receive` accepts a cellular reply exactly when it was paid for. Each payment is used once, and refunds at most the room that its answer left unused, to the account that paid. A cellular datagram that wasn't paid for is counted as stray, with the plan's overhead.
-- For 2 minutes, no other packet cancels the payment for an answer, even if it reuses the same id or the clock is set back. That payments last into a new month, and that several answers with one id are all accepted, is only tested.
-- The count includes all that was paid for the answers that are still awaited. No refund is more than was counted, or takes back a byte that the router has sent or received.
-- The month changes only once it has ended, and before anything more is counted. It opens with what was carried over, which includes each request and heartbeat of the last 30 seconds, and each answer that was paid for in the last 2 minutes and hasn't arrived. No refund takes those requests and heartbeats back. Which dates a month has is only tested.
-
-**The choice of link**
-- A sale that fits in a frame never waits if cellular is judged healthy and the count has room for it, and nor does a sale's try that's due. Bulk traffic never takes cellular.
-- If three sales ask cellular for a reply, and no answer has come when the third is 2 minutes old, cellular is sick by the time that `poll` next returns none. Setting the clock back can only start the 2 minutes again. Nothing else makes it sick, except a heartbeat that's overdue.
-- While cellular is sick it takes only heartbeats and sales, and at most one sale that asks for a reply in any 30 seconds.
-- A packet or a try takes broadband exactly when the line is judged healthy and its penalty is below the threshold.
-- Traffic leaves a silent line within five polls that are an interval or more apart. The line turns sick only when a heartbeat is overdue, and that adds one failure's points, up to the ceiling.
-- Only a timely echo of broadband's latest heartbeat can lower the penalty or make the line healthy. The penalty never falls while the line is sick. How fast it falls is only tested.
-
-**The gateway, the frames and restarts**
-- Each frame reads back as it was written. The gateway echoes only a heartbeat or a cellular try, and gives a ticket only for a request, with that request's room.
-- A datagram is read as a try only if 38 of its bits are right, and no other datagram changes which jobs the gateway remembers.
-- A plain reply is written exactly when it fits its ticket and its request arrived less than a minute before. The compiler lets a ticket be used only once.
-- The gateway ignores a plain request or a heartbeat only on cellular, and exactly when it remembers that frame's id. It remembers an id until 2 minutes pass with no newer one, or the ids move on by more than 32,768. So a late frame is taken, but a new one can be mistaken for a copy if the router has started afresh, or about 32,768 frames in a row were lost.
-- A checkpoint and `resume` keep the count, what's carried over, the next id, the jobs and their outcomes, and the broadband line's health, and cellular starts out healthy. Keeping the answers that are awaited, and writing a checkpoint as bytes, are only tested.
-- A month that ends at a midnight of the checkpoint's offset keeps its dates, whatever billing day and offset it's resumed with. That the router's months do end at midnight is only tested (tests/dates.tests). The end of any other month moves by less than a day.
-- A restart never lowers the penalty, or takes it past the ceiling. A penalty that's a point or more below the threshold stays below it.
-
-**Jobs**
-- A job is refused exactly when it's out of range, too large or its class has 64. Otherwise it gets a number that's higher than any before.
-- A job is open until it gets its one outcome, and outcomes are collected in the order that they came. A poll ends just the jobs whose lifetimes it has reached, before it writes a try.
-- `next_outcome` is the outcome that `collect` will return, and its job is never tried again. No other call changes it, and nor does resuming from a checkpoint that was taken while it was next.
-- A job that has been tried never ends unsent, and one that has ended is never tried. One that was never tried ends unsent.
-- Cancelling succeeds exactly when the job is open. It ends that job at once, as unsent if it was never tried and as unknown if it was, and changes nothing else in the router. A refusal gives the right reason, and changes nothing.
-- A try has its job's number, class, room and payload, and is written only when it's due. None that's due and fits in a frame waits while broadband is in use.
-- A job's reply that's accepted ends the open job whose number it has, if that job has been tried and has room for it. It changes no other job, and never comes out of `receive`.
-- A gateway that keeps running passes a job on at the first try that arrives, and never again, whatever its clock says. It skips a job only if a later one has replaced it, which is one of the same class whose number is higher by a multiple of 64. The router never has two such jobs open.
-- The gateway keeps a job's first reply until the job is replaced. It sends that reply only with that job's number and within a try's room, and answers each later try with it, unless it takes the try for a copy. Telling a new try from a copy is only tested.
+These hold for each call that returns, at one end of the tunnel, by that end's clock. They don't reach across a restart unless they say so. `stet prove --list-claims` gives the exact claims.
+- Each cellular frame that the router writes is counted with its headers and its largest answer, and is written only if the count stays within the allowance. What arrives unpaid is counted too, and no refund takes back a byte that was sent or received.
+- Only a sale takes from the reserve, and heartbeats stay within 1% of the allowance. Other packets also leave the busiest day's sales for each day that's left, and bulk traffic never takes cellular.
+- The count starts again only when its month has ended, and opens with the last 30 seconds' frames and the last 2 minutes' awaited answers.
+- A sale that fits in a frame never waits while cellular is judged healthy and the count has room for it.
+- Three sales that ask for a reply make cellular sick if no answer comes within 2 minutes of the third. A sick link takes only heartbeats and sales, and at most one sale that asks for a reply in 30 seconds.
+- Traffic takes broadband exactly when the line is judged healthy and its penalty is below the threshold. It leaves a silent line within five polls that are an interval or more apart, and only a timely echo lowers the penalty.
+- The router gives each job at most one outcome, which doesn't change before it's collected. A job that has been tried never ends unsent, and one that has ended is never tried. Cancelling ends just its own job.
+- A gateway that keeps running never passes a job on twice. It sends a job's reply only with that job's number, and any reply only within the room that was asked for.
+- Each frame reads back as it was written, and a datagram is read as a try only if 38 of its bits are right.
+- Resuming from a checkpoint keeps the count and the jobs, and never lowers the penalty. A month that ends at midnight keeps its dates, whatever the new billing day and offset are.
 
 ### Only tested
-- **That the two ends together serve each job at most once and give it one true outcome,** that no try gets two answers, that a reply goes to the try which arrived last, and the order of the tries. tests/once.tests compares both ends with a model, while any frame can arrive at any time, both clocks jump, jobs are cancelled and the router loses power. tests/retries.tests has jobs on the simulated links, and test/most_jobs.stet the largest load.
-- **That a register which takes outcomes as the example does gets each one into its record,** wherever the power is cut (tests/register.tests).
-- **That the count covers the carrier's bill,** whether it bills a datagram when it's sent or when it arrives, so that neither bill passes the allowance. Away from the month's end, the count equals the bill if nothing is lost. The proofs are about one end at a time, and don't join the two. tests/rules.tests generates plans, jobs, cancellations, loss, delay, copies, port scans, slow servers, power cuts and restarts of the gateway, across the end of a month and a wrap of the ids. tests/ids.tests sends so fast that ids are used again while their replies are awaited.
-- **That what's held back is just what the rules say,** and no more. tests/busiest.tests compares it with a diary of the count at each midnight, among refunds, jobs and restarts, and plays three long outages in which no sale waits.
-- **That a reply is accepted, and isn't counted twice, after a restart** (tests/rules.tests and tests/ids.tests), even if the clock was set back (tests/awaited.tests).
-- **That sales stop waiting, and are answered, once cellular works again** (tests/rules.tests).
-- **That a slow server's replies come in time to keep cellular healthy,** even if a job changes links (tests/rules.tests, tests/unanswered.tests and tests/retries.tests). tests/judging.tests checks the 2 minutes against the sales' true ages.
-- **That traffic returns when the half-life says,** and at most three heartbeat intervals sooner after an outage, a power cut, a pause or a jump of the clock. tests/returning.tests generates settings and polling.
-- Pacing cellular's heartbeats and judging that link by them, counting a line's misses out of 16, the calendar, the projection, and the other rules on when `orders` and `office` may move.
+- The count covers the carrier's bill, so that the bill never passes the allowance (tests/rules.tests). The proofs don't join the two ends.
+- The two ends together serve each job at most once, and give it one true outcome, whatever is lost, copied or delayed (tests/once.tests).
+- A register that follows this page gets each outcome, wherever the power is cut (tests/register.tests).
+- A checkpoint survives as bytes, older ones still open, and an awaited reply is accepted once after a restart (tests/checkpoints.tests and tests/awaited.tests).
+- Sales are answered once cellular works again, and a slow server doesn't make it look dead (tests/rules.tests and tests/unanswered.tests).
+- The penalty falls as fast as the half-life says (tests/returning.tests).
+- Days and months end at the carrier's midnights, and no more is held back than this page says (tests/dates.tests and tests/busiest.tests).
+- Tests alone also cover the order of the tries, pacing cellular's heartbeats and judging that link by them, the projection, and when `office` may move.
 
 ### Checked at run time
-That settings and checkpoints are in range, and that no count overflows. Job numbers have 40 bits, which is enough for at least 17 billion jobs.
+The package checks that settings and checkpoints are in range, and that no count overflows.
 
 ### Assumed
 - The router's clock agrees with the carrier's, the gateway's doesn't jump, and no datagram arrives 30 seconds or more after it was written.
@@ -242,9 +213,10 @@ That settings and checkpoints are in range, and that no count overflows. Job num
 - No datagram, or copy of one, is overtaken by 32,768 later cellular frames.
 - No job has more than 65,536 tries, or the gateway may take the later ones for copies. It has at most 15 unless the router's clock is set back.
 
-### Where the count and the bill can differ
-- Bytes that arrive unasked are counted, but can't be stopped. Those that arrive during a power cut, or just before it and unsaved, aren't counted. If a power cut hides an answer and its copy comes later, only one of the two is counted.
-- A gateway that has just started answers at once. So it may pass a network's copy of a request or a try to the server a second time, and answer it again. One whose clock has jumped ahead may do that with a plain request. Nobody paid for that answer, so it can pass the allowance, and if either answer is lost, the count may miss it.
-- What's sent in a month's last 30 seconds is counted in both months, and billed in one. That goes by the month's end as it was known then, so don't change `utc_offset` within 2 minutes of the new midnight.
-- A clock that jumps ahead makes the awaited answers look older. The checkpoint leaves out those that look 2 minutes old, so after a restart they're dropped, and counted again as stray.
-- A reply that's lost, or that's awaited across a restart of the router, stays counted at its largest size. So does one that a try paid for and didn't get, as when its job has ended and the gateway has replaced it with a later one.
+## Working on the package
+The three public modules are at the top. The router's and the gateway's parts are in core/, where wire.stet gives the format, and the simulation's are in simulated/. Each module's tests are beside it, and those of the whole tunnel are in tests/, by subject.
+
+    stet prove --thorough && stet test --thorough --scripts
+    stet build demo/main.stet -o tmp/demo && tmp/demo
+
+The demo plays a month in which the cable is cut for 13 days. No sale waits, the month uses 33.6 of its 50 MB, and heartbeats and tunnel headers each take under 1%. bench/main.stet times a request and its reply through both ends, which takes from 8 to about 140 ns without the checkpoint.
