@@ -118,6 +118,7 @@ pub fn Jobs.advance(edit self, now: Moment) {
   claim @open == (old self).open_at(now)
 
   while @open.find_min_by(job => job.ends_at) is some(at) and @open[at].ends_at <= now {
+    // Each job is still open as it was, or has ended because its lifetime ran out.
     invariant @has_only_expired(old self, now)
     invariant every job in @open { (old @open).has(job) }
     invariant every job in old @open { @open.has(job) or @ended.has(job.given_up()) }
